@@ -1,0 +1,23 @@
+// An invoice as the billing system issued it. All of its prices are before tax.
+import json { Json }
+import time { Date }
+import ./money { Price, Rate }
+
+// An invoice's number, or the name of a product or a tax class. Spaces at either end are refused,
+// since they would make a product silently miss its classification.
+pub type Code = Text where 1 <= it.size <= 64 and it == it.trim()
+
+pub type Name = Text where 1 <= it.size <= 400
+
+// A count of goods, or their weight or length.
+pub type Units = Decimal(3)
+pub type Quantity = Units where 0 < it <= 1_000_000_000
+
+// `amount` is the price of the whole quantity, and `rate` is the rate that was charged.
+pub data Line { product: Code, quantity: Quantity, amount: Price, rate: Rate }
+pub Line is Json
+
+pub type Lines = List<Line> where 1 <= it.size <= 1_000, "must have 1 to 1,000 lines"
+
+pub data Invoice { customer: Name, date: Date, lines: Lines, discount: Price, freight: Price }
+  where discount <= lines.sum(line => line.amount)

@@ -1,0 +1,81 @@
+// Importing the billing system's invoices.
+import error
+import json { Json }
+import time { Date }
+import server/http { Request, Response, SignedIn }
+import server/verbs { Verbs }
+import ./invoice { Code, Invoice, Lines, Name }
+import ./money { Price }
+import ./state { database }
+
+pub fn add_routes(edit router: http.Router<Text>) {
+  router.with(http.Options { max_body: 2_000_000 }, group => {
+    group.write("POST /invoices", import_invoices)
+  })
+}
+
+data NewInvoice is Json {
+  number: Code,
+  customer: Name,
+  date: Date,
+  lines: Lines,
+  discount: Price = 0,
+  freight: Price = 0,
+}
+
+type NewInvoices = List<NewInvoice> where it.size <= 1_000, "may have at most 1,000 invoices"
+data Batch is Json { invoices: NewInvoices }
+data Imported is Json { added: Int = 0, already_known: Int = 0 }
+
+// The whole batch is saved or none of it is, and sending it again changes nothing.
+fn import_invoices(caller: SignedIn<Text>, request: Request, batch: Batch) -> Response {
+  database.write(request, caller, (state, tx) => {
+    var imported = Imported {}
+    for index, new in batch.invoices {
+      path = "invoices[{index}]"
+      invoice = new.checked(path, tx.now)
+      if state.invoices.get(new.number) is some(known) {
+        if known != invoice { fail number_taken("{path}.number") }
+        imported.already_known += 1
+      } else {
+        state.invoices.insert(new.number, invoice)
+        imported.added += 1
+      }
+    }
+
+    http.json_of(200, imported)
+  })
+}
+
+// `path` is the invoice's place in the request, for an error to name.
+fn NewInvoice.checked(self, path: Str, now: Moment) -> Invoice {
+  if is_future(@date, now) { fail invalid("{path}.date", "is in the future") }
+  goods = error.check_field(
+    "{path}.lines",
+    Price.of(@lines.sum(line => line.amount)),
+    "may add up to at most 1,000,000,000",
+  )
+
+  if @discount > goods {
+    fail invalid("{path}.discount", "is more than the goods are worth")
+  }
+
+  Invoice {
+    customer: @customer,
+    date: @date,
+    lines: @lines,
+    discount: @discount,
+    freight: @freight,
+  }
+}
+
+// Europe's day starts up to three hours before the day in UTC does.
+fn is_future(date: Date, now: Moment) -> Bool { date > time.date(now + 3h) }
+
+fn invalid(field: Str, take reason: error.Sentence) -> error.Error {
+  error.with_field(error.bad_request(reason), field)
+}
+
+fn number_taken(field: Str) -> error.Error {
+  error.with_field(error.conflict("belongs to a different document", code: "number_taken"), field)
+}

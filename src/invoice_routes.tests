@@ -1,0 +1,47 @@
+import server/scenarios { anonymous, kill, start }
+import ./scenes { invoice_json, log_in, send_invoices, tea, with_server }
+
+with scenarios
+
+test "an invoice is imported once, and survives a crash" {
+  with_server(() => {
+    chief = log_in("chief")
+    batch = [invoice_json("A", "2026-01-15", [tea])]
+    expect send_invoices(anonymous(), batch).status() == 401
+    expect send_invoices(chief, batch).body == `{"added":1,"already_known":0}`
+
+    kill()
+    start([])
+    expect send_invoices(chief, batch).body == `{"added":0,"already_known":1}`
+  })
+}
+
+test "a batch that would edit an invoice saves nothing" {
+  with_server(() => {
+    chief = log_in("chief")
+    other = invoice_json("B", "2026-01-15", [tea])
+    _ = send_invoices(chief, [invoice_json("A", "2026-01-15", [tea])])
+
+    refused = send_invoices(chief, [other, invoice_json("A", "2026-01-16", [tea])])
+    expect refused.status() == 409 and refused.text_at("field") == "invoices[1].number"
+    expect send_invoices(chief, [other]).int_at("added") == 1
+  })
+}
+
+test "an impossible invoice is refused, and the reply names the field" {
+  with_server(() => {
+    chief = log_in("chief")
+    dearest = tea.replace("100", "1000000000")
+    for (body, field) in [
+      (invoice_json("A", "2027-03-02", [tea]), "date"),
+      (invoice_json("A ", "2026-01-15", [tea]), "number"),
+      (invoice_json("A", "2026-01-15", []), "lines"),
+      (invoice_json("A", "2026-01-15", [dearest, tea]), "lines"),
+      (invoice_json("A", "2026-01-15", [tea.replace("100", "0.001")]), "lines[0].amount"),
+      (invoice_json("A", "2026-01-15", [tea], `,"discount":100.01`), "discount"),
+    ] {
+      refused = send_invoices(chief, [body])
+      expect refused.status() == 400 and refused.text_at("field") == "invoices[0].{field}"
+    }
+  })
+}
