@@ -1,14 +1,16 @@
-// Importing the billing system's invoices.
+// Importing the billing system's invoices, and showing them.
 import error
 import json { Json }
 import time { Date }
 import server/http { Request, Response, SignedIn }
 import server/verbs { Verbs }
-import ./invoice { Code, Invoice, Lines, Name }
-import ./money { Price }
+import ./invoice { Code, Invoice, Line, Lines, Name }
+import ./money { Price, RateTotal }
+import ./pricing
 import ./state { database }
 
 pub fn add_routes(edit router: http.Router<Text>) {
+  router.read("GET /invoices/:number*", show_invoice)
   router.with(http.Options { max_body: 2_000_000 }, group => {
     group.write("POST /invoices", import_invoices)
   })
@@ -67,6 +69,31 @@ fn NewInvoice.checked(self, path: Str, now: Moment) -> Invoice {
     discount: @discount,
     freight: @freight,
   }
+}
+
+data InvoiceView is Json {
+  number: Text,
+  customer: Text,
+  date: Date,
+  lines: List<Line>,
+  discount: Price,
+  freight: Price,
+  totals: List<RateTotal>,
+}
+
+fn show_invoice(_: SignedIn<Text>, request: Request, number: http.WithSlashes) -> InvoiceView {
+  database.read(request, state => {
+    invoice = error.found(state.invoices.get(number.text))
+    InvoiceView {
+      number: number.text,
+      customer: invoice.customer,
+      date: invoice.date,
+      lines: invoice.lines,
+      discount: invoice.discount,
+      freight: invoice.freight,
+      totals: pricing.proper_totals(pricing.positions_of(invoice)).rows(),
+    }
+  })
 }
 
 // Europe's day starts up to three hours before the day in UTC does.

@@ -45,3 +45,13 @@ test "an impossible invoice is refused, and the reply names the field" {
     }
   })
 }
+
+test "an invoice is shown with its totals, even if its number has a slash" {
+  with_server(() => {
+    chief = log_in("chief")
+    _ = send_invoices(chief, [invoice_json("2026/1", "2026-01-15", [tea], `,"freight":10`)])
+    expect chief.get("/invoices/2026%2F1").json_at("totals")
+      == `[{"rate":19.00,"net":110.00,"tax":20.90}]`
+    expect chief.get("/invoices/2026%2F2").status() == 404
+  })
+}

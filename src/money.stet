@@ -1,4 +1,6 @@
-// Amounts of money, and the tax on them.
+// Amounts of money, and the tax on them. A credit is negative.
+import json { Json }
+import server/store
 
 pub type Euros = Decimal(2)
 
@@ -8,3 +10,42 @@ pub type Price = Euros where 0 <= it <= 1_000_000_000
 // A tax rate, in percent.
 pub type Percent = Decimal(2)
 pub type Rate = Percent where 0 <= it <= 100
+
+const hundred_percent: Percent = 100
+
+// Half a cent is rounded away from zero, so that a credit mirrors its charge.
+pub fn tax_on(net: Euros, rate: Rate) -> Euros {
+  net.mul_div(rate.units, hundred_percent.units, :half_up) else panic("tax is at most the net")
+}
+
+pub data Amounts { net: Euros = 0, tax: Euros = 0 }
+
+// What a document charges at each rate. It leaves out the rates that come to nothing.
+pub type Totals { by_rate: Map<Rate, Amounts> = Map() }
+pub Totals is store.Row
+
+pub fn Totals.new() -> Totals { Totals {} }
+
+pub fn Totals.at(self, rate: Rate) -> Amounts { @by_rate.get(rate) else Amounts {} }
+
+pub fn Totals.add(edit self, rate: Rate, net: Euros, tax: Euros) {
+  before = @at(rate)
+  after = Amounts { net: before.net + net, tax: before.tax + tax }
+  if after == Amounts {} { _ = @by_rate.swap_remove(rate) } else { @by_rate[rate] = after }
+}
+
+// The same net amounts, with the tax worked out once for each rate.
+pub fn Totals.with_tax(self) -> Totals {
+  var taxed = Totals()
+  for rate, amounts in @by_rate { taxed.add(rate, amounts.net, tax_on(amounts.net, rate)) }
+  taxed
+}
+
+pub data RateTotal { rate: Rate, net: Euros, tax: Euros }
+pub RateTotal is Json
+
+// From the lowest rate to the highest.
+pub fn Totals.rows(self) -> List<RateTotal> {
+  rows = @by_rate.map((rate, amounts) => RateTotal { rate, net: amounts.net, tax: amounts.tax })
+  rows.sorted_by(row => row.rate.units)
+}

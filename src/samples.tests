@@ -1,7 +1,7 @@
 // Short ways to write the values that tests need.
 import time { Date }
 import ./invoice { Invoice, Line, Quantity }
-import ./money { Price, Rate }
+import ./money { Price, Rate, Totals }
 
 pub fn day(text: Str) -> Date { Date.parse(text) else panic("that isn't a date") }
 
@@ -11,4 +11,11 @@ pub fn sold(product: Str, quantity: Quantity, amount: Price, rate: Rate) -> Line
 
 pub fn sample_invoice(lines: [Line], discount: Price = 0, freight: Price = 0) -> Invoice {
   Invoice { customer: "Café Rosa", date: day("2026-01-15"), lines, discount, freight }
+}
+
+// Each rate's net and tax, as in "7%: 100.00 7.00; 19%: 50.00 9.50".
+pub fn shown(totals: Totals) -> Text {
+  totals.rows()
+    .map(row => "{row.rate.text().without_trailing_zeros()}%: {row.net} {row.tax}")
+    .join("; ")
 }
