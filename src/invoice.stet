@@ -1,7 +1,7 @@
 // An invoice as the billing system issued it. All of its prices are before tax.
 import json { Json }
 import time { Date }
-import ./money { Price, Rate }
+import ./money { Price, Rate, Totals }
 
 // An invoice's number, or the name of a product or a tax class. Spaces at either end are refused,
 // since they would make a product silently miss its classification.
@@ -19,5 +19,12 @@ pub Line is Json
 
 pub type Lines = List<Line> where 1 <= it.size <= 1_000, "must have 1 to 1,000 lines"
 
-pub data Invoice { customer: Name, date: Date, lines: Lines, discount: Price, freight: Price }
-  where discount <= lines.sum(line => line.amount)
+// `totals` is what the invoice really charged, which its system may have rounded in its own way.
+pub data Invoice {
+  customer: Name,
+  date: Date,
+  lines: Lines,
+  discount: Price,
+  freight: Price,
+  totals: Totals,
+} where discount <= lines.sum(line => line.amount)

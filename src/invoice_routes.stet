@@ -4,6 +4,7 @@ import json { Json }
 import time { Date }
 import server/http { Request, Response, SignedIn }
 import server/verbs { Verbs }
+import ./inputs { StatedTotals, invalid, is_future, number_taken }
 import ./invoice { Code, Invoice, Line, Lines, Name }
 import ./money { Price, RateTotal }
 import ./pricing
@@ -23,6 +24,7 @@ data NewInvoice is Json {
   lines: Lines,
   discount: Price = 0,
   freight: Price = 0,
+  totals: StatedTotals?,
 }
 
 type NewInvoices = List<NewInvoice> where it.size <= 1_000, "may have at most 1,000 invoices"
@@ -62,12 +64,20 @@ fn NewInvoice.checked(self, path: Str, now: Moment) -> Invoice {
     fail invalid("{path}.discount", "is more than the goods are worth")
   }
 
+  proper = pricing.proper_totals(pricing.positions_of(@lines, @discount, @freight))
+  totals = @totals.map(rows => inputs.totals_of(rows)) else proper
+  gap = totals.minus(proper)
+  if gap.net() != 0 or not gap.is_within(pricing.rounding_allowance(@lines.size)) {
+    fail invalid("{path}.totals", "differ from the lines by more than rounding")
+  }
+
   Invoice {
     customer: @customer,
     date: @date,
     lines: @lines,
     discount: @discount,
     freight: @freight,
+    totals,
   }
 }
 
@@ -91,18 +101,7 @@ fn show_invoice(_: SignedIn<Text>, request: Request, number: http.WithSlashes) -
       lines: invoice.lines,
       discount: invoice.discount,
       freight: invoice.freight,
-      totals: pricing.proper_totals(pricing.positions_of(invoice)).rows(),
+      totals: invoice.totals.rows(),
     }
   })
-}
-
-// Europe's day starts up to three hours before the day in UTC does.
-fn is_future(date: Date, now: Moment) -> Bool { date > time.date(now + 3h) }
-
-fn invalid(field: Str, take reason: error.Sentence) -> error.Error {
-  error.with_field(error.bad_request(reason), field)
-}
-
-fn number_taken(field: Str) -> error.Error {
-  error.with_field(error.conflict("belongs to a different document", code: "number_taken"), field)
 }

@@ -55,3 +55,21 @@ test "an invoice is shown with its totals, even if its number has a slash" {
     expect chief.get("/invoices/2026%2F2").status() == 404
   })
 }
+
+test "an invoice keeps its printed totals, if only rounding sets them apart from ours" {
+  with_server(() => {
+    chief = log_in("chief")
+    for (totals, status) in [
+      (`[{"rate":19,"net":100,"tax":19.04}]`, 400),
+      (`[{"rate":19,"net":100.01,"tax":19}]`, 400),
+      (`[{"rate":7,"net":100,"tax":19}]`, 400),
+      (`[]`, 400),
+      (`[{"rate":19,"net":100,"tax":19.03}]`, 200),
+    ] {
+      body = invoice_json("A", "2026-01-15", [tea], `,"totals":` + totals)
+      expect send_invoices(chief, [body]).status() == status
+    }
+
+    expect chief.get("/invoices/A").json_at("totals.0.tax") == "19.03"
+  })
+}

@@ -23,6 +23,7 @@ pub data Amounts { net: Euros = 0, tax: Euros = 0 }
 // What a document charges at each rate. It leaves out the rates that come to nothing.
 pub type Totals { by_rate: Map<Rate, Amounts> = Map() }
 pub Totals is store.Row
+pub Totals is Equal
 
 pub fn Totals.new() -> Totals { Totals {} }
 
@@ -32,6 +33,20 @@ pub fn Totals.add(edit self, rate: Rate, net: Euros, tax: Euros) {
   before = @at(rate)
   after = Amounts { net: before.net + net, tax: before.tax + tax }
   if after == Amounts {} { _ = @by_rate.swap_remove(rate) } else { @by_rate[rate] = after }
+}
+
+pub fn Totals.minus(self, other: Totals) -> Totals {
+  var difference = self
+  for rate, amounts in other.by_rate { difference.add(rate, -amounts.net, -amounts.tax) }
+  difference
+}
+
+// The net amount at all rates together.
+pub fn Totals.net(self) -> Euros { @by_rate.values().sum(amounts => amounts.net) }
+
+// Whether no amount is further from zero than `limit`.
+pub fn Totals.is_within(self, limit: Euros) -> Bool {
+  @by_rate.all((_, amounts) => amounts.net.abs() <= limit and amounts.tax.abs() <= limit)
 }
 
 // The same net amounts, with the tax worked out once for each rate.

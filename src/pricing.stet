@@ -2,23 +2,28 @@
 //
 // The discount and the freight are shared among the lines, and not among the rates. So a line keeps
 // its net amount when its rate is corrected, and only the tax changes.
-import ./invoice { Invoice }
-import ./money { Euros, Rate, Totals }
+import ./invoice { Lines }
+import ./money { Euros, Price, Rate, Totals }
 
 // A line of an invoice as it stands today. `goods` is its amount less its share of the discount.
 pub data Position { goods: Euros, freight: Euros, rate: Rate }
 
 pub fn Position.net(self) -> Euros { @goods + @freight }
 
-pub fn positions_of(invoice: Invoice) -> List<Position> {
+pub fn positions_of(lines: Lines, discount: Price, freight: Price) -> List<Position> {
+  require discount <= lines.sum(line => line.amount)
+
   // If all the goods are free, they share the freight equally.
-  is_free = invoice.lines.all(line => line.amount == 0)
-  weights = invoice.lines.map(line => if is_free { 1 } else { line.amount.units })
-  discounts = shares(invoice.discount, weights)
-  freights = shares(invoice.freight, weights)
-  List.filled_by(invoice.lines.size, at => {
-    line = invoice.lines[at]
-    Position { goods: line.amount - discounts[at], freight: freights[at], rate: line.rate }
+  is_free = lines.all(line => line.amount == 0)
+  weights = lines.map(line => if is_free { 1 } else { line.amount.units })
+  discounts = shares(discount, weights)
+  freights = shares(freight, weights)
+  List.filled_by(lines.size, at => {
+    Position {
+      goods: lines[at].amount - discounts[at],
+      freight: freights[at],
+      rate: lines[at].rate,
+    }
   })
 }
 
@@ -31,3 +36,7 @@ pub fn proper_totals(positions: [Position]) -> Totals {
   for position in positions { nets.add(position.rate, position.net(), 0) }
   nets.with_tax()
 }
+
+// How far another system's totals may be from ours through rounding alone. On each line it may
+// have rounded the discount, the freight and the tax the other way.
+pub fn rounding_allowance(line_count: Size) -> Euros { Euros.units(3 * line_count) }

@@ -1,6 +1,9 @@
+import ./invoice { Invoice }
 import ./samples { sample_invoice, shown, sold }
 
-fn priced(invoice: Invoice) -> Text { shown(proper_totals(positions_of(invoice))) }
+fn priced(invoice: Invoice) -> Text {
+  shown(proper_totals(positions_of(invoice.lines, invoice.discount, invoice.freight)))
+}
 
 test "the discount and the freight are shared by the value of the goods" {
   lines = [sold("tea", 10, 300, 7), sold("cups", 4, 100, 19)]

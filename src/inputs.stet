@@ -1,0 +1,31 @@
+// What the routes share for reading requests and refusing them.
+import error
+import json { Json }
+import time { Date }
+import ./money { Euros, Rate, Totals }
+
+// The goods and the freight may each be a whole Price.
+type StatedAmount = Euros where -2_000_000_000 <= it <= 2_000_000_000
+
+pub data StatedTotal { rate: Rate, net: StatedAmount, tax: StatedAmount }
+pub StatedTotal is Json
+
+// The totals that are printed on one of the billing system's documents.
+pub type StatedTotals = List<StatedTotal> where it.size <= 1_000, "may have at most 1,000 rates"
+
+pub fn totals_of(rows: StatedTotals) -> Totals {
+  var totals = Totals()
+  for row in rows { totals.add(row.rate, row.net, row.tax) }
+  totals
+}
+
+// Europe's day starts up to three hours before the day in UTC does.
+pub fn is_future(date: Date, now: Moment) -> Bool { date > time.date(now + 3h) }
+
+pub fn invalid(field: Str, take reason: error.Sentence) -> error.Error {
+  error.with_field(error.bad_request(reason), field)
+}
+
+pub fn number_taken(field: Str) -> error.Error {
+  error.with_field(error.conflict("belongs to a different document", code: "number_taken"), field)
+}
