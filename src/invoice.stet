@@ -1,4 +1,4 @@
-// An invoice as the billing system issued it. All of its prices are before tax.
+// Invoices and returns, as the billing system issued them. All prices are before tax.
 import json { Json }
 import time { Date }
 import ./money { Price, Rate, Totals }
@@ -28,3 +28,12 @@ pub data Invoice {
   freight: Price,
   totals: Totals,
 } where discount <= lines.sum(line => line.amount)
+
+// Lines are numbered from 1.
+pub data Returned { line: Int, quantity: Quantity }
+pub Returned is Json
+
+pub type ReturnedLines = List<Returned> where 1 <= it.size <= 1_000, "must have 1 to 1,000 lines"
+
+// The credit note for some goods that came back. Its totals are negative.
+pub data Return { date: Date, lines: ReturnedLines, totals: Totals }

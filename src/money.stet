@@ -35,6 +35,12 @@ pub fn Totals.add(edit self, rate: Rate, net: Euros, tax: Euros) {
   if after == Amounts {} { _ = @by_rate.swap_remove(rate) } else { @by_rate[rate] = after }
 }
 
+pub fn Totals.plus(self, other: Totals) -> Totals {
+  var sum = self
+  for rate, amounts in other.by_rate { sum.add(rate, amounts.net, amounts.tax) }
+  sum
+}
+
 pub fn Totals.minus(self, other: Totals) -> Totals {
   var difference = self
   for rate, amounts in other.by_rate { difference.add(rate, -amounts.net, -amounts.tax) }

@@ -2,13 +2,25 @@
 //
 // The discount and the freight are shared among the lines, and not among the rates. So a line keeps
 // its net amount when its rate is corrected, and only the tax changes.
-import ./invoice { Lines }
+import ./invoice { Lines, Quantity, Units }
 import ./money { Euros, Price, Rate, Totals }
 
 // A line of an invoice as it stands today. `goods` is its amount less its share of the discount.
-pub data Position { goods: Euros, freight: Euros, rate: Rate }
+pub data Position {
+  quantity: Quantity,
+  returned: Units = 0,
+  goods: Euros,
+  freight: Euros,
+  rate: Rate,
+} where 0 <= returned <= quantity and goods >= 0
 
-pub fn Position.net(self) -> Euros { @goods + @freight }
+// What the customer owes for the line, before tax. Freight isn't refunded. The refund is rounded
+// once for all that has come back, so that many small returns come to the same as one large one.
+pub fn Position.net(self) -> Euros {
+  refund = @goods.mul_div(@returned.units, @quantity.units, :half_up)
+    else panic("a refund is at most the goods")
+  @goods - refund + @freight
+}
 
 pub fn positions_of(lines: Lines, discount: Price, freight: Price) -> List<Position> {
   require discount <= lines.sum(line => line.amount)
@@ -20,6 +32,7 @@ pub fn positions_of(lines: Lines, discount: Price, freight: Price) -> List<Posit
   freights = shares(freight, weights)
   List.filled_by(lines.size, at => {
     Position {
+      quantity: lines[at].quantity,
       goods: lines[at].amount - discounts[at],
       freight: freights[at],
       rate: lines[at].rate,
