@@ -24,7 +24,7 @@ pub fn Account.credit_for(self, goods: [Returned]) -> Totals {
 
 pub fn Account.book_return(edit self, credit: Return) {
   @positions = after_return(@positions, credit.lines)
-  @booked = @booked.plus(credit.totals)
+  @booked.add_all(credit.totals)
 }
 
 fn after_return(positions: [Position], goods: [Returned]) -> List<Position> {

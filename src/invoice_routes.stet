@@ -8,6 +8,7 @@ import ./inputs { StatedTotals, invalid, is_future, number_taken }
 import ./invoice { Code, Invoice, Line, Lines, Name }
 import ./money { Price, RateTotal }
 import ./pricing
+import ./return_routes { ReturnView, return_view }
 import ./state { database }
 
 pub fn add_routes(edit router: http.Router<Text>) {
@@ -81,6 +82,7 @@ fn NewInvoice.checked(self, path: Str, now: Moment) -> Invoice {
   }
 }
 
+// `totals` is what the invoice charged, and `balance` adds the documents that have followed it.
 data InvoiceView is Json {
   number: Text,
   customer: Text,
@@ -89,6 +91,8 @@ data InvoiceView is Json {
   discount: Price,
   freight: Price,
   totals: List<RateTotal>,
+  returns: List<ReturnView>,
+  balance: List<RateTotal>,
 }
 
 fn show_invoice(_: SignedIn<Text>, request: Request, number: http.WithSlashes) -> InvoiceView {
@@ -102,6 +106,10 @@ fn show_invoice(_: SignedIn<Text>, request: Request, number: http.WithSlashes) -
       discount: invoice.discount,
       freight: invoice.freight,
       totals: invoice.totals.rows(),
+      returns: state.returns.all()
+        .under(number.text)
+        .map(row => return_view(row.key().1, row.value())),
+      balance: state.account(number.text, invoice).booked.rows(),
     }
   })
 }

@@ -9,12 +9,14 @@ import server/http
 import server/members
 import server/saved_state
 import ./invoice_routes
+import ./return_routes
 import ./staff
 import ./state { database }
 
 fn add_routes(edit router: http.Router<Text>) {
   staff.add_routes(edit router)
   invoice_routes.add_routes(edit router)
+  return_routes.add_routes(edit router)
   router.health("/healthz", () => true)
 }
 

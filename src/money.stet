@@ -35,10 +35,8 @@ pub fn Totals.add(edit self, rate: Rate, net: Euros, tax: Euros) {
   if after == Amounts {} { _ = @by_rate.swap_remove(rate) } else { @by_rate[rate] = after }
 }
 
-pub fn Totals.plus(self, other: Totals) -> Totals {
-  var sum = self
-  for rate, amounts in other.by_rate { sum.add(rate, amounts.net, amounts.tax) }
-  sum
+pub fn Totals.add_all(edit self, other: Totals) {
+  for rate, amounts in other.by_rate { @add(rate, amounts.net, amounts.tax) }
 }
 
 pub fn Totals.minus(self, other: Totals) -> Totals {

@@ -24,3 +24,16 @@ pub fn invoice_json(number: Str, date: Str, lines: [Str], rest: Str = "") -> Tex
 pub fn send_invoices(client: TestClient, invoices: [Text]) -> Reply {
   client.post("/invoices", `{"invoices":[` + invoices.join(",") + "]}")
 }
+
+// Sends back some of an invoice's first line.
+pub fn send_return(
+  client: TestClient,
+  invoice: Str,
+  number: Str,
+  quantity: Int,
+  date: Str = "2027-03-01",
+  rest: Str = "",
+) -> Reply {
+  head = `{"number":"` + number + `","date":"` + date + `","lines":[{"line":1,"quantity":`
+  client.post("/invoices/{invoice}/returns", "{head}{quantity}" + "}]" + rest + "}")
+}

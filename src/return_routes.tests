@@ -1,0 +1,71 @@
+import tasks
+import server/scenarios { TestClient }
+import ./scenes { invoice_json, log_in, send_invoices, send_return, tea, with_server }
+
+with scenarios
+
+fn with_invoice(scene: fn(TestClient)) {
+  with_server(() => {
+    chief = log_in("chief")
+    expect send_invoices(chief, [invoice_json("A", "2026-01-15", [tea])]).status() == 200
+    scene(chief)
+  })
+}
+
+test "a return that's sent again is credited once" {
+  with_invoice(chief => {
+    first = send_return(chief, "A", "R1", 4)
+    expect first.status() == 201
+    expect first.json_at("totals") == `[{"rate":19.00,"net":-40.00,"tax":-7.60}]`
+
+    again = send_return(chief, "A", "R1", 4)
+    expect again.status() == 200 and again.body == first.body
+    expect send_return(chief, "A", "R1", 5).text_at("error") == "number_taken"
+
+    invoice = chief.get("/invoices/A")
+    expect invoice.int_at("returns.size") == 1
+    expect invoice.json_at("balance") == `[{"rate":19.00,"net":60.00,"tax":11.40}]`
+  })
+}
+
+test "when two people return the same goods at once, only one is credited" {
+  with_invoice(chief => {
+    statuses = simulate(only: [], () => {
+      tasks.map_index(2, i => send_return(chief, "A", "R{i}", 6).status())
+    })
+
+    expect statuses.has(201) and statuses.has(409)
+  })
+}
+
+test "an impossible return is refused" {
+  with_invoice(chief => {
+    expect send_return(chief, "B", "R1", 1).status() == 404
+    expect send_return(chief, "A", "R1", 11).text_at("error") == "over_returned"
+    expect send_return(chief, "A", "R1", 0).text_at("field") == "lines[0].quantity"
+    for date in ["2026-01-14", "2027-03-02"] {
+      expect send_return(chief, "A", "R1", 1, date).text_at("field") == "date"
+    }
+
+    expect chief.get("/invoices/A").int_at("returns.size") == 0
+  })
+}
+
+test "a return keeps its printed totals, at any rate, if they fit the goods" {
+  with_invoice(chief => {
+    for (totals, status) in [
+      (`[{"rate":19,"net":40,"tax":7.60}]`, 400),
+      (`[{"rate":19,"net":-50,"tax":-9.50},{"rate":0,"net":10,"tax":0}]`, 400),
+      (`[{"rate":19,"net":-40.04,"tax":-7.61}]`, 400),
+      (`[{"rate":7,"net":-40,"tax":-7.60}]`, 400),
+      (`[{"rate":7,"net":-40.01,"tax":-2.80}]`, 201),
+      (`[{"rate":7,"net":-40.01,"tax":-2.80}]`, 200),
+      (`[{"rate":7,"net":-40,"tax":-2.80}]`, 409),
+    ] {
+      expect send_return(chief, "A", "R1", 4, rest: `,"totals":` + totals).status() == status
+    }
+
+    expect chief.get("/invoices/A").json_at("balance")
+      == `[{"rate":7.00,"net":-40.01,"tax":-2.80},{"rate":19.00,"net":100.00,"tax":19.00}]`
+  })
+}
