@@ -1,10 +1,15 @@
 // Where one invoice stands after all the documents that have followed it.
-import ./invoice { Invoice, Return, Returned }
-import ./money { Totals }
+import time { Date }
+import ./invoice { Invoice, Return, Returned, Units }
+import ./money { Euros, Rate, Totals }
 import ./pricing { Position, proper_totals }
 
 // `booked` is the sum of the invoice and those documents.
-pub type Account { pub readonly positions: List<Position>, pub readonly booked: Totals }
+pub type Account {
+  pub readonly positions: List<Position>,
+  pub readonly booked: Totals,
+  pub readonly last_corrected: Date? = none,
+}
 
 pub fn Account.new(invoice: Invoice) -> Account {
   positions = pricing.positions_of(invoice.lines, invoice.discount, invoice.freight)
@@ -38,4 +43,62 @@ fn after_return(positions: [Position], goods: [Returned]) -> List<Position> {
   }
 
   after
+}
+
+// A line whose rate a correction changes. `quantity` and `net` leave out what has come back.
+pub data RateChange { line: Int, quantity: Units, net: Euros, old_rate: Rate, new_rate: Rate }
+
+// `rates` has the rate of every line from now on, and `difference` is what has to be issued. That
+// may be nothing, as when the goods have all come back, or two equal lines swap their rates.
+pub data Correction { rates: List<Rate>, changes: List<RateChange>, difference: Totals }
+
+// `wanted` has the proper rate of each line that's being classified. The other lines keep the rates
+// that they have now. Returns none if the invoice needs no correction.
+pub fn Account.correction(self, wanted: [Rate?]) -> Correction? {
+  require wanted.size == @positions.size
+
+  if wanted.all(rate => rate is none) { return none }
+  rates = List.filled_by(wanted.size, at => wanted[at] else @positions[at].rate)
+  difference = proper_totals(at_rates(@positions, rates)).minus(@booked)
+  changes = rate_changes(@positions, rates)
+  if changes.is_empty() and difference.is_within(@tolerance()) { return none }
+  Correction { rates, changes, difference }
+}
+
+// Nobody is sent a document just because their invoice was rounded in another way. But once an
+// invoice has been corrected, it's held to the cent.
+fn Account.tolerance(self) -> Euros {
+  if @last_corrected is none { pricing.rounding_allowance(@positions.size) } else { 0 }
+}
+
+pub fn Account.book_correction(edit self, correction: Correction, date: Date) {
+  require correction.rates.size == @positions.size
+
+  @positions = at_rates(@positions, correction.rates)
+  @booked.add_all(correction.difference)
+  @last_corrected = date
+}
+
+fn at_rates(positions: [Position], rates: [Rate]) -> List<Position> {
+  require rates.size == positions.size
+
+  List.filled_by(positions.size, at => Position { ..positions[at], rate: rates[at] })
+}
+
+fn rate_changes(positions: [Position], rates: [Rate]) -> List<RateChange> {
+  require rates.size == positions.size
+
+  var changes = List<RateChange>()
+  for at, position in positions {
+    if rates[at] == position.rate { continue }
+    changes.push(RateChange {
+      line: at + 1,
+      quantity: position.quantity - position.returned,
+      net: position.net(),
+      old_rate: position.rate,
+      new_rate: rates[at],
+    })
+  }
+
+  changes
 }
