@@ -10,6 +10,7 @@ import server/members
 import server/saved_state
 import ./invoice_routes
 import ./return_routes
+import ./run_routes
 import ./staff
 import ./state { database }
 
@@ -17,6 +18,7 @@ fn add_routes(edit router: http.Router<Text>) {
   staff.add_routes(edit router)
   invoice_routes.add_routes(edit router)
   return_routes.add_routes(edit router)
+  run_routes.add_routes(edit router)
   router.health("/healthz", () => true)
 }
 

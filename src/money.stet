@@ -48,6 +48,12 @@ pub fn Totals.minus(self, other: Totals) -> Totals {
 // The net amount at all rates together.
 pub fn Totals.net(self) -> Euros { @by_rate.values().sum(amounts => amounts.net) }
 
+pub fn Totals.tax(self) -> Euros { @by_rate.values().sum(amounts => amounts.tax) }
+
+pub fn Totals.gross(self) -> Euros { @net() + @tax() }
+
+pub fn Totals.is_zero(self) -> Bool { @by_rate.is_empty() }
+
 // Whether no amount is further from zero than `limit`.
 pub fn Totals.is_within(self, limit: Euros) -> Bool {
   @by_rate.all((_, amounts) => amounts.net.abs() <= limit and amounts.tax.abs() <= limit)

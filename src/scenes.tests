@@ -1,6 +1,6 @@
 // Helpers for the tests that run the real server on a simulated network, disk and clock. A scene
 // starts on 2027-03-01.
-import server/scenarios { Reply, TestClient, anonymous, as_user }
+import server/scenarios { Reply, TestClient, anonymous, as_user, becomes_true }
 import ./main
 
 pub fn with_server(scene: fn()) {
@@ -36,4 +36,23 @@ pub fn send_return(
 ) -> Reply {
   head = `{"number":"` + number + `","date":"` + date + `","lines":[{"line":1,"quantity":`
   client.post("/invoices/{invoice}/returns", "{head}{quantity}" + "}]" + rest + "}")
+}
+
+// Uploads a tariff that puts tea at this rate from the start of 2026.
+pub fn send_tariff(client: TestClient, rate: Int) -> Reply {
+  classifications = `[{"product":"tea","class":"food","from":"2026-01-01"}]`
+  rates = `[{"class":"food","from":"2020-01-01","rate":` + "{rate}}]"
+  head = `{"reason":"Tea is food","classifications":`
+  client.post("/runs", head + classifications + `,"rates":` + rates + "}")
+}
+
+// Waits until the run that `started` tells of has been calculated, and returns its path.
+pub fn calculated(client: TestClient, started: Reply) -> Text {
+  path = "/runs/{started.text_at("id")}"
+  expect becomes_true(1m, () => client.get(path).text_at("status") != "calculating")
+  path
+}
+
+pub fn stage(client: TestClient, rate: Int) -> Text {
+  calculated(client, send_tariff(client, rate))
 }

@@ -3,10 +3,23 @@ import server/saved_state { Tx }
 import server/store
 import ./account { Account }
 import ./invoice { Invoice, Return }
+import ./run { Item, Run, Serials }
+import ./tariff { Tariff }
+
+pub data RunIndexes { work_due: store.Due }
+
+pub RunIndexes is store.Indexes<Text, Run> {
+  fn add_keys(edit self, _id: Text, run: Run) { @work_due.add(run.work_due) }
+}
 
 pub type State {
-  pub invoices: store.Table<Text, Invoice> = store.Table(),        // by number
+  pub invoices: store.Table<Text, Invoice> = store.Table(),  // by number
   pub returns: store.Table<(Text, Text), Return> = store.Table(),  // by invoice and own number
+  pub runs: store.Table<Text, Run, store.InMemory, RunIndexes> = store.Table(),  // by id
+  pub tariffs: store.Table<Text, Frozen<Tariff>> = store.Table(),  // by run, while it's calculated
+  pub items: store.Table<(Text, Text), Item> = store.Table(),  // by run and invoice
+  pub open_run: Text? = none,  // the run that's being calculated, or is staged
+  pub issued: Serials = Serials {},
 }
 
 pub State is store.Tables
@@ -27,7 +40,8 @@ pub State is saved_state.Stored {
   keeps_members = true
 
   fn rules(before: State, after: State, edit tx: Tx) {
-    State { invoices, returns } = after  // A new table won't compile until it's listed here.
+    // A new table won't compile until it's listed here.
+    State { invoices, returns, runs: _, tariffs: _, items: _, open_run: _, issued: _ } = after
 
     invoices_fixed = invoices.all_old_rows(before.invoices, _ => false)
     tx.guard_rule("an invoice is never edited or removed", invoices_fixed)

@@ -1,0 +1,57 @@
+// A run applies one uploaded tariff to every invoice, and stages what has to be issued.
+import json { Json }
+import time { YearMonth }
+import ./account { Correction }
+import ./money { Totals }
+
+pub table Kind          | prefix: Str {
+  credit_note           | "CN"
+  supplementary_invoice | "SI"
+}
+
+pub Kind is Json
+
+// The document that a difference calls for. One that only moves amounts between rates, and leaves
+// the price as it was, is a supplementary invoice for nothing.
+pub fn kind_for(difference: Totals) -> Kind? {
+  if difference.is_zero() { return none }
+  if difference.gross() < 0 { :credit_note } else { :supplementary_invoice }
+}
+
+// Each kind is numbered from 1, in a series of its own.
+pub data Number { kind: Kind, serial: Int }
+
+pub fn Number.text(self) -> Text { "{@kind.prefix}-{@serial.zero_pad(6)}" }
+
+// The last serial that has been used in each series.
+pub data Serials { credit_notes: Int = 0, supplementary_invoices: Int = 0 }
+
+pub fn Serials.next(edit self, kind: Kind) -> Number {
+  edit last = match kind {
+    :credit_note => @credit_notes
+    :supplementary_invoice => @supplementary_invoices
+  }
+
+  last += 1
+  Number { kind, serial: last }
+}
+
+// What a run does to one invoice. It has no number if there's nothing to issue.
+pub data Item { correction: Correction, period: YearMonth, number: Number? }
+
+// `by` is a member's id.
+pub data Signature { by: Text, at: Moment }
+pub Signature is Json
+
+pub type Status = calculating(last_invoice: Text) | staged | nothing_to_correct
+
+// The run's documents have the serials after `first`, up to and including `last`. `work_due` is set
+// for as long as it has work to do in the background.
+pub data Run {
+  reason: Text,
+  uploaded: Signature,
+  status: Status,
+  first: Serials,
+  last: Serials,
+  work_due: Moment?,
+}

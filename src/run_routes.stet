@@ -1,0 +1,72 @@
+// Uploading a tariff, and following the run that it starts.
+import error
+import json { Json }
+import server/http { Request, Response, SignedIn }
+import server/jobs
+import server/verbs { Verbs }
+import ./inputs { invalid }
+import ./invoice { Name }
+import ./run { Run, Signature }
+import ./runs
+import ./state { database }
+import ./tariff { BadTariff, Classification, DatedRate, Tariff, max_dates }
+
+pub fn add_routes(edit router: http.Router<Text>) {
+  router.read("GET /runs/:id", show_run)
+  router.with(http.Options { max_body: 8_000_000, cpu: 2s }, group => {
+    group.write("POST /runs", start_run)
+  })
+
+  router.background(() => jobs.when_due(database, s => s.runs.times(it => it.work_due), runs.work))
+}
+
+data RunView is Json {
+  id: Text,
+  reason: Text,
+  status: Text,
+  uploaded: Signature,
+  credit_notes: Int,
+  supplementary_invoices: Int,
+}
+
+fn run_view(id: Str, run: Run) -> RunView {
+  RunView {
+    id,
+    reason: run.reason,
+    status: match run.status {
+      :calculating(_) => "calculating"
+      :staged => "staged"
+      :nothing_to_correct => "nothing_to_correct"
+    },
+    uploaded: run.uploaded,
+    credit_notes: run.last.credit_notes - run.first.credit_notes,
+    supplementary_invoices: run.last.supplementary_invoices - run.first.supplementary_invoices,
+  }
+}
+
+type Classifications = List<Classification> where it.size > 0, "can't be empty"
+data Upload is Json { reason: Name, classifications: Classifications, rates: List<DatedRate> }
+
+fn start_run(caller: SignedIn<Text>, request: Request, upload: Upload) -> Response {
+  tariff = Frozen.of(Tariff(upload.classifications, upload.rates) catch e { fail refusal(e) })
+  database.write(request, caller, (state, tx) => {
+    id = runs.start(edit state, edit tx, upload.reason, tariff)
+    http.json_of(202, run_view(id, error.found(state.runs.get(id))))
+  })
+}
+
+fn refusal(problem: BadTariff) -> error.Error {
+  match problem {
+    :rate_repeated(index) => invalid("rates[{index}].from", "is given twice for this class")
+    :too_many_rates(index) => invalid("rates[{index}].class", "has over {max_dates} dates")
+    :classification_repeated(index) =>
+      invalid("classifications[{index}].from", "is given twice for this product")
+    :too_many_classifications(index) =>
+      invalid("classifications[{index}].product", "has over {max_dates} dates")
+    :no_rate(index) => invalid("classifications[{index}].class", "has no rate on that date")
+  }
+}
+
+fn show_run(_: SignedIn<Text>, request: Request, id: Str) -> RunView {
+  database.read(request, state => run_view(id, error.found(state.runs.get(id))))
+}

@@ -1,0 +1,53 @@
+import server/scenarios
+import ./scenes { invoice_json, log_in, send_invoices, send_tariff, stage, tea, with_server }
+
+with scenarios
+
+test "a run stages a document for each invoice that it changes" {
+  with_server(() => {
+    chief = log_in("chief")
+    _ = send_invoices(chief, [
+      invoice_json("too much", "2026-01-15", [tea]),
+      invoice_json("too little", "2026-01-15", [tea.replace("19", "0")]),
+      invoice_json("right", "2026-01-15", [tea.replace("19", "7")]),
+      invoice_json("too early", "2025-12-31", [tea]),
+      invoice_json("other goods", "2026-01-15", [tea.replace("tea", "cups")]),
+    ])
+
+    run = chief.get(stage(chief, 7))
+    expect run.text_at("status") == "staged"
+    expect run.int_at("credit_notes") == 1 and run.int_at("supplementary_invoices") == 1
+    expect send_tariff(chief, 7).text_at("error") == "run_open"
+  })
+}
+
+test "a run that finds nothing doesn't hold up the next" {
+  with_server(() => {
+    chief = log_in("chief")
+    _ = send_invoices(chief, [invoice_json("A", "2026-01-15", [tea])])
+    expect chief.get(stage(chief, 19)).text_at("status") == "nothing_to_correct"
+    expect chief.get(stage(chief, 7)).text_at("status") == "staged"
+  })
+}
+
+test "a run of several batches misses no invoice" {
+  with_server(() => {
+    chief = log_in("chief")
+    for batch in 0..3 {
+      invoices = List.filled_by(700, i => invoice_json("{batch}-{i}", "2026-01-15", [tea]))
+      expect send_invoices(chief, invoices).status() == 200
+    }
+
+    expect chief.get(stage(chief, 7)).int_at("credit_notes") == 2_100
+  })
+}
+
+test "an upload with a class that has no rate starts no run" {
+  with_server(() => {
+    chief = log_in("chief")
+    classifications = `"classifications":[{"product":"tea","class":"food","from":"2026-01-01"}]`
+    refused = chief.post("/runs", `{"reason":"audit","rates":[],` + classifications + "}")
+    expect refused.status() == 400 and refused.text_at("field") == "classifications[0].class"
+    expect send_tariff(chief, 7).status() == 202
+  })
+}
