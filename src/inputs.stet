@@ -2,6 +2,7 @@
 import error
 import json { Json }
 import time { Date }
+import server/http
 import ./money { Euros, Rate, Totals }
 
 // The goods and the freight may each be a whole Price.
@@ -29,3 +30,9 @@ pub fn invalid(field: Str, take reason: error.Sentence) -> error.Error {
 pub fn number_taken(field: Str) -> error.Error {
   error.with_field(error.conflict("belongs to a different document", code: "number_taken"), field)
 }
+
+pub type PageSize = Int where 1 <= it <= 1_000
+
+// `from` is the previous page's `next`.
+pub data Paging { from: Text = "", limit: PageSize = 100 }
+pub Paging is http.Query

@@ -55,3 +55,6 @@ pub data Run {
   last: Serials,
   work_due: Moment?,
 }
+
+// Whether the run's items are complete, and still stand.
+pub fn Run.has_result(self) -> Bool { @status is :staged }

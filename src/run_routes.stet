@@ -4,15 +4,18 @@ import json { Json }
 import server/http { Request, Response, SignedIn }
 import server/jobs
 import server/verbs { Verbs }
-import ./inputs { invalid }
+import ./documents { DocumentPage }
+import ./inputs { Paging, invalid }
 import ./invoice { Name }
 import ./run { Run, Signature }
 import ./runs
 import ./state { database }
+import ./summary { PeriodTotal }
 import ./tariff { BadTariff, Classification, DatedRate, Tariff, max_dates }
 
 pub fn add_routes(edit router: http.Router<Text>) {
   router.read("GET /runs/:id", show_run)
+  router.read("GET /runs/:id/documents", list_documents)
   router.with(http.Options { max_body: 8_000_000, cpu: 2s }, group => {
     group.write("POST /runs", start_run)
   })
@@ -27,9 +30,10 @@ data RunView is Json {
   uploaded: Signature,
   credit_notes: Int,
   supplementary_invoices: Int,
+  periods: List<PeriodTotal>,
 }
 
-fn run_view(id: Str, run: Run) -> RunView {
+fn run_view(id: Str, run: Run, take periods: List<PeriodTotal>) -> RunView {
   RunView {
     id,
     reason: run.reason,
@@ -41,6 +45,7 @@ fn run_view(id: Str, run: Run) -> RunView {
     uploaded: run.uploaded,
     credit_notes: run.last.credit_notes - run.first.credit_notes,
     supplementary_invoices: run.last.supplementary_invoices - run.first.supplementary_invoices,
+    periods,
   }
 }
 
@@ -51,7 +56,7 @@ fn start_run(caller: SignedIn<Text>, request: Request, upload: Upload) -> Respon
   tariff = Frozen.of(Tariff(upload.classifications, upload.rates) catch e { fail refusal(e) })
   database.write(request, caller, (state, tx) => {
     id = runs.start(edit state, edit tx, upload.reason, tariff)
-    http.json_of(202, run_view(id, error.found(state.runs.get(id))))
+    http.json_of(202, run_view(id, error.found(state.runs.get(id)), []))
   })
 }
 
@@ -68,5 +73,14 @@ fn refusal(problem: BadTariff) -> error.Error {
 }
 
 fn show_run(_: SignedIn<Text>, request: Request, id: Str) -> RunView {
-  database.read(request, state => run_view(id, error.found(state.runs.get(id))))
+  database.read(request, state => {
+    run = error.found(state.runs.get(id))
+    run_view(id, run, documents.periods(state, id, run))
+  })
+}
+
+fn list_documents(_: SignedIn<Text>, request: Request, id: Str, paging: Paging) -> DocumentPage {
+  database.read(request, state => {
+    documents.page(state, id, error.found(state.runs.get(id)), paging.from, paging.limit)
+  })
 }

@@ -1,0 +1,82 @@
+// Credit notes and supplementary invoices, as they're shown.
+import json { Json }
+import time { Date, YearMonth }
+import ./invoice { Units }
+import ./money { Euros, Rate, RateTotal }
+import ./run { Item, Kind, Run }
+import ./state { State }
+import ./summary { PeriodTotal, Summary }
+
+pub data DocumentLine {
+  line: Int,
+  product: Text,
+  quantity: Units,
+  net: Euros,
+  old_rate: Rate,
+  new_rate: Rate,
+}
+
+// `total` is what the customer has to pay, so it's negative on a credit note.
+pub data Document {
+  kind: Kind,
+  run: Text,
+  reason: Text,
+  customer: Text,
+  invoice: Text,
+  invoice_date: Date,
+  period: YearMonth,
+  lines: List<DocumentLine>,
+  totals: List<RateTotal>,
+  total: Euros,
+}
+
+pub Document is Json
+
+// Returns none if the item has nothing to issue.
+pub fn document(state: State, key: (Text, Text), item: Item) -> Document? {
+  number = try item.number
+  (run_id, invoice_number) = key
+  run = state.runs.get(run_id) else panic("a run is never removed")
+  invoice = state.invoices.get(invoice_number) else panic("an invoice is never removed")
+  Document {
+    kind: number.kind,
+    run: run_id,
+    reason: run.reason,
+    customer: invoice.customer,
+    invoice: invoice_number,
+    invoice_date: invoice.date,
+    period: item.period,
+    lines: item.correction.changes.map(change => DocumentLine {
+      line: change.line,
+      product: invoice.lines[change.line - 1].product,
+      quantity: change.quantity,
+      net: change.net,
+      old_rate: change.old_rate,
+      new_rate: change.new_rate,
+    }),
+    totals: item.correction.difference.rows(),
+    total: item.correction.difference.gross(),
+  }
+}
+
+pub data DocumentPage { documents: List<Document>, next: Text? }
+pub DocumentPage is Json { writes_null = true }
+
+// In the order of their invoices' numbers.
+pub fn page(state: State, run_id: Str, run: Run, cursor: Str, limit: Int) -> DocumentPage {
+  if not run.has_result() { return DocumentPage { documents: [], next: none } }
+  found =
+    state.items.all().under(run_id).page(cursor, limit, (key, item) => document(state, key, item))
+  DocumentPage { documents: found.items, next: found.next }
+}
+
+pub fn periods(state: State, run_id: Str, run: Run) -> List<PeriodTotal> {
+  if not run.has_result() { return [] }
+  var summary = Summary()
+  for row in state.items.all().under(run_id) {
+    item = row.value()
+    if item.number is not none { summary.add(item.period, item.correction.difference) }
+  }
+
+  summary.rows()
+}

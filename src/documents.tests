@@ -1,0 +1,50 @@
+import server/scenarios
+import ./scenes { invoice_json, log_in, send_invoices, send_return, stage, tea, with_server }
+
+with scenarios
+
+test "a staged credit note shows the goods that the customer kept" {
+  with_server(() => {
+    chief = log_in("chief")
+    cups = `{"product":"cups","quantity":4,"amount":300,"rate":19}`
+    shared_costs = `,"discount":40,"freight":20`
+    _ = send_invoices(chief, [invoice_json("A", "2026-01-15", [tea, cups], shared_costs)])
+    _ = send_return(chief, "A", "R1", 4)
+
+    // The tea is 100.00, less 10.00 of discount, less 36.00 returned, plus 5.00 of freight.
+    page = chief.get("{stage(chief, 7)}/documents")
+    expect page.text_at("documents.0.kind") == "credit_note"
+    expect page.json_at("documents.0.lines")
+      == `[{"line":1,"product":"tea","quantity":6.000,"net":59.00,"old_rate":19.00,"new_rate":7.00}]`
+    expect page.json_at("documents.0.totals")
+      == `[{"rate":7.00,"net":59.00,"tax":4.13},{"rate":19.00,"net":-59.00,"tax":-11.21}]`
+    expect page.json_at("documents.0.total") == "-7.08"
+  })
+}
+
+test "the summary has each month that has a document, and the pages have each document" {
+  with_server(() => {
+    chief = log_in("chief")
+    _ = send_invoices(chief, [
+      invoice_json("A", "2026-02-01", [tea]),
+      invoice_json("B", "2026-03-01", [tea]),
+      invoice_json("C", "2026-01-31", [tea]),
+      invoice_json("D", "2026-02-28", [tea.replace("19", "0")]),
+    ])
+
+    _ = send_return(chief, "B", "R1", 10)
+    path = stage(chief, 7)
+    run = chief.get(path)
+    expect run.int_at("periods.size") == 2
+    expect run.text_at("periods.0.period") == "2026-01" and run.json_at("periods.0.tax") == "-12.00"
+    expect run.text_at("periods.1.period") == "2026-02" and run.json_at("periods.1.tax") == "-5.00"
+    expect run.json_at("periods.1.totals.1") == `{"rate":7.00,"net":200.00,"tax":14.00}`
+
+    first = chief.get("{path}/documents?limit=2")
+    expect first.text_at("documents.0.invoice") == "A"
+      and first.text_at("documents.1.invoice") == "C"
+    second = chief.get("{path}/documents?limit=2&from={first.text_at("next")}")
+    expect second.text_at("documents.0.kind") == "supplementary_invoice"
+    expect second.int_at("documents.size") == 1 and second.json_at("next") == "null"
+  })
+}
