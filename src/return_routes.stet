@@ -9,6 +9,7 @@ import ./inputs { StatedTotals, invalid, is_future, number_taken }
 import ./invoice { Code, Return, Returned, ReturnedLines }
 import ./money { RateTotal, Totals }
 import ./pricing
+import ./runs
 import ./state { database }
 
 const max_returns_per_invoice = 1_000
@@ -49,6 +50,7 @@ fn record_return(
     totals = new.checked_totals(state.account(number.text, invoice))
     credit = Return { date: new.date, lines: new.lines, totals }
     state.returns.insert(key, credit)
+    runs.notice_return(edit state, tx, number.text)
     http.json_of(201, return_view(new.number, credit))
   })
 }

@@ -43,7 +43,8 @@ pub data Item { correction: Correction, period: YearMonth, number: Number? }
 pub data Signature { by: Text, at: Moment }
 pub Signature is Json
 
-pub type Status = calculating(last_invoice: Text) | staged | nothing_to_correct
+// A run is stale if goods came back on one of its invoices before it was accepted.
+pub type Status = calculating(last_invoice: Text) | staged | nothing_to_correct | discarded | stale
 
 // The run's documents have the serials after `first`, up to and including `last`. `work_due` is set
 // for as long as it has work to do in the background.
@@ -55,6 +56,10 @@ pub data Run {
   last: Serials,
   work_due: Moment?,
 }
+
+pub fn Run.is_open(self) -> Bool { @status is :calculating(_) | :staged }
+
+pub fn Run.is_abandoned(self) -> Bool { @status is :discarded | :stale }
 
 // Whether the run's items are complete, and still stand.
 pub fn Run.has_result(self) -> Bool { @status is :staged }

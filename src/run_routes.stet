@@ -16,6 +16,7 @@ import ./tariff { BadTariff, Classification, DatedRate, Tariff, max_dates }
 pub fn add_routes(edit router: http.Router<Text>) {
   router.read("GET /runs/:id", show_run)
   router.read("GET /runs/:id/documents", list_documents)
+  router.write("POST /runs/:id/discard", discard_run)
   router.with(http.Options { max_body: 8_000_000, cpu: 2s }, group => {
     group.write("POST /runs", start_run)
   })
@@ -41,6 +42,8 @@ fn run_view(id: Str, run: Run, take periods: List<PeriodTotal>) -> RunView {
       :calculating(_) => "calculating"
       :staged => "staged"
       :nothing_to_correct => "nothing_to_correct"
+      :discarded => "discarded"
+      :stale => "stale"
     },
     uploaded: run.uploaded,
     credit_notes: run.last.credit_notes - run.first.credit_notes,
@@ -70,6 +73,13 @@ fn refusal(problem: BadTariff) -> error.Error {
       invalid("classifications[{index}].product", "has over {max_dates} dates")
     :no_rate(index) => invalid("classifications[{index}].class", "has no rate on that date")
   }
+}
+
+fn discard_run(caller: SignedIn<Text>, request: Request, id: Str) -> Response {
+  database.write(request, caller, (state, tx) => {
+    runs.discard(edit state, tx, id)
+    http.empty(204)
+  })
 }
 
 fn show_run(_: SignedIn<Text>, request: Request, id: Str) -> RunView {

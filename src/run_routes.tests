@@ -1,5 +1,7 @@
-import server/scenarios
-import ./scenes { invoice_json, log_in, send_invoices, send_tariff, stage, tea, with_server }
+import server/scenarios { becomes_true, stored_rows }
+import ./scenes {
+  invoice_json, log_in, send_invoices, send_return, send_tariff, stage, tea, with_server,
+}
 
 with scenarios
 
@@ -49,5 +51,38 @@ test "an upload with a class that has no rate starts no run" {
     refused = chief.post("/runs", `{"reason":"audit","rates":[],` + classifications + "}")
     expect refused.status() == 400 and refused.text_at("field") == "classifications[0].class"
     expect send_tariff(chief, 7).status() == 202
+  })
+}
+
+test "a discarded run leaves nothing behind" {
+  with_server(() => {
+    chief = log_in("chief")
+    _ = send_invoices(chief, [invoice_json("A", "2026-01-15", [tea])])
+    path = stage(chief, 7)
+    expect not stored_rows("items").is_empty()
+    for _ in 0..2 { expect chief.post("{path}/discard", "").status() == 204 }
+
+    run = chief.get(path)
+    expect run.text_at("status") == "discarded" and run.int_at("credit_notes") == 0
+    expect chief.get("{path}/documents").int_at("documents.size") == 0
+    expect becomes_true(1m, () => stored_rows("items").is_empty())
+    expect chief.get(stage(chief, 7)).int_at("credit_notes") == 1
+  })
+}
+
+test "a return makes a run stale, but only if the run corrects its invoice" {
+  with_server(() => {
+    chief = log_in("chief")
+    _ = send_invoices(chief, [
+      invoice_json("A", "2026-01-15", [tea]),
+      invoice_json("B", "2026-01-15", [tea.replace("tea", "cups")]),
+    ])
+
+    path = stage(chief, 7)
+    _ = send_return(chief, "B", "R1", 4)
+    expect chief.get(path).text_at("status") == "staged"
+    _ = send_return(chief, "A", "R2", 4)
+    expect chief.get(path).text_at("status") == "stale"
+    expect chief.get(stage(chief, 7)).json_at("periods.0.tax") == "-7.20"
   })
 }

@@ -5,7 +5,7 @@
 import error
 import server/saved_state { Tx }
 import ./invoice { Invoice }
-import ./run { Item, Run, Signature, kind_for }
+import ./run { Item, Run, Signature, Status, kind_for }
 import ./state { State }
 import ./tariff { Tariff }
 
@@ -34,29 +34,69 @@ pub fn start(edit state: State, edit tx: Tx, reason: Str, take tariff: Frozen<Ta
   id
 }
 
+// Discarding a run that has already been abandoned changes nothing.
+pub fn discard(edit state: State, tx: Tx, id: Str) {
+  run = error.found(state.runs.get(id))
+  if run.is_abandoned() { return }
+  if not run.is_open() {
+    fail error.conflict("the run has already ended", code: "run_ended")
+  }
+
+  abandon(edit state, tx, id, :discarded)
+}
+
+// Call this when goods come back. What the open run has staged for their invoice would credit the
+// tax on them a second time, so that run can no longer be accepted.
+pub fn notice_return(edit state: State, tx: Tx, invoice_number: Str) {
+  id = state.open_run else return
+  if state.items.has((id, invoice_number)) { abandon(edit state, tx, id, :stale) }
+}
+
+fn abandon(edit state: State, tx: Tx, id: Str, status: Status) {
+  run = state.runs.get(id) else panic("a run is never removed")
+  state.runs.put(id, Run { ..run, status, last: run.first, work_due: tx.now })
+  state.tariffs.remove(id)
+  state.open_run = none
+}
+
 // Does the next batch of a run's background work.
 pub fn work(edit state: State, edit tx: Tx, id: Str) {
   var run = state.runs.get(id) else panic("a run that's due is there")
-  :calculating(last_invoice) = run.status else panic("only a run that's calculating has work")
+  has_more = match run.status {
+    :calculating(last_invoice) => calculate_batch(edit state, id, edit run, last_invoice)
+    :discarded | :stale => remove_batch(edit state, id)
+    :staged | :nothing_to_correct => panic("a run that has its result has no work")
+  }
+
+  run.work_due = if has_more { tx.now + 1ms } else { none }
+  state.runs.put(id, run)
+}
+
+// Returns whether there may be more to do.
+fn remove_batch(edit state: State, id: Str) -> Bool {
+  not state.items.remove_range(:under(id), limit: invoices_per_batch).is_empty()
+}
+
+// Returns whether there may be more to do.
+fn calculate_batch(edit state: State, id: Str, edit run: Run, last_invoice: Str) -> Bool {
   tariff = state.tariffs.get(id) else panic("a run keeps its tariff while it's calculated")
   batch = next_batch(state, last_invoice)
   for (number, invoice) in batch { stage(edit state, id, edit run, tariff, number, invoice) }
 
   if batch.last() is some((number, _)) {
     run.status = :calculating(number)
-    run.work_due = tx.now + 1ms
-  } else {
-    state.tariffs.remove(id)
-    run.work_due = none
-    if state.items.count_under(id) > 0 {
-      run.status = :staged
-    } else {
-      run.status = :nothing_to_correct
-      state.open_run = none
-    }
+    return true
   }
 
-  state.runs.put(id, run)
+  state.tariffs.remove(id)
+  if state.items.count_under(id) > 0 {
+    run.status = :staged
+  } else {
+    run.status = :nothing_to_correct
+    state.open_run = none
+  }
+
+  false
 }
 
 fn next_batch(state: State, last_invoice: Str) -> List<(Text, Invoice)> {
