@@ -16,8 +16,11 @@ pub data DocumentLine {
   new_rate: Rate,
 }
 
-// `total` is what the customer has to pay, so it's negative on a credit note.
+// It has a number and a date once it's been issued. `total` is what the customer has to pay,
+// so it's negative on a credit note.
 pub data Document {
+  number: Text?,
+  issued_on: Date?,
   kind: Kind,
   run: Text,
   reason: Text,
@@ -36,9 +39,12 @@ pub Document is Json
 pub fn document(state: State, key: (Text, Text), item: Item) -> Document? {
   number = try item.number
   (run_id, invoice_number) = key
-  run = state.runs.get(run_id) else panic("a run is never removed")
+  run = state.run(run_id)
   invoice = state.invoices.get(invoice_number) else panic("an invoice is never removed")
+  issued_on = run.issued_on()
   Document {
+    number: if issued_on is none { none } else { number.text() },
+    issued_on,
     kind: number.kind,
     run: run_id,
     reason: run.reason,

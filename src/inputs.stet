@@ -31,8 +31,10 @@ pub fn number_taken(field: Str) -> error.Error {
   error.with_field(error.conflict("belongs to a different document", code: "number_taken"), field)
 }
 
+pub const usual_page_size = 100
+
 pub type PageSize = Int where 1 <= it <= 1_000
 
 // `from` is the previous page's `next`.
-pub data Paging { from: Text = "", limit: PageSize = 100 }
+pub data Paging { from: Text = "", limit: PageSize = usual_page_size }
 pub Paging is http.Query

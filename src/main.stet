@@ -12,7 +12,7 @@ import ./invoice_routes
 import ./return_routes
 import ./run_routes
 import ./staff
-import ./state { database }
+import ./state { chief_role, database }
 
 fn add_routes(edit router: http.Router<Text>) {
   staff.add_routes(edit router)
@@ -30,12 +30,12 @@ fn main() {
   system.private_file_modes()  // so that this machine's other users can't read what it saves
   host = settings.host("HOST") else "127.0.0.1"
   port = settings.port("PORT") else 8080
-  http_config = http.Config { max_body: 65_536 }
+  http_config = http.Config { max_body: 65_536, staff_role: chief_role, logged_params: ["id"] }
 
   // Check the settings first, since opening the data may upgrade it, and that can't be undone.
   http_config.validate(host)
   with saved_state.Store = database.open() {
-    members.add_admin_from_env("CHIEF_NAME", "CHIEF_PASSWORD", database)
+    members.add_admin_from_env("CHIEF_NAME", "CHIEF_PASSWORD", database, role: chief_role)
     cores.each(config.core_count(port), _ => {
       http.serve(
         host,

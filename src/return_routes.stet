@@ -63,10 +63,18 @@ fn NewReturn.repeats(self, known: Return) -> Bool {
 // What the return credits: the totals that it states, or else ours.
 fn NewReturn.checked_totals(self, account: Account) -> Totals {
   worth = account.credit_for(@lines) catch e { fail refusal(e) }
-  stated = inputs.totals_of(@totals else return worth)
+  rows = @totals else {
+    // Its credit note came before the correction, so it can't have been at the rates of today.
+    if account.last_corrected is some(corrected) and @date < corrected {
+      fail invalid("totals", "are needed, since the invoice was corrected after this date")
+    }
+
+    return worth
+  }
 
   // The rates aren't compared with the invoice's. A credit note at the wrong rate was still
   // issued, and a correction has to know what it really gave back.
+  stated = inputs.totals_of(rows)
   allowance = pricing.rounding_allowance(@lines.size)
   if stated.rows().any(row => row.net > 0 or row.tax > 0) {
     fail invalid("totals", "must be negative, since they're a credit")

@@ -1,6 +1,6 @@
 // A run applies one uploaded tariff to every invoice, and stages what has to be issued.
 import json { Json }
-import time { YearMonth }
+import time { Date, YearMonth }
 import ./account { Correction }
 import ./money { Totals }
 
@@ -44,7 +44,13 @@ pub data Signature { by: Text, at: Moment }
 pub Signature is Json
 
 // A run is stale if goods came back on one of its invoices before it was accepted.
-pub type Status = calculating(last_invoice: Text) | staged | nothing_to_correct | discarded | stale
+pub type Status =
+  | calculating(last_invoice: Text)
+  | staged
+  | accepted(Signature)
+  | nothing_to_correct
+  | discarded
+  | stale
 
 // The run's documents have the serials after `first`, up to and including `last`. `work_due` is set
 // for as long as it has work to do in the background.
@@ -59,7 +65,13 @@ pub data Run {
 
 pub fn Run.is_open(self) -> Bool { @status is :calculating(_) | :staged }
 
+// The date that the run's documents bear, once they've been issued.
+pub fn Run.issued_on(self) -> Date? {
+  :accepted(signature) = @status else return none
+  time.date(signature.at)
+}
+
 pub fn Run.is_abandoned(self) -> Bool { @status is :discarded | :stale }
 
 // Whether the run's items are complete, and still stand.
-pub fn Run.has_result(self) -> Bool { @status is :staged }
+pub fn Run.has_result(self) -> Bool { @status is :staged | :accepted(_) }

@@ -1,10 +1,10 @@
 // Uploading a tariff, and following the run that it starts.
 import error
 import json { Json }
-import server/http { Request, Response, SignedIn }
+import server/http { Request, Response, SignedIn, Staff }
 import server/jobs
 import server/verbs { Verbs }
-import ./documents { DocumentPage }
+import ./documents { Document, DocumentPage }
 import ./inputs { Paging, invalid }
 import ./invoice { Name }
 import ./run { Run, Signature }
@@ -16,6 +16,7 @@ import ./tariff { BadTariff, Classification, DatedRate, Tariff, max_dates }
 pub fn add_routes(edit router: http.Router<Text>) {
   router.read("GET /runs/:id", show_run)
   router.read("GET /runs/:id/documents", list_documents)
+  router.write("POST /runs/:id/accept", accept_run)
   router.write("POST /runs/:id/discard", discard_run)
   router.with(http.Options { max_body: 8_000_000, cpu: 2s }, group => {
     group.write("POST /runs", start_run)
@@ -29,6 +30,7 @@ data RunView is Json {
   reason: Text,
   status: Text,
   uploaded: Signature,
+  accepted: Signature?,
   credit_notes: Int,
   supplementary_invoices: Int,
   periods: List<PeriodTotal>,
@@ -41,11 +43,13 @@ fn run_view(id: Str, run: Run, take periods: List<PeriodTotal>) -> RunView {
     status: match run.status {
       :calculating(_) => "calculating"
       :staged => "staged"
+      :accepted(_) => "accepted"
       :nothing_to_correct => "nothing_to_correct"
       :discarded => "discarded"
       :stale => "stale"
     },
     uploaded: run.uploaded,
+    accepted: if run.status is :accepted(signature) { signature } else { none },
     credit_notes: run.last.credit_notes - run.first.credit_notes,
     supplementary_invoices: run.last.supplementary_invoices - run.first.supplementary_invoices,
     periods,
@@ -59,7 +63,7 @@ fn start_run(caller: SignedIn<Text>, request: Request, upload: Upload) -> Respon
   tariff = Frozen.of(Tariff(upload.classifications, upload.rates) catch e { fail refusal(e) })
   database.write(request, caller, (state, tx) => {
     id = runs.start(edit state, edit tx, upload.reason, tariff)
-    http.json_of(202, run_view(id, error.found(state.runs.get(id)), []))
+    http.json_of(202, run_view(id, state.run(id), []))
   })
 }
 
@@ -73,6 +77,31 @@ fn refusal(problem: BadTariff) -> error.Error {
       invalid("classifications[{index}].product", "has over {max_dates} dates")
     :no_rate(index) => invalid("classifications[{index}].class", "has no rate on that date")
   }
+}
+
+// The run, and the first page of its documents.
+data Acceptance { run: RunView, documents: List<Document>, next: Text? }
+Acceptance is Json { writes_null = true }
+
+fn accept_run(chief: Staff<Text>, request: Request, id: Str) -> Response {
+  // Adding up a large run would hold up other writers, so it's done first. A staged run's items
+  // can't change, unless it's abandoned, and then `accept` refuses it.
+  periods = database.read(request, state => {
+    run = error.found(state.runs.get(id))
+    runs.check_acceptable(run)
+    documents.periods(state, id, run)
+  })
+
+  database.write(request, chief, (state, tx) => {
+    runs.accept(edit state, tx, id)
+    run = state.run(id)
+    page = documents.page(state, id, run, "", inputs.usual_page_size)
+    http.json_of(200, Acceptance {
+      run: run_view(id, run, periods),
+      documents: page.documents,
+      next: page.next,
+    })
+  })
 }
 
 fn discard_run(caller: SignedIn<Text>, request: Request, id: Str) -> Response {

@@ -34,13 +34,36 @@ pub fn start(edit state: State, edit tx: Tx, reason: Str, take tariff: Frozen<Ta
   id
 }
 
+// Issues all of a staged run's documents at once, since an item counts as soon as its run is
+// accepted. Accepting it again changes nothing.
+pub fn accept(edit state: State, tx: Tx, id: Str) {
+  run = error.found(state.runs.get(id))
+  check_acceptable(run)
+  if run.status is :accepted(_) { return }
+  state.runs.put(id, Run { ..run, status: :accepted(Signature { by: tx.user_id, at: tx.now }) })
+  state.issued = run.last
+  state.open_run = none
+}
+
+pub fn check_acceptable(run: Run) {
+  match run.status {
+    :staged | :accepted(_) => {}
+    :calculating(_) =>
+      fail error.conflict("the run is still being calculated", code: "run_calculating")
+    :stale => fail error.conflict("goods have come back, so upload it again", code: "run_stale")
+    :nothing_to_correct | :discarded => fail run_ended()
+  }
+}
+
+fn run_ended() -> error.Error {
+  error.conflict("the run has already ended", code: "run_ended")
+}
+
 // Discarding a run that has already been abandoned changes nothing.
 pub fn discard(edit state: State, tx: Tx, id: Str) {
   run = error.found(state.runs.get(id))
   if run.is_abandoned() { return }
-  if not run.is_open() {
-    fail error.conflict("the run has already ended", code: "run_ended")
-  }
+  if not run.is_open() { fail run_ended() }
 
   abandon(edit state, tx, id, :discarded)
 }
@@ -53,7 +76,7 @@ pub fn notice_return(edit state: State, tx: Tx, invoice_number: Str) {
 }
 
 fn abandon(edit state: State, tx: Tx, id: Str, status: Status) {
-  run = state.runs.get(id) else panic("a run is never removed")
+  run = state.run(id)
   state.runs.put(id, Run { ..run, status, last: run.first, work_due: tx.now })
   state.tariffs.remove(id)
   state.open_run = none
@@ -61,11 +84,11 @@ fn abandon(edit state: State, tx: Tx, id: Str, status: Status) {
 
 // Does the next batch of a run's background work.
 pub fn work(edit state: State, edit tx: Tx, id: Str) {
-  var run = state.runs.get(id) else panic("a run that's due is there")
+  var run = state.run(id)
   has_more = match run.status {
     :calculating(last_invoice) => calculate_batch(edit state, id, edit run, last_invoice)
     :discarded | :stale => remove_batch(edit state, id)
-    :staged | :nothing_to_correct => panic("a run that has its result has no work")
+    :staged | :accepted(_) | :nothing_to_correct => panic("a run that has its result has no work")
   }
 
   run.work_due = if has_more { tx.now + 1ms } else { none }
@@ -81,7 +104,9 @@ fn remove_batch(edit state: State, id: Str) -> Bool {
 fn calculate_batch(edit state: State, id: Str, edit run: Run, last_invoice: Str) -> Bool {
   tariff = state.tariffs.get(id) else panic("a run keeps its tariff while it's calculated")
   batch = next_batch(state, last_invoice)
-  for (number, invoice) in batch { stage(edit state, id, edit run, tariff, number, invoice) }
+  for (number, invoice) in batch {
+    stage_invoice(edit state, id, edit run, tariff, number, invoice)
+  }
 
   if batch.last() is some((number, _)) {
     run.status = :calculating(number)
@@ -113,7 +138,14 @@ fn next_batch(state: State, last_invoice: Str) -> List<(Text, Invoice)> {
   batch
 }
 
-fn stage(edit state: State, id: Str, edit run: Run, tariff: Tariff, number: Str, invoice: Invoice) {
+fn stage_invoice(
+  edit state: State,
+  id: Str,
+  edit run: Run,
+  tariff: Tariff,
+  number: Str,
+  invoice: Invoice,
+) {
   wanted = invoice.lines.map(line => tariff.rate_for(line.product, invoice.date))
   correction = state.account(number, invoice).correction(wanted) else return
   var item = Item { correction, period: invoice.date.year_month(), number: none }

@@ -56,3 +56,7 @@ pub fn calculated(client: TestClient, started: Reply) -> Text {
 pub fn stage(client: TestClient, rate: Int) -> Text {
   calculated(client, send_tariff(client, rate))
 }
+
+pub fn accept_run(client: TestClient, run_path: Str) -> Reply {
+  client.post("{run_path}/accept", "")
+}

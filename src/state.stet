@@ -12,17 +12,26 @@ pub RunIndexes is store.Indexes<Text, Run> {
   fn add_keys(edit self, _id: Text, run: Run) { @work_due.add(run.work_due) }
 }
 
+pub data ItemIndexes { invoice: store.Index<Text> }
+
+pub ItemIndexes is store.Indexes<(Text, Text), Item> {
+  fn add_keys(edit self, key: (Text, Text), _item: Item) { @invoice.add(key.1) }
+}
+
 pub type State {
   pub invoices: store.Table<Text, Invoice> = store.Table(),  // by number
   pub returns: store.Table<(Text, Text), Return> = store.Table(),  // by invoice and own number
   pub runs: store.Table<Text, Run, store.InMemory, RunIndexes> = store.Table(),  // by id
   pub tariffs: store.Table<Text, Frozen<Tariff>> = store.Table(),  // by run, while it's calculated
-  pub items: store.Table<(Text, Text), Item> = store.Table(),  // by run and invoice
+  // by run and invoice
+  pub items: store.Table<(Text, Text), Item, store.InMemory, ItemIndexes> = store.Table(),
   pub open_run: Text? = none,  // the run that's being calculated, or is staged
   pub issued: Serials = Serials {},
 }
 
 pub State is store.Tables
+
+pub const chief_role = 1
 
 pub const database = saved_state.Database<State>.new()
 
@@ -33,8 +42,17 @@ pub fn State.account(self, number: Str, invoice: Invoice) -> Account {
     account.book_return(row.value()) catch _ { panic("a return is checked before it's saved") }
   }
 
+  // Runs are in the order that they were accepted, since only one is open at a time.
+  for row in @items.all_with_key(it => it.invoice, number) {
+    date = @run(row.key().0).issued_on() else continue
+    account.book_correction(row.value().correction, date)
+  }
+
   account
 }
+
+// For an id that's stored, and so can't be unknown.
+pub fn State.run(self, id: Str) -> Run { @runs.get(id) else panic("a run is never removed") }
 
 pub State is saved_state.Stored {
   keeps_members = true

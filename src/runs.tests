@@ -1,0 +1,86 @@
+import tasks
+import server/scenarios { TestClient }
+import ./scenes {
+  accept_run, invoice_json, log_in, send_invoices, send_return, stage, tea, with_server,
+}
+
+with scenarios
+
+// Tea was charged at 19% on A and C, and at 0% on B.
+fn with_invoices(scene: fn(TestClient)) {
+  with_server(() => {
+    chief = log_in("chief")
+    _ = send_invoices(chief, [
+      invoice_json("A", "2026-01-15", [tea]),
+      invoice_json("B", "2026-02-15", [tea.replace("19", "0")]),
+      invoice_json("C", "2026-02-16", [tea]),
+    ])
+
+    scene(chief)
+  })
+}
+
+fn numbers(accepted: scenarios.Reply) -> List<Text> {
+  List.filled_by(accepted.int_at("documents.size"), i => accepted.text_at("documents.{i}.number"))
+}
+
+test "accepting a run numbers its documents, and running it again creates nothing" {
+  with_invoices(chief => {
+    path = stage(chief, 7)
+    expect not chief.get("{path}/documents").contains("CN-")
+    expect chief.get("/invoices/A").json_at("balance.0.tax") == "19.00"
+
+    accepted = accept_run(chief, path)
+    expect numbers(accepted) == ["CN-000001", "SI-000001", "CN-000002"]
+    expect accepted.text_at("documents.0.issued_on") == "2027-03-01"
+    expect accepted.json_at("run.periods.1.tax") == "-5.00"
+    expect chief.get("/invoices/A").json_at("balance") == `[{"rate":7.00,"net":100.00,"tax":7.00}]`
+
+    expect accept_run(chief, path).body == accepted.body
+    expect chief.post("{path}/discard", "").text_at("error") == "run_ended"
+    expect chief.get(stage(chief, 7)).text_at("status") == "nothing_to_correct"
+  })
+}
+
+test "a later run goes on from the last, and an abandoned one uses no numbers" {
+  with_invoices(chief => {
+    _ = accept_run(chief, stage(chief, 7))
+
+    discarded = stage(chief, 6)
+    _ = chief.post("{discarded}/discard", "")
+    expect accept_run(chief, discarded).text_at("error") == "run_ended"
+
+    stale = stage(chief, 5)
+    _ = send_return(chief, "C", "R1", 10)
+    expect accept_run(chief, stale).text_at("error") == "run_stale"
+
+    accepted = accept_run(chief, stage(chief, 5))
+    expect numbers(accepted) == ["CN-000003", "CN-000004"]
+    expect accepted.json_at("documents.0.total") == "-2.00"
+  })
+}
+
+test "a return that was overlooked has to say what it credited, and the next run evens it out" {
+  with_invoices(chief => {
+    _ = accept_run(chief, stage(chief, 7))
+    expect send_return(chief, "A", "R1", 4, "2026-02-01").text_at("field") == "totals"
+
+    totals = `,"totals":[{"rate":19,"net":-40,"tax":-7.60}]`
+    expect send_return(chief, "A", "R1", 4, "2026-02-01", totals).status() == 201
+    expect accept_run(chief, stage(chief, 7)).json_at("documents.0.total") == "4.80"
+    expect chief.get("/invoices/A").json_at("balance") == `[{"rate":7.00,"net":60.00,"tax":4.20}]`
+  })
+}
+
+test "goods that come back just as the run is accepted are credited once" {
+  with_invoices(chief => {
+    path = stage(chief, 7)
+    (accepted, returned) = simulate(only: [], () => {
+      tasks.all(() => accept_run(chief, path), () => send_return(chief, "A", "R1", 10))
+    })
+
+    expect returned.json_at("totals.0.tax")
+      == if accepted.status() == 200 { "-7.00" } else { "-19.00" }
+    expect chief.get("/invoices/A").json_at("balance") == "[]"
+  })
+}
