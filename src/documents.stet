@@ -36,7 +36,7 @@ pub data Document {
 pub Document is Json
 
 // Returns none if the item has nothing to issue.
-pub fn document(state: State, key: (Text, Text), item: Item) -> Document? {
+fn document(state: State, key: (Text, Text), item: Item) -> Document? {
   number = try item.number
   (run_id, invoice_number) = key
   run = state.run(run_id)
@@ -63,6 +63,21 @@ pub fn document(state: State, key: (Text, Text), item: Item) -> Document? {
     totals: item.correction.difference.rows(),
     total: item.correction.difference.gross(),
   }
+}
+
+fn issued(state: State, key: (Text, Text), item: Item) -> Document? {
+  if state.run(key.0).status is :accepted(_) { document(state, key, item) } else { none }
+}
+
+pub fn issued_as(state: State, number: Str) -> Document? {
+  rows = state.items.all_with_key(it => it.number, number).to_list()
+  rows.filter_map(((key, item)) => issued(state, key, item)).first()
+}
+
+// From the earliest to the latest.
+pub fn issued_for(state: State, invoice_number: Str) -> List<Document> {
+  rows = state.items.all_with_key(it => it.invoice, invoice_number).to_list()
+  rows.filter_map(((key, item)) => issued(state, key, item))
 }
 
 pub data DocumentPage { documents: List<Document>, next: Text? }

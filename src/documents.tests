@@ -1,5 +1,7 @@
 import server/scenarios
-import ./scenes { invoice_json, log_in, send_invoices, send_return, stage, tea, with_server }
+import ./scenes {
+  accept_run, invoice_json, log_in, send_invoices, send_return, stage, tea, with_server,
+}
 
 with scenarios
 
@@ -46,5 +48,26 @@ test "the summary has each month that has a document, and the pages have each do
     second = chief.get("{path}/documents?limit=2&from={first.text_at("next")}")
     expect second.text_at("documents.0.kind") == "supplementary_invoice"
     expect second.int_at("documents.size") == 1 and second.json_at("next") == "null"
+  })
+}
+
+test "an issued document is found by its number and its invoice, and never changes" {
+  with_server(() => {
+    chief = log_in("chief")
+    _ = send_invoices(chief, [invoice_json("A", "2026-01-15", [tea])])
+    path = stage(chief, 7)
+    expect chief.get("/documents/CN-000001").status() == 404
+    expect chief.get("/invoices/A").int_at("corrections.size") == 0
+
+    issued = accept_run(chief, path).json_at("documents.0")
+    _ = send_return(chief, "A", "R1", 4)
+    _ = accept_run(chief, stage(chief, 21))
+    expect chief.get("/documents/CN-000001").body == issued
+
+    invoice = chief.get("/invoices/A")
+    expect invoice.json_at("corrections.0") == issued
+    expect invoice.text_at("corrections.1.number") == "SI-000001"
+    expect invoice.json_at("lines.0")
+      == `{"product":"tea","quantity":10.000,"amount":100.00,"rate":19.00,"current_rate":21.00,"returned":4.000}`
   })
 }

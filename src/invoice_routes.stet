@@ -4,9 +4,10 @@ import json { Json }
 import time { Date }
 import server/http { Request, Response, SignedIn }
 import server/verbs { Verbs }
+import ./documents { Document }
 import ./inputs { StatedTotals, invalid, is_future, number_taken }
-import ./invoice { Code, Invoice, Line, Lines, Name }
-import ./money { Price, RateTotal }
+import ./invoice { Code, Invoice, Lines, Name, Units }
+import ./money { Price, Rate, RateTotal }
 import ./pricing
 import ./return_routes { ReturnView, return_view }
 import ./state { database }
@@ -82,34 +83,59 @@ fn NewInvoice.checked(self, path: Str, now: Moment) -> Invoice {
   }
 }
 
+// `rate` is what was charged, and `current_rate` is what corrections have made it.
+data LineView is Json {
+  product: Text,
+  quantity: Units,
+  amount: Price,
+  rate: Rate,
+  current_rate: Rate,
+  returned: Units,
+}
+
 // `totals` is what the invoice charged, and `balance` adds the documents that have followed it.
 data InvoiceView is Json {
   number: Text,
   customer: Text,
   date: Date,
-  lines: List<Line>,
+  lines: List<LineView>,
   discount: Price,
   freight: Price,
   totals: List<RateTotal>,
   returns: List<ReturnView>,
+  corrections: List<Document>,
   balance: List<RateTotal>,
 }
 
 fn show_invoice(_: SignedIn<Text>, request: Request, number: http.WithSlashes) -> InvoiceView {
   database.read(request, state => {
     invoice = error.found(state.invoices.get(number.text))
+    account = state.account(number.text, invoice)
+    lines = List.filled_by(invoice.lines.size, at => {
+      (line, position) = (invoice.lines[at], account.positions[at])
+      LineView {
+        product: line.product,
+        quantity: line.quantity,
+        amount: line.amount,
+        rate: line.rate,
+        current_rate: position.rate,
+        returned: position.returned,
+      }
+    })
+
     InvoiceView {
       number: number.text,
       customer: invoice.customer,
       date: invoice.date,
-      lines: invoice.lines,
+      lines,
       discount: invoice.discount,
       freight: invoice.freight,
       totals: invoice.totals.rows(),
       returns: state.returns.all()
         .under(number.text)
         .map(row => return_view(row.key().1, row.value())),
-      balance: state.account(number.text, invoice).booked.rows(),
+      corrections: documents.issued_for(state, number.text),
+      balance: account.booked.rows(),
     }
   })
 }

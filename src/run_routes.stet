@@ -14,6 +14,8 @@ import ./summary { PeriodTotal }
 import ./tariff { BadTariff, Classification, DatedRate, Tariff, max_dates }
 
 pub fn add_routes(edit router: http.Router<Text>) {
+  router.read("GET /documents/:number", show_document)
+  router.read("GET /runs", list_runs)
   router.read("GET /runs/:id", show_run)
   router.read("GET /runs/:id/documents", list_documents)
   router.write("POST /runs/:id/accept", accept_run)
@@ -33,10 +35,10 @@ data RunView is Json {
   accepted: Signature?,
   credit_notes: Int,
   supplementary_invoices: Int,
-  periods: List<PeriodTotal>,
+  periods: List<PeriodTotal>?,
 }
 
-fn run_view(id: Str, run: Run, take periods: List<PeriodTotal>) -> RunView {
+fn run_view(id: Str, run: Run, take periods: List<PeriodTotal>? = none) -> RunView {
   RunView {
     id,
     reason: run.reason,
@@ -63,7 +65,7 @@ fn start_run(caller: SignedIn<Text>, request: Request, upload: Upload) -> Respon
   tariff = Frozen.of(Tariff(upload.classifications, upload.rates) catch e { fail refusal(e) })
   database.write(request, caller, (state, tx) => {
     id = runs.start(edit state, edit tx, upload.reason, tariff)
-    http.json_of(202, run_view(id, state.run(id), []))
+    http.json_of(202, run_view(id, state.run(id)))
   })
 }
 
@@ -111,6 +113,18 @@ fn discard_run(caller: SignedIn<Text>, request: Request, id: Str) -> Response {
   })
 }
 
+data RunPage { runs: List<RunView>, next: Text? }
+RunPage is Json { writes_null = true }
+
+// From the latest to the earliest, without their summaries.
+fn list_runs(_: SignedIn<Text>, request: Request, paging: Paging) -> RunPage {
+  database.read(request, state => {
+    page =
+      state.runs.all().reversed().page(paging.from, paging.limit, (id, run) => run_view(id, run))
+    RunPage { runs: page.items, next: page.next }
+  })
+}
+
 fn show_run(_: SignedIn<Text>, request: Request, id: Str) -> RunView {
   database.read(request, state => {
     run = error.found(state.runs.get(id))
@@ -122,4 +136,8 @@ fn list_documents(_: SignedIn<Text>, request: Request, id: Str, paging: Paging) 
   database.read(request, state => {
     documents.page(state, id, error.found(state.runs.get(id)), paging.from, paging.limit)
   })
+}
+
+fn show_document(_: SignedIn<Text>, request: Request, number: Str) -> Document {
+  database.read(request, state => error.found(documents.issued_as(state, number)))
 }

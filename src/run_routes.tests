@@ -29,6 +29,9 @@ test "a run that finds nothing doesn't hold up the next" {
     _ = send_invoices(chief, [invoice_json("A", "2026-01-15", [tea])])
     expect chief.get(stage(chief, 19)).text_at("status") == "nothing_to_correct"
     expect chief.get(stage(chief, 7)).text_at("status") == "staged"
+
+    listed = chief.get("/runs")
+    expect listed.int_at("runs.size") == 2 and listed.text_at("runs.0.status") == "staged"
   })
 }
 

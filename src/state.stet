@@ -12,10 +12,14 @@ pub RunIndexes is store.Indexes<Text, Run> {
   fn add_keys(edit self, _id: Text, run: Run) { @work_due.add(run.work_due) }
 }
 
-pub data ItemIndexes { invoice: store.Index<Text> }
+// An abandoned run's items share their numbers with the next run's, until they've been removed.
+pub data ItemIndexes { invoice: store.Index<Text>, number: store.Index<Text> }
 
 pub ItemIndexes is store.Indexes<(Text, Text), Item> {
-  fn add_keys(edit self, key: (Text, Text), _item: Item) { @invoice.add(key.1) }
+  fn add_keys(edit self, key: (Text, Text), item: Item) {
+    @invoice.add(key.1)
+    if item.number is some(number) { @number.add(number.text()) }
+  }
 }
 
 pub type State {
