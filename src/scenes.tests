@@ -1,5 +1,6 @@
 // Helpers for the tests that run the real server on a simulated network, disk and clock. A scene
 // starts on 2027-03-01.
+import json
 import server/scenarios { Reply, TestClient, anonymous, as_user, becomes_true }
 import ./main
 
@@ -59,4 +60,10 @@ pub fn stage(client: TestClient, rate: Int) -> Text {
 
 pub fn accept_run(client: TestClient, run_path: Str) -> Reply {
   client.post("{run_path}/accept", "")
+}
+
+// Returns the new accountant's id.
+pub fn hire(chief: TestClient, name: Str) -> Text {
+  login = json.object().put("name", name).put("password", "{name} password").finish()
+  chief.post("/accountants", login).text_at("id")
 }

@@ -1,14 +1,23 @@
-// The people who use the service. Nobody signs up: the chief accountant comes from the settings.
-import server/http { Anyone, NoLimit, Request, Response, SignedIn }
-import server/members
+// The people who use the service. Nobody signs up: the chief accountant comes from the settings,
+// and adds the accountants. They all work for one company, and all see everything.
+import json { Json }
+import server/account { Password }
+import server/http { Anyone, NoLimit, Request, Response, SignedIn, Staff }
+import server/members { Member }
 import server/verbs { Verbs }
-import ./state { database }
+import ./state { chief_role, database }
 
 pub fn add_routes(edit router: http.Router<Text>) {
   router.write("POST /logout", log_out)
+  router.read("GET /accountants", list_accountants)
+  router.write("POST /accountants/:id/disable", disable_accountant)
 
   // These hash a password, so they get a longer time limit.
-  router.with(members.slow, group => { group.write("POST /login", log_in) })
+  router.with(members.slow, group => {
+    group.write("POST /login", log_in)
+    group.write("PUT /password", change_password)
+    group.write("POST /accountants", add_accountant)
+  })
 }
 
 // server/members limits the rate of logins itself.
@@ -18,4 +27,51 @@ fn log_in(_: Anyone<NoLimit>, request: Request) -> Response {
 
 fn log_out(caller: SignedIn<Text>, request: Request) -> Response {
   members.log_out(request, caller, database)
+}
+
+data PasswordChange is Json { old_password: Password, new_password: Password }
+
+fn change_password(caller: SignedIn<Text>, request: Request, change: PasswordChange) -> Response {
+  members.new_password(
+    request,
+    caller,
+    change.old_password,
+    change.new_password,
+    database,
+    (_, member) => { http.json_of(200, view(member)) },
+  )
+}
+
+data Accountant is Json { id: Text, name: Text, is_chief: Bool, is_disabled: Bool }
+data Accountants is Json { accountants: List<Accountant> }
+
+fn view(member: Member) -> Accountant {
+  Accountant {
+    id: member.id,
+    name: member.name,
+    is_chief: member.role >= chief_role,
+    is_disabled: member.disabled,
+  }
+}
+
+fn list_accountants(_: SignedIn<Text>) -> Accountants {
+  Accountants { accountants: database.members().list().items.map(member => view(member)) }
+}
+
+data NewAccountant is Json { name: Text, password: Text }
+
+fn add_accountant(chief: Staff<Text>, request: Request, new: NewAccountant) -> Response {
+  password = members.hash_password(new.password, database)
+  database.write(request, chief, (_, tx) => {
+    added = members.add_account(edit tx, new.name, password, database)
+    http.json_of(201, view(added.to_member()))
+  })
+}
+
+// The account is kept, since runs record who uploaded them.
+fn disable_accountant(chief: Staff<Text>, request: Request, id: Str) -> Response {
+  database.write(request, chief, (_, tx) => {
+    members.disable(edit tx, id, members.as_staff(chief), database)
+    http.empty(204)
+  })
 }

@@ -1,0 +1,49 @@
+// Tests that find every route by themselves.
+import json
+import server/access_test { Customer }
+import server/request_search
+import server/scenarios { wait }
+import ./scenes {
+  accept_run, hire, invoice_json, log_in, send_invoices, send_return, send_tariff, stage, tea,
+  with_server,
+}
+
+with scenarios
+
+// Takes an invoice through a return, a discarded run and an accepted one.
+fn set_up_accountant(name: Str) -> Customer {
+  chief = log_in("chief")
+  _ = hire(chief, name)
+  leaver_id = hire(chief, "{name}-leaver")
+  password = "{name} password"
+  change = json.object().put("old_password", password).put("new_password", password).finish()
+  _ = log_in(name).put("/password", change)
+  (accountant, leaver) = (log_in(name), log_in("{name}-leaver"))
+
+  _ = send_invoices(accountant, [invoice_json(name, "2026-01-15", [tea])])
+  _ = send_return(accountant, name, "R1", 4)
+
+  // The test's own requests may have left a run open. If they haven't, this opens one.
+  _ = send_tariff(accountant, 21)
+  wait(1s)
+  _ = accountant.post("/runs/{accountant.get("/runs").text_at("runs.0.id")}/discard", "")
+
+  _ = accept_run(chief, stage(accountant, 7))
+  _ = accountant.get("/documents/CN-000001")
+
+  Customer {
+    people: [chief, accountant],
+    refused: [(accountant, "POST /runs/:id/accept /accountants/*")],
+    leavers: [(leaver, chief.new_request("POST", "/accountants/{leaver_id}/disable", ""))],
+  }
+}
+
+test "each route refuses strangers, and those of the chief refuse accountants" {
+  set_time_limit(5m)
+  access_test.run(with_server, set_up_accountant, [:shared("/*")])
+}
+
+test "no sequence of requests breaks a rule or gets a 500" (seed: request_search.Seed) {
+  set_time_limit(5m)
+  request_search.run(with_server, seed, set_up_accountant)
+}
