@@ -69,3 +69,12 @@ test "a return keeps its printed totals, at any rate, if they fit the goods" {
       == `[{"rate":7.00,"net":-40.01,"tax":-2.80},{"rate":19.00,"net":100.00,"tax":19.00}]`
   })
 }
+
+test "whatever fails, a return that's tried again is credited once" {
+  with_invoice(chief => {
+    first = simulate(() => send_return(chief, "A", "R1", 4))
+    status = send_return(chief, "A", "R1", 4).status()
+    expect status == 200 or (status == 201 and first.end is not :status(201))
+    expect chief.get("/invoices/A").json_at("balance.0.net") == "60.00"
+  })
+}

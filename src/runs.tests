@@ -1,7 +1,8 @@
 import tasks
-import server/scenarios { TestClient }
+import server/scenarios { TestClient, wait }
 import ./scenes {
-  accept_run, invoice_json, log_in, send_invoices, send_return, stage, tea, with_server,
+  accept_run, calculated, invoice_json, log_in, send_invoices, send_return, send_tariff, stage, tea,
+  with_server,
 }
 
 with scenarios
@@ -82,5 +83,54 @@ test "goods that come back just as the run is accepted are credited once" {
     expect returned.json_at("totals.0.tax")
       == if accepted.status() == 200 { "-7.00" } else { "-19.00" }
     expect chief.get("/invoices/A").json_at("balance") == "[]"
+  })
+}
+
+test "when two people upload at once, only one run starts" {
+  with_invoices(chief => {
+    statuses = simulate(only: [], () => tasks.map_index(2, i => send_tariff(chief, 7 + i).status()))
+    expect statuses.has(202) and statuses.has(409)
+  })
+}
+
+test "a run that's accepted and discarded at once ends in just one of those ways" {
+  with_invoices(chief => {
+    path = stage(chief, 7)
+    (accepted, discarded) = simulate(only: [], () => {
+      tasks.all(
+        () => accept_run(chief, path).status(),
+        () => chief.post("{path}/discard", "").status(),
+      )
+    })
+
+    expect (accepted, discarded) is (200, 409) | (409, 204)
+    expect chief.get("/documents/CN-000001").status() == if accepted == 200 { 200 } else { 404 }
+  })
+}
+
+// `simulate` tries a crash, a power loss, a full disk and a failed sync at each write in turn.
+test "whatever fails while a run is calculated, each invoice gets one document" {
+  with_invoices(chief => {
+    uploader = chief.with_header("idempotency-key", "upload")
+    simulate(() => {
+      _ = send_tariff(uploader, 7)
+      wait(10ms)
+    })
+
+    accepted = accept_run(chief, calculated(chief, send_tariff(uploader, 7)))
+    expect numbers(accepted) == ["CN-000001", "SI-000001", "CN-000002"]
+  })
+}
+
+test "whatever fails while a run is accepted, all of it is issued or none, and only once" {
+  with_invoices(chief => {
+    path = stage(chief, 7)
+    replies = simulate(() => tasks.map_index(2, _ => accept_run(chief, path)))
+
+    expected: List<Text> = ["CN-000001", "SI-000001", "CN-000002"]
+    issued = expected.count(number => chief.get("/documents/{number}").status() == 200)
+    expect issued == 3 or (issued == 0 and not replies.any(reply => reply.end is :status(200)))
+    expect numbers(accept_run(chief, path)) == expected
+    expect chief.get(stage(chief, 7)).text_at("status") == "nothing_to_correct"
   })
 }
