@@ -1,0 +1,117 @@
+// Takes the built server through a large run, and kills it partway through and again afterward.
+// PROGRAM has the server's path, and URL has its address.
+import error
+import exec
+import json { Json }
+import settings
+import tasks
+import web
+
+const batches = 50
+const invoices_per_batch = 1_000
+const most_lines = 1_000
+const products = 100_000
+
+type Euros = Decimal(2)
+
+data Line is Json { product: Text, quantity: Int, amount: Euros, rate: Int }
+data Invoice is Json { number: Text, customer: Text, date: Text, lines: List<Line> }
+data Returned is Json { line: Int, quantity: Int }
+data Return is Json { number: Text, date: Text, lines: List<Returned> }
+data Classification is Json { product: Text, class: Text, from: Text }
+data Rate is Json { class: Text, from: Text, rate: Int }
+data Upload is Json { reason: Text, classifications: List<Classification>, rates: List<Rate> }
+
+data Session is Json { token: Text }
+data Imported is Json { added: Int }
+data Period is Json { period: Text, tax: Euros }
+data Run is Json { id: Text, status: Text, credit_notes: Int, periods: List<Period> = [] }
+data Acceptance is Json { run: Run }
+data Document is Json { invoice: Text, total: Euros }
+
+fn check(holds: Bool, what: Literal) {
+  if not holds { fail error.other("{what}") }
+}
+
+// Starts the server, and waits until it says that it's ready.
+fn start() -> exec.Child {
+  program = settings.program("PROGRAM") else panic("PROGRAM isn't set")
+  options = exec.Start {
+    output: :pipe,
+    error: :inherit,
+    env: [
+      exec.Variable { name: "CHIEF_NAME", value: "chief" },
+      exec.Variable { name: "CHIEF_PASSWORD", value: "a long password" },
+    ],
+    overrides: exec.any_environment(),
+  }
+
+  :started(server) = exec.start(program, options) else panic("the server didn't start")
+  if Exec.stream(server, :output)?.next() is none { panic("the server didn't start") }
+  server
+}
+
+// Each line is 10.00 at 19%, so at 7% it gets 1.20 back.
+fn invoice(number: Str, line_count: Int) -> Invoice {
+  lines =
+    List.filled_by(line_count, at => Line { product: "p{at}", quantity: 2, amount: 10, rate: 19 })
+  Invoice { number, customer: "Rosa", date: "2026-01-15", lines }
+}
+
+fn import_invoices(api: web.Client, invoices: List<Invoice>) {
+  imported = api.post_json<Imported>("/invoices", json.object().put("invoices", invoices).finish())
+  check(imported.added == invoices.size, "every invoice is added")
+}
+
+fn upload(api: web.Client) -> Text {
+  from = "2026-01-01"
+  classifications =
+    List.filled_by(products, at => Classification { product: "p{at}", class: "food", from })
+  rates: List<Rate> = [Rate { class: "food", from, rate: 7 }]
+  api.post_json<Run>("/runs", json.encode(Upload { reason: "audit", classifications, rates })).id
+}
+
+fn final_status(api: web.Client, id: Str) -> Text {
+  for _ in 0..1_200 {
+    status = api.get_json<Run>("/runs/{id}").status
+    if status != "calculating" { return status }
+    _ = tasks.sleep(100ms)
+  }
+
+  panic("the run took over two minutes")
+}
+
+fn main() {
+  url = settings.url("URL") else panic("URL isn't set")
+  var api = web.Client { site: web.site(url) }, server = start()
+  session = api.post_json<Session>("/login", `{"name":"chief","password":"a long password"}`)
+  api.auth = web.bearer_from_secret(copy session.token, url)
+
+  for batch in 0..batches {
+    import_invoices(api, List.filled_by(invoices_per_batch, at => invoice("{batch}-{at}", 10)))
+  }
+
+  // Half of the longest invoice comes back.
+  import_invoices(api, [invoice("longest", most_lines)])
+  lines = List.filled_by(most_lines, at => Returned { line: at + 1, quantity: 1 })
+  halves = Return { number: "R1", date: "2026-02-01", lines }
+  _ = api.post("/invoices/longest/returns", :json(json.encode(halves)))
+
+  id = upload(api)
+  _ = tasks.sleep(100ms)
+  _ = exec.stop(server, :kill, 0s)
+  server = start()
+  check(final_status(api, id) == "staged", "the run goes on after a kill")
+
+  run = api.post_json<Acceptance>("/runs/{id}/accept", "\{}").run
+  count = batches * invoices_per_batch + 1
+  check(run.credit_notes == count, "each invoice gets one credit note")
+  check(run.periods == [Period { period: "2026-01", tax: -600_600 }], "the summary is right")
+
+  _ = exec.stop(server, :kill, 0s)
+  server = start()
+  last = api.get_json<Document>("/documents/CN-{count.zero_pad(6)}")
+  check(last == Document { invoice: "longest", total: -600 }, "the last document is kept")
+  check(final_status(api, upload(api)) == "nothing_to_correct", "a second run creates nothing")
+  check(exec.stop(server, :term, 30s) is :exited(0), "the server stops cleanly")
+}
