@@ -63,12 +63,73 @@ pub State is saved_state.Stored {
 
   fn rules(before: State, after: State, edit tx: Tx) {
     // A new table won't compile until it's listed here.
-    State { invoices, returns, runs: _, tariffs: _, items: _, open_run: _, issued: _ } = after
+    State { invoices, returns, runs, tariffs: _, items, open_run, issued } = after
 
     invoices_fixed = invoices.all_old_rows(before.invoices, _ => false)
     tx.guard_rule("an invoice is never edited or removed", invoices_fixed)
 
     returns_fixed = returns.all_old_rows(before.returns, _ => false)
     tx.guard_rule("a return is never edited or removed", returns_fixed)
+
+    // An issued document is an item of an accepted run, so these two rules keep it as it is.
+    steps_allowed =
+      runs.all_changes(before.runs, (_, old_run, new_run) => may_become(old_run, new_run))
+    tx.guard_rule("a run only moves forward, and an accepted one never changes", steps_allowed)
+
+    items_fixed = items.all_changes(before.items, ((id, _), old_item, new_item) => {
+      before.runs.get(id) is some(run)
+        and ((old_item is none and run.status is :calculating(_))
+          or (new_item is none and run.is_abandoned()))
+    })
+
+    tx.guard_rule(
+      "items are only added while calculating, and only removed once abandoned",
+      items_fixed,
+    )
+
+    chief_accepts = runs.all_changes(before.runs, (_, _, run) => {
+      run?.status is not some(:accepted(_)) or tx.role >= chief_role
+    })
+
+    tx.guard_rule("only the chief accountant accepts a run", chief_accepts)
+
+    // The open run can't be forgotten, and no other is open.
+    one_open = runs.all_changes(
+      before.runs,
+      (id, _, _) => after.is_open(id) == (open_run == some(id)),
+    ) and (before.open_run is not some(id) or after.is_open(id) == (open_run == some(id)))
+
+    tx.guard_rule("one run is open at a time", one_open)
+
+    returns_noticed = returns.all_changes(before.returns, ((invoice, _), _, _) => {
+      open_run is not some(id) or not items.has((id, invoice))
+    })
+
+    tx.guard_rule("a return ends an open run that corrects its invoice", returns_noticed)
+
+    numbers_follow = if before.open_run is some(id)
+        and runs.get(id) is some(run)
+        and run.status is :accepted(_) {
+      run.first == before.issued and run.last == issued
+    } else {
+      issued == before.issued
+    }
+
+    tx.guard_rule("an accepted run's numbers follow on from the last one's", numbers_follow)
+  }
+}
+
+fn State.is_open(self, id: Str) -> Bool { @runs.get(id) is some(run) and run.is_open() }
+
+// None stands for a run that isn't there.
+fn may_become(before: Run?, after: Run?) -> Bool {
+  new = after else return false
+  previous = before else return new.status is :calculating(_)
+  match previous.status {
+    :calculating(_) => new.status is not :accepted(_)
+    :staged => new.is_abandoned()
+      or (new.status is :accepted(_) and new == Run { ..previous, status: new.status })
+    :discarded | :stale => new.status == previous.status
+    :accepted(_) | :nothing_to_correct => false
   }
 }

@@ -1,7 +1,9 @@
 // These tests break each rule in `State.rules` on purpose. The routes never do, so nothing else
 // would notice if a rule were weakened or removed.
+import ./account { Correction }
 import ./invoice { Returned }
 import ./money { Totals }
+import ./run { Signature, Status }
 import ./samples { day, sample_invoice, sold }
 
 fn is_allowed(before: State, role: Int, make_edit: fn(edit State)) -> Bool {
@@ -35,4 +37,96 @@ test "a return is never edited or removed" {
   expect is_allowed(before, 0, state => state.returns.insert(("A", "R2"), other))
   expect not is_allowed(before, 1, state => state.returns.put(("A", "R1"), other))
   expect not is_allowed(before, 1, state => state.returns.remove(("A", "R1")))
+}
+
+const signature = Signature { by: "someone", at: Moment.epoch() }
+const one_note = Serials { credit_notes: 1 }
+
+fn sample_run(status: Status) -> Run {
+  Run {
+    reason: "audit",
+    uploaded: signature,
+    status,
+    first: Serials {},
+    last: one_note,
+    work_due: none,
+  }
+}
+
+fn sample_item(date: Str) -> Item {
+  correction = Correction { rates: [7], changes: [], difference: Totals() }
+  Item { correction, period: day(date).year_month(), number: none }
+}
+
+// Run 1 has this status, and an item for invoice A.
+fn with_run(status: Status) -> State {
+  var state = with_invoice()
+  state.runs.insert("1", sample_run(status))
+  state.items.insert(("1", "A"), sample_item("2026-01-15"))
+  if state.is_open("1") { state.open_run = "1" }
+  state
+}
+
+fn end_run(edit state: State, status: Status, issued: Serials = Serials {}) {
+  state.runs.put("1", sample_run(status))
+  state.open_run = none
+  state.issued = issued
+}
+
+test "only a staged run is accepted, and only by the chief accountant" {
+  accepted = Status.accepted(signature)
+  expect is_allowed(with_run(:staged), 1, state => end_run(edit state, accepted, one_note))
+  expect not is_allowed(with_run(:staged), 0, state => end_run(edit state, accepted, one_note))
+  expect not is_allowed(
+    with_run(:calculating("")),
+    1,
+    state => end_run(edit state, accepted, one_note),
+  )
+  expect not is_allowed(
+    with_run(each(Status.stale, Status.discarded)),
+    1,
+    state => end_run(edit state, accepted),
+  )
+}
+
+test "an accepted run never changes" {
+  before = with_run(:accepted(signature))
+  expect not is_allowed(before, 1, state => end_run(edit state, :discarded))
+  expect not is_allowed(before, 1, state => state.runs.remove("1"))
+}
+
+test "items are only added while calculating, and only removed once abandoned" {
+  status = each(Status.calculating(""), Status.staged, Status.accepted(signature), Status.stale)
+  (before, other) = (with_run(status), sample_item("2026-02-15"))
+  expect is_allowed(before, 1, state => state.items.insert(("1", "B"), other))
+    == (status is :calculating(_))
+  expect is_allowed(before, 1, state => state.items.remove(("1", "A"))) == (status is :stale)
+  expect not is_allowed(before, 1, state => state.items.put(("1", "A"), other))
+}
+
+test "one run is open at a time" {
+  for is_named in [true, false] {
+    expect not is_allowed(with_run(:staged), 1, state => {
+      state.runs.insert("2", sample_run(:calculating("")))
+      if is_named { state.open_run = "2" }
+    })
+  }
+}
+
+test "a return ends an open run that corrects its invoice" {
+  for is_ended in [true, false] {
+    expect is_ended == is_allowed(with_run(:staged), 0, state => {
+      state.returns.insert(("A", "R1"), sample_return("2026-02-01"))
+      if is_ended { end_run(edit state, :stale) }
+    })
+  }
+}
+
+test "an accepted run's numbers follow on from the last one's" {
+  var before = with_run(:staged)
+  expect not is_allowed(before, 1, state => end_run(edit state, :accepted(signature)))
+  expect not is_allowed(before, 1, state => end_run(edit state, :discarded, one_note))
+
+  before.issued = one_note
+  expect not is_allowed(before, 1, state => end_run(edit state, :accepted(signature), one_note))
 }
