@@ -13,8 +13,19 @@ pub type Rate = Percent where 0 <= it <= 100
 
 const hundred_percent: Percent = 100
 
+// `numerator / denominator` to the nearest whole number, with a half going away from zero.
+pub spec fn nearest(numerator: Int, denominator: Int) -> Int {
+  if denominator <= 0 { return 0 }
+  size = (2 * max(numerator, -numerator) + denominator) / (2 * denominator)
+  if numerator < 0 { -size } else { size }
+}
+
+pub spec fn tax_cents(net_cents: Int, rate: Rate) -> Int { nearest(net_cents * rate.units, 10_000) }
+
 // Half a cent is rounded away from zero, so that a credit mirrors its charge.
 pub fn tax_on(net: Euros, rate: Rate) -> Euros {
+  claim result.units == tax_cents(net.units, rate)
+
   net.mul_div(rate.units, hundred_percent.units, :half_up) else panic("tax is at most the net")
 }
 
@@ -22,24 +33,46 @@ pub data Amounts { net: Euros = 0, tax: Euros = 0 }
 
 // What a document charges at each rate. It leaves out the rates that come to nothing.
 pub type Totals { by_rate: Map<Rate, Amounts> = Map() }
+  claim every _, amounts in @by_rate { amounts.net != 0 or amounts.tax != 0 }
+
 pub Totals is store.Row
 pub Totals is Equal
 
-pub fn Totals.new() -> Totals { Totals {} }
+pub fn Totals.new() -> Totals {
+  claim every rate: Rate { result.at(rate) == Amounts {} }
+
+  Totals {}
+}
 
 pub fn Totals.at(self, rate: Rate) -> Amounts { @by_rate.get(rate) else Amounts {} }
 
+// Whether `a + b == sum`, in both net and tax, at every rate.
+pub spec fn adds_up(a: Totals, b: Totals, sum: Totals) -> Bool {
+  every rate: Rate {
+    a.at(rate).net + b.at(rate).net == sum.at(rate).net
+      and a.at(rate).tax + b.at(rate).tax == sum.at(rate).tax
+  }
+}
+
 pub fn Totals.add(edit self, rate: Rate, net: Euros, tax: Euros) {
+  claim @at(rate).net == (old self).at(rate).net + net
+    and @at(rate).tax == (old self).at(rate).tax + tax
+  claim every other: Rate { other == rate or @at(other) == (old self).at(other) }
+
   before = @at(rate)
   after = Amounts { net: before.net + net, tax: before.tax + tax }
   if after == Amounts {} { _ = @by_rate.swap_remove(rate) } else { @by_rate[rate] = after }
 }
 
 pub fn Totals.add_all(edit self, other: Totals) {
+  claim adds_up(old self, other, self)
+
   for rate, amounts in other.by_rate { @add(rate, amounts.net, amounts.tax) }
 }
 
 pub fn Totals.minus(self, other: Totals) -> Totals {
+  claim adds_up(other, result, self)
+
   var difference = self
   for rate, amounts in other.by_rate { difference.add(rate, -amounts.net, -amounts.tax) }
   difference
@@ -52,15 +85,29 @@ pub fn Totals.tax(self) -> Euros { @by_rate.values().sum(amounts => amounts.tax)
 
 pub fn Totals.gross(self) -> Euros { @net() + @tax() }
 
-pub fn Totals.is_zero(self) -> Bool { @by_rate.is_empty() }
+pub fn Totals.is_zero(self) -> Bool {
+  claim result == every rate: Rate { @at(rate) == Amounts {} }
+
+  @by_rate.is_empty()
+}
 
 // Whether no amount is further from zero than `limit`.
 pub fn Totals.is_within(self, limit: Euros) -> Bool {
+  require limit >= 0
+  claim result == every rate: Rate {
+    -limit <= @at(rate).net <= limit and -limit <= @at(rate).tax <= limit
+  }
+
   @by_rate.all((_, amounts) => amounts.net.abs() <= limit and amounts.tax.abs() <= limit)
 }
 
 // The same net amounts, with the tax worked out once for each rate.
 pub fn Totals.with_tax(self) -> Totals {
+  claim every rate: Rate {
+    result.at(rate).net == @at(rate).net
+      and result.at(rate).tax.units == tax_cents(@at(rate).net.units, rate)
+  }
+
   var taxed = Totals()
   for rate, amounts in @by_rate { taxed.add(rate, amounts.net, tax_on(amounts.net, rate)) }
   taxed

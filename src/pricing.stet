@@ -3,7 +3,7 @@
 // The discount and the freight are shared among the lines, and not among the rates. So a line keeps
 // its net amount when its rate is corrected, and only the tax changes.
 import ./invoice { Lines, Quantity, Units }
-import ./money { Euros, Price, Rate, Totals }
+import ./money { Euros, Price, Rate, Totals, nearest, tax_cents }
 
 // A line of an invoice as it stands today. `goods` is its amount less its share of the discount.
 pub data Position {
@@ -14,9 +14,32 @@ pub data Position {
   rate: Rate,
 } where 0 <= returned <= quantity and goods >= 0
 
+pub spec fn owed_cents(line: Position) -> Int {
+  refund = nearest(line.goods.units * line.returned.units, line.quantity.units)
+  line.goods.units - refund + line.freight.units
+}
+
+pub spec fn net_cents(lines: [Position], rate: Rate) -> Int {
+  lines.sum(line => if line.rate == rate { owed_cents(line) } else { 0 })
+}
+
+// What "properly calculated, to the cent, at each rate" means.
+pub spec fn is_proper(totals: Totals, lines: [Position]) -> Bool {
+  every rate: Rate {
+    totals.at(rate).net.units == net_cents(lines, rate)
+      and totals.at(rate).tax.units == tax_cents(net_cents(lines, rate), rate)
+  }
+}
+
 // What the customer owes for the line, before tax. Freight isn't refunded. The refund is rounded
 // once for all that has come back, so that many small returns come to the same as one large one.
 pub fn Position.net(self) -> Euros {
+  claim result.units == owed_cents(self)
+
+  // Nobody gets back more than they paid, and nobody pays for goods that have all come back.
+  claim @freight <= result <= @goods + @freight
+  claim if @returned == @quantity { result == @freight }
+
   refund = @goods.mul_div(@returned.units, @quantity.units, :half_up)
     else panic("a refund is at most the goods")
   @goods - refund + @freight
@@ -24,6 +47,16 @@ pub fn Position.net(self) -> Euros {
 
 pub fn positions_of(lines: Lines, discount: Price, freight: Price) -> List<Position> {
   require discount <= lines.sum(line => line.amount)
+  claim result.size == lines.size
+  claim every at, position in result {
+    position.quantity == lines[at].quantity
+      and position.rate == lines[at].rate
+      and position.returned == 0
+  }
+
+  // No cent of the discount or the freight is lost or made up.
+  claim result.sum(position => position.goods) == lines.sum(line => line.amount) - discount
+  claim result.sum(position => position.freight) == freight
 
   // If all the goods are free, they share the freight equally.
   is_free = lines.all(line => line.amount == 0)
@@ -45,8 +78,15 @@ fn shares(amount: Euros, weights: [Int]) -> List<Euros> {
 }
 
 pub fn proper_totals(positions: [Position]) -> Totals {
+  claim is_proper(result, positions)
+
   var nets = Totals()
-  for position in positions { nets.add(position.rate, position.net(), 0) }
+  for at, position in positions {
+    invariant every rate: Rate { nets.at(rate).net.units == net_cents(positions[..at], rate) }
+
+    nets.add(position.rate, position.net(), 0)
+  }
+
   nets.with_tax()
 }
 
