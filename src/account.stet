@@ -1,8 +1,8 @@
 // Where one invoice stands after all the documents that have followed it.
 import time { Date }
 import ./invoice { Invoice, Return, Returned, Units }
-import ./money { Euros, Rate, Totals }
-import ./pricing { Position, proper_totals }
+import ./money { Euros, Rate, Totals, adds_up }
+import ./pricing { Position, is_proper, proper_totals }
 
 // `booked` is the sum of the invoice and those documents.
 pub type Account {
@@ -28,13 +28,47 @@ pub fn Account.credit_for(self, goods: [Returned]) -> Totals {
 }
 
 pub fn Account.book_return(edit self, credit: Return) {
+  claim succeeds == can_come_back(old @positions, credit.lines)
+  claim if succeeds {
+    has_come_back(old @positions, credit.lines, @positions)
+      and adds_up(old @booked, credit.totals, @booked)
+  }
+
   @positions = after_return(@positions, credit.lines)
   @booked.add_all(credit.totals)
 }
 
+spec fn units_of_line(goods: [Returned], line: Int) -> Int {
+  goods.sum(item => if item.line == line { item.quantity.units } else { 0 })
+}
+
+// Each item is a line of the invoice, and no line comes back by more than the customer still has.
+pub spec fn can_come_back(positions: [Position], goods: [Returned]) -> Bool {
+  (every item in goods { 1 <= item.line <= positions.size }) and every at, position in positions {
+    position.returned.units + units_of_line(goods, at + 1) <= position.quantity.units
+  }
+}
+
+spec fn has_come_back(before: [Position], goods: [Returned], after: [Position]) -> Bool {
+  after.size == before.size and every at, position in before {
+    after[at].returned.units == position.returned.units + units_of_line(goods, at + 1)
+      and is_same_sale(position, after[at])
+      and after[at].rate == position.rate
+  }
+}
+
+spec fn is_same_sale(a: Position, b: Position) -> Bool {
+  a.quantity == b.quantity and a.goods == b.goods and a.freight == b.freight
+}
+
 fn after_return(positions: [Position], goods: [Returned]) -> List<Position> {
+  claim succeeds == can_come_back(positions, goods)
+  claim if succeeds { has_come_back(positions, goods, result) }
+
   var after = copy positions
   for index, item in goods {
+    invariant has_come_back(positions, goods[..index], after)
+
     if not (1 <= item.line <= after.size) { fail BadReturn.no_such_line(index) }
     position = after[item.line - 1]
     returned = position.returned + item.quantity
@@ -56,6 +90,15 @@ pub data Correction { rates: List<Rate>, changes: List<RateChange>, difference: 
 // that they have now. Returns none if the invoice needs no correction.
 pub fn Account.correction(self, wanted: [Rate?]) -> Correction? {
   require wanted.size == @positions.size
+  claim if result is some(correction) {
+    correction.rates.size == wanted.size
+      and every at, rate in correction.rates { rate == (wanted[at] else @positions[at].rate) }
+  }
+
+  // A line at the wrong rate is never passed over.
+  claim if result is none {
+    every at, position in @positions { wanted[at] is none or wanted[at] == some(position.rate) }
+  }
 
   if wanted.all(rate => rate is none) { return none }
   rates = List.filled_by(wanted.size, at => wanted[at] else @positions[at].rate)
@@ -87,6 +130,7 @@ fn at_rates(positions: [Position], rates: [Rate]) -> List<Position> {
 
 fn rate_changes(positions: [Position], rates: [Rate]) -> List<RateChange> {
   require rates.size == positions.size
+  claim result.is_empty() == every at, position in positions { rates[at] == position.rate }
 
   var changes = List<RateChange>()
   for at, position in positions {
