@@ -77,6 +77,7 @@ pub fn notice_return(edit state: State, tx: Tx, invoice_number: Str) {
 
 fn abandon(edit state: State, tx: Tx, id: Str, status: Status) {
   run = state.run(id)
+  if not run.is_open() { panic("only an open run is abandoned") }
   state.runs.put(id, Run { ..run, status, last: run.first, work_due: tx.now })
   state.tariffs.remove(id)
   state.open_run = none

@@ -66,15 +66,19 @@ pub State is saved_state.Stored {
     State { invoices, returns, runs, tariffs: _, items, open_run, issued } = after
 
     invoices_fixed = invoices.all_old_rows(before.invoices, _ => false)
-    tx.guard_rule("an invoice is never edited or removed", invoices_fixed)
+    kept_invoices_fixed = tx.keeps_rule("an invoice is never edited or removed", invoices_fixed)
+    proved require kept_invoices_fixed
 
     returns_fixed = returns.all_old_rows(before.returns, _ => false)
-    tx.guard_rule("a return is never edited or removed", returns_fixed)
+    kept_returns_fixed = tx.keeps_rule("a return is never edited or removed", returns_fixed)
+    proved require kept_returns_fixed
 
     // An issued document is an item of an accepted run, so these two rules keep it as it is.
     steps_allowed =
       runs.all_changes(before.runs, (_, old_run, new_run) => may_become(old_run, new_run))
-    tx.guard_rule("a run only moves forward, and an accepted one never changes", steps_allowed)
+    kept_steps_allowed =
+      tx.keeps_rule("a run only moves forward, and an accepted one never changes", steps_allowed)
+    proved require kept_steps_allowed
 
     items_fixed = items.all_changes(before.items, ((id, _), old_item, new_item) => {
       before.runs.get(id) is some(run)
@@ -82,16 +86,18 @@ pub State is saved_state.Stored {
           or (new_item is none and run.is_abandoned()))
     })
 
-    tx.guard_rule(
+    kept_items_fixed = tx.keeps_rule(
       "items are only added while calculating, and only removed once abandoned",
       items_fixed,
     )
+    proved require kept_items_fixed
 
     chief_accepts = runs.all_changes(before.runs, (_, _, run) => {
       run?.status is not some(:accepted(_)) or tx.role >= chief_role
     })
 
-    tx.guard_rule("only the chief accountant accepts a run", chief_accepts)
+    kept_chief_accepts = tx.keeps_rule("only the chief accountant accepts a run", chief_accepts)
+    proved require kept_chief_accepts
 
     // The open run can't be forgotten, and no other is open.
     one_open = runs.all_changes(
@@ -105,7 +111,9 @@ pub State is saved_state.Stored {
       open_run is not some(id) or not items.has((id, invoice))
     })
 
-    tx.guard_rule("a return ends an open run that corrects its invoice", returns_noticed)
+    kept_returns_noticed =
+      tx.keeps_rule("a return ends an open run that corrects its invoice", returns_noticed)
+    proved require kept_returns_noticed
 
     numbers_follow = if before.open_run is some(id)
         and runs.get(id) is some(run)
