@@ -1,13 +1,20 @@
 // A run's adjustments, added up by tax period.
 import json { Json }
 import time { YearMonth }
-import ./money { Euros, RateTotal, Totals }
+import ./money { Euros, RateTotal, Totals, adds_up }
 
 pub type Summary { by_period: Map<YearMonth, Totals> = Map() }
 
 pub fn Summary.new() -> Summary { Summary {} }
 
+spec fn Summary.at(self, period: YearMonth) -> Totals { @by_period.get(period) else Totals() }
+
 pub fn Summary.add(edit self, period: YearMonth, difference: Totals) {
+  claim adds_up((old self).at(period), difference, @at(period))
+  claim every other: YearMonth {
+    other == period or identical(@at(other), (old self).at(other))
+  }
+
   @by_period.get_or_insert(period, Totals()).add_all(difference)
 }
 

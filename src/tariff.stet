@@ -66,6 +66,13 @@ fn Tariff.rate_of_class(self, class: Str, date: Date) -> Rate? {
   in_force(try @rates.get(class), date)?.value
 }
 
-fn in_force<T: Copy>(history: [Since<T>], date: Date) -> Since<T>? {
+fn in_force<T: Copy + Equal>(history: [Since<T>], date: Date) -> Since<T>? {
+  claim (result is none) == every entry in history { entry.from > date }
+  claim if result is some(found) {
+    history.has(found)
+      and found.from <= date
+      and every entry in history { entry.from <= found.from or entry.from > date }
+  }
+
   history.filter(entry => entry.from <= date).max_by(entry => entry.from)
 }
