@@ -15,7 +15,9 @@ import ./state { database }
 const max_returns_per_invoice = 1_000
 
 pub fn add_routes(edit router: http.Router<Text>) {
-  router.write("POST /invoices/:number*/returns", record_return)
+  router.with(http.Options { max_body: 2_000_000 }, group => {
+    group.write("POST /invoices/:number*/returns", record_return)
+  })
 }
 
 pub data ReturnView { number: Text, date: Date, lines: List<Returned>, totals: List<RateTotal> }

@@ -78,3 +78,17 @@ test "whatever fails, a return that's tried again is credited once" {
     expect chief.get("/invoices/A").json_at("balance.0.net") == "60.00"
   })
 }
+
+test "the longest return fits, with a printed total for each line" {
+  with_server(() => {
+    chief = log_in("chief")
+    _ = send_invoices(chief, [invoice_json("A", "2026-01-15", List.filled(1_000, tea))])
+    lines = List.filled_by(1_000, at => `{"quantity": 10.000, "line": ` + "{at + 1}}")
+    totals = List.filled(1_000, `{"rate": 19.00, "net": -100.00, "tax": -19.00}`)
+    head = `{"number":"R1","date":"2026-02-01","lines":[` + lines.join(",")
+    expect chief.post("/invoices/A/returns", head + `],"totals":[` + totals.join(",") + "]}")
+        .status()
+      == 201
+    expect chief.get("/invoices/A").json_at("balance") == "[]"
+  })
+}
