@@ -1,5 +1,5 @@
 import tasks
-import server/scenarios { TestClient, wait }
+import server/scenarios { TestClient, kill, move_clock, wait }
 import ./scenes {
   accept_run, calculated, invoice_json, log_in, send_invoices, send_return, send_tariff, stage, tea,
   with_server,
@@ -132,5 +132,17 @@ test "whatever fails while a run is accepted, all of it is issued or none, and o
     expect issued == 3 or (issued == 0 and not replies.any(reply => reply.end is :status(200)))
     expect numbers(accept_run(chief, path)) == expected
     expect chief.get(stage(chief, 7)).text_at("status") == "nothing_to_correct"
+  })
+}
+
+test "the latest correction still decides the rate after the clock is set back" {
+  with_invoices(chief => {
+    _ = accept_run(chief, stage(chief, 7))
+    kill()
+    move_clock(-2h)
+    scenarios.start([])
+    _ = accept_run(chief, stage(chief, 5))
+    expect chief.get("/invoices/A").json_at("lines.0.current_rate") == "5.00"
+    expect chief.get(stage(chief, 5)).text_at("status") == "nothing_to_correct"
   })
 }
