@@ -45,7 +45,7 @@ pub proof fn corrected_invoice_is_held_to_the_cent(account: Account, wanted: [Ra
 // So the credits on a settled invoice never come to more than the customer was charged, at any
 // rate.
 pub proof fn nobody_gets_back_more_than_they_paid(booked: Totals, lines: [Position]) {
-  require is_proper(booked, lines), every line in lines { line.freight >= 0 }
+  require is_proper(booked, lines)
   claim every rate: Rate { booked.at(rate).net >= 0 and booked.at(rate).tax >= 0 }
 }
 

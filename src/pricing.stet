@@ -12,7 +12,7 @@ pub data Position {
   goods: Euros,
   freight: Euros,
   rate: Rate,
-} where 0 <= returned <= quantity and goods >= 0
+} where 0 <= returned <= quantity and goods >= 0 and freight >= 0
 
 pub spec fn owed_cents(line: Position) -> Int {
   refund = nearest(line.goods.units * line.returned.units, line.quantity.units)
