@@ -28,3 +28,33 @@ confirm it.
    it was staged.
 6. Document numbers have no gaps, and none is used twice.
 7. A run's summary adds up to its documents.
+
+## Other rules
+- A run only looks at invoices with a product that its upload classifies on the invoice's date.
+  Other lines keep the rates that they have, including those from earlier runs.
+- An upload stands alone. It needs a rate for each class from the first day that a product is in it,
+  and two entries for one product or class can't have the same date.
+- Products, classes and numbers are matched exactly, including case. A product that's on no invoice
+  isn't an error.
+- An invoice that's imported after a run has started may be left for the next run.
+- An invoice at the right rates gets no document for a difference of up to 3 cents a line, which is
+  put down to rounding. Once it has been corrected, it's held to the cent.
+- If a change of rate makes no difference, as when all the goods are back, no document is issued.
+  Accepting the run still saves the new rate.
+- A correction that lowers the price with tax is a credit note (CN-000001 and on). Any other is a
+  supplementary invoice (SI-000001 and on), even if it comes to 0. The series never start again.
+- A document is dated by the day in UTC on which its run was accepted.
+- If all of an invoice's goods are free, its lines share the freight equally.
+- An invoice's printed totals need our total net, and must be within 3 cents a line of ours at each
+  rate. A return's must be within 3 cents a line of the goods' worth, but may be at any rate.
+- A return without printed totals is credited by our calculation, at the invoice's current rates. So
+  it doesn't make up for a cent that the billing system rounded differently.
+- A return that's dated before the invoice's latest correction needs its printed totals. If they're
+  at the old rate, the next run that covers the invoice takes back the tax that was credited twice.
+- An invoice or a return that's sent again changes nothing, and a different one under the same
+  number gets 409. A return's number only has to be unique within its invoice.
+- Nothing may be dated in the future, and a return can't be dated before its invoice.
+- Any accountant may discard any open run. Accepting a run again shows the same documents.
+- Sizes: 1,000 invoices or 2 MB in a batch; 1,000 lines, 1,000 returns and 1,000,000,000 euros of
+  goods on an invoice; 8 MB in an upload, and 100 dates for one product or class. Amounts and rates
+  have two decimal places, and quantities three.
