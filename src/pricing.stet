@@ -2,7 +2,7 @@
 //
 // The discount and the freight are shared among the lines, and not among the rates. So a line keeps
 // its net amount when its rate is corrected, and only the tax changes.
-import ./invoice { Lines, Quantity, Units }
+import ./invoice { Line, Lines, Quantity, Units }
 import ./money { Euros, Price, Rate, Totals, nearest, tax_cents }
 
 // A line of an invoice as it stands today. `goods` is its amount less its share of the discount.
@@ -45,6 +45,14 @@ pub fn Position.net(self) -> Euros {
   @goods - refund + @freight
 }
 
+// Whether `share` is less than a cent from the line's exact part of `amount`. That goes by the
+// lines' amounts, or is the same for each if they're all free.
+spec fn is_fair_share(share: Int, amount: Price, line: Line, lines: [Line]) -> Bool {
+  goods = lines.sum(each => each.amount.units)
+  (part, whole) = if goods == 0 { (1, lines.size) } else { (line.amount.units, goods) }
+  (share - 1) * whole < amount.units * part < (share + 1) * whole
+}
+
 pub fn positions_of(lines: Lines, discount: Price, freight: Price) -> List<Position> {
   require discount <= lines.sum(line => line.amount)
   claim result.size == lines.size
@@ -57,6 +65,12 @@ pub fn positions_of(lines: Lines, discount: Price, freight: Price) -> List<Posit
   // No cent of the discount or the freight is lost or made up.
   claim result.sum(position => position.goods) == lines.sum(line => line.amount) - discount
   claim result.sum(position => position.freight) == freight
+
+  // Each line has its own part of them, rounded up or down to a cent.
+  claim every at, line in lines {
+    is_fair_share(line.amount.units - result[at].goods.units, discount, line, lines)
+      and is_fair_share(result[at].freight.units, freight, line, lines)
+  }
 
   // If all the goods are free, they share the freight equally.
   is_free = lines.all(line => line.amount == 0)

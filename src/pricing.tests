@@ -17,6 +17,12 @@ test "a cent that can't be shared goes to the earliest line" {
     == "0%: 9.67 0.00; 7%: 9.67 0.68; 19%: 9.66 1.84"
 }
 
+test "a spare cent goes to the line that lost most by rounding down" {
+  positions = positions_of([sold("a", 1, 10, 19), sold("b", 1, 20, 7)], 1, 0.10)
+  expect positions.map(position => position.goods) == [9.67, 19.33]
+  expect positions.map(position => position.freight) == [0.03, 0.07]
+}
+
 test "tax is rounded once for each rate, and not for each line" {
   expect priced(sample_invoice([sold("a", 1, 0.07, 7), sold("b", 1, 0.07, 7)])) == "7%: 0.14 0.01"
 }
