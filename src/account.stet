@@ -2,7 +2,7 @@
 import time { Date }
 import ./invoice { Invoice, Return, Returned, Units }
 import ./money { Euros, Rate, Totals, adds_up }
-import ./pricing { Position, is_proper, proper_totals }
+import ./pricing { Position, is_proper, owed_cents, proper_totals }
 
 // `booked` is the sum of the invoice and those documents.
 pub type Account {
@@ -82,6 +82,20 @@ fn after_return(positions: [Position], goods: [Returned]) -> List<Position> {
 // A line whose rate a correction changes. `quantity` and `net` leave out what has come back.
 pub data RateChange { line: Int, quantity: Units, net: Euros, old_rate: Rate, new_rate: Rate }
 
+// Whether `changes` has each line whose rate differs in `rates`, once and in order, and no other.
+pub spec fn lists_changes(changes: [RateChange], positions: [Position], rates: [Rate]) -> Bool {
+  rates.size == positions.size
+    and changes.map(change => change.line - 1)
+      == range_list(0, rates.size).filter(at => rates[at] != positions[at].rate)
+    and every change in changes {
+      positions.get(change.line - 1) is some(position)
+        and change.quantity.units == position.quantity.units - position.returned.units
+        and change.net.units == owed_cents(position)
+        and change.old_rate == position.rate
+        and rates.get(change.line - 1) == some(change.new_rate)
+    }
+}
+
 // `rates` has the rate of every line from now on, and `difference` is what has to be issued. That
 // may be nothing, as when the goods have all come back, or two equal lines swap their rates.
 pub data Correction { rates: List<Rate>, changes: List<RateChange>, difference: Totals }
@@ -93,6 +107,10 @@ pub fn Account.correction(self, wanted: [Rate?]) -> Correction? {
   claim if result is some(correction) {
     correction.rates.size == wanted.size
       and every at, rate in correction.rates { rate == (wanted[at] else @positions[at].rate) }
+  }
+
+  claim if result is some(correction) {
+    lists_changes(correction.changes, @positions, correction.rates)
   }
 
   // A line at the wrong rate is never passed over.
@@ -131,6 +149,7 @@ fn at_rates(positions: [Position], rates: [Rate]) -> List<Position> {
 fn rate_changes(positions: [Position], rates: [Rate]) -> List<RateChange> {
   require rates.size == positions.size
   claim result.is_empty() == every at, position in positions { rates[at] == position.rate }
+  claim lists_changes(result, positions, rates)
 
   var changes = List<RateChange>()
   for at, position in positions {

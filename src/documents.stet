@@ -1,8 +1,9 @@
 // Credit notes and supplementary invoices, as they're shown.
 import json { Json }
 import time { Date, YearMonth }
+import ./account { Correction }
 import ./invoice { Units }
-import ./money { Euros, Rate, RateTotal }
+import ./money { Euros, Rate, RateTotal, lists_totals }
 import ./run { Item, Kind, Run }
 import ./state { State }
 import ./summary { PeriodTotal, Summary }
@@ -35,8 +36,25 @@ pub data Document {
 
 pub Document is Json
 
+// Whether the document has the item's kind, period, amounts and lines.
+spec fn shows(document: Document, item: Item) -> Bool {
+  Correction { changes, difference, .. } = item.correction
+  item.number?.kind == some(document.kind)
+    and document.period == item.period
+    and lists_totals(document.totals, difference)
+    and document.total.units == difference.all_net() + difference.all_tax()
+    and document.lines.size == changes.size
+    and every at, line in document.lines {
+      (line.line, line.quantity, line.net)
+          == (changes[at].line, changes[at].quantity, changes[at].net)
+        and (line.old_rate, line.new_rate) == (changes[at].old_rate, changes[at].new_rate)
+    }
+}
+
 // Returns none if the item has nothing to issue.
 fn document(state: State, key: (Text, Text), item: Item) -> Document? {
+  claim if result is some(document) { shows(document, item) } else { item.number is none }
+
   number = try item.number
   (run_id, invoice_number) = key
   run = state.run(run_id)

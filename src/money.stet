@@ -78,12 +78,28 @@ pub fn Totals.minus(self, other: Totals) -> Totals {
   difference
 }
 
-// The net amount at all rates together.
-pub fn Totals.net(self) -> Euros { @by_rate.values().sum(amounts => amounts.net) }
+// These are for all rates together.
+pub spec fn Totals.all_net(self) -> Int { @by_rate.entry_list().sum(row => row.value.net.units) }
 
-pub fn Totals.tax(self) -> Euros { @by_rate.values().sum(amounts => amounts.tax) }
+pub spec fn Totals.all_tax(self) -> Int { @by_rate.entry_list().sum(row => row.value.tax.units) }
 
-pub fn Totals.gross(self) -> Euros { @net() + @tax() }
+pub fn Totals.net(self) -> Euros {
+  claim result.units == @all_net()
+
+  @by_rate.values().sum(amounts => amounts.net)
+}
+
+pub fn Totals.tax(self) -> Euros {
+  claim result.units == @all_tax()
+
+  @by_rate.values().sum(amounts => amounts.tax)
+}
+
+pub fn Totals.gross(self) -> Euros {
+  claim result.units == @all_net() + @all_tax()
+
+  @net() + @tax()
+}
 
 pub fn Totals.is_zero(self) -> Bool {
   claim result == every rate: Rate { @at(rate) == Amounts {} }
@@ -116,8 +132,21 @@ pub fn Totals.with_tax(self) -> Totals {
 pub data RateTotal { rate: Rate, net: Euros, tax: Euros }
 pub RateTotal is Json
 
-// From the lowest rate to the highest.
+// Whether `rows` has each rate of `totals` that comes to something, once, from the lowest to the
+// highest.
+pub spec fn lists_totals(rows: [RateTotal], totals: Totals) -> Bool {
+  (every row in rows {
+    totals.at(row.rate) == Amounts { net: row.net, tax: row.tax }
+  })
+    and (every rate: Rate {
+      (totals.at(rate) != Amounts {}) == any row in rows { row.rate == rate }
+    })
+    and every at in 1..rows.size { rows[at - 1].rate < rows[at].rate }
+}
+
 pub fn Totals.rows(self) -> List<RateTotal> {
+  claim lists_totals(result, self)
+
   rows = @by_rate.map((rate, amounts) => RateTotal { rate, net: amounts.net, tax: amounts.tax })
   rows.sorted_by(row => row.rate.units)
 }

@@ -2,7 +2,7 @@
 import json { Json }
 import time { Date, YearMonth }
 import ./account { Correction }
-import ./money { Totals }
+import ./money { Amounts, Rate, Totals }
 
 pub table Kind          | prefix: Str {
   credit_note           | "CN"
@@ -14,6 +14,11 @@ pub Kind is Json
 // The document that a difference calls for. One that only moves amounts between rates, and leaves
 // the price as it was, is a supplementary invoice for nothing.
 pub fn kind_for(difference: Totals) -> Kind? {
+  claim (result is none) == every rate: Rate { difference.at(rate) == Amounts {} }
+  claim if result is some(kind) {
+    (kind is :credit_note) == (difference.all_net() + difference.all_tax() < 0)
+  }
+
   if difference.is_zero() { return none }
   if difference.gross() < 0 { :credit_note } else { :supplementary_invoice }
 }
