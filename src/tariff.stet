@@ -31,11 +31,54 @@ pub type Tariff {
 
 pub Tariff is store.Row
 
+// Whether the tariff has these rates and no others.
+spec fn Tariff.has_rates(self, rates: [DatedRate]) -> Bool {
+  every class: Text {
+    (@rates.get(class) else [])
+      == rates
+        .filter(entry => entry.class == class)
+        .map(entry => Since<Rate> { from: entry.from, value: entry.rate })
+  }
+}
+
+spec fn Tariff.has_classes(self, classifications: [Classification]) -> Bool {
+  every product: Text {
+    (@classes.get(product) else [])
+      == classifications
+        .filter(entry => entry.product == product)
+        .map(entry => Since<Text> { from: entry.from, value: entry.class })
+  }
+}
+
+// No product or class has two entries for one date, or too many, and each class has a rate from the
+// first day that a product is in it.
+spec fn is_sound(classifications: [Classification], rates: [DatedRate]) -> Bool {
+  (every at, entry in rates {
+    rates[..at].count(other => other.class == entry.class) < max_dates
+      and every other in rates[..at] { other.class != entry.class or other.from != entry.from }
+  })
+    and every at, entry in classifications {
+      classifications[..at].count(other => other.product == entry.product) < max_dates
+        and (every other in classifications[..at] {
+          other.product != entry.product or other.from != entry.from
+        })
+        and any dated in rates { dated.class == entry.class and dated.from <= entry.from }
+    }
+}
+
 // The entries may come in any order. A class needs a rate from the first day that a product is in
 // it, so a run can never meet a line that it can't price.
 pub fn Tariff.new(classifications: [Classification], rates: [DatedRate]) -> Tariff {
+  claim succeeds == is_sound(classifications, rates)
+  claim if succeeds {
+    result.has_classes(classifications) and result.has_rates(rates)
+  }
+
   var tariff = Tariff {}
   for index, entry in rates {
+    invariant tariff.has_rates(rates[..index])
+    invariant is_sound([], rates[..index])
+
     edit history = tariff.rates.get_or_insert(entry.class, [])
     if history.any(other => other.from == entry.from) { fail BadTariff.rate_repeated(index) }
     if history.size >= max_dates { fail BadTariff.too_many_rates(index) }
@@ -43,6 +86,9 @@ pub fn Tariff.new(classifications: [Classification], rates: [DatedRate]) -> Tari
   }
 
   for index, entry in classifications {
+    invariant tariff.has_classes(classifications[..index])
+    invariant is_sound(classifications[..index], rates)
+
     if tariff.rate_of_class(entry.class, entry.from) is none { fail BadTariff.no_rate(index) }
     edit history = tariff.classes.get_or_insert(entry.product, [])
     if history.any(other => other.from == entry.from) {
@@ -75,4 +121,63 @@ fn in_force<T: Copy + Equal>(history: [Since<T>], date: Date) -> Since<T>? {
   }
 
   history.filter(entry => entry.from <= date).max_by(entry => entry.from)
+}
+
+// A product gets the rate of the class that it's in on the date, as that rate stands on the date.
+pub proof fn rate_is_the_one_in_force(
+  classifications: [Classification],
+  rates: [DatedRate],
+  entry: Classification,
+  dated: DatedRate,
+  date: Date,
+) {
+  require classifications.has(entry), entry.from <= date
+  require every other in classifications {
+    other.product != entry.product or other.from <= entry.from or other.from > date
+  }
+
+  require rates.has(dated), dated.class == entry.class, dated.from <= date
+  require every other in rates {
+    other.class != dated.class or other.from <= dated.from or other.from > date
+  }
+
+  claim if Tariff(classifications, rates) returns tariff {
+    tariff.rate_for(entry.product, date) == some(dated.rate)
+  }
+
+  if Tariff(classifications, rates) returns tariff {
+    prove every other in classifications {
+      other.product != entry.product or other.from != entry.from or other == entry
+    }
+
+    prove every other in rates {
+      other.class != dated.class or other.from != dated.from or other == dated
+    }
+
+    classes = tariff.classes.get(entry.product) else []
+    history = tariff.rates.get(entry.class) else []
+    prove classes.has(Since<Text> { from: entry.from, value: entry.class })
+    prove every since in classes {
+      since.from < entry.from or since.from > date or since.value == entry.class
+    }
+
+    prove history.has(Since<Rate> { from: dated.from, value: dated.rate })
+    prove every since in history {
+      since.from < dated.from or since.from > date or since.value == dated.rate
+    }
+
+    prove in_force(classes, date)?.value == some(entry.class)
+    prove tariff.rate_of_class(entry.class, date) == some(dated.rate)
+  }
+}
+
+// It gets none if the upload hasn't classified it by then.
+pub proof fn unclassified_product_has_no_rate(
+  classifications: [Classification],
+  rates: [DatedRate],
+  product: Str,
+  date: Date,
+) {
+  require every entry in classifications { entry.product != product or entry.from > date }
+  claim if Tariff(classifications, rates) returns tariff { tariff.rate_for(product, date) is none }
 }
