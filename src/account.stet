@@ -1,8 +1,8 @@
 // Where one invoice stands after all the documents that have followed it.
 import time { Date }
-import ./invoice { Invoice, Return, Returned, Units }
-import ./money { Euros, Rate, Totals, adds_up }
-import ./pricing { Position, is_proper, owed_cents, proper_totals }
+import ./invoice { Invoice, Return, Returned, ReturnedLines, Units }
+import ./money { Amounts, Euros, Rate, Totals, adds_up, tax_cents }
+import ./pricing { Position, is_proper, owed_cents, proper_totals, refund_cents }
 
 // `booked` is the sum of the invoice and those documents.
 pub type Account {
@@ -24,7 +24,74 @@ pub type BadReturn = no_such_line(Int) | more_than_is_left(Int)
 
 // What a return of these goods is worth, at the rates that the invoice has now.
 pub fn Account.credit_for(self, goods: [Returned]) -> Totals {
-  proper_totals(after_return(@positions, goods)).minus(@proper())
+  claim succeeds == can_come_back(@positions, goods)
+  claim if succeeds { result.all_net() == -worth_cents(@positions, goods) }
+
+  after = after_return(@positions, goods)
+  proof worth_is_what_is_no_longer_owed(@positions, goods, after)
+  proper_totals(after).minus(@proper())
+}
+
+// What the goods are worth before tax, after their share of the discount.
+pub spec fn worth_cents(positions: [Position], goods: [Returned]) -> Int {
+  range_list(0, positions.size).sum(at => {
+    line = positions[at]
+    refund_cents(line, line.returned.units + units_of_line(goods, at + 1))
+      - refund_cents(line, line.returned.units)
+  })
+}
+
+proof fn worth_is_what_is_no_longer_owed(before: [Position], goods: [Returned], after: [Position]) {
+  require has_come_back(before, goods, after)
+  claim worth_cents(before, goods)
+    == before.sum(line => owed_cents(line)) - after.sum(line => owed_cents(line))
+
+  all = range_list(0, before.size)
+  prove worth_cents(before, goods) == all.sum(at => owed_cents(before[at]) - owed_cents(after[at]))
+  prove before.sum(line => owed_cents(line)) == all.sum(at => owed_cents(before[at]))
+  prove after.sum(line => owed_cents(line)) == all.sum(at => owed_cents(after[at]))
+}
+
+pub type BadTotals = needed | not_a_credit | not_the_worth | wrong_tax
+
+// What a return credits: the totals that are printed on its credit note, or else ours.
+pub fn Account.credit_note(self, date: Date, goods: ReturnedLines, printed: Totals?) -> Return {
+  claim succeeds
+    == (can_come_back(@positions, goods) and match printed {
+      some(totals) => could_be_printed(totals, worth_cents(@positions, goods), goods.size)
+      none => @last_corrected is not some(corrected) or corrected <= date
+    })
+
+  claim if succeeds {
+    result.date == date
+      and result.lines == goods
+      and identical(result.totals, printed else @credit_for(goods))
+  }
+
+  worth = @credit_for(goods)
+  totals = printed else {
+    // Its credit note came before the correction, so it can't have been at the rates of today.
+    if @last_corrected is some(corrected) and date < corrected { fail BadTotals.needed }
+    return Return { date, lines: goods, totals: worth }
+  }
+
+  // The rates aren't compared with the invoice's. A credit note at the wrong rate was still
+  // issued, and a correction has to know what it really gave back.
+  allowance = pricing.rounding_allowance(goods.size)
+  if totals.rows().any(row => row.net > 0 or row.tax > 0) { fail BadTotals.not_a_credit }
+  if (totals.net() - worth.net()).abs() > allowance { fail BadTotals.not_the_worth }
+  if not totals.minus(totals.with_tax()).is_within(allowance) { fail BadTotals.wrong_tax }
+  Return { date, lines: goods, totals }
+}
+
+// Printed totals charge nothing, give back what the goods are worth, and have the tax of their own
+// rates, to within 3 cents for each line of the return. Nothing limits which rates those are.
+pub spec fn could_be_printed(totals: Totals, worth: Int, line_count: Int) -> Bool {
+  slack = 3 * line_count
+  -slack <= totals.all_net() + worth <= slack and every rate: Rate {
+    Amounts { net, tax } = totals.at(rate)
+    net <= 0 and tax <= 0 and -slack <= tax.units - tax_cents(net.units, rate) <= slack
+  }
 }
 
 pub fn Account.book_return(edit self, credit: Return) {

@@ -15,6 +15,12 @@ pub StatedTotal is Json
 pub type StatedTotals = List<StatedTotal> where it.size <= 1_000, "may have at most 1,000 rates"
 
 pub fn totals_of(rows: StatedTotals) -> Totals {
+  claim every rate: Rate {
+    result.at(rate).net.units == rows.sum(row => if row.rate == rate { row.net.units } else { 0 })
+      and result.at(rate).tax.units
+        == rows.sum(row => if row.rate == rate { row.tax.units } else { 0 })
+  }
+
   var totals = Totals()
   for row in rows { totals.add(row.rate, row.net, row.tax) }
   totals

@@ -40,6 +40,7 @@ pub Totals is Equal
 
 pub fn Totals.new() -> Totals {
   claim every rate: Rate { result.at(rate) == Amounts {} }
+  claim result.all_net() == 0
 
   Totals {}
 }
@@ -58,6 +59,7 @@ pub fn Totals.add(edit self, rate: Rate, net: Euros, tax: Euros) {
   claim @at(rate).net == (old self).at(rate).net + net
     and @at(rate).tax == (old self).at(rate).tax + tax
   claim every other: Rate { other == rate or @at(other) == (old self).at(other) }
+  claim @all_net() == (old self).all_net() + net.units
 
   before = @at(rate)
   after = Amounts { net: before.net + net, tax: before.tax + tax }
@@ -72,6 +74,7 @@ pub fn Totals.add_all(edit self, other: Totals) {
 
 pub fn Totals.minus(self, other: Totals) -> Totals {
   claim adds_up(other, result, self)
+  claim result.all_net() == @all_net() - other.all_net()
 
   var difference = self
   for rate, amounts in other.by_rate { difference.add(rate, -amounts.net, -amounts.tax) }
@@ -123,6 +126,8 @@ pub fn Totals.with_tax(self) -> Totals {
     result.at(rate).net == @at(rate).net
       and result.at(rate).tax.units == tax_cents(@at(rate).net.units, rate)
   }
+
+  claim result.all_net() == @all_net()
 
   var taxed = Totals()
   for rate, amounts in @by_rate { taxed.add(rate, amounts.net, tax_on(amounts.net, rate)) }

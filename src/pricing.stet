@@ -14,9 +14,13 @@ pub data Position {
   rate: Rate,
 } where 0 <= returned <= quantity and goods >= 0 and freight >= 0
 
+// What's refunded for the line once this many thousandths have come back.
+pub spec fn refund_cents(line: Position, returned: Int) -> Int {
+  nearest(line.goods.units * returned, line.quantity.units)
+}
+
 pub spec fn owed_cents(line: Position) -> Int {
-  refund = nearest(line.goods.units * line.returned.units, line.quantity.units)
-  line.goods.units - refund + line.freight.units
+  line.goods.units - refund_cents(line, line.returned.units) + line.freight.units
 }
 
 pub spec fn net_cents(lines: [Position], rate: Rate) -> Int {
@@ -93,10 +97,12 @@ fn shares(amount: Euros, weights: [Int]) -> List<Euros> {
 
 pub fn proper_totals(positions: [Position]) -> Totals {
   claim is_proper(result, positions)
+  claim result.all_net() == positions.sum(line => owed_cents(line))
 
   var nets = Totals()
   for at, position in positions {
     invariant every rate: Rate { nets.at(rate).net.units == net_cents(positions[..at], rate) }
+    invariant nets.all_net() == positions[..at].sum(line => owed_cents(line))
 
     nets.add(position.rate, position.net(), 0)
   }

@@ -4,11 +4,10 @@ import json { Json }
 import time { Date }
 import server/http { Request, Response, SignedIn }
 import server/verbs { Verbs }
-import ./account { Account, BadReturn }
+import ./account { Account, BadReturn, BadTotals }
 import ./inputs { StatedTotals, invalid, is_future, number_taken }
 import ./invoice { Code, Return, Returned, ReturnedLines }
-import ./money { RateTotal, Totals }
-import ./pricing
+import ./money { RateTotal }
 import ./runs
 import ./state { database }
 
@@ -49,8 +48,7 @@ fn record_return(
       fail error.conflict("an invoice may have at most 1,000 returns", code: "too_many_returns")
     }
 
-    totals = new.checked_totals(state.account(number.text, invoice))
-    credit = Return { date: new.date, lines: new.lines, totals }
+    credit = new.checked(state.account(number.text, invoice))
     state.returns.insert(key, credit)
     runs.notice_return(edit state, tx, number.text)
     http.json_of(201, return_view(new.number, credit))
@@ -62,35 +60,23 @@ fn NewReturn.repeats(self, known: Return) -> Bool {
   known == Return { date: @date, lines: @lines, totals }
 }
 
-// What the return credits: the totals that it states, or else ours.
-fn NewReturn.checked_totals(self, account: Account) -> Totals {
-  worth = account.credit_for(@lines) catch e { fail refusal(e) }
-  rows = @totals else {
-    // Its credit note came before the correction, so it can't have been at the rates of today.
-    if account.last_corrected is some(corrected) and @date < corrected {
-      fail invalid("totals", "are needed, since the invoice was corrected after this date")
+fn NewReturn.checked(self, account: Account) -> Return {
+  account.credit_note(@date, @lines, @totals.map(rows => inputs.totals_of(rows))) catch e {
+    fail match e {
+      BadReturn(problem) => refusal(problem)
+      BadTotals(problem) => totals_refusal(problem)
     }
-
-    return worth
   }
+}
 
-  // The rates aren't compared with the invoice's. A credit note at the wrong rate was still
-  // issued, and a correction has to know what it really gave back.
-  stated = inputs.totals_of(rows)
-  allowance = pricing.rounding_allowance(@lines.size)
-  if stated.rows().any(row => row.net > 0 or row.tax > 0) {
-    fail invalid("totals", "must be negative, since they're a credit")
+fn totals_refusal(problem: BadTotals) -> error.Error {
+  match problem {
+    :needed => invalid("totals", "are needed, since the invoice was corrected after this date")
+    :not_a_credit => invalid("totals", "must be negative, since they're a credit")
+    :not_the_worth =>
+      invalid("totals", "differ from what the goods are worth by more than rounding")
+    :wrong_tax => invalid("totals", "have a tax that doesn't match its rate")
   }
-
-  if (stated.net() - worth.net()).abs() > allowance {
-    fail invalid("totals", "differ from what the goods are worth by more than rounding")
-  }
-
-  if not stated.minus(stated.with_tax()).is_within(allowance) {
-    fail invalid("totals", "have a tax that doesn't match its rate")
-  }
-
-  stated
 }
 
 fn refusal(problem: BadReturn) -> error.Error {

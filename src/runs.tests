@@ -73,6 +73,25 @@ test "a return that was overlooked has to say what it credited, and the next run
   })
 }
 
+// This is where rules 1 and 4 of NOTES.md stop: the balance is wrong until someone starts a run.
+test "a return printed at the wrong rate stays in the balance until the next run" {
+  (rate, tax, put_right) = each((19, "-7.60", "4.80"), (100, "-40.00", "37.20"))
+  with_invoices(chief => {
+    _ = accept_run(chief, stage(chief, 7))
+    row = `{"rate":` + "{rate}.00" + `,"net":-40.00,"tax":` + tax + "}"
+    expect send_return(chief, "A", "R1", 4, rest: `,"totals":[` + row + "]").status() == 201
+    expect chief.get("/invoices/A").json_at("balance")
+      == `[{"rate":7.00,"net":100.00,"tax":7.00},` + row + "]"
+
+    // The goods themselves can't come back again.
+    expect send_return(chief, "A", "R2", 7).text_at("error") == "over_returned"
+
+    accepted = accept_run(chief, stage(chief, 7))
+    expect numbers(accepted) == ["SI-000002"] and accepted.json_at("documents.0.total") == put_right
+    expect chief.get("/invoices/A").json_at("balance") == `[{"rate":7.00,"net":60.00,"tax":4.20}]`
+  })
+}
+
 test "goods that come back just as the run is accepted are credited once" {
   with_invoices(chief => {
     path = stage(chief, 7)
