@@ -2,6 +2,7 @@
 import time { Date }
 import ./invoice { Invoice, Return, Returned, ReturnedLines, Units }
 import ./money { Amounts, Euros, Rate, Totals, adds_up, tax_cents }
+import ./papers { Papers }
 import ./pricing { Position, is_proper, owed_cents, proper_totals, refund_cents }
 
 // `booked` is the sum of the invoice and those documents.
@@ -12,6 +13,8 @@ pub type Account {
 }
 
 pub fn Account.new(invoice: Invoice) -> Account {
+  claim Papers { invoice, returns: [], corrections: [] }.come_to(result)
+
   positions = pricing.positions_of(invoice.lines, invoice.discount, invoice.freight)
   Account { positions, booked: invoice.totals }
 }
@@ -99,13 +102,14 @@ pub fn Account.book_return(edit self, credit: Return) {
   claim if succeeds {
     has_come_back(old @positions, credit.lines, @positions)
       and adds_up(old @booked, credit.totals, @booked)
+      and @last_corrected == old @last_corrected
   }
 
   @positions = after_return(@positions, credit.lines)
   @booked.add_all(credit.totals)
 }
 
-spec fn units_of_line(goods: [Returned], line: Int) -> Int {
+pub spec fn units_of_line(goods: [Returned], line: Int) -> Int {
   goods.sum(item => if item.line == line { item.quantity.units } else { 0 })
 }
 
@@ -116,7 +120,7 @@ pub spec fn can_come_back(positions: [Position], goods: [Returned]) -> Bool {
   }
 }
 
-spec fn has_come_back(before: [Position], goods: [Returned], after: [Position]) -> Bool {
+pub spec fn has_come_back(before: [Position], goods: [Returned], after: [Position]) -> Bool {
   after.size == before.size and every at, position in before {
     after[at].returned.units == position.returned.units + units_of_line(goods, at + 1)
       and is_same_sale(position, after[at])
@@ -124,7 +128,7 @@ spec fn has_come_back(before: [Position], goods: [Returned], after: [Position]) 
   }
 }
 
-spec fn is_same_sale(a: Position, b: Position) -> Bool {
+pub spec fn is_same_sale(a: Position, b: Position) -> Bool {
   a.quantity == b.quantity and a.goods == b.goods and a.freight == b.freight
 }
 
@@ -201,14 +205,26 @@ fn Account.tolerance(self) -> Euros {
 
 pub fn Account.book_correction(edit self, correction: Correction, date: Date) {
   require correction.rates.size == @positions.size
+  claim has_rates(old @positions, correction.rates, @positions)
+    and adds_up(old @booked, correction.difference, @booked)
+    and @last_corrected == some(date)
 
   @positions = at_rates(@positions, correction.rates)
   @booked.add_all(correction.difference)
   @last_corrected = date
 }
 
+pub spec fn has_rates(before: [Position], rates: [Rate], after: [Position]) -> Bool {
+  after.size == before.size and rates.size == before.size and every at, position in before {
+    is_same_sale(position, after[at])
+      and after[at].returned == position.returned
+      and after[at].rate == rates[at]
+  }
+}
+
 fn at_rates(positions: [Position], rates: [Rate]) -> List<Position> {
   require rates.size == positions.size
+  claim has_rates(positions, rates, result)
 
   List.filled_by(positions.size, at => Position { ..positions[at], rate: rates[at] })
 }

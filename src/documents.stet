@@ -94,8 +94,7 @@ pub fn issued_as(state: State, number: Str) -> Document? {
 
 // From the earliest to the latest.
 pub fn issued_for(state: State, invoice_number: Str) -> List<Document> {
-  rows = state.items.all_with_key(it => it.invoice, invoice_number).to_list()
-  rows.filter_map(((key, item)) => issued(state, key, item))
+  state.issued_items(invoice_number).filter_map(((key, item)) => document(state, key, item))
 }
 
 pub data DocumentPage { documents: List<Document>, next: Text? }

@@ -59,6 +59,8 @@ spec fn is_fair_share(share: Int, amount: Price, line: Line, lines: [Line]) -> B
 
 pub fn positions_of(lines: Lines, discount: Price, freight: Price) -> List<Position> {
   require discount <= lines.sum(line => line.amount)
+  claim never panics
+  claim terminates
   claim result.size == lines.size
   claim every at, position in result {
     position.quantity == lines[at].quantity

@@ -1,8 +1,11 @@
 // The stored data, and the rules that every change to it follows.
+part invariants, proofs/state
+
 import server/saved_state { Tx }
 import server/store
 import ./account { Account }
 import ./invoice { Invoice, Return }
+import ./papers { Papers }
 import ./run { Item, Run, Serials }
 import ./tariff { Tariff }
 
@@ -39,17 +42,53 @@ pub const chief_role = 1
 
 pub const database = saved_state.Database<State>.new()
 
+pub fn State.returns_of(self, number: Str) -> List<((Text, Text), Return)> {
+  claim identical(result, @return_rows(number))
+
+  rows = @returns.all().under(number).to_list()
+  proof same_rows(rows, @return_rows(number))
+  rows
+}
+
+// In the order that their runs were accepted, since only one is open at a time.
+pub fn State.issued_items(self, number: Str) -> List<((Text, Text), Item)> {
+  claim identical(result, @issued_rows(number))
+
+  var rows = @items.all_with_key(it => it.invoice, number).to_list()
+  prove are_in_order(rows)
+  rows.retain(row => @runs.get(row.0.0)?.status is some(:accepted(_)))
+  proof same_rows(rows, @issued_rows(number))
+  rows
+}
+
 // Adds up an invoice and the documents that have followed it.
 pub fn State.account(self, number: Str, invoice: Invoice) -> Account {
+  claim @papers(number, invoice).come_to(result)
+
   var account = Account(invoice)
-  for row in @returns.all().under(number) {
-    account.book_return(row.value()) catch _ { panic("a return is checked before it's saved") }
+  returns = @returns_of(number)
+  for done, (_, credit) in returns {
+    invariant Papers {
+      invoice,
+      returns: returns[..done].map(row => row.1),
+      corrections: [],
+    }.come_to(account)
+
+    account.book_return(credit) catch _ { panic("a return is checked before it's saved") }
   }
 
-  // Runs are in the order that they were accepted, since only one is open at a time.
-  for row in @items.all_with_key(it => it.invoice, number) {
-    date = @run(row.key().0).issued_on() else continue
-    account.book_correction(row.value().correction, date)
+  items = @issued_items(number)
+  for done, ((id, _), item) in items {
+    invariant Papers {
+      invoice,
+      returns: returns.map(row => row.1),
+      corrections: items[..done].map(row => row.1.correction),
+    }.come_to(account)
+
+    account.book_correction(
+      item.correction,
+      @run(id).issued_on() else panic("its run was accepted"),
+    )
   }
 
   account

@@ -1,0 +1,63 @@
+// What the rules mean in terms of an invoice's stored documents. Only claims use this module.
+import ./account { Account, Correction, is_same_sale, units_of_line }
+import ./invoice { Invoice, Return }
+import ./money { Rate, tax_cents }
+import ./pricing { Position, is_proper, positions_of, refund_cents }
+
+// An invoice, its returns, and its issued corrections from the earliest to the latest.
+pub spec data Papers { invoice: Invoice, returns: List<Return>, corrections: List<Correction> }
+
+// The sum of what they charge and credit at a rate.
+pub spec fn Papers.net(self, rate: Rate) -> Int {
+  @invoice.totals.at(rate).net.units
+    + @returns.sum(credit => credit.totals.at(rate).net.units)
+    + @corrections.sum(correction => correction.difference.at(rate).net.units)
+}
+
+pub spec fn Papers.tax(self, rate: Rate) -> Int {
+  @invoice.totals.at(rate).tax.units
+    + @returns.sum(credit => credit.totals.at(rate).tax.units)
+    + @corrections.sum(correction => correction.difference.at(rate).tax.units)
+}
+
+// How many thousandths have come back of the line at this index.
+pub spec fn Papers.returned(self, at: Int) -> Int {
+  @returns.sum(credit => units_of_line(credit.lines, at + 1))
+}
+
+// The rate that the line at this index has now.
+pub spec fn Papers.rate(self, at: Int) -> Rate? {
+  if @corrections.last() is some(latest) {
+    latest.rates.get(at)
+  } else {
+    @invoice.lines.get(at)?.rate
+  }
+}
+
+// Whether these are the invoice's lines as they stand today.
+pub spec fn Papers.stand_at(self, positions: [Position]) -> Bool {
+  sold = positions_of(@invoice.lines, @invoice.discount, @invoice.freight)
+  positions.size == sold.size and every at, position in positions {
+    is_same_sale(sold[at], position)
+      and position.returned.units == @returned(at)
+      and some(position.rate) == @rate(at)
+  }
+}
+
+// Whether `account` is what the papers add up to.
+pub spec fn Papers.come_to(self, account: Account) -> Bool {
+  @stand_at(account.positions)
+    and (account.last_corrected is none) == @corrections.is_empty()
+    and every rate: Rate {
+      account.booked.at(rate).net.units == @net(rate)
+        and account.booked.at(rate).tax.units == @tax(rate)
+    }
+}
+
+pub spec fn Papers.with_return(self, credit: Return) -> Papers {
+  Papers { ..self, returns: @returns + [credit] }
+}
+
+pub spec fn Papers.with_correction(self, correction: Correction) -> Papers {
+  Papers { ..self, corrections: @corrections + [correction] }
+}
