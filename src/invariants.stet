@@ -3,6 +3,10 @@ part of state
 
 pub spec fn State.is_accepted(self, id: Str) -> Bool { @runs.row(id)?.status is some(:accepted(_)) }
 
+pub spec fn State.issued_item(self, key: (Text, Text)) -> Item? {
+  if @is_accepted(key.0) { @items.row(key) } else { none }
+}
+
 pub spec fn State.return_rows(self, number: Str) -> [((Text, Text), Return)] {
   opaque
 

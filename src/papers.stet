@@ -1,5 +1,5 @@
 // What the rules mean in terms of an invoice's stored documents. Only claims use this module.
-import ./account { Account, Correction, is_same_sale, units_of_line }
+import ./account { Account, Correction, can_come_back, is_same_sale, units_of_line }
 import ./invoice { Invoice, Return }
 import ./money { Rate, tax_cents }
 import ./pricing { Position, is_proper, positions_of, refund_cents }
@@ -54,10 +54,26 @@ pub spec fn Papers.come_to(self, account: Account) -> Bool {
     }
 }
 
-pub spec fn Papers.with_return(self, credit: Return) -> Papers {
-  Papers { ..self, returns: @returns + [credit] }
+// No more of any line has come back than was sold.
+pub spec fn Papers.returns_fit(self) -> Bool {
+  every at, line in @invoice.lines { @returned(at) <= line.quantity.units }
 }
 
-pub spec fn Papers.with_correction(self, correction: Correction) -> Papers {
-  Papers { ..self, corrections: @corrections + [correction] }
+// Whether these are the earlier papers and one more return.
+pub spec fn Papers.add_return_to(self, earlier: Papers, credit: Return) -> Bool {
+  identical(@invoice, earlier.invoice)
+    and identical(@corrections, earlier.corrections)
+    and (every at: Int {
+      @returned(at) == earlier.returned(at) + units_of_line(credit.lines, at + 1)
+    })
+    and every rate: Rate {
+      @net(rate) == earlier.net(rate) + credit.totals.at(rate).net.units
+        and @tax(rate) == earlier.tax(rate) + credit.totals.at(rate).tax.units
+    }
+}
+
+pub proof fn return_fits(before: Papers, account: Account, credit: Return, after: Papers) {
+  require before.come_to(account), can_come_back(account.positions, credit.lines)
+  require after.add_return_to(before, credit)
+  claim after.returns_fit() and account.positions.size == before.invoice.lines.size
 }

@@ -3,13 +3,15 @@ import error
 import json { Json }
 import time { Date }
 import server/http { Request, Response, SignedIn }
+import server/saved_state { Tx }
 import server/verbs { Verbs }
-import ./account { Account, BadReturn, BadTotals }
+import ./account { Account, BadReturn, BadTotals, can_come_back }
 import ./inputs { StatedTotals, invalid, is_future, number_taken }
-import ./invoice { Code, Return, Returned, ReturnedLines }
+import ./invoice { Code, Invoice, Return, Returned, ReturnedLines }
 import ./money { RateTotal }
+import ./papers { return_fits }
 import ./runs
-import ./state { database }
+import ./state { State, corrections_stay, database, return_is_added }
 
 const max_returns_per_invoice = 1_000
 
@@ -48,11 +50,32 @@ fn record_return(
       fail error.conflict("an invoice may have at most 1,000 returns", code: "too_many_returns")
     }
 
-    credit = new.checked(state.account(number.text, invoice))
-    state.returns.insert(key, credit)
-    runs.notice_return(edit state, tx, number.text)
+    credit = add_return(edit state, tx, key, invoice, new)
     http.json_of(201, return_view(new.number, credit))
   })
+}
+
+fn add_return(
+  edit state: State,
+  tx: Tx,
+  key: (Text, Text),
+  invoice: Invoice,
+  new: NewReturn,
+) -> Return {
+  claim if succeeds {
+    state.papers(key.0, invoice).returns_fit()
+      and every item in result.lines { 1 <= item.line <= invoice.lines.size }
+  }
+
+  account = state.account(key.0, invoice)
+  credit = new.checked(account)
+  spec before = state
+  state.returns.insert(key, credit)
+  runs.notice_return(edit state, tx, key.0)
+  proof corrections_stay(before, state, key.0)
+  proof return_is_added(before, state, key, credit, invoice)
+  proof return_fits(before.papers(key.0, invoice), account, credit, state.papers(key.0, invoice))
+  credit
 }
 
 fn NewReturn.repeats(self, known: Return) -> Bool {
@@ -61,6 +84,10 @@ fn NewReturn.repeats(self, known: Return) -> Bool {
 }
 
 fn NewReturn.checked(self, account: Account) -> Return {
+  claim if succeeds {
+    result.lines == @lines and can_come_back(account.positions, result.lines)
+  }
+
   account.credit_note(@date, @lines, @totals.map(rows => inputs.totals_of(rows))) catch e {
     fail match e {
       BadReturn(problem) => refusal(problem)

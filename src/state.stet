@@ -3,8 +3,8 @@ part invariants, proofs/state
 
 import server/saved_state { Tx }
 import server/store
-import ./account { Account }
-import ./invoice { Invoice, Return }
+import ./account { Account, units_of_line }
+import ./invoice { Invoice, Return, Returned }
 import ./papers { Papers }
 import ./run { Item, Run, Serials }
 import ./tariff { Tariff }
@@ -112,6 +112,13 @@ pub State is saved_state.Stored {
     kept_returns_fixed = tx.keeps_rule("a return is never edited or removed", returns_fixed)
     proved require kept_returns_fixed
 
+    returns_fit = returns.all_changes(before.returns, ((number, _), _, credit) => {
+      credit is not some(new) or after.was_sold(number, new.lines)
+    })
+
+    kept_returns_fit = tx.keeps_rule("no more comes back than was sold", returns_fit)
+    proved require kept_returns_fit
+
     // An issued document is an item of an accepted run, so these two rules keep it as it is.
     steps_allowed =
       runs.all_changes(before.runs, (_, old_run, new_run) => may_become(old_run, new_run))
@@ -163,6 +170,42 @@ pub State is saved_state.Stored {
     }
 
     tx.guard_rule("an accepted run's numbers follow on from the last one's", numbers_follow)
+  }
+}
+
+// Whether the goods are lines of the invoice, and all of its returns together are within what it
+// sold. This doesn't use Account, so that a mistake there can't get past the rule too.
+fn State.was_sold(self, number: Str, goods: [Returned]) -> Bool {
+  claim result
+    == (@invoices.row(number) is some(invoice)
+      and (every item in goods { 1 <= item.line <= invoice.lines.size })
+      and @papers(number, invoice).returns_fit())
+
+  invoice = @invoices.get(number) else return false
+  var returned = List.filled(invoice.lines.size, 0)
+  returns = @returns_of(number)
+  for done, (_, credit) in returns {
+    invariant every at, units in returned {
+      units == returns[..done].sum(row => units_of_line(row.1.lines, at + 1))
+    }
+
+    add_units(edit returned, credit.lines)
+  }
+
+  goods.all(item => 1 <= item.line <= returned.size)
+    and every at, line in invoice.lines { returned[at] <= line.quantity.units }
+}
+
+fn add_units(edit by_line: List<Int>, goods: [Returned]) {
+  claim by_line.size == old by_line.size
+  claim every at, units in by_line { units == (old by_line)[at] + units_of_line(goods, at + 1) }
+
+  for done, item in goods {
+    invariant every at, units in by_line {
+      units == (old by_line)[at] + units_of_line(goods[..done], at + 1)
+    }
+
+    if 1 <= item.line <= by_line.size { by_line[item.line - 1] += item.quantity.units }
   }
 }
 

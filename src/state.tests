@@ -1,7 +1,7 @@
 // These tests break each rule in `State.rules` on purpose. The routes never do, so nothing else
 // would notice if a rule were weakened or removed.
 import ./account { Correction }
-import ./invoice { Returned }
+import ./invoice { Quantity }
 import ./money { Totals }
 import ./run { Signature, Status }
 import ./samples { day, sample_invoice, sold }
@@ -37,6 +37,29 @@ test "a return is never edited or removed" {
   expect is_allowed(before, 0, state => state.returns.insert(("A", "R2"), other))
   expect not is_allowed(before, 1, state => state.returns.put(("A", "R1"), other))
   expect not is_allowed(before, 1, state => state.returns.remove(("A", "R1")))
+}
+
+fn return_of(line: Int, quantity: Quantity) -> Return {
+  Return { ..sample_return("2026-02-01"), lines: [Returned { line, quantity }] }
+}
+
+test "no more comes back than was sold" {
+  var before = with_invoice()
+  before.invoices.insert("AA", sample_invoice([sold("tea", 10, 100, 19)]))
+  before.returns.insert(("AA", "R1"), return_of(1, 10))
+  before.returns.insert(("A", "R2"), return_of(1, 4))
+  key: (Text, Text) = ("A", each("R1", "R3"))
+  expect is_allowed(before, 0, state => state.returns.insert(key, return_of(1, 6)))
+  expect not is_allowed(before, 1, state => state.returns.insert(key, return_of(1, 6.001)))
+  for line in [0, 2, Int.min_value()] {
+    expect not is_allowed(before, 1, state => state.returns.insert(key, return_of(line, 1)))
+  }
+
+  expect not is_allowed(before, 1, state => state.returns.insert(("B", "R1"), return_of(1, 1)))
+  expect not is_allowed(before, 1, state => {
+    state.returns.insert(key, return_of(1, 4))
+    state.returns.insert(("A", "R4"), return_of(1, 4))
+  })
 }
 
 const signature = Signature { by: "someone", at: Moment.epoch() }
