@@ -3,7 +3,7 @@ import time { Date }
 import ./invoice { Invoice, Return, Returned, ReturnedLines, Units }
 import ./money { Amounts, Euros, Rate, Totals, adds_up, tax_cents }
 import ./papers { Papers }
-import ./pricing { Position, is_proper, owed_cents, proper_totals, refund_cents }
+import ./pricing { Position, is_proper, net_cents, owed_cents, proper_totals, refund_cents }
 
 // `booked` is the sum of the invoice and those documents.
 pub type Account {
@@ -171,6 +171,21 @@ pub spec fn lists_changes(changes: [RateChange], positions: [Position], rates: [
 // may be nothing, as when the goods have all come back, or two equal lines swap their rates.
 pub data Correction { rates: List<Rate>, changes: List<RateChange>, difference: Totals }
 
+// Whether what's booked, plus the correction, is the proper invoice at the correction's rates.
+pub spec fn Account.is_settled_by(self, correction: Correction) -> Bool {
+  any after: List<Position> {
+    has_rates(@positions, correction.rates, after) and @comes_to_proper(correction, after)
+  }
+}
+
+pub spec fn Account.comes_to_proper(self, correction: Correction, lines: [Position]) -> Bool {
+  every rate: Rate {
+    (booked, difference) = (@booked.at(rate), correction.difference.at(rate))
+    booked.net.units + difference.net.units == net_cents(lines, rate)
+      and booked.tax.units + difference.tax.units == tax_cents(net_cents(lines, rate), rate)
+  }
+}
+
 // `wanted` has the proper rate of each line that's being classified. The other lines keep the rates
 // that they have now. Returns none if the invoice needs no correction.
 pub fn Account.correction(self, wanted: [Rate?]) -> Correction? {
@@ -181,18 +196,31 @@ pub fn Account.correction(self, wanted: [Rate?]) -> Correction? {
   }
 
   claim if result is some(correction) {
-    lists_changes(correction.changes, @positions, correction.rates)
+    @is_settled_by(correction) and lists_changes(correction.changes, @positions, correction.rates)
+  }
+
+  // An invoice that's right gets nothing, and one that was corrected before is held to the cent.
+  spec has_wanted_rates = every at, position in @positions {
+    wanted[at] is none or wanted[at] == some(position.rate)
+  }
+
+  claim if has_wanted_rates and is_proper(@booked, @positions) { result is none }
+  claim if result is none
+      and @last_corrected is not none
+      and (any rate in wanted { rate is not none }) {
+    is_proper(@booked, @positions)
   }
 
   // A line at the wrong rate is never passed over.
-  claim if result is none {
-    every at, position in @positions { wanted[at] is none or wanted[at] == some(position.rate) }
-  }
+  claim if result is none { has_wanted_rates }
 
   if wanted.all(rate => rate is none) { return none }
   rates = List.filled_by(wanted.size, at => wanted[at] else @positions[at].rate)
-  difference = proper_totals(at_rates(@positions, rates)).minus(@booked)
+  corrected = at_rates(@positions, rates)
+  difference = proper_totals(corrected).minus(@booked)
   changes = rate_changes(@positions, rates)
+  prove if changes.is_empty() { corrected == @positions }
+  prove @comes_to_proper(Correction { rates, changes, difference }, corrected)
   if changes.is_empty() and difference.is_within(@tolerance()) { return none }
   Correction { rates, changes, difference }
 }

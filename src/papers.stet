@@ -1,8 +1,12 @@
 // What the rules mean in terms of an invoice's stored documents. Only claims use this module.
-import ./account { Account, Correction, can_come_back, is_same_sale, units_of_line }
+part proofs/papers
+
+import ./account {
+  Account, Correction, can_come_back, has_rates, is_same_sale, lists_changes, units_of_line,
+}
 import ./invoice { Invoice, Return }
 import ./money { Rate, tax_cents }
-import ./pricing { Position, is_proper, positions_of, refund_cents }
+import ./pricing { Position, is_proper, net_cents, positions_of }
 
 // An invoice, its returns, and its issued corrections from the earliest to the latest.
 pub spec data Papers { invoice: Invoice, returns: List<Return>, corrections: List<Correction> }
@@ -54,6 +58,33 @@ pub spec fn Papers.come_to(self, account: Account) -> Bool {
     }
 }
 
+// Rule 1 of NOTES.md: they add up to the properly calculated invoice, to the cent, at each rate.
+pub spec fn Papers.are_settled(self) -> Bool {
+  opaque
+
+  any positions: List<Position> { @stand_at(positions) and @add_up_to(positions) }
+}
+
+spec fn Papers.add_up_to(self, positions: [Position]) -> Bool {
+  every rate: Rate {
+    @net(rate) == net_cents(positions, rate)
+      and @tax(rate) == tax_cents(net_cents(positions, rate), rate)
+  }
+}
+
+pub spec fn Papers.with_correction(self, correction: Correction) -> Papers {
+  Papers { ..self, corrections: @corrections + [correction] }
+}
+
+// The correction would settle them, and its lines leave out all that has come back.
+pub spec fn Papers.are_put_right_by(self, correction: Correction) -> Bool {
+  opaque
+
+  @with_correction(correction).are_settled() and any positions: List<Position> {
+    @stand_at(positions) and lists_changes(correction.changes, positions, correction.rates)
+  }
+}
+
 // No more of any line has come back than was sold.
 pub spec fn Papers.returns_fit(self) -> Bool {
   every at, line in @invoice.lines { @returned(at) <= line.quantity.units }
@@ -70,10 +101,4 @@ pub spec fn Papers.add_return_to(self, earlier: Papers, credit: Return) -> Bool 
       @net(rate) == earlier.net(rate) + credit.totals.at(rate).net.units
         and @tax(rate) == earlier.tax(rate) + credit.totals.at(rate).tax.units
     }
-}
-
-pub proof fn return_fits(before: Papers, account: Account, credit: Return, after: Papers) {
-  require before.come_to(account), can_come_back(account.positions, credit.lines)
-  require after.add_return_to(before, credit)
-  claim after.returns_fit() and account.positions.size == before.invoice.lines.size
 }

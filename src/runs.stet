@@ -4,7 +4,9 @@
 // batch at a time. Only one run is open at once, so it knows which numbers its documents will get.
 import error
 import server/saved_state { Tx }
+import ./account { Correction }
 import ./invoice { Invoice }
+import ./papers { Papers, correction_puts_right, settled_as_its_account_is }
 import ./run { Item, Run, Signature, Status, kind_for }
 import ./state { State }
 import ./tariff { Tariff }
@@ -147,9 +149,43 @@ fn stage_invoice(
   number: Str,
   invoice: Invoice,
 ) {
-  wanted = invoice.lines.map(line => tariff.rate_for(line.product, invoice.date))
-  correction = state.account(number, invoice).correction(wanted) else return
+  correction = correction_for(state, tariff, number, invoice) else return
   var item = Item { correction, period: invoice.date.year_month(), number: none }
   if kind_for(item.correction.difference) is some(kind) { item.number = run.last.next(kind) }
   state.items.insert((id, number), item)
+}
+
+// Whether each line that the tariff classifies has its rate on the invoice's date, and each other
+// line has the rate that it had before.
+spec fn follows_tariff(after: Papers, before: Papers, tariff: Tariff) -> Bool {
+  every at, line in before.invoice.lines {
+    after.rate(at) == (tariff.rate_for(line.product, before.invoice.date) else before.rate(at))
+  }
+}
+
+fn correction_for(state: State, tariff: Tariff, number: Str, invoice: Invoice) -> Correction? {
+  spec papers = state.papers(number, invoice)
+  claim if result is some(correction) {
+    papers.are_put_right_by(correction)
+      and follows_tariff(papers.with_correction(correction), papers, tariff)
+  } else {
+    follows_tariff(papers, papers, tariff)
+  }
+
+  // Running the same correction again creates nothing.
+  claim if papers.are_settled() and follows_tariff(papers, papers, tariff) { result is none }
+
+  // An invoice that was corrected before is put right by any run that covers it, whatever its
+  // returns have credited since.
+  claim if result is none and not papers.corrections.is_empty() {
+    papers.are_settled()
+      or every line in invoice.lines { tariff.rate_for(line.product, invoice.date) is none }
+  }
+
+  wanted = invoice.lines.map(line => tariff.rate_for(line.product, invoice.date))
+  account = state.account(number, invoice)
+  proof settled_as_its_account_is(papers, account)
+  correction = try account.correction(wanted)
+  proof correction_puts_right(papers, account, correction)
+  correction
 }

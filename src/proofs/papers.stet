@@ -1,0 +1,36 @@
+// Lemmas that carry what's proved of an Account over to the papers that it adds up.
+part of papers
+
+pub proof fn return_fits(before: Papers, account: Account, credit: Return, after: Papers) {
+  require before.come_to(account), can_come_back(account.positions, credit.lines)
+  require after.add_return_to(before, credit)
+  claim after.returns_fit() and account.positions.size == before.invoice.lines.size
+}
+
+pub proof fn settled_as_its_account_is(papers: Papers, account: Account) {
+  require papers.come_to(account)
+  claim papers.are_settled() == is_proper(account.booked, account.positions)
+
+  prove every positions: List<Position> {
+    if papers.stand_at(positions) { positions == account.positions }
+  }
+
+  prove papers.add_up_to(account.positions) == is_proper(account.booked, account.positions)
+}
+
+pub proof fn correction_puts_right(papers: Papers, account: Account, correction: Correction) {
+  require papers.come_to(account), account.is_settled_by(correction)
+  require lists_changes(correction.changes, account.positions, correction.rates)
+  claim papers.are_put_right_by(correction)
+
+  corrected = papers.with_correction(correction)
+  prove every after: List<Position> {
+    if has_rates(account.positions, correction.rates, after)
+        and account.comes_to_proper(correction, after) {
+      corrected.are_settled()
+    }
+  } by {
+    prove corrected.stand_at(after)
+    prove corrected.add_up_to(after)
+  }
+}
