@@ -1,7 +1,56 @@
 // What claims say about the stored data as a whole. None of this runs.
 part of state
 
-pub spec fn State.is_accepted(self, id: Str) -> Bool { @runs.row(id)?.status is some(:accepted(_)) }
+// `State.rules` has this proved of every change.
+pub spec fn is_sound_change(before: State, after: State) -> Bool {
+  if before.is_valid() { after.is_valid() and settles_what_it_corrects(before, after) }
+}
+
+pub proof fn new_state_is_valid() { claim State {}.is_valid() }
+
+pub spec fn State.is_valid(self) -> Bool { @has_one_open_run() and @has_sound_items() }
+
+// Whenever a correction is issued, it becomes its invoice's latest, and the invoice's documents
+// then add up to the proper invoice.
+spec fn settles_what_it_corrects(before: State, after: State) -> Bool {
+  every key: (Text, Text) {
+    if before.issued_item(key) is none and after.issued_item(key) is some(item) {
+      after.invoices.row(key.1) is some(invoice)
+        and before.papers(key.1, invoice).are_put_right_by(item.correction)
+        and identical(
+          after.papers(key.1, invoice),
+          before.papers(key.1, invoice).with_correction(item.correction),
+        )
+        and after.papers(key.1, invoice).are_settled()
+    }
+  }
+}
+
+// No run is open but `open_run`, and that's the latest.
+pub spec fn State.has_one_open_run(self) -> Bool {
+  every id: Text {
+    if @runs.row(id) is some(run) {
+      run.is_open() == (@open_run == some(id)) and (@open_run is not some(open) or id <= open)
+    } else {
+      @open_run != some(id)
+    }
+  }
+}
+
+// Each item has a run and an invoice, and while that run is open it still puts the invoice right.
+pub spec fn State.has_sound_items(self) -> Bool {
+  every key: (Text, Text) {
+    if @items.row(key) is some(item) {
+      @runs.row(key.0) is not none
+        and @invoices.row(key.1) is some(invoice)
+        and (@open_run != some(key.0) or @papers(key.1, invoice).are_put_right_by(item.correction))
+    }
+  }
+}
+
+pub spec fn State.is_accepted(self, id: Text) -> Bool {
+  @runs.contents().get(id)?.status is some(:accepted(_))
+}
 
 pub spec fn State.issued_item(self, key: (Text, Text)) -> Item? {
   if @is_accepted(key.0) { @items.row(key) } else { none }

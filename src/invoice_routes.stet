@@ -10,7 +10,7 @@ import ./invoice { Code, Invoice, Lines, Name, Units }
 import ./money { Price, Rate, RateTotal }
 import ./pricing
 import ./return_routes { ReturnView, return_view }
-import ./state { database }
+import ./state { State, database, is_sound_change, papers_stay }
 
 pub fn add_routes(edit router: http.Router<Text>) {
   router.read("GET /invoices/:number*", show_invoice)
@@ -36,21 +36,34 @@ data Imported is Json { added: Int = 0, already_known: Int = 0 }
 // The whole batch is saved or none of it is, and sending it again changes nothing.
 fn import_invoices(caller: SignedIn<Text>, request: Request, batch: Batch) -> Response {
   database.write(request, caller, (state, tx) => {
-    var imported = Imported {}
-    for index, new in batch.invoices {
-      path = "invoices[{index}]"
-      invoice = new.checked(path, tx.now)
-      if state.invoices.get(new.number) is some(known) {
-        if known != invoice { fail number_taken("{path}.number") }
-        imported.already_known += 1
-      } else {
-        state.invoices.insert(new.number, invoice)
-        imported.added += 1
-      }
+    http.json_of(200, add_invoices(edit state, batch.invoices, tx.now))
+  })
+}
+
+fn add_invoices(edit state: State, invoices: [NewInvoice], now: Moment) -> Imported {
+  claim if succeeds { is_sound_change(old state, state) }
+
+  var imported = Imported {}
+  for index, new in invoices {
+    invariant identical(state, State { ..old state, invoices: state.invoices })
+    invariant every number: Text {
+      (old state).invoices.row(number) is none
+        or identical(state.invoices.row(number), (old state).invoices.row(number))
     }
 
-    http.json_of(200, imported)
-  })
+    path = "invoices[{index}]"
+    invoice = new.checked(path, now)
+    if state.invoices.get(new.number) is some(known) {
+      if known != invoice { fail number_taken("{path}.number") }
+      imported.already_known += 1
+    } else {
+      state.invoices.insert(new.number, invoice)
+      imported.added += 1
+    }
+  }
+
+  proof papers_stay(old state, state)
+  imported
 }
 
 // `path` is the invoice's place in the request, for an error to name.

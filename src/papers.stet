@@ -38,14 +38,18 @@ pub spec fn Papers.rate(self, at: Int) -> Rate? {
   }
 }
 
-// Whether these are the invoice's lines as they stand today.
+// Whether these are the invoice's lines as they stand today. A rule on every change can only call
+// ordinary code by asking whether it `returns`.
 pub spec fn Papers.stand_at(self, positions: [Position]) -> Bool {
-  sold = positions_of(@invoice.lines, @invoice.discount, @invoice.freight)
-  positions.size == sold.size and every at, position in positions {
-    is_same_sale(sold[at], position)
-      and position.returned.units == @returned(at)
-      and some(position.rate) == @rate(at)
-  }
+  Invoice { lines, discount, freight, .. } = @invoice
+  positions_of(lines, discount, freight) returns _
+    and if positions_of(lines, discount, freight) returns sold {
+      positions.size == sold.size and every at, position in positions {
+        is_same_sale(sold[at], position)
+          and position.returned.units == @returned(at)
+          and some(position.rate) == @rate(at)
+      }
+    }
 }
 
 // Whether `account` is what the papers add up to.
@@ -79,6 +83,8 @@ pub spec fn Papers.with_correction(self, correction: Correction) -> Papers {
 // The correction would settle them, and its lines leave out all that has come back.
 pub spec fn Papers.are_put_right_by(self, correction: Correction) -> Bool {
   opaque
+
+  claim if result { @with_correction(correction).are_settled() }
 
   @with_correction(correction).are_settled() and any positions: List<Position> {
     @stand_at(positions) and lists_changes(correction.changes, positions, correction.rates)

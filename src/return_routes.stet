@@ -11,7 +11,9 @@ import ./invoice { Code, Invoice, Return, Returned, ReturnedLines }
 import ./money { RateTotal }
 import ./papers { return_fits }
 import ./runs
-import ./state { State, corrections_stay, database, return_is_added }
+import ./state {
+  State, corrections_stay, database, is_sound_change, other_papers_stay, return_is_added,
+}
 
 const max_returns_per_invoice = 1_000
 
@@ -62,6 +64,7 @@ fn add_return(
   invoice: Invoice,
   new: NewReturn,
 ) -> Return {
+  claim if succeeds { is_sound_change(old state, state) }
   claim if succeeds {
     state.papers(key.0, invoice).returns_fit()
       and every item in result.lines { 1 <= item.line <= invoice.lines.size }
@@ -72,6 +75,7 @@ fn add_return(
   spec before = state
   state.returns.insert(key, credit)
   runs.notice_return(edit state, tx, key.0)
+  proof other_papers_stay(before, state, key)
   proof corrections_stay(before, state, key.0)
   proof return_is_added(before, state, key, credit, invoice)
   proof return_fits(before.papers(key.0, invoice), account, credit, state.papers(key.0, invoice))

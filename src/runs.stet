@@ -8,7 +8,7 @@ import ./account { Correction }
 import ./invoice { Invoice }
 import ./papers { Papers, correction_puts_right, settled_as_its_account_is }
 import ./run { Item, Run, Signature, Status, kind_for }
-import ./state { State }
+import ./state { State, accepting_settles, is_sound_change, papers_stay }
 import ./tariff { Tariff }
 
 // Other writers wait for a batch, so it ends at whichever of these it reaches first.
@@ -17,11 +17,15 @@ const lines_per_batch = 10_000
 
 // Returns the new run's id.
 pub fn start(edit state: State, edit tx: Tx, reason: Str, take tariff: Frozen<Tariff>) -> Text {
+  claim if succeeds { is_sound_change(old state, state) }
+
   if state.open_run is not none {
     fail error.conflict("another run has to be accepted or discarded first", code: "run_open")
   }
 
+  // An invoice's corrections are booked in the order of their runs' ids.
   id = tx.new_id()
+  if not state.runs.all().after(id).keys().is_empty() { panic("a new id sorts after the others") }
   state.runs.insert(id, Run {
     reason,
     uploaded: Signature { by: tx.user_id, at: tx.now },
@@ -39,12 +43,18 @@ pub fn start(edit state: State, edit tx: Tx, reason: Str, take tariff: Frozen<Ta
 // Issues all of a staged run's documents at once, since an item counts as soon as its run is
 // accepted. Accepting it again changes nothing.
 pub fn accept(edit state: State, tx: Tx, id: Str) {
+  claim if succeeds { is_sound_change(old state, state) }
+
+  spec before = state
   run = error.found(state.runs.get(id))
   check_acceptable(run)
   if run.status is :accepted(_) { return }
   state.runs.put(id, Run { ..run, status: :accepted(Signature { by: tx.user_id, at: tx.now }) })
   state.issued = run.last
   state.open_run = none
+  proof {
+    if before.is_valid() { accepting_settles(before, state, id) }
+  }
 }
 
 pub fn check_acceptable(run: Run) {
@@ -63,6 +73,8 @@ fn run_ended() -> error.Error {
 
 // Discarding a run that has already been abandoned changes nothing.
 pub fn discard(edit state: State, tx: Tx, id: Str) {
+  claim if succeeds { is_sound_change(old state, state) }
+
   run = error.found(state.runs.get(id))
   if run.is_abandoned() { return }
   if not run.is_open() { fail run_ended() }
@@ -87,6 +99,9 @@ fn abandon(edit state: State, tx: Tx, id: Str, status: Status) {
 
 // Does the next batch of a run's background work.
 pub fn work(edit state: State, edit tx: Tx, id: Str) {
+  claim if succeeds { is_sound_change(old state, state) }
+
+  spec before = state
   var run = state.run(id)
   has_more = match run.status {
     :calculating(last_invoice) => calculate_batch(edit state, id, edit run, last_invoice)
@@ -95,7 +110,10 @@ pub fn work(edit state: State, edit tx: Tx, id: Str) {
   }
 
   run.work_due = if has_more { tx.now + 1ms } else { none }
+  spec worked = state
   state.runs.put(id, run)
+  proof papers_stay(worked, state)
+  proof papers_stay(before, state)
 }
 
 // Returns whether there may be more to do.
@@ -105,9 +123,17 @@ fn remove_batch(edit state: State, id: Str) -> Bool {
 
 // Returns whether there may be more to do.
 fn calculate_batch(edit state: State, id: Str, edit run: Run, last_invoice: Str) -> Bool {
+  proved require not state.is_accepted(id)
+  claim only_stages(old state, state, id)
+  claim run.is_open() or (run.status is :nothing_to_correct and state.open_run is none)
+  claim if run.is_open() { state.open_run == old state.open_run }
+
   tariff = state.tariffs.get(id) else panic("a run keeps its tariff while it's calculated")
   batch = next_batch(state, last_invoice)
   for (number, invoice) in batch {
+    invariant only_stages(old state, state, id)
+
+    proof papers_stay(old state, state)
     stage_invoice(edit state, id, edit run, tariff, number, invoice)
   }
 
@@ -128,6 +154,8 @@ fn calculate_batch(edit state: State, id: Str, edit run: Run, last_invoice: Str)
 }
 
 fn next_batch(state: State, last_invoice: Str) -> List<(Text, Invoice)> {
+  claim every (number, invoice) in result { identical(state.invoices.row(number), some(invoice)) }
+
   var batch = List<(Text, Invoice)>(), lines = 0
   for row in state.invoices.all().after(last_invoice).limit(invoices_per_batch) {
     if lines >= lines_per_batch { break }
@@ -141,6 +169,21 @@ fn next_batch(state: State, last_invoice: Str) -> List<(Text, Invoice)> {
   batch
 }
 
+// The only rows that are new are the run's items, and each puts its invoice right.
+spec fn only_stages(before: State, after: State, id: Str) -> Bool {
+  identical(after.invoices, before.invoices)
+    and identical(after.returns, before.returns)
+    and identical(after.runs, before.runs)
+    and every key: (Text, Text) {
+      identical(after.items.row(key), before.items.row(key))
+        or (key.0 == id
+          and before.items.row(key) is none
+          and after.items.row(key) is some(item)
+          and before.invoices.row(key.1) is some(invoice)
+          and before.papers(key.1, invoice).are_put_right_by(item.correction))
+    }
+}
+
 fn stage_invoice(
   edit state: State,
   id: Str,
@@ -149,6 +192,9 @@ fn stage_invoice(
   number: Str,
   invoice: Invoice,
 ) {
+  proved require identical(state.invoices.row(number), some(invoice))
+  claim only_stages(old state, state, id)
+
   correction = correction_for(state, tariff, number, invoice) else return
   var item = Item { correction, period: invoice.date.year_month(), number: none }
   if kind_for(item.correction.difference) is some(kind) { item.number = run.last.next(kind) }

@@ -170,6 +170,11 @@ pub State is saved_state.Stored {
     }
 
     tx.guard_rule("an accepted run's numbers follow on from the last one's", numbers_follow)
+
+    // This is too slow to check as the server runs, so it's only proved.
+    if not tx.skips_proof {
+      proved require is_sound_change(before, after)
+    }
   }
 }
 

@@ -64,3 +64,87 @@ pub proof fn corrections_stay(before: State, after: State, number: Str) {
 
   same_rows(after.issued_rows(number), before.issued_rows(number))
 }
+
+proof fn returns_stay(before: State, after: State, number: Str) {
+  require every key: (Text, Text) {
+    if key.0 == number { identical(after.returns.row(key), before.returns.row(key)) }
+  }
+
+  claim identical(after.return_rows(number), before.return_rows(number))
+
+  same_rows(after.return_rows(number), before.return_rows(number))
+}
+
+pub spec fn issues_nothing(before: State, after: State) -> Bool {
+  every key: (Text, Text) { identical(after.issued_item(key), before.issued_item(key)) }
+}
+
+pub proof fn papers_stay(before: State, after: State) {
+  require issues_nothing(before, after), identical(after.returns, before.returns)
+  claim every number: Text, invoice: Invoice {
+    identical(after.papers(number, invoice), before.papers(number, invoice))
+  } by {
+    corrections_stay(before, after, number)
+    returns_stay(before, after, number)
+  }
+}
+
+// A return only changes its own invoice's papers.
+pub proof fn other_papers_stay(before: State, after: State, key: (Text, Text)) {
+  require issues_nothing(before, after), after.returns.differs_only_at(before.returns, key)
+  claim every number: Text, invoice: Invoice {
+    if number != key.0 {
+      identical(after.papers(number, invoice), before.papers(number, invoice))
+    }
+  } by {
+    corrections_stay(before, after, number)
+    returns_stay(before, after, number)
+  }
+}
+
+// `after` is `before` with the run `id` accepted.
+pub spec fn accepts(before: State, after: State, id: Str) -> Bool {
+  before.open_run == some(id)
+    and after.open_run is none
+    and after.is_accepted(id)
+    and after.runs.differs_only_at(before.runs, id)
+    and identical(after.items, before.items)
+    and identical(after.returns, before.returns)
+    and identical(after.invoices, before.invoices)
+}
+
+proof fn accepted_item_comes_last(
+  before: State,
+  after: State,
+  key: (Text, Text),
+  item: Item,
+  invoice: Invoice,
+) {
+  require before.has_one_open_run(), accepts(before, after, key.0)
+  require identical(before.items.row(key), some(item))
+  claim identical(
+    after.papers(key.1, invoice),
+    before.papers(key.1, invoice).with_correction(item.correction),
+  )
+
+  prove every row in before.issued_rows(key.1) { row.0.0 < key.0 }
+
+  same_rows(after.issued_rows(key.1), before.issued_rows(key.1) + [(key, item)])
+  returns_stay(before, after, key.1)
+}
+
+pub proof fn accepting_settles(before: State, after: State, id: Str) {
+  require before.has_one_open_run(), before.has_sound_items(), accepts(before, after, id)
+  claim settles_what_it_corrects(before, after)
+
+  prove every key: (Text, Text), item: Item, invoice: Invoice {
+    if key.0 == id and identical(before.items.row(key), some(item)) {
+      identical(
+        after.papers(key.1, invoice),
+        before.papers(key.1, invoice).with_correction(item.correction),
+      )
+    }
+  } by {
+    accepted_item_comes_last(before, after, key, item, invoice)
+  }
+}
