@@ -8,7 +8,9 @@ pub spec fn is_sound_change(before: State, after: State) -> Bool {
 
 pub proof fn new_state_is_valid() { claim State {}.is_valid() }
 
-pub spec fn State.is_valid(self) -> Bool { @has_one_open_run() and @has_sound_items() }
+pub spec fn State.is_valid(self) -> Bool {
+  @has_one_open_run() and @has_sound_items() and @has_sound_numbers()
+}
 
 // Whenever a correction is issued, it becomes its invoice's latest, and the invoice's documents
 // then add up to the proper invoice.
@@ -43,9 +45,68 @@ pub spec fn State.has_sound_items(self) -> Bool {
     if @items.row(key) is some(item) {
       @runs.row(key.0) is not none
         and @invoices.row(key.1) is some(invoice)
+        and item.is_labeled_for(invoice)
         and (@open_run != some(key.0) or @papers(key.1, invoice).are_put_right_by(item.correction))
     }
   }
+}
+
+// The issued documents have each number from 1 to the last of its series exactly once, and the open
+// run goes on from there.
+pub spec fn State.has_sound_numbers(self) -> Bool {
+  @issued_numbers_are_exact()
+    and (every kind: Kind { @issued.last_of(kind) >= 0 })
+    and every id: Text {
+      if @runs.row(id) is some(run) and not run.is_abandoned() {
+        has_its_numbers(@items, id, run.first, run.last)
+          and (@open_run != some(id) or run.first == @issued)
+      }
+    }
+}
+
+pub spec fn State.issued_number(self, key: (Text, Text)) -> Number? { @issued_item(key)?.number }
+
+pub spec fn State.issued_numbers_are_exact(self) -> Bool {
+  opaque
+
+  (every key: (Text, Text) {
+    if @issued_number(key) is some(number) { number.is_between(Serials {}, @issued) }
+  })
+    and (every key: (Text, Text), other: (Text, Text) {
+      if @issued_number(key) is some(number) and @issued_number(other) == some(number) {
+        key == other
+      }
+    })
+    and every number: Number {
+      if number.is_between(Serials {}, @issued) {
+        any key: (Text, Text) { @issued_number(key) == some(number) }
+      }
+    }
+}
+
+pub type Items = store.Table<(Text, Text), Item, store.InMemory, ItemIndexes>
+
+// The run's items have each number after `first` and up to `last` exactly once, and no other.
+pub spec fn has_its_numbers(items: Items, id: Text, first: Serials, last: Serials) -> Bool {
+  opaque
+
+  (every kind: Kind { first.last_of(kind) <= last.last_of(kind) })
+    and (every key: (Text, Text) {
+      if key.0 == id and items.row(key)?.number is some(number) { number.is_between(first, last) }
+    })
+    and (every key: (Text, Text), other: (Text, Text) {
+      if key.0 == id
+          and other.0 == id
+          and items.row(key)?.number is some(number)
+          and items.row(other)?.number == some(number) {
+        key == other
+      }
+    })
+    and every number: Number {
+      if number.is_between(first, last) {
+        any key: (Text, Text) { key.0 == id and items.row(key)?.number == some(number) }
+      }
+    }
 }
 
 pub spec fn State.is_accepted(self, id: Text) -> Bool {

@@ -10,7 +10,7 @@ import ./invoice { Code, Invoice, Lines, Name, Units }
 import ./money { Price, Rate, RateTotal }
 import ./pricing
 import ./return_routes { ReturnView, return_view }
-import ./state { State, database, is_sound_change, papers_stay }
+import ./state { State, database, is_sound_change, issued_numbers_stay, papers_stay }
 
 pub fn add_routes(edit router: http.Router<Text>) {
   router.read("GET /invoices/:number*", show_invoice)
@@ -62,6 +62,7 @@ fn add_invoices(edit state: State, invoices: [NewInvoice], now: Moment) -> Impor
     }
   }
 
+  proof issued_numbers_stay(old state, state)
   proof papers_stay(old state, state)
   imported
 }

@@ -104,8 +104,12 @@ pub fn Totals.gross(self) -> Euros {
   @net() + @tax()
 }
 
+pub spec fn Totals.is_nothing(self) -> Bool {
+  every rate: Rate { @at(rate) == Amounts {} }
+}
+
 pub fn Totals.is_zero(self) -> Bool {
-  claim result == every rate: Rate { @at(rate) == Amounts {} }
+  claim result == @is_nothing()
 
   @by_rate.is_empty()
 }

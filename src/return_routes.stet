@@ -12,7 +12,8 @@ import ./money { RateTotal }
 import ./papers { return_fits }
 import ./runs
 import ./state {
-  State, corrections_stay, database, is_sound_change, other_papers_stay, return_is_added,
+  State, corrections_stay, database, is_sound_change, issued_numbers_stay, other_papers_stay,
+  return_is_added,
 }
 
 const max_returns_per_invoice = 1_000
@@ -75,6 +76,7 @@ fn add_return(
   spec before = state
   state.returns.insert(key, credit)
   runs.notice_return(edit state, tx, key.0)
+  proof issued_numbers_stay(before, state)
   proof other_papers_stay(before, state, key)
   proof corrections_stay(before, state, key.0)
   proof return_is_added(before, state, key, credit, invoice)

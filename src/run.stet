@@ -2,7 +2,8 @@
 import json { Json }
 import time { Date, YearMonth }
 import ./account { Correction }
-import ./money { Amounts, Rate, Totals }
+import ./invoice { Invoice }
+import ./money { Totals }
 
 pub table Kind          | prefix: Str {
   credit_note           | "CN"
@@ -14,7 +15,7 @@ pub Kind is Json
 // The document that a difference calls for. One that only moves amounts between rates, and leaves
 // the price as it was, is a supplementary invoice for nothing.
 pub fn kind_for(difference: Totals) -> Kind? {
-  claim (result is none) == every rate: Rate { difference.at(rate) == Amounts {} }
+  claim (result is none) == difference.is_nothing()
   claim if result is some(kind) {
     (kind is :credit_note) == (difference.all_net() + difference.all_tax() < 0)
   }
@@ -31,7 +32,24 @@ pub fn Number.text(self) -> Text { "{@kind.prefix}-{@serial.zero_pad(6)}" }
 // The last serial that has been used in each series.
 pub data Serials { credit_notes: Int = 0, supplementary_invoices: Int = 0 }
 
+pub spec fn Serials.last_of(self, kind: Kind) -> Int {
+  match kind {
+    :credit_note => @credit_notes
+    :supplementary_invoice => @supplementary_invoices
+  }
+}
+
+// Whether the number comes after `first`, and no later than `last`.
+pub spec fn Number.is_between(self, first: Serials, last: Serials) -> Bool {
+  first.last_of(@kind) < @serial <= last.last_of(@kind)
+}
+
 pub fn Serials.next(edit self, kind: Kind) -> Number {
+  claim result.kind == kind and result.serial == (old self).last_of(kind) + 1
+  claim every other: Kind {
+    @last_of(other) == (old self).last_of(other) + if other == kind { 1 } else { 0 }
+  }
+
   edit last = match kind {
     :credit_note => @credit_notes
     :supplementary_invoice => @supplementary_invoices
@@ -43,6 +61,17 @@ pub fn Serials.next(edit self, kind: Kind) -> Number {
 
 // What a run does to one invoice. It has no number if there's nothing to issue.
 pub data Item { correction: Correction, period: YearMonth, number: Number? }
+
+// Whether it has a number exactly if it has something to issue, of the kind that its amount calls
+// for, and belongs to the month of its invoice.
+pub spec fn Item.is_labeled_for(self, invoice: Invoice) -> Bool {
+  difference = @correction.difference
+  @period == invoice.date.year_month() and match @number {
+    some(number) => not difference.is_nothing()
+      and (number.kind is :credit_note) == (difference.all_net() + difference.all_tax() < 0)
+    none => difference.is_nothing()
+  }
+}
 
 // `by` is a member's id.
 pub data Signature { by: Text, at: Moment }

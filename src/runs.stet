@@ -8,7 +8,11 @@ import ./account { Correction }
 import ./invoice { Invoice }
 import ./papers { Papers, correction_puts_right, settled_as_its_account_is }
 import ./run { Item, Run, Signature, Status, kind_for }
-import ./state { State, accepting_settles, is_sound_change, papers_stay }
+import ./state {
+  State, accepting_settles, accepting_leaves_no_gap, has_its_numbers, is_sound_change,
+  issued_numbers_stay, new_item_has_the_next_number, new_run_has_its_numbers,
+  other_runs_keep_numbers, papers_stay,
+}
 import ./tariff { Tariff }
 
 // Other writers wait for a batch, so it ends at whichever of these it reaches first.
@@ -37,6 +41,12 @@ pub fn start(edit state: State, edit tx: Tx, reason: Str, take tariff: Frozen<Ta
 
   state.tariffs.insert(id, tariff)
   state.open_run = id
+  proof papers_stay(old state, state)
+  proof issued_numbers_stay(old state, state)
+  proof {
+    if (old state).is_valid() { new_run_has_its_numbers(state.items, id, state.issued) }
+  }
+
   id
 }
 
@@ -53,7 +63,10 @@ pub fn accept(edit state: State, tx: Tx, id: Str) {
   state.issued = run.last
   state.open_run = none
   proof {
-    if before.is_valid() { accepting_settles(before, state, id) }
+    if before.is_valid() {
+      accepting_settles(before, state, id)
+      accepting_leaves_no_gap(before, state, id)
+    }
   }
 }
 
@@ -80,6 +93,7 @@ pub fn discard(edit state: State, tx: Tx, id: Str) {
   if not run.is_open() { fail run_ended() }
 
   abandon(edit state, tx, id, :discarded)
+  proof issued_numbers_stay(old state, state)
 }
 
 // Call this when goods come back. What the open run has staged for their invoice would credit the
@@ -114,6 +128,8 @@ pub fn work(edit state: State, edit tx: Tx, id: Str) {
   state.runs.put(id, run)
   proof papers_stay(worked, state)
   proof papers_stay(before, state)
+  proof issued_numbers_stay(before, state)
+  proof other_runs_keep_numbers(before.items, state.items, id)
 }
 
 // Returns whether there may be more to do.
@@ -125,6 +141,11 @@ fn remove_batch(edit state: State, id: Str) -> Bool {
 fn calculate_batch(edit state: State, id: Str, edit run: Run, last_invoice: Str) -> Bool {
   proved require not state.is_accepted(id)
   claim only_stages(old state, state, id)
+  claim run.first == old run.first
+  claim if has_its_numbers(old state.items, id, run.first, old run.last) {
+    has_its_numbers(state.items, id, run.first, run.last)
+  }
+
   claim run.is_open() or (run.status is :nothing_to_correct and state.open_run is none)
   claim if run.is_open() { state.open_run == old state.open_run }
 
@@ -132,6 +153,10 @@ fn calculate_batch(edit state: State, id: Str, edit run: Run, last_invoice: Str)
   batch = next_batch(state, last_invoice)
   for (number, invoice) in batch {
     invariant only_stages(old state, state, id)
+    invariant run.first == old run.first
+    invariant if has_its_numbers(old state.items, id, run.first, old run.last) {
+      has_its_numbers(state.items, id, run.first, run.last)
+    }
 
     proof papers_stay(old state, state)
     stage_invoice(edit state, id, edit run, tariff, number, invoice)
@@ -174,12 +199,14 @@ spec fn only_stages(before: State, after: State, id: Str) -> Bool {
   identical(after.invoices, before.invoices)
     and identical(after.returns, before.returns)
     and identical(after.runs, before.runs)
+    and after.issued == before.issued
     and every key: (Text, Text) {
       identical(after.items.row(key), before.items.row(key))
         or (key.0 == id
           and before.items.row(key) is none
           and after.items.row(key) is some(item)
           and before.invoices.row(key.1) is some(invoice)
+          and item.is_labeled_for(invoice)
           and before.papers(key.1, invoice).are_put_right_by(item.correction))
     }
 }
@@ -194,11 +221,23 @@ fn stage_invoice(
 ) {
   proved require identical(state.invoices.row(number), some(invoice))
   claim only_stages(old state, state, id)
+  claim run.first == old run.first
+  claim if has_its_numbers(old state.items, id, run.first, old run.last) {
+    has_its_numbers(state.items, id, run.first, run.last)
+  }
 
   correction = correction_for(state, tariff, number, invoice) else return
   var item = Item { correction, period: invoice.date.year_month(), number: none }
   if kind_for(item.correction.difference) is some(kind) { item.number = run.last.next(kind) }
   state.items.insert((id, number), item)
+  proof new_item_has_the_next_number(
+    old state.items,
+    state.items,
+    (id, number),
+    run.first,
+    old run.last,
+    run.last,
+  )
 }
 
 // Whether each line that the tariff classifies has its rate on the invoice's date, and each other

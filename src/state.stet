@@ -6,7 +6,7 @@ import server/store
 import ./account { Account, units_of_line }
 import ./invoice { Invoice, Return, Returned }
 import ./papers { Papers }
-import ./run { Item, Run, Serials }
+import ./run { Item, Kind, Number, Run, Serials }
 import ./tariff { Tariff }
 
 pub data RunIndexes { work_due: store.Due }

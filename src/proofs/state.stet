@@ -148,3 +148,62 @@ pub proof fn accepting_settles(before: State, after: State, id: Str) {
     accepted_item_comes_last(before, after, key, item, invoice)
   }
 }
+
+pub proof fn issued_numbers_stay(before: State, after: State) {
+  require issues_nothing(before, after), after.issued == before.issued
+  claim if before.issued_numbers_are_exact() { after.issued_numbers_are_exact() }
+
+  prove every key: (Text, Text) { after.issued_number(key) == before.issued_number(key) }
+}
+
+// Editing one run's items leaves the other runs their numbers.
+pub proof fn other_runs_keep_numbers(before: Items, after: Items, edited: Text) {
+  require every key: (Text, Text) {
+    key.0 == edited or identical(after.row(key), before.row(key))
+  }
+
+  claim every id: Text, first: Serials, last: Serials {
+    if id != edited and has_its_numbers(before, id, first, last) {
+      has_its_numbers(after, id, first, last)
+    }
+  }
+}
+
+pub proof fn new_run_has_its_numbers(items: Items, id: Text, first: Serials) {
+  require every key: (Text, Text) { key.0 != id or items.row(key) is none }
+  claim has_its_numbers(items, id, first, first)
+}
+
+pub proof fn new_item_has_the_next_number(
+  before: Items,
+  after: Items,
+  key: (Text, Text),
+  first: Serials,
+  last: Serials,
+  next: Serials,
+) {
+  require before.row(key) is none, after.differs_only_at(before, key)
+  require every kind: Kind {
+    if after.row(key)?.number is some(number) and number.kind == kind {
+      number.serial == last.last_of(kind) + 1 and next.last_of(kind) == number.serial
+    } else {
+      next.last_of(kind) == last.last_of(kind)
+    }
+  }
+
+  claim if has_its_numbers(before, key.0, first, last) {
+    has_its_numbers(after, key.0, first, next)
+  }
+}
+
+pub proof fn accepting_leaves_no_gap(before: State, after: State, id: Text) {
+  require accepts(before, after, id), not before.is_accepted(id)
+  require before.issued_numbers_are_exact(), every kind: Kind { before.issued.last_of(kind) >= 0 }
+  require has_its_numbers(before.items, id, before.issued, after.issued)
+  claim after.issued_numbers_are_exact() and every kind: Kind { after.issued.last_of(kind) >= 0 }
+
+  prove every key: (Text, Text) {
+    after.issued_number(key)
+      == if key.0 == id { before.items.row(key)?.number } else { before.issued_number(key) }
+  }
+}
