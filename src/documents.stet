@@ -5,8 +5,8 @@ import ./account { Correction }
 import ./invoice { Units }
 import ./money { Euros, Rate, RateTotal, lists_totals }
 import ./run { Item, Kind, Run }
-import ./state { State }
-import ./summary { PeriodTotal, Summary }
+import ./state { State, same_rows }
+import ./summary { PeriodTotal, Summary, lists_summary }
 
 pub data DocumentLine {
   line: Int,
@@ -108,13 +108,49 @@ pub fn page(state: State, run_id: Str, run: Run, cursor: Str, limit: Int) -> Doc
   DocumentPage { documents: found.items, next: found.next }
 }
 
+// The sum of the documents for a period, at one rate.
+spec fn net_of(rows: [((Text, Text), Item)], period: YearMonth, rate: Rate) -> Int {
+  rows.sum(((_, item)) => if item.number is not none and item.period == period {
+    item.correction.difference.at(rate).net.units
+  } else {
+    0
+  })
+}
+
+spec fn tax_of(rows: [((Text, Text), Item)], period: YearMonth, rate: Rate) -> Int {
+  rows.sum(((_, item)) => if item.number is not none and item.period == period {
+    item.correction.difference.at(rate).tax.units
+  } else {
+    0
+  })
+}
+
+spec fn sums_up(summary: Summary, rows: [((Text, Text), Item)]) -> Bool {
+  every period: YearMonth, rate: Rate {
+    summary.at(period).at(rate).net.units == net_of(rows, period, rate)
+      and summary.at(period).at(rate).tax.units == tax_of(rows, period, rate)
+  }
+}
+
 pub fn periods(state: State, run_id: Str, run: Run) -> List<PeriodTotal> {
-  if not run.has_result() { return [] }
-  var summary = Summary()
-  for row in state.items.all().under(run_id) {
-    item = row.value()
-    if item.number is not none { summary.add(item.period, item.correction.difference) }
+  claim if run.has_result() {
+    any summary: Summary {
+      sums_up(summary, state.run_rows(run_id)) and lists_summary(result, summary)
+    }
   }
 
+  if not run.has_result() { return [] }
+  var summary = Summary()
+  spec var done: List<((Text, Text), Item)> = []
+  for row in state.items.all().under(run_id) {
+    invariant sums_up(summary, done)
+    invariant state.splits_run(run_id, done, _rest.rows_left())
+
+    item = row.value()
+    if item.number is not none { summary.add(item.period, item.correction.difference) }
+    spec done = done + [(row.key(), item)]
+  }
+
+  proof same_rows(done, state.run_rows(run_id))
   summary.rows()
 }

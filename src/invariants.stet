@@ -151,6 +151,20 @@ pub spec fn State.issued_rows(self, number: Str) -> [((Text, Text), Item)] {
   @items.entries().filter(row => row.0.1 == number and @is_accepted(row.0.0))
 }
 
+pub spec fn State.run_rows(self, id: Str) -> [((Text, Text), Item)] {
+  opaque
+
+  claim are_in_order(result)
+  claim every (key, item) in result { key.0 == id and identical(@items.row(key), some(item)) }
+  claim every key: (Text, Text) {
+    if key.0 == id and @items.row(key) is not none {
+      any row in result { row.0 == key }
+    }
+  }
+
+  @items.entries().filter(row => row.0.0 == id)
+}
+
 // Every stored return of the invoice, and its item in every accepted run.
 pub spec fn State.papers(self, number: Str, invoice: Invoice) -> Papers {
   Papers {

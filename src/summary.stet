@@ -1,13 +1,17 @@
 // A run's adjustments, added up by tax period.
 import json { Json }
 import time { YearMonth }
-import ./money { Euros, RateTotal, Totals, adds_up }
+import ./money { Amounts, Euros, Rate, RateTotal, Totals, adds_up, lists_totals }
 
 pub type Summary { by_period: Map<YearMonth, Totals> = Map() }
 
-pub fn Summary.new() -> Summary { Summary {} }
+pub fn Summary.new() -> Summary {
+  claim every period: YearMonth, rate: Rate { result.at(period).at(rate) == Amounts {} }
 
-spec fn Summary.at(self, period: YearMonth) -> Totals { @by_period.get(period) else Totals() }
+  Summary {}
+}
+
+pub spec fn Summary.at(self, period: YearMonth) -> Totals { @by_period.get(period) else Totals() }
 
 pub fn Summary.add(edit self, period: YearMonth, difference: Totals) {
   claim adds_up((old self).at(period), difference, @at(period))
@@ -22,8 +26,22 @@ pub fn Summary.add(edit self, period: YearMonth, difference: Totals) {
 pub data PeriodTotal { period: YearMonth, totals: List<RateTotal>, tax: Euros }
 pub PeriodTotal is Json
 
-// From the earliest period to the latest.
+// Whether `rows` has the summary's periods, once each and from the earliest to the latest. It may
+// leave out one that comes to nothing.
+pub spec fn lists_summary(rows: [PeriodTotal], summary: Summary) -> Bool {
+  (every row in rows {
+    lists_totals(row.totals, summary.at(row.period))
+      and row.tax.units == summary.at(row.period).all_tax()
+  })
+    and (every period: YearMonth {
+      summary.at(period).is_nothing() or any row in rows { row.period == period }
+    })
+    and every at in 1..rows.size { rows[at - 1].period < rows[at].period }
+}
+
 pub fn Summary.rows(self) -> List<PeriodTotal> {
+  claim lists_summary(result, self)
+
   rows = @by_period.map((period, totals) => {
     PeriodTotal { period, totals: totals.rows(), tax: totals.tax() }
   })

@@ -2,7 +2,7 @@
 part of state
 
 // Two walks in the order of their keys are the same if they have the same rows.
-proof fn same_rows<V: Exact>(a: [((Text, Text), V)], b: [((Text, Text), V)]) {
+pub proof fn same_rows<V: Exact>(a: [((Text, Text), V)], b: [((Text, Text), V)]) {
   require are_in_order(a), are_in_order(b)
   require every row in a {
     any other in b { identical(row, other) }
@@ -206,4 +206,24 @@ pub proof fn accepting_leaves_no_gap(before: State, after: State, id: Text) {
     after.issued_number(key)
       == if key.0 == id { before.items.row(key)?.number } else { before.issued_number(key) }
   }
+}
+
+// Partway through a walk of a run's items, `done` has those that come before all that are `left`.
+pub spec fn State.splits_run(
+  self,
+  id: Str,
+  done: [((Text, Text), Item)],
+  left: SpecMap<(Text, Text), Item>,
+) -> Bool {
+  are_in_order(done)
+    and (every (key, item) in done {
+      key.0 == id
+        and identical(@items.row(key), some(item))
+        and every later: (Text, Text) { not left.has(later) or key < later }
+    })
+    and every key: (Text, Text) {
+      if key.0 == id and @items.row(key) is not none {
+        left.has(key) or any earlier in done { earlier.0 == key }
+      }
+    }
 }
