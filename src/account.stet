@@ -28,11 +28,30 @@ pub type BadReturn = no_such_line(Int) | more_than_is_left(Int)
 // What a return of these goods is worth, at the rates that the invoice has now.
 pub fn Account.credit_for(self, goods: [Returned]) -> Totals {
   claim succeeds == can_come_back(@positions, goods)
-  claim if succeeds { result.all_net() == -worth_cents(@positions, goods) }
+  claim if succeeds {
+    @is_credit_for(goods, result) and result.all_net() == -worth_cents(@positions, goods)
+  }
 
   after = after_return(@positions, goods)
   proof worth_is_what_is_no_longer_owed(@positions, goods, after)
-  proper_totals(after).minus(@proper())
+  credit = proper_totals(after).minus(@proper())
+  prove leads_to(@positions, credit, after)
+  credit
+}
+
+// Whether `credit` is just what the goods take off the proper invoice, at each rate.
+pub spec fn Account.is_credit_for(self, goods: [Returned], credit: Totals) -> Bool {
+  any after: List<Position> {
+    has_come_back(@positions, goods, after) and leads_to(@positions, credit, after)
+  }
+}
+
+pub spec fn leads_to(before: [Position], credit: Totals, after: [Position]) -> Bool {
+  every rate: Rate {
+    (was, now) = (net_cents(before, rate), net_cents(after, rate))
+    credit.at(rate).net.units == now - was
+      and credit.at(rate).tax.units == tax_cents(now, rate) - tax_cents(was, rate)
+  }
 }
 
 // What the goods are worth before tax, after their share of the discount.
@@ -68,7 +87,11 @@ pub fn Account.credit_note(self, date: Date, goods: ReturnedLines, printed: Tota
   claim if succeeds {
     result.date == date
       and result.lines == goods
-      and identical(result.totals, printed else @credit_for(goods))
+      and if printed is some(totals) {
+        identical(result.totals, totals)
+      } else {
+        @is_credit_for(goods, result.totals)
+      }
   }
 
   worth = @credit_for(goods)

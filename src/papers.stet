@@ -2,7 +2,8 @@
 part proofs/papers
 
 import ./account {
-  Account, Correction, can_come_back, has_rates, is_same_sale, lists_changes, units_of_line,
+  Account, Correction, can_come_back, has_come_back, has_rates, leads_to, is_same_sale,
+  lists_changes, units_of_line,
 }
 import ./invoice { Invoice, Return }
 import ./money { Rate, tax_cents }

@@ -5,11 +5,11 @@ import time { Date }
 import server/http { Request, Response, SignedIn }
 import server/saved_state { Tx }
 import server/verbs { Verbs }
-import ./account { Account, BadReturn, BadTotals, can_come_back }
+import ./account { Account, BadReturn, BadTotals, can_come_back, could_be_printed, worth_cents }
 import ./inputs { StatedTotals, invalid, is_future, number_taken }
 import ./invoice { Code, Invoice, Return, Returned, ReturnedLines }
 import ./money { RateTotal }
-import ./papers { return_fits }
+import ./papers { calculated_return_settles, return_fits }
 import ./runs
 import ./state {
   State, corrections_stay, database, is_sound_change, issued_numbers_stay, other_papers_stay,
@@ -71,6 +71,18 @@ fn add_return(
       and every item in result.lines { 1 <= item.line <= invoice.lines.size }
   }
 
+  // It's saved for the goods that were sent, and adds just its own totals to the balance.
+  spec earlier = (old state).papers(key.0, invoice)
+  claim if succeeds {
+    result.lines == new.lines and state.papers(key.0, invoice).add_return_to(earlier, result)
+  }
+
+  // Documents that add up still do after a return that we calculate. After one with printed totals
+  // they needn't, until a run puts them right.
+  claim if succeeds and new.totals is none and earlier.are_settled() {
+    state.papers(key.0, invoice).are_settled()
+  }
+
   account = state.account(key.0, invoice)
   credit = new.checked(account)
   spec before = state
@@ -81,6 +93,12 @@ fn add_return(
   proof corrections_stay(before, state, key.0)
   proof return_is_added(before, state, key, credit, invoice)
   proof return_fits(before.papers(key.0, invoice), account, credit, state.papers(key.0, invoice))
+  proof calculated_return_settles(
+    before.papers(key.0, invoice),
+    account,
+    credit,
+    state.papers(key.0, invoice),
+  )
   credit
 }
 

@@ -34,3 +34,27 @@ pub proof fn correction_puts_right(papers: Papers, account: Account, correction:
     prove corrected.add_up_to(after)
   }
 }
+
+pub proof fn calculated_return_settles(
+  before: Papers,
+  account: Account,
+  credit: Return,
+  after: Papers,
+) {
+  require before.come_to(account), after.add_return_to(before, credit)
+  claim if before.are_settled() and account.is_credit_for(credit.lines, credit.totals) {
+    after.are_settled()
+  }
+
+  settled_as_its_account_is(before, account)
+  prove every positions: List<Position> {
+    if before.are_settled()
+        and has_come_back(account.positions, credit.lines, positions)
+        and leads_to(account.positions, credit.totals, positions) {
+      after.are_settled()
+    }
+  } by {
+    prove after.stand_at(positions)
+    prove after.add_up_to(positions)
+  }
+}
