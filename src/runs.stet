@@ -21,7 +21,12 @@ const lines_per_batch = 10_000
 
 // Returns the new run's id.
 pub fn start(edit state: State, edit tx: Tx, reason: Str, take tariff: Frozen<Tariff>) -> Text {
+  claim succeeds == (old state.open_run is none)
   claim if succeeds { is_sound_change(old state, state) }
+  claim if succeeds {
+    state.runs.row(result)?.status == some(:calculating(""))
+      and identical(state.tariffs.row(result), some(tariff))
+  }
 
   if state.open_run is not none {
     fail error.conflict("another run has to be accepted or discarded first", code: "run_open")
@@ -53,7 +58,8 @@ pub fn start(edit state: State, edit tx: Tx, reason: Str, take tariff: Frozen<Ta
 // Issues all of a staged run's documents at once, since an item counts as soon as its run is
 // accepted. Accepting it again changes nothing.
 pub fn accept(edit state: State, tx: Tx, id: Str) {
-  claim if succeeds { is_sound_change(old state, state) }
+  claim succeeds == ((old state).runs.row(id) is some(run) and run.has_result())
+  claim if succeeds { is_sound_change(old state, state) and state.is_accepted(id) }
 
   spec before = state
   run = error.found(state.runs.get(id))
@@ -115,6 +121,16 @@ fn abandon(edit state: State, tx: Tx, id: Str, status: Status) {
 pub fn work(edit state: State, edit tx: Tx, id: Str) {
   claim if succeeds { is_sound_change(old state, state) }
 
+  // A batch misses no invoice between where the last one ended and where the next will start.
+  claim if succeeds and (old state).runs.row(id)?.status is some(:calculating(last_invoice)) {
+    state.runs.row(id) is some(run) and covers_batch(old state, state, id, last_invoice, run.status)
+  }
+
+  // No item is lost with a run that says it found nothing.
+  claim if succeeds and state.runs.row(id)?.status is some(:nothing_to_correct) {
+    every number: Text { state.items.row((id, number)) is none }
+  }
+
   spec before = state
   var run = state.run(id)
   has_more = match run.status {
@@ -140,6 +156,7 @@ fn remove_batch(edit state: State, id: Str) -> Bool {
 // Returns whether there may be more to do.
 fn calculate_batch(edit state: State, id: Str, edit run: Run, last_invoice: Str) -> Bool {
   proved require not state.is_accepted(id)
+  claim covers_batch(old state, state, id, last_invoice, run.status)
   claim only_stages(old state, state, id)
   claim run.first == old run.first
   claim if has_its_numbers(old state.items, id, run.first, old run.last) {
@@ -147,11 +164,28 @@ fn calculate_batch(edit state: State, id: Str, edit run: Run, last_invoice: Str)
   }
 
   claim run.is_open() or (run.status is :nothing_to_correct and state.open_run is none)
-  claim if run.is_open() { state.open_run == old state.open_run }
+  claim if run.is_open() {
+    state.open_run == old state.open_run
+  } else {
+    every number: Text { state.items.row((id, number)) is none }
+  }
 
   tariff = state.tariffs.get(id) else panic("a run keeps its tariff while it's calculated")
   batch = next_batch(state, last_invoice)
-  for (number, invoice) in batch {
+  for done, (number, invoice) in batch {
+    invariant every (key, each) in batch[..done] {
+      is_dealt_with(
+        (old state).papers(key, each),
+        tariff,
+        (old state).items.row((id, key)),
+        state.items.row((id, key)),
+      )
+    }
+
+    invariant every (key, _) in batch[done..] {
+      identical(state.items.row((id, key)), (old state).items.row((id, key)))
+    }
+
     invariant only_stages(old state, state, id)
     invariant run.first == old run.first
     invariant if has_its_numbers(old state.items, id, run.first, old run.last) {
@@ -180,9 +214,29 @@ fn calculate_batch(edit state: State, id: Str, edit run: Run, last_invoice: Str)
 
 fn next_batch(state: State, last_invoice: Str) -> List<(Text, Invoice)> {
   claim every (number, invoice) in result { identical(state.invoices.row(number), some(invoice)) }
+  claim every j in 0..result.size {
+    every i in 0..j { result[i].0 < result[j].0 }
+  }
+
+  claim every number: Text {
+    if state.invoices.row(number) is not none and number > last_invoice {
+      (any row in result { row.0 == number }) or (result.last() is some(last) and number > last.0)
+    }
+  }
 
   var batch = List<(Text, Invoice)>(), lines = 0
   for row in state.invoices.all().after(last_invoice).limit(invoices_per_batch) {
+    invariant lines == 0 or not batch.is_empty()
+    invariant every (key, _) in batch {
+      every later: Text { not _rest.rows_left().has(later) or key < later }
+    }
+
+    invariant every key: Text {
+      if state.invoices.row(key) is not none and key > last_invoice {
+        _rest.rows_left().has(key) or any earlier in batch { earlier.0 == key }
+      }
+    }
+
     if lines >= lines_per_batch { break }
 
     // An invoice's lines are gone through again for each of its returns.
@@ -220,6 +274,16 @@ fn stage_invoice(
   invoice: Invoice,
 ) {
   proved require identical(state.invoices.row(number), some(invoice))
+  claim is_dealt_with(
+    (old state).papers(number, invoice),
+    tariff,
+    old state.items.row((id, number)),
+    state.items.row((id, number)),
+  )
+  claim every key: (Text, Text) {
+    key.1 == number or identical(state.items.row(key), (old state).items.row(key))
+  }
+
   claim only_stages(old state, state, id)
   claim run.first == old run.first
   claim if has_its_numbers(old state.items, id, run.first, old run.last) {
@@ -238,6 +302,36 @@ fn stage_invoice(
     old run.last,
     run.last,
   )
+}
+
+// Whether the run has dealt with every invoice after `from`, as far as its status says that it has
+// got.
+spec fn covers_batch(before: State, after: State, id: Text, from: Text, status: Status) -> Bool {
+  before.tariffs.row(id) is some(tariff) and every number: Text {
+    if before.invoices.row(number) is some(invoice)
+        and number > from
+        and (status is not :calculating(last) or number <= last) {
+      is_dealt_with(
+        before.papers(number, invoice),
+        tariff,
+        before.items.row((id, number)),
+        after.items.row((id, number)),
+      )
+    }
+  }
+}
+
+// Either the invoice gets no item and needs none, or it gets one that it needs, at the tariff's
+// rates.
+spec fn is_dealt_with(papers: Papers, tariff: Tariff, before: Item?, after: Item?) -> Bool {
+  opaque
+
+  if before is none and after is some(item) {
+    follows_tariff(papers.with_correction(item.correction), papers, tariff)
+      and not (papers.are_settled() and follows_tariff(papers, papers, tariff))
+  } else {
+    identical(after, before) and follows_tariff(papers, papers, tariff)
+  }
 }
 
 // Whether each line that the tariff classifies has its rate on the invoice's date, and each other
