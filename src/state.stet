@@ -102,7 +102,7 @@ pub State is saved_state.Stored {
 
   fn rules(before: State, after: State, edit tx: Tx) {
     // A new table won't compile until it's listed here.
-    State { invoices, returns, runs, tariffs: _, items, open_run, issued } = after
+    State { invoices, returns, runs, tariffs, items, open_run, issued } = after
 
     invoices_fixed = invoices.all_old_rows(before.invoices, _ => false)
     kept_invoices_fixed = tx.keeps_rule("an invoice is never edited or removed", invoices_fixed)
@@ -137,6 +137,18 @@ pub State is saved_state.Stored {
       items_fixed,
     )
     proved require kept_items_fixed
+
+    tariffs_fixed = tariffs.all_changes(before.tariffs, (id, _, tariff) => {
+      if tariff is none {
+        runs.get(id)?.status is not some(:calculating(_))
+      } else {
+        not before.runs.has(id)
+      }
+    })
+
+    kept_tariffs_fixed =
+      tx.keeps_rule("a run keeps the tariff that it started with while calculating", tariffs_fixed)
+    proved require kept_tariffs_fixed
 
     chief_accepts = runs.all_changes(before.runs, (_, _, run) => {
       run?.status is not some(:accepted(_)) or tx.role >= chief_role

@@ -5,6 +5,7 @@ import ./invoice { Quantity }
 import ./money { Totals }
 import ./run { Signature, Status }
 import ./samples { day, sample_invoice, sold }
+import ./tariff { DatedRate }
 
 fn is_allowed(before: State, role: Int, make_edit: fn(edit State)) -> Bool {
   var after = copy before, tx = saved_state.fake_tx("someone", Moment.epoch(), role)
@@ -125,6 +126,19 @@ test "items are only added while calculating, and only removed once abandoned" {
     == (status is :calculating(_))
   expect is_allowed(before, 1, state => state.items.remove(("1", "A"))) == (status is :stale)
   expect not is_allowed(before, 1, state => state.items.put(("1", "A"), other))
+}
+
+test "a run keeps the tariff that it started with while calculating" {
+  var before = with_run(:calculating(""))
+  before.tariffs.insert("1", Frozen.of(Tariff([], [])))
+  other = Frozen.of(Tariff([], [DatedRate { class: "food", rate: 7, from: day("2026-01-01") }]))
+  expect not is_allowed(before, 1, state => state.tariffs.put("1", other))
+  for is_staged in [true, false] {
+    expect is_staged == is_allowed(before, 1, state => {
+      state.tariffs.remove("1")
+      if is_staged { state.runs.put("1", sample_run(:staged)) }
+    })
+  }
 }
 
 test "one run is open at a time" {
