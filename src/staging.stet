@@ -1,0 +1,233 @@
+// Calculating a run: going through the invoices, and staging an item for each that needs one.
+import ./account { Correction }
+import ./invoice { Invoice }
+import ./papers { Papers, correction_puts_right, settled_as_its_account_is }
+import ./run { Item, Run, Status, kind_for }
+import ./state { State, has_its_numbers, new_item_has_the_next_number, papers_stay }
+import ./tariff { Tariff }
+
+// Other writers wait for a batch, so it ends at whichever of these it reaches first.
+pub const invoices_per_batch = 1_000
+const lines_per_batch = 10_000
+
+// Returns whether there may be more to do.
+pub fn calculate_batch(edit state: State, id: Str, edit run: Run, last_invoice: Str) -> Bool {
+  proved require not state.is_accepted(id)
+  claim covers_batch(old state, state, id, last_invoice, run.status)
+  claim only_stages(old state, state, id)
+  claim run.first == old run.first
+  claim if has_its_numbers(old state.items, id, run.first, old run.last) {
+    has_its_numbers(state.items, id, run.first, run.last)
+  }
+
+  claim run.is_open() or (run.status is :nothing_to_correct and state.open_run is none)
+  claim if run.is_open() {
+    state.open_run == old state.open_run
+  } else {
+    every number: Text { state.items.row((id, number)) is none }
+  }
+
+  tariff = state.tariffs.get(id) else panic("a run keeps its tariff while it's calculated")
+  batch = next_batch(state, last_invoice)
+  for done, (number, invoice) in batch {
+    invariant every (key, each) in batch[..done] {
+      is_dealt_with(
+        (old state).papers(key, each),
+        tariff,
+        (old state).items.row((id, key)),
+        state.items.row((id, key)),
+      )
+    }
+
+    invariant every (key, _) in batch[done..] {
+      identical(state.items.row((id, key)), (old state).items.row((id, key)))
+    }
+
+    invariant only_stages(old state, state, id)
+    invariant run.first == old run.first
+    invariant if has_its_numbers(old state.items, id, run.first, old run.last) {
+      has_its_numbers(state.items, id, run.first, run.last)
+    }
+
+    proof papers_stay(old state, state)
+    stage_invoice(edit state, id, edit run, tariff, number, invoice)
+  }
+
+  if batch.last() is some((number, _)) {
+    run.status = :calculating(number)
+    return true
+  }
+
+  state.tariffs.remove(id)
+  if state.items.count_under(id) > 0 {
+    run.status = :staged
+  } else {
+    run.status = :nothing_to_correct
+    state.open_run = none
+  }
+
+  false
+}
+
+fn next_batch(state: State, last_invoice: Str) -> List<(Text, Invoice)> {
+  claim every (number, invoice) in result { identical(state.invoices.row(number), some(invoice)) }
+  claim every j in 0..result.size {
+    every i in 0..j { result[i].0 < result[j].0 }
+  }
+
+  claim every number: Text {
+    if state.invoices.row(number) is not none and number > last_invoice {
+      (any row in result { row.0 == number }) or (result.last() is some(last) and number > last.0)
+    }
+  }
+
+  var batch = List<(Text, Invoice)>(), lines = 0
+  for row in state.invoices.all().after(last_invoice).limit(invoices_per_batch) {
+    invariant lines == 0 or not batch.is_empty()
+    invariant every (key, _) in batch {
+      every later: Text { not _rest.rows_left().has(later) or key < later }
+    }
+
+    invariant every key: Text {
+      if state.invoices.row(key) is not none and key > last_invoice {
+        _rest.rows_left().has(key) or any earlier in batch { earlier.0 == key }
+      }
+    }
+
+    if lines >= lines_per_batch { break }
+
+    // An invoice's lines are gone through again for each of its returns.
+    (number, invoice) = (row.key(), row.value())
+    lines += invoice.lines.size * (1 + state.returns.count_under(number))
+    batch.push((number, invoice))
+  }
+
+  batch
+}
+
+// The only rows that are new are the run's items, and each puts its invoice right.
+spec fn only_stages(before: State, after: State, id: Str) -> Bool {
+  identical(after.invoices, before.invoices)
+    and identical(after.returns, before.returns)
+    and identical(after.runs, before.runs)
+    and after.issued == before.issued
+    and every key: (Text, Text) {
+      identical(after.items.row(key), before.items.row(key))
+        or (key.0 == id
+          and before.items.row(key) is none
+          and after.items.row(key) is some(item)
+          and before.invoices.row(key.1) is some(invoice)
+          and item.is_labeled_for(invoice)
+          and before.papers(key.1, invoice).are_put_right_by(item.correction))
+    }
+}
+
+fn stage_invoice(
+  edit state: State,
+  id: Str,
+  edit run: Run,
+  tariff: Tariff,
+  number: Str,
+  invoice: Invoice,
+) {
+  proved require identical(state.invoices.row(number), some(invoice))
+  claim is_dealt_with(
+    (old state).papers(number, invoice),
+    tariff,
+    old state.items.row((id, number)),
+    state.items.row((id, number)),
+  )
+  claim every key: (Text, Text) {
+    key.1 == number or identical(state.items.row(key), (old state).items.row(key))
+  }
+
+  claim only_stages(old state, state, id)
+  claim run.first == old run.first
+  claim if has_its_numbers(old state.items, id, run.first, old run.last) {
+    has_its_numbers(state.items, id, run.first, run.last)
+  }
+
+  correction = correction_for(state, tariff, number, invoice) else return
+  var item = Item { correction, period: invoice.date.year_month(), number: none }
+  if kind_for(item.correction.difference) is some(kind) { item.number = run.last.next(kind) }
+  state.items.insert((id, number), item)
+  proof new_item_has_the_next_number(
+    old state.items,
+    state.items,
+    (id, number),
+    run.first,
+    old run.last,
+    run.last,
+  )
+}
+
+// Whether the run has dealt with every invoice after `from`, as far as its status says that it has
+// got.
+pub spec fn covers_batch(
+  before: State,
+  after: State,
+  id: Text,
+  from: Text,
+  status: Status,
+) -> Bool {
+  before.tariffs.row(id) is some(tariff) and every number: Text {
+    if before.invoices.row(number) is some(invoice)
+        and number > from
+        and (status is not :calculating(last) or number <= last) {
+      is_dealt_with(
+        before.papers(number, invoice),
+        tariff,
+        before.items.row((id, number)),
+        after.items.row((id, number)),
+      )
+    }
+  }
+}
+
+// Either the invoice gets no item and needs none, or it gets one that it needs, at the tariff's
+// rates.
+spec fn is_dealt_with(papers: Papers, tariff: Tariff, before: Item?, after: Item?) -> Bool {
+  opaque
+
+  if before is none and after is some(item) {
+    follows_tariff(papers.with_correction(item.correction), papers, tariff)
+      and not (papers.are_settled() and follows_tariff(papers, papers, tariff))
+  } else {
+    identical(after, before) and follows_tariff(papers, papers, tariff)
+  }
+}
+
+// Whether each line that the tariff classifies has its rate on the invoice's date, and each other
+// line has the rate that it had before.
+spec fn follows_tariff(after: Papers, before: Papers, tariff: Tariff) -> Bool {
+  every at, line in before.invoice.lines {
+    after.rate(at) == (tariff.rate_for(line.product, before.invoice.date) else before.rate(at))
+  }
+}
+
+fn correction_for(state: State, tariff: Tariff, number: Str, invoice: Invoice) -> Correction? {
+  spec papers = state.papers(number, invoice)
+  claim if result is some(correction) {
+    papers.are_put_right_by(correction)
+      and follows_tariff(papers.with_correction(correction), papers, tariff)
+  } else {
+    follows_tariff(papers, papers, tariff)
+  }
+
+  // Running the same correction again creates nothing.
+  claim if papers.are_settled() and follows_tariff(papers, papers, tariff) { result is none }
+
+  // An invoice that was corrected before is put right by any run that covers it, whatever its
+  // returns have credited since.
+  claim if result is none and not papers.corrections.is_empty() {
+    papers.are_settled()
+      or every line in invoice.lines { tariff.rate_for(line.product, invoice.date) is none }
+  }
+
+  wanted = invoice.lines.map(line => tariff.rate_for(line.product, invoice.date))
+  account = state.account(number, invoice)
+  proof settled_as_its_account_is(papers, account)
+  correction = try account.correction(wanted)
+  proof correction_puts_right(papers, account, correction)
+  correction
+}
