@@ -8,7 +8,7 @@ import ./documents { Document }
 import ./inputs { StatedTotals, invalid, is_future, number_taken }
 import ./invoice { Code, Invoice, Lines, Name, Units }
 import ./money { Price, Rate, RateTotal }
-import ./pricing
+import ./pricing { is_near_proper }
 import ./return_routes { ReturnView, return_view }
 import ./state { State, database, is_sound_change, issued_numbers_stay, papers_stay }
 
@@ -69,6 +69,17 @@ fn add_invoices(edit state: State, invoices: [NewInvoice], now: Moment) -> Impor
 
 // `path` is the invoice's place in the request, for an error to name.
 fn NewInvoice.checked(self, path: Str, now: Moment) -> Invoice {
+  claim if succeeds {
+    (result.date, result.discount, result.freight) == (@date, @discount, @freight)
+      and result.lines == @lines
+  }
+
+  // Printed totals are within 3 cents a line of ours at each rate, and have our total net.
+  claim if succeeds {
+    positions = pricing.positions_of(@lines, @discount, @freight)
+    is_near_proper(result.totals, positions, if @totals is none { 0 } else { 3 * @lines.size })
+  }
+
   if is_future(@date, now) { fail invalid("{path}.date", "is in the future") }
   goods = error.check_field(
     "{path}.lines",

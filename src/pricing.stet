@@ -35,6 +35,15 @@ pub spec fn is_proper(totals: Totals, lines: [Position]) -> Bool {
   }
 }
 
+// The same, to within `slack` cents at each rate, and with the same net at all rates together.
+pub spec fn is_near_proper(totals: Totals, lines: [Position], slack: Int) -> Bool {
+  totals.all_net() == lines.sum(line => owed_cents(line)) and every rate: Rate {
+    net = net_cents(lines, rate)
+    -slack <= totals.at(rate).net.units - net <= slack
+      and -slack <= totals.at(rate).tax.units - tax_cents(net, rate) <= slack
+  }
+}
+
 // What the customer owes for the line, before tax. Freight isn't refunded. The refund is rounded
 // once for all that has come back, so that many small returns come to the same as one large one.
 pub fn Position.net(self) -> Euros {
