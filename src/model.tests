@@ -67,20 +67,31 @@ fn share_out(cents: Int, lines: [Sold]) -> List<Int> {
   shares
 }
 
-// `paper` adds up what the server has sent. The rest is the model's own.
-data Known { sale: Sale, rates: List<Int>, returned: List<Int>, paper: Sums = Map() }
+// `paper` adds up what the server has sent. The rest is the model's own. `astray` is how far
+// printed returns have taken the invoice from the proper one, and `staged` has the open run's rates
+// for it.
+data Known {
+  sale: Sale,
+  rates: List<Int>,
+  returned: List<Int>,
+  paper: Sums = Map(),
+  astray: Sums = Map(),
+  is_corrected: Bool = false,
+  staged: List<Int>? = none,
+}
+
+fn Known.net(self, at: Int) -> Int {
+  line = @sale.lines[at]
+  paid = line.cents - share_out(@sale.discount, @sale.lines)[at]
+  paid - rounded(paid * @returned[at], line.quantity) + share_out(@sale.freight, @sale.lines)[at]
+}
 
 fn Known.proper(self) -> Sums {
-  discounts = share_out(@sale.discount, @sale.lines)
-  freights = share_out(@sale.freight, @sale.lines)
   var sums: Sums = Map()
   for rate in TaxRate.all.map(each_rate => each_rate.hundredths) {
     var net = 0
-    for at, line in @sale.lines {
-      paid = line.cents - discounts[at]
-      if @rates[at] == rate {
-        net += paid - rounded(paid * @returned[at], line.quantity) + freights[at]
-      }
+    for at, line_rate in @rates {
+      if line_rate == rate { net += @net(at) }
     }
 
     add(edit sums, (rate, "net"), net)
@@ -88,6 +99,41 @@ fn Known.proper(self) -> Sums {
   }
 
   sums
+}
+
+fn minus(a: Sums, b: Sums) -> Sums {
+  var difference = a
+  for key, cents in b { add(edit difference, key, -cents) }
+  difference
+}
+
+// The rates that the upload gives its lines, or none if it needs no correction.
+fn Known.corrected_rates(self, upload: Upload) -> List<Int>? {
+  if @sale.month < upload.from or not @sale.lines.any(line => line.product == upload.product) {
+    return none
+  }
+
+  rate = if @sale.month >= 3 { upload.later } else { upload.first }
+  rates = List.filled_by(@rates.size, at => {
+    if @sale.lines[at].product == upload.product { rate.hundredths } else { @rates[at] }
+  })
+
+  slack = if @is_corrected { 0 } else { 3 * rates.size }
+  if rates == @rates and @astray.all((_, cents) => cents.abs() <= slack) { none } else { rates }
+}
+
+// A document lists the lines whose rates change, without the goods that have come back.
+fn Known.check_lines(self, lines: json.Node) {
+  rates = @staged else panic("the model has no correction for this invoice")
+  changed = List.filled_by(rates.size, at => at).filter(at => rates[at] != @rates[at])
+  expect lines.items().count() == changed.size
+  for index, at in changed {
+    (line, sold) = (lines.item(index), @sale.lines[at])
+    expect line.at("line").int() == at + 1 and line.at("product").text() == sold.product.name
+    expect line.at("quantity").json() == "{sold.quantity - @returned[at]}.000"
+    expect ["net", "old_rate", "new_rate"].map(name => hundredths_in(line.at(name)))
+      == [@net(at), @rates[at], rates[at]]
+  }
 }
 
 fn decimal(hundredths: Int) -> Text { "{hundredths / 100}.{(hundredths % 100).zero_pad(2)}" }
@@ -109,8 +155,7 @@ data World {
   chief: TestClient,
   invoices: List<Known> = [],
   staged: (Text, Upload)? = none,
-  invoices_at_staging: Int = 0,
-  has_return_since_staging: Bool = false,
+  status: Text = "",  // that the latest run should have
   returns: Int = 0,
   issued: Map<Text, Text> = Map(),
 }
@@ -136,17 +181,37 @@ fn World.send_back(edit self, edit rng: Rng) {
   (number, quantity) = (rng.below(@invoices.size), 1 + rng.below(3))
   edit known = @invoices[number]
   at = rng.below(known.rates.size)
+  is_possible = known.returned[at] + quantity <= known.sale.lines[at].quantity
+  before = copy known
+  if is_possible { known.returned[at] += quantity }
+
+  // One in three has printed totals, at any rate, and their tax may be a cent more than ours.
+  var totals = ""
+  if rng.below(3) == 0 {
+    (rate, net) = (any_rate(edit rng).hundredths, before.net(at) - known.net(at))
+    tax = rounded(net * rate, 10_000) + rng.below(2)
+    totals = `,"totals":[{"rate":`
+      + decimal(rate)
+      + `,"net":-`
+      + decimal(net)
+      + `,"tax":-`
+      + decimal(tax)
+      + "}]"
+    if is_possible {
+      known.astray = minus(known.astray, minus(known.proper(), before.proper()))
+      add(edit known.astray, (rate, "net"), -net)
+      add(edit known.astray, (rate, "tax"), -tax)
+    }
+  }
+
   @returns += 1
   head = `{"date":"2027-03-01","number":"R` + "{@returns}" + `","lines":[{"line":`
-  reply =
-    @chief.post("/invoices/{number}/returns", "{head}{at + 1}" + `,"quantity":` + "{quantity}}]}")
-
-  is_possible = known.returned[at] + quantity <= known.sale.lines[at].quantity
+  body = "{head}{at + 1}" + `,"quantity":` + "{quantity}}]{totals}}"
+  reply = @chief.post("/invoices/{number}/returns", body)
   expect reply.status() == if is_possible { 201 } else { 409 }
   if is_possible {
-    known.returned[at] += quantity
     add_totals(edit known.paper, json.parse(reply.body).at("totals"))
-    @has_return_since_staging = true
+    if known.staged is not none { @status = "stale" }
   }
 }
 
@@ -162,31 +227,31 @@ fn World.upload(self, upload: Upload) -> Text {
 fn World.stage(edit self, upload: Upload) {
   if @staged is some((path, _)) { _ = @chief.post("{path}/discard", "") }
   @staged = (@upload(upload), upload)
-  @invoices_at_staging = @invoices.size
-  @has_return_since_staging = false
+  for edit known in @invoices { known.staged = known.corrected_rates(upload) }
+  @status = if @invoices.any(known => known.staged is not none) {
+    "staged"
+  } else {
+    "nothing_to_correct"
+  }
 }
 
 fn World.accept(edit self) {
   (path, upload) = @staged.take() else return
-  status = @chief.get(path).text_at("status")
+  expect @chief.get(path).text_at("status") == @status
   reply = accept_run(@chief, path)
-  expect reply.status() == if status == "staged" { 200 } else { 409 }
-  if status == "stale" {
-    expect @has_return_since_staging
-    return
+  expect reply.status() == if @status == "staged" { 200 } else { 409 }
+  if @status == "stale" { return }
+
+  if @status == "staged" { @file_documents(json.parse(reply.body).root()) }
+  for edit known in @invoices {
+    known.rates = known.staged.take() else continue
+    known.astray = Map()
+    known.is_corrected = true
   }
 
-  if status == "staged" { @file_documents(json.parse(reply.body).root()) }
-  for edit known in @invoices[..@invoices_at_staging] {
-    rate = if known.sale.month >= 3 { upload.later } else { upload.first }
-    for at, line in known.sale.lines {
-      if line.product == upload.product and known.sale.month >= upload.from {
-        known.rates[at] = rate.hundredths
-      }
-    }
-  }
-
-  if @invoices.size == @invoices_at_staging {
+  // A repeat finds nothing, unless an invoice or a printed return has come since the run was
+  // staged.
+  if @invoices.all(known => known.corrected_rates(upload) is none) {
     expect @chief.get(@upload(upload)).text_at("status") == "nothing_to_correct"
   }
 }
@@ -195,6 +260,7 @@ fn World.file_documents(edit self, acceptance: json.Node) {
   var by_period = Map<Text, Sums>()
   for document in acceptance.at("documents").items() {
     edit known = @invoices[document.at("invoice").text().to_int() else panic("it's an index")]
+    known.check_lines(document.at("lines"))
     owed_before = known.paper.values().sum()
     add_totals(edit known.paper, document.at("totals"))
     add_totals(
@@ -237,7 +303,13 @@ test "every invoice's documents add up to what the model says" (seed: u64) with 
         }
       }
 
-      for known in world.invoices { expect known.paper == known.proper() }
+      for known in world.invoices { expect minus(known.paper, known.proper()) == known.astray }
+    }
+
+    for number, known in world.invoices {
+      var balance: Sums = Map()
+      add_totals(edit balance, json.parse(world.chief.get("/invoices/{number}").body).at("balance"))
+      expect balance == known.paper
     }
 
     for number, document in world.issued {
