@@ -39,7 +39,6 @@ pub fn start(edit state: State, edit tx: Tx, reason: Str, take tariff: Frozen<Ta
 
   state.tariffs.insert(id, tariff)
   state.open_run = id
-  proof papers_stay(old state, state)
   proof issued_numbers_stay(old state, state)
   proof {
     if (old state).is_valid() { new_run_has_its_numbers(state.items, id, state.issued) }
@@ -133,9 +132,7 @@ pub fn work(edit state: State, edit tx: Tx, id: Str) {
   }
 
   run.work_due = if has_more { tx.now + 1ms } else { none }
-  spec worked = state
   state.runs.put(id, run)
-  proof papers_stay(worked, state)
   proof papers_stay(before, state)
   proof issued_numbers_stay(before, state)
   proof other_runs_keep_numbers(before.items, state.items, id)

@@ -3,7 +3,7 @@ import ./account { Correction }
 import ./invoice { Invoice }
 import ./papers { Papers, correction_puts_right, settled_as_its_account_is }
 import ./run { Item, Run, Status, kind_for }
-import ./state { State, has_its_numbers, new_item_has_the_next_number, papers_stay }
+import ./state { State, has_its_numbers, papers_stay }
 import ./tariff { Tariff }
 
 // Other writers wait for a batch, so it ends at whichever of these it reaches first.
@@ -44,10 +44,6 @@ pub fn calculate_batch(edit state: State, id: Str, edit run: Run, last_invoice: 
     }
 
     invariant only_stages(old state, state, id)
-    invariant run.first == old run.first
-    invariant if has_its_numbers(old state.items, id, run.first, old run.last) {
-      has_its_numbers(state.items, id, run.first, run.last)
-    }
 
     proof papers_stay(old state, state)
     stage_invoice(edit state, id, edit run, tariff, number, invoice)
@@ -151,14 +147,6 @@ fn stage_invoice(
   var item = Item { correction, period: invoice.date.year_month(), number: none }
   if kind_for(item.correction.difference) is some(kind) { item.number = run.last.next(kind) }
   state.items.insert((id, number), item)
-  proof new_item_has_the_next_number(
-    old state.items,
-    state.items,
-    (id, number),
-    run.first,
-    old run.last,
-    run.last,
-  )
 }
 
 // Whether the run has dealt with every invoice after `from`, as far as its status says that it has

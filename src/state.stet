@@ -217,11 +217,7 @@ fn add_units(edit by_line: List<Int>, goods: [Returned]) {
   claim by_line.size == old by_line.size
   claim every at, units in by_line { units == (old by_line)[at] + units_of_line(goods, at + 1) }
 
-  for done, item in goods {
-    invariant every at, units in by_line {
-      units == (old by_line)[at] + units_of_line(goods[..done], at + 1)
-    }
-
+  for item in goods {
     if 1 <= item.line <= by_line.size { by_line[item.line - 1] += item.quantity.units }
   }
 }

@@ -146,14 +146,6 @@ pub proof fn rate_is_the_one_in_force(
   }
 
   if Tariff(classifications, rates) returns tariff {
-    prove every other in classifications {
-      other.product != entry.product or other.from != entry.from or other == entry
-    }
-
-    prove every other in rates {
-      other.class != dated.class or other.from != dated.from or other == dated
-    }
-
     classes = tariff.classes.get(entry.product) else []
     history = tariff.rates.get(entry.class) else []
     prove classes.has(Since<Text> { from: entry.from, value: entry.class })
@@ -165,9 +157,6 @@ pub proof fn rate_is_the_one_in_force(
     prove every since in history {
       since.from < dated.from or since.from > date or since.value == dated.rate
     }
-
-    prove in_force(classes, date)?.value == some(entry.class)
-    prove tariff.rate_of_class(entry.class, date) == some(dated.rate)
   }
 }
 

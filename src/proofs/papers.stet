@@ -11,10 +11,6 @@ pub proof fn settled_as_its_account_is(papers: Papers, account: Account) {
   require papers.come_to(account)
   claim papers.are_settled() == is_proper(account.booked, account.positions)
 
-  prove every positions: List<Position> {
-    if papers.stand_at(positions) { positions == account.positions }
-  }
-
   prove papers.add_up_to(account.positions) == is_proper(account.booked, account.positions)
 }
 

@@ -15,18 +15,7 @@ pub proof fn same_rows<V: Exact>(a: [((Text, Text), V)], b: [((Text, Text), V)])
   claim identical(a, b)
   decreases a.size
 
-  if a.size > 0 {
-    prove b.size > 0
-    prove a[a.size - 1].0 == b[b.size - 1].0
-    prove identical(a[a.size - 1], b[b.size - 1])
-    same_rows(a[..a.size - 1], b[..b.size - 1])
-  } else {
-    prove b.size == 0 by {
-      if b.size > 0 {
-        prove any other in a { b[0].0 == other.0 }
-      }
-    }
-  }
+  if a.size > 0 { same_rows(a[..a.size - 1], b[..b.size - 1]) }
 }
 
 // A new return is added to its own invoice's papers, wherever its number sorts.
@@ -47,10 +36,6 @@ pub proof fn return_is_added(
   if rows.find_where(row => row.0 == key) is some(at) {
     prove identical(rows[at].1, credit)
     same_rows(rows.without(at), before.return_rows(key.0))
-    prove identical(
-      after.papers(key.0, invoice).returns.without(at),
-      before.papers(key.0, invoice).returns,
-    )
   }
 }
 
@@ -85,7 +70,6 @@ pub proof fn papers_stay(before: State, after: State) {
     identical(after.papers(number, invoice), before.papers(number, invoice))
   } by {
     corrections_stay(before, after, number)
-    returns_stay(before, after, number)
   }
 }
 
@@ -127,8 +111,6 @@ proof fn accepted_item_comes_last(
     before.papers(key.1, invoice).with_correction(item.correction),
   )
 
-  prove every row in before.issued_rows(key.1) { row.0.0 < key.0 }
-
   same_rows(after.issued_rows(key.1), before.issued_rows(key.1) + [(key, item)])
   returns_stay(before, after, key.1)
 }
@@ -152,8 +134,6 @@ pub proof fn accepting_settles(before: State, after: State, id: Str) {
 pub proof fn issued_numbers_stay(before: State, after: State) {
   require issues_nothing(before, after), after.issued == before.issued
   claim if before.issued_numbers_are_exact() { after.issued_numbers_are_exact() }
-
-  prove every key: (Text, Text) { after.issued_number(key) == before.issued_number(key) }
 }
 
 // Editing one run's items leaves the other runs their numbers.
@@ -174,38 +154,11 @@ pub proof fn new_run_has_its_numbers(items: Items, id: Text, first: Serials) {
   claim has_its_numbers(items, id, first, first)
 }
 
-pub proof fn new_item_has_the_next_number(
-  before: Items,
-  after: Items,
-  key: (Text, Text),
-  first: Serials,
-  last: Serials,
-  next: Serials,
-) {
-  require before.row(key) is none, after.differs_only_at(before, key)
-  require every kind: Kind {
-    if after.row(key)?.number is some(number) and number.kind == kind {
-      number.serial == last.last_of(kind) + 1 and next.last_of(kind) == number.serial
-    } else {
-      next.last_of(kind) == last.last_of(kind)
-    }
-  }
-
-  claim if has_its_numbers(before, key.0, first, last) {
-    has_its_numbers(after, key.0, first, next)
-  }
-}
-
 pub proof fn accepting_leaves_no_gap(before: State, after: State, id: Text) {
   require accepts(before, after, id), not before.is_accepted(id)
   require before.issued_numbers_are_exact(), every kind: Kind { before.issued.last_of(kind) >= 0 }
   require has_its_numbers(before.items, id, before.issued, after.issued)
   claim after.issued_numbers_are_exact() and every kind: Kind { after.issued.last_of(kind) >= 0 }
-
-  prove every key: (Text, Text) {
-    after.issued_number(key)
-      == if key.0 == id { before.items.row(key)?.number } else { before.issued_number(key) }
-  }
 }
 
 // Partway through a walk of a run's items, `done` has those that come before all that are `left`.
