@@ -65,6 +65,7 @@ fn add_return(
   invoice: Invoice,
   new: NewReturn,
 ) -> Return {
+  proved require identical(state.invoices.row(key.0), some(invoice))
   claim if succeeds { is_sound_change(old state, state) }
   claim if succeeds {
     state.papers(key.0, invoice).returns_fit()
@@ -110,6 +111,11 @@ fn NewReturn.repeats(self, known: Return) -> Bool {
 fn NewReturn.checked(self, account: Account) -> Return {
   claim if succeeds {
     result.lines == @lines and can_come_back(account.positions, result.lines)
+  }
+
+  claim if succeeds and @totals is some(rows) {
+    identical(result.totals, inputs.totals_of(rows))
+      and could_be_printed(result.totals, worth_cents(account.positions, @lines), @lines.size)
   }
 
   account.credit_note(@date, @lines, @totals.map(rows => inputs.totals_of(rows))) catch e {
