@@ -4,19 +4,24 @@
 SPEC.md is a short brief. Each of these was decided without the owner, and a tax adviser should
 confirm it.
 
-1. **Which tax period does an adjustment belong to?** The month of the original invoice, even if
+1. **What should happen to a return whose printed totals are at the wrong rate?** It's recorded as
+   printed, even at 100%, though that breaks rules 1 and 4 below until a run that covers its invoice
+   is accepted. Nothing prompts anyone to start that run. Refusing it wouldn't undo the billing
+   system's credit note, and a run would then credit the tax on goods that it didn't know were back.
+   The owner may want a warning, a list of such invoices, or a limit on the rate.
+2. **Which tax period does an adjustment belong to?** The month of the original invoice, even if
    some of its goods came back in a later month. Some countries want the month of the correction,
    or of the return.
-2. **Is freight refunded with a return?** No. So an invoice whose goods have all come back can
+3. **Is freight refunded with a return?** No. So an invoice whose goods have all come back can
    still get a correction, for the tax on its freight.
-3. **At what rate is freight taxed?** At the rates of the goods, shared by their value. Freight that
+4. **At what rate is freight taxed?** At the rates of the goods, shared by their value. Freight that
    was billed at a rate of its own has to be imported as a line.
-4. **Is there more than one country or currency?** No: there's one company, and all is in euros. A
+5. **Is there more than one country or currency?** No: there's one company, and all is in euros. A
    rate depends on the product and the date alone, so don't import exports or reverse-charge sales,
    or a run would add tax to them.
-5. **What are "earlier corrections"?** Those that this service issued. One that was written by hand
+6. **What are "earlier corrections"?** Those that this service issued. One that was written by hand
    elsewhere can't be imported, and neither can a later change of price.
-6. **May the chief accountant accept a run that they uploaded?** Yes.
+7. **May the chief accountant accept a run that they uploaded?** Yes.
 
 ## Rules that must always hold
 1. An invoice plus its returns and corrections equals the properly calculated invoice, to the cent,
@@ -46,7 +51,8 @@ confirm it.
 - A document is dated by the day in UTC on which its run was accepted.
 - If all of an invoice's goods are free, its lines share the freight equally.
 - An invoice's printed totals need our total net, and must be within 3 cents a line of ours at each
-  rate. A return's must be within 3 cents a line of the goods' worth, but may be at any rate.
+  rate. A return's must be within 3 cents of the goods' worth for each of its own lines, and have
+  the tax of their rates to within as much, but may be at any rate.
 - A return without printed totals is credited by our calculation, at the invoice's current rates. So
   it doesn't make up for a cent that the billing system rounded differently.
 - A return that's dated before the invoice's latest correction needs its printed totals. If they're

@@ -78,26 +78,75 @@ then has to be uploaded again. Only one run can be open at a time.
 
 A correction is that result, less the invoice and every document that has followed it.
 
-## What's proved, and what isn't
-**Proved for one invoice,** given its documents and the rates that its lines should have:
-- After a correction, its documents add up to steps 2 and 3 above, to the cent, at each rate. They
-  still do after a return whose credit the service calculates.
-- While they add up, its credits never exceed its charges at any rate. They cancel exactly once all
-  the goods are back, if there was no freight.
-- No line at a wrong rate is passed over, and the same correction a second time creates nothing.
-- A return can be booked exactly when the customer still has the goods.
-- The lines' shares add up to the discount and the freight.
+## Where the rules stop
+Rule 1 of NOTES.md says that an invoice's documents add up to the proper invoice, and rule 4 that
+returned goods are never credited twice. Both hold of what the service itself works out. But it
+records the billing system's printed `totals` as they are, and never starts a run by itself.
 
-**Proved for every route and background job,** trusting the store:
+- **A printed return can credit tax twice, or at any rate.** Say that 10 of tea were sold for 100.00
+  at 19%, and corrected to 7%. A return of 4 with printed totals of -40.00 and -7.60 at 19% is
+  accepted, though the correction has already given back 4.80 of that tax. So is one of -40.00 and
+  -40.00 at 100%. Nothing warns of it, and the invoice's `balance` stays wrong until the chief
+  accepts a run that classifies one of its products. That run puts it right to the cent. The same
+  goods still can't be returned again.
+- **Rounding is left alone until an invoice's first correction.** If its rates are right, a run
+  passes over a difference of up to 3 cents a line at each rate, in the net and in the tax. A return
+  that the service calculates keeps such a difference as it is.
+- **An invoice is only as right as its rates.** A line that no upload has classified keeps the rate
+  that it was imported with.
+
+## What's proved, and what isn't
+The proofs trust the store and Stet's libraries. They're about calls that finish, so they don't rule
+out a panic, which saves nothing.
+
+**Proved for every route and background job:**
+- When a run is accepted, each invoice that it corrects then adds up, with all of its stored returns
+  and corrections, to steps 2 and 3 above, to the cent, at each rate.
+- A correction lists just the lines whose rates change, without the goods that had come back by
+  then.
+- An invoice's stored returns never come to more of a line than was sold.
+- The issued documents have each number of their series exactly once, from 1 to the last. A
+  correction has a number exactly if its amounts aren't all 0, is a credit note exactly if it lowers
+  the price with tax, and belongs to its invoice's month.
 - No stored invoice, return, accepted run or issued correction is edited or removed.
 - Only the chief accountant accepts a run, only a staged one, and just as it was staged.
-- Recording a return leaves no run open that has a correction for that invoice.
+- One run is open at a time, and it keeps its tariff while it's calculated. Recording a return
+  leaves no run open that has a correction for that invoice.
 
-**Checked on every change:** one run is open at a time, and an accepted run's range of numbers
-follows on from the last one's.
+The first, the second and the fourth of those, and that one run is open, are proved of data that
+starts empty and is only changed by this code. The server doesn't check the data that it starts
+with.
 
-**Only tested:** that shares are proportional, looking up a line's rate in an upload, finding every
-invoice and its documents, the check of printed totals, each document's kind and number, the
-summary as a whole, signing in, and the JSON. Random histories are compared with an independent
-model. Other tests cover races, crashes, power cuts and a full disk, and a script takes the built
-server through a run of 50,000 invoices.
+**Proved of the functions that the routes and the job call:**
+- Each line's share of the discount and of the freight is less than a cent from its exact
+  proportion, and the shares add up.
+- An upload's entries are refused exactly if they have a tie, too many dates or a class without a
+  rate. Otherwise a line gets the rate that its product's class has on the invoice's date, or keeps
+  the one it has.
+- Each batch of a run starts where the last one ended, and passes over no invoice with a line at the
+  wrong rate.
+- An invoice that adds up at the uploaded rates gets nothing, so a repeat doesn't correct it again.
+  One that was corrected before, and is even a cent out, is put right by any run that covers it.
+- A staged run can be accepted, and goods can be booked as returned exactly when the customer still
+  has them.
+- If an invoice's stored documents add up, they still do after a return whose credit the service
+  calculates. While they add up, its credits never exceed its charges at any rate. They cancel
+  exactly once all the goods are back, if there was no freight.
+- A return's printed totals are accepted exactly if they charge nothing, and their net is the goods'
+  worth and their tax that of their own rates, to within 3 cents for each line of the return.
+- An invoice is only imported if its totals have our total net, and are within 3 cents a line of
+  ours at each rate.
+- A document shows its correction's amounts and lines, and a run's summary is the sum of its
+  documents for each month, at each rate.
+
+**Checked as the server runs:** every rule in `State.rules` but the last, on every change. They
+include that one run is open at a time, and that an accepted run's range of numbers follows on from
+the last one's. Each upload also checks that its run's id sorts last, since corrections are booked
+in that order.
+
+**Only tested:** which lines get the spare cents, that a run goes on to its last batch, that each
+route passes on its request and replies with what those functions return, a document's product
+names, date and printed number, finding documents by number or by page, repeated requests, signing
+in, and the JSON. Random histories, with printed returns at any rate, are compared with an
+independent model. Other tests cover races, crashes, power cuts and a full disk, and a script takes
+the built server through a run of 50,000 invoices.
