@@ -73,3 +73,13 @@ test "an invoice keeps its printed totals, if only rounding sets them apart from
     expect chief.get("/invoices/A").json_at("totals.0.tax") == "19.03"
   })
 }
+
+test "a number that no path can name is refused, since its returns couldn't be recorded" {
+  with_server(() => {
+    chief = log_in("chief")
+    for number in [`2026\t001`, "2026/./001", ".."] {
+      refused = send_invoices(chief, [invoice_json(number, "2026-01-15", [tea])])
+      expect refused.status() == 400 and refused.text_at("field") == "invoices[0].number"
+    }
+  })
+}
