@@ -1,5 +1,6 @@
-import server/scenarios { anonymous, kill, start }
-import ./scenes { invoice_json, log_in, send_invoices, tea, with_server }
+import json
+import server/scenarios { TestClient, anonymous, kill, start }
+import ./scenes { invoice_json, log_in, send_invoices, send_return, tea, with_server }
 
 with scenarios
 
@@ -81,5 +82,41 @@ test "a number that no path can name is refused, since its returns couldn't be r
       refused = send_invoices(chief, [invoice_json(number, "2026-01-15", [tea])])
       expect refused.status() == 400 and refused.text_at("field") == "invoices[0].number"
     }
+  })
+}
+
+// Returns whether the number was imported. If it was, its invoice has to be within reach.
+fn try_number(client: TestClient, number: Str) -> Bool {
+  body = invoice_json("?", "2026-01-15", [tea]).replace(`"?"`, json.quote(number))
+  reply = send_invoices(client, [body])
+  if reply.status() != 200 {
+    expect reply.status() == 400 and reply.text_at("field") == "invoices[0].number"
+    return false
+  }
+
+  expect client.get("/invoices/{number.percent_encode()}").text_at("number") == number
+  expect send_return(client, number.percent_encode(), "R1", 4).status() == 201
+  true
+}
+
+test "every invoice that's imported can be shown, and its goods can come back" {
+  with_server(() => {
+    chief = log_in("chief")
+    for byte in u8(0)..128 {
+      expect try_number(chief, "2026{Char(byte)}001") == (' ' <= byte <= '~')
+    }
+
+    // These pieces mean something in a path. Try each alone, and any three together.
+    pieces = [".", "..", "/", "\\", ";", "%2e", "é"]
+    var numbers = Set<Text>()
+    for first in pieces {
+      numbers.add(first)
+      for second in pieces {
+        numbers.extend(pieces.map(third => "{first}{second}{third}"))
+      }
+    }
+
+    for number in numbers { expect try_number(chief, number) or number.contains(".") }
+    for number in ["2026.1/2", "RE-1..3", "No. 7/.5"] { expect try_number(chief, number) }
   })
 }
