@@ -41,6 +41,8 @@ confirm it.
   and two entries for one product or class can't have the same date.
 - Products, classes and numbers are matched exactly, including case. A product that's on no invoice
   isn't an error.
+- An invoice's number can't have a control character, or a part that's just `.` or `..`, where parts
+  end at `/`, `\` or `;`. No URL could name that invoice.
 - An invoice that's imported after a run has started may be left for the next run.
 - An invoice at the right rates gets no document for a difference of up to 3 cents a line, which is
   put down to rounding. Once it has been corrected, it's held to the cent.

@@ -19,8 +19,19 @@ pub fn add_routes(edit router: http.Router<Text>) {
   })
 }
 
+// An invoice is shown, and its returns are recorded, under a path that has its number.
+type InvoiceNumber = Code
+  where fits_in_path(it), "can't have a control character, or a part that's just . or .."
+
+const path_separators = ascii_set(`/\;`)
+
+fn fits_in_path(number: Str) -> Bool {
+  number.bytes.all(byte => byte >= ' ' and byte != 0x7f)
+    and number.split_in(path_separators).all(part => part != "." and part != "..")
+}
+
 data NewInvoice is Json {
-  number: Code,
+  number: InvoiceNumber,
   customer: Name,
   date: Date,
   lines: Lines,
