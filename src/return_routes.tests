@@ -70,6 +70,16 @@ test "a return keeps its printed totals, at any rate, if they fit the goods" {
   })
 }
 
+test "a return can't credit more tax by naming more rates" {
+  with_invoice(chief => {
+    for (extra_rates, status) in [(100, 400), (2, 400), (1, 201)] {
+      extra = List.filled_by(extra_rates, rate => `,{"net":0,"tax":-0.03,"rate":` + "{rate}.5}")
+      totals = `,"totals":[{"rate":19,"net":-40,"tax":-7.60}` + extra.join("") + "]"
+      expect send_return(chief, "A", "R1", 4, rest: totals).status() == status
+    }
+  })
+}
+
 test "whatever fails, a return that's tried again is credited once" {
   with_invoice(chief => {
     first = simulate(() => send_return(chief, "A", "R1", 4))
