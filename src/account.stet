@@ -108,13 +108,16 @@ pub fn Account.credit_note(self, date: Date, goods: ReturnedLines, printed: Tota
 }
 
 // Printed totals charge nothing, give back what the goods are worth, and have the tax of their own
-// rates, to within 3 cents for each line of the return. Nothing limits which rates those are.
+// rates, to within 3 cents for each line of the return. That's at each rate, and at all of them
+// together. Nothing limits which rates those are.
 pub spec fn could_be_printed(totals: Totals, worth: Int, line_count: Int) -> Bool {
   slack = 3 * line_count
-  -slack <= totals.all_net() + worth <= slack and every rate: Rate {
-    Amounts { net, tax } = totals.at(rate)
-    net <= 0 and tax <= 0 and -slack <= tax.units - tax_cents(net.units, rate) <= slack
-  }
+  -slack <= totals.all_net() + worth <= slack
+    and -slack <= totals.all_tax() - totals.all_tax_due() <= slack
+    and every rate: Rate {
+      Amounts { net, tax } = totals.at(rate)
+      net <= 0 and tax <= 0 and -slack <= tax.units - tax_cents(net.units, rate) <= slack
+    }
 }
 
 pub fn Account.book_return(edit self, credit: Return) {

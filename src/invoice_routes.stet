@@ -83,9 +83,15 @@ fn NewInvoice.checked(self, path: Str, now: Moment) -> Invoice {
   }
 
   // Printed totals are within 3 cents a line of ours at each rate, and have our total net.
+  spec slack = if @totals is none { 0 } else { 3 * @lines.size }
   claim if succeeds {
-    positions = pricing.positions_of(@lines, @discount, @freight)
-    is_near_proper(result.totals, positions, if @totals is none { 0 } else { 3 * @lines.size })
+    is_near_proper(result.totals, pricing.positions_of(@lines, @discount, @freight), slack)
+  }
+
+  // However many rates they name, they can't make a correction give back tax that wasn't charged.
+  claim if succeeds {
+    ours = pricing.proper_totals(pricing.positions_of(@lines, @discount, @freight))
+    -slack <= result.totals.all_tax() - ours.all_tax() <= slack
   }
 
   if is_future(@date, now) { fail invalid("{path}.date", "is in the future") }

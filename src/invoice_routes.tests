@@ -126,10 +126,19 @@ test "rounding is allowed once for the whole invoice, and only at its own rates"
     chief = log_in("chief")
     cups = tea.replace("19", "7")
     for (totals, status) in [
-      (`{"rate":19,"net":100,"tax":19},{"rate":7,"net":100,"tax":7},{"rate":5,"net":0,"tax":0.06}`, 400),
-      (`{"rate":19,"net":99.95,"tax":19},{"rate":7,"net":100,"tax":7},{"rate":0,"net":0.05,"tax":0}`, 400),
+      (
+        `{"rate":19,"net":100,"tax":19},{"rate":7,"net":100,"tax":7},{"rate":5,"net":0,"tax":0.06}`,
+        400,
+      ),
+      (
+        `{"rate":19,"net":99.95,"tax":19},{"rate":7,"net":100,"tax":7},{"rate":0,"net":0.05,"tax":0}`,
+        400,
+      ),
       (`{"rate":19,"net":100,"tax":19.06},{"rate":7,"net":100,"tax":7.01}`, 400),
-      (`{"rate":19,"net":100.02,"tax":19.03},{"rate":7,"net":99.98,"tax":7.03},{"rate":0,"net":0,"tax":0}`, 200),
+      (
+        `{"rate":19,"net":100.02,"tax":19.03},{"rate":7,"net":99.98,"tax":7.03},{"rate":0,"net":0,"tax":0}`,
+        200,
+      ),
     ] {
       body = invoice_json("A", "2026-01-15", [tea, cups], `,"totals":[` + totals + "]")
       expect send_invoices(chief, [body]).status() == status

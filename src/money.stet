@@ -86,6 +86,11 @@ pub spec fn Totals.all_net(self) -> Int { @by_rate.entry_list().sum(row => row.v
 
 pub spec fn Totals.all_tax(self) -> Int { @by_rate.entry_list().sum(row => row.value.tax.units) }
 
+// What `all_tax` would be if each rate had just the tax on its net.
+pub spec fn Totals.all_tax_due(self) -> Int {
+  @by_rate.entry_list().sum(row => tax_cents(row.value.net.units, row.key))
+}
+
 pub fn Totals.net(self) -> Euros {
   claim result.units == @all_net()
 

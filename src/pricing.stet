@@ -3,7 +3,7 @@
 // The discount and the freight are shared among the lines, and not among the rates. So a line keeps
 // its net amount when its rate is corrected, and only the tax changes.
 import ./invoice { Line, Lines, Quantity, Units }
-import ./money { Euros, Price, Rate, Totals, nearest, tax_cents }
+import ./money { Amounts, Euros, Price, Rate, Totals, nearest, tax_cents }
 
 // A line of an invoice as it stands today. `goods` is its amount less its share of the discount.
 pub data Position {
@@ -36,11 +36,13 @@ pub spec fn is_proper(totals: Totals, lines: [Position]) -> Bool {
 }
 
 // The same, to within `slack` cents at each rate, and with the same net at all rates together.
+// Rounding can't put anything at a rate that no line has.
 pub spec fn is_near_proper(totals: Totals, lines: [Position], slack: Int) -> Bool {
   totals.all_net() == lines.sum(line => owed_cents(line)) and every rate: Rate {
     net = net_cents(lines, rate)
     -slack <= totals.at(rate).net.units - net <= slack
       and -slack <= totals.at(rate).tax.units - tax_cents(net, rate) <= slack
+      and (totals.at(rate) == Amounts {} or any line in lines { line.rate == rate })
   }
 }
 
