@@ -52,9 +52,10 @@ confirm it.
   supplementary invoice (SI-000001 and on), even if it comes to 0. The series never start again.
 - A document is dated by the day in UTC on which its run was accepted.
 - If all of an invoice's goods are free, its lines share the freight equally.
-- An invoice's printed totals need our total net, and must be within 3 cents a line of ours at each
-  rate. A return's must be within 3 cents of the goods' worth for each of its own lines, and have
-  the tax of their rates to within as much, but may be at any rate.
+- An invoice's printed totals need our total net, and may only use its lines' rates, and must be
+  within 3 cents a line of ours, at each rate and in all. A return's must be within 3 cents of the
+  goods' worth for each of its own lines, and have the tax of their rates to within as much, at each
+  rate and in all. But they may be at any rate.
 - A return without printed totals is credited by our calculation, at the invoice's current rates. So
   it doesn't make up for a cent that the billing system rounded differently.
 - A return that's dated before the invoice's latest correction needs its printed totals. If they're

@@ -133,9 +133,10 @@ with.
   calculates. While they add up, its credits never exceed its charges at any rate. They cancel
   exactly once all the goods are back, if there was no freight.
 - A return's printed totals are accepted exactly if they charge nothing, and their net is the goods'
-  worth and their tax that of their own rates, to within 3 cents for each line of the return.
-- An invoice is only imported if its totals have our total net, and are within 3 cents a line of
-  ours at each rate.
+  worth and their tax that of their own rates, to within 3 cents for each line of the return. For
+  the tax, that's at each rate and in all.
+- An invoice is only imported if its totals have our total net, use only its lines' rates, and are
+  within 3 cents a line of ours, at each rate and in all.
 - A document shows its correction's amounts and lines, and a run's summary is the sum of its
   documents for each month, at each rate.
 

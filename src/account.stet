@@ -103,7 +103,8 @@ pub fn Account.credit_note(self, date: Date, goods: ReturnedLines, printed: Tota
   allowance = pricing.rounding_allowance(goods.size)
   if totals.rows().any(row => row.net > 0 or row.tax > 0) { fail BadTotals.not_a_credit }
   if (totals.net() - worth.net()).abs() > allowance { fail BadTotals.not_the_worth }
-  if not totals.minus(totals.with_tax()).is_within(allowance) { fail BadTotals.wrong_tax }
+  gap = totals.minus(totals.with_tax())
+  if gap.tax().abs() > allowance or not gap.is_within(allowance) { fail BadTotals.wrong_tax }
   Return { date, lines: goods, totals }
 }
 

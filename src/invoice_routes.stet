@@ -107,8 +107,12 @@ fn NewInvoice.checked(self, path: Str, now: Moment) -> Invoice {
 
   proper = pricing.proper_totals(pricing.positions_of(@lines, @discount, @freight))
   totals = @totals.map(rows => inputs.totals_of(rows)) else proper
-  gap = totals.minus(proper)
-  if gap.net() != 0 or not gap.is_within(pricing.rounding_allowance(@lines.size)) {
+  if not totals.rows().all(row => @lines.any(line => line.rate == row.rate)) {
+    fail invalid("{path}.totals", "have a rate that no line has")
+  }
+
+  (gap, allowance) = (totals.minus(proper), pricing.rounding_allowance(@lines.size))
+  if gap.net() != 0 or gap.tax().abs() > allowance or not gap.is_within(allowance) {
     fail invalid("{path}.totals", "differ from the lines by more than rounding")
   }
 

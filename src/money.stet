@@ -40,7 +40,7 @@ pub Totals is Equal
 
 pub fn Totals.new() -> Totals {
   claim every rate: Rate { result.at(rate) == Amounts {} }
-  claim result.all_net() == 0
+  claim result.all_net() == 0 and result.all_tax() == 0
 
   Totals {}
 }
@@ -60,6 +60,7 @@ pub fn Totals.add(edit self, rate: Rate, net: Euros, tax: Euros) {
     and @at(rate).tax == (old self).at(rate).tax + tax
   claim every other: Rate { other == rate or @at(other) == (old self).at(other) }
   claim @all_net() == (old self).all_net() + net.units
+  claim @all_tax() == (old self).all_tax() + tax.units
 
   before = @at(rate)
   after = Amounts { net: before.net + net, tax: before.tax + tax }
@@ -75,6 +76,7 @@ pub fn Totals.add_all(edit self, other: Totals) {
 pub fn Totals.minus(self, other: Totals) -> Totals {
   claim adds_up(other, result, self)
   claim result.all_net() == @all_net() - other.all_net()
+  claim result.all_tax() == @all_tax() - other.all_tax()
 
   var difference = self
   for rate, amounts in other.by_rate { difference.add(rate, -amounts.net, -amounts.tax) }
@@ -136,7 +138,7 @@ pub fn Totals.with_tax(self) -> Totals {
       and result.at(rate).tax.units == tax_cents(@at(rate).net.units, rate)
   }
 
-  claim result.all_net() == @all_net()
+  claim result.all_net() == @all_net() and result.all_tax() == @all_tax_due()
 
   var taxed = Totals()
   for rate, amounts in @by_rate { taxed.add(rate, amounts.net, tax_on(amounts.net, rate)) }
