@@ -92,6 +92,21 @@ test "a return printed at the wrong rate stays in the balance until the next run
   })
 }
 
+test "a long invoice doesn't pass off a return at the wrong rate as rounding" {
+  with_server(() => {
+    chief = log_in("chief")
+    (food, cups) = (tea.replace("19", "7"), tea.replace("tea", "cups"))
+    lines = List.filled(500, food[..]) + List.filled(500, cups[..])
+    _ = send_invoices(chief, [invoice_json("A", "2026-01-15", lines)])
+    totals = `,"totals":[{"rate":19,"net":-10,"tax":-1.90}]`
+    expect send_return(chief, "A", "R1", 1, rest: totals).status() == 201
+
+    path = stage(chief, 7)
+    expect chief.get(path).text_at("status") == "staged"
+    expect accept_run(chief, path).json_at("documents.0.total") == "1.20"
+  })
+}
+
 test "goods that come back just as the run is accepted are credited once" {
   with_invoices(chief => {
     path = stage(chief, 7)
