@@ -118,8 +118,17 @@ fn Known.corrected_rates(self, upload: Upload) -> List<Int>? {
     if @sale.lines[at].product == upload.product { rate.hundredths } else { @rates[at] }
   })
 
-  slack = if @is_corrected { 0 } else { 3 * rates.size }
-  if rates == @rates and @astray.all((_, cents) => cents.abs() <= slack) { none } else { rates }
+  if rates == @rates and not @is_astray() { none } else { rates }
+}
+
+// Until it's corrected, each line that has had goods back may be rounded by 3 cents at its own
+// rate.
+fn Known.is_astray(self) -> Bool {
+  @astray.any(((rate, _), cents) => {
+    lines =
+      List.filled_by(@rates.size, at => at).count(at => @rates[at] == rate and @returned[at] > 0)
+    cents.abs() > if @is_corrected { 0 } else { 3 * lines }
+  })
 }
 
 // A document lists the lines whose rates change, without the goods that have come back.

@@ -7,7 +7,7 @@ import ./account {
 }
 import ./invoice { Invoice, Return }
 import ./money { Rate, tax_cents }
-import ./pricing { Position, is_proper, net_cents, positions_of }
+import ./pricing { Position, is_near_refund, is_proper, net_cents, positions_of }
 
 // An invoice, its returns, and its issued corrections from the earliest to the latest.
 pub spec data Papers { invoice: Invoice, returns: List<Return>, corrections: List<Correction> }
@@ -74,6 +74,21 @@ spec fn Papers.add_up_to(self, positions: [Position]) -> Bool {
   every rate: Rate {
     @net(rate) == net_cents(positions, rate)
       and @tax(rate) == tax_cents(net_cents(positions, rate), rate)
+  }
+}
+
+// They've had no correction, and the returns have credited what they should, but for rounding.
+pub spec fn Papers.are_only_rounded(self) -> Bool {
+  opaque
+
+  @corrections.is_empty()
+    and any positions: List<Position> { @stand_at(positions) and @refund_nearly(positions) }
+}
+
+spec fn Papers.refund_nearly(self, positions: [Position]) -> Bool {
+  every rate: Rate {
+    charged = @invoice.totals.at(rate)
+    is_near_refund(@net(rate) - charged.net.units, @tax(rate) - charged.tax.units, positions, rate)
   }
 }
 

@@ -46,6 +46,17 @@ pub spec fn is_near_proper(totals: Totals, lines: [Position], slack: Int) -> Boo
   }
 }
 
+// Whether `net` and `tax` are what the returned goods take off the invoice at a rate, to within 3
+// cents for each line at that rate that has had any back.
+pub spec fn is_near_refund(net: Int, tax: Int, lines: [Position], rate: Rate) -> Bool {
+  sold =
+    lines.sum(line => if line.rate == rate { line.goods.units + line.freight.units } else { 0 })
+  kept = net_cents(lines, rate)
+  slack = 3 * lines.count(line => line.rate == rate and line.returned > 0)
+  -slack <= net - (kept - sold) <= slack
+    and -slack <= tax - (tax_cents(kept, rate) - tax_cents(sold, rate)) <= slack
+}
+
 // What the customer owes for the line, before tax. Freight isn't refunded. The refund is rounded
 // once for all that has come back, so that many small returns come to the same as one large one.
 pub fn Position.net(self) -> Euros {

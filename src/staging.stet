@@ -205,10 +205,11 @@ fn correction_for(state: State, tariff: Tariff, number: Str, invoice: Invoice) -
   // Running the same correction again creates nothing.
   claim if papers.are_settled() and follows_tariff(papers, papers, tariff) { result is none }
 
-  // An invoice that was corrected before is put right by any run that covers it, whatever its
-  // returns have credited since.
-  claim if result is none and not papers.corrections.is_empty() {
+  // Whatever an invoice's returns have credited, any run that covers it puts it right. It only
+  // passes over rounding, and not even that once the invoice has been corrected.
+  claim if result is none {
     papers.are_settled()
+      or papers.are_only_rounded()
       or every line in invoice.lines { tariff.rate_for(line.product, invoice.date) is none }
   }
 
