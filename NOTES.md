@@ -44,8 +44,6 @@ confirm it.
 - An invoice's number can't have a control character, or a part that's just `.` or `..`, where parts
   end at `/`, `\` or `;`. No URL could name that invoice.
 - An invoice that's imported after a run has started may be left for the next run.
-- An invoice at the right rates gets no document for a difference of up to 3 cents a line, which is
-  put down to rounding. Once it has been corrected, it's held to the cent.
 - If a change of rate makes no difference, as when all the goods are back, no document is issued.
   Accepting the run still saves the new rate.
 - A correction that lowers the price with tax is a credit note (CN-000001 and on). Any other is a

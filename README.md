@@ -90,8 +90,9 @@ records the billing system's printed `totals` as they are, and never starts a ru
   accepts a run that classifies one of its products. That run puts it right to the cent. The same
   goods still can't be returned again.
 - **Rounding is left alone until an invoice's first correction.** If its rates are right, a run
-  passes over a difference of up to 3 cents a line at each rate, in the net and in the tax. A return
-  that the service calculates keeps such a difference as it is.
+  passes over the rounding in its own printed totals. It also lets its returns be out by 3 cents, in
+  the net and in the tax, for each line that has had goods back, at that line's rate. A return that
+  the service calculates keeps such a difference as it is.
 - **An invoice is only as right as its rates.** A line that no upload has classified keeps the rate
   that it was imported with.
 
@@ -126,7 +127,8 @@ with.
 - Each batch of a run starts where the last one ended, and passes over no invoice with a line at the
   wrong rate.
 - An invoice that adds up at the uploaded rates gets nothing, so a repeat doesn't correct it again.
-  One that was corrected before, and is even a cent out, is put right by any run that covers it.
+  One that's out by more than the rounding above, or by even a cent if it was corrected before, is put
+  right by any run that covers it.
 - A staged run can be accepted, and goods can be booked as returned exactly when the customer still
   has them.
 - If an invoice's stored documents add up, they still do after a return whose credit the service

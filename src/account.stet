@@ -3,11 +3,16 @@ import time { Date }
 import ./invoice { Invoice, Return, Returned, ReturnedLines, Units }
 import ./money { Amounts, Euros, Rate, Totals, adds_up, tax_cents }
 import ./papers { Papers }
-import ./pricing { Position, is_proper, net_cents, owed_cents, proper_totals, refund_cents }
+import ./pricing {
+  Position, is_near_refund, is_proper, net_cents, owed_cents, proper_totals, refund_cents,
+  returned_lines, sold_cents,
+}
 
-// `booked` is the sum of the invoice and those documents.
+// `charged` is the invoice's own totals, and `booked` is the sum of the invoice and those
+// documents.
 pub type Account {
   pub readonly positions: List<Position>,
+  pub readonly charged: Totals,
   pub readonly booked: Totals,
   pub readonly last_corrected: Date? = none,
 }
@@ -16,7 +21,7 @@ pub fn Account.new(invoice: Invoice) -> Account {
   claim Papers { invoice, returns: [], corrections: [] }.come_to(result)
 
   positions = pricing.positions_of(invoice.lines, invoice.discount, invoice.freight)
-  Account { positions, booked: invoice.totals }
+  Account { positions, charged: invoice.totals, booked: invoice.totals }
 }
 
 // What the documents ought to add up to.
@@ -127,6 +132,7 @@ pub fn Account.book_return(edit self, credit: Return) {
     has_come_back(old @positions, credit.lines, @positions)
       and adds_up(old @booked, credit.totals, @booked)
       and @last_corrected == old @last_corrected
+      and identical(@charged, old @charged)
   }
 
   @positions = after_return(@positions, credit.lines)
@@ -223,17 +229,13 @@ pub fn Account.correction(self, wanted: [Rate?]) -> Correction? {
     @is_settled_by(correction) and lists_changes(correction.changes, @positions, correction.rates)
   }
 
-  // An invoice that's right gets nothing, and one that was corrected before is held to the cent.
+  // An invoice that's right gets nothing, and no other is passed over.
   spec has_wanted_rates = every at, position in @positions {
     wanted[at] is none or wanted[at] == some(position.rate)
   }
 
-  claim if has_wanted_rates and is_proper(@booked, @positions) { result is none }
-  claim if result is none
-      and @last_corrected is not none
-      and (any rate in wanted { rate is not none }) {
-    is_proper(@booked, @positions)
-  }
+  claim if has_wanted_rates and @is_right() { result is none }
+  claim if result is none and (any rate in wanted { rate is not none }) { @is_right() }
 
   // A line at the wrong rate is never passed over.
   claim if result is none { has_wanted_rates }
@@ -244,14 +246,51 @@ pub fn Account.correction(self, wanted: [Rate?]) -> Correction? {
   difference = proper_totals(corrected).minus(@booked)
   changes = rate_changes(@positions, rates)
   prove if changes.is_empty() { corrected == @positions }
-  if changes.is_empty() and difference.is_within(@tolerance()) { return none }
+  if changes.is_empty() and (difference.is_zero() or @is_only_rounded()) { return none }
   Correction { rates, changes, difference }
 }
 
-// Nobody is sent a document just because their invoice was rounded in another way. But once an
-// invoice has been corrected, it's held to the cent.
-fn Account.tolerance(self) -> Euros {
-  if @last_corrected is none { pricing.rounding_allowance(@positions.size) } else { 0 }
+// Whether the documents need no correction, if the lines are at the right rates.
+pub spec fn Account.is_right(self) -> Bool {
+  is_proper(@booked, @positions) or (@last_corrected is none and @has_near_refunds())
+}
+
+pub spec fn Account.has_near_refunds(self) -> Bool {
+  every rate: Rate {
+    (booked, charged) = (@booked.at(rate), @charged.at(rate))
+    (net, tax) = (booked.net.units - charged.net.units, booked.tax.units - charged.tax.units)
+    is_near_refund(net, tax, @positions, rate)
+  }
+}
+
+// Nobody is sent a document just because their invoice or their returns were rounded in another
+// way. But once an invoice has been corrected, it's held to the cent.
+fn Account.is_only_rounded(self) -> Bool {
+  claim result == (@last_corrected is none and @has_near_refunds())
+
+  if @last_corrected is not none { return false }
+  sold = @positions.map(position => Position { ..position, returned: 0 })
+  prove every rate: Rate { net_cents(sold, rate) == sold_cents(@positions, rate) }
+  ours = @proper().minus(proper_totals(sold))
+  gap = @booked.minus(@charged).minus(ours)
+  prove @has_near_refunds() == is_rounding_of_returns(gap, @positions)
+  is_within_returned_lines(gap, @positions)
+}
+
+spec fn is_rounding_of_returns(gap: Totals, lines: [Position]) -> Bool {
+  every rate: Rate {
+    slack = 3 * returned_lines(lines, rate)
+    -slack <= gap.at(rate).net.units <= slack and -slack <= gap.at(rate).tax.units <= slack
+  }
+}
+
+fn is_within_returned_lines(gap: Totals, lines: [Position]) -> Bool {
+  claim result == is_rounding_of_returns(gap, lines)
+
+  gap.rows().all(row => {
+    count = lines.count(line => line.rate == row.rate and line.returned > 0)
+    max(row.net.abs(), row.tax.abs()) <= pricing.rounding_allowance(count)
+  })
 }
 
 pub fn Account.book_correction(edit self, correction: Correction, date: Date) {
@@ -259,6 +298,7 @@ pub fn Account.book_correction(edit self, correction: Correction, date: Date) {
   claim has_rates(old @positions, correction.rates, @positions)
     and adds_up(old @booked, correction.difference, @booked)
     and @last_corrected == some(date)
+    and identical(@charged, old @charged)
 
   @positions = at_rates(@positions, correction.rates)
   @booked.add_all(correction.difference)

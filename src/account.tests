@@ -98,3 +98,19 @@ test "a return at the old rate that turns up after a correction is evened out by
   expect account.correct([7]) == "7%: -40.00 -2.80; 19%: 40.00 7.60"
   expect shown(account.booked) == "7%: 60.00 4.20"
 }
+
+test "a return's rounding is passed over, but only for the lines that came back" {
+  (rate, net, tax, difference) = each(
+    (Rate(19), Euros(-40.03), Euros(-7.63), "no correction"),
+    (Rate(19), Euros(-40), Euros(-7.64), "19%: 0.00 0.01"),
+    (Rate(7), Euros(-40), Euros(-2.80), "7%: 40.00 2.80; 19%: -40.00 -7.63"),
+  )
+
+  var invoice = sample_invoice([sold("tea", 10, 100, 19), sold("cups", 4, 100, 19)])
+  invoice.totals.add(19, 0, 0.03)
+  var account = Account(invoice), totals = Totals()
+  totals.add(rate, net, tax)
+  lines = [Returned { line: 1, quantity: 4 }]
+  account.book_return(Return { date: day("2026-02-01"), lines, totals })
+  expect account.correct([19, 19]) == difference
+}

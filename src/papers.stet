@@ -56,6 +56,7 @@ pub spec fn Papers.stand_at(self, positions: [Position]) -> Bool {
 // Whether `account` is what the papers add up to.
 pub spec fn Papers.come_to(self, account: Account) -> Bool {
   @stand_at(account.positions)
+    and identical(account.charged, @invoice.totals)
     and (account.last_corrected is none) == @corrections.is_empty()
     and every rate: Rate {
       account.booked.at(rate).net.units == @net(rate)

@@ -46,13 +46,20 @@ pub spec fn is_near_proper(totals: Totals, lines: [Position], slack: Int) -> Boo
   }
 }
 
+// The net at a rate before anything came back.
+pub spec fn sold_cents(lines: [Position], rate: Rate) -> Int {
+  lines.sum(line => if line.rate == rate { line.goods.units + line.freight.units } else { 0 })
+}
+
+pub spec fn returned_lines(lines: [Position], rate: Rate) -> Int {
+  lines.count(line => line.rate == rate and line.returned > 0)
+}
+
 // Whether `net` and `tax` are what the returned goods take off the invoice at a rate, to within 3
 // cents for each line at that rate that has had any back.
 pub spec fn is_near_refund(net: Int, tax: Int, lines: [Position], rate: Rate) -> Bool {
-  sold =
-    lines.sum(line => if line.rate == rate { line.goods.units + line.freight.units } else { 0 })
-  kept = net_cents(lines, rate)
-  slack = 3 * lines.count(line => line.rate == rate and line.returned > 0)
+  (sold, kept) = (sold_cents(lines, rate), net_cents(lines, rate))
+  slack = 3 * returned_lines(lines, rate)
   -slack <= net - (kept - sold) <= slack
     and -slack <= tax - (tax_cents(kept, rate) - tax_cents(sold, rate)) <= slack
 }

@@ -1,7 +1,9 @@
 // Calculating a run: going through the invoices, and staging an item for each that needs one.
 import ./account { Correction }
 import ./invoice { Invoice }
-import ./papers { Papers, correction_puts_right, settled_as_its_account_is }
+import ./papers {
+  Papers, correction_puts_right, rounded_as_its_account_is, settled_as_its_account_is,
+}
 import ./run { Item, Run, Status, kind_for }
 import ./state { State, has_its_numbers, papers_stay }
 import ./tariff { Tariff }
@@ -216,6 +218,7 @@ fn correction_for(state: State, tariff: Tariff, number: Str, invoice: Invoice) -
   wanted = invoice.lines.map(line => tariff.rate_for(line.product, invoice.date))
   account = state.account(number, invoice)
   proof settled_as_its_account_is(papers, account)
+  proof rounded_as_its_account_is(papers, account)
   correction = try account.correction(wanted)
   proof correction_puts_right(papers, account, correction)
   correction

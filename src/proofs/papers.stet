@@ -14,6 +14,13 @@ pub proof fn settled_as_its_account_is(papers: Papers, account: Account) {
   prove papers.add_up_to(account.positions) == is_proper(account.booked, account.positions)
 }
 
+pub proof fn rounded_as_its_account_is(papers: Papers, account: Account) {
+  require papers.come_to(account)
+  claim papers.are_only_rounded() == (account.last_corrected is none and account.has_near_refunds())
+
+  prove papers.refund_nearly(account.positions) == account.has_near_refunds()
+}
+
 pub proof fn correction_puts_right(papers: Papers, account: Account, correction: Correction) {
   require papers.come_to(account), account.is_settled_by(correction)
   require lists_changes(correction.changes, account.positions, correction.rates)
