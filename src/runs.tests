@@ -92,6 +92,23 @@ test "a return printed at the wrong rate stays in the balance until the next run
   })
 }
 
+test "a return that credits tax twice says so, and so does its invoice until it's put right" {
+  with_invoices(chief => {
+    _ = accept_run(chief, stage(chief, 7))
+    expect send_return(chief, "A", "R1", 1).json_at("to_correct") == "[]"
+
+    totals = `,"totals":[{"rate":19,"net":-40,"tax":-7.60}]`
+    missing = `[{"rate":7.00,"net":-40.00,"tax":-2.80},{"rate":19.00,"net":40.00,"tax":7.60}]`
+    for _ in 0..2 {
+      expect send_return(chief, "A", "R2", 4, rest: totals).json_at("to_correct") == missing
+    }
+
+    expect chief.get("/invoices/A").json_at("to_correct") == missing
+    expect accept_run(chief, stage(chief, 7)).json_at("documents.0.totals") == missing
+    expect chief.get("/invoices/A").json_at("to_correct") == "[]"
+  })
+}
+
 test "a long invoice doesn't pass off a return at the wrong rate as rounding" {
   with_server(() => {
     chief = log_in("chief")
