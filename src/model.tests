@@ -131,6 +131,13 @@ fn Known.is_astray(self) -> Bool {
   })
 }
 
+// Whenever the documents don't add up, the server says what's missing from them.
+fn Known.check_to_correct(self, reply: json.Node) {
+  var reported: Sums = Map()
+  add_totals(edit reported, reply.at("to_correct"))
+  expect reported == if @is_astray() { minus(@proper(), @paper) } else { Map() }
+}
+
 // A document lists the lines whose rates change, without the goods that have come back.
 fn Known.check_lines(self, lines: json.Node) {
   rates = @staged else panic("the model has no correction for this invoice")
@@ -220,6 +227,7 @@ fn World.send_back(edit self, edit rng: Rng) {
   expect reply.status() == if is_possible { 201 } else { 409 }
   if is_possible {
     add_totals(edit known.paper, json.parse(reply.body).at("totals"))
+    known.check_to_correct(json.parse(reply.body).root())
     if known.staged is not none { @status = "stale" }
   }
 }
@@ -316,9 +324,11 @@ test "every invoice's documents add up to what the model says" (seed: u64) with 
     }
 
     for number, known in world.invoices {
+      shown = json.parse(world.chief.get("/invoices/{number}").body)
       var balance: Sums = Map()
-      add_totals(edit balance, json.parse(world.chief.get("/invoices/{number}").body).at("balance"))
+      add_totals(edit balance, shown.at("balance"))
       expect balance == known.paper
+      known.check_to_correct(shown.root())
     }
 
     for number, document in world.issued {
