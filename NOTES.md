@@ -6,9 +6,10 @@ confirm it.
 
 1. **What should happen to a return whose printed totals are at the wrong rate?** It's recorded as
    printed, even at 100%, though that breaks rules 1 and 4 below until a run that covers its invoice
-   is accepted. Nothing prompts anyone to start that run. Refusing it wouldn't undo the billing
-   system's credit note, and a run would then credit the tax on goods that it didn't know were back.
-   The owner may want a warning, a list of such invoices, or a limit on the rate.
+   is accepted. The reply and the invoice show what's left `to_correct`, but someone has to read
+   that and start the run. Refusing it wouldn't undo the billing system's credit note, and a run
+   would then credit the tax on goods that it didn't know were back. The owner may want a list of
+   such invoices, every run to put them right, or a limit on the rate.
 2. **Which tax period does an adjustment belong to?** The month of the original invoice, even if
    some of its goods came back in a later month. Some countries want the month of the correction,
    or of the return.
@@ -59,7 +60,8 @@ confirm it.
 - A return that's dated before the invoice's latest correction needs its printed totals. If they're
   at the old rate, the next run that covers the invoice takes back the tax that was credited twice.
 - An invoice or a return that's sent again changes nothing, and a different one under the same
-  number gets 409. A return's number only has to be unique within its invoice.
+  number gets 409. A return's number only has to be unique within its invoice. The reply to a
+  repeated return has today's `to_correct`.
 - Nothing may be dated in the future, and a return can't be dated before its invoice.
 - Any accountant may discard any open run. Accepting a run again shows the same documents.
 - Sizes: 1,000 invoices or 2 MB in a batch; 1,000 lines, 1,000 returns and 1,000,000,000 euros of

@@ -49,8 +49,8 @@ fault.
 | Route | What it does |
 |-|-|
 | `POST /invoices` | Imports a batch, all or nothing. A line's `amount` is for its whole quantity. `discount`, `freight` and `totals` are optional |
-| `GET /invoices/:number` | Shows an invoice, its returns, its corrections and their `balance`. Write a slash in a number as %2F |
-| `POST /invoices/:number/returns` | Records a return, and replies with its credit. Lines count from 1, and `totals` is optional |
+| `GET /invoices/:number` | Shows an invoice, its returns, its corrections, their `balance` and what's left `to_correct`. Write a slash in a number as %2F |
+| `POST /invoices/:number/returns` | Records a return, and replies with its credit and what's left `to_correct`. Lines count from 1, and `totals` is optional |
 | `POST /runs` | Starts a run from an upload. Each entry applies `from` its date until the next for that product or class |
 | `GET /runs`, `GET /runs/:id` | Lists the runs, or shows one with its summary, `periods` |
 | `GET /runs/:id/documents` | Lists a run's documents, staged or issued |
@@ -63,6 +63,11 @@ fault.
 
 `totals` is what the billing system printed, as in `[{"rate": 19, "net": 100, "tax": 19.01}]`. Send
 it if that system may round differently, so that a correction is exact against the real document.
+
+**Watch for a `to_correct` that isn't empty.** It means that a printed return was at another rate
+than the invoice, or gave back the wrong amount, and it's what the documents lack at the invoice's
+current rates. Upload a classification for one of the invoice's products, and the run puts it right.
+
 Lists of runs and documents take `limit`, and `from`, which is the last page's `next`.
 
 A run is `calculating`, and then `staged` or `nothing_to_correct`. A staged run ends as `accepted`,
@@ -86,9 +91,10 @@ records the billing system's printed `totals` as they are, and never starts a ru
 - **A printed return can credit tax twice, or at any rate.** Say that 10 of tea were sold for 100.00
   at 19%, and corrected to 7%. A return of 4 with printed totals of -40.00 and -7.60 at 19% is
   accepted, though the correction has already given back 4.80 of that tax. So is one of -40.00 and
-  -40.00 at 100%. Nothing warns of it, and the invoice's `balance` stays wrong until the chief
-  accepts a run that classifies one of its products. That run puts it right to the cent. The same
-  goods still can't be returned again.
+  -40.00 at 100%. The reply and the invoice show it in `to_correct`, but there's no list of such
+  invoices, and the `balance` stays wrong until the chief accepts a run that classifies one of the
+  invoice's products. That run puts it right to the cent. The same goods still can't be returned
+  again.
 - **Rounding is left alone until an invoice's first correction.** If its rates are right, a run
   passes over the rounding in its own printed totals. It also lets its returns be out by 3 cents, in
   the net and in the tax, for each line that has had goods back, at that line's rate. A return that
@@ -129,6 +135,8 @@ with.
 - An invoice that adds up at the uploaded rates gets nothing, so a repeat doesn't correct it again.
   One that's out by more than the rounding above, or by even a cent if it was corrected before, is put
   right by any run that covers it.
+- `to_correct` is empty exactly if the invoice's documents add up, or differ only by that rounding.
+  Otherwise it's just what they lack.
 - A staged run can be accepted, and goods can be booked as returned exactly when the customer still
   has them.
 - If an invoice's stored documents add up, they still do after a return whose credit the service

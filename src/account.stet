@@ -245,14 +245,26 @@ pub fn Account.correction(self, wanted: [Rate?]) -> Correction? {
   corrected = at_rates(@positions, rates)
   difference = proper_totals(corrected).minus(@booked)
   changes = rate_changes(@positions, rates)
-  prove if changes.is_empty() { corrected == @positions }
-  if changes.is_empty() and (difference.is_zero() or @is_only_rounded()) { return none }
+  if changes.is_empty() and @to_correct().is_zero() { return none }
   Correction { rates, changes, difference }
 }
 
 // Whether the documents need no correction, if the lines are at the right rates.
 pub spec fn Account.is_right(self) -> Bool {
   is_proper(@booked, @positions) or (@last_corrected is none and @has_near_refunds())
+}
+
+// What a run would have to issue even if it changed no rate. Only a printed return can leave any.
+pub fn Account.to_correct(self) -> Totals {
+  claim result.is_nothing() == @is_right()
+  claim @is_right() or every rate: Rate {
+    (booked, net) = (@booked.at(rate), net_cents(@positions, rate))
+    booked.net.units + result.at(rate).net.units == net
+      and booked.tax.units + result.at(rate).tax.units == tax_cents(net, rate)
+  }
+
+  missing = @proper().minus(@booked)
+  if missing.is_zero() or @is_only_rounded() { Totals() } else { missing }
 }
 
 pub spec fn Account.has_near_refunds(self) -> Bool {

@@ -137,6 +137,7 @@ data LineView is Json {
 }
 
 // `totals` is what the invoice charged, and `balance` adds the documents that have followed it.
+// `to_correct` is what that lacks at the current rates.
 data InvoiceView is Json {
   number: Text,
   customer: Text,
@@ -148,6 +149,7 @@ data InvoiceView is Json {
   returns: List<ReturnView>,
   corrections: List<Document>,
   balance: List<RateTotal>,
+  to_correct: List<RateTotal>,
 }
 
 fn show_invoice(_: SignedIn<Text>, request: Request, number: http.WithSlashes) -> InvoiceView {
@@ -179,6 +181,7 @@ fn show_invoice(_: SignedIn<Text>, request: Request, number: http.WithSlashes) -
         .map(row => return_view(row.key().1, row.value())),
       corrections: documents.issued_for(state, number.text),
       balance: account.booked.rows(),
+      to_correct: account.to_correct().rows(),
     }
   })
 }

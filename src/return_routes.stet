@@ -1,5 +1,6 @@
 // Recording goods that have come back.
 import error
+import format { Flat }
 import json { Json }
 import time { Date }
 import server/http { Request, Response, SignedIn }
@@ -31,6 +32,14 @@ pub fn return_view(number: Str, credit: Return) -> ReturnView {
   ReturnView { number, date: credit.date, lines: credit.lines, totals: credit.totals.rows() }
 }
 
+// `to_correct` is what the invoice's documents now lack, as when this return credited tax twice.
+data Recorded is Json { credit: Flat<ReturnView>, to_correct: List<RateTotal> }
+
+fn recorded(state: State, key: (Text, Text), invoice: Invoice, credit: Return) -> Recorded {
+  to_correct = state.account(key.0, invoice).to_correct().rows()
+  Recorded { credit: Flat(return_view(key.1, credit)), to_correct }
+}
+
 data NewReturn is Json { number: Code, date: Date, lines: ReturnedLines, totals: StatedTotals? }
 
 fn record_return(
@@ -44,7 +53,7 @@ fn record_return(
     key: (Text, Text) = (number.text, new.number)
     if state.returns.get(key) is some(known) {
       if not new.repeats(known) { fail number_taken("number") }
-      return http.json_of(200, return_view(new.number, known))
+      return http.json_of(200, recorded(state, key, invoice, known))
     }
 
     if new.date < invoice.date { fail invalid("date", "is before the invoice's") }
@@ -54,7 +63,7 @@ fn record_return(
     }
 
     credit = add_return(edit state, tx, key, invoice, new)
-    http.json_of(201, return_view(new.number, credit))
+    http.json_of(201, recorded(state, key, invoice, credit))
   })
 }
 
