@@ -57,6 +57,23 @@ test "an upload with a class that has no rate starts no run" {
   })
 }
 
+test "a space that a spreadsheet left on a product doesn't hide it from a run" {
+  space = each(`\u00a0`, `\u202f`, `\u3000`)
+  with_server(() => {
+    chief = log_in("chief")
+    _ = send_invoices(chief, [
+      invoice_json("A", "2026-01-15", [tea.replace("tea", "tea{space}")]),
+      invoice_json("B", "2026-01-15", [tea.replace("tea", "{space}tea")]),
+    ])
+
+    padded = `[{"product":"tea` + space + `","class":"food","from":"2026-01-01"}]`
+    rates = `"rates":[{"class":"food","from":"2020-01-01","rate":7}]`
+    refused = chief.post("/runs", `{"reason":"audit","classifications":` + "{padded},{rates}}")
+    expect refused.status() == 400 and refused.text_at("field") == "classifications[0].product"
+    expect chief.get(stage(chief, 7)).int_at("credit_notes") == 2
+  })
+}
+
 test "a discarded run leaves nothing behind" {
   with_server(() => {
     chief = log_in("chief")
