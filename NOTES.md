@@ -40,8 +40,9 @@ confirm it.
   Other lines keep the rates that they have, including those from earlier runs.
 - An upload stands alone. It needs a rate for each class from the first day that a product is in it,
   and two entries for one product or class can't have the same date.
-- Products, classes and numbers are matched exactly, including case. A product that's on no invoice
-  isn't an error.
+- Products, classes and numbers are matched exactly, including case, and can't have a plain space at
+  either end. Other spaces around a product, such as no-break ones, are ignored on an invoice and
+  refused in an upload. A product that's on no invoice isn't an error.
 - An invoice's number can't have a control character, or a part that's just `.` or `..`, where parts
   end at `/`, `\` or `;`. No URL could name that invoice.
 - An invoice that's imported after a run has started may be left for the next run.

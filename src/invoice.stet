@@ -1,11 +1,14 @@
 // Invoices and returns, as the billing system issued them. All prices are before tax.
 import json { Json }
 import time { Date }
+import unicode
 import ./money { Price, Rate, Totals }
 
-// An invoice's number, or the name of a product or a tax class. Spaces at either end are refused,
-// since they would make a product silently miss its classification.
+// An invoice's number, or the name of a product or a tax class. This `trim` only knows ASCII.
 pub type Code = Text where 1 <= it.size <= 64 and it == it.trim()
+
+// A product in an upload. A space of any kind at either end would make it silently match no line.
+pub type Product = Code where it == unicode.trim(it), "can't have a space at either end"
 
 pub type Name = Text where 1 <= it.size <= 400
 
@@ -16,6 +19,9 @@ pub type Quantity = Units where 0 < it <= 1_000_000_000
 // `amount` is the price of the whole quantity, and `rate` is the rate that was charged.
 pub data Line { product: Code, quantity: Quantity, amount: Price, rate: Rate }
 pub Line is Json
+
+// What an upload calls the line's product.
+pub fn Line.code(self) -> Text { unicode.trim(@product) }
 
 pub type Lines = List<Line> where 1 <= it.size <= 1_000, "must have 1 to 1,000 lines"
 

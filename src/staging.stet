@@ -191,7 +191,7 @@ spec fn is_dealt_with(papers: Papers, tariff: Tariff, before: Item?, after: Item
 // line has the rate that it had before.
 spec fn follows_tariff(after: Papers, before: Papers, tariff: Tariff) -> Bool {
   every at, line in before.invoice.lines {
-    after.rate(at) == (tariff.rate_for(line.product, before.invoice.date) else before.rate(at))
+    after.rate(at) == (tariff.rate_for(line.code(), before.invoice.date) else before.rate(at))
   }
 }
 
@@ -212,10 +212,10 @@ fn correction_for(state: State, tariff: Tariff, number: Str, invoice: Invoice) -
   claim if result is none {
     papers.are_settled()
       or papers.are_only_rounded()
-      or every line in invoice.lines { tariff.rate_for(line.product, invoice.date) is none }
+      or every line in invoice.lines { tariff.rate_for(line.code(), invoice.date) is none }
   }
 
-  wanted = invoice.lines.map(line => tariff.rate_for(line.product, invoice.date))
+  wanted = invoice.lines.map(line => tariff.rate_for(line.code(), invoice.date))
   account = state.account(number, invoice)
   proof settled_as_its_account_is(papers, account)
   proof rounded_as_its_account_is(papers, account)

@@ -2,11 +2,11 @@
 import json { Json }
 import time { Date }
 import server/store
-import ./invoice { Code }
+import ./invoice { Code, Product }
 import ./money { Rate }
 
 // Each of these applies from its date until the next one for the same product or class.
-pub data Classification { product: Code, class: Code, from: Date }
+pub data Classification { product: Product, class: Code, from: Date }
 pub Classification is Json
 
 pub data DatedRate { class: Code, rate: Rate, from: Date }
