@@ -131,7 +131,7 @@ with.
   rate. Otherwise a line gets the rate that its product's class has on the invoice's date, or keeps
   the one it has.
 - Each batch of a run starts where the last one ended, and passes over no invoice with a line at the
-  wrong rate.
+  wrong rate, nor one that it covers and that has something `to_correct`.
 - An invoice that adds up at the uploaded rates gets nothing, so a repeat doesn't correct it again.
   One that's out by more than the rounding above, or by even a cent if it was corrected before, is put
   right by any run that covers it.
@@ -144,7 +144,7 @@ with.
   exactly once all the goods are back, if there was no freight.
 - A return's printed totals are accepted exactly if they charge nothing, and their net is the goods'
   worth and their tax that of their own rates, to within 3 cents for each line of the return. For
-  the tax, that's at each rate and in all.
+  the tax, that's at each rate and in all. They're saved as they were sent.
 - An invoice is only imported if its totals have our total net, use only its lines' rates, and are
   within 3 cents a line of ours, at each rate and in all.
 - A document shows its correction's amounts and lines, and a run's summary is the sum of its
@@ -155,7 +155,8 @@ include that one run is open at a time, and that an accepted run's range of numb
 the last one's. Each upload also checks that its run's id sorts last, since corrections are booked
 in that order.
 
-**Only tested:** which lines get the spare cents, that a run goes on to its last batch, that each
+**Only tested:** which lines get the spare cents, that an invoice's number fits in a path, trimming
+the spaces around a product, that a run goes on to its last batch, that each
 route passes on its request and replies with what those functions return, a document's product
 names, date and printed number, finding documents by number or by page, repeated requests, signing
 in, and the JSON. Random histories, with printed returns at any rate, are compared with an

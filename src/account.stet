@@ -235,6 +235,7 @@ pub fn Account.correction(self, wanted: [Rate?]) -> Correction? {
   }
 
   claim if has_wanted_rates and @is_right() { result is none }
+  claim if every rate in wanted { rate is none } { result is none }
   claim if result is none and (any rate in wanted { rate is not none }) { @is_right() }
 
   // A line at the wrong rate is never passed over.

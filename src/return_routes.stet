@@ -87,6 +87,11 @@ fn add_return(
     result.lines == new.lines and state.papers(key.0, invoice).add_return_to(earlier, result)
   }
 
+  // Printed totals are saved as they were sent.
+  claim if succeeds and new.totals is some(rows) {
+    identical(result.totals, inputs.totals_of(rows))
+  }
+
   // Documents that add up still do after a return that we calculate. After one with printed totals
   // they needn't, until a run puts them right.
   claim if succeeds and new.totals is none and earlier.are_settled() {

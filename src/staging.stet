@@ -181,10 +181,19 @@ spec fn is_dealt_with(papers: Papers, tariff: Tariff, before: Item?, after: Item
 
   if before is none and after is some(item) {
     follows_tariff(papers.with_correction(item.correction), papers, tariff)
-      and not (papers.are_settled() and follows_tariff(papers, papers, tariff))
+      and not needs_nothing(papers, tariff)
   } else {
-    identical(after, before) and follows_tariff(papers, papers, tariff)
+    identical(after, before) and needs_nothing(papers, tariff)
   }
+}
+
+// The lines have the tariff's rates, and if it classifies any, the documents add up but for
+// rounding.
+spec fn needs_nothing(papers: Papers, tariff: Tariff) -> Bool {
+  follows_tariff(papers, papers, tariff)
+    and (papers.are_settled() or papers.are_only_rounded() or every line in papers.invoice.lines {
+      tariff.rate_for(line.code(), papers.invoice.date) is none
+    })
 }
 
 // Whether each line that the tariff classifies has its rate on the invoice's date, and each other
@@ -200,20 +209,11 @@ fn correction_for(state: State, tariff: Tariff, number: Str, invoice: Invoice) -
   claim if result is some(correction) {
     papers.are_put_right_by(correction)
       and follows_tariff(papers.with_correction(correction), papers, tariff)
-  } else {
-    follows_tariff(papers, papers, tariff)
   }
 
-  // Running the same correction again creates nothing.
-  claim if papers.are_settled() and follows_tariff(papers, papers, tariff) { result is none }
-
-  // Whatever an invoice's returns have credited, any run that covers it puts it right. It only
-  // passes over rounding, and not even that once the invoice has been corrected.
-  claim if result is none {
-    papers.are_settled()
-      or papers.are_only_rounded()
-      or every line in invoice.lines { tariff.rate_for(line.code(), invoice.date) is none }
-  }
+  // Running the same correction again creates nothing. And whatever an invoice's returns have
+  // credited, any run that covers it puts it right.
+  claim (result is none) == needs_nothing(papers, tariff)
 
   wanted = invoice.lines.map(line => tariff.rate_for(line.code(), invoice.date))
   account = state.account(number, invoice)
