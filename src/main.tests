@@ -10,7 +10,7 @@ import ./scenes {
 
 with scenarios
 
-// Takes an invoice through a return, a discarded run and an accepted one.
+// Takes an invoice through two returns, a discarded run and an accepted one.
 fn set_up_accountant(name: Str) -> Customer {
   chief = log_in("chief")
   _ = hire(chief, name)
@@ -20,8 +20,10 @@ fn set_up_accountant(name: Str) -> Customer {
   _ = log_in(name).put("/password", change)
   (accountant, leaver) = (log_in(name), log_in("{name}-leaver"))
 
-  _ = send_invoices(accountant, [invoice_json(name, "2026-01-15", [tea])])
+  charged = `,"totals":[{"rate":19,"net":100,"tax":19}]`
+  _ = send_invoices(accountant, [invoice_json(name, "2026-01-15", [tea], charged)])
   _ = send_return(accountant, name, "R1", 4)
+  _ = send_return(accountant, name, "R2", 1, rest: `,"totals":[{"rate":19,"net":-10,"tax":-1.90}]`)
 
   // The test's own requests may have left a run open. If they haven't, this opens one.
   _ = send_tariff(accountant, 21)
@@ -31,10 +33,14 @@ fn set_up_accountant(name: Str) -> Customer {
   _ = accept_run(chief, stage(accountant, 7))
   _ = accountant.get("/documents/CN-000001")
 
+  // Everything is shared, so one who has left is listed as refused, and not under `leavers`.
+  _ = chief.post("/accountants/{leaver_id}/disable", "")
   Customer {
     people: [chief, accountant],
-    refused: [(accountant, "POST /runs/:id/accept /accountants/*")],
-    leavers: [(leaver, chief.new_request("POST", "/accountants/{leaver_id}/disable", ""))],
+    refused: [
+      (accountant, "POST /runs/:id/accept /accountants/*"),
+      (leaver, "/* except /login /healthz"),
+    ],
   }
 }
 
