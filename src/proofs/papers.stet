@@ -10,8 +10,6 @@ pub proof fn return_fits(before: Papers, account: Account, credit: Return, after
 pub proof fn settled_as_its_account_is(papers: Papers, account: Account) {
   require papers.come_to(account)
   claim papers.are_settled() == is_proper(account.booked, account.positions)
-
-  prove papers.add_up_to(account.positions) == is_proper(account.booked, account.positions)
 }
 
 pub proof fn rounded_as_its_account_is(papers: Papers, account: Account) {

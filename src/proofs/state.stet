@@ -112,7 +112,6 @@ proof fn accepted_item_comes_last(
   )
 
   same_rows(after.issued_rows(key.1), before.issued_rows(key.1) + [(key, item)])
-  returns_stay(before, after, key.1)
 }
 
 pub proof fn accepting_settles(before: State, after: State, id: Str) {
