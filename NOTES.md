@@ -23,6 +23,15 @@ confirm it.
 6. **What are "earlier corrections"?** Those that this service issued. One that was written by hand
    elsewhere can't be imported, and neither can a later change of price.
 7. **May the chief accountant accept a run that they uploaded?** Yes.
+8. **May a return on a corrected invoice come without its printed totals?** Yes, unless it's dated
+   before the day of the correction in UTC. It's credited at the corrected rates. If the billing
+   system really credited the old rate, as it would have earlier that same day, the tax has gone
+   back twice and this service can't tell. It could ask for totals on all such returns.
+9. **Should an invoice at the right rates be corrected for rounding alone?** No, though rule 1 says
+   "to the cent". So its full return may give back a few cents more than it charged. Otherwise a
+   run would send a document for every cent that the billing system rounded differently.
+10. **Should a run say which of its products are on no invoice?** It doesn't, so a misspelled
+    product goes unnoticed. But an upload of the whole catalog would have many.
 
 ## Rules that must always hold
 1. An invoice plus its returns and corrections equals the properly calculated invoice, to the cent,

@@ -95,6 +95,9 @@ records the billing system's printed `totals` as they are, and never starts a ru
   invoices, and the `balance` stays wrong until the chief accepts a run that classifies one of the
   invoice's products. That run puts it right to the cent. The same goods still can't be returned
   again.
+- **A printed return's allowance grows with its entries.** Each may be rounded by 3 cents, even if
+  they all name one line, so a return of 1,000 entries may give back 30.00 too much, and as much
+  again in tax. That's handled like a wrong rate.
 - **Rounding is left alone until an invoice's first correction.** If its rates are right, a run
   passes over the rounding in its own printed totals. It also lets its returns be out by 3 cents, in
   the net and in the tax, for each line that has had goods back, at that line's rate. A return that
@@ -133,8 +136,8 @@ with.
 - Each batch of a run starts where the last one ended, and passes over no invoice with a line at the
   wrong rate, nor one that it covers and that has something `to_correct`.
 - An invoice that adds up at the uploaded rates gets nothing, so a repeat doesn't correct it again.
-  One that's out by more than the rounding above, or by even a cent if it was corrected before, is put
-  right by any run that covers it.
+  One that's out by more than the rounding above, or by even a cent if it was corrected before, is
+  put right by any run that covers it.
 - `to_correct` is empty exactly if the invoice's documents add up, or differ only by that rounding.
   Otherwise it's just what they lack.
 - A staged run can be accepted, and goods can be booked as returned exactly when the customer still
@@ -156,9 +159,9 @@ the last one's. Each upload also checks that its run's id sorts last, since corr
 in that order.
 
 **Only tested:** which lines get the spare cents, that an invoice's number fits in a path, trimming
-the spaces around a product, that a run goes on to its last batch, that each
-route passes on its request and replies with what those functions return, a document's product
-names, date and printed number, finding documents by number or by page, repeated requests, signing
-in, and the JSON. Random histories, with printed returns at any rate, are compared with an
-independent model. Other tests cover races, crashes, power cuts and a full disk, and a script takes
-the built server through a run of 50,000 invoices.
+the spaces around a product, that a run goes on to its last batch, that each route passes on its
+request and replies with what those functions return, a document's product names, date and printed
+number, finding documents by number or by page, repeated requests, signing in, and the JSON. Random
+histories, with printed returns at any rate, are compared with an independent model. Other tests
+cover races, crashes, power cuts and a full disk, and a script takes the built server through a run
+of 50,000 invoices.
