@@ -1,6 +1,9 @@
 import tasks
 import server/scenarios { TestClient }
-import ./scenes { invoice_json, log_in, send_invoices, send_return, tea, with_server }
+import ./scenes {
+  accept_run, at_current_rates, invoice_json, log_in, send_invoices, send_return, stage, tea,
+  with_server,
+}
 
 with scenarios
 
@@ -77,6 +80,69 @@ test "a return can't credit more tax by naming more rates" {
       totals = `,"totals":[{"rate":19,"net":-40,"tax":-7.60}` + extra.join("") + "]"
       expect send_return(chief, "A", "R1", 4, rest: totals).status() == status
     }
+  })
+}
+
+test "a return of goods whose rate was corrected has to say which rate it credited" {
+  with_invoice(chief => {
+    _ = accept_run(chief, stage(chief, 7))
+    for rest in ["", `,"at_current_rates":false`] {
+      refused = send_return(chief, "A", "R1", 4, rest: rest)
+      expect refused.status() == 400 and refused.text_at("field") == "totals"
+      expect ["totals", "at_current_rates"].all(way => refused.text_at("message").contains(way))
+    }
+
+    expect chief.get("/invoices/A").int_at("returns.size") == 0
+
+    first = send_return(chief, "A", "R1", 4, rest: at_current_rates)
+    expect first.status() == 201 and first.json_at("to_correct") == "[]"
+    expect first.json_at("totals") == `[{"rate":7.00,"net":-40.00,"tax":-2.80}]`
+
+    for rest in [at_current_rates, ""] {
+      again = send_return(chief, "A", "R1", 4, rest: rest)
+      expect again.status() == 200 and again.body == first.body
+    }
+
+    expect chief.get("/invoices/A").int_at("returns.size") == 1
+  })
+}
+
+test "the current rates can't be stated for a day before the correction, or along with totals" {
+  with_invoice(chief => {
+    _ = accept_run(chief, stage(chief, 7))
+    early = send_return(chief, "A", "R1", 4, "2026-04-03", at_current_rates)
+    expect early.status() == 400 and early.text_at("field") == "totals"
+
+    totals = `,"totals":[{"rate":7,"net":-40,"tax":-2.80}]`
+    both = send_return(chief, "A", "R1", 4, rest: totals + at_current_rates)
+    expect both.status() == 400 and both.text_at("field") == "at_current_rates"
+
+    // Once it's stored, the field makes no difference.
+    expect send_return(chief, "A", "R1", 4, rest: totals + `,"at_current_rates":false`).status()
+      == 201
+    expect send_return(chief, "A", "R1", 4, rest: totals + at_current_rates).status() == 200
+  })
+}
+
+test "goods that still have their invoice's rate can come back without stating it" {
+  with_server(() => {
+    chief = log_in("chief")
+    cups = `{"product":"cups","quantity":4,"amount":300,"rate":19}`
+    _ = send_invoices(chief, [invoice_json("D", "2026-01-15", [tea, cups])])
+    _ = accept_run(chief, stage(chief, 7))
+
+    a_cup = `{"number":"R1","date":"2027-03-01","lines":[{"line":2,"quantity":1}`
+    reply = chief.post("/invoices/D/returns", a_cup + "]}")
+    expect reply.status() == 201
+    expect reply.json_at("totals") == `[{"rate":19.00,"net":-75.00,"tax":-14.25}]`
+
+    with_tea = a_cup.replace("R1", "R2") + `,{"line":1,"quantity":1}]}`
+    refused = chief.post("/invoices/D/returns", with_tea)
+    expect refused.status() == 400 and refused.text_at("field") == "totals"
+
+    // The tea is put back at the rate that its invoice has.
+    _ = accept_run(chief, stage(chief, 19))
+    expect chief.post("/invoices/D/returns", with_tea).status() == 201
   })
 }
 

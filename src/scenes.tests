@@ -26,6 +26,9 @@ pub fn send_invoices(client: TestClient, invoices: [Text]) -> Reply {
   client.post("/invoices", `{"invoices":[` + invoices.join(",") + "]}")
 }
 
+// For the `rest` of a return.
+pub const at_current_rates = `,"at_current_rates":true`
+
 // Sends back some of an invoice's first line.
 pub fn send_return(
   client: TestClient,
