@@ -3,7 +3,9 @@
 import json
 import random { Rng }
 import server/scenarios { TestClient, kill, start }
-import ./scenes { accept_run, calculated, invoice_json, log_in, send_invoices, with_server }
+import ./scenes {
+  accept_run, at_current_rates, calculated, invoice_json, log_in, send_invoices, with_server,
+}
 
 type Product = tea | cups | books
 
@@ -193,20 +195,32 @@ fn World.sell(edit self, sale: Sale) {
   @invoices.push(known)
 }
 
+// What a return says about the rate that it credited.
+type Evidence = printed_totals | current_rates | nothing
+
 fn World.send_back(edit self, edit rng: Rng) {
   (number, quantity) = (rng.below(@invoices.size), 1 + rng.below(3))
   edit known = @invoices[number]
   at = rng.below(known.rates.size)
-  is_possible = known.returned[at] + quantity <= known.sale.lines[at].quantity
+  (evidence, sold) = (Evidence.all[rng.below(3)], known.sale.lines[at])
+  status = if known.returned[at] + quantity > sold.quantity {
+    409
+  } else if evidence is :nothing and known.rates[at] != sold.rate.hundredths {
+    400
+  } else {
+    201
+  }
+
+  is_possible = status == 201
   before = copy known
   if is_possible { known.returned[at] += quantity }
 
-  // One in three has printed totals, at any rate, and their tax may be a cent more than ours.
-  var totals = ""
-  if rng.below(3) == 0 {
+  // Printed totals are at any rate, and their tax may be a cent more than ours.
+  var rest: Text = if evidence is :current_rates { at_current_rates } else { "" }
+  if evidence is :printed_totals {
     (rate, net) = (any_rate(edit rng).hundredths, before.net(at) - known.net(at))
     tax = rounded(net * rate, 10_000) + rng.below(2)
-    totals = `,"totals":[{"rate":`
+    rest = `,"totals":[{"rate":`
       + decimal(rate)
       + `,"net":-`
       + decimal(net)
@@ -222,9 +236,9 @@ fn World.send_back(edit self, edit rng: Rng) {
 
   @returns += 1
   head = `{"date":"2027-03-01","number":"R` + "{@returns}" + `","lines":[{"line":`
-  body = "{head}{at + 1}" + `,"quantity":` + "{quantity}}]{totals}}"
+  body = "{head}{at + 1}" + `,"quantity":` + "{quantity}}]{rest}}"
   reply = @chief.post("/invoices/{number}/returns", body)
-  expect reply.status() == if is_possible { 201 } else { 409 }
+  expect reply.status() == status
   if is_possible {
     add_totals(edit known.paper, json.parse(reply.body).at("totals"))
     known.check_to_correct(json.parse(reply.body).root())

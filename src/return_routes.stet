@@ -40,7 +40,13 @@ fn recorded(state: State, key: (Text, Text), invoice: Invoice, credit: Return) -
   Recorded { credit: Flat(return_view(key.1, credit)), to_correct }
 }
 
-data NewReturn is Json { number: Code, date: Date, lines: ReturnedLines, totals: StatedTotals? }
+data NewReturn is Json {
+  number: Code,
+  date: Date,
+  lines: ReturnedLines,
+  totals: StatedTotals?,
+  at_current_rates: Bool = false,
+}
 
 fn record_return(
   caller: SignedIn<Text>,
@@ -90,6 +96,13 @@ fn add_return(
   // Printed totals are saved as they were sent.
   claim if succeeds and new.totals is some(rows) {
     identical(result.totals, inputs.totals_of(rows))
+  }
+
+  // We only calculate a return at the invoice's own rates, unless its sender says otherwise.
+  claim if succeeds and new.totals is none and not new.at_current_rates {
+    every item in new.lines {
+      earlier.rate(item.line - 1) == invoice.lines.get(item.line - 1)?.rate
+    }
   }
 
   // Documents that add up still do after a return that we calculate. After one with printed totals
