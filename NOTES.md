@@ -23,10 +23,6 @@ confirm it.
 6. **What are "earlier corrections"?** Those that this service issued. One that was written by hand
    elsewhere can't be imported, and neither can a later change of price.
 7. **May the chief accountant accept a run that they uploaded?** Yes.
-8. **May a return on a corrected invoice come without its printed totals?** Yes, unless it's dated
-   before the day of the correction in UTC. It's credited at the corrected rates. If the billing
-   system really credited the old rate, as it would have earlier that same day, the tax has gone
-   back twice and this service can't tell. It could ask for totals on all such returns.
 9. **Should an invoice at the right rates be corrected for rounding alone?** No, though rule 1 says
    "to the cent". So its full return may give back a few cents more than it charged. Otherwise a
    run would send a document for every cent that the billing system rounded differently.
@@ -43,6 +39,8 @@ confirm it.
    it was staged.
 6. Document numbers have no gaps, and none is used twice.
 7. A run's summary adds up to its documents.
+8. A return of goods whose rate was corrected is never booked at a rate that its sender didn't
+   state.
 
 ## Other rules
 - A run only looks at invoices with a product that its upload classifies on the invoice's date.
@@ -67,11 +65,15 @@ confirm it.
   rate and in all. But they may be at any rate.
 - A return without printed totals is credited by our calculation, at the invoice's current rates. So
   it doesn't make up for a cent that the billing system rounded differently.
-- A return that's dated before the invoice's latest correction needs its printed totals. If they're
-  at the old rate, the next run that covers the invoice takes back the tax that was credited twice.
+- A line that has been corrected back to its invoice's rate can come back with neither `totals` nor
+  `at_current_rates`, like one that was never corrected.
+- A return that's dated before the day of the invoice's latest correction needs its printed totals,
+  even with `at_current_rates`. If they're at the old rate, the next run that covers the invoice
+  takes back the tax that was credited twice.
 - An invoice or a return that's sent again changes nothing, and a different one under the same
   number gets 409. A return's number only has to be unique within its invoice. The reply to a
-  repeated return has today's `to_correct`.
+  repeated return has today's `to_correct`. `at_current_rates` is ignored on a repeat, even beside
+  `totals`.
 - Nothing may be dated in the future, and a return can't be dated before its invoice.
 - Any accountant may discard any open run. Accepting a run again shows the same documents.
 - Sizes: 1,000 invoices or 2 MB in a batch; 1,000 lines, 1,000 returns and 1,000,000,000 euros of

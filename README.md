@@ -50,7 +50,7 @@ fault.
 |-|-|
 | `POST /invoices` | Imports a batch, all or nothing. A line's `amount` is for its whole quantity. `discount`, `freight` and `totals` are optional |
 | `GET /invoices/:number` | Shows an invoice, its returns, its corrections, their `balance` and what's left `to_correct`. Write a slash in a number as %2F |
-| `POST /invoices/:number/returns` | Records a return, and replies with its credit and what's left `to_correct`. Lines count from 1, and `totals` is optional |
+| `POST /invoices/:number/returns` | Records a return, and replies with its credit and what's left `to_correct`. Lines count from 1. It may have `totals` or `at_current_rates`, but not both |
 | `POST /runs` | Starts a run from an upload. Each entry applies `from` its date until the next for that product or class |
 | `GET /runs`, `GET /runs/:id` | Lists the runs, or shows one with its summary, `periods` |
 | `GET /runs/:id/documents` | Lists a run's documents, staged or issued |
@@ -63,6 +63,11 @@ fault.
 
 `totals` is what the billing system printed, as in `[{"rate": 19, "net": 100, "tax": 19.01}]`. Send
 it if that system may round differently, so that a correction is exact against the real document.
+
+**A return has to say which rate it credited** if any of its lines has a `current_rate` that differs
+from its `rate`. Send its `totals`, or `"at_current_rates": true` if the credit note was at the
+current rates, and the service then calculates it. With neither, it gets 400. A return that's dated
+before the invoice's latest correction always needs `totals`.
 
 **Watch for a `to_correct` that isn't empty.** It means that a printed return was at another rate
 than the invoice, or gave back the wrong amount, and it's what the documents lack at the invoice's
@@ -142,6 +147,8 @@ with.
   Otherwise it's just what they lack.
 - A staged run can be accepted, and goods can be booked as returned exactly when the customer still
   has them.
+- A return without `totals` is only saved if it has `at_current_rates`, or each of its lines is at
+  the rate that its invoice charged.
 - If an invoice's stored documents add up, they still do after a return whose credit the service
   calculates. While they add up, its credits never exceed its charges at any rate. They cancel
   exactly once all the goods are back, if there was no freight.

@@ -8,11 +8,12 @@ import ./pricing {
   returned_lines, sold_cents,
 }
 
-// `charged` is the invoice's own totals, and `booked` is the sum of the invoice and those
-// documents.
+// `charged` and `charged_rates` are the invoice's own totals and its lines' rates, and `booked` is
+// the sum of the invoice and those documents.
 pub type Account {
   pub readonly positions: List<Position>,
   pub readonly charged: Totals,
+  pub readonly charged_rates: List<Rate>,
   pub readonly booked: Totals,
   pub readonly last_corrected: Date? = none,
 }
@@ -21,7 +22,8 @@ pub fn Account.new(invoice: Invoice) -> Account {
   claim Papers { invoice, returns: [], corrections: [] }.come_to(result)
 
   positions = pricing.positions_of(invoice.lines, invoice.discount, invoice.freight)
-  Account { positions, charged: invoice.totals, booked: invoice.totals }
+  charged_rates = invoice.lines.map(line => line.rate)
+  Account { positions, charged: invoice.totals, charged_rates, booked: invoice.totals }
 }
 
 // What the documents ought to add up to.
@@ -76,20 +78,24 @@ proof fn worth_is_what_is_no_longer_owed(before: [Position], goods: [Returned], 
   prove worth_cents(before, goods) == all.sum(at => owed_cents(before[at]) - owed_cents(after[at]))
 }
 
-pub type BadTotals = needed | not_a_credit | not_the_worth | wrong_tax
+// What a return's sender says of its credit note.
+pub type Stated = printed(Totals) | at_current_rates | nothing
+
+pub type BadTotals = needed | rate_unknown | not_a_credit | not_the_worth | wrong_tax
 
 // What a return credits: the totals that are printed on its credit note, or else ours.
-pub fn Account.credit_note(self, date: Date, goods: ReturnedLines, printed: Totals?) -> Return {
+pub fn Account.credit_note(self, date: Date, goods: ReturnedLines, stated: Stated) -> Return {
   claim succeeds
-    == (can_come_back(@positions, goods) and match printed {
-      some(totals) => could_be_printed(totals, worth_cents(@positions, goods), goods.size)
-      none => @last_corrected is not some(corrected) or corrected <= date
+    == (can_come_back(@positions, goods) and match stated {
+      :printed(totals) => could_be_printed(totals, worth_cents(@positions, goods), goods.size)
+      :at_current_rates => not @was_corrected_after(date)
+      :nothing => not @was_corrected_after(date) and @has_charged_rates(goods)
     })
 
   claim if succeeds {
     result.date == date
       and result.lines == goods
-      and if printed is some(totals) {
+      and if stated is :printed(totals) {
         identical(result.totals, totals)
       } else {
         @is_credit_for(goods, result.totals)
@@ -97,9 +103,13 @@ pub fn Account.credit_note(self, date: Date, goods: ReturnedLines, printed: Tota
   }
 
   worth = @credit_for(goods)
-  totals = printed else {
+  :printed(totals) = stated else {
     // Its credit note came before the correction, so it can't have been at the rates of today.
     if @last_corrected is some(corrected) and date < corrected { fail BadTotals.needed }
+
+    // The billing system may have copied the invoice's rate, or have used the corrected one.
+    is_rerated = goods.any(item => @positions[item.line - 1].rate != @charged_rates[item.line - 1])
+    if is_rerated and stated is :nothing { fail BadTotals.rate_unknown }
     return Return { date, lines: goods, totals: worth }
   }
 
@@ -111,6 +121,17 @@ pub fn Account.credit_note(self, date: Date, goods: ReturnedLines, printed: Tota
   gap = totals.minus(totals.with_tax())
   if gap.tax().abs() > allowance or not gap.is_within(allowance) { fail BadTotals.wrong_tax }
   Return { date, lines: goods, totals }
+}
+
+spec fn Account.was_corrected_after(self, date: Date) -> Bool {
+  @last_corrected is some(corrected) and corrected > date
+}
+
+// Whether each of the goods is now at the rate that the invoice charged for it.
+pub spec fn Account.has_charged_rates(self, goods: [Returned]) -> Bool {
+  every item in goods {
+    @positions.get(item.line - 1)?.rate == @charged_rates.get(item.line - 1)
+  }
 }
 
 // Printed totals charge nothing, give back what the goods are worth, and have the tax of their own
@@ -133,6 +154,7 @@ pub fn Account.book_return(edit self, credit: Return) {
       and adds_up(old @booked, credit.totals, @booked)
       and @last_corrected == old @last_corrected
       and identical(@charged, old @charged)
+      and @charged_rates == old @charged_rates
   }
 
   @positions = after_return(@positions, credit.lines)
@@ -312,6 +334,7 @@ pub fn Account.book_correction(edit self, correction: Correction, date: Date) {
     and adds_up(old @booked, correction.difference, @booked)
     and @last_corrected == some(date)
     and identical(@charged, old @charged)
+    and @charged_rates == old @charged_rates
 
   @positions = at_rates(@positions, correction.rates)
   @booked.add_all(correction.difference)

@@ -1,6 +1,7 @@
 import server/scenarios
 import ./scenes {
-  accept_run, invoice_json, log_in, send_invoices, send_return, stage, tea, with_server,
+  accept_run, at_current_rates, invoice_json, log_in, send_invoices, send_return, stage, tea,
+  with_server,
 }
 
 with scenarios
@@ -60,7 +61,7 @@ test "an issued document is found by its number and its invoice, and never chang
     expect chief.get("/invoices/A").int_at("corrections.size") == 0
 
     issued = accept_run(chief, path).json_at("documents.0")
-    _ = send_return(chief, "A", "R1", 4)
+    _ = send_return(chief, "A", "R1", 4, rest: at_current_rates)
     _ = accept_run(chief, stage(chief, 21))
     expect chief.get("/documents/CN-000001").body == issued
 

@@ -4,8 +4,8 @@ import server/access_test { Customer }
 import server/request_search
 import server/scenarios { wait }
 import ./scenes {
-  accept_run, hire, invoice_json, log_in, send_invoices, send_return, send_tariff, stage, tea,
-  with_server,
+  accept_run, at_current_rates, hire, invoice_json, log_in, send_invoices, send_return, send_tariff,
+  stage, tea, with_server,
 }
 
 with scenarios
@@ -22,7 +22,7 @@ fn set_up_accountant(name: Str) -> Customer {
 
   charged = `,"totals":[{"rate":19,"net":100,"tax":19}]`
   _ = send_invoices(accountant, [invoice_json(name, "2026-01-15", [tea], charged)])
-  _ = send_return(accountant, name, "R1", 4)
+  _ = send_return(accountant, name, "R1", 4, rest: at_current_rates)
   _ = send_return(accountant, name, "R2", 1, rest: `,"totals":[{"rate":19,"net":-10,"tax":-1.90}]`)
 
   // The test's own requests may have left a run open. If they haven't, this opens one.

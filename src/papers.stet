@@ -57,6 +57,7 @@ pub spec fn Papers.stand_at(self, positions: [Position]) -> Bool {
 pub spec fn Papers.come_to(self, account: Account) -> Bool {
   @stand_at(account.positions)
     and identical(account.charged, @invoice.totals)
+    and account.charged_rates == @invoice.lines.map(line => line.rate)
     and (account.last_corrected is none) == @corrections.is_empty()
     and every rate: Rate {
       account.booked.at(rate).net.units == @net(rate)

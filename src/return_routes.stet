@@ -6,7 +6,9 @@ import time { Date }
 import server/http { Request, Response, SignedIn }
 import server/saved_state { Tx }
 import server/verbs { Verbs }
-import ./account { Account, BadReturn, BadTotals, can_come_back, could_be_printed, worth_cents }
+import ./account {
+  Account, BadReturn, BadTotals, Stated, can_come_back, could_be_printed, worth_cents,
+}
 import ./inputs { StatedTotals, invalid, is_future, number_taken }
 import ./invoice { Code, Invoice, Return, Returned, ReturnedLines }
 import ./money { RateTotal }
@@ -145,7 +147,14 @@ fn NewReturn.checked(self, account: Account) -> Return {
       and could_be_printed(result.totals, worth_cents(account.positions, @lines), @lines.size)
   }
 
-  account.credit_note(@date, @lines, @totals.map(rows => inputs.totals_of(rows))) catch e {
+  stated: Stated = match (@totals, @at_current_rates) {
+    (some(_), true) => fail invalid("at_current_rates", "can't be true if there are totals")
+    (some(rows), false) => :printed(inputs.totals_of(rows))
+    (none, true) => :at_current_rates
+    (none, false) => :nothing
+  }
+
+  account.credit_note(@date, @lines, stated) catch e {
     fail match e {
       BadReturn(problem) => refusal(problem)
       BadTotals(problem) => totals_refusal(problem)
@@ -156,6 +165,10 @@ fn NewReturn.checked(self, account: Account) -> Return {
 fn totals_refusal(problem: BadTotals) -> error.Error {
   match problem {
     :needed => invalid("totals", "are needed, since the invoice was corrected after this date")
+    :rate_unknown => invalid(
+      "totals",
+      "a rate has been corrected, so send either the printed totals or at_current_rates: true",
+    )
     :not_a_credit => invalid("totals", "must be negative, since they're a credit")
     :not_the_worth =>
       invalid("totals", "differ from what the goods are worth by more than rounding")

@@ -1,8 +1,8 @@
 import tasks
 import server/scenarios { TestClient, kill, move_clock, wait }
 import ./scenes {
-  accept_run, calculated, invoice_json, log_in, send_invoices, send_return, send_tariff, stage, tea,
-  with_server,
+  accept_run, at_current_rates, calculated, invoice_json, log_in, send_invoices, send_return,
+  send_tariff, stage, tea, with_server,
 }
 
 with scenarios
@@ -52,7 +52,7 @@ test "a later run goes on from the last, and an abandoned one uses no numbers" {
     expect accept_run(chief, discarded).text_at("error") == "run_ended"
 
     stale = stage(chief, 5)
-    _ = send_return(chief, "C", "R1", 10)
+    _ = send_return(chief, "C", "R1", 10, rest: at_current_rates)
     expect accept_run(chief, stale).text_at("error") == "run_stale"
 
     accepted = accept_run(chief, stage(chief, 5))
@@ -95,7 +95,7 @@ test "a return printed at the wrong rate stays in the balance until the next run
 test "a return that credits tax twice says so, and so does its invoice until it's put right" {
   with_invoices(chief => {
     _ = accept_run(chief, stage(chief, 7))
-    expect send_return(chief, "A", "R1", 1).json_at("to_correct") == "[]"
+    expect send_return(chief, "A", "R1", 1, rest: at_current_rates).json_at("to_correct") == "[]"
 
     totals = `,"totals":[{"rate":19,"net":-40,"tax":-7.60}]`
     missing = `[{"rate":7.00,"net":-40.00,"tax":-2.80},{"rate":19.00,"net":40.00,"tax":7.60}]`
@@ -128,12 +128,30 @@ test "goods that come back just as the run is accepted are credited once" {
   with_invoices(chief => {
     path = stage(chief, 7)
     (accepted, returned) = simulate(only: [], () => {
-      tasks.all(() => accept_run(chief, path), () => send_return(chief, "A", "R1", 10))
+      tasks.all(
+        () => accept_run(chief, path),
+        () => send_return(chief, "A", "R1", 10, rest: at_current_rates),
+      )
     })
 
     expect returned.json_at("totals.0.tax")
       == if accepted.status() == 200 { "-7.00" } else { "-19.00" }
     expect chief.get("/invoices/A").json_at("balance") == "[]"
+  })
+}
+
+test "a return that states no rate as the run is accepted is at the invoice's, or is refused" {
+  with_invoices(chief => {
+    path = stage(chief, 7)
+    (accepted, returned) = simulate(only: [], () => {
+      tasks.all(() => accept_run(chief, path), () => send_return(chief, "A", "R1", 10))
+    })
+
+    if accepted.status() == 200 {
+      expect returned.status() == 400 and returned.text_at("field") == "totals"
+    } else {
+      expect returned.json_at("totals.0.tax") == "-19.00"
+    }
   })
 }
 
