@@ -83,6 +83,23 @@ test "a return can't credit more tax by naming more rates" {
   })
 }
 
+test "a return can't give back more by naming one line in many entries" {
+  with_server(() => {
+    chief = log_in("chief")
+    salt = `{"product":"salt","quantity":1000,"amount":1000,"rate":19}`
+    _ = send_invoices(chief, [invoice_json("E", "2026-01-15", [salt])])
+    entries = List.filled(1_000, `{"line":1,"quantity":0.001}`).join(",")
+    head = `{"number":"R1","date":"2027-03-01","lines":[` + entries + `],"totals":[{"rate":19,`
+    for amounts in [`"net":-31,"tax":-5.89`, `"net":-1.04,"tax":-0.20`, `"net":-1,"tax":-0.23`] {
+      refused = chief.post("/invoices/E/returns", head + amounts + "}]}")
+      expect refused.status() == 400 and refused.text_at("field") == "totals"
+    }
+
+    reply = chief.post("/invoices/E/returns", head + `"net":-1.03,"tax":-0.20}]}`)
+    expect reply.status() == 201 and reply.json_at("to_correct") == "[]"
+  })
+}
+
 test "a return of goods whose rate was corrected has to say which rate it credited" {
   with_invoice(chief => {
     _ = accept_run(chief, stage(chief, 7))
