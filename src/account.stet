@@ -87,7 +87,7 @@ pub type BadTotals = needed | rate_unknown | not_a_credit | not_the_worth | wron
 pub fn Account.credit_note(self, date: Date, goods: ReturnedLines, stated: Stated) -> Return {
   claim succeeds
     == (can_come_back(@positions, goods) and match stated {
-      :printed(totals) => could_be_printed(totals, worth_cents(@positions, goods), goods.size)
+      :printed(totals) => could_be_printed(totals, @positions, goods)
       :at_current_rates => not @was_corrected_after(date)
       :nothing => not @was_corrected_after(date) and @has_charged_rates(goods)
     })
@@ -135,11 +135,11 @@ pub spec fn Account.has_charged_rates(self, goods: [Returned]) -> Bool {
 }
 
 // Printed totals charge nothing, give back what the goods are worth, and have the tax of their own
-// rates, to within 3 cents for each line of the return. That's at each rate, and at all of them
-// together. Nothing limits which rates those are.
-pub spec fn could_be_printed(totals: Totals, worth: Int, line_count: Int) -> Bool {
-  slack = 3 * line_count
-  -slack <= totals.all_net() + worth <= slack
+// rates, to within 3 cents for each line of the invoice that has some goods back. That's at each
+// rate, and at all of them together. Nothing limits which rates those are.
+pub spec fn could_be_printed(totals: Totals, positions: [Position], goods: [Returned]) -> Bool {
+  slack = 3 * range_list(0, positions.size).count(at => units_of_line(goods, at + 1) > 0)
+  -slack <= totals.all_net() + worth_cents(positions, goods) <= slack
     and -slack <= totals.all_tax() - totals.all_tax_due() <= slack
     and every rate: Rate {
       Amounts { net, tax } = totals.at(rate)

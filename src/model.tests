@@ -203,9 +203,12 @@ fn World.send_back(edit self, edit rng: Rng) {
   edit known = @invoices[number]
   at = rng.below(known.rates.size)
   (evidence, sold) = (Evidence.all[rng.below(3)], known.sale.lines[at])
+  excess = [0, 1, 3, 4][rng.below(4)]
   status = if known.returned[at] + quantity > sold.quantity {
     409
   } else if evidence is :nothing and known.rates[at] != sold.rate.hundredths {
+    400
+  } else if evidence is :printed_totals and excess > 3 {
     400
   } else {
     201
@@ -215,11 +218,11 @@ fn World.send_back(edit self, edit rng: Rng) {
   before = copy known
   if is_possible { known.returned[at] += quantity }
 
-  // Printed totals are at any rate, and their tax may be a cent more than ours.
+  // Printed totals are at any rate, and their tax may be some cents more than ours.
   var rest: Text = if evidence is :current_rates { at_current_rates } else { "" }
   if evidence is :printed_totals {
     (rate, net) = (any_rate(edit rng).hundredths, before.net(at) - known.net(at))
-    tax = rounded(net * rate, 10_000) + rng.below(2)
+    tax = rounded(net * rate, 10_000) + excess
     rest = `,"totals":[{"rate":`
       + decimal(rate)
       + `,"net":-`
@@ -235,8 +238,10 @@ fn World.send_back(edit self, edit rng: Rng) {
   }
 
   @returns += 1
-  head = `{"date":"2027-03-01","number":"R` + "{@returns}" + `","lines":[{"line":`
-  body = "{head}{at + 1}" + `,"quantity":` + "{quantity}}]{rest}}"
+  entry_count = [1, 2, 4][rng.below(3)]
+  entry = `{"line":` + "{at + 1}" + `,"quantity":` + decimal(100 * quantity / entry_count) + "}"
+  head = `{"date":"2027-03-01","number":"R` + "{@returns}" + `","lines":[`
+  body = head + List.filled(entry_count, entry).join(",") + "]{rest}}"
   reply = @chief.post("/invoices/{number}/returns", body)
   expect reply.status() == status
   if is_possible {

@@ -6,9 +6,7 @@ import time { Date }
 import server/http { Request, Response, SignedIn }
 import server/saved_state { Tx }
 import server/verbs { Verbs }
-import ./account {
-  Account, BadReturn, BadTotals, Stated, can_come_back, could_be_printed, worth_cents,
-}
+import ./account { Account, BadReturn, BadTotals, Stated, can_come_back, could_be_printed }
 import ./inputs { StatedTotals, invalid, is_future, number_taken }
 import ./invoice { Code, Invoice, Return, Returned, ReturnedLines }
 import ./money { RateTotal }
@@ -144,7 +142,7 @@ fn NewReturn.checked(self, account: Account) -> Return {
 
   claim if succeeds and @totals is some(rows) {
     identical(result.totals, inputs.totals_of(rows))
-      and could_be_printed(result.totals, worth_cents(account.positions, @lines), @lines.size)
+      and could_be_printed(result.totals, account.positions, @lines)
   }
 
   stated: Stated = match (@totals, @at_current_rates) {
