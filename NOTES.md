@@ -61,8 +61,8 @@ confirm it.
 - If all of an invoice's goods are free, its lines share the freight equally.
 - An invoice's printed totals need our total net, and may only use its lines' rates, and must be
   within 3 cents a line of ours, at each rate and in all. A return's must be within 3 cents of the
-  goods' worth for each of its own lines, and have the tax of their rates to within as much, at each
-  rate and in all. But they may be at any rate.
+  goods' worth for each line of the invoice that it names, however many entries name it, and have
+  the tax of their rates to within as much, at each rate and in all. But they may be at any rate.
 - A return without printed totals is credited by our calculation, at the invoice's current rates. So
   it doesn't make up for a cent that the billing system rounded differently.
 - A line that has been corrected back to its invoice's rate can come back with neither `totals` nor

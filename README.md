@@ -100,9 +100,9 @@ records the billing system's printed `totals` as they are, and never starts a ru
   invoices, and the `balance` stays wrong until the chief accepts a run that classifies one of the
   invoice's products. That run puts it right to the cent. The same goods still can't be returned
   again.
-- **A printed return's allowance grows with its entries.** Each may be rounded by 3 cents, even if
-  they all name one line, so a return of 1,000 entries may give back 30.00 too much, and as much
-  again in tax. That's handled like a wrong rate.
+- **Each printed return has its own allowance,** of 3 cents for each line of the invoice that it
+  names, in the net and in the tax. So many separate returns of one line may together give back more
+  than that. It then shows in `to_correct`, like a wrong rate.
 - **Rounding is left alone until an invoice's first correction.** If its rates are right, a run
   passes over the rounding in its own printed totals. It also lets its returns be out by 3 cents, in
   the net and in the tax, for each line that has had goods back, at that line's rate. A return that
@@ -153,8 +153,9 @@ with.
   calculates. While they add up, its credits never exceed its charges at any rate. They cancel
   exactly once all the goods are back, if there was no freight.
 - A return's printed totals are accepted exactly if they charge nothing, and their net is the goods'
-  worth and their tax that of their own rates, to within 3 cents for each line of the return. For
-  the tax, that's at each rate and in all. They're saved as they were sent.
+  worth and their tax that of their own rates, to within 3 cents for each line of the invoice that
+  it names, however many entries name it. For the tax, that's at each rate and in all. They're saved
+  as they were sent.
 - An invoice is only imported if its totals have our total net, use only its lines' rates, and are
   within 3 cents a line of ours, at each rate and in all.
 - A document shows its correction's amounts and lines, and a run's summary is the sum of its

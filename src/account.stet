@@ -115,12 +115,20 @@ pub fn Account.credit_note(self, date: Date, goods: ReturnedLines, stated: State
 
   // The rates aren't compared with the invoice's. A credit note at the wrong rate was still
   // issued, and a correction has to know what it really gave back.
-  allowance = pricing.rounding_allowance(goods.size)
+  allowance = pricing.rounding_allowance(lines_named(goods, @positions.size))
   if totals.rows().any(row => row.net > 0 or row.tax > 0) { fail BadTotals.not_a_credit }
   if (totals.net() - worth.net()).abs() > allowance { fail BadTotals.not_the_worth }
   gap = totals.minus(totals.with_tax())
   if gap.tax().abs() > allowance or not gap.is_within(allowance) { fail BadTotals.wrong_tax }
   Return { date, lines: goods, totals }
+}
+
+// How many of an invoice's lines the goods are from. Several items may name the same one.
+fn lines_named(goods: [Returned], line_count: Size) -> Size {
+  claim result == range_list(0, line_count).count(at => units_of_line(goods, at + 1) > 0)
+
+  named = Set.of(goods.map(item => item.line))
+  List.filled_by(line_count, at => at + 1).count(line => named.has(line))
 }
 
 spec fn Account.was_corrected_after(self, date: Date) -> Bool {
