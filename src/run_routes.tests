@@ -57,6 +57,21 @@ test "an upload with a class that has no rate starts no run" {
   })
 }
 
+test "an upload that has rates but no classifications, or leaves those out, starts no run" {
+  with_server(() => {
+    chief = log_in("chief")
+    for lists in [
+      `"classifications":[],"rates":[{"class":"food","from":"2020-01-01","rate":7}]`,
+      `"rates":[]`,
+    ] {
+      refused = chief.post("/runs", `{"reason":"audit",` + lists + "}")
+      expect refused.status() == 400 and refused.text_at("field") == "classifications"
+    }
+
+    expect chief.get("/runs").int_at("runs.size") == 0
+  })
+}
+
 test "a space that a spreadsheet left on a product doesn't hide it from a run" {
   space = each(`\u00a0`, `\u202f`, `\u3000`)
   with_server(() => {

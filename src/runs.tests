@@ -2,7 +2,7 @@ import tasks
 import server/scenarios { TestClient, kill, move_clock, wait }
 import ./scenes {
   accept_run, at_current_rates, calculated, invoice_json, log_in, send_invoices, send_return,
-  send_tariff, stage, tea, with_server,
+  send_tariff, stage, stage_empty, tea, with_server,
 }
 
 with scenarios
@@ -106,6 +106,55 @@ test "a return that credits tax twice says so, and so does its invoice until it'
     expect chief.get("/invoices/A").json_at("to_correct") == missing
     expect accept_run(chief, stage(chief, 7)).json_at("documents.0.totals") == missing
     expect chief.get("/invoices/A").json_at("to_correct") == "[]"
+  })
+}
+
+test "an empty run takes back the tax that was credited twice, and then finds nothing" {
+  with_server(() => {
+    chief = log_in("chief")
+    _ = send_invoices(chief, [invoice_json("A", "2026-01-15", [tea])])
+    _ = accept_run(chief, stage(chief, 7))
+    totals = `,"totals":[{"rate":19,"net":-40,"tax":-7.60}]`
+    expect send_return(chief, "A", "R1", 4, rest: totals).status() == 201
+
+    path = stage_empty(chief)
+    staged = chief.get("{path}/documents")
+    expect staged.int_at("documents.size") == 1 and staged.text_at("documents.0.invoice") == "A"
+    expect staged.text_at("documents.0.period") == "2026-01"
+    expect staged.json_at("documents.0.totals")
+      == `[{"rate":7.00,"net":-40.00,"tax":-2.80},{"rate":19.00,"net":40.00,"tax":7.60}]`
+    expect staged.json_at("documents.0.total") == "4.80"
+    expect send_tariff(chief, 7).text_at("error") == "run_open"
+
+    accepted = accept_run(chief, path)
+    expect numbers(accepted) == ["SI-000001"] and accepted.json_at("run.periods.0.tax") == "4.80"
+    invoice = chief.get("/invoices/A")
+    expect invoice.json_at("balance") == `[{"rate":7.00,"net":60.00,"tax":4.20}]`
+    expect invoice.json_at("to_correct") == "[]"
+    expect chief.get(stage_empty(chief)).text_at("status") == "nothing_to_correct"
+  })
+}
+
+test "an empty run covers invoices that no upload has, but leaves their rounding alone" {
+  with_server(() => {
+    chief = log_in("chief")
+    cups = tea.replace("tea", "cups")
+    _ = send_invoices(chief, ["B", "C"].map(number => invoice_json(number, "2026-01-15", [cups])))
+    _ = send_return(chief, "B", "R1", 4, rest: `,"totals":[{"rate":7,"net":-40,"tax":-2.80}]`)
+    rounded = `,"totals":[{"rate":19,"net":-40,"tax":-7.61}]`
+    expect send_return(chief, "C", "R1", 4, rest: rounded).status() == 201
+    expect chief.get(stage(chief, 7)).text_at("status") == "nothing_to_correct"
+
+    path = stage_empty(chief)
+    staged = chief.get("{path}/documents")
+    expect staged.int_at("documents.size") == 1 and staged.text_at("documents.0.invoice") == "B"
+    expect staged.text_at("documents.0.kind") == "credit_note"
+    expect staged.json_at("documents.0.totals")
+      == `[{"rate":7.00,"net":40.00,"tax":2.80},{"rate":19.00,"net":-40.00,"tax":-7.60}]`
+    expect staged.json_at("documents.0.total") == "-4.80"
+
+    expect send_return(chief, "B", "R2", 1).status() == 201
+    expect chief.get(path).text_at("status") == "stale"
   })
 }
 

@@ -61,6 +61,11 @@ pub fn stage(client: TestClient, rate: Int) -> Text {
   calculated(client, send_tariff(client, rate))
 }
 
+// Stages a run with no classifications.
+pub fn stage_empty(client: TestClient) -> Text {
+  calculated(client, client.post("/runs", `{"reason":"Month end","classifications":[],"rates":[]}`))
+}
+
 pub fn accept_run(client: TestClient, run_path: Str) -> Reply {
   client.post("{run_path}/accept", "")
 }
