@@ -4,7 +4,8 @@ import json
 import random { Rng }
 import server/scenarios { TestClient, kill, start }
 import ./scenes {
-  accept_run, at_current_rates, calculated, invoice_json, log_in, send_invoices, with_server,
+  accept_run, at_current_rates, calculated, invoice_json, log_in, send_invoices, stage_empty,
+  with_server,
 }
 
 type Product = tea | cups | books
@@ -19,8 +20,12 @@ table TaxRate | hundredths: Int {
 data Sold { product: Product, quantity: Int, cents: Int, rate: TaxRate }
 data Sale { month: Int, lines: List<Sold>, discount: Int, freight: Int }
 
-// From the month `from`, the product's rate is `first`, and from March it's `later`.
-data Upload { product: Product, from: Int, first: TaxRate, later: TaxRate }
+// From its month on, each product's rate is `first`, and from March it's `later`.
+data Upload { products: List<(Product, Int)>, first: TaxRate, later: TaxRate }
+
+fn Upload.classifies(self, product: Product, month: Int) -> Bool {
+  @products.any(((listed, from)) => listed == product and from <= month)
+}
 
 // Stet's generated values are mostly too small and too few to need rounding, or for a return to
 // meet a staged run. So these come from a seed.
@@ -43,7 +48,12 @@ fn any_sale(edit rng: Rng) -> Sale {
 
 fn any_upload(edit rng: Rng) -> Upload {
   (first, later) = (any_rate(edit rng), any_rate(edit rng))
-  Upload { product: any_product(edit rng), from: 1 + rng.below(3), first, later }
+  var products = List<(Product, Int)>()
+  for _ in 0..rng.below(4) {
+    products.push_unique((any_product(edit rng), 1 + rng.below(3)))
+  }
+
+  Upload { products, first, later }
 }
 
 // Cents by rate and "net" or "tax", without any that come to 0.
@@ -111,13 +121,12 @@ fn minus(a: Sums, b: Sums) -> Sums {
 
 // The rates that the upload gives its lines, or none if it needs no correction.
 fn Known.corrected_rates(self, upload: Upload) -> List<Int>? {
-  if @sale.month < upload.from or not @sale.lines.any(line => line.product == upload.product) {
-    return none
-  }
+  is_classified = @sale.lines.map(line => upload.classifies(line.product, @sale.month))
+  if not upload.products.is_empty() and not is_classified.has(true) { return none }
 
   rate = if @sale.month >= 3 { upload.later } else { upload.first }
   rates = List.filled_by(@rates.size, at => {
-    if @sale.lines[at].product == upload.product { rate.hundredths } else { @rates[at] }
+    if is_classified[at] { rate.hundredths } else { @rates[at] }
   })
 
   if rates == @rates and not @is_astray() { none } else { rates }
@@ -252,11 +261,15 @@ fn World.send_back(edit self, edit rng: Rng) {
 }
 
 fn World.upload(self, upload: Upload) -> Text {
-  product = `{"class":"c","product":"` + upload.product.name + `","from":"2026-0` + "{upload.from}"
+  if upload.products.is_empty() { return stage_empty(@chief) }
+  products = upload.products.map(((product, from)) => {
+    `{"class":"c","product":"` + product.name + `","from":"2026-0` + "{from}" + `-01"}`
+  })
+
   first = `{"class":"c","from":"2020-01-01","rate":` + decimal(upload.first.hundredths) + "}"
   later = `{"class":"c","from":"2026-03-01","rate":` + decimal(upload.later.hundredths) + "}"
-  body =
-    `{"reason":"audit","classifications":[` + product + `-01"}],"rates":[` + "{later},{first}]}"
+  head = `{"reason":"audit","classifications":[` + products.join(",")
+  body = head + `],"rates":[` + "{later},{first}]}"
   calculated(@chief, @chief.post("/runs", body))
 }
 
@@ -348,6 +361,14 @@ test "every invoice's documents add up to what the model says" (seed: u64) with 
       add_totals(edit balance, shown.at("balance"))
       expect balance == known.paper
       known.check_to_correct(shown.root())
+    }
+
+    // Whatever has happened, one empty run leaves nothing to correct.
+    world.stage(Upload { products: [], first: :zero, later: :zero })
+    world.accept()
+    for number, known in world.invoices {
+      expect world.chief.get("/invoices/{number}").json_at("to_correct") == "[]"
+      expect minus(known.paper, known.proper()) == known.astray
     }
 
     for number, document in world.issued {

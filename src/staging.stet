@@ -187,13 +187,17 @@ spec fn is_dealt_with(papers: Papers, tariff: Tariff, before: Item?, after: Item
   }
 }
 
-// The lines have the tariff's rates, and if it classifies any, the documents add up but for
+// The lines have the tariff's rates, and if it covers the invoice, the documents add up but for
 // rounding.
 spec fn needs_nothing(papers: Papers, tariff: Tariff) -> Bool {
   follows_tariff(papers, papers, tariff)
-    and (papers.are_settled() or papers.are_only_rounded() or every line in papers.invoice.lines {
-      tariff.rate_for(line.code(), papers.invoice.date) is none
-    })
+    and (papers.are_settled() or papers.are_only_rounded() or not covers(tariff, papers.invoice))
+}
+
+// An upload covers the invoices that it classifies a line of, or all of them if it's empty.
+spec fn covers(tariff: Tariff, invoice: Invoice) -> Bool {
+  tariff.is_empty()
+    or any line in invoice.lines { tariff.rate_for(line.code(), invoice.date) is not none }
 }
 
 // Whether each line that the tariff classifies has its rate on the invoice's date, and each other

@@ -74,6 +74,8 @@ pub fn Tariff.new(classifications: [Classification], rates: [DatedRate]) -> Tari
     result.has_classes(classifications) and result.has_rates(rates)
   }
 
+  claim if succeeds { result.is_empty() == classifications.is_empty() }
+
   var tariff = Tariff {}
   for index, entry in rates {
     invariant tariff.has_rates(rates[..index])
@@ -101,6 +103,9 @@ pub fn Tariff.new(classifications: [Classification], rates: [DatedRate]) -> Tari
 
   tariff
 }
+
+// Whether it classifies no product.
+pub fn Tariff.is_empty(self) -> Bool { @classes.is_empty() }
 
 // Returns none if the upload says nothing about the product on that date.
 pub fn Tariff.rate_for(self, product: Str, date: Date) -> Rate? {
