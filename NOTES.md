@@ -4,12 +4,6 @@
 SPEC.md is a short brief. Each of these was decided without the owner, and a tax adviser should
 confirm it.
 
-1. **What should happen to a return whose printed totals are at the wrong rate?** It's recorded as
-   printed, even at 100%, though that breaks rules 1 and 4 below until a run that covers its invoice
-   is accepted. The reply and the invoice show what's left `to_correct`, but someone has to read
-   that and start the run. Refusing it wouldn't undo the billing system's credit note, and a run
-   would then credit the tax on goods that it didn't know were back. The owner may want a list of
-   such invoices, every run to put them right, or a limit on the rate.
 2. **Which tax period does an adjustment belong to?** The month of the original invoice, even if
    some of its goods came back in a later month. Some countries want the month of the correction,
    or of the return.
@@ -41,10 +35,18 @@ confirm it.
 7. A run's summary adds up to its documents.
 8. A return of goods whose rate was corrected is never booked at a rate that its sender didn't
    state.
+9. Once a run with no classifications is accepted, or finds nothing, no invoice has anything
+   `to_correct`, except through a return recorded since it started. Running it again creates
+   nothing.
 
 ## Other rules
-- A run only looks at invoices with a product that its upload classifies on the invoice's date.
-  Other lines keep the rates that they have, including those from earlier runs.
+- A return's printed totals are recorded at whatever rate they bear, even 100%. That breaks rules 1
+  and 4 until a run that covers its invoice is accepted. Refusing it wouldn't undo the billing
+  system's credit note.
+- A run with classifications only covers invoices with a product that it classifies on the invoice's
+  date. Other lines keep the rates that they have, including those from earlier runs.
+- An empty run's document is a correction like any other. It lists no lines, its invoice is then
+  held to the cent, and a return that's dated before it needs `totals`.
 - An upload stands alone. It needs a rate for each class from the first day that a product is in it,
   and two entries for one product or class can't have the same date.
 - Products, classes and numbers are matched exactly, including case, and can't have a plain space at

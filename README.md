@@ -51,7 +51,7 @@ fault.
 | `POST /invoices` | Imports a batch, all or nothing. A line's `amount` is for its whole quantity. `discount`, `freight` and `totals` are optional |
 | `GET /invoices/:number` | Shows an invoice, its returns, its corrections, their `balance` and what's left `to_correct`. Write a slash in a number as %2F |
 | `POST /invoices/:number/returns` | Records a return, and replies with its credit and what's left `to_correct`. Lines count from 1. It may have `totals` or `at_current_rates`, but not both |
-| `POST /runs` | Starts a run from an upload. Each entry applies `from` its date until the next for that product or class |
+| `POST /runs` | Starts a run from an upload. Each entry applies `from` its date until the next for that product or class. With both lists empty, it's an empty run |
 | `GET /runs`, `GET /runs/:id` | Lists the runs, or shows one with its summary, `periods` |
 | `GET /runs/:id/documents` | Lists a run's documents, staged or issued |
 | `POST /runs/:id/accept` | Chief only. Issues the documents, and replies with the summary and their first page |
@@ -69,9 +69,14 @@ from its `rate`. Send its `totals`, or `"at_current_rates": true` if the credit 
 current rates, and the service then calculates it. With neither, it gets 400. A return that's dated
 before the invoice's latest correction always needs `totals`.
 
-**Watch for a `to_correct` that isn't empty.** It means that a printed return was at another rate
-than the invoice, or gave back the wrong amount, and it's what the documents lack at the invoice's
-current rates. Upload a classification for one of the invoice's products, and the run puts it right.
+**Start an empty run at each month's end.** If a printed return was at another rate than its invoice,
+or gave back the wrong amount, `to_correct` shows what the documents lack at the invoice's current
+rates. An empty run covers every invoice, changes no rate, and stages a document for exactly that on
+each one that has any. In all else it's an ordinary run. Rates with no classifications get 400.
+
+```sh
+api /runs --json '{"reason": "Month end", "classifications": [], "rates": []}'
+```
 
 Lists of runs and documents take `limit`, and `from`, which is the last page's `next`.
 
@@ -96,10 +101,9 @@ records the billing system's printed `totals` as they are, and never starts a ru
 - **A printed return can credit tax twice, or at any rate.** Say that 10 of tea were sold for 100.00
   at 19%, and corrected to 7%. A return of 4 with printed totals of -40.00 and -7.60 at 19% is
   accepted, though the correction has already given back 4.80 of that tax. So is one of -40.00 and
-  -40.00 at 100%. The reply and the invoice show it in `to_correct`, but there's no list of such
-  invoices, and the `balance` stays wrong until the chief accepts a run that classifies one of the
-  invoice's products. That run puts it right to the cent. The same goods still can't be returned
-  again.
+  -40.00 at 100%. The reply and the invoice show it in `to_correct`, and the `balance` stays wrong
+  until the chief accepts an empty run, or one that classifies one of the invoice's products. That
+  run puts it right to the cent. The same goods still can't be returned again.
 - **Each printed return has its own allowance,** of 3 cents for each line of the invoice that it
   names, in the net and in the tax. So many separate returns of one line may together give back more
   than that. It then shows in `to_correct`, like a wrong rate.
@@ -139,7 +143,8 @@ with.
   rate. Otherwise a line gets the rate that its product's class has on the invoice's date, or keeps
   the one it has.
 - Each batch of a run starts where the last one ended, and passes over no invoice with a line at the
-  wrong rate, nor one that it covers and that has something `to_correct`.
+  wrong rate, nor one that it covers and that has something `to_correct`. An empty run covers every
+  invoice, and changes no rate. A correction that changes no rate is for just what's `to_correct`.
 - An invoice that adds up at the uploaded rates gets nothing, so a repeat doesn't correct it again.
   One that's out by more than the rounding above, or by even a cent if it was corrected before, is
   put right by any run that covers it.

@@ -264,14 +264,14 @@ pub fn Account.correction(self, wanted: [Rate?]) -> Correction? {
     wanted[at] is none or wanted[at] == some(position.rate)
   }
 
-  claim if has_wanted_rates and @is_right() { result is none }
-  claim if every rate in wanted { rate is none } { result is none }
-  claim if result is none and (any rate in wanted { rate is not none }) { @is_right() }
+  claim (result is none) == (has_wanted_rates and @is_right())
 
-  // A line at the wrong rate is never passed over.
-  claim if result is none { has_wanted_rates }
+  // If no rate changes, it's for just what's left to correct.
+  claim if has_wanted_rates and result is some(correction) {
+    correction.changes.is_empty()
+      and every rate: Rate { correction.difference.at(rate) == @to_correct().at(rate) }
+  }
 
-  if wanted.all(rate => rate is none) { return none }
   rates = List.filled_by(wanted.size, at => wanted[at] else @positions[at].rate)
   corrected = at_rates(@positions, rates)
   difference = proper_totals(corrected).minus(@booked)

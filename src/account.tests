@@ -94,8 +94,7 @@ test "a return at the old rate that turns up after a correction is evened out by
   overlooked = Return { date: day("2026-02-01"), lines, totals: account.credit_for(lines) }
   _ = account.correct([7])
   account.book_return(overlooked)
-  expect account.correct([none]) == "no correction"
-  expect account.correct([7]) == "7%: -40.00 -2.80; 19%: 40.00 7.60"
+  expect account.correct([each<Rate?>(none, 7)]) == "7%: -40.00 -2.80; 19%: 40.00 7.60"
   expect shown(account.booked) == "7%: 60.00 4.20"
 }
 

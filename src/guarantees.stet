@@ -38,7 +38,7 @@ pub fn return_stays_settled(edit account: Account, date: Date, lines: ReturnedLi
 // has gone astray since.
 pub proof fn corrected_invoice_is_held_to_the_cent(account: Account, wanted: [Rate?]) {
   require wanted.size == account.positions.size
-  require account.last_corrected is not none, any rate in wanted { rate is not none }
+  require account.last_corrected is not none
   claim if account.correction(wanted) is none { is_proper(account.booked, account.positions) }
 }
 

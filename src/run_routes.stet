@@ -58,10 +58,14 @@ fn run_view(id: Str, run: Run, take periods: List<PeriodTotal>? = none) -> RunVi
   }
 }
 
-type Classifications = List<Classification> where it.size > 0, "can't be empty"
-data Upload is Json { reason: Name, classifications: Classifications, rates: List<DatedRate> }
+// If both lists are empty, the run changes no rate, and puts right whatever is left to correct.
+data Upload is Json { reason: Name, classifications: List<Classification>, rates: List<DatedRate> }
 
 fn start_run(caller: SignedIn<Text>, request: Request, upload: Upload) -> Response {
+  if upload.classifications.is_empty() and not upload.rates.is_empty() {
+    fail invalid("classifications", "can't be empty if there are rates")
+  }
+
   tariff = Frozen.of(Tariff(upload.classifications, upload.rates) catch e { fail refusal(e) })
   database.write(request, caller, (state, tx) => {
     id = runs.start(edit state, edit tx, upload.reason, tariff)

@@ -220,6 +220,7 @@ fn correction_for(state: State, tariff: Tariff, number: Str, invoice: Invoice) -
   claim (result is none) == needs_nothing(papers, tariff)
 
   wanted = invoice.lines.map(line => tariff.rate_for(line.code(), invoice.date))
+  if not tariff.is_empty() and wanted.all(rate => rate is none) { return none }
   account = state.account(number, invoice)
   proof settled_as_its_account_is(papers, account)
   proof rounded_as_its_account_is(papers, account)
