@@ -1,6 +1,8 @@
-import server/scenarios { becomes_true, stored_rows }
+import json
+import server/scenarios { Reply, TestClient, becomes_true, kill, start, stored_rows }
 import ./scenes {
-  invoice_json, log_in, send_invoices, send_return, send_tariff, stage, tea, with_server,
+  calculated, invoice_json, log_in, send_invoices, send_return, send_tariff, stage, stage_empty,
+  tea, with_server,
 }
 
 with scenarios
@@ -119,5 +121,93 @@ test "a return makes a run stale, but only if the run corrects its invoice" {
     _ = send_return(chief, "A", "R2", 4)
     expect chief.get(path).text_at("status") == "stale"
     expect chief.get(stage(chief, 7)).json_at("periods.0.tax") == "-7.20"
+  })
+}
+
+fn classified(product: Str, from: Str = "2026-01-01") -> Text {
+  json.object().put("product", product).put("class", "food").put("from", from).finish()
+}
+
+// Uploads these classifications, in a class at 7%.
+fn classify(client: TestClient, classifications: [Text]) -> Reply {
+  head = `{"reason":"audit","rates":[{"class":"food","from":"2020-01-01","rate":7}]`
+  client.post("/runs", head + `,"classifications":[` + classifications.join(",") + "]}")
+}
+
+// A run's count and list, as in `2 ["a","b"]`.
+fn unmatched(reply: Reply, prefix: Str = "") -> Text {
+  "{reply.int_at("{prefix}unmatched_count")} {reply.json_at("{prefix}unmatched")}"
+}
+
+test "a run names the products that it found on no invoice, and goes on naming them" {
+  with_server(() => {
+    chief = log_in("chief")
+    (cups, salt) = (tea.replace("tea", "cups"), tea.replace("tea", "salt").replace("19", "7"))
+    _ = send_invoices(chief, [invoice_json("A", "2026-01-15", [tea, cups, salt])])
+    late_cups = ["2026-02-01", "2026-03-01"].map(from => classified("cups", from))
+    others = ["tea", "Tea", "salt"].map(product => classified(product))
+    path = calculated(chief, classify(chief, late_cups + others))
+
+    expected = `2 ["Tea","cups"]`
+    expect chief.get(path).text_at("status") == "staged" and unmatched(chief.get(path)) == expected
+    expect unmatched(scenes.accept_run(chief, path), "run.") == expected
+
+    _ = send_invoices(chief, [invoice_json("B", "2026-01-15", [tea.replace("tea", "Tea")])])
+    kill()
+    start([])
+    expect unmatched(chief.get(path)) == expected
+    expect unmatched(chief.get(stage_empty(chief))) == "0 []"
+
+    // What one run has matched doesn't count for the next.
+    again = calculated(chief, classify(chief, [classified("tea", "2026-01-16"), classified("Tea")]))
+    expect unmatched(chief.get(again)) == `1 ["tea"]`
+  })
+}
+
+test "a run counts all of its unmatched products, and lists the first 100 in byte order" {
+  with_server(() => {
+    chief = log_in("chief")
+    products = List.filled_by(150, i => "p{i.zero_pad(3)}")
+    upload = products.reversed().map(product => classified(product))
+    run = chief.get(calculated(chief, classify(chief, upload)))
+    expect run.text_at("status") == "nothing_to_correct"
+    expect unmatched(run) == "150 {json.encode(products[..100])}"
+
+    mixed = ["🍵", "ｔ", "é", "z", "p9", "p10", "Z"].map(product => classified(product))
+    expect unmatched(chief.get(calculated(chief, classify(chief, mixed))))
+      == `7 ["Z","p10","p9","z","é","ｔ","🍵"]`
+  })
+}
+
+test "a product is matched in any batch, even with a no-break space" {
+  with_server(() => {
+    chief = log_in("chief")
+    for batch, product in [`first\u00a0`, "middle", "last"] {
+      line = tea.replace("tea", product)
+      invoices = List.filled_by(700, i => invoice_json("{batch}-{i}", "2026-01-15", [line]))
+      _ = send_invoices(chief, invoices)
+    }
+
+    upload = ["first", "middle", "last", "typo"].map(product => classified(product, "2026-01-15"))
+    expect unmatched(chief.get(calculated(chief, classify(chief, upload)))) == `1 ["typo"]`
+  })
+}
+
+test "unmatched products aren't shown in a list, or by a run that has no result" {
+  with_server(() => {
+    chief = log_in("chief")
+    _ = send_invoices(chief, [invoice_json("A", "2026-01-15", [tea])])
+    started = classify(chief, [classified("tea"), classified("typo")])
+    path = calculated(chief, started)
+    expect unmatched(chief.get(path)) == `1 ["typo"]`
+    expect not started.contains("unmatched") and not chief.get("/runs").contains("unmatched")
+
+    _ = if each(true, false) {
+      chief.post("{path}/discard", "")
+    } else {
+      send_return(chief, "A", "R1", 1)
+    }
+
+    expect not chief.get(path).contains("unmatched")
   })
 }
