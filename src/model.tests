@@ -27,6 +27,10 @@ fn Upload.classifies(self, product: Product, month: Int) -> Bool {
   @products.any(((listed, from)) => listed == product and from <= month)
 }
 
+fn Sale.is_matched_by(self, upload: Upload, product: Product) -> Bool {
+  @lines.any(line => line.product == product) and upload.classifies(product, @month)
+}
+
 // Stet's generated values are mostly too small and too few to need rounding, or for a return to
 // meet a staged run. So these come from a seed.
 fn any_product(edit rng: Rng) -> Product { Product.all[rng.below(3)] }
@@ -182,7 +186,8 @@ data World {
   chief: TestClient,
   invoices: List<Known> = [],
   staged: (Text, Upload)? = none,
-  status: Text = "",  // that the latest run should have
+  status: Text = "",           // that the latest run should have
+  unmatched: List<Text> = [],  // and the products that it should name
   returns: Int = 0,
   issued: Map<Text, Text> = Map(),
 }
@@ -277,6 +282,11 @@ fn World.stage(edit self, upload: Upload) {
   if @staged is some((path, _)) { _ = @chief.post("{path}/discard", "") }
   @staged = (@upload(upload), upload)
   for edit known in @invoices { known.staged = known.corrected_rates(upload) }
+  @unmatched = Product.all
+    .filter(product => upload.products.any(((listed, _)) => listed == product))
+    .filter(product => not @invoices.any(known => known.sale.is_matched_by(upload, product)))
+    .map(product => "{product.name}")
+    .sorted()
   @status = if @invoices.any(known => known.staged is not none) {
     "staged"
   } else {
@@ -290,6 +300,10 @@ fn World.accept(edit self) {
   reply = accept_run(@chief, path)
   expect reply.status() == if @status == "staged" { 200 } else { 409 }
   if @status == "stale" { return }
+
+  shown = @chief.get(path)
+  expect shown.json_at("unmatched") == json.encode(@unmatched)
+  expect shown.int_at("unmatched_count") == @unmatched.size
 
   if @status == "staged" { @file_documents(json.parse(reply.body).root()) }
   for edit known in @invoices {

@@ -237,6 +237,7 @@ test "whatever fails while a run is calculated, each invoice gets one document" 
 
     accepted = accept_run(chief, calculated(chief, send_tariff(uploader, 7)))
     expect numbers(accepted) == ["CN-000001", "SI-000001", "CN-000002"]
+    expect accepted.json_at("run.unmatched") == "[]"
   })
 }
 
