@@ -20,8 +20,6 @@ confirm it.
 9. **Should an invoice at the right rates be corrected for rounding alone?** No, though rule 1 says
    "to the cent". So its full return may give back a few cents more than it charged. Otherwise a
    run would send a document for every cent that the billing system rounded differently.
-10. **Should a run say which of its products are on no invoice?** It doesn't, so a misspelled
-    product goes unnoticed. But an upload of the whole catalog would have many.
 
 ## Rules that must always hold
 1. An invoice plus its returns and corrections equals the properly calculated invoice, to the cent,
@@ -51,7 +49,9 @@ confirm it.
   and two entries for one product or class can't have the same date.
 - Products, classes and numbers are matched exactly, including case, and can't have a plain space at
   either end. Other spaces around a product, such as no-break ones, are ignored on an invoice and
-  refused in an upload. A product that's on no invoice isn't an error.
+  refused in an upload.
+- A run that was started before unmatched products were recorded never shows them, even if it
+  finished afterward. Nor does a staged run once it's discarded or stale.
 - An invoice's number can't have a control character, or a part that's just `.` or `..`, where parts
   end at `/`, `\` or `;`. No URL could name that invoice.
 - An invoice that's imported after a run has started may be left for the next run.

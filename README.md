@@ -52,7 +52,7 @@ fault.
 | `GET /invoices/:number` | Shows an invoice, its returns, its corrections, their `balance` and what's left `to_correct`. Write a slash in a number as %2F |
 | `POST /invoices/:number/returns` | Records a return, and replies with its credit and what's left `to_correct`. Lines count from 1. It may have `totals` or `at_current_rates`, but not both |
 | `POST /runs` | Starts a run from an upload. Each entry applies `from` its date until the next for that product or class. With both lists empty, it's an empty run |
-| `GET /runs`, `GET /runs/:id` | Lists the runs, or shows one with its summary, `periods` |
+| `GET /runs`, `GET /runs/:id` | Lists the runs, or shows one with its summary, `periods`, and its `unmatched` products |
 | `GET /runs/:id/documents` | Lists a run's documents, staged or issued |
 | `POST /runs/:id/accept` | Chief only. Issues the documents, and replies with the summary and their first page |
 | `POST /runs/:id/discard` | Abandons a run that's still open |
@@ -77,6 +77,12 @@ each one that has any. In all else it's an ordinary run. Rates with no classific
 ```sh
 api /runs --json '{"reason": "Month end", "classifications": [], "rates": []}'
 ```
+
+**Look at a run's `unmatched` for misspelt products.** A product of the upload is unmatched if no
+invoice that the run looked at has it, dated on or after the product's earliest `from`. One that's
+already at the right rate is matched. A run that's `staged`, `accepted` or `nothing_to_correct` has
+`unmatched_count` beside its `periods`, and `unmatched` with the first 100 in byte order. They never
+change afterward, and block nothing.
 
 Lists of runs and documents take `limit`, and `from`, which is the last page's `next`.
 
@@ -150,6 +156,9 @@ with.
   put right by any run that covers it.
 - `to_correct` is empty exactly if the invoice's documents add up, or differ only by that rounding.
   Otherwise it's just what they lack.
+- Looking at an invoice matches just those of its products that the upload classifies on or before
+  its date. The count is of the tariff's products that the run hasn't matched, and the list has the
+  first 100 of them, once each and in order.
 - A staged run can be accepted, and goods can be booked as returned exactly when the customer still
   has them.
 - A return without `totals` is only saved if it has `at_current_rates`, or each of its lines is at
@@ -172,7 +181,9 @@ the last one's. Each upload also checks that its run's id sorts last, since corr
 in that order.
 
 **Only tested:** which lines get the spare cents, that an invoice's number fits in a path, trimming
-the spaces around a product, that a run goes on to its last batch, that each route passes on its
+the spaces around a product, that a run goes on to its last batch, and so that an empty run leaves
+nothing `to_correct` anywhere, that a run matches products on every invoice that it looks at and
+saves the unmatched ones at its end, that each route passes on its
 request and replies with what those functions return, a document's product names, date and printed
 number, finding documents by number or by page, repeated requests, signing in, and the JSON. Random
 histories, with printed returns at any rate, are compared with an independent model. Other tests

@@ -86,6 +86,13 @@ pub type Status =
   | discarded
   | stale
 
+// How many of an upload's products were on none of the invoices that its run looked at, and the
+// first of them in byte order.
+pub data Unmatched { count: Int, first: List<Text> }
+
+// It's `not_recorded` for a run that was started by a release that didn't look for them.
+pub type Matching = not_recorded | under_way | done(Unmatched)
+
 // The run's documents have the serials after `first`, up to and including `last`. `work_due` is set
 // for as long as it has work to do in the background.
 pub data Run {
@@ -95,6 +102,7 @@ pub data Run {
   first: Serials,
   last: Serials,
   work_due: Moment?,
+  matching: Matching = :not_recorded,
 }
 
 pub fn Run.is_open(self) -> Bool { @status is :calculating(_) | :staged }
@@ -106,6 +114,10 @@ pub fn Run.issued_on(self) -> Date? {
 }
 
 pub fn Run.is_abandoned(self) -> Bool { @status is :discarded | :stale }
+
+pub fn Run.unmatched(self) -> Unmatched? {
+  if @matching is :done(unmatched) and not @is_abandoned() { unmatched } else { none }
+}
 
 // Whether the run's items are complete, and still stand.
 pub fn Run.has_result(self) -> Bool { @status is :staged | :accepted(_) }

@@ -36,9 +36,13 @@ data RunView is Json {
   credit_notes: Int,
   supplementary_invoices: Int,
   periods: List<PeriodTotal>?,
+  unmatched_count: Int?,
+  unmatched: List<Text>?,
 }
 
+// A view without the run's summary leaves out its unmatched products too.
 fn run_view(id: Str, run: Run, take periods: List<PeriodTotal>? = none) -> RunView {
+  unmatched = if periods is none { none } else { run.unmatched() }
   RunView {
     id,
     reason: run.reason,
@@ -55,6 +59,8 @@ fn run_view(id: Str, run: Run, take periods: List<PeriodTotal>? = none) -> RunVi
     credit_notes: run.last.credit_notes - run.first.credit_notes,
     supplementary_invoices: run.last.supplementary_invoices - run.first.supplementary_invoices,
     periods,
+    unmatched_count: unmatched?.count,
+    unmatched: unmatched?.first,
   }
 }
 

@@ -35,6 +35,7 @@ pub fn start(edit state: State, edit tx: Tx, reason: Str, take tariff: Frozen<Ta
     first: state.issued,
     last: state.issued,
     work_due: tx.now,
+    matching: :under_way,
   })
 
   state.tariffs.insert(id, tariff)

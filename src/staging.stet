@@ -1,6 +1,7 @@
 // Calculating a run: going through the invoices, and staging an item for each that needs one.
 import ./account { Correction }
 import ./invoice { Invoice }
+import ./matching
 import ./papers {
   Papers, correction_puts_right, rounded_as_its_account_is, settled_as_its_account_is,
 }
@@ -49,11 +50,16 @@ pub fn calculate_batch(edit state: State, id: Str, edit run: Run, last_invoice: 
 
     proof papers_stay(old state, state)
     stage_invoice(edit state, id, edit run, tariff, number, invoice)
+    matching.note(edit state.matches, id, tariff, invoice)
   }
 
   if batch.last() is some((number, _)) {
     run.status = :calculating(number)
     return true
+  }
+
+  if run.matching is :under_way {
+    run.matching = :done(matching.unmatched(state.matches, id, tariff))
   }
 
   state.tariffs.remove(id)

@@ -5,6 +5,7 @@ import server/saved_state { Tx }
 import server/store
 import ./account { Account, units_of_line }
 import ./invoice { Invoice, Return, Returned }
+import ./matching { Matches }
 import ./papers { Papers }
 import ./run { Item, Kind, Number, Run, Serials }
 import ./tariff { Tariff }
@@ -32,6 +33,7 @@ pub type State {
   pub tariffs: store.Table<Text, Frozen<Tariff>> = store.Table(),  // by run, while it's calculated
   // by run and invoice
   pub items: store.Table<(Text, Text), Item, store.InMemory, ItemIndexes> = store.Table(),
+  pub matches: Matches = store.Table(),
   pub open_run: Text? = none,  // the run that's being calculated, or is staged
   pub issued: Serials = Serials {},
 }
@@ -102,7 +104,7 @@ pub State is saved_state.Stored {
 
   fn rules(before: State, after: State, edit tx: Tx) {
     // A new table won't compile until it's listed here.
-    State { invoices, returns, runs, tariffs, items, open_run, issued } = after
+    State { invoices, returns, runs, tariffs, items, matches: _, open_run, issued } = after
 
     invoices_fixed = invoices.all_old_rows(before.invoices, _ => false)
     kept_invoices_fixed = tx.keeps_rule("an invoice is never edited or removed", invoices_fixed)

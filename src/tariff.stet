@@ -107,6 +107,14 @@ pub fn Tariff.new(classifications: [Classification], rates: [DatedRate]) -> Tari
 // Whether it classifies no product.
 pub fn Tariff.is_empty(self) -> Bool { @classes.is_empty() }
 
+// Each product that it classifies, once.
+pub fn Tariff.products(self) -> List<Text> { @classes.keys() }
+
+// Whether the date is on or after the product's earliest `from`.
+pub fn Tariff.classifies(self, product: Str, date: Date) -> Bool {
+  @classes.get(product) is some(history) and history.any(entry => entry.from <= date)
+}
+
 // Returns none if the upload says nothing about the product on that date.
 pub fn Tariff.rate_for(self, product: Str, date: Date) -> Rate? {
   class = try in_force(try @classes.get(product), date)
@@ -174,4 +182,17 @@ pub proof fn unclassified_product_has_no_rate(
 ) {
   require every entry in classifications { entry.product != product or entry.from > date }
   claim if Tariff(classifications, rates) returns tariff { tariff.rate_for(product, date) is none }
+}
+
+// So a product is matched by an invoice from the earliest date that the upload gives it.
+pub proof fn product_is_classified_from_its_earliest_date(
+  classifications: [Classification],
+  rates: [DatedRate],
+  product: Str,
+  date: Date,
+) {
+  claim if Tariff(classifications, rates) returns tariff {
+    tariff.classifies(product, date)
+      == any entry in classifications { entry.product == product and entry.from <= date }
+  }
 }

@@ -25,7 +25,15 @@ data Upload is Json { reason: Text, classifications: List<Classification>, rates
 data Session is Json { token: Text }
 data Imported is Json { added: Int }
 data Period is Json { period: Text, tax: Euros }
-data Run is Json { id: Text, status: Text, credit_notes: Int, periods: List<Period> = [] }
+
+data Run is Json {
+  id: Text,
+  status: Text,
+  credit_notes: Int,
+  periods: List<Period> = [],
+  unmatched_count: Int?,
+}
+
 data Acceptance is Json { run: Run }
 data Document is Json { invoice: Text, total: Euros }
 
@@ -107,6 +115,7 @@ fn main() {
   count = batches * invoices_per_batch + 1
   check(run.credit_notes == count, "each invoice gets one credit note")
   check(run.periods == [Period { period: "2026-01", tax: -600_600 }], "the summary is right")
+  check(run.unmatched_count == some(products - most_lines), "the other products are unmatched")
 
   _ = exec.stop(server, :kill, 0s)
   server = start()
