@@ -1,25 +1,7 @@
 # Notes
 
 ## Open questions
-SPEC.md is a short brief. Each of these was decided without the owner, and a tax adviser should
-confirm it.
-
-2. **Which tax period does an adjustment belong to?** The month of the original invoice, even if
-   some of its goods came back in a later month. Some countries want the month of the correction,
-   or of the return.
-3. **Is freight refunded with a return?** No. So an invoice whose goods have all come back can
-   still get a correction, for the tax on its freight.
-4. **At what rate is freight taxed?** At the rates of the goods, shared by their value. Freight that
-   was billed at a rate of its own has to be imported as a line.
-5. **Is there more than one country or currency?** No: there's one company, and all is in euros. A
-   rate depends on the product and the date alone, so don't import exports or reverse-charge sales,
-   or a run would add tax to them.
-6. **What are "earlier corrections"?** Those that this service issued. One that was written by hand
-   elsewhere can't be imported, and neither can a later change of price.
-7. **May the chief accountant accept a run that they uploaded?** Yes.
-9. **Should an invoice at the right rates be corrected for rounding alone?** No, though rule 1 says
-   "to the cent". So its full return may give back a few cents more than it charged. Otherwise a
-   run would send a document for every cent that the billing system rounded differently.
+None.
 
 ## Rules that must always hold
 1. An invoice plus its returns and corrections equals the properly calculated invoice, to the cent,
@@ -38,6 +20,14 @@ confirm it.
    nothing.
 
 ## Other rules
+- An adjustment belongs to the month of its original invoice.
+- Freight is taxed at the rates of the goods, shared by their value, and isn't refunded with a
+  return.
+- There's one company, and all is in euros. A rate depends on the product and the date alone.
+- The only earlier corrections that count are those that this service issued.
+- The chief accountant may accept a run that they uploaded.
+- An invoice at the right rates isn't corrected for rounding alone until it has had a correction,
+  though rule 1 says "to the cent".
 - A return's printed totals are recorded at whatever rate they bear, even 100%. That breaks rules 1
   and 4 until a run that covers its invoice is accepted. Refusing it wouldn't undo the billing
   system's credit note.

@@ -4,7 +4,7 @@ An HTTP service for a wholesaler who has invoiced goods at the wrong rate of val
 accountant imports the invoices and their returns, and uploads the right classifications and dated
 rates. The service recalculates each affected invoice, and stages a credit note or a supplementary
 invoice for the difference. The chief accountant accepts the run, and gets numbered documents and a
-summary by tax period. NOTES.md has the tax questions that are still open.
+summary by tax period. NOTES.md has the rules that it follows.
 
 ## Running it
 
@@ -116,9 +116,22 @@ records the billing system's printed `totals` as they are, and never starts a ru
 - **Rounding is left alone until an invoice's first correction.** If its rates are right, a run
   passes over the rounding in its own printed totals. It also lets its returns be out by 3 cents, in
   the net and in the tax, for each line that has had goods back, at that line's rate. A return that
-  the service calculates keeps such a difference as it is.
+  the service calculates keeps such a difference as it is, so a full return may give back a few
+  cents more than the invoice charged.
 - **An invoice is only as right as its rates.** A line that no upload has classified keeps the rate
   that it was imported with.
+
+The other rules have these limits:
+- **An adjustment is in its invoice's month,** even if some of the goods came back in a later one.
+  That won't suit a country that wants the month of the correction, or of the return.
+- **Freight follows the goods' rates, and isn't refunded.** So an invoice whose goods have all come
+  back can still get a correction, for the tax on its freight. Import freight that was billed at a
+  rate of its own as a line.
+- **There's one company, one country and one currency.** Don't import exports or reverse-charge
+  sales, or a run would add tax to them.
+- **It only knows its own corrections.** One that was written by hand elsewhere can't be imported,
+  and neither can a later change of price.
+- **A run needs no second person.** The chief accountant may accept one that they uploaded.
 
 ## What's proved, and what isn't
 The proofs trust the store and Stet's libraries. They're about calls that finish, so they don't rule
