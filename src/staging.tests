@@ -52,3 +52,10 @@ test "a batch stays small if its returns were printed at many rates" {
   expect calculate_batch(edit state, "1", edit run, "")
   expect 0 < state.items.all().values().sum(item => item.correction.difference.rows().size) < 12_000
 }
+
+test "a batch ends at the invoice that fills it, whatever makes its invoices large" {
+  (lines, entries, rates) = (each(1, 1_000), each(1, 1_000), each(0, 1_000))
+  batch = next_batch(with_returns(invoices: 30, lines, entries, rates), "")
+  expect not batch.is_empty()
+  expect (batch.size - 1) * max(lines, max(entries, rates)) < 10_000
+}
