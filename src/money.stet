@@ -121,6 +121,8 @@ pub fn Totals.is_zero(self) -> Bool {
   @by_rate.is_empty()
 }
 
+pub fn Totals.rate_count(self) -> Size { @by_rate.size }
+
 // Whether no amount is further from zero than `limit`.
 pub fn Totals.is_within(self, limit: Euros) -> Bool {
   require limit >= 0

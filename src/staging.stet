@@ -100,13 +100,24 @@ fn next_batch(state: State, last_invoice: Str) -> List<(Text, Invoice)> {
 
     if lines >= lines_per_batch { break }
 
-    // An invoice's lines are gone through again for each of its returns.
     (number, invoice) = (row.key(), row.value())
-    lines += invoice.lines.size * (1 + state.returns.count_under(number))
+    lines += lines_to_read(state, number, invoice)
     batch.push((number, invoice))
   }
 
   batch
+}
+
+// An invoice's lines are gone through again for each of its returns. A return's entries and rates
+// count as lines too, and each of those rates may end up in the invoice's item.
+fn lines_to_read(state: State, number: Str, invoice: Invoice) -> Int {
+  var lines = invoice.lines.size
+  for row in state.returns.all().under(number) {
+    credit = row.value()
+    lines += invoice.lines.size + credit.lines.size + credit.totals.rate_count()
+  }
+
+  lines
 }
 
 // The only rows that are new are the run's items, and each puts its invoice right.
