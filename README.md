@@ -69,10 +69,11 @@ from its `rate`. Send its `totals`, or `"at_current_rates": true` if the credit 
 current rates, and the service then calculates it. With neither, it gets 400. A return that's dated
 before the invoice's latest correction always needs `totals`.
 
-**Start an empty run at each month's end.** If a printed return was at another rate than its invoice,
-or gave back the wrong amount, `to_correct` shows what the documents lack at the invoice's current
-rates. An empty run covers every invoice, changes no rate, and stages a document for exactly that on
-each one that has any. In all else it's an ordinary run. Rates with no classifications get 400.
+**Start an empty run at each month's end.** If a printed return was at another rate than its
+invoice, or gave back the wrong amount, `to_correct` shows what the documents lack at the invoice's
+current rates. An empty run covers every invoice, changes no rate, and stages a document for exactly
+that on each one that has any. In all else it's an ordinary run. Rates with no classifications get
+400.
 
 ```sh
 api /runs --json '{"reason": "Month end", "classifications": [], "rates": []}'
@@ -110,6 +111,8 @@ records the billing system's printed `totals` as they are, and never starts a ru
   -40.00 at 100%. The reply and the invoice show it in `to_correct`, and the `balance` stays wrong
   until the chief accepts an empty run, or one that classifies one of the invoice's products. That
   run puts it right to the cent. The same goods still can't be returned again.
+- **`at_current_rates` is taken at its word.** It means the rates as they stand when the return is
+  recorded. If a run may have been accepted since the credit note was printed, send its `totals`.
 - **Each printed return has its own allowance,** of 3 cents for each line of the invoice that it
   names, in the net and in the tax. So many separate returns of one line may together give back more
   than that. It then shows in `to_correct`, like a wrong rate.
@@ -196,9 +199,8 @@ in that order.
 **Only tested:** which lines get the spare cents, that an invoice's number fits in a path, trimming
 the spaces around a product, that a run goes on to its last batch, and so that an empty run leaves
 nothing `to_correct` anywhere, that a run matches products on every invoice that it looks at and
-saves the unmatched ones at its end, that each route passes on its
-request and replies with what those functions return, a document's product names, date and printed
-number, finding documents by number or by page, repeated requests, signing in, and the JSON. Random
-histories, with printed returns at any rate, are compared with an independent model. Other tests
-cover races, crashes, power cuts and a full disk, and a script takes the built server through a run
-of 50,000 invoices.
+saves the unmatched ones at its end, that each route passes on its request and replies with what
+those functions return, a document's product names, date and printed number, finding documents by
+number or by page, repeated requests, signing in, and the JSON. Random histories, with printed
+returns at any rate, are compared with an independent model. Other tests cover races, crashes, power
+cuts and a full disk, and a script takes the built server through a run of 50,000 invoices.
