@@ -12,15 +12,32 @@ None.
 5. Nothing is issued until the chief accountant accepts it, and then the whole run is, exactly as
    it was staged.
 6. Document numbers have no gaps, and none is used twice.
-7. A run's summary adds up to its documents.
+7. A correction's parts add up to its document at each rate, or to nothing if it has none. So a
+   run's months together add up to its documents.
 8. A return of goods whose rate was corrected is never booked at a rate that its sender didn't
    state.
 9. Once a run with no classifications is accepted, or finds nothing, no invoice has anything
    `to_correct`, except through a return recorded since it started. Running it again creates
    nothing.
+10. When a run is accepted, each invoice that it has split is right to the cent at every month's
+    end.
+11. Every accepted part is either open or in exactly one declaration. A declaration equals its
+    parts, and neither ever changes.
 
 ## Other rules
-- An adjustment belongs to the month of its original invoice.
+- A document's `period` is its invoice's month. Its parts are in that month and its returns'.
+- A correction that was staged before corrections were split has one part, in its invoice's month,
+  or none if it has no document. Its document shows no `parts`.
+- An invoice gets no correction just because its months are out, if its documents add up. Its next
+  correction puts the months right.
+- A run's `periods` has each month that has a part, even if that month's parts cancel out.
+- A declaration takes in all of its period's open parts, even those that cancel out. If they all do,
+  it's refused, and they stay open.
+- A declaration's rows for one rate are added up, and rows that come to nothing are ignored. It's
+  shown with its totals in that form, from the lowest rate to the highest.
+- A declaration is the same as an earlier one if it has the same reference, period and totals. A
+  quarter is never the same period as a month.
+- A period may be declared before it has ended, and periods may be declared in any order.
 - Freight is taxed at the rates of the goods, shared by their value, and isn't refunded with a
   return.
 - There's one company, and all is in euros. A rate depends on the product and the date alone.
@@ -37,9 +54,9 @@ None.
   held to the cent, and a return that's dated before it needs `totals`.
 - An upload stands alone. It needs a rate for each class from the first day that a product is in it,
   and two entries for one product or class can't have the same date.
-- Products, classes and numbers are matched exactly, including case, and can't have a plain space at
-  either end. Other spaces around a product, such as no-break ones, are ignored on an invoice and
-  refused in an upload.
+- Products, classes, numbers and references are matched exactly, including case, and can't have a
+  plain space at either end. Other spaces around a product, such as no-break ones, are ignored on an
+  invoice and refused in an upload.
 - A run that was started before unmatched products were recorded never shows them, even if it
   finished afterward. Nor does a staged run once it's discarded or stale.
 - An invoice's number can't have a control character, or a part that's just `.` or `..`, where parts
