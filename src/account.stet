@@ -192,7 +192,7 @@ pub spec fn is_same_sale(a: Position, b: Position) -> Bool {
   a.quantity == b.quantity and a.goods == b.goods and a.freight == b.freight
 }
 
-fn after_return(positions: [Position], goods: [Returned]) -> List<Position> {
+pub fn after_return(positions: [Position], goods: [Returned]) -> List<Position> {
   claim succeeds == can_come_back(positions, goods)
   claim if succeeds { has_come_back(positions, goods, result) }
 
