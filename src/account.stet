@@ -1,8 +1,9 @@
 // Where one invoice stands after all the documents that have followed it.
-import time { Date }
+import time { Date, YearMonth }
 import ./invoice { Invoice, Return, Returned, ReturnedLines, Units }
 import ./money { Amounts, Euros, Rate, Totals, adds_up, tax_cents }
 import ./papers { Papers }
+import ./parts { Part }
 import ./pricing {
   Position, is_near_refund, is_proper, net_cents, owed_cents, proper_totals, refund_cents,
   returned_lines, sold_cents,
@@ -229,7 +230,26 @@ pub spec fn lists_changes(changes: [RateChange], positions: [Position], rates: [
 
 // `rates` has the rate of every line from now on, and `difference` is what has to be issued. That
 // may be nothing, as when the goods have all come back, or two equal lines swap their rates.
-pub data Correction { rates: List<Rate>, changes: List<RateChange>, difference: Totals }
+// `parts` is none until it's been split, and stays so if an older release staged it.
+pub data Correction {
+  rates: List<Rate>,
+  changes: List<RateChange>,
+  difference: Totals,
+  parts: List<Part>? = none,
+}
+
+// One that wasn't split is all in its invoice's month.
+pub spec fn Correction.parts_from(self, invoice_month: YearMonth) -> [Part] {
+  if @parts is some(parts) { return parts }
+  if @difference.is_nothing() { [] } else { [Part { month: invoice_month, totals: @difference }] }
+}
+
+pub fn Correction.all_parts(self, invoice_month: YearMonth) -> List<Part> {
+  claim identical(result, @parts_from(invoice_month))
+
+  if @parts is some(parts) { return parts }
+  if @difference.is_zero() { [] } else { [Part { month: invoice_month, totals: @difference }] }
+}
 
 // Whether what's booked, plus the correction, is the proper invoice at the correction's rates.
 pub spec fn Account.is_settled_by(self, correction: Correction) -> Bool {

@@ -4,6 +4,7 @@ import time { Date, YearMonth }
 import ./account { Correction }
 import ./invoice { Units }
 import ./money { Euros, Rate, RateTotal, lists_totals }
+import ./parts { net_in, tax_in }
 import ./run { Item, Kind, Run }
 import ./state { State, same_rows }
 import ./summary { PeriodTotal, Summary, lists_summary }
@@ -18,7 +19,7 @@ pub data DocumentLine {
 }
 
 // It has a number and a date once it's been issued. `total` is what the customer has to pay,
-// so it's negative on a credit note.
+// so it's negative on a credit note. It has no `parts` if an older release staged it.
 pub data Document {
   number: Text?,
   issued_on: Date?,
@@ -32,6 +33,7 @@ pub data Document {
   lines: List<DocumentLine>,
   totals: List<RateTotal>,
   total: Euros,
+  parts: List<PeriodTotal>?,
 }
 
 pub Document is Json
@@ -80,6 +82,9 @@ fn document(state: State, key: (Text, Text), item: Item) -> Document? {
     }),
     totals: item.correction.difference.rows(),
     total: item.correction.difference.gross(),
+    parts: item.correction.parts.map(
+      parts => parts.map(part => PeriodTotal(part.month, part.totals))
+    ),
   }
 }
 
@@ -108,21 +113,13 @@ pub fn page(state: State, run_id: Str, run: Run, cursor: Str, limit: Int) -> Doc
   DocumentPage { documents: found.items, next: found.next }
 }
 
-// The sum of the documents for a period, at one rate.
+// The sum of the items' parts for a month, at one rate.
 spec fn net_of(rows: [((Text, Text), Item)], period: YearMonth, rate: Rate) -> Int {
-  rows.sum(((_, item)) => if item.number is not none and item.period == period {
-    item.correction.difference.at(rate).net.units
-  } else {
-    0
-  })
+  rows.sum(((_, item)) => net_in(item.correction.parts_from(item.period), period, rate))
 }
 
 spec fn tax_of(rows: [((Text, Text), Item)], period: YearMonth, rate: Rate) -> Int {
-  rows.sum(((_, item)) => if item.number is not none and item.period == period {
-    item.correction.difference.at(rate).tax.units
-  } else {
-    0
-  })
+  rows.sum(((_, item)) => tax_in(item.correction.parts_from(item.period), period, rate))
 }
 
 spec fn sums_up(summary: Summary, rows: [((Text, Text), Item)]) -> Bool {
@@ -147,7 +144,7 @@ pub fn periods(state: State, run_id: Str, run: Run) -> List<PeriodTotal> {
     invariant state.splits_run(run_id, done, _rest.rows_left())
 
     item = row.value()
-    if item.number is not none { summary.add(item.period, item.correction.difference) }
+    for part in item.parts() { summary.add(part.month, part.totals) }
     spec done = done + [(row.key(), item)]
   }
 

@@ -1,10 +1,12 @@
 import server/scenarios
 import ./scenes {
-  accept_run, at_current_rates, invoice_json, log_in, send_invoices, send_return, stage, tea,
-  with_server,
+  accept_run, apr, at_current_rates, invoice_json, jan, log_in, months, sell_with_return,
+  send_invoices, send_return, stage, stage_empty, tea, with_server,
 }
 
 with scenarios
+
+const undone = "7%: -100.00 -7.00; 19%: 100.00 19.00 = 12.00"  // the opposite of `jan`
 
 test "a staged credit note shows the goods that the customer kept" {
   with_server(() => {
@@ -25,7 +27,7 @@ test "a staged credit note shows the goods that the customer kept" {
   })
 }
 
-test "the summary has each month that has a document, and the pages have each document" {
+test "the summary has each month that has a part, and the pages have each document" {
   with_server(() => {
     chief = log_in("chief")
     _ = send_invoices(chief, [
@@ -38,10 +40,11 @@ test "the summary has each month that has a document, and the pages have each do
     _ = send_return(chief, "B", "R1", 10)
     path = stage(chief, 7)
     run = chief.get(path)
-    expect run.int_at("periods.size") == 2
+    expect run.int_at("periods.size") == 4
     expect run.text_at("periods.0.period") == "2026-01" and run.json_at("periods.0.tax") == "-12.00"
     expect run.text_at("periods.1.period") == "2026-02" and run.json_at("periods.1.tax") == "-5.00"
     expect run.json_at("periods.1.totals.1") == `{"rate":7.00,"net":200.00,"tax":14.00}`
+    expect months(run, "periods")[2..] == ["2026-03 {jan}", "2027-03 {undone}"]
 
     first = chief.get("{path}/documents?limit=2")
     expect first.text_at("documents.0.invoice") == "A"
@@ -70,5 +73,48 @@ test "an issued document is found by its number and its invoice, and never chang
     expect invoice.text_at("corrections.1.number") == "SI-000001"
     expect invoice.json_at("lines.0")
       == `{"product":"tea","quantity":10.000,"amount":100.00,"rate":19.00,"current_rate":21.00,"returned":4.000}`
+  })
+}
+
+test "a document and its run have a return's part in the return's month" {
+  with_server(() => {
+    chief = log_in("chief")
+    sell_with_return(chief)
+    path = stage(chief, 7)
+    page = chief.get("{path}/documents")
+    expect page.int_at("documents.size") == 1 and page.text_at("documents.0.kind") == "credit_note"
+    expect page.text_at("documents.0.period") == "2026-01"
+    expect page.json_at("documents.0.total") == "-7.20"
+    expect months(page, "documents.0.parts") == ["2026-01 {jan}", "2026-04 {apr}"]
+    expect chief.get(path).json_at("periods") == page.json_at("documents.0.parts")
+
+    _ = accept_run(chief, path)
+    second = accept_run(chief, stage(chief, 10))
+    expect second.text_at("documents.0.number") == "SI-000001"
+    expect second.json_at("documents.0.total") == "1.80"
+    expect months(second, "documents.0.parts") == [
+      "2026-01 7%: -100.00 -7.00; 10%: 100.00 10.00 = 3.00",
+      "2026-04 7%: 40.00 2.80; 10%: -40.00 -4.00 = -1.20",
+    ]
+  })
+}
+
+test "a return that's recorded after a correction gets its part from the next one" {
+  with_server(() => {
+    chief = log_in("chief")
+    _ = send_invoices(chief, [invoice_json("E", "2026-01-15", [tea])])
+    issued = accept_run(chief, stage(chief, 7))
+    totals = `,"totals":[{"rate":19,"net":-40,"tax":-7.60}]`
+    expect send_return(chief, "E", "R1", 4, "2026-04-03", totals).status() == 201
+
+    second = accept_run(chief, stage_empty(chief))
+    expect second.text_at("documents.0.kind") == "supplementary_invoice"
+    expect second.text_at("documents.0.period") == "2026-01"
+    expect second.json_at("documents.0.total") == "4.80"
+    expect months(second, "documents.0.parts") == ["2026-04 {apr}"]
+
+    first = chief.get("/documents/CN-000001")
+    expect first.body == issued.json_at("documents.0")
+    expect months(first, "parts") == ["2026-01 {jan}"]
   })
 }

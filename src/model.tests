@@ -83,9 +83,14 @@ fn share_out(cents: Int, lines: [Sold]) -> List<Int> {
   shares
 }
 
+// By a period such as "2026-01".
+type Periods = Map<Text, Sums>
+
+data CameBack { month: Text, at: Int, quantity: Int }
+
 // `paper` adds up what the server has sent. The rest is the model's own. `astray` is how far
 // printed returns have taken the invoice from the proper one, and `staged` has the open run's rates
-// for it.
+// for it. `reported` has the invoice, its returns and its parts.
 data Known {
   sale: Sale,
   rates: List<Int>,
@@ -94,6 +99,8 @@ data Known {
   astray: Sums = Map(),
   is_corrected: Bool = false,
   staged: List<Int>? = none,
+  came_back: List<CameBack> = [],
+  reported: Periods = Map(),
 }
 
 fn Known.net(self, at: Int) -> Int {
@@ -121,6 +128,34 @@ fn minus(a: Sums, b: Sums) -> Sums {
   var difference = a
   for key, cents in b { add(edit difference, key, -cents) }
   difference
+}
+
+fn add_sums(edit periods: Periods, period: Str, sums: Sums) {
+  for key, cents in sums { add(edit periods.get_or_insert(period, Map()), key, cents) }
+}
+
+// Every month that an invoice or a return may be in. The scene runs in the last.
+const all_months: List<Text> = ["2026-01", "2026-02", "2026-03", "2026-04", "2026-12", "2027-03"]
+
+// Books the parts that make each month's end right at these rates, and returns them.
+fn Known.split(edit self, rates: [Int]) -> Periods {
+  var parts: Periods = Map()
+  for month in all_months[@sale.month - 1..] {
+    var then = Known { sale: @sale, rates, returned: List.filled(rates.size, 0) }
+    for goods in @came_back {
+      if goods.month <= month { then.returned[goods.at] += goods.quantity }
+    }
+
+    var missing = then.proper()
+    for period, sums in @reported {
+      if period <= month { missing = minus(missing, sums) }
+    }
+
+    add_sums(edit parts, month, missing)
+    add_sums(edit @reported, month, missing)
+  }
+
+  parts
 }
 
 // The rates that the upload gives its lines, or none if it needs no correction.
@@ -181,6 +216,27 @@ fn add_totals(edit sums: Sums, totals: json.Node) {
   }
 }
 
+fn sums_in(totals: json.Node) -> Sums {
+  var sums: Sums = Map()
+  add_totals(edit sums, totals)
+  sums
+}
+
+// Reads `totals`, and checks the `tax` that's beside them.
+fn amounts_in(row: json.Node) -> Sums {
+  sums = sums_in(row.at("totals"))
+  taxes = sums.map(((_, part), cents) => if part == "tax" { cents } else { 0 })
+  expect hundredths_in(row.at("tax")) == taxes.sum()
+  sums
+}
+
+fn periods_in(list: json.Node) -> Periods {
+  var periods: Periods = Map()
+  for row in list.items() { periods[row.at("period").text()] = amounts_in(row) }
+  expect periods.keys().is_sorted() and periods.size == list.items().count()
+  periods
+}
+
 // An invoice's number is its index in `invoices`. `issued` has each document as it was first sent.
 data World {
   chief: TestClient,
@@ -206,6 +262,7 @@ fn World.sell(edit self, sale: Sale) {
   rates = sale.lines.map(line => line.rate.hundredths)
   var known = Known { sale, rates, returned: List.filled(rates.size, 0) }
   add_totals(edit known.paper, json.parse(@chief.get("/invoices/{number}").body).at("totals"))
+  known.reported["2026-0{sale.month}"] = known.paper
   @invoices.push(known)
 }
 
@@ -218,6 +275,14 @@ fn World.send_back(edit self, edit rng: Rng) {
   at = rng.below(known.rates.size)
   (evidence, sold) = (Evidence.all[rng.below(3)], known.sale.lines[at])
   excess = [0, 1, 3, 4][rng.below(4)]
+
+  // Returns come in any order of their dates, but ours can't be dated before a correction.
+  month = if known.is_corrected and evidence is not :printed_totals {
+    "2027-03"
+  } else {
+    all_months[known.sale.month - 1 + rng.below(all_months.size - known.sale.month + 1)]
+  }
+
   status = if known.returned[at] + quantity > sold.quantity {
     409
   } else if evidence is :nothing and known.rates[at] != sold.rate.hundredths {
@@ -254,12 +319,14 @@ fn World.send_back(edit self, edit rng: Rng) {
   @returns += 1
   entry_count = [1, 2, 4][rng.below(3)]
   entry = `{"line":` + "{at + 1}" + `,"quantity":` + decimal(100 * quantity / entry_count) + "}"
-  head = `{"date":"2027-03-01","number":"R` + "{@returns}" + `","lines":[`
+  head = `{"date":"` + month + `-01","number":"R` + "{@returns}" + `","lines":[`
   body = head + List.filled(entry_count, entry).join(",") + "]{rest}}"
   reply = @chief.post("/invoices/{number}/returns", body)
   expect reply.status() == status
   if is_possible {
     add_totals(edit known.paper, json.parse(reply.body).at("totals"))
+    add_sums(edit known.reported, month, sums_in(json.parse(reply.body).at("totals")))
+    known.came_back.push(CameBack { month, at, quantity })
     known.check_to_correct(json.parse(reply.body).root())
     if known.staged is not none { @status = "stale" }
   }
@@ -320,16 +387,24 @@ fn World.accept(edit self) {
 }
 
 fn World.file_documents(edit self, acceptance: json.Node) {
-  var by_period = Map<Text, Sums>()
+  var parts = List<Periods>(), by_period: Periods = Map()
+  for edit known in @invoices {
+    parts.push(if copy known.staged is some(rates) { known.split(rates) } else { Map() })
+    for month, sums in parts[parts.size - 1] { add_sums(edit by_period, month, sums) }
+  }
+
+  expect periods_in(acceptance.at("run").at("periods")) == by_period
+
+  var in_documents: Sums = Map()
   for document in acceptance.at("documents").items() {
-    edit known = @invoices[document.at("invoice").text().to_int() else panic("it's an index")]
+    index = document.at("invoice").text().to_int() else panic("it's an index")
+    edit known = @invoices[index]
+    expect document.at("period").text() == "2026-0{known.sale.month}"
+    expect periods_in(document.at("parts")) == parts[index]
     known.check_lines(document.at("lines"))
     owed_before = known.paper.values().sum()
     add_totals(edit known.paper, document.at("totals"))
-    add_totals(
-      edit by_period.get_or_insert("2026-0{known.sale.month}", Map()),
-      document.at("totals"),
-    )
+    add_totals(edit in_documents, document.at("totals"))
 
     total = known.paper.values().sum() - owed_before
     expect hundredths_in(document.at("total")) == total
@@ -341,12 +416,9 @@ fn World.file_documents(edit self, acceptance: json.Node) {
     @issued[document.at("number").text()] = document.json()
   }
 
-  var summary = Map<Text, Sums>()
-  for period in acceptance.at("run").at("periods").items() {
-    add_totals(edit summary.get_or_insert(period.at("period").text(), Map()), period.at("totals"))
-  }
-
-  expect summary == by_period
+  // The run's months together add up to its documents.
+  for _, sums in by_period { in_documents = minus(in_documents, sums) }
+  expect in_documents.is_empty()
 }
 
 test "every invoice's documents add up to what the model says" (seed: u64) with scenarios {

@@ -7,6 +7,15 @@ import ./pricing { Position, net_cents, proper_totals }
 
 pub data Part { month: YearMonth, totals: Totals }
 
+// What the parts come to in one month, at a rate.
+pub spec fn net_in(parts: [Part], month: YearMonth, rate: Rate) -> Int {
+  parts.sum(part => if part.month == month { part.totals.at(rate).net.units } else { 0 })
+}
+
+pub spec fn tax_in(parts: [Part], month: YearMonth, rate: Rate) -> Int {
+  parts.sum(part => if part.month == month { part.totals.at(rate).tax.units } else { 0 })
+}
+
 // `sold` has the invoice's lines at their new rates, before anything came back, and `earlier` has
 // the parts of all of its earlier corrections. The result goes from the earliest month to the
 // latest.

@@ -4,6 +4,7 @@ import time { Date, YearMonth }
 import ./account { Correction }
 import ./invoice { Invoice }
 import ./money { Totals }
+import ./parts { Part }
 
 pub table Kind          | prefix: Str {
   credit_note           | "CN"
@@ -61,6 +62,8 @@ pub fn Serials.next(edit self, kind: Kind) -> Number {
 
 // What a run does to one invoice. It has no number if there's nothing to issue.
 pub data Item { correction: Correction, period: YearMonth, number: Number? }
+
+pub fn Item.parts(self) -> List<Part> { @correction.all_parts(@period) }
 
 // Whether it has a number exactly if it has something to issue, of the kind that its amount calls
 // for, and belongs to the month of its invoice.

@@ -120,7 +120,8 @@ test "a return makes a run stale, but only if the run corrects its invoice" {
     expect chief.get(path).text_at("status") == "staged"
     _ = send_return(chief, "A", "R2", 4)
     expect chief.get(path).text_at("status") == "stale"
-    expect chief.get(stage(chief, 7)).json_at("periods.0.tax") == "-7.20"
+    again = chief.get(stage(chief, 7))
+    expect again.json_at("periods.0.tax") == "-12.00" and again.json_at("periods.1.tax") == "4.80"
   })
 }
 

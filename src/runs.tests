@@ -128,6 +128,7 @@ test "an empty run takes back the tax that was credited twice, and then finds no
 
     accepted = accept_run(chief, path)
     expect numbers(accepted) == ["SI-000001"] and accepted.json_at("run.periods.0.tax") == "4.80"
+    expect accepted.text_at("run.periods.0.period") == "2027-03"
     invoice = chief.get("/invoices/A")
     expect invoice.json_at("balance") == `[{"rate":7.00,"net":60.00,"tax":4.20}]`
     expect invoice.json_at("to_correct") == "[]"

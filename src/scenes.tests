@@ -75,3 +75,32 @@ pub fn hire(chief: TestClient, name: Str) -> Text {
   login = json.object().put("name", name).put("password", "{name} password").finish()
   chief.post("/accountants", login).text_at("id")
 }
+
+// Ten packs of tea were sold in January, and four came back in April.
+pub fn sell_with_return(client: TestClient) {
+  expect send_invoices(client, [invoice_json("A", "2026-01-15", [tea])]).status() == 200
+  expect send_return(client, "A", "R1", 4, "2026-04-03").status() == 201
+}
+
+// What putting that tea at 7% comes to in each of those months, in the form of `amounts`.
+pub const jan = "7%: 100.00 7.00; 19%: -100.00 -19.00 = -12.00"
+pub const apr = "7%: -40.00 -2.80; 19%: 40.00 7.60 = 4.80"
+
+// The `totals` and the `tax` that are under a prefix such as "periods.0.".
+pub fn amounts(reply: Reply, prefix: Str) -> Text {
+  rows = List.filled_by(reply.int_at("{prefix}totals.size"), at => {
+    [rate, net, tax] = ["rate", "net", "tax"].map(
+      name => reply.json_at("{prefix}totals.{at}.{name}")
+    ) else panic("there are three")
+    "{rate.trim_suffix(".00")}%: {net} {tax}"
+  })
+
+  "{rows.join("; ")} = {reply.json_at("{prefix}tax")}"
+}
+
+// The period and the amounts of each item in a list such as a run's `periods`.
+pub fn months(reply: Reply, list: Str) -> List<Text> {
+  List.filled_by(reply.int_at("{list}.size"), at => {
+    "{reply.text_at("{list}.{at}.period")} {amounts(reply, "{list}.{at}.")}"
+  })
+}

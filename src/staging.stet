@@ -1,10 +1,13 @@
 // Calculating a run: going through the invoices, and staging an item for each that needs one.
-import ./account { Correction }
+import ./account { Account, Correction }
 import ./invoice { Invoice }
 import ./matching
+import ./money { Rate }
 import ./papers {
   Papers, correction_puts_right, rounded_as_its_account_is, settled_as_its_account_is,
 }
+import ./parts { Part }
+import ./pricing { Position }
 import ./run { Item, Run, Status, kind_for }
 import ./state { State, has_its_numbers, papers_stay }
 import ./tariff { Tariff }
@@ -241,7 +244,24 @@ fn correction_for(state: State, tariff: Tariff, number: Str, invoice: Invoice) -
   account = state.account(number, invoice)
   proof settled_as_its_account_is(papers, account)
   proof rounded_as_its_account_is(papers, account)
-  correction = try account.correction(wanted)
+  var correction = try account.correction(wanted)
+  correction.parts = parts_for(state, number, invoice, account, correction.rates)
   proof correction_puts_right(papers, account, correction)
   correction
+}
+
+fn parts_for(
+  state: State,
+  number: Str,
+  invoice: Invoice,
+  account: Account,
+  rates: [Rate],
+) -> List<Part> {
+  sold = List.filled_by(rates.size, at => {
+    Position { ..account.positions[at], returned: 0, rate: rates[at] }
+  })
+
+  month = invoice.date.year_month()
+  earlier = state.issued_items(number).flat_map(row => row.1.correction.all_parts(month))
+  parts.split(invoice, sold, state.returns_of(number).map(row => row.1), earlier)
 }

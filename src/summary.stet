@@ -26,6 +26,10 @@ pub fn Summary.add(edit self, period: YearMonth, difference: Totals) {
 pub data PeriodTotal { period: YearMonth, totals: List<RateTotal>, tax: Euros }
 pub PeriodTotal is Json
 
+pub fn PeriodTotal.new(period: YearMonth, totals: Totals) -> PeriodTotal {
+  PeriodTotal { period, totals: totals.rows(), tax: totals.tax() }
+}
+
 // Whether `rows` has the summary's periods, once each and from the earliest to the latest. It may
 // leave out one that comes to nothing.
 pub spec fn lists_summary(rows: [PeriodTotal], summary: Summary) -> Bool {
@@ -42,9 +46,5 @@ pub spec fn lists_summary(rows: [PeriodTotal], summary: Summary) -> Bool {
 pub fn Summary.rows(self) -> List<PeriodTotal> {
   claim lists_summary(result, self)
 
-  rows = @by_period.map((period, totals) => {
-    PeriodTotal { period, totals: totals.rows(), tax: totals.tax() }
-  })
-
-  rows.sorted_by(row => row.period)
+  @by_period.map((period, totals) => PeriodTotal(period, totals)).sorted_by(row => row.period)
 }

@@ -114,7 +114,8 @@ fn main() {
   run = api.post_json<Acceptance>("/runs/{id}/accept", "\{}").run
   count = batches * invoices_per_batch + 1
   check(run.credit_notes == count, "each invoice gets one credit note")
-  check(run.periods == [Period { period: "2026-01", tax: -600_600 }], "the summary is right")
+  periods = [Period { period: "2026-01", tax: -601_200 }, Period { period: "2026-02", tax: 600 }]
+  check(run.periods == periods, "the summary is right")
   check(run.unmatched_count == some(products - most_lines), "the other products are unmatched")
 
   _ = exec.stop(server, :kill, 0s)
