@@ -136,7 +136,12 @@ pub fn periods(state: State, run_id: Str, run: Run) -> List<PeriodTotal> {
     }
   }
 
-  if not run.has_result() { return [] }
+  if run.has_result() { summary_of(state, run_id).rows() } else { [] }
+}
+
+pub fn summary_of(state: State, run_id: Str) -> Summary {
+  claim sums_up(result, state.run_rows(run_id))
+
   var summary = Summary()
   spec var done: List<((Text, Text), Item)> = []
   for row in state.items.all().under(run_id) {
@@ -149,5 +154,5 @@ pub fn periods(state: State, run_id: Str, run: Run) -> List<PeriodTotal> {
   }
 
   proof same_rows(done, state.run_rows(run_id))
-  summary.rows()
+  summary
 }

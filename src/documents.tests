@@ -1,12 +1,10 @@
 import server/scenarios
 import ./scenes {
-  accept_run, apr, at_current_rates, invoice_json, jan, log_in, months, sell_with_return,
-  send_invoices, send_return, stage, stage_empty, tea, with_server,
+  accept_run, apr, at_current_rates, invoice_json, jan, jan_undone, log_in, months,
+  sell_with_return, send_invoices, send_return, stage, stage_empty, tea, with_server,
 }
 
 with scenarios
-
-const undone = "7%: -100.00 -7.00; 19%: 100.00 19.00 = 12.00"  // the opposite of `jan`
 
 test "a staged credit note shows the goods that the customer kept" {
   with_server(() => {
@@ -44,7 +42,7 @@ test "the summary has each month that has a part, and the pages have each docume
     expect run.text_at("periods.0.period") == "2026-01" and run.json_at("periods.0.tax") == "-12.00"
     expect run.text_at("periods.1.period") == "2026-02" and run.json_at("periods.1.tax") == "-5.00"
     expect run.json_at("periods.1.totals.1") == `{"rate":7.00,"net":200.00,"tax":14.00}`
-    expect months(run, "periods")[2..] == ["2026-03 {jan}", "2027-03 {undone}"]
+    expect months(run, "periods")[2..] == ["2026-03 {jan}", "2027-03 {jan_undone}"]
 
     first = chief.get("{path}/documents?limit=2")
     expect first.text_at("documents.0.invoice") == "A"

@@ -8,6 +8,7 @@ import server/config
 import server/http
 import server/members
 import server/saved_state
+import ./adjustment_routes
 import ./invoice_routes
 import ./return_routes
 import ./run_routes
@@ -19,6 +20,7 @@ fn add_routes(edit router: http.Router<Text>) {
   invoice_routes.add_routes(edit router)
   return_routes.add_routes(edit router)
   run_routes.add_routes(edit router)
+  adjustment_routes.add_routes(edit router)
   router.health("/healthz", () => true)
 }
 

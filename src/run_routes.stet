@@ -98,18 +98,17 @@ Acceptance is Json { writes_null = true }
 fn accept_run(chief: Staff<Text>, request: Request, id: Str) -> Response {
   // Adding up a large run would hold up other writers, so it's done first. A staged run's items
   // can't change, unless it's abandoned, and then `accept` refuses it.
-  periods = database.read(request, state => {
-    run = error.found(state.runs.get(id))
-    runs.check_acceptable(run)
-    documents.periods(state, id, run)
+  summary = database.read(request, state => {
+    runs.check_acceptable(error.found(state.runs.get(id)))
+    documents.summary_of(state, id)
   })
 
   database.write(request, chief, (state, tx) => {
-    runs.accept(edit state, tx, id)
+    runs.accept(edit state, tx, id, summary)
     run = state.run(id)
     page = documents.page(state, id, run, "", inputs.usual_page_size)
     http.json_of(200, Acceptance {
-      run: run_view(id, run, periods),
+      run: run_view(id, run, summary.rows()),
       documents: page.documents,
       next: page.next,
     })

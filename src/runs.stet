@@ -4,12 +4,14 @@
 // batch at a time. Only one run is open at once, so it knows which numbers its documents will get.
 import error
 import server/saved_state { Tx }
+import ./adjustments
 import ./run { Run, Signature, Status }
 import ./staging { covers_batch }
 import ./state {
   State, accepting_leaves_no_gap, accepting_settles, is_sound_change, issued_numbers_stay,
   new_run_has_its_numbers, other_runs_keep_numbers, papers_stay,
 }
+import ./summary { Summary }
 import ./tariff { Tariff }
 
 // Returns the new run's id.
@@ -49,8 +51,8 @@ pub fn start(edit state: State, edit tx: Tx, reason: Str, take tariff: Frozen<Ta
 }
 
 // Issues all of a staged run's documents at once, since an item counts as soon as its run is
-// accepted. Accepting it again changes nothing.
-pub fn accept(edit state: State, tx: Tx, id: Str) {
+// accepted. `summary` has to be the sum of its parts. Accepting it again changes nothing.
+pub fn accept(edit state: State, tx: Tx, id: Str, summary: Summary) {
   claim succeeds == ((old state).runs.row(id) is some(run) and run.has_result())
   claim if succeeds { is_sound_change(old state, state) and state.is_accepted(id) }
 
@@ -59,6 +61,7 @@ pub fn accept(edit state: State, tx: Tx, id: Str) {
   check_acceptable(run)
   if run.status is :accepted(_) { return }
   state.runs.put(id, Run { ..run, status: :accepted(Signature { by: tx.user_id, at: tx.now }) })
+  adjustments.add_run(edit state.adjustments, id, summary)
   state.issued = run.last
   state.open_run = none
   proof {

@@ -85,6 +85,8 @@ pub fn sell_with_return(client: TestClient) {
 // What putting that tea at 7% comes to in each of those months, in the form of `amounts`.
 pub const jan = "7%: 100.00 7.00; 19%: -100.00 -19.00 = -12.00"
 pub const apr = "7%: -40.00 -2.80; 19%: 40.00 7.60 = 4.80"
+pub const jan_undone = "7%: -100.00 -7.00; 19%: 100.00 19.00 = 12.00"
+pub const nothing = " = 0.00"
 
 // The `totals` and the `tax` that are under a prefix such as "periods.0.".
 pub fn amounts(reply: Reply, prefix: Str) -> Text {
@@ -102,5 +104,18 @@ pub fn amounts(reply: Reply, prefix: Str) -> Text {
 pub fn months(reply: Reply, list: Str) -> List<Text> {
   List.filled_by(reply.int_at("{list}.size"), at => {
     "{reply.text_at("{list}.{at}.period")} {amounts(reply, "{list}.{at}.")}"
+  })
+}
+
+// Each period of the adjustments, with the amounts that are declared and those that are open.
+pub fn standings(client: TestClient, query: Str = "") -> List<(Text, Text, Text)> {
+  reply = client.get("/adjustments{query}")
+  List.filled_by(reply.int_at("periods.size"), at => {
+    row = "periods.{at}"
+    (
+      reply.text_at("{row}.period"),
+      amounts(reply, "{row}.declared."),
+      amounts(reply, "{row}.open."),
+    )
   })
 }

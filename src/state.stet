@@ -4,6 +4,7 @@ part invariants, proofs/state
 import server/saved_state { Tx }
 import server/store
 import ./account { Account, units_of_line }
+import ./adjustments { Adjustments }
 import ./invoice { Invoice, Return, Returned }
 import ./matching { Matches }
 import ./papers { Papers }
@@ -34,6 +35,7 @@ pub type State {
   // by run and invoice
   pub items: store.Table<(Text, Text), Item, store.InMemory, ItemIndexes> = store.Table(),
   pub matches: Matches = store.Table(),
+  pub adjustments: Adjustments = store.Table(),
   pub open_run: Text? = none,  // the run that's being calculated, or is staged
   pub issued: Serials = Serials {},
 }
@@ -104,7 +106,8 @@ pub State is saved_state.Stored {
 
   fn rules(before: State, after: State, edit tx: Tx) {
     // A new table won't compile until it's listed here.
-    State { invoices, returns, runs, tariffs, items, matches: _, open_run, issued } = after
+    State { invoices, returns, runs, tariffs, items, matches: _, adjustments, open_run, issued } =
+      after
 
     invoices_fixed = invoices.all_old_rows(before.invoices, _ => false)
     kept_invoices_fixed = tx.keeps_rule("an invoice is never edited or removed", invoices_fixed)
@@ -184,6 +187,14 @@ pub State is saved_state.Stored {
     }
 
     tx.guard_rule("an accepted run's numbers follow on from the last one's", numbers_follow)
+
+    adjustments_fixed = adjustments.all_changes(before.adjustments, ((_, id), old_row, _) => {
+      old_row is none and runs.get(id)?.status is some(:accepted(_))
+    })
+
+    kept_adjustments_fixed =
+      tx.keeps_rule("an adjustment is of an accepted run, and never changes", adjustments_fixed)
+    proved require kept_adjustments_fixed
 
     // This is too slow to check as the server runs, so it's only proved.
     if not tx.skips_proof {

@@ -1,8 +1,9 @@
 // These tests break each rule in `State.rules` on purpose. The routes never do, so nothing else
 // would notice if a rule were weakened or removed.
 import ./account { Correction }
+import ./adjustments { Adjustment }
 import ./invoice { Quantity }
-import ./money { Totals }
+import ./money { Euros, Totals }
 import ./run { Signature, Status }
 import ./samples { day, sample_invoice, sold }
 import ./tariff { DatedRate }
@@ -166,4 +167,24 @@ test "an accepted run's numbers follow on from the last one's" {
 
   before.issued = one_note
   expect not is_allowed(before, 1, state => end_run(edit state, :accepted(signature), one_note))
+}
+
+fn taxed(tax: Euros) -> Totals {
+  var totals = Totals()
+  totals.add(7, 0, tax)
+  totals
+}
+
+const january = day("2026-01-15").year_month()
+
+test "an adjustment is of an accepted run, and never changes" {
+  status = each(Status.staged, Status.accepted(signature), Status.stale)
+  var before = with_run(status)
+  (row, other) = (Adjustment { totals: taxed(1) }, Adjustment { totals: taxed(2) })
+  expect is_allowed(before, 0, state => state.adjustments.insert((january, "1"), row))
+    == (status is :accepted(_))
+
+  before.adjustments.insert((january, "1"), row)
+  expect not is_allowed(before, 1, state => state.adjustments.put((january, "1"), other))
+  expect not is_allowed(before, 1, state => state.adjustments.remove((january, "1")))
 }

@@ -3,7 +3,7 @@ import json { Json }
 import time { YearMonth }
 import ./money { Amounts, Euros, Rate, RateTotal, Totals, adds_up, lists_totals }
 
-pub type Summary { by_period: Map<YearMonth, Totals> = Map() }
+pub type Summary { pub readonly by_period: Map<YearMonth, Totals> = Map() }
 
 pub fn Summary.new() -> Summary {
   claim every period: YearMonth, rate: Rate { result.at(period).at(rate) == Amounts {} }

@@ -1,0 +1,34 @@
+// A tax period, which is a month such as 2026-01 or a quarter such as 2026-Q1.
+import time { YearMonth }
+
+pub type Span = month | quarter
+
+pub data Period { first: YearMonth, span: Span } where span is :month or first.month % 3 == 1
+
+// The period that a month is in.
+pub fn Period.new(month: YearMonth, span: Span) -> Period {
+  claim result.span == span and result.has(month)
+
+  first = if span is :month { month.month } else { month.month - (month.month - 1) % 3 }
+  Period { first: YearMonth { ..month, month: first }, span }
+}
+
+pub spec fn Period.has(self, month: YearMonth) -> Bool {
+  match @span {
+    :month => month == @first
+    :quarter => month.year == @first.year and (month.month - 1) / 3 == (@first.month - 1) / 3
+  }
+}
+
+pub fn Period.last(self) -> YearMonth {
+  claim every month: YearMonth { @has(month) == (@first <= month <= result) }
+
+  if @span is :month { @first } else { YearMonth { ..@first, month: @first.month + 2 } }
+}
+
+pub fn Period.text(self) -> Text {
+  match @span {
+    :month => "{@first}"
+    :quarter => "{@first.year.zero_pad(4)}-Q{(@first.month + 2) / 3}"
+  }
+}
