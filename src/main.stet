@@ -14,6 +14,7 @@ import ./return_routes
 import ./run_routes
 import ./staff
 import ./state { chief_role, database }
+import ./upgrade
 
 fn add_routes(edit router: http.Router<Text>) {
   staff.add_routes(edit router)
@@ -38,6 +39,7 @@ fn main() {
   http_config.validate(host)
   with saved_state.Store = database.open() {
     members.add_admin_from_env("CHIEF_NAME", "CHIEF_PASSWORD", database, role: chief_role)
+    upgrade.add_missing_adjustments()
     cores.each(config.core_count(port), _ => {
       http.serve(
         host,

@@ -116,6 +116,8 @@ pub fn Run.issued_on(self) -> Date? {
   time.date(signature.at)
 }
 
+pub fn Run.is_accepted(self) -> Bool { @status is :accepted(_) }
+
 pub fn Run.is_abandoned(self) -> Bool { @status is :discarded | :stale }
 
 pub fn Run.unmatched(self) -> Unmatched? {
