@@ -3,11 +3,16 @@ import json { Json }
 import server/http { Request, SignedIn }
 import server/verbs { Verbs }
 import ./adjustments
+import ./audit { PartPage }
+import ./inputs { Paging }
 import ./money { Euros, RateTotal, Totals }
 import ./period { Span }
 import ./state { database }
 
-pub fn add_routes(edit router: http.Router<Text>) { router.read("GET /adjustments", list_periods) }
+pub fn add_routes(edit router: http.Router<Text>) {
+  router.read("GET /adjustments", list_periods)
+  router.read("GET /adjustments/:period*", list_parts)
+}
 
 data Grouping is http.Query { by: Span = :month }
 
@@ -25,4 +30,14 @@ fn list_periods(_: SignedIn<Text>, request: Request, grouping: Grouping) -> Peri
 
     Periods { periods }
   })
+}
+
+fn list_parts(
+  _: SignedIn<Text>,
+  request: Request,
+  period: http.WithSlashes,
+  paging: Paging,
+) -> PartPage {
+  wanted = inputs.period_of(period.text)
+  database.read(request, state => audit.page(state, wanted, paging.from, paging.limit))
 }

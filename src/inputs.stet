@@ -4,6 +4,7 @@ import json { Json }
 import time { Date }
 import server/http
 import ./money { Euros, Rate, Totals }
+import ./period { Period }
 
 // The goods and the freight may each be a whole Price.
 type StatedAmount = Euros where -2_000_000_000 <= it <= 2_000_000_000
@@ -35,6 +36,11 @@ pub fn invalid(field: Str, take reason: error.Sentence) -> error.Error {
 
 pub fn number_taken(field: Str) -> error.Error {
   error.with_field(error.conflict("belongs to a different document", code: "number_taken"), field)
+}
+
+pub fn period_of(text: Str) -> Period {
+  Period.parse(text)
+    else fail invalid("period", "must be a month or a quarter, as in 2026-01 or 2026-Q1")
 }
 
 pub const usual_page_size = 100

@@ -32,6 +32,7 @@ fn set_up_accountant(name: Str) -> Customer {
 
   _ = accept_run(chief, stage(accountant, 7))
   _ = accountant.get("/documents/CN-000001")
+  _ = accountant.get("/adjustments/2026-Q1")
 
   // Everything is shared, so one who has left is listed as refused, and not under `leavers`.
   _ = chief.post("/accountants/{leaver_id}/disable", "")

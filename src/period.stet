@@ -32,3 +32,17 @@ pub fn Period.text(self) -> Text {
     :quarter => "{@first.year.zero_pad(4)}-Q{(@first.month + 2) / 3}"
   }
 }
+
+pub fn Period.parse(text: Str) -> Period? {
+  if YearMonth.parse(text) is some(month) { return Period(month, :month) }
+  (year, quarter) = text.cut_text("-Q")
+  first_month = match try quarter {
+    "1" => "01"
+    "2" => "04"
+    "3" => "07"
+    "4" => "10"
+    else => return none
+  }
+
+  Period(try YearMonth.parse("{year}-{first_month}"), :quarter)
+}

@@ -1,6 +1,7 @@
 // The stored data, and the rules that every change to it follows.
 part invariants, proofs/state
 
+import time { YearMonth }
 import server/saved_state { Tx }
 import server/store
 import ./account { Account, units_of_line }
@@ -18,12 +19,17 @@ pub RunIndexes is store.Indexes<Text, Run> {
 }
 
 // An abandoned run's items share their numbers with the next run's, until they've been removed.
-pub data ItemIndexes { invoice: store.Index<Text>, number: store.Index<Text> }
+pub data ItemIndexes {
+  invoice: store.Index<Text>,
+  number: store.Index<Text>,
+  month: store.Index<YearMonth>,
+}
 
 pub ItemIndexes is store.Indexes<(Text, Text), Item> {
   fn add_keys(edit self, key: (Text, Text), item: Item) {
     @invoice.add(key.1)
     if item.number is some(number) { @number.add(number.text()) }
+    for part in item.parts() { @month.add(part.month) }
   }
 }
 

@@ -39,6 +39,10 @@ test "an older correction stays in its invoice's month, until the next one puts 
       start([])
     }
 
+    listed = chief.get("/adjustments/2026-Q1")
+    expect months(listed, "parts") == ["2026-01 {whole}"]
+    expect listed.text_at("parts.0.document") == "CN-000001"
+
     _ = chief.post("{staged}/discard", "")
     expect chief.get(stage_empty(chief)).text_at("status") == "nothing_to_correct"
 
