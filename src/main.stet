@@ -9,6 +9,7 @@ import server/http
 import server/members
 import server/saved_state
 import ./adjustment_routes
+import ./declaration_routes
 import ./invoice_routes
 import ./return_routes
 import ./run_routes
@@ -22,6 +23,7 @@ fn add_routes(edit router: http.Router<Text>) {
   return_routes.add_routes(edit router)
   run_routes.add_routes(edit router)
   adjustment_routes.add_routes(edit router)
+  declaration_routes.add_routes(edit router)
   router.health("/healthz", () => true)
 }
 

@@ -10,7 +10,7 @@ import ./scenes {
 
 with scenarios
 
-// Takes an invoice through two returns, a discarded run and an accepted one.
+// Takes an invoice through two returns, a discarded run, an accepted one and a declaration.
 fn set_up_accountant(name: Str) -> Customer {
   chief = log_in("chief")
   _ = hire(chief, name)
@@ -33,6 +33,8 @@ fn set_up_accountant(name: Str) -> Customer {
   _ = accept_run(chief, stage(accountant, 7))
   _ = accountant.get("/documents/CN-000001")
   _ = accountant.get("/adjustments/2026-Q1")
+  open = accountant.get("/adjustments").json_at("periods.0.open.totals")
+  _ = scenes.declare(chief, name, "2026-01", open)
 
   // Everything is shared, so one who has left is listed as refused, and not under `leavers`.
   _ = chief.post("/accountants/{leaver_id}/disable", "")
@@ -40,6 +42,7 @@ fn set_up_accountant(name: Str) -> Customer {
     people: [chief, accountant],
     refused: [
       (accountant, "POST /runs/:id/accept /accountants/*"),
+      (accountant, "POST /declarations"),
       (leaver, "/* except /login /healthz"),
     ],
   }

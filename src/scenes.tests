@@ -119,3 +119,11 @@ pub fn standings(client: TestClient, query: Str = "") -> List<(Text, Text, Text)
     )
   })
 }
+
+// `jan`, as a declaration has it.
+pub const jan_totals = `[{"rate":7,"net":100,"tax":7},{"rate":19,"net":-100,"tax":-19}]`
+
+pub fn declare(client: TestClient, reference: Str, period: Str, totals: Str) -> Reply {
+  head = `{"reference":"` + reference + `","period":"` + period
+  client.post("/declarations", head + `","totals":` + totals + "}")
+}

@@ -6,8 +6,10 @@ import server/saved_state { Tx }
 import server/store
 import ./account { Account, units_of_line }
 import ./adjustments { Adjustments }
+import ./declarations { Declaration, Declarations }
 import ./invoice { Invoice, Return, Returned }
 import ./matching { Matches }
+import ./money { Totals }
 import ./papers { Papers }
 import ./run { Item, Kind, Number, Run, Serials }
 import ./tariff { Tariff }
@@ -42,6 +44,7 @@ pub type State {
   pub items: store.Table<(Text, Text), Item, store.InMemory, ItemIndexes> = store.Table(),
   pub matches: Matches = store.Table(),
   pub adjustments: Adjustments = store.Table(),
+  pub declarations: Declarations = store.Table(),
   pub open_run: Text? = none,  // the run that's being calculated, or is staged
   pub issued: Serials = Serials {},
 }
@@ -112,8 +115,18 @@ pub State is saved_state.Stored {
 
   fn rules(before: State, after: State, edit tx: Tx) {
     // A new table won't compile until it's listed here.
-    State { invoices, returns, runs, tariffs, items, matches: _, adjustments, open_run, issued } =
-      after
+    State {
+      invoices,
+      returns,
+      runs,
+      tariffs,
+      items,
+      matches: _,
+      adjustments,
+      declarations,
+      open_run,
+      issued,
+    } = after
 
     invoices_fixed = invoices.all_old_rows(before.invoices, _ => false)
     kept_invoices_fixed = tx.keeps_rule("an invoice is never edited or removed", invoices_fixed)
@@ -194,13 +207,44 @@ pub State is saved_state.Stored {
 
     tx.guard_rule("an accepted run's numbers follow on from the last one's", numbers_follow)
 
-    adjustments_fixed = adjustments.all_changes(before.adjustments, ((_, id), old_row, _) => {
-      old_row is none and runs.get(id)?.status is some(:accepted(_))
+    adjustments_fixed = adjustments.all_changes(
+      before.adjustments,
+      ((month, id), old_row, new_row) => {
+        match (old_row, new_row) {
+          (none, some(new)) =>
+            new.declaration is none and runs.get(id)?.status is some(:accepted(_))
+          (some(previous), some(new)) => previous.declaration is none
+            and new.totals == previous.totals
+            and new.declaration is some(reference)
+            and not before.declarations.has(reference)
+            and declarations.get(reference) is some(declaration)
+            and declaration.period.first <= month <= declaration.period.last()
+          (_, none) => false
+        }
+      },
+    )
+
+    kept_adjustments_fixed = tx.keeps_rule(
+      "an adjustment is of an accepted run, and only changes by going into one new declaration",
+      adjustments_fixed,
+    )
+    proved require kept_adjustments_fixed
+
+    declarations_fixed = declarations.all_old_rows(before.declarations, _ => false)
+    kept_declarations_fixed =
+      tx.keeps_rule("a declaration is never edited or removed", declarations_fixed)
+    proved require kept_declarations_fixed
+
+    chief_declares =
+      declarations.all_changes(before.declarations, (_, _, _) => tx.role >= chief_role)
+    kept_chief_declares = tx.keeps_rule("only the chief accountant declares", chief_declares)
+    proved require kept_chief_declares
+
+    declarations_add_up = declarations.all_changes(before.declarations, (reference, _, row) => {
+      row is not some(declaration) or after.equals_its_parts(reference, declaration)
     })
 
-    kept_adjustments_fixed =
-      tx.keeps_rule("an adjustment is of an accepted run, and never changes", adjustments_fixed)
-    proved require kept_adjustments_fixed
+    tx.guard_rule("a declaration equals its parts, and leaves none open", declarations_add_up)
 
     // This is too slow to check as the server runs, so it's only proved.
     if not tx.skips_proof {
@@ -239,6 +283,15 @@ fn add_units(edit by_line: List<Int>, goods: [Returned]) {
   for item in goods {
     if 1 <= item.line <= by_line.size { by_line[item.line - 1] += item.quantity.units }
   }
+}
+
+fn State.equals_its_parts(self, reference: Str, declaration: Declaration) -> Bool {
+  var sum = Totals()
+  for (_, row) in adjustments.rows_in(@adjustments, declaration.period) {
+    if (row.declaration else return false) == reference { sum.add_all(row.totals) }
+  }
+
+  sum == declaration.totals
 }
 
 fn State.is_open(self, id: Str) -> Bool { @runs.get(id) is some(run) and run.is_open() }

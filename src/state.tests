@@ -3,7 +3,8 @@
 import ./account { Correction }
 import ./adjustments { Adjustment }
 import ./invoice { Quantity }
-import ./money { Euros, Totals }
+import ./money { Euros }
+import ./period { Period }
 import ./run { Signature, Status }
 import ./samples { day, sample_invoice, sold }
 import ./tariff { DatedRate }
@@ -176,8 +177,9 @@ fn taxed(tax: Euros) -> Totals {
 }
 
 const january = day("2026-01-15").year_month()
+const april = day("2026-04-15").year_month()
 
-test "an adjustment is of an accepted run, and never changes" {
+test "an adjustment is of an accepted run, and its totals never change" {
   status = each(Status.staged, Status.accepted(signature), Status.stale)
   var before = with_run(status)
   (row, other) = (Adjustment { totals: taxed(1) }, Adjustment { totals: taxed(2) })
@@ -187,4 +189,65 @@ test "an adjustment is of an accepted run, and never changes" {
   before.adjustments.insert((january, "1"), row)
   expect not is_allowed(before, 1, state => state.adjustments.put((january, "1"), other))
   expect not is_allowed(before, 1, state => state.adjustments.remove((january, "1")))
+}
+
+// Runs 1 and 2 have each left 1.00 open in January, and run 1 has left 5.00 in April.
+fn with_adjustments() -> State {
+  var state = with_run(:accepted(signature))
+  for id in ["1", "2"] {
+    state.adjustments.insert((january, id), Adjustment { totals: taxed(1) })
+  }
+
+  state.adjustments.insert((april, "1"), Adjustment { totals: taxed(5) })
+  state
+}
+
+fn declaration_of(tax: Euros) -> Declaration {
+  Declaration {
+    serial: 1,
+    period: Period(january, :quarter),
+    totals: taxed(tax),
+    declared: signature,
+  }
+}
+
+// Declares the first quarter, with these runs' January.
+fn declare(edit state: State, reference: Str, tax: Euros, ids: [Str] = ["1", "2"]) {
+  state.declarations.insert(reference, declaration_of(tax))
+  for id in ids {
+    _ = state.adjustments.update((january, id), row => { row.declaration = reference })
+  }
+}
+
+test "only the chief declares, and a declaration is all that its period has open" {
+  expect is_allowed(with_adjustments(), 1, state => declare(edit state, "D1", 2))
+  expect not is_allowed(with_adjustments(), 0, state => declare(edit state, "D1", 2))
+  expect not is_allowed(with_adjustments(), 1, state => declare(edit state, "D1", 2.01))
+  expect not is_allowed(with_adjustments(), 1, state => declare(edit state, "D1", 1, ["1"]))
+  expect not is_allowed(with_adjustments(), 1, state => {
+    declare(edit state, "D1", 2)
+    _ = state.adjustments.update((april, "1"), row => { row.declaration = "D1" })
+  })
+
+  expect not is_allowed(with_adjustments(), 1, state => {
+    declare(edit state, "D1", 3)
+    _ = state.adjustments.update((january, "1"), row => { row.totals = taxed(2) })
+  })
+}
+
+test "a declaration and its parts never change" {
+  var before = with_adjustments()
+  declare(edit before, "D1", 2)
+  later = Declaration { ..declaration_of(2), serial: 2 }
+  expect not is_allowed(before, 1, state => state.declarations.put("D1", later))
+  expect not is_allowed(before, 1, state => state.declarations.remove("D1"))
+  expect not is_allowed(before, 1, state => declare(edit state, "D2", 2))
+
+  (open, declared) =
+    (Adjustment { totals: taxed(1) }, Adjustment { totals: taxed(1), declaration: "D1" })
+  february = day("2026-02-15").year_month()
+  expect not is_allowed(before, 1, state => state.adjustments.put((january, "1"), open))
+  expect not is_allowed(before, 1, state => state.adjustments.insert((february, "1"), declared))
+  before.adjustments.insert((february, "1"), open)
+  expect not is_allowed(before, 1, state => state.adjustments.put((february, "1"), declared))
 }
