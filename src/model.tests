@@ -237,6 +237,31 @@ fn periods_in(list: json.Node) -> Periods {
   periods
 }
 
+// A part of an accepted run.
+data Booked {
+  month: Text,
+  run: Text,
+  invoice: Text,
+  sums: Sums,
+  document: Text? = none,
+  declaration: Text? = none,
+}
+
+fn quarter_of(month: Str) -> Text {
+  "{month[..4]}-Q{((month[5..].to_int() else panic("that isn't a month")) + 2) / 3}"
+}
+
+fn Booked.is_in(self, period: Str) -> Bool { period == @month or period == quarter_of(@month) }
+
+fn sum_of(parts: [Booked]) -> Sums {
+  var sums: Sums = Map()
+  for part in parts {
+    for key, cents in part.sums { add(edit sums, key, cents) }
+  }
+
+  sums
+}
+
 // An invoice's number is its index in `invoices`. `issued` has each document as it was first sent.
 data World {
   chief: TestClient,
@@ -246,6 +271,8 @@ data World {
   unmatched: List<Text> = [],  // and the products that it should name
   returns: Int = 0,
   issued: Map<Text, Text> = Map(),
+  parts: List<Booked> = [],  // by run, and then by invoice
+  declarations: List<Text> = [],
 }
 
 fn World.sell(edit self, sale: Sale) {
@@ -395,7 +422,7 @@ fn World.file_documents(edit self, acceptance: json.Node) {
 
   expect periods_in(acceptance.at("run").at("periods")) == by_period
 
-  var in_documents: Sums = Map()
+  var in_documents: Sums = Map(), numbers = Map<Int, Text>()
   for document in acceptance.at("documents").items() {
     index = document.at("invoice").text().to_int() else panic("it's an index")
     edit known = @invoices[index]
@@ -414,11 +441,76 @@ fn World.file_documents(edit self, acceptance: json.Node) {
     serial = @issued.count((number, _) => number.starts_with(prefix)) + 1
     expect document.at("number").text() == "{prefix}-{serial.zero_pad(6)}"
     @issued[document.at("number").text()] = document.json()
+    numbers[index] = document.at("number").text()
+  }
+
+  run = acceptance.at("run").at("id").text()
+  for index in List.filled_by(parts.size, at => at).sorted_by(at => "{at}") {
+    for month, sums in parts[index] {
+      @parts.push(Booked { month, run, invoice: "{index}", sums, document: numbers.get(index) })
+    }
   }
 
   // The run's months together add up to its documents.
   for _, sums in by_period { in_documents = minus(in_documents, sums) }
   expect in_documents.is_empty()
+}
+
+// Declares a month or a quarter, sometimes with a cent too much.
+fn World.declare(edit self, edit rng: Rng) {
+  month = all_months[rng.below(all_months.size)]
+  period = if rng.below(2) == 0 { month } else { quarter_of(month) }
+  open = sum_of(@parts.filter(part => part.is_in(period) and part.declaration is none))
+  var sent = copy open
+  if rng.below(4) == 0 { add(edit sent, (700, ["net", "tax"][rng.below(2)]), 1) }
+
+  rows = TaxRate.all.reversed().map(rate => {
+    amounts = ["net", "tax"].map(name => {
+      cents = sent.get((rate.hundredths, name)) else 0
+      `,"` + name + `":` + (if cents < 0 { "-" } else { "" }) + decimal(cents.abs())
+    })
+
+    `{"rate":` + decimal(rate.hundredths) + amounts.join("") + "}"
+  })
+
+  reference = "D{@declarations.size}"
+  reply = scenes.declare(@chief, reference, period, "[{rows.join(",")}]")
+  if open.is_empty() or sent != open {
+    expect reply.text_at("error") == if open.is_empty() { "nothing_open" } else { "totals_differ" }
+    return
+  }
+
+  expect reply.status() == 201 and amounts_in(json.parse(reply.body).root()) == open
+  @declarations.push(reply.body)
+  for edit part in @parts {
+    if part.is_in(period) and part.declaration is none { part.declaration = reference }
+  }
+}
+
+// `periods` has every month, or every quarter, that may have a part.
+fn World.check_adjustments(self, by: Str, periods: [Text]) {
+  var expected = List<(Text, Sums, Sums)>()
+  for period in periods {
+    parts = @parts.filter(part => part.is_in(period)).sorted_by(part => part.month[..])
+    listed = json.parse(@chief.get("/adjustments/{period}?limit=1000").body)
+    expect parts == listed.at("parts").items().map(row => Booked {
+      month: row.at("period").text(),
+      run: row.at("run").text(),
+      invoice: row.at("invoice").text(),
+      sums: amounts_in(row),
+      document: row.at("document").opt_text(),
+      declaration: row.at("declaration").opt_text(),
+    })
+
+    declared = sum_of(parts.filter(part => part.declaration is not none))
+    open = sum_of(parts.filter(part => part.declaration is none))
+    if not declared.is_empty() or not open.is_empty() { expected.push((period, declared, open)) }
+  }
+
+  shown = json.parse(@chief.get("/adjustments?by={by}").body)
+  expect expected == shown.at("periods").items().map(row => {
+    (copy row.at("period").text(), amounts_in(row.at("declared")), amounts_in(row.at("open")))
+  })
 }
 
 test "every invoice's documents add up to what the model says" (seed: u64) with scenarios {
@@ -438,6 +530,7 @@ test "every invoice's documents add up to what the model says" (seed: u64) with 
         }
       }
 
+      if rng.below(4) == 0 { world.declare(edit rng) }
       for known in world.invoices { expect minus(known.paper, known.proper()) == known.astray }
     }
 
@@ -460,5 +553,10 @@ test "every invoice's documents add up to what the model says" (seed: u64) with 
     for number, document in world.issued {
       expect world.chief.get("/documents/{number}").body == document
     }
+
+    world.check_adjustments("month", all_months)
+    world.check_adjustments("quarter", ["2026-Q1", "2026-Q2", "2026-Q4", "2027-Q1"])
+    expect world.chief.get("/declarations").json_at("declarations")
+      == "[{world.declarations.reversed().join(",")}]"
   })
 }
