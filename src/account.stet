@@ -3,7 +3,7 @@ import time { Date, YearMonth }
 import ./invoice { Invoice, Return, Returned, ReturnedLines, Units }
 import ./money { Amounts, Euros, Rate, Totals, adds_up, tax_cents }
 import ./papers { Papers }
-import ./parts { Part }
+import ./parts { Part, add_up_to }
 import ./pricing {
   Position, is_near_refund, is_proper, net_cents, owed_cents, proper_totals, refund_cents,
   returned_lines, sold_cents,
@@ -244,6 +244,10 @@ pub spec fn Correction.parts_from(self, invoice_month: YearMonth) -> [Part] {
   if @difference.is_nothing() { [] } else { [Part { month: invoice_month, totals: @difference }] }
 }
 
+pub spec fn Correction.equals_its_parts(self) -> Bool {
+  @parts is not some(parts) or add_up_to(parts, @difference)
+}
+
 pub fn Correction.all_parts(self, invoice_month: YearMonth) -> List<Part> {
   claim identical(result, @parts_from(invoice_month))
 
@@ -377,7 +381,7 @@ pub spec fn has_rates(before: [Position], rates: [Rate], after: [Position]) -> B
   }
 }
 
-fn at_rates(positions: [Position], rates: [Rate]) -> List<Position> {
+pub fn at_rates(positions: [Position], rates: [Rate]) -> List<Position> {
   require rates.size == positions.size
   claim has_rates(positions, rates, result)
 

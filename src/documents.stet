@@ -4,7 +4,7 @@ import time { Date, YearMonth }
 import ./account { Correction }
 import ./invoice { Units }
 import ./money { Euros, Rate, RateTotal, lists_totals }
-import ./parts { net_in, tax_in }
+import ./parts { Part, net_in, tax_in }
 import ./run { Item, Kind, Run }
 import ./state { State, same_rows }
 import ./summary { PeriodTotal, Summary, lists_summary }
@@ -38,13 +38,18 @@ pub data Document {
 
 pub Document is Json
 
-// Whether the document has the item's kind, period, amounts and lines.
+// Whether the document has the item's kind, period, amounts, parts and lines.
 spec fn shows(document: Document, item: Item) -> Bool {
   Correction { changes, difference, .. } = item.correction
   item.number?.kind == some(document.kind)
     and document.period == item.period
     and lists_totals(document.totals, difference)
     and document.total.units == difference.all_net() + difference.all_tax()
+    and match (document.parts, item.correction.parts) {
+      (some(rows), some(parts)) => rows.size == parts.size
+        and every at, row in rows { row.shows(parts[at].month, parts[at].totals) }
+      (rows, parts) => rows is none and parts is none
+    }
     and document.lines.size == changes.size
     and every at, line in document.lines {
       (line.line, line.quantity, line.net)
@@ -149,10 +154,28 @@ pub fn summary_of(state: State, run_id: Str) -> Summary {
     invariant state.splits_run(run_id, done, _rest.rows_left())
 
     item = row.value()
-    for part in item.parts() { summary.add(part.month, part.totals) }
+    add_parts(edit summary, item.parts())
     spec done = done + [(row.key(), item)]
   }
 
   proof same_rows(done, state.run_rows(run_id))
   summary
+}
+
+fn add_parts(edit summary: Summary, parts: [Part]) {
+  claim has_added(old summary, parts, summary)
+
+  for done, part in parts {
+    invariant has_added(old summary, parts[..done], summary)
+
+    summary.add(part.month, part.totals)
+  }
+}
+
+spec fn has_added(before: Summary, parts: [Part], after: Summary) -> Bool {
+  every month: YearMonth, rate: Rate {
+    (was, now) = (before.at(month).at(rate), after.at(month).at(rate))
+    now.net.units == was.net.units + net_in(parts, month, rate)
+      and now.tax.units == was.tax.units + tax_in(parts, month, rate)
+  }
 }

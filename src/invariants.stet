@@ -13,7 +13,7 @@ pub spec fn State.is_valid(self) -> Bool {
 }
 
 // Whenever a correction is issued, it becomes its invoice's latest, and the invoice's documents
-// then add up to the proper invoice.
+// then add up to the proper invoice. So do its parts, at every month's end.
 spec fn settles_what_it_corrects(before: State, after: State) -> Bool {
   every key: (Text, Text) {
     if before.issued_item(key) is none and after.issued_item(key) is some(item) {
@@ -24,6 +24,7 @@ spec fn settles_what_it_corrects(before: State, after: State) -> Bool {
           before.papers(key.1, invoice).with_correction(item.correction),
         )
         and after.papers(key.1, invoice).are_settled()
+        and after.papers(key.1, invoice).are_right_each_month()
     }
   }
 }
@@ -39,14 +40,18 @@ pub spec fn State.has_one_open_run(self) -> Bool {
   }
 }
 
-// Each item has a run and an invoice, and while that run is open it still puts the invoice right.
+// Each item has a run and an invoice, and equals its parts. While that run is open it still puts
+// the invoice right.
 pub spec fn State.has_sound_items(self) -> Bool {
   every key: (Text, Text) {
     if @items.row(key) is some(item) {
       @runs.row(key.0) is not none
         and @invoices.row(key.1) is some(invoice)
         and item.is_labeled_for(invoice)
-        and (@open_run != some(key.0) or @papers(key.1, invoice).are_put_right_by(item.correction))
+        and item.correction.equals_its_parts()
+        and (@open_run != some(key.0)
+          or (@papers(key.1, invoice).are_put_right_by(item.correction)
+            and @papers(key.1, invoice).are_split_by(item.correction)))
     }
   }
 }

@@ -1,12 +1,14 @@
 // What the rules mean in terms of an invoice's stored documents. Only claims use this module.
 part proofs/papers
 
+import time { YearMonth }
 import ./account {
   Account, Correction, can_come_back, has_come_back, has_rates, leads_to, is_same_sale,
   lists_changes, units_of_line,
 }
 import ./invoice { Invoice, Return }
 import ./money { Rate, tax_cents }
+import ./parts { Part, add_up_to, is_right_at, last_month, right_in_the_end }
 import ./pricing { Position, is_near_refund, is_proper, net_cents, positions_of }
 
 // An invoice, its returns, and its issued corrections from the earliest to the latest.
@@ -79,6 +81,29 @@ spec fn Papers.add_up_to(self, positions: [Position]) -> Bool {
   }
 }
 
+pub spec fn Papers.parts(self) -> [Part] {
+  @corrections.flat_map(correction => correction.parts_from(@invoice.date.year_month()))
+}
+
+// Rule 10: with parts in place of corrections, they add up at every month's end from the invoice's.
+pub spec fn Papers.are_right_each_month(self) -> Bool {
+  opaque
+
+  any positions: List<Position> { @stand_at(positions) and @add_up_monthly_to(positions) }
+}
+
+pub spec fn Papers.add_up_monthly_to(self, positions: [Position]) -> Bool {
+  every month: YearMonth {
+    month < @invoice.date.year_month()
+      or is_right_at(month, @invoice, positions, @returns, @parts())
+  }
+}
+
+// Rule 7.
+pub spec fn Papers.equal_their_parts(self) -> Bool {
+  every correction in @corrections { correction.equals_its_parts() }
+}
+
 // They've had no correction, and the returns have credited what they should, but for rounding.
 pub spec fn Papers.are_only_rounded(self) -> Bool {
   opaque
@@ -107,6 +132,18 @@ pub spec fn Papers.are_put_right_by(self, correction: Correction) -> Bool {
   @with_correction(correction).are_settled() and any positions: List<Position> {
     @stand_at(positions) and lists_changes(correction.changes, positions, correction.rates)
   }
+}
+
+// The correction is split so that every month's end would be right, into parts that add up to it.
+pub spec fn Papers.are_split_by(self, correction: Correction) -> Bool {
+  opaque
+
+  claim if result { @with_correction(correction).are_right_each_month() }
+  claim if result and @equal_their_parts() { correction.equals_its_parts() }
+
+  correction.parts is not none
+    and @with_correction(correction).are_right_each_month()
+    and (correction.equals_its_parts() or not @equal_their_parts())
 }
 
 // No more of any line has come back than was sold.

@@ -18,6 +18,14 @@ pub spec fn tax_in(parts: [Part], month: YearMonth, rate: Rate) -> Int {
   parts.sum(part => if part.month == month { part.totals.at(rate).tax.units } else { 0 })
 }
 
+// Whether the parts of all months together come to `totals`, at each rate.
+pub spec fn add_up_to(parts: [Part], totals: Totals) -> Bool {
+  every rate: Rate {
+    parts.sum(part => part.totals.at(rate).net.units) == totals.at(rate).net.units
+      and parts.sum(part => part.totals.at(rate).tax.units) == totals.at(rate).tax.units
+  }
+}
+
 // Whether something in `month` has happened by the end of `last`. None is before every month.
 spec fn is_by(month: YearMonth, last: YearMonth?) -> Bool { last is some(end) and month <= end }
 

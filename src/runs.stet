@@ -9,7 +9,7 @@ import ./run { Run, Signature, Status }
 import ./staging { covers_batch }
 import ./state {
   State, accepting_leaves_no_gap, accepting_settles, is_sound_change, issued_numbers_stay,
-  new_run_has_its_numbers, other_runs_keep_numbers, papers_stay,
+  new_run_has_its_numbers, other_runs_keep_numbers, papers_equal_their_parts, papers_stay,
 }
 import ./summary { Summary }
 import ./tariff { Tariff }
@@ -138,6 +138,7 @@ pub fn work(edit state: State, edit tx: Tx, id: Str) {
   run.work_due = if has_more { tx.now + 1ms } else { none }
   state.runs.put(id, run)
   proof papers_stay(before, state)
+  proof papers_equal_their_parts(before)
   proof issued_numbers_stay(before, state)
   proof other_runs_keep_numbers(before.items, state.items, id)
 }

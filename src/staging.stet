@@ -1,12 +1,13 @@
 // Calculating a run: going through the invoices, and staging an item for each that needs one.
-import ./account { Account, Correction }
+import time { YearMonth }
+import ./account { Correction, at_rates }
 import ./invoice { Invoice }
 import ./matching
-import ./money { Rate }
 import ./papers {
-  Papers, correction_puts_right, rounded_as_its_account_is, settled_as_its_account_is,
+  Papers, correction_is_split, correction_puts_right, rounded_as_its_account_is,
+  settled_as_its_account_is,
 }
-import ./parts { Part }
+import ./parts { Part, is_right_at }
 import ./pricing { Position }
 import ./run { Item, Run, Status, kind_for }
 import ./state { State, has_its_numbers, papers_stay }
@@ -136,7 +137,8 @@ spec fn only_stages(before: State, after: State, id: Str) -> Bool {
           and after.items.row(key) is some(item)
           and before.invoices.row(key.1) is some(invoice)
           and item.is_labeled_for(invoice)
-          and before.papers(key.1, invoice).are_put_right_by(item.correction))
+          and before.papers(key.1, invoice).are_put_right_by(item.correction)
+          and before.papers(key.1, invoice).are_split_by(item.correction))
     }
 }
 
@@ -232,6 +234,7 @@ fn correction_for(state: State, tariff: Tariff, number: Str, invoice: Invoice) -
   spec papers = state.papers(number, invoice)
   claim if result is some(correction) {
     papers.are_put_right_by(correction)
+      and papers.are_split_by(correction)
       and follows_tariff(papers.with_correction(correction), papers, tariff)
   }
 
@@ -245,23 +248,38 @@ fn correction_for(state: State, tariff: Tariff, number: Str, invoice: Invoice) -
   proof settled_as_its_account_is(papers, account)
   proof rounded_as_its_account_is(papers, account)
   var correction = try account.correction(wanted)
-  correction.parts = parts_for(state, number, invoice, account, correction.rates)
+  lines = at_rates(account.positions, correction.rates)
+  correction.parts = parts_for(state, number, invoice, lines)
   proof correction_puts_right(papers, account, correction)
+  proof correction_is_split(papers, account, correction, lines)
   correction
 }
 
-fn parts_for(
-  state: State,
-  number: Str,
-  invoice: Invoice,
-  account: Account,
-  rates: [Rate],
-) -> List<Part> {
-  sold = List.filled_by(rates.size, at => {
-    Position { ..account.positions[at], returned: 0, rate: rates[at] }
-  })
+// `lines` are the invoice's, at their new rates.
+fn parts_for(state: State, number: Str, invoice: Invoice, lines: [Position]) -> List<Part> {
+  spec papers = state.papers(number, invoice)
+  claim every month: YearMonth {
+    month < invoice.date.year_month()
+      or is_right_at(month, invoice, lines, papers.returns, papers.parts() + result)
+  }
 
-  month = invoice.date.year_month()
-  earlier = state.issued_items(number).flat_map(row => row.1.correction.all_parts(month))
-  parts.split(invoice, sold, state.returns_of(number).map(row => row.1), earlier)
+  credits = state.returns_of(number).map(row => row.1)
+  var earlier = List<Part>()
+  items = state.issued_items(number)
+  for done, (_, item) in items {
+    invariant identical(
+      earlier[..],
+      Papers {
+        invoice,
+        returns: [],
+        corrections: items[..done].map(row => row.1.correction),
+      }.parts(),
+    )
+
+    earlier.append(item.correction.all_parts(invoice.date.year_month()))
+  }
+
+  prove identical(earlier[..], papers.parts())
+  prove identical(credits, papers.returns)
+  parts.split(invoice, lines, credits, earlier)
 }

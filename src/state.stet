@@ -29,6 +29,10 @@ pub data ItemIndexes {
 
 pub ItemIndexes is store.Indexes<(Text, Text), Item> {
   fn add_keys(edit self, key: (Text, Text), item: Item) {
+    claim every number: Text {
+      @invoice.has(number) == ((old self).invoice.has(number) or number == key.1)
+    }
+
     @invoice.add(key.1)
     if item.number is some(number) { @number.add(number.text()) }
     for part in item.parts() { @month.add(part.month) }

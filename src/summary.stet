@@ -26,7 +26,13 @@ pub fn Summary.add(edit self, period: YearMonth, difference: Totals) {
 pub data PeriodTotal { period: YearMonth, totals: List<RateTotal>, tax: Euros }
 pub PeriodTotal is Json
 
+pub spec fn PeriodTotal.shows(self, period: YearMonth, totals: Totals) -> Bool {
+  @period == period and lists_totals(@totals, totals) and @tax.units == totals.all_tax()
+}
+
 pub fn PeriodTotal.new(period: YearMonth, totals: Totals) -> PeriodTotal {
+  claim result.shows(period, totals)
+
   PeriodTotal { period, totals: totals.rows(), tax: totals.tax() }
 }
 

@@ -36,6 +36,51 @@ pub proof fn correction_puts_right(papers: Papers, account: Account, correction:
   }
 }
 
+pub proof fn correction_is_split(
+  papers: Papers,
+  account: Account,
+  correction: Correction,
+  lines: [Position],
+) {
+  require papers.come_to(account), account.is_settled_by(correction)
+  require has_rates(account.positions, correction.rates, lines)
+  require correction.parts is some(parts) and every month: YearMonth {
+    month < papers.invoice.date.year_month()
+      or is_right_at(month, papers.invoice, lines, papers.returns, papers.parts() + parts)
+  }
+
+  claim papers.are_split_by(correction)
+
+  corrected = papers.with_correction(correction)
+  split = correction.parts_from(papers.invoice.date.year_month())
+  prove corrected.stand_at(lines)
+  prove identical(corrected.parts(), papers.parts() + split)
+  prove corrected.add_up_monthly_to(lines)
+  if papers.equal_their_parts() {
+    prove account.comes_to_proper(correction, lines)
+    right_in_the_end(papers.invoice, lines, papers.returns, papers.parts() + split)
+    parts_sum_as_corrections_do(papers.corrections, papers.invoice.date.year_month())
+    prove add_up_to(split, correction.difference)
+  }
+}
+
+proof fn parts_sum_as_corrections_do(corrections: [Correction], month: YearMonth) {
+  require every correction in corrections { correction.equals_its_parts() }
+  claim every rate: Rate {
+    parts = corrections.flat_map(correction => correction.parts_from(month))
+    parts.sum(part => part.totals.at(rate).net.units)
+        == corrections.sum(correction => correction.difference.at(rate).net.units)
+      and parts.sum(part => part.totals.at(rate).tax.units)
+        == corrections.sum(correction => correction.difference.at(rate).tax.units)
+  }
+
+  decreases corrections.size
+
+  if corrections.size > 0 {
+    parts_sum_as_corrections_do(corrections[..corrections.size - 1], month)
+  }
+}
+
 pub proof fn calculated_return_settles(
   before: Papers,
   account: Account,

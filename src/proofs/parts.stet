@@ -166,3 +166,32 @@ proof fn proper_net_is_that_of_its_lines(
         .sum(at => if then[at].rate == rate { owed_cents(then[at]) } else { 0 })
   }
 }
+
+pub const last_month = YearMonth { year: 9999, month: 12 }
+
+// By the last month that there is, everything has been booked.
+pub proof fn right_in_the_end(
+  invoice: Invoice,
+  lines: [Position],
+  credits: [Return],
+  parts: [Part],
+) {
+  require is_right_at(last_month, invoice, lines, credits, parts)
+  require every at, line in lines {
+    line.returned.units == credits.sum(credit => units_of_line(credit.lines, at + 1))
+  }
+
+  claim every rate: Rate {
+    (charged, net) = (invoice.totals.at(rate), net_cents(lines, rate))
+    charged.net.units
+          + credits.sum(credit => credit.totals.at(rate).net.units)
+          + parts.sum(part => part.totals.at(rate).net.units)
+        == net
+      and charged.tax.units
+          + credits.sum(credit => credit.totals.at(rate).tax.units)
+          + parts.sum(part => part.totals.at(rate).tax.units)
+        == tax_cents(net, rate)
+  }
+
+  proper_net_is_that_of_its_lines(last_month, lines, credits, lines)
+}

@@ -130,6 +130,12 @@ pub proof fn accepting_settles(before: State, after: State, id: Str) {
   }
 }
 
+pub proof fn papers_equal_their_parts(state: State) {
+  claim if state.has_sound_items() {
+    every number: Text, invoice: Invoice { state.papers(number, invoice).equal_their_parts() }
+  }
+}
+
 pub proof fn issued_numbers_stay(before: State, after: State) {
   require issues_nothing(before, after), after.issued == before.issued
   claim if before.issued_numbers_are_exact() { after.issued_numbers_are_exact() }
