@@ -2,11 +2,11 @@
 import error
 import server/saved_state { Tx }
 import server/store
-import ./adjustments { Adjustment }
-import ./money { Totals }
+import ./adjustments { declares, is_open_in }
+import ./money { Totals, equal_if_so_at_each_rate }
 import ./period { Period }
 import ./run { Signature }
-import ./state { State }
+import ./state { State, is_sound_change, issued_numbers_stay, papers_stay }
 
 // `serial` counts the declarations from 1, in the order that they were recorded.
 pub data Declaration { serial: Int, period: Period, totals: Totals, declared: Signature }
@@ -30,7 +30,17 @@ pub fn declare(
   period: Period,
   totals: Totals,
 ) -> Declaration {
+  claim if succeeds { is_sound_change(old state, state) }
+  claim succeeds == (is_open_in(totals, old state.adjustments, period) and not totals.is_nothing())
+  claim if succeeds {
+    declares(old state.adjustments, period, reference, state.adjustments)
+      and result.period == period
+      and identical(result.totals, totals)
+      and identical(state.declarations.row(reference), some(result))
+  }
+
   open = adjustments.standing(state.adjustments, period).open
+  proof equal_if_so_at_each_rate(totals, open)
   if open.is_zero() {
     fail error.conflict("the period has nothing to declare", code: "nothing_open")
   }
@@ -42,14 +52,11 @@ pub fn declare(
     )
   }
 
-  for (key, row) in adjustments.rows_in(state.adjustments, period) {
-    if row.declaration is none {
-      state.adjustments.put(key, Adjustment { ..row, declaration: reference })
-    }
-  }
-
+  adjustments.mark_declared(edit state.adjustments, period, reference)
   declared = Signature { by: tx.user_id, at: tx.now }
   declaration = Declaration { serial: state.declarations.size() + 1, period, totals, declared }
   state.declarations.insert(reference, declaration)
+  proof papers_stay(old state, state)
+  proof issued_numbers_stay(old state, state)
   declaration
 }

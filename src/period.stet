@@ -26,6 +26,16 @@ pub fn Period.last(self) -> YearMonth {
   if @span is :month { @first } else { YearMonth { ..@first, month: @first.month + 2 } }
 }
 
+pub fn Period.months(self) -> List<YearMonth> {
+  claim every month: YearMonth { @has(month) == result.has(month) }
+  claim every j in 0..result.size {
+    every i in 0..j { result[i] < result[j] }
+  }
+
+  if @span is :month { return [@first] }
+  [@first, YearMonth { ..@first, month: @first.month + 1 }, @last()]
+}
+
 pub fn Period.text(self) -> Text {
   match @span {
     :month => "{@first}"

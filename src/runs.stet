@@ -4,7 +4,7 @@
 // batch at a time. Only one run is open at once, so it knows which numbers its documents will get.
 import error
 import server/saved_state { Tx }
-import ./adjustments
+import ./adjustments { adds_run }
 import ./run { Run, Signature, Status }
 import ./staging { covers_batch }
 import ./state {
@@ -55,6 +55,9 @@ pub fn start(edit state: State, edit tx: Tx, reason: Str, take tariff: Frozen<Ta
 pub fn accept(edit state: State, tx: Tx, id: Str, summary: Summary) {
   claim succeeds == ((old state).runs.row(id) is some(run) and run.has_result())
   claim if succeeds { is_sound_change(old state, state) and state.is_accepted(id) }
+  claim if succeeds and not (old state).is_accepted(id) {
+    adds_run(old state.adjustments, id, summary, state.adjustments)
+  }
 
   spec before = state
   run = error.found(state.runs.get(id))
