@@ -13,7 +13,8 @@ import ./return_routes { ReturnView, return_view }
 import ./state { State, database, is_sound_change }
 
 pub fn add_routes(edit router: http.Router<Text>) {
-  router.read("GET /invoices/:number*", show_invoice)
+  // Its corrections' parts may have as many rows as all of its returns together.
+  router.with(http.Options { cpu: 2s }, group => group.read("GET /invoices/:number*", show_invoice))
   router.with(http.Options { max_body: 2_000_000 }, group => {
     group.write("POST /invoices", import_invoices)
   })
