@@ -1,5 +1,5 @@
-// Takes the built server through a large run, and kills it partway through and again afterward.
-// PROGRAM has the server's path, and URL has its address.
+// Takes the built server through a large run and its declaration, and kills it partway through and
+// again afterward. PROGRAM has the server's path, and URL has its address.
 import error
 import exec
 import json { Json }
@@ -7,7 +7,8 @@ import settings
 import tasks
 import web
 
-const batches = 50
+const batches = 300
+const batches_of_ten_lines = 50  // The other invoices have one.
 const invoices_per_batch = 1_000
 const most_lines = 1_000
 const products = 100_000
@@ -36,6 +37,13 @@ data Run is Json {
 
 data Acceptance is Json { run: Run }
 data Document is Json { invoice: Text, total: Euros }
+
+data Sum is Json { totals: json.RawJson, tax: Euros }
+data Standing is Json { declared: Sum, open: Sum }
+data Adjustments is Json { periods: List<Standing> }
+data Declaration is Json { reference: Text, period: Text, totals: json.RawJson }
+data Part is Json { tax: Euros, declaration: Text }
+data Parts is Json { parts: List<Part>, next: Text? }
 
 fn check(holds: Bool, what: Literal) {
   if not holds { fail error.other("{what}") }
@@ -89,6 +97,21 @@ fn final_status(api: web.Client, id: Str) -> Text {
   panic("the run took over two minutes")
 }
 
+fn first_quarter(api: web.Client) -> Standing {
+  [quarter] = api.get_json<Adjustments>("/adjustments?by=quarter").periods
+    else fail error.other("there's just one quarter")
+  quarter
+}
+
+fn parts_of_quarter(api: web.Client) -> List<Part> {
+  var parts = List<Part>(), cursor = ""
+  loop {
+    page = api.get_json<Parts>("/adjustments/2026-Q1?limit=1000&from={cursor}")
+    parts.extend(page.parts)
+    cursor = page.next else return parts
+  }
+}
+
 fn main() {
   url = settings.url("URL") else panic("URL isn't set")
   var api = web.Client { site: web.site(url) }, server = start()
@@ -96,7 +119,8 @@ fn main() {
   api.auth = web.bearer_from_secret(copy session.token, url)
 
   for batch in 0..batches {
-    import_invoices(api, List.filled_by(invoices_per_batch, at => invoice("{batch}-{at}", 10)))
+    size = if batch < batches_of_ten_lines { 10 } else { 1 }
+    import_invoices(api, List.filled_by(invoices_per_batch, at => invoice("{batch}-{at}", size)))
   }
 
   // Half of the longest invoice comes back.
@@ -114,12 +138,29 @@ fn main() {
   run = api.post_json<Acceptance>("/runs/{id}/accept", "\{}").run
   count = batches * invoices_per_batch + 1
   check(run.credit_notes == count, "each invoice gets one credit note")
-  periods = [Period { period: "2026-01", tax: -601_200 }, Period { period: "2026-02", tax: 600 }]
+  periods = [Period { period: "2026-01", tax: -901_200 }, Period { period: "2026-02", tax: 600 }]
   check(run.periods == periods, "the summary is right")
   check(run.unmatched_count == some(products - most_lines), "the other products are unmatched")
 
+  asked = Clock.monotonic()
+  totals = first_quarter(api).open.totals
+  declaration = Declaration { reference: "D1", period: "2026-Q1", totals }
+  _ = api.post("/declarations", :json(json.encode(declaration)))
+  _ = api.get_json<Parts>("/adjustments/2026-Q1?limit=1000")
+  _ = api.get("/declarations")
+  check(Clock.monotonic() - asked < 1s, "the routes for declaring answer within a second")
+
   _ = exec.stop(server, :kill, 0s)
   server = start()
+  quarter = first_quarter(api)
+  check(quarter.declared.tax == -900_600 and quarter.open.tax == 0, "the declaration is kept")
+  parts = parts_of_quarter(api)
+  check(
+    parts.size == count + 1 and parts.all(part => part.declaration == "D1"),
+    "it has every part",
+  )
+  check(parts.sum(part => part.tax) == -900_600, "it equals its parts")
+
   last = api.get_json<Document>("/documents/CN-{count.zero_pad(6)}")
   check(last == Document { invoice: "longest", total: -600 }, "the last document is kept")
   check(final_status(api, upload(api)) == "nothing_to_correct", "a second run creates nothing")
