@@ -4,7 +4,8 @@ An HTTP service for a wholesaler who has invoiced goods at the wrong rate of val
 accountant imports the invoices and their returns, and uploads the right classifications and dated
 rates. The service recalculates each affected invoice, and stages a credit note or a supplementary
 invoice for the difference. The chief accountant accepts the run, and gets numbered documents and a
-summary by tax period. NOTES.md has the rules that it follows.
+summary by tax period. The service adds up what has to be declared for each month or quarter, and
+records what the tax office has been told. NOTES.md has the rules that it follows.
 
 ## Running it
 
@@ -14,6 +15,10 @@ summary by tax period. NOTES.md has the rules that it follows.
 The first start creates the chief accountant from those two settings. `HOST` and `PORT` default to
 127.0.0.1 and 8080, and `DATA`, the folder for its data, to data/. It also keeps that data in
 memory: 300,000 invoices of ten lines, all corrected, took 700 MB, and their run took 7 seconds.
+Each route for adjustments and declarations then answered within 10 ms.
+
+Take a backup before you upgrade from a release without declarations. The first start adds up the
+runs that were already accepted, and the older release can't open the data after that.
 
 In another terminal:
 
@@ -36,9 +41,13 @@ RUN=$(api /runs --json '{
   "classifications": [{"product": "tea", "class": "reduced", "from": "2026-01-01"}],
   "rates": [{"class": "reduced", "rate": 7, "from": "2021-01-01"}]}' | cut -d '"' -f 4)
 
-sleep 1; api /runs/$RUN          # "staged", with -7.08 of tax for 2026-01
+sleep 1; api /runs/$RUN          # "staged", with -11.40 of tax for 2026-01 and 4.32 for 2026-02
 api /runs/$RUN/accept -X POST    # issues CN-000001
 api /invoices/2026-001           # the invoice, its documents and their balance
+
+api '/adjustments?by=quarter'    # 2026-Q1 has -7.08 of tax open
+api /declarations --json '{"reference": "VAT-2026-1", "period": "2026-Q1", "totals": [
+  {"rate": 7, "net": 59, "tax": 4.13}, {"rate": 19, "net": -59, "tax": -11.21}]}'
 ```
 
 ## Routes
@@ -57,6 +66,10 @@ fault.
 | `POST /runs/:id/accept` | Chief only. Issues the documents, and replies with the summary and their first page |
 | `POST /runs/:id/discard` | Abandons a run that's still open |
 | `GET /documents/:number` | Shows an issued document |
+| `GET /adjustments` | Adds up the accepted runs' parts, `by=month` (the default) or `by=quarter`. Each period has what's `declared` and what's `open` |
+| `GET /adjustments/:period` | Lists the `parts` behind a month or a quarter, as in `2026-01` or `2026-Q1`, by month, run and invoice. Each has its `document` and its `declaration`, if any |
+| `POST /declarations` | Chief only. Takes `reference`, `period` and `totals`, and declares all of that period's open parts |
+| `GET /declarations` | Lists the declarations, newest first |
 | `POST /login`, `POST /logout`, `PUT /password` | The last takes `old_password` and `new_password` |
 | `GET /accountants` | Lists everyone, with the ids that runs record |
 | `POST /accountants`, `POST /accountants/:id/disable` | Chief only. The first takes `name` and `password` |
@@ -85,7 +98,14 @@ already at the right rate is matched. A run that's `staged`, `accepted` or `noth
 `unmatched_count` beside its `periods`, and `unmatched` with the first 100 in byte order. They never
 change afterward, and block nothing.
 
-Lists of runs and documents take `limit`, and `from`, which is the last page's `next`.
+**Declare what's open.** A declaration's `totals` is what was sent to the tax office, and has to equal
+the period's open totals at each rate. Otherwise it gets 409 `totals_differ`, or `nothing_open` if
+those come to nothing. Months and quarters may be mixed. The same declaration sent again gets 200,
+and a different one under its reference gets 409 `number_taken`. A later run may add open parts to a
+period that was declared.
+
+Lists of runs, documents, parts and declarations take `limit`, and `from`, which is the last page's
+`next`.
 
 A run is `calculating`, and then `staged` or `nothing_to_correct`. A staged run ends as `accepted`,
 `discarded` or `stale`. It goes stale if a return is recorded on an invoice that it corrects, and
@@ -99,6 +119,11 @@ then has to be uploaded again. Only one run can be open at a time.
 3. The lines are added up by rate, and tax is rounded once for each rate, with half a cent going up.
 
 A correction is that result, less the invoice and every document that has followed it.
+
+It's split into `parts` by month. At every month's end from the invoice's on, the invoice, its
+returns dated by then and all of its corrections' parts up to then add up to that result with just
+those returns. A month that comes to nothing has no part. A correction with no document, as when all
+the goods are back, may still have parts. A run's `periods` adds up its parts.
 
 ## Where the rules stop
 Rule 1 of NOTES.md says that an invoice's documents add up to the proper invoice, and rule 4 that
@@ -125,8 +150,13 @@ records the billing system's printed `totals` as they are, and never starts a ru
   that it was imported with.
 
 The other rules have these limits:
-- **An adjustment is in its invoice's month,** even if some of the goods came back in a later one.
-  That won't suit a country that wants the month of the correction, or of the return.
+- **A part is in its invoice's month, or in a return's.** That won't suit a country that wants the
+  month of the correction.
+- **An invoice's months are only put right when it's corrected.** If its documents add up, no run
+  touches it, though a month's end may be out. That happens if an older release staged its
+  correction, which is then all in the invoice's month, and has no `parts` on its document. It can
+  also happen by a cent if later returns are recorded out of order, or by more if two printed ones
+  in different months have errors that cancel.
 - **Freight follows the goods' rates, and isn't refunded.** So an invoice whose goods have all come
   back can still get a correction, for the tax on its freight. Import freight that was billed at a
   rate of its own as a line.
@@ -143,18 +173,25 @@ out a panic, which saves nothing.
 **Proved for every route and background job:**
 - When a run is accepted, each invoice that it corrects then adds up, with all of its stored returns
   and corrections, to steps 2 and 3 above, to the cent, at each rate.
+- With parts in place of its corrections, it then also adds up at every month's end from its own on,
+  with just the returns that are dated by then.
+- A correction's parts add up to its amounts at each rate, and so to nothing if it has no document.
 - A correction lists just the lines whose rates change, without the goods that had come back by
   then.
 - An invoice's stored returns never come to more of a line than was sold.
 - The issued documents have each number of their series exactly once, from 1 to the last. A
   correction has a number exactly if its amounts aren't all 0, is a credit note exactly if it lowers
-  the price with tax, and belongs to its invoice's month.
-- No stored invoice, return, accepted run or issued correction is edited or removed.
+  the price with tax, and has its invoice's month as its `period`.
+- No stored invoice, return, accepted run or issued correction is edited or removed, and nor is a
+  declaration.
+- A run's sum for a month is only saved once the run is accepted, and never changes. It starts open,
+  and can only go into one declaration, for a period that has its month, as that's recorded.
+- Only the chief accountant declares.
 - Only the chief accountant accepts a run, only a staged one, and just as it was staged.
 - One run is open at a time, and it keeps its tariff while it's calculated. Recording a return
   leaves no run open that has a correction for that invoice.
 
-The first, the second and the fourth of those, and that one run is open, are proved of data that
+The first four of those and the sixth, and that one run is open, are proved of data that
 starts empty and is only changed by this code. The server doesn't check the data that it starts
 with.
 
@@ -188,19 +225,26 @@ with.
   as they were sent.
 - An invoice is only imported if its totals have our total net, use only its lines' rates, and are
   within 3 cents a line of ours, at each rate and in all.
-- A document shows its correction's amounts and lines, and a run's summary is the sum of its
-  documents for each month, at each rate.
+- A split has at most one part for a month, in order, none for nothing and none before the invoice.
+- A document shows its correction's amounts, parts and lines, and a run's summary is the sum of its
+  parts for each month, at each rate. Accepting a run saves the summary that it's given, as open.
+- A period's `declared` and `open` are the totals of the saved sums of its months. A new declaration
+  is recorded exactly if its totals are the open ones and come to something. It then takes in all of
+  the period's open sums, and no others.
 
 **Checked as the server runs:** every rule in `State.rules` but the last, on every change. They
-include that one run is open at a time, and that an accepted run's range of numbers follows on from
-the last one's. Each upload also checks that its run's id sorts last, since corrections are booked
-in that order.
+include that one run is open at a time, that an accepted run's range of numbers follows on from the
+last one's, and that a declaration equals the sums that bear its reference. Each upload also checks
+that its run's id sorts last, since corrections are booked in that order.
 
 **Only tested:** which lines get the spare cents, that an invoice's number fits in a path, trimming
 the spaces around a product, that a run goes on to its last batch, and so that an empty run leaves
 nothing `to_correct` anywhere, that a run matches products on every invoice that it looks at and
-saves the unmatched ones at its end, that each route passes on its request and replies with what
+saves the unmatched ones at its end, that accepting a run is given that run's own summary, adding up
+an older release's runs at the first start, which periods are listed and in what order, listing a
+period's parts, reading a period's name, that each route passes on its request and replies with what
 those functions return, a document's product names, date and printed number, finding documents by
 number or by page, repeated requests, signing in, and the JSON. Random histories, with printed
-returns at any rate, are compared with an independent model. Other tests cover races, crashes, power
-cuts and a full disk, and a script takes the built server through a run of 50,000 invoices.
+returns at any rate and declarations, are compared with an independent model. Other tests cover
+races, crashes, power cuts, a full disk and an older release's data, and a script takes the built
+server through a run of 300,000 invoices and its declaration.
