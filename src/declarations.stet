@@ -6,7 +6,7 @@ import ./adjustments { declares, is_open_in }
 import ./money { Totals, equal_if_so_at_each_rate }
 import ./period { Period }
 import ./run { Signature }
-import ./state { State, is_sound_change, issued_numbers_stay, papers_stay }
+import ./state { State, is_sound_change, issued_numbers_stay }
 
 // `serial` counts the declarations from 1, in the order that they were recorded.
 pub data Declaration { serial: Int, period: Period, totals: Totals, declared: Signature }
@@ -56,7 +56,6 @@ pub fn declare(
   declared = Signature { by: tx.user_id, at: tx.now }
   declaration = Declaration { serial: state.declarations.size() + 1, period, totals, declared }
   state.declarations.insert(reference, declaration)
-  proof papers_stay(old state, state)
   proof issued_numbers_stay(old state, state)
   declaration
 }

@@ -123,10 +123,6 @@ pub fn Totals.is_zero(self) -> Bool {
 
 pub proof fn equal_if_so_at_each_rate(a: Totals, b: Totals) {
   claim (a == b) == every rate: Rate { a.at(rate) == b.at(rate) }
-
-  prove every rate: Rate {
-    if a.at(rate) == b.at(rate) { a.by_rate.get(rate) == b.by_rate.get(rate) }
-  }
 }
 
 pub fn Totals.rate_count(self) -> Size { @by_rate.size }

@@ -5,7 +5,7 @@ import time { YearMonth }
 import ./account { after_return, is_same_sale, units_of_line }
 import ./invoice { Invoice, Return }
 import ./money { Rate, Totals, tax_cents }
-import ./pricing { Position, is_proper, net_cents, owed_cents, proper_totals, refund_cents }
+import ./pricing { Position, is_proper, net_cents, proper_totals, refund_cents }
 
 pub data Part { month: YearMonth, totals: Totals }
 

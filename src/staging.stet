@@ -279,7 +279,5 @@ fn parts_for(state: State, number: Str, invoice: Invoice, lines: [Position]) -> 
     earlier.append(item.correction.all_parts(invoice.date.year_month()))
   }
 
-  prove identical(earlier[..], papers.parts())
-  prove identical(credits, papers.returns)
   parts.split(invoice, lines, credits, earlier)
 }

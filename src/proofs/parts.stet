@@ -160,10 +160,6 @@ proof fn proper_net_is_that_of_its_lines(
   require stand_by(month, lines, credits, then)
   claim every rate: Rate {
     proper_net_by(lines, credits, month, rate) == net_cents(then, rate)
-  } by {
-    prove proper_net_by(lines, credits, month, rate)
-      == range_list(0, then.size)
-        .sum(at => if then[at].rate == rate { owed_cents(then[at]) } else { 0 })
   }
 }
 
