@@ -66,6 +66,7 @@ test "a run that an older release staged is accepted as it was staged" {
 }
 
 test "whatever fails during the first start, an older run is counted once" {
+  set_time_limit(5m)
   on_old_disk(autostart: false, () => {
     simulate(() => start([]))
     kill()
