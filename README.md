@@ -98,11 +98,11 @@ already at the right rate is matched. A run that's `staged`, `accepted` or `noth
 `unmatched_count` beside its `periods`, and `unmatched` with the first 100 in byte order. They never
 change afterward, and block nothing.
 
-**Declare what's open.** A declaration's `totals` is what was sent to the tax office, and has to equal
-the period's open totals at each rate. Otherwise it gets 409 `totals_differ`, or `nothing_open` if
-those come to nothing. Months and quarters may be mixed. The same declaration sent again gets 200,
-and a different one under its reference gets 409 `number_taken`. A later run may add open parts to a
-period that was declared.
+**Declare what's open.** A declaration's `totals` is what was sent to the tax office, and has to
+equal the period's open totals at each rate. Otherwise it gets 409 `totals_differ`, or
+`nothing_open` if those come to nothing. Months and quarters may be mixed. The same declaration sent
+again gets 200, and a different one under its reference gets 409 `number_taken`. A later run may add
+open parts to a period that was declared.
 
 Lists of runs, documents, parts and declarations take `limit`, and `from`, which is the last page's
 `next`.
