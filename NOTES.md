@@ -1,7 +1,10 @@
 # Notes
 
 ## Open questions
-None.
+- Should a new name reach documents that are already issued or staged? The ticket on names puts it
+  on an invoice's credit notes "from then on", but rules 2 and 5 forbid changing those, so they keep
+  the name that they were staged with. A staged run can be discarded and uploaded again. A credit
+  note that a customer has sent back can't be replaced: that would take a new kind of document.
 
 ## Rules that must always hold
 1. An invoice plus its returns and corrections equals the properly calculated invoice, to the cent,
@@ -23,8 +26,13 @@ None.
     end.
 11. Every accepted part is either open or in exactly one declaration. A declaration equals its
     parts, and neither ever changes.
+12. Changing a customer's name changes no amount, rate or document number, and gives a run nothing
+    to correct.
+13. Importing an invoice again never changes its name.
 
 ## Other rules
+- A document bears the name that its invoice had when its run became `staged`. Changing a name
+  doesn't make a run stale.
 - A document's `period` is its invoice's month. Its parts are in that month and its returns'.
 - A correction that was staged before corrections were split has one part, in its invoice's month,
   or none if it has no document. Its document shows no `parts`.
