@@ -1,9 +1,10 @@
-// Importing the billing system's invoices, and showing them.
+// Importing the billing system's invoices, showing them, and changing their customers' names.
 import error
 import json { Json }
 import time { Date }
 import server/http { Request, Response, SignedIn }
 import server/verbs { Verbs }
+import ./customers
 import ./documents { Document }
 import ./inputs { StatedTotals, invalid, is_future, number_taken }
 import ./invoice { Code, Invoice, Lines, Name, Units }
@@ -18,6 +19,8 @@ pub fn add_routes(edit router: http.Router<Text>) {
   router.with(http.Options { max_body: 2_000_000 }, group => {
     group.write("POST /invoices", import_invoices)
   })
+
+  router.write("PUT /invoices/:number*/customer", rename_customer)
 }
 
 // An invoice is shown, and its returns are recorded, under a path that has its number.
@@ -127,6 +130,21 @@ fn NewInvoice.checked(self, path: Str, now: Moment) -> Invoice {
   }
 }
 
+data NewName is Json { customer: Name }
+data Renamed is Json { number: Text, customer: Text }
+
+fn rename_customer(
+  caller: SignedIn<Text>,
+  request: Request,
+  number: http.WithSlashes,
+  new: NewName,
+) -> Response {
+  database.write(request, caller, (state, _) => {
+    customers.rename(edit state, number.text, new.customer)
+    http.json_of(200, Renamed { number: number.text, customer: new.customer })
+  })
+}
+
 // `rate` is what was charged, and `current_rate` is what corrections have made it.
 data LineView is Json {
   product: Text,
@@ -142,6 +160,7 @@ data LineView is Json {
 data InvoiceView is Json {
   number: Text,
   customer: Text,
+  imported_customer: Text?,
   date: Date,
   lines: List<LineView>,
   discount: Price,
@@ -169,9 +188,11 @@ fn show_invoice(_: SignedIn<Text>, request: Request, number: http.WithSlashes) -
       }
     })
 
+    customer = customers.current_name(state, number.text, invoice)
     InvoiceView {
       number: number.text,
-      customer: invoice.customer,
+      customer,
+      imported_customer: if customer == invoice.customer { none } else { invoice.customer },
       date: invoice.date,
       lines,
       discount: invoice.discount,

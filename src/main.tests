@@ -4,13 +4,14 @@ import server/access_test { Customer }
 import server/request_search
 import server/scenarios { wait }
 import ./scenes {
-  accept_run, at_current_rates, hire, invoice_json, log_in, send_invoices, send_return, send_tariff,
-  stage, tea, with_server,
+  accept_run, at_current_rates, hire, invoice_json, log_in, send_invoices, send_name, send_return,
+  send_tariff, stage, tea, with_server,
 }
 
 with scenarios
 
-// Takes an invoice through two returns, a discarded run, an accepted one and a declaration.
+// Takes an invoice through a new name, two returns, a discarded run, an accepted one and a
+// declaration.
 fn set_up_accountant(name: Str) -> Customer {
   chief = log_in("chief")
   _ = hire(chief, name)
@@ -22,6 +23,7 @@ fn set_up_accountant(name: Str) -> Customer {
 
   charged = `,"totals":[{"rate":19,"net":100,"tax":19}]`
   _ = send_invoices(accountant, [invoice_json(name, "2026-01-15", [tea], charged)])
+  _ = send_name(accountant, name, "Rosa GmbH")
   _ = send_return(accountant, name, "R1", 4, rest: at_current_rates)
   _ = send_return(accountant, name, "R2", 1, rest: `,"totals":[{"rate":19,"net":-10,"tax":-1.90}]`)
 

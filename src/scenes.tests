@@ -26,6 +26,10 @@ pub fn send_invoices(client: TestClient, invoices: [Text]) -> Reply {
   client.post("/invoices", `{"invoices":[` + invoices.join(",") + "]}")
 }
 
+pub fn send_name(client: TestClient, invoice: Str, name: Str) -> Reply {
+  client.put("/invoices/{invoice}/customer", json.object().put("customer", name).finish())
+}
+
 // For the `rest` of a return.
 pub const at_current_rates = `,"at_current_rates":true`
 

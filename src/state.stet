@@ -7,7 +7,7 @@ import server/store
 import ./account { Account, units_of_line }
 import ./adjustments { Adjustments }
 import ./declarations { Declaration, Declarations }
-import ./invoice { Invoice, Return, Returned }
+import ./invoice { Invoice, Name, Return, Returned }
 import ./matching { Matches }
 import ./money { Totals }
 import ./papers { Papers }
@@ -41,6 +41,7 @@ pub ItemIndexes is store.Indexes<(Text, Text), Item> {
 
 pub type State {
   pub invoices: store.Table<Text, Invoice> = store.Table(),  // by number
+  pub new_names: store.Table<Text, Name> = store.Table(),  // by invoice, unless it's as imported
   pub returns: store.Table<(Text, Text), Return> = store.Table(),  // by invoice and own number
   pub runs: store.Table<Text, Run, store.InMemory, RunIndexes> = store.Table(),  // by id
   pub tariffs: store.Table<Text, Frozen<Tariff>> = store.Table(),  // by run, while it's calculated
@@ -121,6 +122,7 @@ pub State is saved_state.Stored {
     // A new table won't compile until it's listed here.
     State {
       invoices,
+      new_names: _,
       returns,
       runs,
       tariffs,
