@@ -69,3 +69,24 @@ test "a number with slashes names just its own invoice" {
     expect names_on(chief, "26%2F7%2Fcustomer") == ("Rosa AG", some("Cafe Rosa"))
   })
 }
+
+test "an invoice that's sent again may have its imported name or its current one, and no other" {
+  with_invoices(["A"], chief => {
+    for name in ["Rosa GmbH", "Rosa AG"] { _ = send_name(chief, "A", name) }
+    for name in ["Cafe Rosa", "Rosa AG"] {
+      reply = send_invoices(chief, [tea_for(name, "A")])
+      expect reply.status() == 200 and reply.body == `{"added":0,"already_known":1}`
+      expect names_on(chief, "A") == ("Rosa AG", some("Cafe Rosa"))
+    }
+
+    for other in [tea_for("Rosa GmbH", "A"), tea_for("Rosa AG", "A").replace("100", "101")] {
+      reply = send_invoices(chief, [other])
+      expect reply.status() == 409 and reply.text_at("error") == "number_taken"
+      expect names_on(chief, "A") == ("Rosa AG", some("Cafe Rosa"))
+    }
+
+    _ = send_name(chief, "A", "Cafe Rosa")
+    expect names_on(chief, "A") == ("Cafe Rosa", none)
+    expect send_invoices(chief, [tea_for("Rosa AG", "A")]).status() == 409
+  })
+}

@@ -68,7 +68,8 @@ fn add_invoices(edit state: State, invoices: [NewInvoice], now: Moment) -> Impor
     path = "invoices[{index}]"
     invoice = new.checked(path, now)
     if state.invoices.get(new.number) is some(known) {
-      if known != invoice { fail number_taken("{path}.number") }
+      current_name = customers.current_name(state, new.number, known)
+      if not repeats(invoice, known, current_name) { fail number_taken("{path}.number") }
       imported.already_known += 1
     } else {
       state.invoices.insert(new.number, invoice)
@@ -77,6 +78,10 @@ fn add_invoices(edit state: State, invoices: [NewInvoice], now: Moment) -> Impor
   }
 
   imported
+}
+
+fn repeats(sent: Invoice, known: Invoice, current_name: Name) -> Bool {
+  sent == known or sent == Invoice { ..known, customer: current_name }
 }
 
 // `path` is the invoice's place in the request, for an error to name.
