@@ -1,6 +1,8 @@
+import json
 import server/scenarios { TestClient, anonymous, kill, start }
 import ./scenes {
-  hire, invoice_json, log_in, send_invoices, send_name, stage_empty, tea, with_server,
+  accept_run, apr, hire, invoice_json, jan, log_in, months, send_invoices, send_name, send_return,
+  stage, stage_empty, tea, with_server,
 }
 
 with scenarios
@@ -88,5 +90,86 @@ test "an invoice that's sent again may have its imported name or its current one
     _ = send_name(chief, "A", "Cafe Rosa")
     expect names_on(chief, "A") == ("Cafe Rosa", none)
     expect send_invoices(chief, [tea_for("Rosa AG", "A")]).status() == 409
+  })
+}
+
+// The kind, customer and total of each of the reply's `documents`.
+fn headings(reply: scenarios.Reply) -> List<Text> {
+  json.parse(reply.body).at("documents").items().map(document => {
+    "{document.at("kind").text()} {document.at("customer").text()} {document.at("total").json()}"
+  })
+}
+
+test "a run's documents have their invoices' current names" {
+  with_invoices(["A", "B"], chief => {
+    _ = send_name(chief, "A", "Rosa GmbH")
+    path = stage(chief, 7)
+    staged = headings(chief.get("{path}/documents"))
+    expect staged == ["credit_note Rosa GmbH -12.00", "credit_note Cafe Rosa -12.00"]
+
+    expect headings(accept_run(chief, path)) == staged
+    expect chief.get("/documents/CN-000001").text_at("customer") == "Rosa GmbH"
+    expect chief.get("/documents/CN-000002").text_at("customer") == "Cafe Rosa"
+    adjustments = chief.get("/adjustments")
+    expect adjustments.text_at("periods.0.period") == "2026-01"
+    expect adjustments.json_at("periods.0.open.tax") == "-24.00"
+  })
+}
+
+test "a name may be changed again, and the invoice's return still counts" {
+  with_invoices(["A"], chief => {
+    credit = send_return(chief, "A", "R1", 4, "2026-04-03")
+    expect credit.json_at("totals") == `[{"rate":19.00,"net":-40.00,"tax":-7.60}]`
+    returns = chief.get("/invoices/A").json_at("returns")
+    for name in ["Rosa GmbH", "Café Rosa & Söhne", "Café Rosa & Söhne"] {
+      expect send_name(chief, "A", name).status() == 200
+    }
+
+    expect names_on(chief, "A") == ("Café Rosa & Söhne", some("Cafe Rosa"))
+    expect chief.get("/invoices/A").json_at("returns") == returns
+
+    staged = chief.get("{stage(chief, 7)}/documents")
+    expect headings(staged) == ["credit_note Café Rosa & Söhne -7.20"]
+    expect months(staged, "documents.0.parts") == ["2026-01 {jan}", "2026-04 {apr}"]
+  })
+}
+
+test "an issued document keeps its name, and the next one has the new name" {
+  with_invoices(["A"], chief => {
+    first = accept_run(chief, stage(chief, 7))
+    _ = send_name(chief, "A", "Rosa GmbH")
+    second = accept_run(chief, stage(chief, 10))
+    _ = send_name(chief, "A", "Cafe Rosa")
+    third = accept_run(chief, stage(chief, 5))
+    _ = send_name(chief, "A", "Rosa AG")
+    expect headings(first) == ["credit_note Cafe Rosa -12.00"]
+    expect headings(second) == ["supplementary_invoice Rosa GmbH 3.00"]
+    expect headings(third) == ["credit_note Cafe Rosa -5.00"]
+
+    kill()
+    start([])
+    for at, accepted in [first, second, third] {
+      (issued, path) = (accepted.json_at("documents.0"), "/runs/{accepted.text_at("run.id")}")
+      expect chief.get("/documents/{accepted.text_at("documents.0.number")}").body == issued
+      expect chief.get("/invoices/A").json_at("corrections.{at}") == issued
+      expect chief.get("{path}/documents").json_at("documents.0") == issued
+      expect accept_run(chief, path).body == accepted.body
+    }
+  })
+}
+
+test "a staged run is accepted as it was staged, and has to be uploaded again to get a new name" {
+  is_uploaded_again = each(false, true)
+  with_invoices(["A"], chief => {
+    path = stage(chief, 7)
+    staged = chief.get("{path}/documents")
+    expect send_name(chief, "A", "Rosa GmbH").status() == 200
+    expect chief.get("{path}/documents").body == staged.body
+    if is_uploaded_again {
+      _ = chief.post("{path}/discard", "")
+      expect headings(accept_run(chief, stage(chief, 7))) == ["credit_note Rosa GmbH -12.00"]
+    } else {
+      expect headings(accept_run(chief, path)) == ["credit_note Cafe Rosa -12.00"]
+    }
   })
 }

@@ -73,7 +73,7 @@ fn document(state: State, key: (Text, Text), item: Item) -> Document? {
     kind: number.kind,
     run: run_id,
     reason: run.reason,
-    customer: invoice.customer,
+    customer: item.new_name else invoice.customer,
     invoice: invoice_number,
     invoice_date: invoice.date,
     period: item.period,

@@ -2,7 +2,7 @@
 import json { Json }
 import time { Date, YearMonth }
 import ./account { Correction }
-import ./invoice { Invoice }
+import ./invoice { Invoice, Name }
 import ./money { Totals }
 import ./parts { Part }
 
@@ -60,8 +60,9 @@ pub fn Serials.next(edit self, kind: Kind) -> Number {
   Number { kind, serial: last }
 }
 
-// What a run does to one invoice. It has no number if there's nothing to issue.
-pub data Item { correction: Correction, period: YearMonth, number: Number? }
+// What a run does to one invoice. It has no number if there's nothing to issue. It has its own copy
+// of the customer's new name, if there was one, so that a later name doesn't change its document.
+pub data Item { correction: Correction, period: YearMonth, number: Number?, new_name: Name? = none }
 
 pub fn Item.parts(self) -> List<Part> { @correction.all_parts(@period) }
 

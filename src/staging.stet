@@ -168,7 +168,8 @@ fn stage_invoice(
   }
 
   correction = correction_for(state, tariff, number, invoice) else return
-  var item = Item { correction, period: invoice.date.year_month(), number: none }
+  new_name = state.new_names.get(number)
+  var item = Item { correction, period: invoice.date.year_month(), number: none, new_name }
   if kind_for(item.correction.difference) is some(kind) { item.number = run.last.next(kind) }
   state.items.insert((id, number), item)
 }
