@@ -15,4 +15,10 @@ pub fn rename(edit state: State, number: Str, name: Name) {
   } else {
     state.new_names.put(number, name)
   }
+
+  // A run that's still calculating may have passed this invoice, but has shown no document yet.
+  if state.open_run is some(id) and state.run(id).status is :calculating(_) {
+    new_name = state.new_names.get(number)
+    _ = state.items.update((id, number), item => { item.new_name = new_name })
+  }
 }

@@ -1,8 +1,8 @@
 import json
-import server/scenarios { TestClient, anonymous, kill, start }
+import server/scenarios { TestClient, anonymous, kill, start, wait }
 import ./scenes {
-  accept_run, apr, hire, invoice_json, jan, log_in, months, send_invoices, send_name, send_return,
-  stage, stage_empty, tea, with_server,
+  accept_run, apr, calculated, hire, invoice_json, jan, log_in, months, send_invoices, send_name,
+  send_return, send_tariff, stage, stage_empty, tea, with_server,
 }
 
 with scenarios
@@ -171,5 +171,28 @@ test "a staged run is accepted as it was staged, and has to be uploaded again to
     } else {
       expect headings(accept_run(chief, path)) == ["credit_note Cafe Rosa -12.00"]
     }
+  })
+}
+
+// The long invoices keep the run calculating for several batches after the one that has A and B.
+test "a run that's still calculating gets a new name, even if it has passed the invoice" {
+  set_time_limit(2m)
+  with_invoices(["A", "B"], chief => {
+    cups = tea.replace("tea", "cups")
+    lines = List.filled(1_000, cups[..])
+    for at in 0..60 {
+      _ = send_invoices(chief, [invoice_json("C{at}", "2026-01-15", lines)])
+    }
+
+    _ = send_name(chief, "B", "Rosa AG")
+    started = send_tariff(chief, 7)
+    path = "/runs/{started.text_at("id")}"
+    while chief.get(path).int_at("credit_notes") < 2 { wait(1ms) }
+
+    _ = send_name(chief, "A", "Rosa GmbH")
+    _ = send_name(chief, "B", "Cafe Rosa")
+    expect chief.get(path).text_at("status") == "calculating"
+    expect headings(accept_run(chief, calculated(chief, started)))
+      == ["credit_note Rosa GmbH -12.00", "credit_note Cafe Rosa -12.00"]
   })
 }

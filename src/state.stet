@@ -122,7 +122,7 @@ pub State is saved_state.Stored {
     // A new table won't compile until it's listed here.
     State {
       invoices,
-      new_names: _,
+      new_names,
       returns,
       runs,
       tariffs,
@@ -156,14 +156,17 @@ pub State is saved_state.Stored {
       tx.keeps_rule("a run only moves forward, and an accepted one never changes", steps_allowed)
     proved require kept_steps_allowed
 
-    items_fixed = items.all_changes(before.items, ((id, _), old_item, new_item) => {
-      before.runs.get(id) is some(run)
-        and ((old_item is none and run.status is :calculating(_))
-          or (new_item is none and run.is_abandoned()))
+    items_fixed = items.all_changes(before.items, ((id, invoice), old_item, new_item) => {
+      before.runs.get(id) is some(run) and match (old_item, new_item) {
+        (none, _) => run.status is :calculating(_)
+        (some(previous), some(new)) => run.status is :calculating(_)
+          and new == Item { ..previous, new_name: new_names.get(invoice) }
+        (_, none) => run.is_abandoned()
+      }
     })
 
     kept_items_fixed = tx.keeps_rule(
-      "items are only added while calculating, and only removed once abandoned",
+      "items are only added or renamed while calculating, and only removed once abandoned",
       items_fixed,
     )
     proved require kept_items_fixed

@@ -130,6 +130,15 @@ test "items are only added while calculating, and only removed once abandoned" {
   expect not is_allowed(before, 1, state => state.items.put(("1", "A"), other))
 }
 
+test "an item is only renamed while calculating, and to its invoice's name" {
+  status = each(Status.calculating(""), Status.staged, Status.accepted(signature), Status.stale)
+  (name, date) = (each("Rosa GmbH", "Rosa AG"), each("2026-01-15", "2026-02-15"))
+  expect is_allowed(with_run(status), 1, state => {
+    state.new_names.put("A", "Rosa GmbH")
+    state.items.put(("1", "A"), Item { ..sample_item(date), new_name: name })
+  }) == (status is :calculating(_) and name == "Rosa GmbH" and date == "2026-01-15")
+}
+
 test "a run keeps the tariff that it started with while calculating" {
   var before = with_run(:calculating(""))
   before.tariffs.insert("1", Frozen.of(Tariff([], [])))
