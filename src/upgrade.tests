@@ -2,17 +2,21 @@
 // - A had 10 of tea in January, and 4 came back in April. Tea at 7% has been accepted.
 // - B had 10 cups in February and C had 10 in March, and 4 and 10 of them came back in April. Cups
 //   at 7% is staged.
+//
+// test/before_names was written by the last release that couldn't change a name. It only has A, for
+// Cafe Rosa, with 10 of tea in January.
 import server/scenarios { TestClient, kill, start }
 import ./main
-import ./scenes { accept_run, log_in, months, nothing, stage, stage_empty, standings }
+import ./scenes { accept_run, log_in, months, nothing, send_name, stage, stage_empty, standings }
 
 with scenarios
 
-const state_0: [u8] = embed "../test/before_parts/state.0"
-const state_1: [u8] = embed "../test/before_parts/state.1"
+const before_parts = embed "../test/before_parts/"
+const before_names = embed "../test/before_names/"
 
 // It has a chief of its own, since a scene can't check a real password hash.
-fn on_old_disk(autostart: Bool, scene: fn()) {
+fn on_old_disk(folder: [(Str, [u8])], autostart: Bool, scene: fn()) {
+  [("state.0", state_0), ("state.1", state_1)] = folder else panic("it has those two files")
   files: List<(Str, [u8])> = [("data/state.0", state_0), ("data/state.1", state_1)]
   settings = ["CHIEF_NAME=successor", "CHIEF_PASSWORD=successor password"]
   scenarios.run(main.main, autostart, settings, files, scene: scene)
@@ -20,7 +24,7 @@ fn on_old_disk(autostart: Bool, scene: fn()) {
 
 // The scene gets the path of the staged run.
 fn with_old_data(scene: fn(TestClient, Text)) {
-  on_old_disk(autostart: true, () => {
+  on_old_disk(before_parts, autostart: true, () => {
     chief = log_in("successor")
     scene(chief, "/runs/{chief.get("/runs").text_at("runs.0.id")}")
   })
@@ -67,10 +71,39 @@ test "a run that an older release staged is accepted as it was staged" {
 
 test "whatever fails during the first start, an older run is counted once" {
   set_time_limit(5m)
-  on_old_disk(autostart: false, () => {
+  on_old_disk(before_parts, autostart: false, () => {
     simulate(() => start([]))
     kill()
     start([])
     expect standings(log_in("successor")) == [("2026-01", nothing, whole)]
+  })
+}
+
+// What that release showed for A.
+const old_page: Text = `{"number":"A","customer":"Cafe Rosa","date":"2026-01-15",`
+  + `"lines":[{"product":"tea","quantity":10.000,"amount":100.00,"rate":19.00,`
+  + `"current_rate":19.00,"returned":0.000}],"discount":0.00,"freight":0.00,`
+  + `"totals":[{"rate":19.00,"net":100.00,"tax":19.00}],"returns":[],"corrections":[],`
+  + `"balance":[{"rate":19.00,"net":100.00,"tax":19.00}],"to_correct":[]}`
+
+test "an older invoice's page is as it was, and its name can be changed" {
+  on_old_disk(before_names, autostart: true, () => {
+    chief = log_in("successor")
+    expect chief.get("/invoices/A").body == old_page
+    expect send_name(chief, "A", "Rosa GmbH").status() == 200
+
+    page = chief.get("{stage(chief, 7)}/documents")
+    expect page.text_at("documents.0.kind") == "credit_note"
+    expect page.text_at("documents.0.customer") == "Rosa GmbH"
+    expect page.json_at("documents.0.total") == "-12.00"
+  })
+}
+
+test "the documents that an older release issued or staged keep their names" {
+  with_old_data((chief, staged) => {
+    paths: List<Text> = ["/documents/CN-000001", "{staged}/documents"]
+    before = paths.map(path => chief.get(path).body)
+    for number in ["A", "B"] { expect send_name(chief, number, "Rosa GmbH").status() == 200 }
+    expect paths.map(path => chief.get(path).body) == before
   })
 }
