@@ -1,4 +1,5 @@
 import json
+import tasks
 import server/scenarios { TestClient, anonymous, kill, start, wait }
 import ./scenes {
   accept_run, apr, calculated, hire, invoice_json, jan, log_in, months, send_invoices, send_name,
@@ -194,5 +195,22 @@ test "a run that's still calculating gets a new name, even if it has passed the 
     expect chief.get(path).text_at("status") == "calculating"
     expect headings(accept_run(chief, calculated(chief, started)))
       == ["credit_note Rosa GmbH -12.00", "credit_note Cafe Rosa -12.00"]
+  })
+}
+
+test "when two names, an import and an acceptance race, a name wins and the document stays" {
+  with_invoices(["A"], chief => {
+    path = stage(chief, 7)
+    replies = simulate(only: [], () => tasks.map_index(4, at => match at {
+      0 => accept_run(chief, path)
+      1 => send_name(chief, "A", "Rosa GmbH")
+      2 => send_name(chief, "A", "Rosa AG")
+      else => send_invoices(chief, [tea_for("Cafe Rosa", "A")])
+    }))
+
+    expect replies.all(reply => reply.status() == 200)
+    expect names_on(chief, "A") is ("Rosa GmbH" | "Rosa AG", some("Cafe Rosa"))
+    expect headings(replies[0]) == ["credit_note Cafe Rosa -12.00"]
+    expect chief.get("/documents/CN-000001").body == replies[0].json_at("documents.0")
   })
 }

@@ -4,8 +4,8 @@ import json
 import random { Rng }
 import server/scenarios { TestClient, kill, start }
 import ./scenes {
-  accept_run, at_current_rates, calculated, invoice_json, log_in, send_invoices, stage_empty,
-  with_server,
+  accept_run, at_current_rates, calculated, invoice_json, log_in, send_invoices, send_name,
+  stage_empty, with_server,
 }
 
 type Product = tea | cups | books
@@ -88,6 +88,10 @@ type Periods = Map<Text, Sums>
 
 data CameBack { month: Text, at: Int, quantity: Int }
 
+const imported_name = "Café Rosa"
+
+fn any_name(edit rng: Rng) -> Text { [imported_name, "Rosa GmbH", "Rosa AG"][rng.below(3)] }
+
 // `paper` adds up what the server has sent. The rest is the model's own. `astray` is how far
 // printed returns have taken the invoice from the proper one, and `staged` has the open run's rates
 // for it. `reported` has the invoice, its returns and its parts.
@@ -101,6 +105,8 @@ data Known {
   staged: List<Int>? = none,
   came_back: List<CameBack> = [],
   reported: Periods = Map(),
+  name: Text = imported_name,
+  staged_name: Text = imported_name,
 }
 
 fn Known.net(self, at: Int) -> Int {
@@ -275,22 +281,38 @@ data World {
   declarations: List<Text> = [],
 }
 
-fn World.sell(edit self, sale: Sale) {
+fn sale_json(sale: Sale, number: Str) -> Text {
   lines = sale.lines.map(line => {
     head = `{"product":"` + line.product.name + `","quantity":` + "{line.quantity}"
     head + `,"amount":` + decimal(line.cents) + `,"rate":` + decimal(line.rate.hundredths) + "}"
   })
 
-  number = "{@invoices.size}"
   rest = `,"discount":` + decimal(sale.discount) + `,"freight":` + decimal(sale.freight)
-  body = invoice_json(number, "2026-0{sale.month}-01", lines.map(line => line[..]), rest)
-  expect send_invoices(@chief, [body]).status() == 200
+  invoice_json(number, "2026-0{sale.month}-01", lines.map(line => line[..]), rest)
+}
+
+fn World.sell(edit self, sale: Sale) {
+  number = "{@invoices.size}"
+  expect send_invoices(@chief, [sale_json(sale, number)]).status() == 200
 
   rates = sale.lines.map(line => line.rate.hundredths)
   var known = Known { sale, rates, returned: List.filled(rates.size, 0) }
   add_totals(edit known.paper, json.parse(@chief.get("/invoices/{number}").body).at("totals"))
   known.reported["2026-0{sale.month}"] = known.paper
   @invoices.push(known)
+}
+
+fn World.rename(edit self, edit rng: Rng) {
+  (number, name) = (rng.below(@invoices.size), any_name(edit rng))
+  expect send_name(@chief, "{number}", name).status() == 200
+  @invoices[number].name = name
+}
+
+fn World.send_again(self, edit rng: Rng) {
+  (number, name) = (rng.below(@invoices.size), any_name(edit rng))
+  known = @invoices[number]
+  reply = send_invoices(@chief, [sale_json(known.sale, "{number}").replace(imported_name, name)])
+  expect reply.status() == if name == imported_name or name == known.name { 200 } else { 409 }
 }
 
 // What a return says about the rate that it credited.
@@ -375,7 +397,11 @@ fn World.upload(self, upload: Upload) -> Text {
 fn World.stage(edit self, upload: Upload) {
   if @staged is some((path, _)) { _ = @chief.post("{path}/discard", "") }
   @staged = (@upload(upload), upload)
-  for edit known in @invoices { known.staged = known.corrected_rates(upload) }
+  for edit known in @invoices {
+    known.staged = known.corrected_rates(upload)
+    known.staged_name = known.name
+  }
+
   @unmatched = Product.all
     .filter(product => upload.products.any(((listed, _)) => listed == product))
     .filter(product => not @invoices.any(known => known.sale.is_matched_by(upload, product)))
@@ -427,6 +453,7 @@ fn World.file_documents(edit self, acceptance: json.Node) {
     index = document.at("invoice").text().to_int() else panic("it's an index")
     edit known = @invoices[index]
     expect document.at("period").text() == "2026-0{known.sale.month}"
+    expect document.at("customer").text() == known.staged_name
     expect periods_in(document.at("parts")) == parts[index]
     known.check_lines(document.at("lines"))
     owed_before = known.paper.values().sum()
@@ -531,6 +558,8 @@ test "every invoice's documents add up to what the model says" (seed: u64) with 
       }
 
       if rng.below(4) == 0 { world.declare(edit rng) }
+      if rng.below(3) == 0 { world.rename(edit rng) }
+      if rng.below(4) == 0 { world.send_again(edit rng) }
       for known in world.invoices { expect minus(known.paper, known.proper()) == known.astray }
     }
 
@@ -540,6 +569,9 @@ test "every invoice's documents add up to what the model says" (seed: u64) with 
       add_totals(edit balance, shown.at("balance"))
       expect balance == known.paper
       known.check_to_correct(shown.root())
+      expect shown.at("customer").text() == known.name
+      expect shown.at("imported_customer").opt_text()
+        == if known.name == imported_name { none } else { some(imported_name) }
     }
 
     // Whatever has happened, one empty run leaves nothing to correct.

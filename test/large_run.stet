@@ -36,7 +36,7 @@ data Run is Json {
 }
 
 data Acceptance is Json { run: Run }
-data Document is Json { invoice: Text, total: Euros }
+data Document is Json { invoice: Text, customer: Text, total: Euros }
 
 data Sum is Json { totals: json.RawJson, tax: Euros }
 data Standing is Json { declared: Sum, open: Sum }
@@ -77,6 +77,11 @@ fn invoice(number: Str, line_count: Int) -> Invoice {
 fn import_invoices(api: web.Client, invoices: List<Invoice>) {
   imported = api.post_json<Imported>("/invoices", json.object().put("invoices", invoices).finish())
   check(imported.added == invoices.size, "every invoice is added")
+}
+
+fn rename(api: web.Client, number: Str, name: Str) {
+  body = json.object().put("customer", name).finish()
+  _ = api.request("/invoices/{number}/customer", web.Request { method: "PUT", body: :json(body) })
 }
 
 fn upload(api: web.Client) -> Text {
@@ -130,6 +135,8 @@ fn main() {
   _ = api.post("/invoices/longest/returns", :json(json.encode(halves)))
 
   id = upload(api)
+  longest_name = "é".repeat(200)
+  rename(api, "longest", longest_name)
   _ = tasks.sleep(100ms)
   _ = exec.stop(server, :kill, 0s)
   server = start()
@@ -161,8 +168,12 @@ fn main() {
   )
   check(parts.sum(part => part.tax) == -900_600, "it equals its parts")
 
+  rename(api, "longest", "Rosa AG")
   last = api.get_json<Document>("/documents/CN-{count.zero_pad(6)}")
-  check(last == Document { invoice: "longest", total: -600 }, "the last document is kept")
+  check(
+    last == Document { invoice: "longest", customer: longest_name, total: -600 },
+    "the last document is kept",
+  )
   check(final_status(api, upload(api)) == "nothing_to_correct", "a second run creates nothing")
   check(exec.stop(server, :term, 30s) is :exited(0), "the server stops cleanly")
 }
