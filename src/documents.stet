@@ -62,6 +62,11 @@ spec fn shows(document: Document, item: Item) -> Bool {
 fn document(state: State, key: (Text, Text), item: Item) -> Document? {
   claim if result is some(document) { shows(document, item) } else { item.number is none }
 
+  // Its name doesn't depend on the one that the invoice has now.
+  claim if result is some(document) and state.invoices.row(key.1) is some(imported) {
+    document.customer == (item.new_name else imported.customer)
+  }
+
   number = try item.number
   (run_id, invoice_number) = key
   run = state.run(run_id)

@@ -3,13 +3,20 @@ part of state
 
 // `State.rules` has this proved of every change.
 pub spec fn is_sound_change(before: State, after: State) -> Bool {
-  if before.is_valid() { after.is_valid() and settles_what_it_corrects(before, after) }
+  if before.is_valid() {
+    after.is_valid()
+      and settles_what_it_corrects(before, after)
+      and stages_current_names(before, after)
+  }
 }
 
 pub proof fn new_state_is_valid() { claim State {}.is_valid() }
 
 pub spec fn State.is_valid(self) -> Bool {
-  @has_one_open_run() and @has_sound_items() and @has_sound_numbers()
+  @has_one_open_run()
+    and @has_sound_items()
+    and @has_sound_numbers()
+    and stages_current_names(self, self)
 }
 
 // Whenever a correction is issued, it becomes its invoice's latest, and the invoice's documents
@@ -25,6 +32,16 @@ spec fn settles_what_it_corrects(before: State, after: State) -> Bool {
         )
         and after.papers(key.1, invoice).are_settled()
         and after.papers(key.1, invoice).are_right_each_month()
+    }
+  }
+}
+
+// A run's items have their invoices' current names while it's calculating, and as it's staged.
+spec fn stages_current_names(before: State, after: State) -> Bool {
+  every key: (Text, Text) {
+    if before.runs.row(key.0)?.status is some(:calculating(_))
+        and after.items.row(key) is some(item) {
+      item.new_name == after.new_names.row(key.1)
     }
   }
 }

@@ -58,6 +58,9 @@ fn import_invoices(caller: SignedIn<Text>, request: Request, batch: Batch) -> Re
 fn add_invoices(edit state: State, invoices: [NewInvoice], now: Moment) -> Imported {
   claim if succeeds { is_sound_change(old state, state) }
 
+  // No invoice's name changes, since `State.rules` keeps the imported ones.
+  claim identical(state.new_names, old state.new_names)
+
   var imported = Imported {}
   for index, new in invoices {
     invariant every number: Text {

@@ -127,6 +127,7 @@ fn lines_to_read(state: State, number: Str, invoice: Invoice) -> Int {
 // The only rows that are new are the run's items, and each puts its invoice right.
 spec fn only_stages(before: State, after: State, id: Str) -> Bool {
   identical(after.invoices, before.invoices)
+    and identical(after.new_names, before.new_names)
     and identical(after.returns, before.returns)
     and identical(after.runs, before.runs)
     and after.issued == before.issued
@@ -137,6 +138,7 @@ spec fn only_stages(before: State, after: State, id: Str) -> Bool {
           and after.items.row(key) is some(item)
           and before.invoices.row(key.1) is some(invoice)
           and item.is_labeled_for(invoice)
+          and item.new_name == before.new_names.row(key.1)
           and before.papers(key.1, invoice).are_put_right_by(item.correction)
           and before.papers(key.1, invoice).are_split_by(item.correction))
     }

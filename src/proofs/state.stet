@@ -154,6 +154,13 @@ pub proof fn other_runs_keep_numbers(before: Items, after: Items, edited: Text) 
   }
 }
 
+pub proof fn runs_keep_numbers(before: Items, after: Items) {
+  require every key: (Text, Text) { after.row(key)?.number == before.row(key)?.number }
+  claim every id: Text, first: Serials, last: Serials {
+    if has_its_numbers(before, id, first, last) { has_its_numbers(after, id, first, last) }
+  }
+}
+
 pub proof fn new_run_has_its_numbers(items: Items, id: Text, first: Serials) {
   require every key: (Text, Text) { key.0 != id or items.row(key) is none }
   claim has_its_numbers(items, id, first, first)
