@@ -14,13 +14,15 @@ import ./return_routes { ReturnView, return_view }
 import ./state { State, database, is_sound_change }
 
 pub fn add_routes(edit router: http.Router<Text>) {
-  // Its corrections' parts may have as many rows as all of its returns together.
-  router.with(http.Options { cpu: 2s }, group => group.read("GET /invoices/:number*", show_invoice))
+  // An invoice's corrections' parts may have as many rows as all of its returns together.
+  router.with(http.Options { cpu: 2s }, group => {
+    group.read("GET /invoices/:number*", show_invoice)
+    group.write("PUT /invoices/:number*/customer", rename_customer)
+  })
+
   router.with(http.Options { max_body: 2_000_000 }, group => {
     group.write("POST /invoices", import_invoices)
   })
-
-  router.write("PUT /invoices/:number*/customer", rename_customer)
 }
 
 // An invoice is shown, and its returns are recorded, under a path that has its number.
