@@ -18,7 +18,8 @@ memory: 300,000 invoices of ten lines, all corrected, took 700 MB, and their run
 Each route for adjustments and declarations then answered within 10 ms.
 
 Take a backup before you upgrade from a release without declarations. The first start adds up the
-runs that were already accepted, and the older release can't open the data after that.
+runs that were already accepted, and the older release can't open the data after that. Nor can a
+release that couldn't change names open data that has a changed one.
 
 In another terminal:
 
@@ -59,6 +60,7 @@ fault.
 |-|-|
 | `POST /invoices` | Imports a batch, all or nothing. A line's `amount` is for its whole quantity. `discount`, `freight` and `totals` are optional |
 | `GET /invoices/:number` | Shows an invoice, its returns, its corrections, their `balance` and what's left `to_correct`. Write a slash in a number as %2F |
+| `PUT /invoices/:number/customer` | Changes the name of that invoice's `customer`, and replies with `number` and `customer` |
 | `POST /invoices/:number/returns` | Records a return, and replies with its credit and what's left `to_correct`. Lines count from 1. It may have `totals` or `at_current_rates`, but not both |
 | `POST /runs` | Starts a run from an upload. Each entry applies `from` its date until the next for that product or class. With both lists empty, it's an empty run |
 | `GET /runs`, `GET /runs/:id` | Lists the runs, or shows one with its summary, `periods`, and its `unmatched` products |
@@ -76,6 +78,16 @@ fault.
 
 `totals` is what the billing system printed, as in `[{"rate": 19, "net": 100, "tax": 19.01}]`. Send
 it if that system may round differently, so that a correction is exact against the real document.
+
+**Put a customer's name right before you stage a run.** The new name is on the invoice's page at
+once, and on every document that's staged from then on. An issued document keeps its name. So does a
+staged one, so discard its run and upload it again if it should have the new name. While the name
+differs from the imported one, the page also has `imported_customer`. An invoice that's sent again
+is `already_known` with either of those names, and that never changes its name.
+
+```sh
+api /invoices/2026-001/customer -X PUT --json '{"customer": "Rosa GmbH"}'
+```
 
 **A return has to say which rate it credited** if any of its lines has a `current_rate` that differs
 from its `rate`. Send its `totals`, or `"at_current_rates": true` if the credit note was at the
@@ -164,6 +176,8 @@ The other rules have these limits:
   sales, or a run would add tax to them.
 - **It only knows its own corrections.** One that was written by hand elsewhere can't be imported,
   and neither can a later change of price.
+- **A document that was issued with the wrong name can't be replaced.** A new name only reaches the
+  invoice's later documents.
 - **A run needs no second person.** The chief accountant may accept one that they uploaded.
 
 ## What's proved, and what isn't
@@ -190,8 +204,9 @@ out a panic, which saves nothing.
 - Only the chief accountant accepts a run, only a staged one, and just as it was staged.
 - One run is open at a time, and it keeps its tariff while it's calculated. Recording a return
   leaves no run open that has a correction for that invoice.
+- When a run becomes staged, each of its corrections has the name that its invoice has then.
 
-The first four of those and the sixth, and that one run is open, are proved of data that
+The first four of those, the sixth and the last, and that one run is open, are proved of data that
 starts empty and is only changed by this code. The server doesn't check the data that it starts
 with.
 
@@ -225,6 +240,11 @@ with.
   as they were sent.
 - An invoice is only imported if its totals have our total net, use only its lines' rates, and are
   within 3 cents a line of ours, at each rate and in all.
+- Changing a name succeeds exactly if the invoice is known, and the invoice then has that name. It
+  changes nothing else but that name in a run that has no result yet, and so no amount, rate or
+  number, nor anything that a correction is worked out from. Sending the same name changes nothing.
+- Importing invoices changes the name of none that's already known.
+- A document shows the name that its correction was staged with.
 - A split has at most one part for a month, in order, none for nothing and none before the invoice.
 - A document shows its correction's amounts, parts and lines, and a run's summary is the sum of its
   parts for each month, at each rate. Accepting a run saves the summary that it's given, as open.
@@ -244,7 +264,8 @@ saves the unmatched ones at its end, that accepting a run is given that run's ow
 an older release's runs at the first start, which periods are listed and in what order, listing a
 period's parts, reading a period's name, that each route passes on its request and replies with what
 those functions return, a document's product names, date and printed number, finding documents by
-number or by page, repeated requests, signing in, and the JSON. Random histories, with printed
-returns at any rate and declarations, are compared with an independent model. Other tests cover
-races, crashes, power cuts, a full disk and an older release's data, and a script takes the built
-server through a run of 300,000 invoices and its declaration.
+number or by page, repeated requests, which names a repeated invoice may have, the names on an
+invoice's page, signing in, and the JSON. Random histories, with printed returns at any rate, new
+names and declarations, are compared with an independent model. Other tests cover races, crashes,
+power cuts, a full disk and older releases' data, and a script takes the built server through a run
+of 300,000 invoices and its declaration.
