@@ -182,90 +182,106 @@ The other rules have these limits:
 
 ## What's proved, and what isn't
 The proofs trust the store and Stet's libraries. They're about calls that finish, so they don't rule
-out a panic, which saves nothing.
+out a panic, which saves nothing. They're also about what's stored: that a request is read and saved
+as it was sent, and that the reply shows what's stored, is mostly only tested.
 
-**Proved for every route and background job:**
-- When a run is accepted, each invoice that it corrects then adds up, with all of its stored returns
-  and corrections, to steps 2 and 3 above, to the cent, at each rate.
-- With parts in place of its corrections, it then also adds up at every month's end from its own on,
-  with just the returns that are dated by then.
+### Proved of every route and background job
+On any data:
+- No stored invoice, return, accepted run, issued correction or declaration is edited or removed. A
+  customer's new name is kept beside the invoice.
+- An invoice's returns never come to more of a line than was sold.
+- Only a chief accountant accepts a run, only a staged one, and just as it was staged.
+- A run keeps its upload while it's calculated. Recording a return ends the open run if that has a
+  correction for the invoice.
+- A run's sum for a month is only saved once the run is accepted, and never changes. It starts open,
+  and can only go into one declaration, for a period that has its month, as that's recorded.
+- Only a chief accountant declares.
+
+On data that started empty, and that only this release has changed. These aren't proved of data that
+was upgraded from an older release, and the server doesn't check the data that it starts with:
+- When a run is accepted, each invoice that it corrects adds up, with all of its returns and
+  corrections, to steps 2 and 3 above at its new rates, to the cent, at each rate.
+- That invoice also adds up at every month's end from its own on, counting just the returns and the
+  parts up to then.
 - A correction's parts add up to its amounts at each rate, and so to nothing if it has no document.
 - A correction lists just the lines whose rates change, without the goods that had come back by
   then.
-- An invoice's stored returns never come to more of a line than was sold.
-- The issued documents have each number of their series exactly once, from 1 to the last. A
-  correction has a number exactly if its amounts aren't all 0, is a credit note exactly if it lowers
-  the price with tax, and has its invoice's month as its `period`.
-- No stored invoice, return, accepted run or issued correction is edited or removed, and nor is a
-  declaration.
-- A run's sum for a month is only saved once the run is accepted, and never changes. It starts open,
-  and can only go into one declaration, for a period that has its month, as that's recorded.
-- Only the chief accountant declares.
-- Only the chief accountant accepts a run, only a staged one, and just as it was staged.
-- One run is open at a time, and it keeps its tariff while it's calculated. Recording a return
-  leaves no run open that has a correction for that invoice.
+- The issued documents have each number of their series exactly once, from 1 to the last.
+- A correction has a number exactly if its amounts aren't all 0, is a credit note exactly if it
+  lowers the price with tax, and has its invoice's month as its `period`.
 - When a run becomes staged, each of its corrections has the name that its invoice has then.
+- One run is open at a time.
 
-The first four of those, the sixth and the last, and that one run is open, are proved of data that
-starts empty and is only changed by this code. The server doesn't check the data that it starts
-with.
-
-**Proved of the functions that the routes and the job call:**
+### Proved of the functions that the routes and the job call
+**Invoices and names**
 - Each line's share of the discount and of the freight is less than a cent from its exact
   proportion, and the shares add up.
-- An upload's entries are refused exactly if they have a tie, too many dates or a class without a
-  rate. Otherwise a line gets the rate that its product's class has on the invoice's date, or keeps
-  the one it has.
-- Each batch of a run starts where the last one ended, and passes over no invoice with a line at the
-  wrong rate, nor one that it covers and that has something `to_correct`. An empty run covers every
-  invoice, and changes no rate. A correction that changes no rate is for just what's `to_correct`.
-- An invoice that adds up at the uploaded rates gets nothing, so a repeat doesn't correct it again.
-  One that's out by more than the rounding above, or by even a cent if it was corrected before, is
-  put right by any run that covers it.
-- `to_correct` is empty exactly if the invoice's documents add up, or differ only by that rounding.
-  Otherwise it's just what they lack.
-- Looking at an invoice matches just those of its products that the upload classifies on or before
-  its date. The count is of the tariff's products that the run hasn't matched, and the list has the
-  first 100 of them, once each and in order.
-- A staged run can be accepted, and goods can be booked as returned exactly when the customer still
-  has them.
+- The totals that an import gives an invoice have our total net, use only its lines' rates, and are
+  within 3 cents a line of ours, at each rate and in all. That they're the printed totals, and that
+  a good invoice is accepted and saved, is only tested.
+- Any known invoice can be given a new name. That changes the name on that invoice, and on its
+  correction in a run that's still calculating, and nothing else. So it changes no amount, rate or
+  number, and gives a run nothing to correct. Sending the same name changes nothing.
+- Importing invoices changes the name of none that's already known.
+
+**Returns**
+- A return is refused for its goods exactly if the customer doesn't still have them.
 - A return without `totals` is only saved if it has `at_current_rates`, or each of its lines is at
   the rate that its invoice charged.
-- If an invoice's stored documents add up, they still do after a return whose credit the service
-  calculates. While they add up, its credits never exceed its charges at any rate. They cancel
-  exactly once all the goods are back, if there was no freight.
-- A return's printed totals are accepted exactly if they charge nothing, and their net is the goods'
-  worth and their tax that of their own rates, to within 3 cents for each line of the invoice that
-  it names, however many entries name it. For the tax, that's at each rate and in all. They're saved
-  as they were sent.
-- An invoice is only imported if its totals have our total net, use only its lines' rates, and are
-  within 3 cents a line of ours, at each rate and in all.
-- Changing a name succeeds exactly if the invoice is known, and the invoice then has that name. It
-  changes nothing else but that name in a run that has no result yet, and so no amount, rate or
-  number, nor anything that a correction is worked out from. Sending the same name changes nothing.
-- Importing invoices changes the name of none that's already known.
-- A document shows the name that its correction was staged with.
-- A split has at most one part for a month, in order, none for nothing and none before the invoice.
-- A document shows its correction's amounts, parts and lines, and a run's summary is the sum of its
-  parts for each month, at each rate. Accepting a run saves the summary that it's given, as open.
-- A period's `declared` and `open` are the totals of the saved sums of its months. A new declaration
-  is recorded exactly if its totals are the open ones and come to something. It then takes in all of
-  the period's open sums, and no others.
+- A return's printed totals are accepted exactly if they charge nothing, their net is the goods'
+  worth, and their tax fits the rates that they name, which may be any. They may be out by 3 cents
+  for each line of the invoice that the return names. They're saved as they were sent.
+- If an invoice's documents add up, they still do after a return whose credit the service
+  calculates.
+- While they add up, the customer has never got back more than they were charged, at any rate. If
+  all the goods are back and there was no freight, the balance is 0.
+- `to_correct` is empty exactly if the invoice's documents add up, or are only out by the rounding
+  that's allowed under "Where the rules stop". Otherwise it's just what they lack.
 
-**Checked as the server runs:** every rule in `State.rules` but the last, on every change. They
-include that one run is open at a time, that an accepted run's range of numbers follows on from the
-last one's, and that a declaration equals the sums that bear its reference. Each upload also checks
-that its run's id sorts last, since corrections are booked in that order.
+**Runs**
+- Well-formed classifications and rates are refused exactly if a product or a class has two entries
+  for one date, or too many dates, or a class lacks a rate. Otherwise a line gets the rate that its
+  product's class has on the invoice's date, or keeps its own if the upload gives it no class then.
+- A run goes through the invoices in batches, and skips none that was imported before it started. It
+  stages a correction for each that has a line at another rate than the upload's, and for each that
+  it covers and that has something `to_correct`. That it gets to its last batch is only tested.
+- Any other invoice gets nothing, so a repeat doesn't correct an invoice again.
+- An empty run covers every invoice, and changes no rate. A correction that changes no rate is for
+  just what's `to_correct`.
+- A product is matched by an invoice exactly if that has it, and is dated on or after the product's
+  earliest `from`. Of the products that the run checks, `unmatched_count` counts those with no
+  match, and `unmatched` has the first 100, in order. That it checks every uploaded product against
+  every invoice, and saves the result, is only tested.
+- A staged run can be accepted.
 
-**Only tested:** which lines get the spare cents, that an invoice's number fits in a path, trimming
-the spaces around a product, that a run goes on to its last batch, and so that an empty run leaves
-nothing `to_correct` anywhere, that a run matches products on every invoice that it looks at and
-saves the unmatched ones at its end, that accepting a run is given that run's own summary, adding up
-an older release's runs at the first start, which periods are listed and in what order, listing a
-period's parts, reading a period's name, that each route passes on its request and replies with what
-those functions return, a document's product names, date and printed number, finding documents by
-number or by page, repeated requests, which names a repeated invoice may have, the names on an
-invoice's page, signing in, and the JSON. Random histories, with printed returns at any rate, new
-names and declarations, are compared with an independent model. Other tests cover races, crashes,
-power cuts, a full disk and older releases' data, and a script takes the built server through a run
-of 300,000 invoices and its declaration.
+**Documents and tax periods**
+- A document shows its correction's amounts, parts and lines, and the name that it was staged with.
+- A correction has at most one part for a month, in order. None is for nothing, or is before the
+  invoice's month.
+- A run's `periods` is the sum of its parts for each month, at each rate. That the same sums are
+  saved as open when it's accepted is only tested.
+- A period's `declared` and `open` add up the saved sums of its months.
+- A new declaration is recorded exactly if its totals are the open ones and come to something. It
+  then takes in all of the period's open sums, and no others.
+
+### Checked as the server runs
+Every change has to pass each rule in `State.rules` but the last. They include that one run is open
+at a time, that an accepted run's numbers follow on from the last one's, and that a declaration
+equals the sums that went into it. Each upload also checks that its run's id sorts last, since
+corrections are booked in that order.
+
+### Only tested
+Besides what's named above:
+- **Requests:** signing in, who counts as a chief, the JSON, repeated requests, and which names a
+  repeated invoice may have. That an invoice's number fits in a path, trimming the spaces around a
+  product, and reading a period's name and a declaration's rows.
+- **Calculating:** which lines get the spare cents. That a return is saved with its date, and needs
+  `totals` if that's before its invoice's latest correction. That an empty run leaves nothing
+  `to_correct` anywhere. Adding up an older release's runs at the first start.
+- **Replies:** the names on an invoice's page, and a document's product names, date and printed
+  number. Finding documents by number or by page, which periods are listed and in what order, and
+  listing a period's parts.
+
+Random histories, with printed returns at any rate, new names and declarations, are compared with an
+independent model. Other tests cover races, crashes, power cuts, a full disk and older releases'
+data, and a script takes the built server through a run of 300,000 invoices and its declaration.
