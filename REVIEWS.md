@@ -55,3 +55,57 @@ most come first. A is 10 of tea for 100.00 at 19%, dated 2026-01-15, for "Cafe R
 10. **"Rounding" can be 30 euros.** An invoice of 1,000 lines of 10.00 at 19% is imported with a
     printed tax of 1,930.00, where 1,900.00 is right. It has nothing `to_correct`, and tea at 19% is
     `nothing_to_correct`.
+
+## 2027-01-07, at 86c3ab9
+**No bug was found.** This review looked where the one above didn't, and adds gaps 11 to 20.
+
+### What was tried, on the built server
+- Eight callers at once for 90 s, with returns, uploads, discards, acceptances, declarations and 16
+  kills. After a last run, all 5,000 invoices added up, the 155,505 documents had each number once,
+  and each of the 466 declarations equalled its parts.
+- Three older releases, built from the history, each killed halfway through a run of 100,000
+  invoices that this release then finished. Going back a release after a change of name.
+- Accepting a run of 3,000,000 invoices while eight callers read it (0.9 s, and 6.6 GB in all). An
+  upload of 120,000 products against 200,000 invoices, with a kill. Paging through documents of
+  1,000 lines, and past 200,000 corrections that have none.
+- Memory that fills up during a run, a data folder that's replaced while in use (writes get 503),
+  and restoring a copy of it.
+- Changing a password, logging out, wrong passwords, look-alike account names, the chief's settings
+  on a restart, one idempotency key across callers and runs, and misspelt fields.
+
+### Gaps for the owner to decide
+Each was seen, and the ones that could hurt most come first. A is as above.
+
+11. **Freight that's imported as a line, as README.md advises, takes a share of the discount.** Give
+    A a discount of 10.00 on its tea, and a line of 20.00 for freight at 19%. Tea at 7% stages
+    -11.00 on a net of 91.67, with no warning, where the tea's real 90.00 gives -10.80. A return of
+    all the tea, printed as -90.00 and -17.10, gets 400.
+12. **A return that was credited for less or more than the goods' worth can't be recorded as
+    printed.** With A corrected to 7%, send a return of 4 dated 2026-02-01, less a 10% handling fee:
+    -36.00 and -6.84. It gets 400 with those totals, with none, and with `at_current_rates`. So the
+    tax on it stays credited twice, unless someone makes up totals. Rounding a unit price is enough
+    for a 400: of 1,000 pieces for 100.00 less 3.00, 400 can't come back at 0.10 each.
+13. **An invisible character in a number makes a second document.** Import A, and again with a
+    no-break space after its number, and again with a byte order mark before it. Tea at 7% stages
+    three credit notes for the one sale. Returns `R1` and `R1` with a no-break space are both
+    credited. NOTES.md says that numbers are matched exactly, and neither copy can be removed.
+14. **Restoring a backup uses document numbers again.** Copy the data, issue CN-000001 for A, and
+    restore the copy. The next run issues CN-000001 for another invoice. Nothing can move a series
+    on, and README.md advises a backup without saying so.
+15. **A class's new rate doesn't reach the products that an earlier upload put in it.** Accept tea
+    and coffee in one class at 7%, and then tea alone in that class at 5%. Coffee stays at 7%, with
+    nothing `to_correct`. NOTES.md says that an upload stands alone, but no route shows an earlier
+    one. Nor can the chief or an auditor see the upload behind a run.
+16. **A busy billing system can keep a run from being accepted.** One return on any of its invoices
+    ends the whole run. In the race above, 99 of 375 runs went stale, though each was to be accepted
+    as soon as it was staged. A chief who takes a day over a large run needs returns held back.
+17. **A full return can give back more than README.md's "few cents" too much.** An invoice has 100
+    lines of 0.13 at 19%, and a printed tax of 2.00, rounded by line. A full return without totals
+    credits 2.47. The balance stays at -0.47, and an empty run finds nothing.
+18. **Upgrading during a run splits only some of it by month.** Stop 2d1354d while it's calculating,
+    and start this release. Of one run's 100,001 documents, 57,000 had no `parts`, so April had
+    206.40 to declare where 480.00 is right. Discard an open run before upgrading.
+19. **A mistyped year hides an invoice from a run.** A dated 0026-01-15 is imported, and tea at 7%
+    passes over it. `unmatched` is empty if any other invoice has tea.
+20. **An accountant who forgets their password, or is disabled by mistake, needs a new name.** No
+    route resets or enables an account, and adding the name again gets 409 `taken`.
