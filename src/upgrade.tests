@@ -5,14 +5,22 @@
 //
 // test/before_names was written by the last release that couldn't change a name. It only has A, for
 // Cafe Rosa, with 10 of tea in January.
+//
+// test/before_checks was written by the last release that took any date, and invisible characters
+// in numbers and names. It has `unchecked_invoices`. On the first, 4 of the tea came back in
+// February, and C's name has been changed to a zero-width space.
 import server/scenarios { TestClient, kill, start }
 import ./main
-import ./scenes { accept_run, log_in, months, nothing, send_name, stage, stage_empty, standings }
+import ./scenes {
+  invoice_json, send_invoices, send_return, tea, accept_run, log_in, months, nothing, send_name,
+  stage, stage_empty, standings,
+}
 
 with scenarios
 
 const before_parts = embed "../test/before_parts/"
 const before_names = embed "../test/before_names/"
+const before_checks = embed "../test/before_checks/"
 
 // It has a chief of its own, since a scene can't check a real password hash.
 fn on_old_disk(folder: [(Str, [u8])], autostart: Bool, scene: fn()) {
@@ -105,5 +113,68 @@ test "the documents that an older release issued or staged keep their names" {
     before = paths.map(path => chief.get(path).body)
     for number in ["A", "B"] { expect send_name(chief, number, "Rosa GmbH").status() == 200 }
     expect paths.map(path => chief.get(path).body) == before
+  })
+}
+
+// The first one's number, as a path has it.
+const odd_number = "A%C2%A0"
+
+fn unchecked_invoices() -> List<Text> {
+  delivery = `{"product":"delivery","quantity":1,"amount":20,"rate":19}`
+  [
+    invoice_json(`A\u00a0`, "2026-01-15", [tea.replace("tea", `tea\u200b`)])
+      .replace("Café Rosa", " "),
+    invoice_json("B", "0026-01-15", [tea]).replace("Café", "Cafe"),
+    invoice_json("C", "2026-01-15", [tea.replace("tea", "cups"), delivery], `,"discount":10`)
+      .replace("Café", "Cafe"),
+  ]
+}
+
+// What that release showed for the first.
+const odd_page: Text = `{"number":"A`
+  + "\u{a0}"
+  + `","customer":" ","date":"2026-01-15",`
+  + `"lines":[{"product":"tea`
+  + "\u{200b}"
+  + `","quantity":10.000,"amount":100.00,"rate":19.00,`
+  + `"current_rate":19.00,"returned":4.000}],"discount":0.00,"freight":0.00,`
+  + `"totals":[{"rate":19.00,"net":100.00,"tax":19.00}],"returns":[{"number":"R1`
+  + "\u{a0}"
+  + `","date":"2026-02-01","lines":[{"line":1,"quantity":4.000}],`
+  + `"totals":[{"rate":19.00,"net":-40.00,"tax":-7.60}]}],"corrections":[],`
+  + `"balance":[{"rate":19.00,"net":60.00,"tax":11.40}],"to_correct":[]}`
+
+test "an older invoice or return with an odd number, name or date is shown, and known again" {
+  on_old_disk(before_checks, autostart: true, () => {
+    chief = log_in("successor")
+    batch = unchecked_invoices()
+    expect send_invoices(chief, batch).body == `{"added":0,"already_known":3}`
+    expect send_invoices(chief, [batch[2].replace("Cafe Rosa", `\u200b`)]).status() == 200
+    expect send_return(chief, odd_number, `R1\u00a0`, 4, "2026-02-01").status() == 200
+
+    for sent in batch {
+      expect send_invoices(chief, [sent.replace("100", "101")]).status() == 409
+    }
+
+    expect send_return(chief, odd_number, `R1\u00a0`, 5, "2026-02-01").status() == 409
+
+    expect chief.get("/invoices/{odd_number}").body == odd_page
+    expect chief.get("/invoices/B").body == old_page.replace(`"A"`, `"B"`).replace("2026", "0026")
+  })
+}
+
+test "an older invoice with an odd number or date can have a return and a new name" {
+  on_old_disk(before_checks, autostart: true, () => {
+    chief = log_in("successor")
+    for number in [odd_number, "B"] {
+      expect send_return(chief, number, "R2", 1, "2026-02-02").status() == 201
+      expect send_name(chief, number, "Rosa GmbH").status() == 200
+    }
+  })
+}
+
+test "all of an older invoice's lines share its discount" {
+  on_old_disk(before_checks, autostart: true, () => {
+    expect send_return(log_in("successor"), "C", "R1", 10).json_at("totals.0.net") == "-91.67"
   })
 }
