@@ -145,3 +145,19 @@ test "rounding is allowed once for the whole invoice, and only at its own rates"
     }
   })
 }
+
+test "an invisible character in a number doesn't make a second invoice" {
+  with_server(() => {
+    chief = log_in("chief")
+    expect try_number(chief, "A")
+    for number in ["A\u{a0}", "\u{feff}A", "A\u{a0}1", "A\u{ad}1"] {
+      expect not try_number(chief, number)
+    }
+
+    batch = ["B", `A\u00a0`].map(number => invoice_json(number, "2026-01-15", [tea]))
+    refused = send_invoices(chief, batch)
+    expect refused.status() == 400 and refused.text_at("field") == "invoices[1].number"
+    expect chief.get("/invoices/B").status() == 404
+    for number in ["A 1", "Ä-1"] { expect try_number(chief, number) }
+  })
+}

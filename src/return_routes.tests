@@ -31,6 +31,19 @@ test "a return that's sent again is credited once" {
   })
 }
 
+test "an invisible character in a number doesn't make a second return" {
+  with_invoice(chief => {
+    expect send_return(chief, "A", "R1", 4, "2026-02-01").status() == 201
+    for number in [`R1\u00a0`, `R\u200b1`, `R\t1`] {
+      refused = send_return(chief, "A", number, 4, "2026-02-01")
+      expect refused.status() == 400 and refused.text_at("field") == "number"
+    }
+
+    expect chief.get("/invoices/A").json_at("balance") == `[{"rate":19.00,"net":60.00,"tax":11.40}]`
+    expect send_return(chief, "A", "Rück 2", 1).status() == 201
+  })
+}
+
 test "when two people return the same goods at once, only one is credited" {
   with_invoice(chief => {
     statuses = simulate(only: [], () => {
