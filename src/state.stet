@@ -13,6 +13,7 @@ import ./money { Totals }
 import ./papers { Papers }
 import ./run { Item, Kind, Number, Run, Serials }
 import ./tariff { Tariff }
+import ./visible
 
 pub data RunIndexes { work_due: store.Due }
 
@@ -141,6 +142,15 @@ pub State is saved_state.Stored {
     returns_fixed = returns.all_old_rows(before.returns, _ => false)
     kept_returns_fixed = tx.keeps_rule("a return is never edited or removed", returns_fixed)
     proved require kept_returns_fixed
+
+    // Older releases stored such numbers, so the tables' types can't rule them out.
+    numbers_visible = invoices.all_changes(
+      before.invoices,
+      (number, _, _) => visible.hides_nothing(number),
+    ) and returns.all_changes(before.returns, (key, _, _) => visible.hides_nothing(key.1))
+    kept_numbers_visible =
+      tx.keeps_rule("a new invoice's or return's number hides no character", numbers_visible)
+    proved require kept_numbers_visible
 
     returns_fit = returns.all_changes(before.returns, ((number, _), _, credit) => {
       credit is not some(new) or after.was_sold(number, new.lines)

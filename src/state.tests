@@ -42,6 +42,18 @@ test "a return is never edited or removed" {
   expect not is_allowed(before, 1, state => state.returns.remove(("A", "R1")))
 }
 
+test "a new invoice's or return's number hides no character" {
+  invoice = sample_invoice([sold("tea", 10, 100, 19)])
+  var before = State {}
+  before.invoices.insert("A\u{a0}", invoice)
+  for (number, is_good) in [("B 1", true), ("B ", false), ("B\u{200b}1", false)] {
+    expect is_allowed(before, 1, state => state.invoices.insert(number, invoice)) == is_good
+    expect is_good == is_allowed(before, 1, state => {
+      state.returns.insert(("A\u{a0}", number), sample_return("2026-02-01"))
+    })
+  }
+}
+
 fn return_of(line: Int, quantity: Quantity) -> Return {
   Return { ..sample_return("2026-02-01"), lines: [Returned { line, quantity }] }
 }

@@ -1,0 +1,13 @@
+// Characters that nobody can see, and that make two texts differ though they look the same.
+import unicode
+
+pub fn is_invisible(c: Char) -> Bool {
+  c.is_space() or unicode.category(c) is :control or unicode.is_default_ignorable(c)
+}
+
+// Whether its only invisible characters are plain spaces inside it.
+pub fn hides_nothing(text: Str) -> Bool {
+  not text.starts_with(" ")
+    and not text.ends_with(" ")
+    and text.chars.all(c => c == ' ' or not is_invisible(c))
+}
