@@ -29,6 +29,9 @@
 12. Changing a customer's name changes no amount, rate or document number, and gives a run nothing
     to correct.
 13. Importing an invoice again never changes its name.
+14. No new invoice or return is stored with an invisible character in its number, other than a plain
+    space inside it. An invisible character is white space of any kind, a control character, or one
+    that Unicode calls default ignorable.
 
 ## Other rules
 - A document bears the name that its invoice had when its run became `staged`. Changing a name
@@ -67,8 +70,8 @@
   invoice and refused in an upload.
 - A run that was started before unmatched products were recorded never shows them, even if it
   finished afterward. Nor does a staged run once it's discarded or stale.
-- An invoice's number can't have a control character, or a part that's just `.` or `..`, where parts
-  end at `/`, `\` or `;`. No URL could name that invoice.
+- A new invoice's number can't have a part that's just `.` or `..`, where parts end at `/`, `\` or
+  `;`. No URL could name that invoice.
 - An invoice that's imported after a run has started may be left for the next run.
 - If a change of rate makes no difference, as when all the goods are back, no document is issued.
   Accepting the run still saves the new rate.
@@ -88,9 +91,9 @@
   even with `at_current_rates`. If they're at the old rate, the next run that covers the invoice
   takes back the tax that was credited twice.
 - An invoice or a return that's sent again changes nothing, and a different one under the same
-  number gets 409. A return's number only has to be unique within its invoice. The reply to a
-  repeated return has today's `to_correct`. `at_current_rates` is ignored on a repeat, even beside
-  `totals`.
+  number gets 409. Both hold even if it breaks a rule that's only for new ones. A return's number
+  only has to be unique within its invoice. The reply to a repeated return has today's `to_correct`.
+  `at_current_rates` is ignored on a repeat, even beside `totals`.
 - Nothing may be dated in the future, and a return can't be dated before its invoice.
 - Any accountant may discard any open run. Accepting a run again shows the same documents.
 - Sizes: 1,000 invoices or 2 MB in a batch; 1,000 lines, 1,000 returns and 1,000,000,000 euros of

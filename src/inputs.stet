@@ -34,6 +34,10 @@ pub fn invalid(field: Str, take reason: error.Sentence) -> error.Error {
   error.with_field(error.bad_request(reason), field)
 }
 
+pub fn hidden_character(field: Str) -> error.Error {
+  invalid(field, "can't have an invisible character, other than a plain space inside it")
+}
+
 pub fn number_taken(field: Str) -> error.Error {
   error.with_field(error.conflict("belongs to a different document", code: "number_taken"), field)
 }

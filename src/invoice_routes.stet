@@ -6,12 +6,13 @@ import server/http { Request, Response, SignedIn }
 import server/verbs { Verbs }
 import ./customers
 import ./documents { Document }
-import ./inputs { StatedTotals, invalid, is_future, number_taken }
+import ./inputs { StatedTotals, hidden_character, invalid, is_future, number_taken }
 import ./invoice { Code, Invoice, Lines, Name, Units }
 import ./money { Price, Rate, RateTotal }
 import ./pricing { is_near_proper }
 import ./return_routes { ReturnView, return_view }
 import ./state { State, database, is_sound_change }
+import ./visible
 
 pub fn add_routes(edit router: http.Router<Text>) {
   // An invoice's corrections' parts may have as many rows as all of its returns together.
@@ -25,19 +26,8 @@ pub fn add_routes(edit router: http.Router<Text>) {
   })
 }
 
-// An invoice is shown, and its returns are recorded, under a path that has its number.
-type InvoiceNumber = Code
-  where fits_in_path(it), "can't have a control character, or a part that's just . or .."
-
-const path_separators = ascii_set(`/\;`)
-
-fn fits_in_path(number: Str) -> Bool {
-  number.bytes.all(byte => byte >= ' ' and byte != 0x7f)
-    and number.split_in(path_separators).all(part => part != "." and part != "..")
-}
-
 data NewInvoice is Json {
-  number: InvoiceNumber,
+  number: Code,
   customer: Name,
   date: Date,
   lines: Lines,
@@ -77,6 +67,7 @@ fn add_invoices(edit state: State, invoices: [NewInvoice], now: Moment) -> Impor
       if not repeats(invoice, known, current_name) { fail number_taken("{path}.number") }
       imported.already_known += 1
     } else {
+      new.check_as_new(path)
       state.invoices.insert(new.number, invoice)
       imported.added += 1
     }
@@ -87,6 +78,18 @@ fn add_invoices(edit state: State, invoices: [NewInvoice], now: Moment) -> Impor
 
 fn repeats(sent: Invoice, known: Invoice, current_name: Name) -> Bool {
   sent == known or sent == Invoice { ..known, customer: current_name }
+}
+
+const path_separators = ascii_set(`/\;`)
+
+// A repeat is spared these checks, since an older release may have stored it without them.
+fn NewInvoice.check_as_new(self, path: Str) {
+  if not visible.hides_nothing(@number) { fail hidden_character("{path}.number") }
+
+  // An invoice is shown, and its returns are recorded, under a URL that has its number.
+  if @number.split_in(path_separators).any(part => part == "." or part == "..") {
+    fail invalid("{path}.number", "can't have a part that's just . or ..")
+  }
 }
 
 // `path` is the invoice's place in the request, for an error to name.

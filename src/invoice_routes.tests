@@ -1,5 +1,6 @@
 import json
 import server/scenarios { TestClient, anonymous, kill, start }
+import ./samples { sample_invoice, sold }
 import ./scenes { invoice_json, log_in, send_invoices, send_return, tea, with_server }
 
 with scenarios
@@ -160,4 +161,12 @@ test "an invisible character in a number doesn't make a second invoice" {
     expect chief.get("/invoices/B").status() == 404
     for number in ["A 1", "Ä-1"] { expect try_number(chief, number) }
   })
+}
+
+test "a stored invoice is known again, even if no path can name it" {
+  sent = json.decode<NewInvoice>(invoice_json(each(`A\t1`, ".."), "2026-01-15", [tea]))
+  var state = State {}
+  state.invoices.insert(sent.number, sample_invoice([sold("tea", 10, 100, 19)]))
+  now = Moment.from_seconds(1_800_000_000)
+  expect add_invoices(edit state, [sent], now) == Imported { already_known: 1 }
 }

@@ -7,7 +7,7 @@ import server/http { Request, Response, SignedIn }
 import server/saved_state { Tx }
 import server/verbs { Verbs }
 import ./account { Account, BadReturn, BadTotals, Stated, can_come_back, could_be_printed }
-import ./inputs { StatedTotals, invalid, is_future, number_taken }
+import ./inputs { StatedTotals, hidden_character, invalid, is_future, number_taken }
 import ./invoice { Code, Invoice, Return, Returned, ReturnedLines }
 import ./money { RateTotal }
 import ./papers { calculated_return_settles, return_fits }
@@ -16,6 +16,7 @@ import ./state {
   State, corrections_stay, database, is_sound_change, issued_numbers_stay, other_papers_stay,
   return_is_added,
 }
+import ./visible
 
 const max_returns_per_invoice = 1_000
 
@@ -62,6 +63,7 @@ fn record_return(
       return http.json_of(200, recorded(state, key, invoice, known))
     }
 
+    if not visible.hides_nothing(new.number) { fail hidden_character("number") }
     if new.date < invoice.date { fail invalid("date", "is before the invoice's") }
     if is_future(new.date, tx.now) { fail invalid("date", "is in the future") }
     if state.returns.count_under(number.text) >= max_returns_per_invoice {
