@@ -62,6 +62,23 @@ test "a bad name, a stranger and an unknown invoice are refused" {
   })
 }
 
+test "a name needs a character that can be seen" {
+  with_invoices(["A"], chief => {
+    for name in [`" "`, `"\u0000"`, `"\u00a0\u200b"`] {
+      imported = send_invoices(chief, [tea_for("?", "B").replace(`"?"`, name)])
+      expect imported.status() == 400 and imported.text_at("field") == "invoices[0].customer"
+
+      renamed = chief.put("/invoices/A/customer", `{"customer":` + name + "}")
+      expect renamed.status() == 400 and renamed.text_at("field") == "customer"
+    }
+
+    expect names_on(chief, "A") == ("Cafe Rosa", none)
+    for name in ["Café\u{a0}Rosa", " Rosa\u{200b}"] {
+      expect send_name(chief, "A", name).status() == 200 and names_on(chief, "A").0 == name
+    }
+  })
+}
+
 test "a number with slashes names just its own invoice" {
   with_invoices(["26/7", "26/7/customer"], chief => {
     expect send_name(chief, "26%2F7", "Rosa GmbH").text_at("number") == "26/7"
