@@ -143,7 +143,7 @@ pub State is saved_state.Stored {
     kept_returns_fixed = tx.keeps_rule("a return is never edited or removed", returns_fixed)
     proved require kept_returns_fixed
 
-    // Older releases stored such numbers, so the tables' types can't rule them out.
+    // Older releases stored such numbers and names, so the tables' types can't rule them out.
     numbers_visible = invoices.all_changes(
       before.invoices,
       (number, _, _) => visible.hides_nothing(number),
@@ -151,6 +151,17 @@ pub State is saved_state.Stored {
     kept_numbers_visible =
       tx.keeps_rule("a new invoice's or return's number hides no character", numbers_visible)
     proved require kept_numbers_visible
+
+    names_visible = invoices.all_changes(before.invoices, (_, _, row) => {
+      row is not some(invoice) or visible.shows_something(invoice.customer)
+    })
+      and new_names.all_changes(before.new_names, (number, _, new_name) => {
+        (new_name else invoices.get(number)?.customer) is some(name)
+          and visible.shows_something(name)
+      })
+
+    kept_names_visible = tx.keeps_rule("an invoice is never given a blank name", names_visible)
+    proved require kept_names_visible
 
     returns_fit = returns.all_changes(before.returns, ((number, _), _, credit) => {
       credit is not some(new) or after.was_sold(number, new.lines)

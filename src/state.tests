@@ -54,6 +54,17 @@ test "a new invoice's or return's number hides no character" {
   }
 }
 
+test "an invoice is never given a blank name" {
+  blank = Invoice { ..sample_invoice([sold("tea", 10, 100, 19)]), customer: " " }
+  var before = with_invoice()
+  before.invoices.insert("B", blank)
+  before.new_names.put("B", "Rosa AG")
+  expect is_allowed(before, 0, state => state.new_names.put("B", "Rosa GmbH"))
+  expect not is_allowed(before, 1, state => state.invoices.insert("C", blank))
+  expect not is_allowed(before, 1, state => state.new_names.put("A", "\u{200b}"))
+  expect not is_allowed(before, 1, state => state.new_names.remove("B"))
+}
+
 fn return_of(line: Int, quantity: Quantity) -> Return {
   Return { ..sample_return("2026-02-01"), lines: [Returned { line, quantity }] }
 }

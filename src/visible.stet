@@ -11,3 +11,5 @@ pub fn hides_nothing(text: Str) -> Bool {
     and not text.ends_with(" ")
     and text.chars.all(c => c == ' ' or not is_invisible(c))
 }
+
+pub fn shows_something(text: Str) -> Bool { text.chars.any(c => not is_invisible(c)) }

@@ -11,3 +11,9 @@ test "a text may only hide a plain space, and only inside it" {
     expect not hides_nothing("{c}") and not hides_nothing("{c}A") and not hides_nothing("A{c}")
   }
 }
+
+test "one character that can be seen is enough, and no number of others is" {
+  for c in invisible_chars() {
+    expect shows_something("{c}é{c}") and not shows_something("{c} {c}")
+  }
+}
