@@ -36,6 +36,8 @@
 ## Other rules
 - A document bears the name that its invoice had when its run became `staged`. Changing a name
   doesn't make a run stale.
+- A customer's name needs a character that isn't invisible, on a new invoice and in any change of
+  name, even one back to the imported name. It's kept just as it was sent.
 - A document's `period` is its invoice's month. Its parts are in that month and its returns'.
 - A correction that was staged before corrections were split has one part, in its invoice's month,
   or none if it has no document. Its document shows no `parts`.

@@ -90,6 +90,12 @@ fn NewInvoice.check_as_new(self, path: Str) {
   if @number.split_in(path_separators).any(part => part == "." or part == "..") {
     fail invalid("{path}.number", "can't have a part that's just . or ..")
   }
+
+  check_name("{path}.customer", @customer)
+}
+
+fn check_name(field: Str, name: Name) {
+  if not visible.shows_something(name) { fail invalid(field, "needs a visible character") }
 }
 
 // `path` is the invoice's place in the request, for an error to name.
@@ -153,6 +159,7 @@ fn rename_customer(
   new: NewName,
 ) -> Response {
   database.write(request, caller, (state, _) => {
+    check_name("customer", new.customer)
     customers.rename(edit state, number.text, new.customer)
     http.json_of(200, Renamed { number: number.text, customer: new.customer })
   })

@@ -167,8 +167,10 @@ test "an older invoice with an odd number or date can have a return and a new na
   on_old_disk(before_checks, autostart: true, () => {
     chief = log_in("successor")
     for number in [odd_number, "B"] {
+      expect send_name(chief, number, " ").status() == 400
       expect send_return(chief, number, "R2", 1, "2026-02-02").status() == 201
       expect send_name(chief, number, "Rosa GmbH").status() == 200
+      expect send_name(chief, number, " ").status() == 400
     }
   })
 }
