@@ -1,7 +1,9 @@
 import json
 import server/scenarios { TestClient, anonymous, kill, start }
 import ./samples { sample_invoice, sold }
-import ./scenes { invoice_json, log_in, send_invoices, send_return, tea, with_server }
+import ./scenes {
+  calculated, send_tariff, invoice_json, log_in, send_invoices, send_return, tea, with_server,
+}
 
 with scenarios
 
@@ -45,6 +47,22 @@ test "an impossible invoice is refused, and the reply names the field" {
       refused = send_invoices(chief, [body])
       expect refused.status() == 400 and refused.text_at("field") == "invoices[0].{field}"
     }
+  })
+}
+
+test "an invoice can't be dated before the euro, though an upload can" {
+  with_server(() => {
+    chief = log_in("chief")
+    for date in ["0026-01-15", "1998-12-31"] {
+      refused = send_invoices(chief, [invoice_json("A", date, [tea])])
+      expect refused.status() == 400 and refused.text_at("field") == "invoices[0].date"
+    }
+
+    expect send_invoices(chief, [invoice_json("A", "1999-01-01", [tea])]).int_at("added") == 1
+    page = chief.get("{calculated(chief, send_tariff(chief, 7, "1970-01-01"))}/documents")
+    expect page.text_at("documents.0.kind") == "credit_note"
+    expect page.json_at("documents.0.total") == "-12.00"
+    expect page.text_at("documents.0.period") == "1999-01"
   })
 }
 

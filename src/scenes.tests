@@ -46,10 +46,10 @@ pub fn send_return(
   client.post("/invoices/{invoice}/returns", "{head}{quantity}" + "}]" + rest + "}")
 }
 
-// Uploads a tariff that puts tea at this rate from the start of 2026.
-pub fn send_tariff(client: TestClient, rate: Int) -> Reply {
-  classifications = `[{"product":"tea","class":"food","from":"2026-01-01"}]`
-  rates = `[{"class":"food","from":"2020-01-01","rate":` + "{rate}}]"
+// Uploads a tariff that puts tea at this rate.
+pub fn send_tariff(client: TestClient, rate: Int, from: Str = "2026-01-01") -> Reply {
+  classifications = `[{"product":"tea","class":"food","from":"` + from + `"}]`
+  rates = `[{"class":"food","from":"1970-01-01","rate":` + "{rate}}]"
   head = `{"reason":"Tea is food","classifications":`
   client.post("/runs", head + classifications + `,"rates":` + rates + "}")
 }
