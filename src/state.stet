@@ -143,7 +143,8 @@ pub State is saved_state.Stored {
     kept_returns_fixed = tx.keeps_rule("a return is never edited or removed", returns_fixed)
     proved require kept_returns_fixed
 
-    // Older releases stored such numbers and names, so the tables' types can't rule them out.
+    // Older releases stored such numbers, names and dates, so the tables' types can't rule them
+    // out.
     numbers_visible = invoices.all_changes(
       before.invoices,
       (number, _, _) => visible.hides_nothing(number),
@@ -162,6 +163,13 @@ pub State is saved_state.Stored {
 
     kept_names_visible = tx.keeps_rule("an invoice is never given a blank name", names_visible)
     proved require kept_names_visible
+
+    dates_possible = invoices.all_changes(before.invoices, (_, _, row) => {
+      row is not some(invoice) or invoice.date.year >= 1999
+    })
+
+    kept_dates_possible = tx.keeps_rule("no new invoice is older than the euro", dates_possible)
+    proved require kept_dates_possible
 
     returns_fit = returns.all_changes(before.returns, ((number, _), _, credit) => {
       credit is not some(new) or after.was_sold(number, new.lines)

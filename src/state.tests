@@ -65,6 +65,13 @@ test "an invoice is never given a blank name" {
   expect not is_allowed(before, 1, state => state.new_names.remove("B"))
 }
 
+test "no new invoice is older than the euro" {
+  for (date, is_good) in [("1999-01-01", true), ("1998-12-31", false), ("0000-01-01", false)] {
+    invoice = Invoice { ..sample_invoice([sold("tea", 10, 100, 19)]), date: day(date) }
+    expect is_allowed(State {}, 1, state => state.invoices.insert("A", invoice)) == is_good
+  }
+}
+
 fn return_of(line: Int, quantity: Quantity) -> Return {
   Return { ..sample_return("2026-02-01"), lines: [Returned { line, quantity }] }
 }
