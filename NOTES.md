@@ -96,7 +96,8 @@
   number gets 409. Both hold even if it breaks a rule that's only for new ones. A return's number
   only has to be unique within its invoice. The reply to a repeated return has today's `to_correct`.
   `at_current_rates` is ignored on a repeat, even beside `totals`.
-- Nothing may be dated in the future, and a return can't be dated before its invoice.
+- Nothing may be dated in the future, and a return can't be dated before its invoice. A new invoice
+  can't be dated before 1999-01-01, though an upload's entries can.
 - Any accountant may discard any open run. Accepting a run again shows the same documents.
 - Sizes: 1,000 invoices or 2 MB in a batch; 1,000 lines, 1,000 returns and 1,000,000,000 euros of
   goods on an invoice; 8 MB in an upload, and 100 dates for one product or class. Amounts and rates

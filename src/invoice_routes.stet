@@ -80,6 +80,7 @@ fn repeats(sent: Invoice, known: Invoice, current_name: Name) -> Bool {
   sent == known or sent == Invoice { ..known, customer: current_name }
 }
 
+const first_day_of_euro = Date { year: 1999, month: 1, day: 1 }
 const path_separators = ascii_set(`/\;`)
 
 // A repeat is spared these checks, since an older release may have stored it without them.
@@ -92,6 +93,9 @@ fn NewInvoice.check_as_new(self, path: Str) {
   }
 
   check_name("{path}.customer", @customer)
+  if @date < first_day_of_euro {
+    fail invalid("{path}.date", "is before 1999-01-01, when the euro began")
+  }
 }
 
 fn check_name(field: Str, name: Name) {
