@@ -91,6 +91,32 @@ test "a space that a spreadsheet left on a product doesn't hide it from a run" {
   })
 }
 
+test "an invisible character on a product doesn't hide it from a run, though its case does" {
+  with_server(() => {
+    chief = log_in("chief")
+    for (number, product) in [
+      ("A", "tea"),
+      ("B", `tea\u200b\u00a0`),
+      ("C", `\ufefftea`),
+      ("D", "Tea"),
+    ] {
+      sale = invoice_json(number, "2026-01-15", [tea.replace("tea", product)])
+      expect send_invoices(chief, [sale]).status() == 200
+    }
+
+    path = stage(chief, 7)
+    expect unmatched(chief.get(path)) == "0 []"
+    staged = json.parse(chief.get("{path}/documents").body).at("documents").items().map(row => {
+      "{row.at("invoice").text()} {row.at("kind").text()} {row.at("total").json()}"
+    })
+
+    expect staged == ["A credit_note -12.00", "B credit_note -12.00", "C credit_note -12.00"]
+
+    refused = classify(chief, [classified("\u{feff}tea")])
+    expect refused.status() == 400 and refused.text_at("field") == "classifications[0].product"
+  })
+}
+
 test "a discarded run leaves nothing behind" {
   with_server(() => {
     chief = log_in("chief")

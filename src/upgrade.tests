@@ -163,7 +163,7 @@ test "an older invoice or return with an odd number, name or date is shown, and 
   })
 }
 
-test "an older invoice with an odd number or date can have a return and a new name" {
+test "an older invoice with an odd number or date can be returned, renamed and corrected" {
   on_old_disk(before_checks, autostart: true, () => {
     chief = log_in("successor")
     for number in [odd_number, "B"] {
@@ -172,6 +172,11 @@ test "an older invoice with an odd number or date can have a return and a new na
       expect send_name(chief, number, "Rosa GmbH").status() == 200
       expect send_name(chief, number, " ").status() == 400
     }
+
+    page = accept_run(chief, stage(chief, 7))
+    expect page.int_at("documents.size") == 1 and page.text_at("documents.0.kind") == "credit_note"
+    expect page.text_at("documents.0.customer") == "Rosa GmbH"
+    expect page.json_at("documents.0.total") == "-6.00"
   })
 }
 
