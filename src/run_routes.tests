@@ -1,5 +1,6 @@
 import json
 import server/scenarios { Reply, TestClient, becomes_true, kill, start, stored_rows }
+import ./samples { invisible_chars }
 import ./scenes {
   calculated, invoice_json, log_in, send_invoices, send_return, send_tariff, stage, stage_empty,
   tea, with_server,
@@ -115,6 +116,30 @@ test "an invisible character on a product doesn't hide it from a run, though its
     refused = classify(chief, [classified("\u{feff}tea")])
     expect refused.status() == 400 and refused.text_at("field") == "classifications[0].product"
   })
+}
+
+test "every invisible character around an invoice's product is ignored, and none inside it" {
+  set_time_limit(2m)
+  with_server(() => {
+    chief = log_in("chief")
+    chars = invisible_chars()
+    for at, chunk in chars.chunks(250).list() {
+      products = chunk.flat_map(c => ["{c}tea", "tea{c}", "{c} \u{200b}tea\u{a0}{c}", "t{c}ea"])
+      lines = products.map(product => tea.replace(`"tea"`, json.quote(product)))
+      sale = invoice_json("{at}", "2026-01-15", lines.map(line => line[..]))
+      expect send_invoices(chief, [sale]).status() == 200
+    }
+
+    expect chief.get(stage(chief, 7)).json_at("periods.0.tax") == "{-12 * 3 * chars.size}.00"
+  })
+}
+
+test "an upload's product may have an invisible character inside it, but none at either end" {
+  for c in invisible_chars() {
+    for (product, is_good) in [("{c}tea", false), ("tea{c}", false), ("t{c}ea", true)] {
+      expect (json.try_decode<Classification>(classified(product)) is not none) == is_good
+    }
+  }
 }
 
 test "a discarded run leaves nothing behind" {
