@@ -67,9 +67,10 @@
   held to the cent, and a return that's dated before it needs `totals`.
 - An upload stands alone. It needs a rate for each class from the first day that a product is in it,
   and two entries for one product or class can't have the same date.
-- Products, classes, numbers and references are matched exactly, including case, and can't have a
-  plain space at either end. Other spaces around a product, such as no-break ones, are ignored on an
-  invoice and refused in an upload.
+- Products, classes, numbers and references are matched exactly, including case. The last three
+  can't have a plain space at either end. Invisible characters around a product, including plain
+  spaces, are ignored on an invoice and refused in an upload. So no upload can classify a product
+  that has nothing else.
 - A run that was started before unmatched products were recorded never shows them, even if it
   finished afterward. Nor does a staged run once it's discarded or stale.
 - A new invoice's number can't have a part that's just `.` or `..`, where parts end at `/`, `\` or

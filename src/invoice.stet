@@ -1,14 +1,18 @@
 // Invoices and returns, as the billing system issued them. All prices are before tax.
 import json { Json }
 import time { Date }
-import unicode
 import ./money { Price, Rate, Totals }
+import ./visible
 
 // An invoice's number, or the name of a product or a tax class. This `trim` only knows ASCII.
 pub type Code = Text where 1 <= it.size <= 64 and it == it.trim()
 
-// A product in an upload. A space of any kind at either end would make it silently match no line.
-pub type Product = Code where it == unicode.trim(it), "can't have a space at either end"
+// A product in an upload. Anything invisible at either end would make it silently match no line.
+pub type Product = Code
+  where it == visible.trim(it), "can't have an invisible character at either end"
+
+// A product on an invoice, with whatever the billing system left around it.
+pub type BilledProduct = Text where 1 <= it.size <= 64
 
 pub type Name = Text where 1 <= it.size <= 400
 
@@ -17,11 +21,11 @@ pub type Units = Decimal(3)
 pub type Quantity = Units where 0 < it <= 1_000_000_000
 
 // `amount` is the price of the whole quantity, and `rate` is the rate that was charged.
-pub data Line { product: Code, quantity: Quantity, amount: Price, rate: Rate }
+pub data Line { product: BilledProduct, quantity: Quantity, amount: Price, rate: Rate }
 pub Line is Json
 
 // What an upload calls the line's product.
-pub fn Line.code(self) -> Text { unicode.trim(@product) }
+pub fn Line.code(self) -> Text { visible.trim(@product) }
 
 pub type Lines = List<Line> where 1 <= it.size <= 1_000, "must have 1 to 1,000 lines"
 

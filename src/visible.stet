@@ -13,3 +13,5 @@ pub fn hides_nothing(text: Str) -> Bool {
 }
 
 pub fn shows_something(text: Str) -> Bool { text.chars.any(c => not is_invisible(c)) }
+
+pub fn trim(text: Str) -> Str { unicode.trim_where(text, is_invisible) }
