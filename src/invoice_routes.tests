@@ -1,8 +1,9 @@
 import json
 import server/scenarios { TestClient, anonymous, kill, start }
-import ./samples { sample_invoice, sold }
+import ./samples { sample_invoice, shown, sold }
 import ./scenes {
-  calculated, send_tariff, invoice_json, log_in, send_invoices, send_return, tea, with_server,
+  calculated, invoice_json, log_in, send_invoices, send_return, send_tariff, stage, tea,
+  with_server,
 }
 
 with scenarios
@@ -187,4 +188,95 @@ test "a stored invoice is known again, even if no path can name it" {
   state.invoices.insert(sent.number, sample_invoice([sold("tea", 10, 100, 19)]))
   now = Moment.from_seconds(1_800_000_000)
   expect add_invoices(edit state, [sent], now) == Imported { already_known: 1 }
+}
+
+const delivery = `{"product":"delivery","quantity":1,"amount":20,"rate":19}`
+
+fn with_no_discount(line: Str, value: Bool = true) -> Text {
+  line.replace("}", `,"no_discount":` + "{value}}")
+}
+
+fn tea_less_ten(number: Str, second_line: Str) -> Text {
+  invoice_json(number, "2026-01-15", [tea, second_line], `,"discount":10`)
+}
+
+// The invoice, the totals and the total of each document of a run that puts tea at 7%.
+fn staged_for_tea(client: TestClient) -> List<Text> {
+  page = client.get("{stage(client, 7)}/documents")
+  json.parse(page.body).at("documents").items().map(document => {
+    totals = inputs.totals_of(document.at("totals").decode<StatedTotals>())
+    "{document.at("invoice").text()} {shown(totals)} = {document.at("total").json()}"
+  })
+}
+
+test "a line with no_discount leaves the discount to the goods, in a return and in a correction" {
+  with_server(() => {
+    chief = log_in("chief")
+    exempt = with_no_discount(delivery)
+    for (number, line) in [("A", exempt[..]), ("B", delivery), ("C", exempt[..])] {
+      expect send_invoices(chief, [tea_less_ten(number, line)]).status() == 200
+      expect chief.get("/invoices/{number}").json_at("totals")
+        == `[{"rate":19.00,"net":110.00,"tax":20.90}]`
+    }
+
+    printed = `,"totals":[{"rate":19,"net":-90,"tax":-17.10}]`
+    credit = send_return(chief, "C", "R1", 10, "2026-02-01", printed)
+    expect credit.status() == 201 and credit.json_at("to_correct") == "[]"
+    expect staged_for_tea(chief) == [
+      "A 7%: 90.00 6.30; 19%: -90.00 -17.10 = -10.80",
+      "B 7%: 91.67 6.42; 19%: -91.67 -17.42 = -11.00",
+    ]
+  })
+}
+
+test "no_discount is shown only where it's true, and false is the same as leaving it out" {
+  with_server(() => {
+    chief = log_in("chief")
+    batch = [tea_less_ten("A", with_no_discount(delivery)), tea_less_ten("B", delivery)]
+    expect send_invoices(chief, batch).status() == 200
+
+    kill()
+    start([])
+    page = chief.get("/invoices/A")
+    expect page.json_at("lines.1.no_discount") == "true" and page.body.count("no_discount") == 1
+    expect not chief.get("/invoices/B").contains("no_discount")
+
+    expect send_invoices(chief, batch).int_at("already_known") == 2
+    expect send_invoices(chief, [tea_less_ten("A", delivery)]).text_at("error") == "number_taken"
+    spelled_out = tea_less_ten("B", with_no_discount(delivery, false))
+    expect send_invoices(chief, [spelled_out]).int_at("already_known") == 1
+  })
+}
+
+test "a line with no_discount shares the freight, and the discount has to fit in the others" {
+  with_server(() => {
+    chief = log_in("chief")
+    cups = `{"product":"cups","quantity":4,"amount":200,"rate":19}`
+    mixed = "{tea},{cups},{with_no_discount(delivery.replace("20", "50"))}"
+    only_exempt = with_no_discount(tea)
+    for (number, lines, rest, totals) in [
+      ("A", mixed, `,"discount":10,"freight":7`, `347.00,"tax":65.93`),
+      ("B", mixed, `,"discount":300,"freight":7`, `57.00,"tax":10.83`),
+      ("C", only_exempt, "", `100.00,"tax":19.00`),
+    ] {
+      expect send_invoices(chief, [invoice_json(number, "2026-01-15", [lines], rest)]).status()
+        == 200
+      expect chief.get("/invoices/{number}").json_at("totals")
+        == `[{"rate":19.00,"net":` + totals + "}]"
+    }
+
+    for (lines, rest) in [
+      (mixed, `,"discount":300.01,"freight":7`),
+      (only_exempt, `,"discount":0.01`),
+    ] {
+      refused = send_invoices(chief, [invoice_json("D", "2026-01-15", [lines], rest)])
+      expect refused.status() == 400 and refused.text_at("field") == "invoices[0].discount"
+    }
+
+    expect staged_for_tea(chief) == [
+      "A 7%: 98.67 6.91; 19%: -98.67 -18.75 = -11.84",
+      "B 7%: 2.00 0.14; 19%: -2.00 -0.38 = -0.24",
+      "C 7%: 100.00 7.00; 19%: -100.00 -19.00 = -12.00",
+    ]
+  })
 }

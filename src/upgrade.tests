@@ -12,8 +12,8 @@
 import server/scenarios { TestClient, kill, start }
 import ./main
 import ./scenes {
-  invoice_json, send_invoices, send_return, tea, accept_run, log_in, months, nothing, send_name,
-  stage, stage_empty, standings,
+  accept_run, invoice_json, log_in, months, nothing, send_invoices, send_name, send_return, stage,
+  stage_empty, standings, tea,
 }
 
 with scenarios
