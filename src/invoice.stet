@@ -21,7 +21,14 @@ pub type Units = Decimal(3)
 pub type Quantity = Units where 0 < it <= 1_000_000_000
 
 // `amount` is the price of the whole quantity, and `rate` is the rate that was charged.
-pub data Line { product: BilledProduct, quantity: Quantity, amount: Price, rate: Rate }
+pub data Line {
+  product: BilledProduct,
+  quantity: Quantity,
+  amount: Price,
+  rate: Rate,
+  no_discount: Bool = false,
+}
+
 pub Line is Json
 
 // What an upload calls the line's product.

@@ -17,7 +17,7 @@ table TaxRate | hundredths: Int {
   standard    | 1900
 }
 
-data Sold { product: Product, quantity: Int, cents: Int, rate: TaxRate }
+data Sold { product: Product, quantity: Int, cents: Int, rate: TaxRate, no_discount: Bool }
 data Sale { month: Int, lines: List<Sold>, discount: Int, freight: Int }
 
 // From its month on, each product's rate is `first`, and from March it's `later`.
@@ -43,10 +43,12 @@ fn any_sale(edit rng: Rng) -> Sale {
   var lines = List<Sold>()
   for _ in 0..=rng.below(4) {
     (product, rate) = (any_product(edit rng), any_rate(edit rng))
-    lines.push(Sold { product, quantity: 1 + rng.below(7), cents: any_cents(edit rng), rate })
+    (quantity, cents) = (1 + rng.below(7), any_cents(edit rng))
+    lines.push(Sold { product, quantity, cents, rate, no_discount: rng.below(4) == 0 })
   }
 
-  discount = min(any_cents(edit rng), lines.sum(line => line.cents))
+  discounted = lines.filter(line => not line.no_discount)
+  discount = min(any_cents(edit rng), discounted.sum(line => line.cents))
   Sale { month: 1 + rng.below(3), lines, discount, freight: any_cents(edit rng) }
 }
 
@@ -83,6 +85,12 @@ fn share_out(cents: Int, lines: [Sold]) -> List<Int> {
   shares
 }
 
+fn Sale.discount_on(self, at: Int) -> Int {
+  if @lines[at].no_discount { return 0 }
+  shares = share_out(@discount, @lines.filter(line => not line.no_discount))
+  shares[@lines[..at].count(line => not line.no_discount)]
+}
+
 // By a period such as "2026-01".
 type Periods = Map<Text, Sums>
 
@@ -111,7 +119,7 @@ data Known {
 
 fn Known.net(self, at: Int) -> Int {
   line = @sale.lines[at]
-  paid = line.cents - share_out(@sale.discount, @sale.lines)[at]
+  paid = line.cents - @sale.discount_on(at)
   paid - rounded(paid * @returned[at], line.quantity) + share_out(@sale.freight, @sale.lines)[at]
 }
 
@@ -284,7 +292,8 @@ data World {
 fn sale_json(sale: Sale, number: Str) -> Text {
   lines = sale.lines.map(line => {
     head = `{"product":"` + line.product.name + `","quantity":` + "{line.quantity}"
-    head + `,"amount":` + decimal(line.cents) + `,"rate":` + decimal(line.rate.hundredths) + "}"
+    tail = if line.no_discount { `,"no_discount":true}` } else { "}" }
+    head + `,"amount":` + decimal(line.cents) + `,"rate":` + decimal(line.rate.hundredths) + tail
   })
 
   rest = `,"discount":` + decimal(sale.discount) + `,"freight":` + decimal(sale.freight)

@@ -78,12 +78,23 @@ pub fn Position.net(self) -> Euros {
   @goods - refund + @freight
 }
 
-// Whether `share` is less than a cent from the line's exact part of `amount`. That goes by the
-// lines' amounts, or is the same for each if they're all free.
-spec fn is_fair_share(share: Int, amount: Price, line: Line, lines: [Line]) -> Bool {
+// Whether `share` is less than a cent from `amount * part / whole`.
+spec fn is_fair_share(share: Int, amount: Price, part: Int, whole: Int) -> Bool {
+  (share - 1) * whole < amount.units * part < (share + 1) * whole
+}
+
+// A line with `no_discount` bears none. The others' parts go by their amounts.
+spec fn is_fair_discount(share: Int, discount: Price, line: Line, lines: [Line]) -> Bool {
+  goods = lines.sum(each => if each.no_discount { 0 } else { each.amount.units })
+  if line.no_discount or goods == 0 { return share == 0 }
+  is_fair_share(share, discount, line.amount.units, goods)
+}
+
+// It goes by the lines' amounts, or is the same for each if they're all free.
+spec fn is_fair_freight(share: Int, freight: Price, line: Line, lines: [Line]) -> Bool {
   goods = lines.sum(each => each.amount.units)
   (part, whole) = if goods == 0 { (1, lines.size) } else { (line.amount.units, goods) }
-  (share - 1) * whole < amount.units * part < (share + 1) * whole
+  is_fair_share(share, freight, part, whole)
 }
 
 pub fn positions_of(lines: Lines, discount: Price, freight: Price) -> List<Position> {
@@ -103,8 +114,8 @@ pub fn positions_of(lines: Lines, discount: Price, freight: Price) -> List<Posit
 
   // Each line has its own part of them, rounded up or down to a cent.
   claim every at, line in lines {
-    is_fair_share(line.amount.units - result[at].goods.units, discount, line, lines)
-      and is_fair_share(result[at].freight.units, freight, line, lines)
+    is_fair_discount(line.amount.units - result[at].goods.units, discount, line, lines)
+      and is_fair_freight(result[at].freight.units, freight, line, lines)
   }
 
   // If all the goods are free, they share the freight equally.
