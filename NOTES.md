@@ -32,6 +32,8 @@
 14. No new invoice or return is stored with an invisible character in its number, other than a plain
     space inside it. An invisible character is white space of any kind, a control character, or one
     that Unicode calls default ignorable.
+15. A line with `no_discount` bears none of the discount, and the other lines bear all of it, to the
+    cent.
 
 ## Other rules
 - A document bears the name that its invoice had when its run became `staged`. Changing a name

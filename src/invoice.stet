@@ -34,6 +34,11 @@ pub Line is Json
 // What an upload calls the line's product.
 pub fn Line.code(self) -> Text { visible.trim(@product) }
 
+// How much of the line the invoice's discount is on.
+pub fn Line.discountable(self) -> Price {
+  if @no_discount { 0 } else { @amount }
+}
+
 pub type Lines = List<Line> where 1 <= it.size <= 1_000, "must have 1 to 1,000 lines"
 
 // `totals` is what the invoice really charged, which its system may have rounded in its own way.
@@ -44,7 +49,7 @@ pub data Invoice {
   discount: Price,
   freight: Price,
   totals: Totals,
-} where discount <= lines.sum(line => line.amount)
+} where discount <= lines.sum(line => line.discountable())
 
 // Lines are numbered from 1.
 pub data Returned { line: Int, quantity: Quantity }

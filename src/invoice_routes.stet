@@ -122,14 +122,12 @@ fn NewInvoice.checked(self, path: Str, now: Moment) -> Invoice {
   }
 
   if is_future(@date, now) { fail invalid("{path}.date", "is in the future") }
-  goods = error.check_field(
-    "{path}.lines",
-    Price.of(@lines.sum(line => line.amount)),
-    "may add up to at most 1,000,000,000",
-  )
+  if Price.of(@lines.sum(line => line.amount)) is none {
+    fail invalid("{path}.lines", "may add up to at most 1,000,000,000")
+  }
 
-  if @discount > goods {
-    fail invalid("{path}.discount", "is more than the goods are worth")
+  if @discount > @lines.sum(line => line.discountable()) {
+    fail invalid("{path}.discount", "is more than the lines that share it are worth")
   }
 
   proper = pricing.proper_totals(pricing.positions_of(@lines, @discount, @freight))
@@ -175,6 +173,7 @@ data LineView is Json {
   quantity: Units,
   amount: Price,
   rate: Rate,
+  no_discount: Bool?,  // It's left out unless it's true.
   current_rate: Rate,
   returned: Units,
 }
@@ -207,6 +206,7 @@ fn show_invoice(_: SignedIn<Text>, request: Request, number: http.WithSlashes) -
         quantity: line.quantity,
         amount: line.amount,
         rate: line.rate,
+        no_discount: if line.no_discount { true } else { none },
         current_rate: position.rate,
         returned: position.returned,
       }

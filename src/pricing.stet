@@ -98,7 +98,7 @@ spec fn is_fair_freight(share: Int, freight: Price, line: Line, lines: [Line]) -
 }
 
 pub fn positions_of(lines: Lines, discount: Price, freight: Price) -> List<Position> {
-  require discount <= lines.sum(line => line.amount)
+  require discount <= lines.sum(line => line.discountable())
   claim never panics
   claim terminates
   claim result.size == lines.size
@@ -118,11 +118,8 @@ pub fn positions_of(lines: Lines, discount: Price, freight: Price) -> List<Posit
       and is_fair_freight(result[at].freight.units, freight, line, lines)
   }
 
-  // If all the goods are free, they share the freight equally.
-  is_free = lines.all(line => line.amount == 0)
-  weights = lines.map(line => if is_free { 1 } else { line.amount.units })
-  discounts = shares(discount, weights)
-  freights = shares(freight, weights)
+  discounts = shares(discount, lines.map(line => line.discountable().units))
+  freights = shares(freight, lines.map(line => line.amount.units))
   List.filled_by(lines.size, at => {
     Position {
       quantity: lines[at].quantity,
@@ -133,8 +130,11 @@ pub fn positions_of(lines: Lines, discount: Price, freight: Price) -> List<Posit
   })
 }
 
+// If every weight is 0, as when all the goods are free, the shares are equal.
 fn shares(amount: Euros, weights: [Int]) -> List<Euros> {
-  amount.split_by_weights(weights) else panic("a weight is positive, and none is negative")
+  amount.split_by_weights(weights)
+    else amount.split_by_weights(List.filled(weights.size, 1))
+    else panic("there's at least one weight")
 }
 
 pub fn proper_totals(positions: [Position]) -> Totals {
