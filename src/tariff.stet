@@ -97,6 +97,7 @@ pub fn Tariff.new(classifications: [Classification], rates: [DatedRate]) -> Tari
       fail BadTariff.classification_repeated(index)
     }
 
+    prove history.size == classifications[..index].count(other => other.product == entry.product)
     if history.size >= max_dates { fail BadTariff.too_many_classifications(index) }
     history.push(Since { from: entry.from, value: entry.class })
   }
