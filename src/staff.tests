@@ -1,4 +1,4 @@
-import server/scenarios { anonymous }
+import server/scenarios { Reply, TestClient, anonymous, start }
 import ./scenes { accept_run, hire, invoice_json, send_invoices, stage, tea, with_server }
 
 with scenarios
@@ -28,6 +28,43 @@ test "only the chief adds and disables accountants" {
     expect ann.post(path, "").status() == 403
     expect chief.post(path, "").status() == 204
     expect ann.get("/runs").status() == 401
+  })
+}
+
+fn restart_naming(name: Str) {
+  start(["CHIEF_NAME={name}", "CHIEF_PASSWORD={name} password"])
+}
+
+// The person's place in `GET /accountants` is the order in which they were added.
+fn disable_at(client: TestClient, at: Int) -> Reply {
+  id = client.get("/accountants").text_at("accountants.{at}.id")
+  client.post("/accountants/{id}/disable", "")
+}
+
+test "a new chief shuts out the old one for good, and the old one's work stays" {
+  with_server(() => {
+    chief = scenes.log_in("chief")
+    _ = send_invoices(chief, [invoice_json("A", "2026-01-15", [tea])])
+    paths: List<Text> = [stage(chief, 7), "/documents/CN-000001"]
+    expect accept_run(chief, paths[0]).status() == 200
+    work = paths.map(path => chief.get(path).body)
+    _ = hire(chief, "ann")
+
+    restart_naming("nina")
+    nina = scenes.log_in("nina")
+    expect disable_at(chief, 2).status() == 403
+    expect disable_at(scenes.log_in("ann"), 0).status() == 403
+    expect disable_at(nina, 2).status() == 403
+    expect disable_at(nina, 0).status() == 204
+
+    for _ in 0..2 {
+      expect chief.get("/runs").status() == 401
+      login = anonymous().post("/login", "name=chief&password=chief+password", :form)
+      expect login.status() == 403 and login.text_at("error") == "shut_out"
+      expect nina.get("/accountants").json_at("accountants.0.is_disabled") == "true"
+      expect paths.map(path => nina.get(path).body) == work
+      restart_naming("chief")
+    }
   })
 }
 
