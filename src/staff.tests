@@ -1,3 +1,4 @@
+import tasks
 import server/scenarios { Reply, TestClient, anonymous, start }
 import ./scenes { accept_run, hire, invoice_json, send_invoices, stage, tea, with_server }
 
@@ -65,6 +66,43 @@ test "a new chief shuts out the old one for good, and the old one's work stays" 
       expect paths.map(path => nina.get(path).body) == work
       restart_naming("chief")
     }
+  })
+}
+
+test "a chief is disabled by the one who's named at this start, and by nobody else" {
+  set_time_limit(2m)
+
+  // All but ann are chiefs. The setting may name any of them, in any case, or nobody.
+  people = ["chief", "ann", "nina", "olga@example.com"]
+  setting = each("chief", "ann", "NINA", "olga@example.com", "")
+  (caller, target) = (each(0..4), each(0..4))
+  with_server(() => {
+    _ = hire(scenes.log_in("chief"), "ann")
+    for name in [people[2], people[3], setting] { restart_naming(name) }
+    clients = people.map(name => scenes.log_in(name))
+
+    is_named = people[caller] == setting.lower_ascii()
+    is_allowed =
+      people[caller] != "ann" and (people[target] == "ann" or (is_named and caller != target))
+    expect disable_at(clients[caller], target).status() == if is_allowed { 204 } else { 403 }
+    for at, client in clients {
+      expect client.get("/runs").status() == if is_allowed and at == target { 401 } else { 200 }
+    }
+  })
+}
+
+test "when two chiefs disable each other at once, the named one is left" {
+  with_server(() => {
+    restart_naming("nina")
+    chiefs = ["chief", "nina"].map(name => scenes.log_in(name))
+    listed = chiefs[0].get("/accountants")
+    statuses = simulate(only: [], () => tasks.map_index(2, at => {
+      chiefs[at].post("/accountants/{listed.text_at("accountants.{1 - at}.id")}/disable", "")
+        .status()
+    }))
+
+    expect statuses is [401 | 403, 204]
+    expect chiefs.map(chief => chief.get("/runs").status()) == [401, 200]
   })
 }
 
