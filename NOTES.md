@@ -34,6 +34,8 @@
     that Unicode calls default ignorable.
 15. A line with `no_discount` bears none of the discount, and the other lines bear all of it, to the
     cent.
+16. Only the chief whom `CHIEF_NAME` names at the current start can disable a chief, and never
+    themselves.
 
 ## Other rules
 - A document bears the name that its invoice had when its run became `staged`. Changing a name

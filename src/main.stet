@@ -40,18 +40,20 @@ fn main() {
   // Check the settings first, since opening the data may upgrade it, and that can't be undone.
   http_config.validate(host)
   with saved_state.Store = database.open() {
-    members.add_admin_from_env("CHIEF_NAME", "CHIEF_PASSWORD", database, role: chief_role)
+    named_chief = staff.appoint_chief()
     upgrade.add_missing_adjustments()
-    cores.each(config.core_count(port), _ => {
-      http.serve(
-        host,
-        port,
-        http_config,
-        sign_in,
-        http.coded_errors,
-        add_routes,
-        store: database.upkeep(),
-      )
-    })
+    with settings.Given = settings.give(named_chief) {
+      cores.each(config.core_count(port), _ => {
+        http.serve(
+          host,
+          port,
+          http_config,
+          sign_in,
+          http.coded_errors,
+          add_routes,
+          store: database.upkeep(),
+        )
+      })
+    }
   }
 }

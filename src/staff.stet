@@ -1,11 +1,22 @@
 // The people who use the service. Nobody signs up: the chief accountant comes from the settings,
 // and adds the accountants. They all work for one company, and all see everything.
 import json { Json }
+import settings
 import server/account { Password }
 import server/http { Anyone, NoLimit, Request, Response, SignedIn, Staff }
 import server/members { Member }
 import server/verbs { Verbs }
 import ./state { chief_role, database }
+
+// Whom CHIEF_NAME names at this start. Those whom it named before are still chiefs.
+pub type NamedChief { id: Text? }
+
+// Adds the chief from the settings, unless somebody already has that name.
+pub fn appoint_chief() -> NamedChief {
+  members.add_admin_from_env("CHIEF_NAME", "CHIEF_PASSWORD", database, role: chief_role)
+  name = settings.text("CHIEF_NAME") else return NamedChief { id: none }
+  NamedChief { id: database.members().by_name(name)?.id }
+}
 
 pub fn add_routes(edit router: http.Router<Text>) {
   router.write("POST /logout", log_out)
@@ -71,7 +82,15 @@ fn add_accountant(chief: Staff<Text>, request: Request, new: NewAccountant) -> R
 // The account is kept, since runs record who uploaded them.
 fn disable_accountant(chief: Staff<Text>, request: Request, id: Str) -> Response {
   database.write(request, chief, (_, tx) => {
-    members.disable(edit tx, id, members.as_staff(chief), database)
+    // The named chief may disable anyone else. `as_staff` covers no chief, not even the caller.
+    is_named = settings.Given<NamedChief>.get().id == some(chief.id)
+    permission = if is_named and id != chief.id {
+      members.allowed_by_app()
+    } else {
+      members.as_staff(chief)
+    }
+
+    members.disable(edit tx, id, permission, database)
     http.empty(204)
   })
 }
