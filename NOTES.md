@@ -1,11 +1,5 @@
 # Notes
 
-## Open questions
-- Should a new name reach documents that are already issued or staged? The ticket on names puts it
-  on an invoice's credit notes "from then on", but rules 2 and 5 forbid changing those, so they keep
-  the name that they were staged with. A staged run can be discarded and uploaded again. A credit
-  note that a customer has sent back can't be replaced: that would take a new kind of document.
-
 ## Rules that must always hold
 1. An invoice plus its returns and corrections equals the properly calculated invoice, to the cent,
    at each rate.
@@ -38,8 +32,8 @@
     themselves.
 
 ## Other rules
-- A document bears the name that its invoice had when its run became `staged`. Changing a name
-  doesn't make a run stale.
+- A document bears the name that its invoice had when its run became `staged`, and keeps it.
+  Changing a name doesn't make a run stale.
 - A customer's name needs a character that isn't invisible, on a new invoice and in any change of
   name, even one back to the imported name. It's kept just as it was sent.
 - A document's `period` is its invoice's month. Its parts are in that month and its returns'.

@@ -19,7 +19,8 @@ Each route for adjustments and declarations then answered within 10 ms.
 
 Take a backup before you upgrade from a release without declarations. The first start adds up the
 runs that were already accepted, and the older release can't open the data after that. Nor can a
-release that couldn't change names open data that has a changed one.
+release that couldn't change names open data that has a changed one. One without `no_discount` can't
+open data that has such a line, or a product with a plain space, a tab or a line break at one end.
 
 In another terminal:
 
@@ -51,6 +52,16 @@ api /declarations --json '{"reference": "VAT-2026-1", "period": "2026-Q1", "tota
   {"rate": 7, "net": 59, "tax": 4.13}, {"rate": 19, "net": -59, "tax": -11.21}]}'
 ```
 
+### Replacing a chief
+1. Restart with a `CHIEF_NAME` that nobody in `GET /accountants` has, and its `CHIEF_PASSWORD`. That
+   adds a chief. A name that's in use doesn't promote or enable anyone, or change their password.
+2. Log in as the new chief, and find the old one's id in `GET /accountants`.
+3. Send `POST /accountants/:id/disable`. The old chief keeps every right until then, and is shut out
+   for good afterward. Their runs and documents stay, and so do the accountants whom they added.
+
+Only the chief whom `CHIEF_NAME` names at the current start may disable a chief, and never
+themselves. Without that setting, nobody may.
+
 ## Routes
 Every route but `/login` and `/healthz` needs the token. Amounts are euros before tax, rates are
 percents, and a credit is negative. An error is `{"error", "message"}`, with a `field` if one is at
@@ -58,7 +69,7 @@ fault.
 
 | Route | What it does |
 |-|-|
-| `POST /invoices` | Imports a batch, all or nothing. A line's `amount` is for its whole quantity. `discount`, `freight` and `totals` are optional |
+| `POST /invoices` | Imports a batch, all or nothing. A line's `amount` is for its whole quantity. `discount`, `freight`, `totals` and a line's `no_discount` are optional |
 | `GET /invoices/:number` | Shows an invoice, its returns, its corrections, their `balance` and what's left `to_correct`. Write a slash in a number as %2F |
 | `PUT /invoices/:number/customer` | Changes the name of that invoice's `customer`, and replies with `number` and `customer` |
 | `POST /invoices/:number/returns` | Records a return, and replies with its credit and what's left `to_correct`. Lines count from 1. It may have `totals` or `at_current_rates`, but not both |
@@ -78,6 +89,20 @@ fault.
 
 `totals` is what the billing system printed, as in `[{"rate": 19, "net": 100, "tax": 19.01}]`. Send
 it if that system may round differently, so that a correction is exact against the real document.
+
+**Give a line `"no_discount": true` if the discount isn't on it,** as with delivery. The other lines
+then share all of the discount, which gets 400 if it's more than their amounts. In all else it's an
+ordinary line, and shares the `freight`. The invoice's page shows the field only where it's true.
+
+**Invisible characters** are white space of any kind, control characters, and those that Unicode
+calls default ignorable, such as a zero-width space or a byte order mark.
+- A new invoice's or return's number may have none, other than plain spaces inside it.
+- A customer's name needs some other character, on a new invoice and in any change of name.
+- At either end of a product, they're ignored on an invoice, and refused in an upload.
+
+A new invoice can't be dated before 1999-01-01. One that an older release stored with such a date,
+number or name can still be shown, corrected, renamed and returned. Sending it or its returns again
+is still a repeat.
 
 **Put a customer's name right before you stage a run.** The new name is on the invoice's page at
 once, and on every document that's staged from then on. An issued document keeps its name. So does a
@@ -124,8 +149,9 @@ A run is `calculating`, and then `staged` or `nothing_to_correct`. A staged run 
 then has to be uploaded again. Only one run can be open at a time.
 
 ## How an invoice is calculated
-1. The discount and the freight are each shared among the lines in proportion to their amounts.
-   Spare cents go to the lines that lost most by rounding down, and to the earlier in a tie.
+1. The freight is shared among all the lines, and the discount among those without `no_discount`, in
+   proportion to their amounts. Spare cents go to the lines that lost most by rounding down, and to
+   the earlier in a tie.
 2. Returned goods take off their part of the line's discounted amount, rounded once for all of the
    line's returns together. Freight isn't refunded.
 3. The lines are added up by rate, and tax is rounded once for each rate, with half a cent going up.
@@ -156,12 +182,18 @@ records the billing system's printed `totals` as they are, and never starts a ru
 - **Rounding is left alone until an invoice's first correction.** If its rates are right, a run
   passes over the rounding in its own printed totals. It also lets its returns be out by 3 cents, in
   the net and in the tax, for each line that has had goods back, at that line's rate. A return that
-  the service calculates keeps such a difference as it is, so a full return may give back a few
-  cents more than the invoice charged.
+  the service calculates keeps such a difference as it is, so a full return may give back up to 3
+  cents a line more than the invoice charged.
 - **An invoice is only as right as its rates.** A line that no upload has classified keeps the rate
-  that it was imported with.
+  that it was imported with. An upload doesn't reach invoices that are imported later, or the
+  products that an earlier upload put in its classes.
+- **Numbers that differ in case or by look-alike letters are different documents.** A sale that's
+  imported as both `A1` and `a1`, or with a Latin and a Cyrillic A, is corrected twice. A return is
+  credited twice in the same way, if the invoice has enough goods left.
 
-The other rules have these limits:
+The other rules have these limits, and REVIEWS.md has more:
+- **`unmatched` can't show a product that's misspelt on only some invoices.** If one has "tea" and
+  another "Tea", an upload for tea passes over the second, and has nothing `unmatched`.
 - **A part is in its invoice's month, or in a return's.** That won't suit a country that wants the
   month of the correction.
 - **An invoice's months are only put right when it's corrected.** If its documents add up, no run
@@ -171,7 +203,7 @@ The other rules have these limits:
   in different months have errors that cancel.
 - **Freight follows the goods' rates, and isn't refunded.** So an invoice whose goods have all come
   back can still get a correction, for the tax on its freight. Import freight that was billed at a
-  rate of its own as a line.
+  rate of its own as a line, with `no_discount` unless the discount is on it too.
 - **There's one company, one country and one currency.** Don't import exports or reverse-charge
   sales, or a run would add tax to them.
 - **It only knows its own corrections.** One that was written by hand elsewhere can't be imported,
@@ -189,6 +221,10 @@ as it was sent, and that the reply shows what's stored, is mostly only tested.
 On any data:
 - No stored invoice, return, accepted run, issued correction or declaration is edited or removed. A
   customer's new name is kept beside the invoice.
+- No new invoice or return has an invisible character in its number, other than a plain space inside
+  it. No invoice is imported with, or changed to, a name that has only invisible characters. Which
+  characters are invisible is only tested, on every one.
+- No new invoice is dated before 1999.
 - An invoice's returns never come to more of a line than was sold.
 - Only a chief accountant accepts a run, only a staged one, and just as it was staged.
 - A run keeps its upload while it's calculated. Recording a return ends the open run if that has a
@@ -214,8 +250,8 @@ was upgraded from an older release, and the server doesn't check the data that i
 
 ### Proved of the functions that the routes and the job call
 **Invoices and names**
-- Each line's share of the discount and of the freight is less than a cent from its exact
-  proportion, and the shares add up.
+- A line with `no_discount` bears none of the discount. Each other line's share of it, and every
+  line's share of the freight, is less than a cent from its exact proportion, and the shares add up.
 - The totals that an import gives an invoice have our total net, use only its lines' rates, and are
   within 3 cents a line of ours, at each rate and in all. That they're the printed totals, and that
   a good invoice is accepted and saved, is only tested.
@@ -272,9 +308,9 @@ corrections are booked in that order.
 
 ### Only tested
 Besides what's named above:
-- **Requests:** signing in, who counts as a chief, the JSON, repeated requests, and which names a
-  repeated invoice may have. That an invoice's number fits in a path, trimming the spaces around a
-  product, and reading a period's name and a declaration's rows.
+- **Requests:** signing in, who counts as a chief, who may disable whom, the JSON, repeated
+  requests, and which names a repeated invoice may have. That an invoice's number fits in a path,
+  ignoring what's invisible around a product, and reading a period's name and a declaration's rows.
 - **Calculating:** which lines get the spare cents. That a return is saved with its date, and needs
   `totals` if that's before its invoice's latest correction. That an empty run leaves nothing
   `to_correct` anywhere. Adding up an older release's runs at the first start.

@@ -1,4 +1,6 @@
 # Reviews
+The owner has decided on gaps 1 to 20. Gaps 3, 11, 13 and 19 have been mended, and so has 5 for
+invisible characters. The others stand as limits.
 
 ## 2027-01-07, at f6592ec
 **No bug was found.** There are ten gaps below for the owner to decide on.
