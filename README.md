@@ -222,8 +222,8 @@ On any data:
 - No stored invoice, return, accepted run, issued correction or declaration is edited or removed. A
   customer's new name is kept beside the invoice.
 - No new invoice or return has an invisible character in its number, other than a plain space inside
-  it. No invoice is imported with, or changed to, a name that has only invisible characters. Which
-  characters are invisible is only tested, on every one.
+  it. No invoice is imported with, or changed to, a name that has only invisible characters.
+  Finding those characters in a text is only tested, on every one of them.
 - No new invoice is dated before 1999.
 - An invoice's returns never come to more of a line than was sold.
 - Only a chief accountant accepts a run, only a staged one, and just as it was staged.
