@@ -1,7 +1,8 @@
 import server/scenarios { kill, start }
+import ./requests { line_of, sale, send_invoices }
 import ./scenes {
-  accept_run, apr, invoice_json, jan, jan_undone, log_in, months, nothing, sell_with_return,
-  send_invoices, send_return, stage, standings, tea, with_server,
+  accept_run, apr, jan, jan_undone, log_in, months, nothing, sell_with_return, send_return, stage,
+  standings, with_server,
 }
 
 with scenarios
@@ -30,8 +31,8 @@ test "a run's parts are open once it's accepted, by month and by quarter" {
 test "a quarter adds up its months, whatever order their returns were recorded in" {
   with_server(() => {
     chief = log_in("chief")
-    three = `{"product":"tea","quantity":3,"amount":10,"rate":19}`
-    _ = send_invoices(chief, [invoice_json("B", "2026-01-15", [three])])
+    three = line_of("tea", quantity: 3, amount: 10)
+    _ = send_invoices(chief, [sale("B", [three])])
     expect send_return(chief, "B", "R1", 1, "2026-03-10").json_at("totals.0.net") == "-3.33"
     expect send_return(chief, "B", "R2", 1, "2026-02-10").json_at("totals.0.net") == "-3.34"
 
@@ -50,7 +51,7 @@ test "a quarter adds up its months, whatever order their returns were recorded i
 test "a correction with no document still has parts, which may cancel in a quarter" {
   with_server(() => {
     chief = log_in("chief")
-    _ = send_invoices(chief, ["C", "D"].map(number => invoice_json(number, "2026-01-15", [tea])))
+    _ = send_invoices(chief, ["C", "D"].map(number => sale(number)))
     _ = send_return(chief, "C", "R1", 10, "2026-01-31")
     _ = send_return(chief, "D", "R1", 10, "2026-02-01")
 
@@ -68,7 +69,7 @@ test "a correction with no document still has parts, which may cancel in a quart
 test "a return changes no period until a run has split its invoice" {
   with_server(() => {
     chief = log_in("chief")
-    _ = send_invoices(chief, [invoice_json("E", "2026-01-15", [tea])])
+    _ = send_invoices(chief, [sale("E")])
     _ = accept_run(chief, stage(chief, 7))
     totals = `,"totals":[{"rate":19,"net":-40,"tax":-7.60}]`
     expect send_return(chief, "E", "R1", 4, "2026-04-03", totals).status() == 201

@@ -1,7 +1,8 @@
 import server/scenarios { TestClient }
+import ./requests { sale, send_invoices }
 import ./scenes {
-  accept_run, apr, invoice_json, jan, jan_undone, log_in, months, sell_with_return, send_invoices,
-  send_return, stage, tea, with_server,
+  accept_run, apr, jan, jan_undone, log_in, months, sell_with_return, send_return, stage,
+  with_server,
 }
 
 with scenarios
@@ -32,7 +33,7 @@ test "a period lists its accepted parts, with their documents" {
 test "a quarter lists parts that cancel out, and that have no document" {
   with_server(() => {
     chief = log_in("chief")
-    _ = send_invoices(chief, ["C", "D"].map(number => invoice_json(number, "2026-01-15", [tea])))
+    _ = send_invoices(chief, ["C", "D"].map(number => sale(number)))
     _ = send_return(chief, "C", "R1", 10, "2026-01-31")
     _ = send_return(chief, "D", "R1", 10, "2026-02-01")
     _ = accept_run(chief, stage(chief, 7))
@@ -65,12 +66,7 @@ fn walk(client: TestClient, period: Str, limit: Int, first_cursor: Str = "") -> 
 test "the pages go by month, by run and by invoice, and have each part once" {
   with_server(() => {
     chief = log_in("chief")
-    _ = send_invoices(chief, [
-      invoice_json("é", "2026-01-15", [tea]),
-      invoice_json("a.&+", "2026-01-15", [tea]),
-      invoice_json("Z", "2026-01-15", [tea]),
-      invoice_json("B", "2026-03-15", [tea]),
-    ])
+    _ = send_invoices(chief, [sale("é"), sale("a.&+"), sale("Z"), sale("B", date: "2026-03-15")])
 
     _ = send_return(chief, "Z", "R1", 4, "2026-03-01")
     _ = accept_run(chief, stage(chief, 7))

@@ -1,21 +1,19 @@
 import json
 import tasks
 import server/scenarios { TestClient, anonymous, kill, start, wait }
+import ./requests { line_of, sale, send_invoices, send_name }
 import ./scenes {
-  accept_run, apr, calculated, hire, invoice_json, jan, log_in, months, send_invoices, send_name,
-  send_return, send_tariff, stage, stage_empty, tea, with_server,
+  accept_run, apr, calculated, hire, jan, log_in, months, send_return, send_tariff, stage,
+  stage_empty, with_server,
 }
 
 with scenarios
 
-fn tea_for(customer: Str, number: Str) -> Text {
-  invoice_json(number, "2026-01-15", [tea]).replace("Café Rosa", customer)
-}
-
 fn with_invoices(numbers: [Str], scene: fn(TestClient)) {
   with_server(() => {
     chief = log_in("chief")
-    expect send_invoices(chief, numbers.map(number => tea_for("Cafe Rosa", number))).status() == 200
+    expect send_invoices(chief, numbers.map(number => sale(number, customer: "Cafe Rosa"))).status()
+      == 200
     scene(chief)
   })
 }
@@ -64,11 +62,11 @@ test "a bad name, a stranger and an unknown invoice are refused" {
 
 test "a name needs a character that can be seen" {
   with_invoices(["A"], chief => {
-    for name in [`" "`, `"\u0000"`, `"\u00a0\u200b"`] {
-      imported = send_invoices(chief, [tea_for("?", "B").replace(`"?"`, name)])
+    for name in [" ", "\u{0}", "\u{a0}\u{200b}"] {
+      imported = send_invoices(chief, [sale("B", customer: name)])
       expect imported.status() == 400 and imported.text_at("field") == "invoices[0].customer"
 
-      renamed = chief.put("/invoices/A/customer", `{"customer":` + name + "}")
+      renamed = send_name(chief, "A", name)
       expect renamed.status() == 400 and renamed.text_at("field") == "customer"
     }
 
@@ -94,12 +92,15 @@ test "an invoice that's sent again may have its imported name or its current one
   with_invoices(["A"], chief => {
     for name in ["Rosa GmbH", "Rosa AG"] { _ = send_name(chief, "A", name) }
     for name in ["Cafe Rosa", "Rosa AG"] {
-      reply = send_invoices(chief, [tea_for(name, "A")])
+      reply = send_invoices(chief, [sale("A", customer: name)])
       expect reply.status() == 200 and reply.body == `{"added":0,"already_known":1}`
       expect names_on(chief, "A") == ("Rosa AG", some("Cafe Rosa"))
     }
 
-    for other in [tea_for("Rosa GmbH", "A"), tea_for("Rosa AG", "A").replace("100", "101")] {
+    for other in [
+      sale("A", customer: "Rosa GmbH"),
+      sale("A", [line_of("tea", amount: 101)], customer: "Rosa AG"),
+    ] {
       reply = send_invoices(chief, [other])
       expect reply.status() == 409 and reply.text_at("error") == "number_taken"
       expect names_on(chief, "A") == ("Rosa AG", some("Cafe Rosa"))
@@ -107,7 +108,7 @@ test "an invoice that's sent again may have its imported name or its current one
 
     _ = send_name(chief, "A", "Cafe Rosa")
     expect names_on(chief, "A") == ("Cafe Rosa", none)
-    expect send_invoices(chief, [tea_for("Rosa AG", "A")]).status() == 409
+    expect send_invoices(chief, [sale("A", customer: "Rosa AG")]).status() == 409
   })
 }
 
@@ -196,11 +197,9 @@ test "a staged run is accepted as it was staged, and has to be uploaded again to
 test "a run that's still calculating gets a new name, even if it has passed the invoice" {
   set_time_limit(2m)
   with_invoices(["A", "B"], chief => {
-    cups = tea.replace("tea", "cups")
-    lines = List.filled(1_000, cups[..])
-    for at in 0..60 {
-      _ = send_invoices(chief, [invoice_json("C{at}", "2026-01-15", lines)])
-    }
+    cups = line_of("cups")
+    lines = List.filled(1_000, cups)
+    for at in 0..60 { _ = send_invoices(chief, [sale("C{at}", lines)]) }
 
     _ = send_name(chief, "B", "Rosa AG")
     started = send_tariff(chief, 7)
@@ -222,7 +221,7 @@ test "when two names, an import and an acceptance race, a name wins and the docu
       0 => accept_run(chief, path)
       1 => send_name(chief, "A", "Rosa GmbH")
       2 => send_name(chief, "A", "Rosa AG")
-      else => send_invoices(chief, [tea_for("Cafe Rosa", "A")])
+      else => send_invoices(chief, [sale("A", customer: "Cafe Rosa")])
     }))
 
     expect replies.all(reply => reply.status() == 200)

@@ -1,8 +1,9 @@
 import tasks
 import server/scenarios { TestClient, kill, start }
+import ./requests { Hundredths, line_of, sale, send_invoices }
 import ./scenes {
-  accept_run, amounts, apr, declare, hire, invoice_json, jan, jan_totals, log_in, nothing,
-  sell_with_return, send_invoices, send_return, stage, standings, tea, with_server,
+  accept_run, amounts, apr, declare, hire, jan, jan_totals, log_in, nothing, sell_with_return,
+  send_return, stage, standings, with_server,
 }
 
 with scenarios
@@ -138,7 +139,7 @@ test "whatever fails, a declaration that's tried again is recorded once" {
 test "a quarter whose months cancel out has nothing open, though each month has" {
   with_server(() => {
     chief = log_in("chief")
-    _ = send_invoices(chief, [invoice_json("D", "2026-01-15", [tea])])
+    _ = send_invoices(chief, [sale("D")])
     _ = send_return(chief, "D", "R1", 10, "2026-02-01")
     _ = accept_run(chief, stage(chief, 7))
     for totals in ["[]", jan_totals] {
@@ -172,11 +173,11 @@ test "a bad declaration is refused, and the reply names the field" {
 test "a period can be declared with more rates and larger amounts than a document may have" {
   with_server(() => {
     chief = log_in("chief")
-    dearest = tea.replace("100", "1000000000")
-    _ = send_invoices(chief, List.filled_by(3, i => invoice_json("{i}", "2026-01-15", [dearest])))
+    dearest = line_of("tea", amount: 1_000_000_000)
+    _ = send_invoices(chief, List.filled_by(3, i => sale("{i}", [dearest])))
     for whole in 20..40 {
-      lines = List.filled_by(100, i => tea.replace("19", "{whole}.{i.zero_pad(2)}"))
-      _ = send_invoices(chief, [invoice_json("{whole}", "2026-01-15", lines.map(line => line[..]))])
+      lines = List.filled_by(100, i => line_of("tea", rate: Hundredths.units(100 * whole + i)))
+      _ = send_invoices(chief, [sale("{whole}", lines)])
     }
 
     _ = accept_run(chief, stage(chief, 7))

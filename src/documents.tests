@@ -1,7 +1,8 @@
 import server/scenarios
+import ./requests { line_of, sale, send_invoices, tea }
 import ./scenes {
-  accept_run, apr, at_current_rates, invoice_json, jan, jan_undone, log_in, months,
-  sell_with_return, send_invoices, send_return, stage, stage_empty, tea, with_server,
+  accept_run, apr, at_current_rates, jan, jan_undone, log_in, months, sell_with_return, send_return,
+  stage, stage_empty, with_server,
 }
 
 with scenarios
@@ -9,9 +10,8 @@ with scenarios
 test "a staged credit note shows the goods that the customer kept" {
   with_server(() => {
     chief = log_in("chief")
-    cups = `{"product":"cups","quantity":4,"amount":300,"rate":19}`
-    shared_costs = `,"discount":40,"freight":20`
-    _ = send_invoices(chief, [invoice_json("A", "2026-01-15", [tea, cups], shared_costs)])
+    cups = line_of("cups", quantity: 4, amount: 300)
+    _ = send_invoices(chief, [sale("A", [tea, cups], discount: 40, freight: 20)])
     _ = send_return(chief, "A", "R1", 4)
 
     // The tea is 100.00, less 10.00 of discount, less 36.00 returned, plus 5.00 of freight.
@@ -29,10 +29,10 @@ test "the summary has each month that has a part, and the pages have each docume
   with_server(() => {
     chief = log_in("chief")
     _ = send_invoices(chief, [
-      invoice_json("A", "2026-02-01", [tea]),
-      invoice_json("B", "2026-03-01", [tea]),
-      invoice_json("C", "2026-01-31", [tea]),
-      invoice_json("D", "2026-02-28", [tea.replace("19", "0")]),
+      sale("A", date: "2026-02-01"),
+      sale("B", date: "2026-03-01"),
+      sale("C", date: "2026-01-31"),
+      sale("D", [line_of("tea", rate: 0)], date: "2026-02-28"),
     ])
 
     _ = send_return(chief, "B", "R1", 10)
@@ -56,7 +56,7 @@ test "the summary has each month that has a part, and the pages have each docume
 test "an issued document is found by its number and its invoice, and never changes" {
   with_server(() => {
     chief = log_in("chief")
-    _ = send_invoices(chief, [invoice_json("A", "2026-01-15", [tea])])
+    _ = send_invoices(chief, [sale("A")])
     path = stage(chief, 7)
     expect chief.get("/documents/CN-000001").status() == 404
     expect chief.get("/invoices/A").int_at("corrections.size") == 0
@@ -100,7 +100,7 @@ test "a document and its run have a return's part in the return's month" {
 test "a return that's recorded after a correction gets its part from the next one" {
   with_server(() => {
     chief = log_in("chief")
-    _ = send_invoices(chief, [invoice_json("E", "2026-01-15", [tea])])
+    _ = send_invoices(chief, [sale("E")])
     issued = accept_run(chief, stage(chief, 7))
     totals = `,"totals":[{"rate":19,"net":-40,"tax":-7.60}]`
     expect send_return(chief, "E", "R1", 4, "2026-04-03", totals).status() == 201

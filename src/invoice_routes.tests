@@ -1,17 +1,15 @@
 import json
 import server/scenarios { TestClient, anonymous, kill, start }
+import ./requests { SentInvoice, SentLine, SentTotal, at_rate, line_of, sale, send_invoices, tea }
 import ./samples { sample_invoice, shown, sold }
-import ./scenes {
-  calculated, invoice_json, log_in, send_invoices, send_return, send_tariff, stage, tea,
-  with_server,
-}
+import ./scenes { calculated, log_in, send_return, send_tariff, stage, with_server }
 
 with scenarios
 
 test "an invoice is imported once, and survives a crash" {
   with_server(() => {
     chief = log_in("chief")
-    batch = [invoice_json("A", "2026-01-15", [tea])]
+    batch = [sale("A")]
     expect send_invoices(anonymous(), batch).status() == 401
     expect send_invoices(chief, batch).body == `{"added":1,"already_known":0}`
 
@@ -24,10 +22,10 @@ test "an invoice is imported once, and survives a crash" {
 test "a batch that would edit an invoice saves nothing" {
   with_server(() => {
     chief = log_in("chief")
-    other = invoice_json("B", "2026-01-15", [tea])
-    _ = send_invoices(chief, [invoice_json("A", "2026-01-15", [tea])])
+    other = sale("B")
+    _ = send_invoices(chief, [sale("A")])
 
-    refused = send_invoices(chief, [other, invoice_json("A", "2026-01-16", [tea])])
+    refused = send_invoices(chief, [other, sale("A", date: "2026-01-16")])
     expect refused.status() == 409 and refused.text_at("field") == "invoices[1].number"
     expect send_invoices(chief, [other]).int_at("added") == 1
   })
@@ -36,18 +34,27 @@ test "a batch that would edit an invoice saves nothing" {
 test "an impossible invoice is refused, and the reply names the field" {
   with_server(() => {
     chief = log_in("chief")
-    dearest = tea.replace("100", "1000000000")
-    for (body, field) in [
-      (invoice_json("A", "2027-03-02", [tea]), "date"),
-      (invoice_json("A ", "2026-01-15", [tea]), "number"),
-      (invoice_json("A", "2026-01-15", []), "lines"),
-      (invoice_json("A", "2026-01-15", [dearest, tea]), "lines"),
-      (invoice_json("A", "2026-01-15", [tea.replace("100", "0.001")]), "lines[0].amount"),
-      (invoice_json("A", "2026-01-15", [tea], `,"discount":100.01`), "discount"),
+    dearest = line_of("tea", amount: 1_000_000_000)
+    for (sent, field) in [
+      (sale("A", date: "2027-03-02"), "date"),
+      (sale("A "), "number"),
+      (sale("A", []), "lines"),
+      (sale("A", [dearest, tea]), "lines"),
+      (sale("A", discount: 100.01), "discount"),
     ] {
-      refused = send_invoices(chief, [body])
+      refused = send_invoices(chief, [sent])
       expect refused.status() == 400 and refused.text_at("field") == "invoices[0].{field}"
     }
+
+    // No SentLine can hold a tenth of a cent.
+    too_fine = chief.post(
+      "/invoices",
+      """
+        \{"invoices": [\{"number": "A", "customer": "Café Rosa", "date": "2026-01-15",
+          "lines": [\{"product": "tea", "quantity": 10, "amount": 0.001, "rate": 19}]}]}
+        """,
+    )
+    expect too_fine.status() == 400 and too_fine.text_at("field") == "invoices[0].lines[0].amount"
   })
 }
 
@@ -55,11 +62,11 @@ test "an invoice can't be dated before the euro, though an upload can" {
   with_server(() => {
     chief = log_in("chief")
     for date in ["0026-01-15", "1998-12-31"] {
-      refused = send_invoices(chief, [invoice_json("A", date, [tea])])
+      refused = send_invoices(chief, [sale("A", date: date)])
       expect refused.status() == 400 and refused.text_at("field") == "invoices[0].date"
     }
 
-    expect send_invoices(chief, [invoice_json("A", "1999-01-01", [tea])]).int_at("added") == 1
+    expect send_invoices(chief, [sale("A", date: "1999-01-01")]).int_at("added") == 1
     page = chief.get("{calculated(chief, send_tariff(chief, 7, "1970-01-01"))}/documents")
     expect page.text_at("documents.0.kind") == "credit_note"
     expect page.json_at("documents.0.total") == "-12.00"
@@ -70,7 +77,7 @@ test "an invoice can't be dated before the euro, though an upload can" {
 test "an invoice is shown with its totals, even if its number has a slash" {
   with_server(() => {
     chief = log_in("chief")
-    _ = send_invoices(chief, [invoice_json("2026/1", "2026-01-15", [tea], `,"freight":10`)])
+    _ = send_invoices(chief, [sale("2026/1", freight: 10)])
     expect chief.get("/invoices/2026%2F1").json_at("totals")
       == `[{"rate":19.00,"net":110.00,"tax":20.90}]`
     expect chief.get("/invoices/2026%2F2").status() == 404
@@ -80,15 +87,17 @@ test "an invoice is shown with its totals, even if its number has a slash" {
 test "an invoice keeps its printed totals, if only rounding sets them apart from ours" {
   with_server(() => {
     chief = log_in("chief")
-    for (totals, status) in [
-      (`[{"rate":19,"net":100,"tax":19.04}]`, 400),
-      (`[{"rate":19,"net":100.01,"tax":19}]`, 400),
-      (`[{"rate":7,"net":100,"tax":19}]`, 400),
-      (`[]`, 400),
-      (`[{"rate":19,"net":100,"tax":19.03}]`, 200),
-    ] {
-      body = invoice_json("A", "2026-01-15", [tea], `,"totals":` + totals)
-      expect send_invoices(chief, [body]).status() == status
+    cases: List<(List<SentTotal>, Int)> = [
+      ([at_rate(19, 100, 19.04)], 400),
+      ([at_rate(19, 100.01, 19)], 400),
+      ([at_rate(7, 100, 19)], 400),
+      ([], 400),
+      ([at_rate(19, 100, 19.03)], 200),
+    ]
+
+    for (totals, status) in cases {
+      sent = sale("A", totals: totals)
+      expect send_invoices(chief, [sent]).status() == status
     }
 
     expect chief.get("/invoices/A").json_at("totals.0.tax") == "19.03"
@@ -98,8 +107,8 @@ test "an invoice keeps its printed totals, if only rounding sets them apart from
 test "a number that no path can name is refused, since its returns couldn't be recorded" {
   with_server(() => {
     chief = log_in("chief")
-    for number in [`2026\t001`, "2026/./001", ".."] {
-      refused = send_invoices(chief, [invoice_json(number, "2026-01-15", [tea])])
+    for number in ["2026\t001", "2026/./001", ".."] {
+      refused = send_invoices(chief, [sale(number)])
       expect refused.status() == 400 and refused.text_at("field") == "invoices[0].number"
     }
   })
@@ -107,8 +116,7 @@ test "a number that no path can name is refused, since its returns couldn't be r
 
 // Returns whether the number was imported. If it was, its invoice has to be within reach.
 fn try_number(client: TestClient, number: Str) -> Bool {
-  body = invoice_json("?", "2026-01-15", [tea]).replace(`"?"`, json.quote(number))
-  reply = send_invoices(client, [body])
+  reply = send_invoices(client, [sale(number)])
   if reply.status() != 200 {
     expect reply.status() == 400 and reply.text_at("field") == "invoices[0].number"
     return false
@@ -144,24 +152,17 @@ test "every invoice that's imported can be shown, and its goods can come back" {
 test "rounding is allowed once for the whole invoice, and only at its own rates" {
   with_server(() => {
     chief = log_in("chief")
-    cups = tea.replace("19", "7")
-    for (totals, status) in [
-      (
-        `{"rate":19,"net":100,"tax":19},{"rate":7,"net":100,"tax":7},{"rate":5,"net":0,"tax":0.06}`,
-        400,
-      ),
-      (
-        `{"rate":19,"net":99.95,"tax":19},{"rate":7,"net":100,"tax":7},{"rate":0,"net":0.05,"tax":0}`,
-        400,
-      ),
-      (`{"rate":19,"net":100,"tax":19.06},{"rate":7,"net":100,"tax":7.01}`, 400),
-      (
-        `{"rate":19,"net":100.02,"tax":19.03},{"rate":7,"net":99.98,"tax":7.03},{"rate":0,"net":0,"tax":0}`,
-        200,
-      ),
-    ] {
-      body = invoice_json("A", "2026-01-15", [tea, cups], `,"totals":[` + totals + "]")
-      expect send_invoices(chief, [body]).status() == status
+    cups = line_of("cups", rate: 7)
+    cases: List<(List<SentTotal>, Int)> = [
+      ([at_rate(19, 100, 19), at_rate(7, 100, 7), at_rate(5, 0, 0.06)], 400),
+      ([at_rate(19, 99.95, 19), at_rate(7, 100, 7), at_rate(0, 0.05, 0)], 400),
+      ([at_rate(19, 100, 19.06), at_rate(7, 100, 7.01)], 400),
+      ([at_rate(19, 100.02, 19.03), at_rate(7, 99.98, 7.03), at_rate(0, 0, 0)], 200),
+    ]
+
+    for (totals, status) in cases {
+      sent = sale("A", [tea, cups], totals: totals)
+      expect send_invoices(chief, [sent]).status() == status
     }
   })
 }
@@ -174,7 +175,7 @@ test "an invisible character in a number doesn't make a second invoice" {
       expect not try_number(chief, number)
     }
 
-    batch = ["B", `A\u00a0`].map(number => invoice_json(number, "2026-01-15", [tea]))
+    batch = ["B", "A\u{a0}"].map(number => sale(number))
     refused = send_invoices(chief, batch)
     expect refused.status() == 400 and refused.text_at("field") == "invoices[1].number"
     expect chief.get("/invoices/B").status() == 404
@@ -183,21 +184,18 @@ test "an invisible character in a number doesn't make a second invoice" {
 }
 
 test "a stored invoice is known again, even if no path can name it" {
-  sent = json.decode<NewInvoice>(invoice_json(each(`A\t1`, ".."), "2026-01-15", [tea]))
+  sent = json.decode<NewInvoice>(json.encode(sale(each("A\t1", ".."))))
   var state = State {}
   state.invoices.insert(sent.number, sample_invoice([sold("tea", 10, 100, 19)]))
   now = Moment.from_seconds(1_800_000_000)
   expect add_invoices(edit state, [sent], now) == Imported { already_known: 1 }
 }
 
-const delivery = `{"product":"delivery","quantity":1,"amount":20,"rate":19}`
+const delivery = line_of("delivery", quantity: 1, amount: 20)
+const exempt_delivery = SentLine { ..delivery, no_discount: true }
 
-fn with_no_discount(line: Str, value: Bool = true) -> Text {
-  line.replace("}", `,"no_discount":` + "{value}}")
-}
-
-fn tea_less_ten(number: Str, second_line: Str) -> Text {
-  invoice_json(number, "2026-01-15", [tea, second_line], `,"discount":10`)
+fn tea_less_ten(number: Str, second_line: SentLine) -> SentInvoice {
+  sale(number, [tea, second_line], discount: 10)
 }
 
 // The invoice, the totals and the total of each document of a run that puts tea at 7%.
@@ -212,8 +210,7 @@ fn staged_for_tea(client: TestClient) -> List<Text> {
 test "a line with no_discount leaves the discount to the goods, in a return and in a correction" {
   with_server(() => {
     chief = log_in("chief")
-    exempt = with_no_discount(delivery)
-    for (number, line) in [("A", exempt[..]), ("B", delivery), ("C", exempt[..])] {
+    for (number, line) in [("A", exempt_delivery), ("B", delivery), ("C", exempt_delivery)] {
       expect send_invoices(chief, [tea_less_ten(number, line)]).status() == 200
       expect chief.get("/invoices/{number}").json_at("totals")
         == `[{"rate":19.00,"net":110.00,"tax":20.90}]`
@@ -232,7 +229,7 @@ test "a line with no_discount leaves the discount to the goods, in a return and 
 test "no_discount is shown only where it's true, and false is the same as leaving it out" {
   with_server(() => {
     chief = log_in("chief")
-    batch = [tea_less_ten("A", with_no_discount(delivery)), tea_less_ten("B", delivery)]
+    batch = [tea_less_ten("A", exempt_delivery), tea_less_ten("B", delivery)]
     expect send_invoices(chief, batch).status() == 200
 
     kill()
@@ -243,7 +240,7 @@ test "no_discount is shown only where it's true, and false is the same as leavin
 
     expect send_invoices(chief, batch).int_at("already_known") == 2
     expect send_invoices(chief, [tea_less_ten("A", delivery)]).text_at("error") == "number_taken"
-    spelled_out = tea_less_ten("B", with_no_discount(delivery, false))
+    spelled_out = tea_less_ten("B", SentLine { ..delivery, no_discount: false })
     expect send_invoices(chief, [spelled_out]).int_at("already_known") == 1
   })
 }
@@ -251,25 +248,24 @@ test "no_discount is shown only where it's true, and false is the same as leavin
 test "a line with no_discount shares the freight, and the discount has to fit in the others" {
   with_server(() => {
     chief = log_in("chief")
-    cups = `{"product":"cups","quantity":4,"amount":200,"rate":19}`
-    mixed = "{tea},{cups},{with_no_discount(delivery.replace("20", "50"))}"
-    only_exempt = with_no_discount(tea)
-    for (number, lines, rest, totals) in [
-      ("A", mixed, `,"discount":10,"freight":7`, `347.00,"tax":65.93`),
-      ("B", mixed, `,"discount":300,"freight":7`, `57.00,"tax":10.83`),
-      ("C", only_exempt, "", `100.00,"tax":19.00`),
+    cups = line_of("cups", quantity: 4, amount: 200)
+    exempt = line_of("delivery", quantity: 1, amount: 50, no_discount: true)
+    mixed: List<SentLine> = [tea, cups, exempt]
+    only_exempt: List<SentLine> = [line_of("tea", no_discount: true)]
+    for (sent, total) in [
+      (sale("A", mixed, discount: 10, freight: 7), at_rate(19, 347, 65.93)),
+      (sale("B", mixed, discount: 300, freight: 7), at_rate(19, 57, 10.83)),
+      (sale("C", only_exempt), at_rate(19, 100, 19)),
     ] {
-      expect send_invoices(chief, [invoice_json(number, "2026-01-15", [lines], rest)]).status()
-        == 200
-      expect chief.get("/invoices/{number}").json_at("totals")
-        == `[{"rate":19.00,"net":` + totals + "}]"
+      expect send_invoices(chief, [sent]).status() == 200
+      expect chief.get("/invoices/{sent.number}").json_at("totals") == json.encode([total])
     }
 
-    for (lines, rest) in [
-      (mixed, `,"discount":300.01,"freight":7`),
-      (only_exempt, `,"discount":0.01`),
+    for sent in [
+      sale("D", mixed, discount: 300.01, freight: 7),
+      sale("D", only_exempt, discount: 0.01),
     ] {
-      refused = send_invoices(chief, [invoice_json("D", "2026-01-15", [lines], rest)])
+      refused = send_invoices(chief, [sent])
       expect refused.status() == 400 and refused.text_at("field") == "invoices[0].discount"
     }
 

@@ -3,9 +3,9 @@ import json
 import server/access_test { Customer }
 import server/request_search
 import server/scenarios { wait }
+import ./requests { at_rate, sale, send_invoices, send_name }
 import ./scenes {
-  accept_run, at_current_rates, hire, invoice_json, log_in, send_invoices, send_name, send_return,
-  send_tariff, stage, tea, with_server,
+  accept_run, at_current_rates, hire, log_in, send_return, send_tariff, stage, with_server,
 }
 
 with scenarios
@@ -21,8 +21,7 @@ fn set_up_accountant(name: Str) -> Customer {
   _ = log_in(name).put("/password", change)
   (accountant, leaver) = (log_in(name), log_in("{name}-leaver"))
 
-  charged = `,"totals":[{"rate":19,"net":100,"tax":19}]`
-  _ = send_invoices(accountant, [invoice_json(name, "2026-01-15", [tea], charged)])
+  _ = send_invoices(accountant, [sale(name, totals: [at_rate(19, 100, 19)])])
   _ = send_name(accountant, name, "Rosa GmbH")
   _ = send_return(accountant, name, "R1", 4, rest: at_current_rates)
   _ = send_return(accountant, name, "R2", 1, rest: `,"totals":[{"rate":19,"net":-10,"tax":-1.90}]`)

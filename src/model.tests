@@ -3,10 +3,8 @@
 import json
 import random { Rng }
 import server/scenarios { TestClient, kill, start }
-import ./scenes {
-  accept_run, at_current_rates, calculated, invoice_json, log_in, send_invoices, send_name,
-  stage_empty, with_server,
-}
+import ./requests { Hundredths, SentInvoice, SentLine, Thousandths, send_invoices, send_name }
+import ./scenes { accept_run, at_current_rates, calculated, log_in, stage_empty, with_server }
 
 type Product = tea | cups | books
 
@@ -289,20 +287,22 @@ data World {
   declarations: List<Text> = [],
 }
 
-fn sale_json(sale: Sale, number: Str) -> Text {
-  lines = sale.lines.map(line => {
-    head = `{"product":"` + line.product.name + `","quantity":` + "{line.quantity}"
-    tail = if line.no_discount { `,"no_discount":true}` } else { "}" }
-    head + `,"amount":` + decimal(line.cents) + `,"rate":` + decimal(line.rate.hundredths) + tail
+fn Sale.as_sent(self, number: Str, customer: Str) -> SentInvoice {
+  lines = @lines.map(line => SentLine {
+    product: line.product.name,
+    quantity: Thousandths.units(1_000 * line.quantity),
+    amount: Hundredths.units(line.cents),
+    rate: Hundredths.units(line.rate.hundredths),
+    no_discount: if line.no_discount { true } else { none },
   })
 
-  rest = `,"discount":` + decimal(sale.discount) + `,"freight":` + decimal(sale.freight)
-  invoice_json(number, "2026-0{sale.month}-01", lines.map(line => line[..]), rest)
+  (discount, freight) = (Hundredths.units(@discount), Hundredths.units(@freight))
+  requests.sale(number, lines, "2026-0{@month}-01", customer, discount, freight)
 }
 
 fn World.sell(edit self, sale: Sale) {
   number = "{@invoices.size}"
-  expect send_invoices(@chief, [sale_json(sale, number)]).status() == 200
+  expect send_invoices(@chief, [sale.as_sent(number, imported_name)]).status() == 200
 
   rates = sale.lines.map(line => line.rate.hundredths)
   var known = Known { sale, rates, returned: List.filled(rates.size, 0) }
@@ -320,7 +320,7 @@ fn World.rename(edit self, edit rng: Rng) {
 fn World.send_again(self, edit rng: Rng) {
   (number, name) = (rng.below(@invoices.size), any_name(edit rng))
   known = @invoices[number]
-  reply = send_invoices(@chief, [sale_json(known.sale, "{number}").replace(imported_name, name)])
+  reply = send_invoices(@chief, [known.sale.as_sent("{number}", name)])
   expect reply.status() == if name == imported_name or name == known.name { 200 } else { 409 }
 }
 

@@ -1,16 +1,14 @@
 import tasks
 import server/scenarios { TestClient }
-import ./scenes {
-  accept_run, at_current_rates, invoice_json, log_in, send_invoices, send_return, stage, tea,
-  with_server,
-}
+import ./requests { line_of, sale, send_invoices, tea }
+import ./scenes { accept_run, at_current_rates, log_in, send_return, stage, with_server }
 
 with scenarios
 
 fn with_invoice(scene: fn(TestClient)) {
   with_server(() => {
     chief = log_in("chief")
-    expect send_invoices(chief, [invoice_json("A", "2026-01-15", [tea])]).status() == 200
+    expect send_invoices(chief, [sale("A")]).status() == 200
     scene(chief)
   })
 }
@@ -99,8 +97,8 @@ test "a return can't credit more tax by naming more rates" {
 test "a return can't give back more by naming one line in many entries" {
   with_server(() => {
     chief = log_in("chief")
-    salt = `{"product":"salt","quantity":1000,"amount":1000,"rate":19}`
-    _ = send_invoices(chief, [invoice_json("E", "2026-01-15", [salt])])
+    salt = line_of("salt", quantity: 1_000, amount: 1_000)
+    _ = send_invoices(chief, [sale("E", [salt])])
     entries = List.filled(1_000, `{"line":1,"quantity":0.001}`).join(",")
     head = `{"number":"R1","date":"2027-03-01","lines":[` + entries + `],"totals":[{"rate":19,`
     for amounts in [`"net":-31,"tax":-5.89`, `"net":-1.04,"tax":-0.20`, `"net":-1,"tax":-0.23`] {
@@ -157,8 +155,8 @@ test "the current rates can't be stated for a day before the correction, or alon
 test "goods that still have their invoice's rate can come back without stating it" {
   with_server(() => {
     chief = log_in("chief")
-    cups = `{"product":"cups","quantity":4,"amount":300,"rate":19}`
-    _ = send_invoices(chief, [invoice_json("D", "2026-01-15", [tea, cups])])
+    cups = line_of("cups", quantity: 4, amount: 300)
+    _ = send_invoices(chief, [sale("D", [tea, cups])])
     _ = accept_run(chief, stage(chief, 7))
 
     a_cup = `{"number":"R1","date":"2027-03-01","lines":[{"line":2,"quantity":1}`
@@ -188,7 +186,7 @@ test "whatever fails, a return that's tried again is credited once" {
 test "the longest return fits, with a printed total for each line" {
   with_server(() => {
     chief = log_in("chief")
-    _ = send_invoices(chief, [invoice_json("A", "2026-01-15", List.filled(1_000, tea))])
+    _ = send_invoices(chief, [sale("A", List.filled(1_000, tea))])
     lines = List.filled_by(1_000, at => `{"quantity": 10.000, "line": ` + "{at + 1}}")
     totals = List.filled(1_000, `{"rate": 19.00, "net": -100.00, "tax": -19.00}`)
     head = `{"number":"R1","date":"2026-02-01","lines":[` + lines.join(",")

@@ -1,10 +1,8 @@
 import json
 import server/scenarios { Reply, TestClient, becomes_true, kill, start, stored_rows }
+import ./requests { line_of, sale, send_invoices, tea }
 import ./samples { invisible_chars }
-import ./scenes {
-  calculated, invoice_json, log_in, send_invoices, send_return, send_tariff, stage, stage_empty,
-  tea, with_server,
-}
+import ./scenes { calculated, log_in, send_return, send_tariff, stage, stage_empty, with_server }
 
 with scenarios
 
@@ -12,11 +10,11 @@ test "a run stages a document for each invoice that it changes" {
   with_server(() => {
     chief = log_in("chief")
     _ = send_invoices(chief, [
-      invoice_json("too much", "2026-01-15", [tea]),
-      invoice_json("too little", "2026-01-15", [tea.replace("19", "0")]),
-      invoice_json("right", "2026-01-15", [tea.replace("19", "7")]),
-      invoice_json("too early", "2025-12-31", [tea]),
-      invoice_json("other goods", "2026-01-15", [tea.replace("tea", "cups")]),
+      sale("too much"),
+      sale("too little", [line_of("tea", rate: 0)]),
+      sale("right", [line_of("tea", rate: 7)]),
+      sale("too early", date: "2025-12-31"),
+      sale("other goods", [line_of("cups")]),
     ])
 
     run = chief.get(stage(chief, 7))
@@ -29,7 +27,7 @@ test "a run stages a document for each invoice that it changes" {
 test "a run that finds nothing doesn't hold up the next" {
   with_server(() => {
     chief = log_in("chief")
-    _ = send_invoices(chief, [invoice_json("A", "2026-01-15", [tea])])
+    _ = send_invoices(chief, [sale("A")])
     expect chief.get(stage(chief, 19)).text_at("status") == "nothing_to_correct"
     expect chief.get(stage(chief, 7)).text_at("status") == "staged"
 
@@ -42,7 +40,7 @@ test "a run of several batches misses no invoice" {
   with_server(() => {
     chief = log_in("chief")
     for batch in 0..3 {
-      invoices = List.filled_by(700, i => invoice_json("{batch}-{i}", "2026-01-15", [tea]))
+      invoices = List.filled_by(700, i => sale("{batch}-{i}"))
       expect send_invoices(chief, invoices).status() == 200
     }
 
@@ -76,12 +74,12 @@ test "an upload that has rates but no classifications, or leaves those out, star
 }
 
 test "a space that a spreadsheet left on a product doesn't hide it from a run" {
-  space = each(`\u00a0`, `\u202f`, `\u3000`)
+  space = each("\u{a0}", "\u{202f}", "\u{3000}")
   with_server(() => {
     chief = log_in("chief")
     _ = send_invoices(chief, [
-      invoice_json("A", "2026-01-15", [tea.replace("tea", "tea{space}")]),
-      invoice_json("B", "2026-01-15", [tea.replace("tea", "{space}tea")]),
+      sale("A", [line_of("tea{space}")]),
+      sale("B", [line_of("{space}tea")]),
     ])
 
     padded = `[{"product":"tea` + space + `","class":"food","from":"2026-01-01"}]`
@@ -97,12 +95,11 @@ test "an invisible character on a product doesn't hide it from a run, though its
     chief = log_in("chief")
     for (number, product) in [
       ("A", "tea"),
-      ("B", `tea\u200b\u00a0`),
-      ("C", `\ufefftea`),
+      ("B", "tea\u{200b}\u{a0}"),
+      ("C", "\u{feff}tea"),
       ("D", "Tea"),
     ] {
-      sale = invoice_json(number, "2026-01-15", [tea.replace("tea", product)])
-      expect send_invoices(chief, [sale]).status() == 200
+      expect send_invoices(chief, [sale(number, [line_of(product)])]).status() == 200
     }
 
     path = stage(chief, 7)
@@ -125,9 +122,8 @@ test "every invisible character around an invoice's product is ignored, and none
     chars = invisible_chars()
     for at, chunk in chars.chunks(250).list() {
       products = chunk.flat_map(c => ["{c}tea", "tea{c}", "{c} \u{200b}tea\u{a0}{c}", "t{c}ea"])
-      lines = products.map(product => tea.replace(`"tea"`, json.quote(product)))
-      sale = invoice_json("{at}", "2026-01-15", lines.map(line => line[..]))
-      expect send_invoices(chief, [sale]).status() == 200
+      lines = products.map(product => line_of(product))
+      expect send_invoices(chief, [sale("{at}", lines)]).status() == 200
     }
 
     expect chief.get(stage(chief, 7)).json_at("periods.0.tax") == "{-12 * 3 * chars.size}.00"
@@ -145,7 +141,7 @@ test "an upload's product may have an invisible character inside it, but none at
 test "a discarded run leaves nothing behind" {
   with_server(() => {
     chief = log_in("chief")
-    _ = send_invoices(chief, [invoice_json("A", "2026-01-15", [tea])])
+    _ = send_invoices(chief, [sale("A")])
     path = stage(chief, 7)
     expect not stored_rows("items").is_empty()
     for _ in 0..2 { expect chief.post("{path}/discard", "").status() == 204 }
@@ -161,10 +157,7 @@ test "a discarded run leaves nothing behind" {
 test "a return makes a run stale, but only if the run corrects its invoice" {
   with_server(() => {
     chief = log_in("chief")
-    _ = send_invoices(chief, [
-      invoice_json("A", "2026-01-15", [tea]),
-      invoice_json("B", "2026-01-15", [tea.replace("tea", "cups")]),
-    ])
+    _ = send_invoices(chief, [sale("A"), sale("B", [line_of("cups")])])
 
     path = stage(chief, 7)
     _ = send_return(chief, "B", "R1", 4)
@@ -194,8 +187,8 @@ fn unmatched(reply: Reply, prefix: Str = "") -> Text {
 test "a run names the products that it found on no invoice, and goes on naming them" {
   with_server(() => {
     chief = log_in("chief")
-    (cups, salt) = (tea.replace("tea", "cups"), tea.replace("tea", "salt").replace("19", "7"))
-    _ = send_invoices(chief, [invoice_json("A", "2026-01-15", [tea, cups, salt])])
+    (cups, salt) = (line_of("cups"), line_of("salt", rate: 7))
+    _ = send_invoices(chief, [sale("A", [tea, cups, salt])])
     late_cups = ["2026-02-01", "2026-03-01"].map(from => classified("cups", from))
     others = ["tea", "Tea", "salt"].map(product => classified(product))
     path = calculated(chief, classify(chief, late_cups + others))
@@ -204,7 +197,7 @@ test "a run names the products that it found on no invoice, and goes on naming t
     expect chief.get(path).text_at("status") == "staged" and unmatched(chief.get(path)) == expected
     expect unmatched(scenes.accept_run(chief, path), "run.") == expected
 
-    _ = send_invoices(chief, [invoice_json("B", "2026-01-15", [tea.replace("tea", "Tea")])])
+    _ = send_invoices(chief, [sale("B", [line_of("Tea")])])
     kill()
     start([])
     expect unmatched(chief.get(path)) == expected
@@ -234,9 +227,9 @@ test "a run counts all of its unmatched products, and lists the first 100 in byt
 test "a product is matched in any batch, even with a no-break space" {
   with_server(() => {
     chief = log_in("chief")
-    for batch, product in [`first\u00a0`, "middle", "last"] {
-      line = tea.replace("tea", product)
-      invoices = List.filled_by(700, i => invoice_json("{batch}-{i}", "2026-01-15", [line]))
+    for batch, product in ["first\u{a0}", "middle", "last"] {
+      line = line_of(product)
+      invoices = List.filled_by(700, i => sale("{batch}-{i}", [line]))
       _ = send_invoices(chief, invoices)
     }
 
@@ -248,7 +241,7 @@ test "a product is matched in any batch, even with a no-break space" {
 test "unmatched products aren't shown in a list, or by a run that has no result" {
   with_server(() => {
     chief = log_in("chief")
-    _ = send_invoices(chief, [invoice_json("A", "2026-01-15", [tea])])
+    _ = send_invoices(chief, [sale("A")])
     started = classify(chief, [classified("tea"), classified("typo")])
     path = calculated(chief, started)
     expect unmatched(chief.get(path)) == `1 ["typo"]`

@@ -1,8 +1,9 @@
 import tasks
 import server/scenarios { TestClient, kill, move_clock, wait }
+import ./requests { line_of, sale, send_invoices }
 import ./scenes {
-  accept_run, at_current_rates, calculated, invoice_json, log_in, send_invoices, send_return,
-  send_tariff, stage, stage_empty, tea, with_server,
+  accept_run, at_current_rates, calculated, log_in, send_return, send_tariff, stage, stage_empty,
+  with_server,
 }
 
 with scenarios
@@ -12,9 +13,9 @@ fn with_invoices(scene: fn(TestClient)) {
   with_server(() => {
     chief = log_in("chief")
     _ = send_invoices(chief, [
-      invoice_json("A", "2026-01-15", [tea]),
-      invoice_json("B", "2026-02-15", [tea.replace("19", "0")]),
-      invoice_json("C", "2026-02-16", [tea]),
+      sale("A"),
+      sale("B", [line_of("tea", rate: 0)], date: "2026-02-15"),
+      sale("C", date: "2026-02-16"),
     ])
 
     scene(chief)
@@ -112,7 +113,7 @@ test "a return that credits tax twice says so, and so does its invoice until it'
 test "an empty run takes back the tax that was credited twice, and then finds nothing" {
   with_server(() => {
     chief = log_in("chief")
-    _ = send_invoices(chief, [invoice_json("A", "2026-01-15", [tea])])
+    _ = send_invoices(chief, [sale("A")])
     _ = accept_run(chief, stage(chief, 7))
     totals = `,"totals":[{"rate":19,"net":-40,"tax":-7.60}]`
     expect send_return(chief, "A", "R1", 4, rest: totals).status() == 201
@@ -139,8 +140,8 @@ test "an empty run takes back the tax that was credited twice, and then finds no
 test "an empty run covers invoices that no upload has, but leaves their rounding alone" {
   with_server(() => {
     chief = log_in("chief")
-    cups = tea.replace("tea", "cups")
-    _ = send_invoices(chief, ["B", "C"].map(number => invoice_json(number, "2026-01-15", [cups])))
+    cups = line_of("cups")
+    _ = send_invoices(chief, ["B", "C"].map(number => sale(number, [cups])))
     _ = send_return(chief, "B", "R1", 4, rest: `,"totals":[{"rate":7,"net":-40,"tax":-2.80}]`)
     rounded = `,"totals":[{"rate":19,"net":-40,"tax":-7.61}]`
     expect send_return(chief, "C", "R1", 4, rest: rounded).status() == 201
@@ -162,9 +163,9 @@ test "an empty run covers invoices that no upload has, but leaves their rounding
 test "a long invoice doesn't pass off a return at the wrong rate as rounding" {
   with_server(() => {
     chief = log_in("chief")
-    (food, cups) = (tea.replace("19", "7"), tea.replace("tea", "cups"))
-    lines = List.filled(500, food[..]) + List.filled(500, cups[..])
-    _ = send_invoices(chief, [invoice_json("A", "2026-01-15", lines)])
+    (food, cups) = (line_of("tea", rate: 7), line_of("cups"))
+    lines = List.filled(500, food) + List.filled(500, cups)
+    _ = send_invoices(chief, [sale("A", lines)])
     totals = `,"totals":[{"rate":19,"net":-10,"tax":-1.90}]`
     expect send_return(chief, "A", "R1", 1, rest: totals).status() == 201
 

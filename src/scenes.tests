@@ -3,6 +3,7 @@
 import json
 import server/scenarios { Reply, TestClient, anonymous, as_user, becomes_true }
 import ./main
+import ./requests { sale, send_invoices }
 
 pub fn with_server(scene: fn()) {
   scenarios.run(main.main, settings: ["CHIEF_NAME=chief", "CHIEF_PASSWORD=chief password"], scene)
@@ -11,23 +12,6 @@ pub fn with_server(scene: fn()) {
 pub fn log_in(name: Str) -> TestClient {
   as_user(name)
     .with_login(anonymous().post("/login", "name={name}&password={name}+password", :form))
-}
-
-// Ten packs of tea for 100.00, charged at 19%.
-pub const tea = `{"product":"tea","quantity":10,"amount":100,"rate":19}`
-
-// `rest` has any more fields, each with a comma before it.
-pub fn invoice_json(number: Str, date: Str, lines: [Str], rest: Str = "") -> Text {
-  head = `{"customer":"Café Rosa","number":"` + number + `","date":"` + date
-  head + `","lines":[` + lines.join(",") + "]" + rest + "}"
-}
-
-pub fn send_invoices(client: TestClient, invoices: [Text]) -> Reply {
-  client.post("/invoices", `{"invoices":[` + invoices.join(",") + "]}")
-}
-
-pub fn send_name(client: TestClient, invoice: Str, name: Str) -> Reply {
-  client.put("/invoices/{invoice}/customer", json.object().put("customer", name).finish())
 }
 
 // For the `rest` of a return.
@@ -82,7 +66,7 @@ pub fn hire(chief: TestClient, name: Str) -> Text {
 
 // Ten packs of tea were sold in January, and four came back in April.
 pub fn sell_with_return(client: TestClient) {
-  expect send_invoices(client, [invoice_json("A", "2026-01-15", [tea])]).status() == 200
+  expect send_invoices(client, [sale("A")]).status() == 200
   expect send_return(client, "A", "R1", 4, "2026-04-03").status() == 201
 }
 

@@ -1,6 +1,7 @@
 import tasks
 import server/scenarios { Reply, TestClient, anonymous, start }
-import ./scenes { accept_run, hire, invoice_json, send_invoices, stage, tea, with_server }
+import ./requests { sale, send_invoices }
+import ./scenes { accept_run, hire, stage, with_server }
 
 with scenarios
 
@@ -9,7 +10,7 @@ test "an accountant stages a run, and only the chief accepts it" {
     chief = scenes.log_in("chief")
     ann_id = hire(chief, "ann")
     ann = scenes.log_in("ann")
-    _ = send_invoices(ann, [invoice_json("A", "2026-01-15", [tea])])
+    _ = send_invoices(ann, [sale("A")])
     path = stage(ann, 7)
     expect accept_run(ann, path).status() == 403
 
@@ -45,7 +46,7 @@ fn disable_at(client: TestClient, at: Int) -> Reply {
 test "a new chief shuts out the old one for good, and the old one's work stays" {
   with_server(() => {
     chief = scenes.log_in("chief")
-    _ = send_invoices(chief, [invoice_json("A", "2026-01-15", [tea])])
+    _ = send_invoices(chief, [sale("A")])
     paths: List<Text> = [stage(chief, 7), "/documents/CN-000001"]
     expect accept_run(chief, paths[0]).status() == 200
     work = paths.map(path => chief.get(path).body)

@@ -11,10 +11,8 @@
 // February, and C's name has been changed to a zero-width space.
 import server/scenarios { TestClient, kill, start }
 import ./main
-import ./scenes {
-  accept_run, invoice_json, log_in, months, nothing, send_invoices, send_name, send_return, stage,
-  stage_empty, standings, tea,
-}
+import ./requests { SentInvoice, line_of, sale, send_invoices, send_name, tea }
+import ./scenes { accept_run, log_in, months, nothing, send_return, stage, stage_empty, standings }
 
 with scenarios
 
@@ -119,14 +117,12 @@ test "the documents that an older release issued or staged keep their names" {
 // The first one's number, as a path has it.
 const odd_number = "A%C2%A0"
 
-fn unchecked_invoices() -> List<Text> {
-  delivery = `{"product":"delivery","quantity":1,"amount":20,"rate":19}`
+fn unchecked_invoices() -> List<SentInvoice> {
+  delivery = line_of("delivery", quantity: 1, amount: 20)
   [
-    invoice_json(`A\u00a0`, "2026-01-15", [tea.replace("tea", `tea\u200b`)])
-      .replace("Café Rosa", " "),
-    invoice_json("B", "0026-01-15", [tea]).replace("Café", "Cafe"),
-    invoice_json("C", "2026-01-15", [tea.replace("tea", "cups"), delivery], `,"discount":10`)
-      .replace("Café", "Cafe"),
+    sale("A\u{a0}", [line_of("tea\u{200b}")], customer: " "),
+    sale("B", date: "0026-01-15", customer: "Cafe Rosa"),
+    sale("C", [line_of("cups"), delivery], customer: "Cafe Rosa", discount: 10),
   ]
 }
 
@@ -149,11 +145,14 @@ test "an older invoice or return with an odd number, name or date is shown, and 
     chief = log_in("successor")
     batch = unchecked_invoices()
     expect send_invoices(chief, batch).body == `{"added":0,"already_known":3}`
-    expect send_invoices(chief, [batch[2].replace("Cafe Rosa", `\u200b`)]).status() == 200
+    renamed = SentInvoice { ..batch[2], customer: "\u{200b}" }
+    expect send_invoices(chief, [renamed]).status() == 200
     expect send_return(chief, odd_number, `R1\u00a0`, 4, "2026-02-01").status() == 200
 
     for sent in batch {
-      expect send_invoices(chief, [sent.replace("100", "101")]).status() == 409
+      var dearer = copy sent
+      dearer.lines[0].amount = 101
+      expect send_invoices(chief, [dearer]).status() == 409
     }
 
     expect send_return(chief, odd_number, `R1\u00a0`, 5, "2026-02-01").status() == 409

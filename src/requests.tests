@@ -1,0 +1,64 @@
+// Builds and sends the tests' requests. These types aren't the server's, so that a test can send
+// what the server has to refuse, and so that model.tests shares no code with it.
+import json { Json }
+import server/scenarios { Reply, TestClient }
+
+pub type Hundredths = Decimal(2)
+pub type Thousandths = Decimal(3)
+
+pub data SentTotal is Json { rate: Hundredths, net: Hundredths, tax: Hundredths }
+
+pub fn at_rate(rate: Hundredths, net: Hundredths, tax: Hundredths) -> SentTotal {
+  SentTotal { rate, net, tax }
+}
+
+pub data SentLine is Json {
+  product: Text,
+  quantity: Thousandths,
+  amount: Hundredths,
+  rate: Hundredths,
+  no_discount: Bool?,
+}
+
+pub fn line_of(
+  product: Str,
+  quantity: Thousandths = 10,
+  amount: Hundredths = 100,
+  rate: Hundredths = 19,
+  no_discount: Bool? = none,
+) -> SentLine {
+  SentLine { product, quantity, amount, rate, no_discount }
+}
+
+// Ten packs of tea for 100.00, charged at 19%.
+pub const tea = line_of("tea")
+
+pub data SentInvoice is Json {
+  number: Text,
+  customer: Text,
+  date: Text,
+  lines: List<SentLine>,
+  discount: Hundredths?,
+  freight: Hundredths?,
+  totals: List<SentTotal>?,
+}
+
+pub fn sale(
+  number: Str,
+  lines: List<SentLine> = [tea],
+  date: Str = "2026-01-15",
+  customer: Str = "Café Rosa",
+  discount: Hundredths? = none,
+  freight: Hundredths? = none,
+  totals: List<SentTotal>? = none,
+) -> SentInvoice {
+  SentInvoice { number, customer, date, lines, discount, freight, totals }
+}
+
+pub fn send_invoices(client: TestClient, invoices: List<SentInvoice>) -> Reply {
+  client.post("/invoices", json.object().put("invoices", invoices).finish())
+}
+
+pub fn send_name(client: TestClient, invoice: Str, name: Str) -> Reply {
+  client.put("/invoices/{invoice}/customer", json.object().put("customer", name).finish())
+}
