@@ -1,8 +1,8 @@
 import server/scenarios { kill, start }
-import ./requests { line_of, sale, send_invoices }
+import ./requests { at_rate, goods, line_of, sale, send_invoices, send_return }
 import ./scenes {
-  accept_run, apr, jan, jan_undone, log_in, months, nothing, sell_with_return, send_return, stage,
-  standings, with_server,
+  accept_run, apr, jan, jan_undone, log_in, months, nothing, sell_with_return, stage, standings,
+  with_server,
 }
 
 with scenarios
@@ -33,8 +33,10 @@ test "a quarter adds up its months, whatever order their returns were recorded i
     chief = log_in("chief")
     three = line_of("tea", quantity: 3, amount: 10)
     _ = send_invoices(chief, [sale("B", [three])])
-    expect send_return(chief, "B", "R1", 1, "2026-03-10").json_at("totals.0.net") == "-3.33"
-    expect send_return(chief, "B", "R2", 1, "2026-02-10").json_at("totals.0.net") == "-3.34"
+    expect send_return(chief, "B", "R1", [goods(1)], "2026-03-10").json_at("totals.0.net")
+      == "-3.33"
+    expect send_return(chief, "B", "R2", [goods(1)], "2026-02-10").json_at("totals.0.net")
+      == "-3.34"
 
     accepted = accept_run(chief, stage(chief, 7))
     expect accepted.json_at("documents.0.total") == "-0.40"
@@ -52,8 +54,8 @@ test "a correction with no document still has parts, which may cancel in a quart
   with_server(() => {
     chief = log_in("chief")
     _ = send_invoices(chief, ["C", "D"].map(number => sale(number)))
-    _ = send_return(chief, "C", "R1", 10, "2026-01-31")
-    _ = send_return(chief, "D", "R1", 10, "2026-02-01")
+    _ = send_return(chief, "C", "R1", [goods(10)], "2026-01-31")
+    _ = send_return(chief, "D", "R1", [goods(10)], "2026-02-01")
 
     path = stage(chief, 7)
     expect chief.get(path).text_at("status") == "staged"
@@ -71,8 +73,9 @@ test "a return changes no period until a run has split its invoice" {
     chief = log_in("chief")
     _ = send_invoices(chief, [sale("E")])
     _ = accept_run(chief, stage(chief, 7))
-    totals = `,"totals":[{"rate":19,"net":-40,"tax":-7.60}]`
-    expect send_return(chief, "E", "R1", 4, "2026-04-03", totals).status() == 201
+    printed = at_rate(19, -40, -7.60)
+    expect send_return(chief, "E", "R1", [goods(4)], "2026-04-03", totals: [printed]).status()
+      == 201
     expect standings(chief) == [("2026-01", nothing, jan)]
 
     _ = accept_run(chief, scenes.stage_empty(chief))

@@ -1,8 +1,7 @@
 import server/scenarios { TestClient }
-import ./requests { sale, send_invoices }
+import ./requests { goods, sale, send_invoices, send_return }
 import ./scenes {
-  accept_run, apr, jan, jan_undone, log_in, months, sell_with_return, send_return, stage,
-  with_server,
+  accept_run, apr, jan, jan_undone, log_in, months, sell_with_return, stage, with_server,
 }
 
 with scenarios
@@ -34,8 +33,8 @@ test "a quarter lists parts that cancel out, and that have no document" {
   with_server(() => {
     chief = log_in("chief")
     _ = send_invoices(chief, ["C", "D"].map(number => sale(number)))
-    _ = send_return(chief, "C", "R1", 10, "2026-01-31")
-    _ = send_return(chief, "D", "R1", 10, "2026-02-01")
+    _ = send_return(chief, "C", "R1", [goods(10)], "2026-01-31")
+    _ = send_return(chief, "D", "R1", [goods(10)], "2026-02-01")
     _ = accept_run(chief, stage(chief, 7))
 
     listed = chief.get("/adjustments/2026-Q1")
@@ -68,7 +67,7 @@ test "the pages go by month, by run and by invoice, and have each part once" {
     chief = log_in("chief")
     _ = send_invoices(chief, [sale("é"), sale("a.&+"), sale("Z"), sale("B", date: "2026-03-15")])
 
-    _ = send_return(chief, "Z", "R1", 4, "2026-03-01")
+    _ = send_return(chief, "Z", "R1", [goods(4)], "2026-03-01")
     _ = accept_run(chief, stage(chief, 7))
     _ = accept_run(chief, stage(chief, 10))
     _ = stage(chief, 5)

@@ -1,10 +1,10 @@
 import json
 import tasks
 import server/scenarios { TestClient, anonymous, kill, start, wait }
-import ./requests { line_of, sale, send_invoices, send_name }
+import ./requests { goods, line_of, sale, send_invoices, send_name, send_return }
 import ./scenes {
-  accept_run, apr, calculated, hire, jan, log_in, months, send_return, send_tariff, stage,
-  stage_empty, with_server,
+  accept_run, apr, calculated, hire, jan, log_in, months, send_tariff, stage, stage_empty,
+  with_server,
 }
 
 with scenarios
@@ -137,7 +137,7 @@ test "a run's documents have their invoices' current names" {
 
 test "a name may be changed again, and the invoice's return still counts" {
   with_invoices(["A"], chief => {
-    credit = send_return(chief, "A", "R1", 4, "2026-04-03")
+    credit = send_return(chief, "A", "R1", [goods(4)], "2026-04-03")
     expect credit.json_at("totals") == `[{"rate":19.00,"net":-40.00,"tax":-7.60}]`
     returns = chief.get("/invoices/A").json_at("returns")
     for name in ["Rosa GmbH", "Café Rosa & Söhne", "Café Rosa & Söhne"] {

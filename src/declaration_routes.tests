@@ -1,9 +1,9 @@
 import tasks
 import server/scenarios { TestClient, kill, start }
-import ./requests { Hundredths, line_of, sale, send_invoices }
+import ./requests { Hundredths, goods, line_of, sale, send_invoices, send_return }
 import ./scenes {
   accept_run, amounts, apr, declare, hire, jan, jan_totals, log_in, nothing, sell_with_return,
-  send_return, stage, standings, with_server,
+  stage, standings, with_server,
 }
 
 with scenarios
@@ -140,7 +140,7 @@ test "a quarter whose months cancel out has nothing open, though each month has"
   with_server(() => {
     chief = log_in("chief")
     _ = send_invoices(chief, [sale("D")])
-    _ = send_return(chief, "D", "R1", 10, "2026-02-01")
+    _ = send_return(chief, "D", "R1", [goods(10)], "2026-02-01")
     _ = accept_run(chief, stage(chief, 7))
     for totals in ["[]", jan_totals] {
       expect refusal(declare(chief, "D1", "2026-Q1", totals)) == "409 nothing_open"

@@ -1,8 +1,8 @@
 import server/scenarios
-import ./requests { line_of, sale, send_invoices, tea }
+import ./requests { at_rate, goods, line_of, sale, send_invoices, send_return, tea }
 import ./scenes {
-  accept_run, apr, at_current_rates, jan, jan_undone, log_in, months, sell_with_return, send_return,
-  stage, stage_empty, with_server,
+  accept_run, apr, jan, jan_undone, log_in, months, sell_with_return, stage, stage_empty,
+  with_server,
 }
 
 with scenarios
@@ -12,7 +12,7 @@ test "a staged credit note shows the goods that the customer kept" {
     chief = log_in("chief")
     cups = line_of("cups", quantity: 4, amount: 300)
     _ = send_invoices(chief, [sale("A", [tea, cups], discount: 40, freight: 20)])
-    _ = send_return(chief, "A", "R1", 4)
+    _ = send_return(chief, "A", "R1", [goods(4)])
 
     // The tea is 100.00, less 10.00 of discount, less 36.00 returned, plus 5.00 of freight.
     page = chief.get("{stage(chief, 7)}/documents")
@@ -35,7 +35,7 @@ test "the summary has each month that has a part, and the pages have each docume
       sale("D", [line_of("tea", rate: 0)], date: "2026-02-28"),
     ])
 
-    _ = send_return(chief, "B", "R1", 10)
+    _ = send_return(chief, "B", "R1", [goods(10)])
     path = stage(chief, 7)
     run = chief.get(path)
     expect run.int_at("periods.size") == 4
@@ -62,7 +62,7 @@ test "an issued document is found by its number and its invoice, and never chang
     expect chief.get("/invoices/A").int_at("corrections.size") == 0
 
     issued = accept_run(chief, path).json_at("documents.0")
-    _ = send_return(chief, "A", "R1", 4, rest: at_current_rates)
+    _ = send_return(chief, "A", "R1", [goods(4)], at_current_rates: true)
     _ = accept_run(chief, stage(chief, 21))
     expect chief.get("/documents/CN-000001").body == issued
 
@@ -102,8 +102,9 @@ test "a return that's recorded after a correction gets its part from the next on
     chief = log_in("chief")
     _ = send_invoices(chief, [sale("E")])
     issued = accept_run(chief, stage(chief, 7))
-    totals = `,"totals":[{"rate":19,"net":-40,"tax":-7.60}]`
-    expect send_return(chief, "E", "R1", 4, "2026-04-03", totals).status() == 201
+    printed = at_rate(19, -40, -7.60)
+    expect send_return(chief, "E", "R1", [goods(4)], "2026-04-03", totals: [printed]).status()
+      == 201
 
     second = accept_run(chief, stage_empty(chief))
     expect second.text_at("documents.0.kind") == "supplementary_invoice"

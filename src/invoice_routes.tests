@@ -1,8 +1,10 @@
 import json
 import server/scenarios { TestClient, anonymous, kill, start }
-import ./requests { SentInvoice, SentLine, SentTotal, at_rate, line_of, sale, send_invoices, tea }
+import ./requests {
+  SentInvoice, SentLine, SentTotal, at_rate, goods, line_of, sale, send_invoices, send_return, tea,
+}
 import ./samples { sample_invoice, shown, sold }
-import ./scenes { calculated, log_in, send_return, send_tariff, stage, with_server }
+import ./scenes { calculated, log_in, send_tariff, stage, with_server }
 
 with scenarios
 
@@ -123,7 +125,7 @@ fn try_number(client: TestClient, number: Str) -> Bool {
   }
 
   expect client.get("/invoices/{number.percent_encode()}").text_at("number") == number
-  expect send_return(client, number.percent_encode(), "R1", 4).status() == 201
+  expect send_return(client, number.percent_encode(), "R1", [goods(4)]).status() == 201
   true
 }
 
@@ -216,8 +218,8 @@ test "a line with no_discount leaves the discount to the goods, in a return and 
         == `[{"rate":19.00,"net":110.00,"tax":20.90}]`
     }
 
-    printed = `,"totals":[{"rate":19,"net":-90,"tax":-17.10}]`
-    credit = send_return(chief, "C", "R1", 10, "2026-02-01", printed)
+    printed = at_rate(19, -90, -17.10)
+    credit = send_return(chief, "C", "R1", [goods(10)], "2026-02-01", totals: [printed])
     expect credit.status() == 201 and credit.json_at("to_correct") == "[]"
     expect staged_for_tea(chief) == [
       "A 7%: 90.00 6.30; 19%: -90.00 -17.10 = -10.80",

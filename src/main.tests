@@ -3,10 +3,8 @@ import json
 import server/access_test { Customer }
 import server/request_search
 import server/scenarios { wait }
-import ./requests { at_rate, sale, send_invoices, send_name }
-import ./scenes {
-  accept_run, at_current_rates, hire, log_in, send_return, send_tariff, stage, with_server,
-}
+import ./requests { at_rate, goods, sale, send_invoices, send_name, send_return }
+import ./scenes { accept_run, hire, log_in, send_tariff, stage, with_server }
 
 with scenarios
 
@@ -23,8 +21,8 @@ fn set_up_accountant(name: Str) -> Customer {
 
   _ = send_invoices(accountant, [sale(name, totals: [at_rate(19, 100, 19)])])
   _ = send_name(accountant, name, "Rosa GmbH")
-  _ = send_return(accountant, name, "R1", 4, rest: at_current_rates)
-  _ = send_return(accountant, name, "R2", 1, rest: `,"totals":[{"rate":19,"net":-10,"tax":-1.90}]`)
+  _ = send_return(accountant, name, "R1", [goods(4)], at_current_rates: true)
+  _ = send_return(accountant, name, "R2", [goods(1)], totals: [at_rate(19, -10, -1.90)])
 
   // The test's own requests may have left a run open. If they haven't, this opens one.
   _ = send_tariff(accountant, 21)

@@ -3,8 +3,11 @@
 import json
 import random { Rng }
 import server/scenarios { TestClient, kill, start }
-import ./requests { Hundredths, SentInvoice, SentLine, Thousandths, send_invoices, send_name }
-import ./scenes { accept_run, at_current_rates, calculated, log_in, stage_empty, with_server }
+import ./requests {
+  Hundredths, SentInvoice, SentLine, SentTotal, Thousandths, at_rate, goods, send_invoices,
+  send_name, send_return,
+}
+import ./scenes { accept_run, calculated, log_in, stage_empty, with_server }
 
 type Product = tea | cups | books
 
@@ -154,8 +157,8 @@ fn Known.split(edit self, rates: [Int]) -> Periods {
   var parts: Periods = Map()
   for month in all_months[@sale.month - 1..] {
     var then = Known { sale: @sale, rates, returned: List.filled(rates.size, 0) }
-    for goods in @came_back {
-      if goods.month <= month { then.returned[goods.at] += goods.quantity }
+    for back in @came_back {
+      if back.month <= month { then.returned[back.at] += back.quantity }
     }
 
     var missing = then.proper()
@@ -287,6 +290,10 @@ data World {
   declarations: List<Text> = [],
 }
 
+fn sent_total(rate: Int, net: Int, tax: Int) -> SentTotal {
+  at_rate(Hundredths.units(rate), Hundredths.units(net), Hundredths.units(tax))
+}
+
 fn Sale.as_sent(self, number: Str, customer: Str) -> SentInvoice {
   lines = @lines.map(line => SentLine {
     product: line.product.name,
@@ -356,17 +363,11 @@ fn World.send_back(edit self, edit rng: Rng) {
   if is_possible { known.returned[at] += quantity }
 
   // Printed totals are at any rate, and their tax may be some cents more than ours.
-  var rest: Text = if evidence is :current_rates { at_current_rates } else { "" }
+  var totals: List<SentTotal>? = none
   if evidence is :printed_totals {
     (rate, net) = (any_rate(edit rng).hundredths, before.net(at) - known.net(at))
     tax = rounded(net * rate, 10_000) + excess
-    rest = `,"totals":[{"rate":`
-      + decimal(rate)
-      + `,"net":-`
-      + decimal(net)
-      + `,"tax":-`
-      + decimal(tax)
-      + "}]"
+    totals = [sent_total(rate, -net, -tax)]
     if is_possible {
       known.astray = minus(known.astray, minus(known.proper(), before.proper()))
       add(edit known.astray, (rate, "net"), -net)
@@ -376,10 +377,11 @@ fn World.send_back(edit self, edit rng: Rng) {
 
   @returns += 1
   entry_count = [1, 2, 4][rng.below(3)]
-  entry = `{"line":` + "{at + 1}" + `,"quantity":` + decimal(100 * quantity / entry_count) + "}"
-  head = `{"date":"` + month + `-01","number":"R` + "{@returns}" + `","lines":[`
-  body = head + List.filled(entry_count, entry).join(",") + "]{rest}}"
-  reply = @chief.post("/invoices/{number}/returns", body)
+  entries =
+    List.filled(entry_count, goods(Thousandths.units(1_000 * quantity / entry_count), at + 1))
+  at_current_rates = if evidence is :current_rates { some(true) } else { none }
+  reply =
+    send_return(@chief, "{number}", "R{@returns}", entries, "{month}-01", totals, at_current_rates)
   expect reply.status() == status
   if is_possible {
     add_totals(edit known.paper, json.parse(reply.body).at("totals"))

@@ -62,3 +62,30 @@ pub fn send_invoices(client: TestClient, invoices: List<SentInvoice>) -> Reply {
 pub fn send_name(client: TestClient, invoice: Str, name: Str) -> Reply {
   client.put("/invoices/{invoice}/customer", json.object().put("customer", name).finish())
 }
+
+pub data SentGoods is Json { line: Int, quantity: Thousandths }
+
+// This much of one of an invoice's lines.
+pub fn goods(quantity: Thousandths, line: Int = 1) -> SentGoods { SentGoods { line, quantity } }
+
+data SentReturn is Json {
+  number: Text,
+  date: Text,
+  lines: List<SentGoods>,
+  totals: List<SentTotal>?,
+  at_current_rates: Bool?,
+}
+
+// By default it's dated on the day that a scene starts.
+pub fn send_return(
+  client: TestClient,
+  invoice: Str,
+  number: Str,
+  lines: List<SentGoods>,
+  date: Str = "2027-03-01",
+  totals: List<SentTotal>? = none,
+  at_current_rates: Bool? = none,
+) -> Reply {
+  sent = SentReturn { number, date, lines, totals, at_current_rates }
+  client.post("/invoices/{invoice}/returns", json.encode(sent))
+}

@@ -1,7 +1,9 @@
 import tasks
 import server/scenarios { TestClient }
-import ./requests { line_of, sale, send_invoices, tea }
-import ./scenes { accept_run, at_current_rates, log_in, send_return, stage, with_server }
+import ./requests {
+  Hundredths, SentGoods, SentTotal, at_rate, goods, line_of, sale, send_invoices, send_return, tea,
+}
+import ./scenes { accept_run, log_in, stage, with_server }
 
 with scenarios
 
@@ -15,13 +17,13 @@ fn with_invoice(scene: fn(TestClient)) {
 
 test "a return that's sent again is credited once" {
   with_invoice(chief => {
-    first = send_return(chief, "A", "R1", 4)
+    first = send_return(chief, "A", "R1", [goods(4)])
     expect first.status() == 201
     expect first.json_at("totals") == `[{"rate":19.00,"net":-40.00,"tax":-7.60}]`
 
-    again = send_return(chief, "A", "R1", 4)
+    again = send_return(chief, "A", "R1", [goods(4)])
     expect again.status() == 200 and again.body == first.body
-    expect send_return(chief, "A", "R1", 5).text_at("error") == "number_taken"
+    expect send_return(chief, "A", "R1", [goods(5)]).text_at("error") == "number_taken"
 
     invoice = chief.get("/invoices/A")
     expect invoice.int_at("returns.size") == 1
@@ -31,21 +33,21 @@ test "a return that's sent again is credited once" {
 
 test "an invisible character in a number doesn't make a second return" {
   with_invoice(chief => {
-    expect send_return(chief, "A", "R1", 4, "2026-02-01").status() == 201
-    for number in [`R1\u00a0`, `R\u200b1`, `R\t1`] {
-      refused = send_return(chief, "A", number, 4, "2026-02-01")
+    expect send_return(chief, "A", "R1", [goods(4)], "2026-02-01").status() == 201
+    for number in ["R1\u{a0}", "R\u{200b}1", "R\t1"] {
+      refused = send_return(chief, "A", number, [goods(4)], "2026-02-01")
       expect refused.status() == 400 and refused.text_at("field") == "number"
     }
 
     expect chief.get("/invoices/A").json_at("balance") == `[{"rate":19.00,"net":60.00,"tax":11.40}]`
-    expect send_return(chief, "A", "Rück 2", 1).status() == 201
+    expect send_return(chief, "A", "Rück 2", [goods(1)]).status() == 201
   })
 }
 
 test "when two people return the same goods at once, only one is credited" {
   with_invoice(chief => {
     statuses = simulate(only: [], () => {
-      tasks.map_index(2, i => send_return(chief, "A", "R{i}", 6).status())
+      tasks.map_index(2, i => send_return(chief, "A", "R{i}", [goods(6)]).status())
     })
 
     expect statuses.has(201) and statuses.has(409)
@@ -54,11 +56,11 @@ test "when two people return the same goods at once, only one is credited" {
 
 test "an impossible return is refused" {
   with_invoice(chief => {
-    expect send_return(chief, "B", "R1", 1).status() == 404
-    expect send_return(chief, "A", "R1", 11).text_at("error") == "over_returned"
-    expect send_return(chief, "A", "R1", 0).text_at("field") == "lines[0].quantity"
+    expect send_return(chief, "B", "R1", [goods(1)]).status() == 404
+    expect send_return(chief, "A", "R1", [goods(11)]).text_at("error") == "over_returned"
+    expect send_return(chief, "A", "R1", [goods(0)]).text_at("field") == "lines[0].quantity"
     for date in ["2026-01-14", "2027-03-02"] {
-      expect send_return(chief, "A", "R1", 1, date).text_at("field") == "date"
+      expect send_return(chief, "A", "R1", [goods(1)], date).text_at("field") == "date"
     }
 
     expect chief.get("/invoices/A").int_at("returns.size") == 0
@@ -67,16 +69,18 @@ test "an impossible return is refused" {
 
 test "a return keeps its printed totals, at any rate, if they fit the goods" {
   with_invoice(chief => {
-    for (totals, status) in [
-      (`[{"rate":19,"net":40,"tax":7.60}]`, 400),
-      (`[{"rate":19,"net":-50,"tax":-9.50},{"rate":0,"net":10,"tax":0}]`, 400),
-      (`[{"rate":19,"net":-40.04,"tax":-7.61}]`, 400),
-      (`[{"rate":7,"net":-40,"tax":-7.60}]`, 400),
-      (`[{"rate":7,"net":-40.01,"tax":-2.80}]`, 201),
-      (`[{"rate":7,"net":-40.01,"tax":-2.80}]`, 200),
-      (`[{"rate":7,"net":-40,"tax":-2.80}]`, 409),
-    ] {
-      expect send_return(chief, "A", "R1", 4, rest: `,"totals":` + totals).status() == status
+    cases: List<(List<SentTotal>, Int)> = [
+      ([at_rate(19, 40, 7.60)], 400),
+      ([at_rate(19, -50, -9.50), at_rate(0, 10, 0)], 400),
+      ([at_rate(19, -40.04, -7.61)], 400),
+      ([at_rate(7, -40, -7.60)], 400),
+      ([at_rate(7, -40.01, -2.80)], 201),
+      ([at_rate(7, -40.01, -2.80)], 200),
+      ([at_rate(7, -40, -2.80)], 409),
+    ]
+
+    for (totals, status) in cases {
+      expect send_return(chief, "A", "R1", [goods(4)], totals: totals).status() == status
     }
 
     expect chief.get("/invoices/A").json_at("balance")
@@ -87,9 +91,9 @@ test "a return keeps its printed totals, at any rate, if they fit the goods" {
 test "a return can't credit more tax by naming more rates" {
   with_invoice(chief => {
     for (extra_rates, status) in [(100, 400), (2, 400), (1, 201)] {
-      extra = List.filled_by(extra_rates, rate => `,{"net":0,"tax":-0.03,"rate":` + "{rate}.5}")
-      totals = `,"totals":[{"rate":19,"net":-40,"tax":-7.60}` + extra.join("") + "]"
-      expect send_return(chief, "A", "R1", 4, rest: totals).status() == status
+      var totals: List<SentTotal> = [at_rate(19, -40, -7.60)]
+      for at in 0..extra_rates { totals.push(at_rate(Hundredths(at) + 0.5, 0, -0.03)) }
+      expect send_return(chief, "A", "R1", [goods(4)], totals: totals).status() == status
     }
   })
 }
@@ -99,14 +103,13 @@ test "a return can't give back more by naming one line in many entries" {
     chief = log_in("chief")
     salt = line_of("salt", quantity: 1_000, amount: 1_000)
     _ = send_invoices(chief, [sale("E", [salt])])
-    entries = List.filled(1_000, `{"line":1,"quantity":0.001}`).join(",")
-    head = `{"number":"R1","date":"2027-03-01","lines":[` + entries + `],"totals":[{"rate":19,`
-    for amounts in [`"net":-31,"tax":-5.89`, `"net":-1.04,"tax":-0.20`, `"net":-1,"tax":-0.23`] {
-      refused = chief.post("/invoices/E/returns", head + amounts + "}]}")
+    entries = List.filled(1_000, goods(0.001))
+    for printed in [at_rate(19, -31, -5.89), at_rate(19, -1.04, -0.20), at_rate(19, -1, -0.23)] {
+      refused = send_return(chief, "E", "R1", entries, totals: [printed])
       expect refused.status() == 400 and refused.text_at("field") == "totals"
     }
 
-    reply = chief.post("/invoices/E/returns", head + `"net":-1.03,"tax":-0.20}]}`)
+    reply = send_return(chief, "E", "R1", entries, totals: [at_rate(19, -1.03, -0.20)])
     expect reply.status() == 201 and reply.json_at("to_correct") == "[]"
   })
 }
@@ -114,20 +117,20 @@ test "a return can't give back more by naming one line in many entries" {
 test "a return of goods whose rate was corrected has to say which rate it credited" {
   with_invoice(chief => {
     _ = accept_run(chief, stage(chief, 7))
-    for rest in ["", `,"at_current_rates":false`] {
-      refused = send_return(chief, "A", "R1", 4, rest: rest)
+    for flag in [none, some(false)] {
+      refused = send_return(chief, "A", "R1", [goods(4)], at_current_rates: flag)
       expect refused.status() == 400 and refused.text_at("field") == "totals"
       expect ["totals", "at_current_rates"].all(way => refused.text_at("message").contains(way))
     }
 
     expect chief.get("/invoices/A").int_at("returns.size") == 0
 
-    first = send_return(chief, "A", "R1", 4, rest: at_current_rates)
+    first = send_return(chief, "A", "R1", [goods(4)], at_current_rates: true)
     expect first.status() == 201 and first.json_at("to_correct") == "[]"
     expect first.json_at("totals") == `[{"rate":7.00,"net":-40.00,"tax":-2.80}]`
 
-    for rest in [at_current_rates, ""] {
-      again = send_return(chief, "A", "R1", 4, rest: rest)
+    for flag in [some(true), none] {
+      again = send_return(chief, "A", "R1", [goods(4)], at_current_rates: flag)
       expect again.status() == 200 and again.body == first.body
     }
 
@@ -138,17 +141,18 @@ test "a return of goods whose rate was corrected has to say which rate it credit
 test "the current rates can't be stated for a day before the correction, or along with totals" {
   with_invoice(chief => {
     _ = accept_run(chief, stage(chief, 7))
-    early = send_return(chief, "A", "R1", 4, "2026-04-03", at_current_rates)
+    early = send_return(chief, "A", "R1", [goods(4)], "2026-04-03", at_current_rates: true)
     expect early.status() == 400 and early.text_at("field") == "totals"
 
-    totals = `,"totals":[{"rate":7,"net":-40,"tax":-2.80}]`
-    both = send_return(chief, "A", "R1", 4, rest: totals + at_current_rates)
+    printed = at_rate(7, -40, -2.80)
+    both = send_return(chief, "A", "R1", [goods(4)], totals: [printed], at_current_rates: true)
     expect both.status() == 400 and both.text_at("field") == "at_current_rates"
 
     // Once it's stored, the field makes no difference.
-    expect send_return(chief, "A", "R1", 4, rest: totals + `,"at_current_rates":false`).status()
-      == 201
-    expect send_return(chief, "A", "R1", 4, rest: totals + at_current_rates).status() == 200
+    for (flag, status) in [(false, 201), (true, 200)] {
+      reply = send_return(chief, "A", "R1", [goods(4)], totals: [printed], at_current_rates: flag)
+      expect reply.status() == status
+    }
   })
 }
 
@@ -159,25 +163,25 @@ test "goods that still have their invoice's rate can come back without stating i
     _ = send_invoices(chief, [sale("D", [tea, cups])])
     _ = accept_run(chief, stage(chief, 7))
 
-    a_cup = `{"number":"R1","date":"2027-03-01","lines":[{"line":2,"quantity":1}`
-    reply = chief.post("/invoices/D/returns", a_cup + "]}")
+    a_cup = goods(1, line: 2)
+    reply = send_return(chief, "D", "R1", [a_cup])
     expect reply.status() == 201
     expect reply.json_at("totals") == `[{"rate":19.00,"net":-75.00,"tax":-14.25}]`
 
-    with_tea = a_cup.replace("R1", "R2") + `,{"line":1,"quantity":1}]}`
-    refused = chief.post("/invoices/D/returns", with_tea)
+    with_tea: List<SentGoods> = [a_cup, goods(1)]
+    refused = send_return(chief, "D", "R2", with_tea)
     expect refused.status() == 400 and refused.text_at("field") == "totals"
 
     // The tea is put back at the rate that its invoice has.
     _ = accept_run(chief, stage(chief, 19))
-    expect chief.post("/invoices/D/returns", with_tea).status() == 201
+    expect send_return(chief, "D", "R2", with_tea).status() == 201
   })
 }
 
 test "whatever fails, a return that's tried again is credited once" {
   with_invoice(chief => {
-    first = simulate(() => send_return(chief, "A", "R1", 4))
-    status = send_return(chief, "A", "R1", 4).status()
+    first = simulate(() => send_return(chief, "A", "R1", [goods(4)]))
+    status = send_return(chief, "A", "R1", [goods(4)]).status()
     expect status == 200 or (status == 201 and first.end is not :status(201))
     expect chief.get("/invoices/A").json_at("balance.0.net") == "60.00"
   })
@@ -187,12 +191,9 @@ test "the longest return fits, with a printed total for each line" {
   with_server(() => {
     chief = log_in("chief")
     _ = send_invoices(chief, [sale("A", List.filled(1_000, tea))])
-    lines = List.filled_by(1_000, at => `{"quantity": 10.000, "line": ` + "{at + 1}}")
-    totals = List.filled(1_000, `{"rate": 19.00, "net": -100.00, "tax": -19.00}`)
-    head = `{"number":"R1","date":"2026-02-01","lines":[` + lines.join(",")
-    expect chief.post("/invoices/A/returns", head + `],"totals":[` + totals.join(",") + "]}")
-        .status()
-      == 201
+    lines = List.filled_by(1_000, at => goods(10, line: at + 1))
+    totals = List.filled(1_000, at_rate(19, -100, -19))
+    expect send_return(chief, "A", "R1", lines, "2026-02-01", totals).status() == 201
     expect chief.get("/invoices/A").json_at("balance") == "[]"
   })
 }

@@ -1,8 +1,8 @@
 import json
 import server/scenarios { Reply, TestClient, becomes_true, kill, start, stored_rows }
-import ./requests { line_of, sale, send_invoices, tea }
+import ./requests { goods, line_of, sale, send_invoices, send_return, tea }
 import ./samples { invisible_chars }
-import ./scenes { calculated, log_in, send_return, send_tariff, stage, stage_empty, with_server }
+import ./scenes { calculated, log_in, send_tariff, stage, stage_empty, with_server }
 
 with scenarios
 
@@ -160,9 +160,9 @@ test "a return makes a run stale, but only if the run corrects its invoice" {
     _ = send_invoices(chief, [sale("A"), sale("B", [line_of("cups")])])
 
     path = stage(chief, 7)
-    _ = send_return(chief, "B", "R1", 4)
+    _ = send_return(chief, "B", "R1", [goods(4)])
     expect chief.get(path).text_at("status") == "staged"
-    _ = send_return(chief, "A", "R2", 4)
+    _ = send_return(chief, "A", "R2", [goods(4)])
     expect chief.get(path).text_at("status") == "stale"
     again = chief.get(stage(chief, 7))
     expect again.json_at("periods.0.tax") == "-12.00" and again.json_at("periods.1.tax") == "4.80"
@@ -250,7 +250,7 @@ test "unmatched products aren't shown in a list, or by a run that has no result"
     _ = if each(true, false) {
       chief.post("{path}/discard", "")
     } else {
-      send_return(chief, "A", "R1", 1)
+      send_return(chief, "A", "R1", [goods(1)])
     }
 
     expect not chief.get(path).contains("unmatched")

@@ -1,10 +1,8 @@
+import json
 import tasks
 import server/scenarios { TestClient, kill, move_clock, wait }
-import ./requests { line_of, sale, send_invoices }
-import ./scenes {
-  accept_run, at_current_rates, calculated, log_in, send_return, send_tariff, stage, stage_empty,
-  with_server,
-}
+import ./requests { at_rate, goods, line_of, sale, send_invoices, send_return }
+import ./scenes { accept_run, calculated, log_in, send_tariff, stage, stage_empty, with_server }
 
 with scenarios
 
@@ -53,7 +51,7 @@ test "a later run goes on from the last, and an abandoned one uses no numbers" {
     expect accept_run(chief, discarded).text_at("error") == "run_ended"
 
     stale = stage(chief, 5)
-    _ = send_return(chief, "C", "R1", 10, rest: at_current_rates)
+    _ = send_return(chief, "C", "R1", [goods(10)], at_current_rates: true)
     expect accept_run(chief, stale).text_at("error") == "run_stale"
 
     accepted = accept_run(chief, stage(chief, 5))
@@ -65,10 +63,11 @@ test "a later run goes on from the last, and an abandoned one uses no numbers" {
 test "a return that was overlooked has to say what it credited, and the next run evens it out" {
   with_invoices(chief => {
     _ = accept_run(chief, stage(chief, 7))
-    expect send_return(chief, "A", "R1", 4, "2026-02-01").text_at("field") == "totals"
+    expect send_return(chief, "A", "R1", [goods(4)], "2026-02-01").text_at("field") == "totals"
 
-    totals = `,"totals":[{"rate":19,"net":-40,"tax":-7.60}]`
-    expect send_return(chief, "A", "R1", 4, "2026-02-01", totals).status() == 201
+    printed = at_rate(19, -40, -7.60)
+    expect send_return(chief, "A", "R1", [goods(4)], "2026-02-01", totals: [printed]).status()
+      == 201
     expect accept_run(chief, stage(chief, 7)).json_at("documents.0.total") == "4.80"
     expect chief.get("/invoices/A").json_at("balance") == `[{"rate":7.00,"net":60.00,"tax":4.20}]`
   })
@@ -76,16 +75,14 @@ test "a return that was overlooked has to say what it credited, and the next run
 
 // This is where rules 1 and 4 of NOTES.md stop: the balance is wrong until someone starts a run.
 test "a return printed at the wrong rate stays in the balance until the next run" {
-  (rate, tax, put_right) = each((19, "-7.60", "4.80"), (100, "-40.00", "37.20"))
+  (printed, put_right) = each((at_rate(19, -40, -7.60), "4.80"), (at_rate(100, -40, -40), "37.20"))
   with_invoices(chief => {
     _ = accept_run(chief, stage(chief, 7))
-    row = `{"rate":` + "{rate}.00" + `,"net":-40.00,"tax":` + tax + "}"
-    expect send_return(chief, "A", "R1", 4, rest: `,"totals":[` + row + "]").status() == 201
-    expect chief.get("/invoices/A").json_at("balance")
-      == `[{"rate":7.00,"net":100.00,"tax":7.00},` + row + "]"
+    expect send_return(chief, "A", "R1", [goods(4)], totals: [printed]).status() == 201
+    expect chief.get("/invoices/A").json_at("balance") == json.encode([at_rate(7, 100, 7), printed])
 
     // The goods themselves can't come back again.
-    expect send_return(chief, "A", "R2", 7).text_at("error") == "over_returned"
+    expect send_return(chief, "A", "R2", [goods(7)]).text_at("error") == "over_returned"
 
     accepted = accept_run(chief, stage(chief, 7))
     expect numbers(accepted) == ["SI-000002"] and accepted.json_at("documents.0.total") == put_right
@@ -96,12 +93,14 @@ test "a return printed at the wrong rate stays in the balance until the next run
 test "a return that credits tax twice says so, and so does its invoice until it's put right" {
   with_invoices(chief => {
     _ = accept_run(chief, stage(chief, 7))
-    expect send_return(chief, "A", "R1", 1, rest: at_current_rates).json_at("to_correct") == "[]"
+    expect send_return(chief, "A", "R1", [goods(1)], at_current_rates: true).json_at("to_correct")
+      == "[]"
 
-    totals = `,"totals":[{"rate":19,"net":-40,"tax":-7.60}]`
+    printed = at_rate(19, -40, -7.60)
     missing = `[{"rate":7.00,"net":-40.00,"tax":-2.80},{"rate":19.00,"net":40.00,"tax":7.60}]`
     for _ in 0..2 {
-      expect send_return(chief, "A", "R2", 4, rest: totals).json_at("to_correct") == missing
+      expect send_return(chief, "A", "R2", [goods(4)], totals: [printed]).json_at("to_correct")
+        == missing
     }
 
     expect chief.get("/invoices/A").json_at("to_correct") == missing
@@ -115,8 +114,8 @@ test "an empty run takes back the tax that was credited twice, and then finds no
     chief = log_in("chief")
     _ = send_invoices(chief, [sale("A")])
     _ = accept_run(chief, stage(chief, 7))
-    totals = `,"totals":[{"rate":19,"net":-40,"tax":-7.60}]`
-    expect send_return(chief, "A", "R1", 4, rest: totals).status() == 201
+    printed = at_rate(19, -40, -7.60)
+    expect send_return(chief, "A", "R1", [goods(4)], totals: [printed]).status() == 201
 
     path = stage_empty(chief)
     staged = chief.get("{path}/documents")
@@ -142,9 +141,9 @@ test "an empty run covers invoices that no upload has, but leaves their rounding
     chief = log_in("chief")
     cups = line_of("cups")
     _ = send_invoices(chief, ["B", "C"].map(number => sale(number, [cups])))
-    _ = send_return(chief, "B", "R1", 4, rest: `,"totals":[{"rate":7,"net":-40,"tax":-2.80}]`)
-    rounded = `,"totals":[{"rate":19,"net":-40,"tax":-7.61}]`
-    expect send_return(chief, "C", "R1", 4, rest: rounded).status() == 201
+    _ = send_return(chief, "B", "R1", [goods(4)], totals: [at_rate(7, -40, -2.80)])
+    rounded = at_rate(19, -40, -7.61)
+    expect send_return(chief, "C", "R1", [goods(4)], totals: [rounded]).status() == 201
     expect chief.get(stage(chief, 7)).text_at("status") == "nothing_to_correct"
 
     path = stage_empty(chief)
@@ -155,7 +154,7 @@ test "an empty run covers invoices that no upload has, but leaves their rounding
       == `[{"rate":7.00,"net":40.00,"tax":2.80},{"rate":19.00,"net":-40.00,"tax":-7.60}]`
     expect staged.json_at("documents.0.total") == "-4.80"
 
-    expect send_return(chief, "B", "R2", 1).status() == 201
+    expect send_return(chief, "B", "R2", [goods(1)]).status() == 201
     expect chief.get(path).text_at("status") == "stale"
   })
 }
@@ -166,8 +165,8 @@ test "a long invoice doesn't pass off a return at the wrong rate as rounding" {
     (food, cups) = (line_of("tea", rate: 7), line_of("cups"))
     lines = List.filled(500, food) + List.filled(500, cups)
     _ = send_invoices(chief, [sale("A", lines)])
-    totals = `,"totals":[{"rate":19,"net":-10,"tax":-1.90}]`
-    expect send_return(chief, "A", "R1", 1, rest: totals).status() == 201
+    printed = at_rate(19, -10, -1.90)
+    expect send_return(chief, "A", "R1", [goods(1)], totals: [printed]).status() == 201
 
     path = stage(chief, 7)
     expect chief.get(path).text_at("status") == "staged"
@@ -181,7 +180,7 @@ test "goods that come back just as the run is accepted are credited once" {
     (accepted, returned) = simulate(only: [], () => {
       tasks.all(
         () => accept_run(chief, path),
-        () => send_return(chief, "A", "R1", 10, rest: at_current_rates),
+        () => send_return(chief, "A", "R1", [goods(10)], at_current_rates: true),
       )
     })
 
@@ -195,7 +194,7 @@ test "a return that states no rate as the run is accepted is at the invoice's, o
   with_invoices(chief => {
     path = stage(chief, 7)
     (accepted, returned) = simulate(only: [], () => {
-      tasks.all(() => accept_run(chief, path), () => send_return(chief, "A", "R1", 10))
+      tasks.all(() => accept_run(chief, path), () => send_return(chief, "A", "R1", [goods(10)]))
     })
 
     if accepted.status() == 200 {

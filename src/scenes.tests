@@ -3,7 +3,7 @@
 import json
 import server/scenarios { Reply, TestClient, anonymous, as_user, becomes_true }
 import ./main
-import ./requests { sale, send_invoices }
+import ./requests { goods, sale, send_invoices, send_return }
 
 pub fn with_server(scene: fn()) {
   scenarios.run(main.main, settings: ["CHIEF_NAME=chief", "CHIEF_PASSWORD=chief password"], scene)
@@ -12,22 +12,6 @@ pub fn with_server(scene: fn()) {
 pub fn log_in(name: Str) -> TestClient {
   as_user(name)
     .with_login(anonymous().post("/login", "name={name}&password={name}+password", :form))
-}
-
-// For the `rest` of a return.
-pub const at_current_rates = `,"at_current_rates":true`
-
-// Sends back some of an invoice's first line.
-pub fn send_return(
-  client: TestClient,
-  invoice: Str,
-  number: Str,
-  quantity: Int,
-  date: Str = "2027-03-01",
-  rest: Str = "",
-) -> Reply {
-  head = `{"number":"` + number + `","date":"` + date + `","lines":[{"line":1,"quantity":`
-  client.post("/invoices/{invoice}/returns", "{head}{quantity}" + "}]" + rest + "}")
 }
 
 // Uploads a tariff that puts tea at this rate.
@@ -67,7 +51,7 @@ pub fn hire(chief: TestClient, name: Str) -> Text {
 // Ten packs of tea were sold in January, and four came back in April.
 pub fn sell_with_return(client: TestClient) {
   expect send_invoices(client, [sale("A")]).status() == 200
-  expect send_return(client, "A", "R1", 4, "2026-04-03").status() == 201
+  expect send_return(client, "A", "R1", [goods(4)], "2026-04-03").status() == 201
 }
 
 // What putting that tea at 7% comes to in each of those months, in the form of `amounts`.

@@ -11,8 +11,8 @@
 // February, and C's name has been changed to a zero-width space.
 import server/scenarios { TestClient, kill, start }
 import ./main
-import ./requests { SentInvoice, line_of, sale, send_invoices, send_name, tea }
-import ./scenes { accept_run, log_in, months, nothing, send_return, stage, stage_empty, standings }
+import ./requests { SentInvoice, goods, line_of, sale, send_invoices, send_name, send_return, tea }
+import ./scenes { accept_run, log_in, months, nothing, stage, stage_empty, standings }
 
 with scenarios
 
@@ -147,7 +147,7 @@ test "an older invoice or return with an odd number, name or date is shown, and 
     expect send_invoices(chief, batch).body == `{"added":0,"already_known":3}`
     renamed = SentInvoice { ..batch[2], customer: "\u{200b}" }
     expect send_invoices(chief, [renamed]).status() == 200
-    expect send_return(chief, odd_number, `R1\u00a0`, 4, "2026-02-01").status() == 200
+    expect send_return(chief, odd_number, "R1\u{a0}", [goods(4)], "2026-02-01").status() == 200
 
     for sent in batch {
       var dearer = copy sent
@@ -155,7 +155,7 @@ test "an older invoice or return with an odd number, name or date is shown, and 
       expect send_invoices(chief, [dearer]).status() == 409
     }
 
-    expect send_return(chief, odd_number, `R1\u00a0`, 5, "2026-02-01").status() == 409
+    expect send_return(chief, odd_number, "R1\u{a0}", [goods(5)], "2026-02-01").status() == 409
 
     expect chief.get("/invoices/{odd_number}").body == odd_page
     expect chief.get("/invoices/B").body == old_page.replace(`"A"`, `"B"`).replace("2026", "0026")
@@ -167,7 +167,7 @@ test "an older invoice with an odd number or date can be returned, renamed and c
     chief = log_in("successor")
     for number in [odd_number, "B"] {
       expect send_name(chief, number, " ").status() == 400
-      expect send_return(chief, number, "R2", 1, "2026-02-02").status() == 201
+      expect send_return(chief, number, "R2", [goods(1)], "2026-02-02").status() == 201
       expect send_name(chief, number, "Rosa GmbH").status() == 200
       expect send_name(chief, number, " ").status() == 400
     }
@@ -181,6 +181,7 @@ test "an older invoice with an odd number or date can be returned, renamed and c
 
 test "all of an older invoice's lines share its discount" {
   on_old_disk(before_checks, autostart: true, () => {
-    expect send_return(log_in("successor"), "C", "R1", 10).json_at("totals.0.net") == "-91.67"
+    expect send_return(log_in("successor"), "C", "R1", [goods(10)]).json_at("totals.0.net")
+      == "-91.67"
   })
 }
