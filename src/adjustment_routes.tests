@@ -1,8 +1,7 @@
 import server/scenarios { kill, start }
-import ./requests { at_rate, goods, line_of, sale, send_invoices, send_return }
+import ./requests { accept_run, at_rate, goods, line_of, sale, send_invoices, send_return }
 import ./scenes {
-  accept_run, apr, jan, jan_undone, log_in, months, nothing, sell_with_return, stage, standings,
-  with_server,
+  apr, jan, jan_undone, log_in, months, nothing, sell_with_return, stage, standings, with_server,
 }
 
 with scenarios

@@ -1,8 +1,6 @@
 import server/scenarios { TestClient }
-import ./requests { goods, sale, send_invoices, send_return }
-import ./scenes {
-  accept_run, apr, jan, jan_undone, log_in, months, sell_with_return, stage, with_server,
-}
+import ./requests { accept_run, goods, sale, send_invoices, send_return }
+import ./scenes { apr, jan, jan_undone, log_in, months, sell_with_return, stage, with_server }
 
 with scenarios
 

@@ -1,11 +1,10 @@
 import json
 import tasks
 import server/scenarios { TestClient, anonymous, kill, start, wait }
-import ./requests { goods, line_of, sale, send_invoices, send_name, send_return }
-import ./scenes {
-  accept_run, apr, calculated, hire, jan, log_in, months, send_tariff, stage, stage_empty,
-  with_server,
+import ./requests {
+  accept_run, goods, line_of, sale, send_invoices, send_name, send_return, send_tariff,
 }
+import ./scenes { apr, calculated, hire, jan, log_in, months, stage, stage_empty, with_server }
 
 with scenarios
 

@@ -1,17 +1,20 @@
 import tasks
 import server/scenarios { TestClient, kill, start }
-import ./requests { Hundredths, goods, line_of, sale, send_invoices, send_return }
+import ./requests {
+  Hundredths, SentTotal, accept_run, at_rate, declare, goods, line_of, sale, send_invoices,
+  send_return,
+}
 import ./scenes {
-  accept_run, amounts, apr, declare, hire, jan, jan_totals, log_in, nothing, sell_with_return,
-  stage, standings, with_server,
+  amounts, apr, first_open_totals, hire, jan, jan_totals, log_in, nothing, sell_with_return, stage,
+  standings, with_server,
 }
 
 with scenarios
 
-const apr_totals = `[{"rate":7,"net":-40,"tax":-2.80},{"rate":19,"net":40,"tax":7.60}]`
+const apr_totals: List<SentTotal> = [at_rate(7, -40, -2.80), at_rate(19, 40, 7.60)]
 
 // What moving January's tea from 7% to 10% adds.
-const raise_totals = `[{"rate":7,"net":-100,"tax":-7},{"rate":10,"net":100,"tax":10}]`
+const raise_totals: List<SentTotal> = [at_rate(7, -100, -7), at_rate(10, 100, 10)]
 const raise = "7%: -100.00 -7.00; 10%: 100.00 10.00 = 3.00"
 
 // `jan` and `apr` are open.
@@ -31,11 +34,16 @@ test "the chief declares a month's open totals, once" {
     _ = hire(chief, "ann")
     ann = log_in("ann")
     expect declare(ann, "D1", "2026-01", jan_totals).status() == 403
-    for totals in [jan_totals.replace("-19", "-19.01"), `[{"rate":7,"net":0,"tax":-12}]`, "[]"] {
+    wrong: List<List<SentTotal>> = [
+      [at_rate(7, 100, 7), at_rate(19, -100, -19.01)],
+      [at_rate(7, 0, -12)],
+      [],
+    ]
+    for totals in wrong {
       expect refusal(declare(chief, "D1", "2026-01", totals)) == "409 totals_differ"
     }
 
-    reversed = `[{"rate":19,"net":-100,"tax":-19},{"rate":7,"net":100,"tax":7}]`
+    reversed: List<SentTotal> = [at_rate(19, -100, -19), at_rate(7, 100, 7)]
     first = declare(chief, "D1", "2026-01", reversed)
     expect first.status() == 201 and amounts(first, "") == jan
     expect first.text_at("reference") == "D1" and first.text_at("period") == "2026-01"
@@ -44,7 +52,7 @@ test "the chief declares a month's open totals, once" {
     expect standings(ann) == [("2026-01", jan, nothing), ("2026-04", nothing, apr)]
 
     expect refusal(declare(chief, "D2", "2026-01", jan_totals)) == "409 nothing_open"
-    for (period, totals) in [("2026-04", apr_totals), ("2026-Q1", jan_totals), ("2026-01", "[]")] {
+    for (period, totals) in [("2026-04", apr_totals), ("2026-Q1", jan_totals), ("2026-01", [])] {
       expect refusal(declare(chief, "D1", period, totals)) == "409 number_taken"
     }
 
@@ -142,7 +150,7 @@ test "a quarter whose months cancel out has nothing open, though each month has"
     _ = send_invoices(chief, [sale("D")])
     _ = send_return(chief, "D", "R1", [goods(10)], "2026-02-01")
     _ = accept_run(chief, stage(chief, 7))
-    for totals in ["[]", jan_totals] {
+    for totals in [[], jan_totals] {
       expect refusal(declare(chief, "D1", "2026-Q1", totals)) == "409 nothing_open"
     }
 
@@ -163,9 +171,9 @@ test "a bad declaration is refused, and the reply names the field" {
       expect refused.status() == 400 and refused.text_at("field") == "reference"
     }
 
-    huge = `{"rate":7,"net":90000000000000000,"tax":0}`
-    expect refusal(declare(chief, "D1", "2026-01", "[{huge}]")) == "409 totals_differ"
-    refused = declare(chief, "D1", "2026-01", "[{huge},{huge}]")
+    huge = at_rate(7, 90_000_000_000_000_000, 0)
+    expect refusal(declare(chief, "D1", "2026-01", [huge])) == "409 totals_differ"
+    refused = declare(chief, "D1", "2026-01", [huge, huge])
     expect refused.status() == 400 and refused.text_at("field") == "totals"
   })
 }
@@ -181,8 +189,8 @@ test "a period can be declared with more rates and larger amounts than a documen
     }
 
     _ = accept_run(chief, stage(chief, 7))
-    open = chief.get("/adjustments")
-    expect open.int_at("periods.0.open.totals.size") == 2_002
-    expect declare(chief, "D1", "2026-01", open.json_at("periods.0.open.totals")).status() == 201
+    open = first_open_totals(chief)
+    expect open.size == 2_002
+    expect declare(chief, "D1", "2026-01", open).status() == 201
   })
 }

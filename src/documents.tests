@@ -1,8 +1,7 @@
 import server/scenarios
-import ./requests { at_rate, goods, line_of, sale, send_invoices, send_return, tea }
+import ./requests { accept_run, at_rate, goods, line_of, sale, send_invoices, send_return, tea }
 import ./scenes {
-  accept_run, apr, jan, jan_undone, log_in, months, sell_with_return, stage, stage_empty,
-  with_server,
+  apr, jan, jan_undone, log_in, months, sell_with_return, stage, stage_empty, with_server,
 }
 
 with scenarios

@@ -1,10 +1,11 @@
 import json
 import server/scenarios { TestClient, anonymous, kill, start }
 import ./requests {
-  SentInvoice, SentLine, SentTotal, at_rate, goods, line_of, sale, send_invoices, send_return, tea,
+  SentInvoice, SentLine, SentTotal, at_rate, goods, line_of, sale, send_invoices, send_return,
+  send_tariff, tea,
 }
 import ./samples { sample_invoice, shown, sold }
-import ./scenes { calculated, log_in, send_tariff, stage, with_server }
+import ./scenes { calculated, log_in, stage, with_server }
 
 with scenarios
 

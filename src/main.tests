@@ -3,8 +3,10 @@ import json
 import server/access_test { Customer }
 import server/request_search
 import server/scenarios { wait }
-import ./requests { at_rate, goods, sale, send_invoices, send_name, send_return }
-import ./scenes { accept_run, hire, log_in, send_tariff, stage, with_server }
+import ./requests {
+  accept_run, at_rate, declare, goods, sale, send_invoices, send_name, send_return, send_tariff,
+}
+import ./scenes { first_open_totals, hire, log_in, stage, with_server }
 
 with scenarios
 
@@ -32,8 +34,7 @@ fn set_up_accountant(name: Str) -> Customer {
   _ = accept_run(chief, stage(accountant, 7))
   _ = accountant.get("/documents/CN-000001")
   _ = accountant.get("/adjustments/2026-Q1")
-  open = accountant.get("/adjustments").json_at("periods.0.open.totals")
-  _ = scenes.declare(chief, name, "2026-01", open)
+  _ = declare(chief, name, "2026-01", first_open_totals(accountant))
 
   // Everything is shared, so one who has left is listed as refused, and not under `leavers`.
   _ = chief.post("/accountants/{leaver_id}/disable", "")

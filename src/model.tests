@@ -4,10 +4,10 @@ import json
 import random { Rng }
 import server/scenarios { TestClient, kill, start }
 import ./requests {
-  Hundredths, SentInvoice, SentLine, SentTotal, Thousandths, at_rate, goods, send_invoices,
-  send_name, send_return,
+  Hundredths, SentInvoice, SentLine, SentTotal, Thousandths, accept_run, as_food, at_rate, food_at,
+  goods, send_invoices, send_name, send_return, send_upload,
 }
-import ./scenes { accept_run, calculated, log_in, stage_empty, with_server }
+import ./scenes { calculated, log_in, stage_empty, with_server }
 
 type Product = tea | cups | books
 
@@ -217,8 +217,6 @@ fn Known.check_lines(self, lines: json.Node) {
   }
 }
 
-fn decimal(hundredths: Int) -> Text { "{hundredths / 100}.{(hundredths % 100).zero_pad(2)}" }
-
 fn hundredths_in(number: json.Node) -> Int {
   number.json().replace(".", "").to_int() else panic("that isn't a number")
 }
@@ -394,15 +392,11 @@ fn World.send_back(edit self, edit rng: Rng) {
 
 fn World.upload(self, upload: Upload) -> Text {
   if upload.products.is_empty() { return stage_empty(@chief) }
-  products = upload.products.map(((product, from)) => {
-    `{"class":"c","product":"` + product.name + `","from":"2026-0` + "{from}" + `-01"}`
-  })
-
-  first = `{"class":"c","from":"2020-01-01","rate":` + decimal(upload.first.hundredths) + "}"
-  later = `{"class":"c","from":"2026-03-01","rate":` + decimal(upload.later.hundredths) + "}"
-  head = `{"reason":"audit","classifications":[` + products.join(",")
-  body = head + `],"rates":[` + "{later},{first}]}"
-  calculated(@chief, @chief.post("/runs", body))
+  classifications =
+    upload.products.map(((product, from)) => as_food(product.name, "2026-0{from}-01"))
+  first = food_at(Hundredths.units(upload.first.hundredths), "2020-01-01")
+  later = food_at(Hundredths.units(upload.later.hundredths), "2026-03-01")
+  calculated(@chief, send_upload(@chief, classifications, [later, first]))
 }
 
 fn World.stage(edit self, upload: Upload) {
@@ -503,16 +497,12 @@ fn World.declare(edit self, edit rng: Rng) {
   if rng.below(4) == 0 { add(edit sent, (700, ["net", "tax"][rng.below(2)]), 1) }
 
   rows = TaxRate.all.reversed().map(rate => {
-    amounts = ["net", "tax"].map(name => {
-      cents = sent.get((rate.hundredths, name)) else 0
-      `,"` + name + `":` + (if cents < 0 { "-" } else { "" }) + decimal(cents.abs())
-    })
-
-    `{"rate":` + decimal(rate.hundredths) + amounts.join("") + "}"
+    (net, tax) = (sent.get((rate.hundredths, "net")), sent.get((rate.hundredths, "tax")))
+    sent_total(rate.hundredths, net else 0, tax else 0)
   })
 
   reference = "D{@declarations.size}"
-  reply = scenes.declare(@chief, reference, period, "[{rows.join(",")}]")
+  reply = requests.declare(@chief, reference, period, rows)
   if open.is_empty() or sent != open {
     expect reply.text_at("error") == if open.is_empty() { "nothing_open" } else { "totals_differ" }
     return

@@ -89,3 +89,47 @@ pub fn send_return(
   sent = SentReturn { number, date, lines, totals, at_current_rates }
   client.post("/invoices/{invoice}/returns", json.encode(sent))
 }
+
+// The tests' uploads have just one class.
+const class = "food"
+
+pub data SentClassification is Json { product: Text, class: Text, from: Text }
+
+pub fn as_food(product: Str, from: Str = "2026-01-01") -> SentClassification {
+  SentClassification { product, class, from }
+}
+
+pub data SentRate is Json { class: Text, rate: Hundredths, from: Text }
+
+pub fn food_at(rate: Hundredths, from: Str = "1970-01-01") -> SentRate {
+  SentRate { class, rate, from }
+}
+
+data SentUpload is Json {
+  reason: Text,
+  classifications: List<SentClassification>,
+  rates: List<SentRate>,
+}
+
+pub fn send_upload(
+  client: TestClient,
+  classifications: List<SentClassification>,
+  rates: List<SentRate> = [food_at(7)],
+) -> Reply {
+  client.post("/runs", json.encode(SentUpload { reason: "audit", classifications, rates }))
+}
+
+// Uploads a tariff that puts tea at this rate.
+pub fn send_tariff(client: TestClient, rate: Hundredths, from: Str = "2026-01-01") -> Reply {
+  send_upload(client, [as_food("tea", from)], [food_at(rate)])
+}
+
+pub fn accept_run(client: TestClient, run_path: Str) -> Reply {
+  client.post("{run_path}/accept", "")
+}
+
+data SentDeclaration is Json { reference: Text, period: Text, totals: List<SentTotal> }
+
+pub fn declare(client: TestClient, reference: Str, period: Str, totals: List<SentTotal>) -> Reply {
+  client.post("/declarations", json.encode(SentDeclaration { reference, period, totals }))
+}

@@ -1,9 +1,10 @@
 import tasks
 import server/scenarios { TestClient }
 import ./requests {
-  Hundredths, SentGoods, SentTotal, at_rate, goods, line_of, sale, send_invoices, send_return, tea,
+  Hundredths, SentGoods, SentTotal, accept_run, at_rate, goods, line_of, sale, send_invoices,
+  send_return, tea,
 }
-import ./scenes { accept_run, log_in, stage, with_server }
+import ./scenes { log_in, stage, with_server }
 
 with scenarios
 

@@ -1,8 +1,10 @@
 import json
 import server/scenarios { Reply, TestClient, becomes_true, kill, start, stored_rows }
-import ./requests { goods, line_of, sale, send_invoices, send_return, tea }
+import ./requests {
+  as_food, food_at, goods, line_of, sale, send_invoices, send_return, send_tariff, send_upload, tea,
+}
 import ./samples { invisible_chars }
-import ./scenes { calculated, log_in, send_tariff, stage, stage_empty, with_server }
+import ./scenes { calculated, log_in, stage, stage_empty, with_server }
 
 with scenarios
 
@@ -51,8 +53,7 @@ test "a run of several batches misses no invoice" {
 test "an upload with a class that has no rate starts no run" {
   with_server(() => {
     chief = log_in("chief")
-    classifications = `"classifications":[{"product":"tea","class":"food","from":"2026-01-01"}]`
-    refused = chief.post("/runs", `{"reason":"audit","rates":[],` + classifications + "}")
+    refused = send_upload(chief, [as_food("tea")], rates: [])
     expect refused.status() == 400 and refused.text_at("field") == "classifications[0].class"
     expect send_tariff(chief, 7).status() == 202
   })
@@ -61,11 +62,10 @@ test "an upload with a class that has no rate starts no run" {
 test "an upload that has rates but no classifications, or leaves those out, starts no run" {
   with_server(() => {
     chief = log_in("chief")
-    for lists in [
-      `"classifications":[],"rates":[{"class":"food","from":"2020-01-01","rate":7}]`,
-      `"rates":[]`,
+    for refused in [
+      send_upload(chief, [], [food_at(7)]),
+      chief.post("/runs", `{"reason":"audit","rates":[]}`),
     ] {
-      refused = chief.post("/runs", `{"reason":"audit",` + lists + "}")
       expect refused.status() == 400 and refused.text_at("field") == "classifications"
     }
 
@@ -82,9 +82,7 @@ test "a space that a spreadsheet left on a product doesn't hide it from a run" {
       sale("B", [line_of("{space}tea")]),
     ])
 
-    padded = `[{"product":"tea` + space + `","class":"food","from":"2026-01-01"}]`
-    rates = `"rates":[{"class":"food","from":"2020-01-01","rate":7}]`
-    refused = chief.post("/runs", `{"reason":"audit","classifications":` + "{padded},{rates}}")
+    refused = send_upload(chief, [as_food("tea{space}")])
     expect refused.status() == 400 and refused.text_at("field") == "classifications[0].product"
     expect chief.get(stage(chief, 7)).int_at("credit_notes") == 2
   })
@@ -110,7 +108,7 @@ test "an invisible character on a product doesn't hide it from a run, though its
 
     expect staged == ["A credit_note -12.00", "B credit_note -12.00", "C credit_note -12.00"]
 
-    refused = classify(chief, [classified("\u{feff}tea")])
+    refused = send_upload(chief, [as_food("\u{feff}tea")])
     expect refused.status() == 400 and refused.text_at("field") == "classifications[0].product"
   })
 }
@@ -133,7 +131,8 @@ test "every invisible character around an invoice's product is ignored, and none
 test "an upload's product may have an invisible character inside it, but none at either end" {
   for c in invisible_chars() {
     for (product, is_good) in [("{c}tea", false), ("tea{c}", false), ("t{c}ea", true)] {
-      expect (json.try_decode<Classification>(classified(product)) is not none) == is_good
+      sent = json.encode(as_food(product))
+      expect (json.try_decode<Classification>(sent) is not none) == is_good
     }
   }
 }
@@ -169,16 +168,6 @@ test "a return makes a run stale, but only if the run corrects its invoice" {
   })
 }
 
-fn classified(product: Str, from: Str = "2026-01-01") -> Text {
-  json.object().put("product", product).put("class", "food").put("from", from).finish()
-}
-
-// Uploads these classifications, in a class at 7%.
-fn classify(client: TestClient, classifications: [Text]) -> Reply {
-  head = `{"reason":"audit","rates":[{"class":"food","from":"2020-01-01","rate":7}]`
-  client.post("/runs", head + `,"classifications":[` + classifications.join(",") + "]}")
-}
-
 // A run's count and list, as in `2 ["a","b"]`.
 fn unmatched(reply: Reply, prefix: Str = "") -> Text {
   "{reply.int_at("{prefix}unmatched_count")} {reply.json_at("{prefix}unmatched")}"
@@ -189,13 +178,13 @@ test "a run names the products that it found on no invoice, and goes on naming t
     chief = log_in("chief")
     (cups, salt) = (line_of("cups"), line_of("salt", rate: 7))
     _ = send_invoices(chief, [sale("A", [tea, cups, salt])])
-    late_cups = ["2026-02-01", "2026-03-01"].map(from => classified("cups", from))
-    others = ["tea", "Tea", "salt"].map(product => classified(product))
-    path = calculated(chief, classify(chief, late_cups + others))
+    late_cups = ["2026-02-01", "2026-03-01"].map(from => as_food("cups", from))
+    others = ["tea", "Tea", "salt"].map(product => as_food(product))
+    path = calculated(chief, send_upload(chief, late_cups + others))
 
     expected = `2 ["Tea","cups"]`
     expect chief.get(path).text_at("status") == "staged" and unmatched(chief.get(path)) == expected
-    expect unmatched(scenes.accept_run(chief, path), "run.") == expected
+    expect unmatched(requests.accept_run(chief, path), "run.") == expected
 
     _ = send_invoices(chief, [sale("B", [line_of("Tea")])])
     kill()
@@ -204,7 +193,7 @@ test "a run names the products that it found on no invoice, and goes on naming t
     expect unmatched(chief.get(stage_empty(chief))) == "0 []"
 
     // What one run has matched doesn't count for the next.
-    again = calculated(chief, classify(chief, [classified("tea", "2026-01-16"), classified("Tea")]))
+    again = calculated(chief, send_upload(chief, [as_food("tea", "2026-01-16"), as_food("Tea")]))
     expect unmatched(chief.get(again)) == `1 ["tea"]`
   })
 }
@@ -213,13 +202,13 @@ test "a run counts all of its unmatched products, and lists the first 100 in byt
   with_server(() => {
     chief = log_in("chief")
     products = List.filled_by(150, i => "p{i.zero_pad(3)}")
-    upload = products.reversed().map(product => classified(product))
-    run = chief.get(calculated(chief, classify(chief, upload)))
+    upload = products.reversed().map(product => as_food(product))
+    run = chief.get(calculated(chief, send_upload(chief, upload)))
     expect run.text_at("status") == "nothing_to_correct"
     expect unmatched(run) == "150 {json.encode(products[..100])}"
 
-    mixed = ["🍵", "ｔ", "é", "z", "p9", "p10", "Z"].map(product => classified(product))
-    expect unmatched(chief.get(calculated(chief, classify(chief, mixed))))
+    mixed = ["🍵", "ｔ", "é", "z", "p9", "p10", "Z"].map(product => as_food(product))
+    expect unmatched(chief.get(calculated(chief, send_upload(chief, mixed))))
       == `7 ["Z","p10","p9","z","é","ｔ","🍵"]`
   })
 }
@@ -233,8 +222,8 @@ test "a product is matched in any batch, even with a no-break space" {
       _ = send_invoices(chief, invoices)
     }
 
-    upload = ["first", "middle", "last", "typo"].map(product => classified(product, "2026-01-15"))
-    expect unmatched(chief.get(calculated(chief, classify(chief, upload)))) == `1 ["typo"]`
+    upload = ["first", "middle", "last", "typo"].map(product => as_food(product, "2026-01-15"))
+    expect unmatched(chief.get(calculated(chief, send_upload(chief, upload)))) == `1 ["typo"]`
   })
 }
 
@@ -242,7 +231,7 @@ test "unmatched products aren't shown in a list, or by a run that has no result"
   with_server(() => {
     chief = log_in("chief")
     _ = send_invoices(chief, [sale("A")])
-    started = classify(chief, [classified("tea"), classified("typo")])
+    started = send_upload(chief, [as_food("tea"), as_food("typo")])
     path = calculated(chief, started)
     expect unmatched(chief.get(path)) == `1 ["typo"]`
     expect not started.contains("unmatched") and not chief.get("/runs").contains("unmatched")

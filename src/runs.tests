@@ -1,8 +1,10 @@
 import json
 import tasks
 import server/scenarios { TestClient, kill, move_clock, wait }
-import ./requests { at_rate, goods, line_of, sale, send_invoices, send_return }
-import ./scenes { accept_run, calculated, log_in, send_tariff, stage, stage_empty, with_server }
+import ./requests {
+  Hundredths, accept_run, at_rate, goods, line_of, sale, send_invoices, send_return, send_tariff,
+}
+import ./scenes { calculated, log_in, stage, stage_empty, with_server }
 
 with scenarios
 
@@ -207,7 +209,10 @@ test "a return that states no rate as the run is accepted is at the invoice's, o
 
 test "when two people upload at once, only one run starts" {
   with_invoices(chief => {
-    statuses = simulate(only: [], () => tasks.map_index(2, i => send_tariff(chief, 7 + i).status()))
+    statuses = simulate(
+      only: [],
+      () => tasks.map_index(2, i => send_tariff(chief, Hundredths(7 + i)).status()),
+    )
     expect statuses.has(202) and statuses.has(409)
   })
 }

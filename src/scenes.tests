@@ -3,7 +3,9 @@
 import json
 import server/scenarios { Reply, TestClient, anonymous, as_user, becomes_true }
 import ./main
-import ./requests { goods, sale, send_invoices, send_return }
+import ./requests {
+  Hundredths, SentTotal, at_rate, goods, sale, send_invoices, send_return, send_tariff, send_upload,
+}
 
 pub fn with_server(scene: fn()) {
   scenarios.run(main.main, settings: ["CHIEF_NAME=chief", "CHIEF_PASSWORD=chief password"], scene)
@@ -14,14 +16,6 @@ pub fn log_in(name: Str) -> TestClient {
     .with_login(anonymous().post("/login", "name={name}&password={name}+password", :form))
 }
 
-// Uploads a tariff that puts tea at this rate.
-pub fn send_tariff(client: TestClient, rate: Int, from: Str = "2026-01-01") -> Reply {
-  classifications = `[{"product":"tea","class":"food","from":"` + from + `"}]`
-  rates = `[{"class":"food","from":"1970-01-01","rate":` + "{rate}}]"
-  head = `{"reason":"Tea is food","classifications":`
-  client.post("/runs", head + classifications + `,"rates":` + rates + "}")
-}
-
 // Waits until the run that `started` tells of has been calculated, and returns its path.
 pub fn calculated(client: TestClient, started: Reply) -> Text {
   path = "/runs/{started.text_at("id")}"
@@ -29,18 +23,12 @@ pub fn calculated(client: TestClient, started: Reply) -> Text {
   path
 }
 
-pub fn stage(client: TestClient, rate: Int) -> Text {
+pub fn stage(client: TestClient, rate: Hundredths) -> Text {
   calculated(client, send_tariff(client, rate))
 }
 
 // Stages a run with no classifications.
-pub fn stage_empty(client: TestClient) -> Text {
-  calculated(client, client.post("/runs", `{"reason":"Month end","classifications":[],"rates":[]}`))
-}
-
-pub fn accept_run(client: TestClient, run_path: Str) -> Reply {
-  client.post("{run_path}/accept", "")
-}
+pub fn stage_empty(client: TestClient) -> Text { calculated(client, send_upload(client, [], [])) }
 
 // Returns the new accountant's id.
 pub fn hire(chief: TestClient, name: Str) -> Text {
@@ -92,10 +80,11 @@ pub fn standings(client: TestClient, query: Str = "") -> List<(Text, Text, Text)
   })
 }
 
-// `jan`, as a declaration has it.
-pub const jan_totals = `[{"rate":7,"net":100,"tax":7},{"rate":19,"net":-100,"tax":-19}]`
-
-pub fn declare(client: TestClient, reference: Str, period: Str, totals: Str) -> Reply {
-  head = `{"reference":"` + reference + `","period":"` + period
-  client.post("/declarations", head + `","totals":` + totals + "}")
+// What the earliest period has open, as a declaration sends it.
+pub fn first_open_totals(client: TestClient) -> List<SentTotal> {
+  open = client.get("/adjustments").json_at("periods.0.open.totals")
+  json.try_decode<List<SentTotal>>(open) else panic("those aren't totals")
 }
+
+// `jan`, as a declaration has it.
+pub const jan_totals: List<SentTotal> = [at_rate(7, 100, 7), at_rate(19, -100, -19)]

@@ -1,7 +1,7 @@
 import tasks
 import server/scenarios { Reply, TestClient, anonymous, start }
-import ./requests { sale, send_invoices }
-import ./scenes { accept_run, hire, stage, with_server }
+import ./requests { accept_run, sale, send_invoices }
+import ./scenes { hire, stage, with_server }
 
 with scenarios
 
