@@ -1,14 +1,14 @@
 import server/scenarios { kill, start }
-import ./requests { accept_run, at_rate, goods, line_of, sale, send_invoices, send_return }
+import ./requests { accept_run, at_rate, goods, line_of, sale, send_return }
 import ./scenes {
-  apr, jan, jan_undone, log_in, months, nothing, sell_with_return, stage, standings, with_server,
+  apr, jan, jan_undone, months, nothing, sell_with_return, stage, standings, with_chief,
+  with_invoices,
 }
 
 with scenarios
 
 test "a run's parts are open once it's accepted, by month and by quarter" {
-  with_server(() => {
-    chief = log_in("chief")
+  with_chief(chief => {
     sell_with_return(chief)
     _ = chief.post("{stage(chief, 5)}/discard", "")
     path = stage(chief, 7)
@@ -28,10 +28,8 @@ test "a run's parts are open once it's accepted, by month and by quarter" {
 }
 
 test "a quarter adds up its months, whatever order their returns were recorded in" {
-  with_server(() => {
-    chief = log_in("chief")
-    three = line_of("tea", quantity: 3, amount: 10)
-    _ = send_invoices(chief, [sale("B", [three])])
+  three = line_of("tea", quantity: 3, amount: 10)
+  with_invoices([sale("B", [three])], chief => {
     expect send_return(chief, "B", "R1", [goods(1)], "2026-03-10").json_at("totals.0.net")
       == "-3.33"
     expect send_return(chief, "B", "R2", [goods(1)], "2026-02-10").json_at("totals.0.net")
@@ -50,9 +48,7 @@ test "a quarter adds up its months, whatever order their returns were recorded i
 }
 
 test "a correction with no document still has parts, which may cancel in a quarter" {
-  with_server(() => {
-    chief = log_in("chief")
-    _ = send_invoices(chief, ["C", "D"].map(number => sale(number)))
+  with_invoices([sale("C"), sale("D")], chief => {
     _ = send_return(chief, "C", "R1", [goods(10)], "2026-01-31")
     _ = send_return(chief, "D", "R1", [goods(10)], "2026-02-01")
 
@@ -68,9 +64,7 @@ test "a correction with no document still has parts, which may cancel in a quart
 }
 
 test "a return changes no period until a run has split its invoice" {
-  with_server(() => {
-    chief = log_in("chief")
-    _ = send_invoices(chief, [sale("E")])
+  with_invoices([sale("E")], chief => {
     _ = accept_run(chief, stage(chief, 7))
     printed = at_rate(19, -40, -7.60)
     expect send_return(chief, "E", "R1", [goods(4)], "2026-04-03", totals: [printed]).status()

@@ -1,12 +1,11 @@
 import server/scenarios { TestClient }
-import ./requests { accept_run, goods, sale, send_invoices, send_return }
-import ./scenes { apr, jan, jan_undone, log_in, months, sell_with_return, stage, with_server }
+import ./requests { accept_run, goods, sale, send_return }
+import ./scenes { apr, jan, jan_undone, months, sell_with_return, stage, with_chief, with_invoices }
 
 with scenarios
 
 test "a period lists its accepted parts, with their documents" {
-  with_server(() => {
-    chief = log_in("chief")
+  with_chief(chief => {
     sell_with_return(chief)
     path = stage(chief, 7)
     expect chief.get("/adjustments/2026-01").body == `{"parts":[],"next":null}`
@@ -28,9 +27,7 @@ test "a period lists its accepted parts, with their documents" {
 }
 
 test "a quarter lists parts that cancel out, and that have no document" {
-  with_server(() => {
-    chief = log_in("chief")
-    _ = send_invoices(chief, ["C", "D"].map(number => sale(number)))
+  with_invoices([sale("C"), sale("D")], chief => {
     _ = send_return(chief, "C", "R1", [goods(10)], "2026-01-31")
     _ = send_return(chief, "D", "R1", [goods(10)], "2026-02-01")
     _ = accept_run(chief, stage(chief, 7))
@@ -61,10 +58,7 @@ fn walk(client: TestClient, period: Str, limit: Int, first_cursor: Str = "") -> 
 }
 
 test "the pages go by month, by run and by invoice, and have each part once" {
-  with_server(() => {
-    chief = log_in("chief")
-    _ = send_invoices(chief, [sale("é"), sale("a.&+"), sale("Z"), sale("B", date: "2026-03-15")])
-
+  with_invoices([sale("é"), sale("a.&+"), sale("Z"), sale("B", date: "2026-03-15")], chief => {
     _ = send_return(chief, "Z", "R1", [goods(4)], "2026-03-01")
     _ = accept_run(chief, stage(chief, 7))
     _ = accept_run(chief, stage(chief, 10))

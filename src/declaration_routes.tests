@@ -6,7 +6,7 @@ import ./requests {
 }
 import ./scenes {
   amounts, apr, first_open_totals, hire, jan, jan_totals, log_in, nothing, sell_with_return, stage,
-  standings, with_server,
+  standings, with_chief, with_invoices,
 }
 
 with scenarios
@@ -19,8 +19,7 @@ const raise = "7%: -100.00 -7.00; 10%: 100.00 10.00 = 3.00"
 
 // `jan` and `apr` are open.
 fn with_open_months(scene: fn(TestClient)) {
-  with_server(() => {
-    chief = log_in("chief")
+  with_chief(chief => {
     sell_with_return(chief)
     _ = accept_run(chief, stage(chief, 7))
     scene(chief)
@@ -101,8 +100,7 @@ test "declarations are listed from the latest to the earliest, whatever their re
 }
 
 test "a staged run has nothing open, and of two declarations at once only one is recorded" {
-  with_server(() => {
-    chief = log_in("chief")
+  with_chief(chief => {
     sell_with_return(chief)
     path = stage(chief, 7)
     expect refusal(declare(chief, "D1", "2026-01", jan_totals)) == "409 nothing_open"
@@ -145,9 +143,7 @@ test "whatever fails, a declaration that's tried again is recorded once" {
 }
 
 test "a quarter whose months cancel out has nothing open, though each month has" {
-  with_server(() => {
-    chief = log_in("chief")
-    _ = send_invoices(chief, [sale("D")])
+  with_invoices([sale("D")], chief => {
     _ = send_return(chief, "D", "R1", [goods(10)], "2026-02-01")
     _ = accept_run(chief, stage(chief, 7))
     for totals in [[], jan_totals] {
@@ -179,10 +175,8 @@ test "a bad declaration is refused, and the reply names the field" {
 }
 
 test "a period can be declared with more rates and larger amounts than a document may have" {
-  with_server(() => {
-    chief = log_in("chief")
-    dearest = line_of("tea", amount: 1_000_000_000)
-    _ = send_invoices(chief, List.filled_by(3, i => sale("{i}", [dearest])))
+  dearest = line_of("tea", amount: 1_000_000_000)
+  with_invoices(List.filled_by(3, i => sale("{i}", [dearest])), chief => {
     for whole in 20..40 {
       lines = List.filled_by(100, i => line_of("tea", rate: Hundredths.units(100 * whole + i)))
       _ = send_invoices(chief, [sale("{whole}", lines)])

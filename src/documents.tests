@@ -1,16 +1,14 @@
 import server/scenarios
-import ./requests { accept_run, at_rate, goods, line_of, sale, send_invoices, send_return, tea }
+import ./requests { SentInvoice, accept_run, at_rate, goods, line_of, sale, send_return, tea }
 import ./scenes {
-  apr, jan, jan_undone, log_in, months, sell_with_return, stage, stage_empty, with_server,
+  apr, jan, jan_undone, months, sell_with_return, stage, stage_empty, with_chief, with_invoices,
 }
 
 with scenarios
 
 test "a staged credit note shows the goods that the customer kept" {
-  with_server(() => {
-    chief = log_in("chief")
-    cups = line_of("cups", quantity: 4, amount: 300)
-    _ = send_invoices(chief, [sale("A", [tea, cups], discount: 40, freight: 20)])
+  cups = line_of("cups", quantity: 4, amount: 300)
+  with_invoices([sale("A", [tea, cups], discount: 40, freight: 20)], chief => {
     _ = send_return(chief, "A", "R1", [goods(4)])
 
     // The tea is 100.00, less 10.00 of discount, less 36.00 returned, plus 5.00 of freight.
@@ -25,15 +23,14 @@ test "a staged credit note shows the goods that the customer kept" {
 }
 
 test "the summary has each month that has a part, and the pages have each document" {
-  with_server(() => {
-    chief = log_in("chief")
-    _ = send_invoices(chief, [
-      sale("A", date: "2026-02-01"),
-      sale("B", date: "2026-03-01"),
-      sale("C", date: "2026-01-31"),
-      sale("D", [line_of("tea", rate: 0)], date: "2026-02-28"),
-    ])
+  sales: List<SentInvoice> = [
+    sale("A", date: "2026-02-01"),
+    sale("B", date: "2026-03-01"),
+    sale("C", date: "2026-01-31"),
+    sale("D", [line_of("tea", rate: 0)], date: "2026-02-28"),
+  ]
 
+  with_invoices(sales, chief => {
     _ = send_return(chief, "B", "R1", [goods(10)])
     path = stage(chief, 7)
     run = chief.get(path)
@@ -53,9 +50,7 @@ test "the summary has each month that has a part, and the pages have each docume
 }
 
 test "an issued document is found by its number and its invoice, and never changes" {
-  with_server(() => {
-    chief = log_in("chief")
-    _ = send_invoices(chief, [sale("A")])
+  with_invoices([sale("A")], chief => {
     path = stage(chief, 7)
     expect chief.get("/documents/CN-000001").status() == 404
     expect chief.get("/invoices/A").int_at("corrections.size") == 0
@@ -74,8 +69,7 @@ test "an issued document is found by its number and its invoice, and never chang
 }
 
 test "a document and its run have a return's part in the return's month" {
-  with_server(() => {
-    chief = log_in("chief")
+  with_chief(chief => {
     sell_with_return(chief)
     path = stage(chief, 7)
     page = chief.get("{path}/documents")
@@ -97,9 +91,7 @@ test "a document and its run have a return's part in the return's month" {
 }
 
 test "a return that's recorded after a correction gets its part from the next one" {
-  with_server(() => {
-    chief = log_in("chief")
-    _ = send_invoices(chief, [sale("E")])
+  with_invoices([sale("E")], chief => {
     issued = accept_run(chief, stage(chief, 7))
     printed = at_rate(19, -40, -7.60)
     expect send_return(chief, "E", "R1", [goods(4)], "2026-04-03", totals: [printed]).status()

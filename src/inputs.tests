@@ -1,12 +1,11 @@
 import server/scenarios
-import ./scenes { log_in, with_server }
+import ./scenes { with_chief }
 
 with scenarios
 
 // requests.tests gives every number all of its decimal places, and escapes only what it has to.
 test "a request may have whole numbers, a negative zero and escaped characters" {
-  with_server(() => {
-    chief = log_in("chief")
+  with_chief(chief => {
     batch = """
       \{"invoices": [\{"number": "A", "customer": "Caf\\u00e9\\u00a0Rosa", "date": "2026-01-15",
         "lines": [\{"product": "tea", "quantity": 10, "amount": 100, "rate": 0}],

@@ -5,13 +5,12 @@ import ./requests {
   send_tariff, tea,
 }
 import ./samples { sample_invoice, shown, sold }
-import ./scenes { calculated, log_in, stage, with_server }
+import ./scenes { calculated, stage, with_chief, with_invoices }
 
 with scenarios
 
 test "an invoice is imported once, and survives a crash" {
-  with_server(() => {
-    chief = log_in("chief")
+  with_chief(chief => {
     batch = [sale("A")]
     expect send_invoices(anonymous(), batch).status() == 401
     expect send_invoices(chief, batch).body == `{"added":1,"already_known":0}`
@@ -23,11 +22,8 @@ test "an invoice is imported once, and survives a crash" {
 }
 
 test "a batch that would edit an invoice saves nothing" {
-  with_server(() => {
-    chief = log_in("chief")
+  with_invoices([sale("A")], chief => {
     other = sale("B")
-    _ = send_invoices(chief, [sale("A")])
-
     refused = send_invoices(chief, [other, sale("A", date: "2026-01-16")])
     expect refused.status() == 409 and refused.text_at("field") == "invoices[1].number"
     expect send_invoices(chief, [other]).int_at("added") == 1
@@ -35,8 +31,7 @@ test "a batch that would edit an invoice saves nothing" {
 }
 
 test "an impossible invoice is refused, and the reply names the field" {
-  with_server(() => {
-    chief = log_in("chief")
+  with_chief(chief => {
     dearest = line_of("tea", amount: 1_000_000_000)
     for (sent, field) in [
       (sale("A", date: "2027-03-02"), "date"),
@@ -62,8 +57,7 @@ test "an impossible invoice is refused, and the reply names the field" {
 }
 
 test "an invoice can't be dated before the euro, though an upload can" {
-  with_server(() => {
-    chief = log_in("chief")
+  with_chief(chief => {
     for date in ["0026-01-15", "1998-12-31"] {
       refused = send_invoices(chief, [sale("A", date: date)])
       expect refused.status() == 400 and refused.text_at("field") == "invoices[0].date"
@@ -78,9 +72,7 @@ test "an invoice can't be dated before the euro, though an upload can" {
 }
 
 test "an invoice is shown with its totals, even if its number has a slash" {
-  with_server(() => {
-    chief = log_in("chief")
-    _ = send_invoices(chief, [sale("2026/1", freight: 10)])
+  with_invoices([sale("2026/1", freight: 10)], chief => {
     expect chief.get("/invoices/2026%2F1").json_at("totals")
       == `[{"rate":19.00,"net":110.00,"tax":20.90}]`
     expect chief.get("/invoices/2026%2F2").status() == 404
@@ -88,8 +80,7 @@ test "an invoice is shown with its totals, even if its number has a slash" {
 }
 
 test "an invoice keeps its printed totals, if only rounding sets them apart from ours" {
-  with_server(() => {
-    chief = log_in("chief")
+  with_chief(chief => {
     cases: List<(List<SentTotal>, Int)> = [
       ([at_rate(19, 100, 19.04)], 400),
       ([at_rate(19, 100.01, 19)], 400),
@@ -108,8 +99,7 @@ test "an invoice keeps its printed totals, if only rounding sets them apart from
 }
 
 test "a number that no path can name is refused, since its returns couldn't be recorded" {
-  with_server(() => {
-    chief = log_in("chief")
+  with_chief(chief => {
     for number in ["2026\t001", "2026/./001", ".."] {
       refused = send_invoices(chief, [sale(number)])
       expect refused.status() == 400 and refused.text_at("field") == "invoices[0].number"
@@ -131,8 +121,7 @@ fn try_number(client: TestClient, number: Str) -> Bool {
 }
 
 test "every invoice that's imported can be shown, and its goods can come back" {
-  with_server(() => {
-    chief = log_in("chief")
+  with_chief(chief => {
     for byte in u8(0)..128 {
       expect try_number(chief, "2026{Char(byte)}001") == (' ' <= byte <= '~')
     }
@@ -153,8 +142,7 @@ test "every invoice that's imported can be shown, and its goods can come back" {
 }
 
 test "rounding is allowed once for the whole invoice, and only at its own rates" {
-  with_server(() => {
-    chief = log_in("chief")
+  with_chief(chief => {
     cups = line_of("cups", rate: 7)
     cases: List<(List<SentTotal>, Int)> = [
       ([at_rate(19, 100, 19), at_rate(7, 100, 7), at_rate(5, 0, 0.06)], 400),
@@ -171,8 +159,7 @@ test "rounding is allowed once for the whole invoice, and only at its own rates"
 }
 
 test "an invisible character in a number doesn't make a second invoice" {
-  with_server(() => {
-    chief = log_in("chief")
+  with_chief(chief => {
     expect try_number(chief, "A")
     for number in ["A\u{a0}", "\u{feff}A", "A\u{a0}1", "A\u{ad}1"] {
       expect not try_number(chief, number)
@@ -211,8 +198,7 @@ fn staged_for_tea(client: TestClient) -> List<Text> {
 }
 
 test "a line with no_discount leaves the discount to the goods, in a return and in a correction" {
-  with_server(() => {
-    chief = log_in("chief")
+  with_chief(chief => {
     for (number, line) in [("A", exempt_delivery), ("B", delivery), ("C", exempt_delivery)] {
       expect send_invoices(chief, [tea_less_ten(number, line)]).status() == 200
       expect chief.get("/invoices/{number}").json_at("totals")
@@ -230,11 +216,8 @@ test "a line with no_discount leaves the discount to the goods, in a return and 
 }
 
 test "no_discount is shown only where it's true, and false is the same as leaving it out" {
-  with_server(() => {
-    chief = log_in("chief")
-    batch = [tea_less_ten("A", exempt_delivery), tea_less_ten("B", delivery)]
-    expect send_invoices(chief, batch).status() == 200
-
+  batch = [tea_less_ten("A", exempt_delivery), tea_less_ten("B", delivery)]
+  with_invoices(batch, chief => {
     kill()
     start([])
     page = chief.get("/invoices/A")
@@ -249,8 +232,7 @@ test "no_discount is shown only where it's true, and false is the same as leavin
 }
 
 test "a line with no_discount shares the freight, and the discount has to fit in the others" {
-  with_server(() => {
-    chief = log_in("chief")
+  with_chief(chief => {
     cups = line_of("cups", quantity: 4, amount: 200)
     exempt = line_of("delivery", quantity: 1, amount: 50, no_discount: true)
     mixed: List<SentLine> = [tea, cups, exempt]

@@ -7,7 +7,7 @@ import ./requests {
   Hundredths, SentInvoice, SentLine, SentTotal, Thousandths, accept_run, as_food, at_rate, food_at,
   goods, send_invoices, send_name, send_return, send_upload,
 }
-import ./scenes { calculated, log_in, stage_empty, with_server }
+import ./scenes { calculated, stage_empty, with_chief }
 
 type Product = tea | cups | books
 
@@ -543,8 +543,8 @@ fn World.check_adjustments(self, by: Str, periods: [Text]) {
 
 test "every invoice's documents add up to what the model says" (seed: u64) with scenarios {
   set_time_limit(5m)
-  with_server(() => {
-    var world = World { chief: log_in("chief") }, rng = random.new(seed)
+  with_chief(chief => {
+    var world = World { chief }, rng = random.new(seed)
     for _ in 0..2 { world.sell(any_sale(edit rng)) }
     for _ in 0..40 {
       match rng.below(20) {

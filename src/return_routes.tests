@@ -1,23 +1,14 @@
 import tasks
 import server/scenarios { TestClient }
 import ./requests {
-  Hundredths, SentGoods, SentTotal, accept_run, at_rate, goods, line_of, sale, send_invoices,
-  send_return, tea,
+  Hundredths, SentGoods, SentTotal, accept_run, at_rate, goods, line_of, sale, send_return, tea,
 }
-import ./scenes { log_in, stage, with_server }
+import ./scenes { stage, with_invoices }
 
 with scenarios
 
-fn with_invoice(scene: fn(TestClient)) {
-  with_server(() => {
-    chief = log_in("chief")
-    expect send_invoices(chief, [sale("A")]).status() == 200
-    scene(chief)
-  })
-}
-
 test "a return that's sent again is credited once" {
-  with_invoice(chief => {
+  with_invoices([sale("A")], chief => {
     first = send_return(chief, "A", "R1", [goods(4)])
     expect first.status() == 201
     expect first.json_at("totals") == `[{"rate":19.00,"net":-40.00,"tax":-7.60}]`
@@ -33,7 +24,7 @@ test "a return that's sent again is credited once" {
 }
 
 test "an invisible character in a number doesn't make a second return" {
-  with_invoice(chief => {
+  with_invoices([sale("A")], chief => {
     expect send_return(chief, "A", "R1", [goods(4)], "2026-02-01").status() == 201
     for number in ["R1\u{a0}", "R\u{200b}1", "R\t1"] {
       refused = send_return(chief, "A", number, [goods(4)], "2026-02-01")
@@ -46,7 +37,7 @@ test "an invisible character in a number doesn't make a second return" {
 }
 
 test "when two people return the same goods at once, only one is credited" {
-  with_invoice(chief => {
+  with_invoices([sale("A")], chief => {
     statuses = simulate(only: [], () => {
       tasks.map_index(2, i => send_return(chief, "A", "R{i}", [goods(6)]).status())
     })
@@ -56,7 +47,7 @@ test "when two people return the same goods at once, only one is credited" {
 }
 
 test "an impossible return is refused" {
-  with_invoice(chief => {
+  with_invoices([sale("A")], chief => {
     expect send_return(chief, "B", "R1", [goods(1)]).status() == 404
     expect send_return(chief, "A", "R1", [goods(11)]).text_at("error") == "over_returned"
     expect send_return(chief, "A", "R1", [goods(0)]).text_at("field") == "lines[0].quantity"
@@ -69,7 +60,7 @@ test "an impossible return is refused" {
 }
 
 test "a return keeps its printed totals, at any rate, if they fit the goods" {
-  with_invoice(chief => {
+  with_invoices([sale("A")], chief => {
     cases: List<(List<SentTotal>, Int)> = [
       ([at_rate(19, 40, 7.60)], 400),
       ([at_rate(19, -50, -9.50), at_rate(0, 10, 0)], 400),
@@ -90,7 +81,7 @@ test "a return keeps its printed totals, at any rate, if they fit the goods" {
 }
 
 test "a return can't credit more tax by naming more rates" {
-  with_invoice(chief => {
+  with_invoices([sale("A")], chief => {
     for (extra_rates, status) in [(100, 400), (2, 400), (1, 201)] {
       var totals: List<SentTotal> = [at_rate(19, -40, -7.60)]
       for at in 0..extra_rates { totals.push(at_rate(Hundredths(at) + 0.5, 0, -0.03)) }
@@ -100,10 +91,8 @@ test "a return can't credit more tax by naming more rates" {
 }
 
 test "a return can't give back more by naming one line in many entries" {
-  with_server(() => {
-    chief = log_in("chief")
-    salt = line_of("salt", quantity: 1_000, amount: 1_000)
-    _ = send_invoices(chief, [sale("E", [salt])])
+  salt = line_of("salt", quantity: 1_000, amount: 1_000)
+  with_invoices([sale("E", [salt])], chief => {
     entries = List.filled(1_000, goods(0.001))
     for printed in [at_rate(19, -31, -5.89), at_rate(19, -1.04, -0.20), at_rate(19, -1, -0.23)] {
       refused = send_return(chief, "E", "R1", entries, totals: [printed])
@@ -116,7 +105,7 @@ test "a return can't give back more by naming one line in many entries" {
 }
 
 test "a return of goods whose rate was corrected has to say which rate it credited" {
-  with_invoice(chief => {
+  with_invoices([sale("A")], chief => {
     _ = accept_run(chief, stage(chief, 7))
     for flag in [none, some(false)] {
       refused = send_return(chief, "A", "R1", [goods(4)], at_current_rates: flag)
@@ -140,7 +129,7 @@ test "a return of goods whose rate was corrected has to say which rate it credit
 }
 
 test "the current rates can't be stated for a day before the correction, or along with totals" {
-  with_invoice(chief => {
+  with_invoices([sale("A")], chief => {
     _ = accept_run(chief, stage(chief, 7))
     early = send_return(chief, "A", "R1", [goods(4)], "2026-04-03", at_current_rates: true)
     expect early.status() == 400 and early.text_at("field") == "totals"
@@ -158,10 +147,8 @@ test "the current rates can't be stated for a day before the correction, or alon
 }
 
 test "goods that still have their invoice's rate can come back without stating it" {
-  with_server(() => {
-    chief = log_in("chief")
-    cups = line_of("cups", quantity: 4, amount: 300)
-    _ = send_invoices(chief, [sale("D", [tea, cups])])
+  cups = line_of("cups", quantity: 4, amount: 300)
+  with_invoices([sale("D", [tea, cups])], chief => {
     _ = accept_run(chief, stage(chief, 7))
 
     a_cup = goods(1, line: 2)
@@ -180,7 +167,7 @@ test "goods that still have their invoice's rate can come back without stating i
 }
 
 test "whatever fails, a return that's tried again is credited once" {
-  with_invoice(chief => {
+  with_invoices([sale("A")], chief => {
     first = simulate(() => send_return(chief, "A", "R1", [goods(4)]))
     status = send_return(chief, "A", "R1", [goods(4)]).status()
     expect status == 200 or (status == 201 and first.end is not :status(201))
@@ -189,9 +176,7 @@ test "whatever fails, a return that's tried again is credited once" {
 }
 
 test "the longest return fits, with a printed total for each line" {
-  with_server(() => {
-    chief = log_in("chief")
-    _ = send_invoices(chief, [sale("A", List.filled(1_000, tea))])
+  with_invoices([sale("A", List.filled(1_000, tea))], chief => {
     lines = List.filled_by(1_000, at => goods(10, line: at + 1))
     totals = List.filled(1_000, at_rate(19, -100, -19))
     expect send_return(chief, "A", "R1", lines, "2026-02-01", totals).status() == 201

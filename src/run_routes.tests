@@ -1,24 +1,24 @@
 import json
 import server/scenarios { Reply, TestClient, becomes_true, kill, start, stored_rows }
 import ./requests {
-  as_food, food_at, goods, line_of, sale, send_invoices, send_return, send_tariff, send_upload, tea,
+  SentInvoice, as_food, food_at, goods, line_of, sale, send_invoices, send_return, send_tariff,
+  send_upload, tea,
 }
 import ./samples { invisible_chars }
-import ./scenes { calculated, log_in, stage, stage_empty, with_server }
+import ./scenes { calculated, stage, stage_empty, with_chief, with_invoices }
 
 with scenarios
 
 test "a run stages a document for each invoice that it changes" {
-  with_server(() => {
-    chief = log_in("chief")
-    _ = send_invoices(chief, [
-      sale("too much"),
-      sale("too little", [line_of("tea", rate: 0)]),
-      sale("right", [line_of("tea", rate: 7)]),
-      sale("too early", date: "2025-12-31"),
-      sale("other goods", [line_of("cups")]),
-    ])
+  sales: List<SentInvoice> = [
+    sale("too much"),
+    sale("too little", [line_of("tea", rate: 0)]),
+    sale("right", [line_of("tea", rate: 7)]),
+    sale("too early", date: "2025-12-31"),
+    sale("other goods", [line_of("cups")]),
+  ]
 
+  with_invoices(sales, chief => {
     run = chief.get(stage(chief, 7))
     expect run.text_at("status") == "staged"
     expect run.int_at("credit_notes") == 1 and run.int_at("supplementary_invoices") == 1
@@ -27,9 +27,7 @@ test "a run stages a document for each invoice that it changes" {
 }
 
 test "a run that finds nothing doesn't hold up the next" {
-  with_server(() => {
-    chief = log_in("chief")
-    _ = send_invoices(chief, [sale("A")])
+  with_invoices([sale("A")], chief => {
     expect chief.get(stage(chief, 19)).text_at("status") == "nothing_to_correct"
     expect chief.get(stage(chief, 7)).text_at("status") == "staged"
 
@@ -39,8 +37,7 @@ test "a run that finds nothing doesn't hold up the next" {
 }
 
 test "a run of several batches misses no invoice" {
-  with_server(() => {
-    chief = log_in("chief")
+  with_chief(chief => {
     for batch in 0..3 {
       invoices = List.filled_by(700, i => sale("{batch}-{i}"))
       expect send_invoices(chief, invoices).status() == 200
@@ -51,8 +48,7 @@ test "a run of several batches misses no invoice" {
 }
 
 test "an upload with a class that has no rate starts no run" {
-  with_server(() => {
-    chief = log_in("chief")
+  with_chief(chief => {
     refused = send_upload(chief, [as_food("tea")], rates: [])
     expect refused.status() == 400 and refused.text_at("field") == "classifications[0].class"
     expect send_tariff(chief, 7).status() == 202
@@ -60,8 +56,7 @@ test "an upload with a class that has no rate starts no run" {
 }
 
 test "an upload that has rates but no classifications, or leaves those out, starts no run" {
-  with_server(() => {
-    chief = log_in("chief")
+  with_chief(chief => {
     for refused in [
       send_upload(chief, [], [food_at(7)]),
       chief.post("/runs", `{"reason":"audit","rates":[]}`),
@@ -75,13 +70,12 @@ test "an upload that has rates but no classifications, or leaves those out, star
 
 test "a space that a spreadsheet left on a product doesn't hide it from a run" {
   space = each("\u{a0}", "\u{202f}", "\u{3000}")
-  with_server(() => {
-    chief = log_in("chief")
-    _ = send_invoices(chief, [
-      sale("A", [line_of("tea{space}")]),
-      sale("B", [line_of("{space}tea")]),
-    ])
+  sales: List<SentInvoice> = [
+    sale("A", [line_of("tea{space}")]),
+    sale("B", [line_of("{space}tea")]),
+  ]
 
+  with_invoices(sales, chief => {
     refused = send_upload(chief, [as_food("tea{space}")])
     expect refused.status() == 400 and refused.text_at("field") == "classifications[0].product"
     expect chief.get(stage(chief, 7)).int_at("credit_notes") == 2
@@ -89,8 +83,7 @@ test "a space that a spreadsheet left on a product doesn't hide it from a run" {
 }
 
 test "an invisible character on a product doesn't hide it from a run, though its case does" {
-  with_server(() => {
-    chief = log_in("chief")
+  with_chief(chief => {
     for (number, product) in [
       ("A", "tea"),
       ("B", "tea\u{200b}\u{a0}"),
@@ -115,8 +108,7 @@ test "an invisible character on a product doesn't hide it from a run, though its
 
 test "every invisible character around an invoice's product is ignored, and none inside it" {
   set_time_limit(2m)
-  with_server(() => {
-    chief = log_in("chief")
+  with_chief(chief => {
     chars = invisible_chars()
     for at, chunk in chars.chunks(250).list() {
       products = chunk.flat_map(c => ["{c}tea", "tea{c}", "{c} \u{200b}tea\u{a0}{c}", "t{c}ea"])
@@ -138,9 +130,7 @@ test "an upload's product may have an invisible character inside it, but none at
 }
 
 test "a discarded run leaves nothing behind" {
-  with_server(() => {
-    chief = log_in("chief")
-    _ = send_invoices(chief, [sale("A")])
+  with_invoices([sale("A")], chief => {
     path = stage(chief, 7)
     expect not stored_rows("items").is_empty()
     for _ in 0..2 { expect chief.post("{path}/discard", "").status() == 204 }
@@ -154,10 +144,7 @@ test "a discarded run leaves nothing behind" {
 }
 
 test "a return makes a run stale, but only if the run corrects its invoice" {
-  with_server(() => {
-    chief = log_in("chief")
-    _ = send_invoices(chief, [sale("A"), sale("B", [line_of("cups")])])
-
+  with_invoices([sale("A"), sale("B", [line_of("cups")])], chief => {
     path = stage(chief, 7)
     _ = send_return(chief, "B", "R1", [goods(4)])
     expect chief.get(path).text_at("status") == "staged"
@@ -174,10 +161,8 @@ fn unmatched(reply: Reply, prefix: Str = "") -> Text {
 }
 
 test "a run names the products that it found on no invoice, and goes on naming them" {
-  with_server(() => {
-    chief = log_in("chief")
-    (cups, salt) = (line_of("cups"), line_of("salt", rate: 7))
-    _ = send_invoices(chief, [sale("A", [tea, cups, salt])])
+  (cups, salt) = (line_of("cups"), line_of("salt", rate: 7))
+  with_invoices([sale("A", [tea, cups, salt])], chief => {
     late_cups = ["2026-02-01", "2026-03-01"].map(from => as_food("cups", from))
     others = ["tea", "Tea", "salt"].map(product => as_food(product))
     path = calculated(chief, send_upload(chief, late_cups + others))
@@ -199,8 +184,7 @@ test "a run names the products that it found on no invoice, and goes on naming t
 }
 
 test "a run counts all of its unmatched products, and lists the first 100 in byte order" {
-  with_server(() => {
-    chief = log_in("chief")
+  with_chief(chief => {
     products = List.filled_by(150, i => "p{i.zero_pad(3)}")
     upload = products.reversed().map(product => as_food(product))
     run = chief.get(calculated(chief, send_upload(chief, upload)))
@@ -214,8 +198,7 @@ test "a run counts all of its unmatched products, and lists the first 100 in byt
 }
 
 test "a product is matched in any batch, even with a no-break space" {
-  with_server(() => {
-    chief = log_in("chief")
+  with_chief(chief => {
     for batch, product in ["first\u{a0}", "middle", "last"] {
       line = line_of(product)
       invoices = List.filled_by(700, i => sale("{batch}-{i}", [line]))
@@ -228,9 +211,7 @@ test "a product is matched in any batch, even with a no-break space" {
 }
 
 test "unmatched products aren't shown in a list, or by a run that has no result" {
-  with_server(() => {
-    chief = log_in("chief")
-    _ = send_invoices(chief, [sale("A")])
+  with_invoices([sale("A")], chief => {
     started = send_upload(chief, [as_food("tea"), as_food("typo")])
     path = calculated(chief, started)
     expect unmatched(chief.get(path)) == `1 ["typo"]`

@@ -2,32 +2,24 @@ import json
 import tasks
 import server/scenarios { TestClient, kill, move_clock, wait }
 import ./requests {
-  Hundredths, accept_run, at_rate, goods, line_of, sale, send_invoices, send_return, send_tariff,
+  Hundredths, SentInvoice, accept_run, at_rate, goods, line_of, sale, send_return, send_tariff,
 }
-import ./scenes { calculated, log_in, stage, stage_empty, with_server }
+import ./scenes { calculated, stage, stage_empty, with_invoices }
 
 with scenarios
 
-// Tea was charged at 19% on A and C, and at 0% on B.
-fn with_invoices(scene: fn(TestClient)) {
-  with_server(() => {
-    chief = log_in("chief")
-    _ = send_invoices(chief, [
-      sale("A"),
-      sale("B", [line_of("tea", rate: 0)], date: "2026-02-15"),
-      sale("C", date: "2026-02-16"),
-    ])
-
-    scene(chief)
-  })
-}
+const three_sales: List<SentInvoice> = [
+  sale("A"),
+  sale("B", [line_of("tea", rate: 0)], date: "2026-02-15"),
+  sale("C", date: "2026-02-16"),
+]
 
 fn numbers(accepted: scenarios.Reply) -> List<Text> {
   List.filled_by(accepted.int_at("documents.size"), i => accepted.text_at("documents.{i}.number"))
 }
 
 test "accepting a run numbers its documents, and running it again creates nothing" {
-  with_invoices(chief => {
+  with_invoices(three_sales, chief => {
     path = stage(chief, 7)
     expect not chief.get("{path}/documents").contains("CN-")
     expect chief.get("/invoices/A").json_at("balance.0.tax") == "19.00"
@@ -45,7 +37,7 @@ test "accepting a run numbers its documents, and running it again creates nothin
 }
 
 test "a later run goes on from the last, and an abandoned one uses no numbers" {
-  with_invoices(chief => {
+  with_invoices(three_sales, chief => {
     _ = accept_run(chief, stage(chief, 7))
 
     discarded = stage(chief, 6)
@@ -63,7 +55,7 @@ test "a later run goes on from the last, and an abandoned one uses no numbers" {
 }
 
 test "a return that was overlooked has to say what it credited, and the next run evens it out" {
-  with_invoices(chief => {
+  with_invoices(three_sales, chief => {
     _ = accept_run(chief, stage(chief, 7))
     expect send_return(chief, "A", "R1", [goods(4)], "2026-02-01").text_at("field") == "totals"
 
@@ -78,7 +70,7 @@ test "a return that was overlooked has to say what it credited, and the next run
 // This is where rules 1 and 4 of NOTES.md stop: the balance is wrong until someone starts a run.
 test "a return printed at the wrong rate stays in the balance until the next run" {
   (printed, put_right) = each((at_rate(19, -40, -7.60), "4.80"), (at_rate(100, -40, -40), "37.20"))
-  with_invoices(chief => {
+  with_invoices(three_sales, chief => {
     _ = accept_run(chief, stage(chief, 7))
     expect send_return(chief, "A", "R1", [goods(4)], totals: [printed]).status() == 201
     expect chief.get("/invoices/A").json_at("balance") == json.encode([at_rate(7, 100, 7), printed])
@@ -93,7 +85,7 @@ test "a return printed at the wrong rate stays in the balance until the next run
 }
 
 test "a return that credits tax twice says so, and so does its invoice until it's put right" {
-  with_invoices(chief => {
+  with_invoices(three_sales, chief => {
     _ = accept_run(chief, stage(chief, 7))
     expect send_return(chief, "A", "R1", [goods(1)], at_current_rates: true).json_at("to_correct")
       == "[]"
@@ -112,9 +104,7 @@ test "a return that credits tax twice says so, and so does its invoice until it'
 }
 
 test "an empty run takes back the tax that was credited twice, and then finds nothing" {
-  with_server(() => {
-    chief = log_in("chief")
-    _ = send_invoices(chief, [sale("A")])
+  with_invoices([sale("A")], chief => {
     _ = accept_run(chief, stage(chief, 7))
     printed = at_rate(19, -40, -7.60)
     expect send_return(chief, "A", "R1", [goods(4)], totals: [printed]).status() == 201
@@ -139,10 +129,8 @@ test "an empty run takes back the tax that was credited twice, and then finds no
 }
 
 test "an empty run covers invoices that no upload has, but leaves their rounding alone" {
-  with_server(() => {
-    chief = log_in("chief")
-    cups = line_of("cups")
-    _ = send_invoices(chief, ["B", "C"].map(number => sale(number, [cups])))
+  cups = line_of("cups")
+  with_invoices([sale("B", [cups]), sale("C", [cups])], chief => {
     _ = send_return(chief, "B", "R1", [goods(4)], totals: [at_rate(7, -40, -2.80)])
     rounded = at_rate(19, -40, -7.61)
     expect send_return(chief, "C", "R1", [goods(4)], totals: [rounded]).status() == 201
@@ -162,11 +150,9 @@ test "an empty run covers invoices that no upload has, but leaves their rounding
 }
 
 test "a long invoice doesn't pass off a return at the wrong rate as rounding" {
-  with_server(() => {
-    chief = log_in("chief")
-    (food, cups) = (line_of("tea", rate: 7), line_of("cups"))
-    lines = List.filled(500, food) + List.filled(500, cups)
-    _ = send_invoices(chief, [sale("A", lines)])
+  (food, cups) = (line_of("tea", rate: 7), line_of("cups"))
+  lines = List.filled(500, food) + List.filled(500, cups)
+  with_invoices([sale("A", lines)], chief => {
     printed = at_rate(19, -10, -1.90)
     expect send_return(chief, "A", "R1", [goods(1)], totals: [printed]).status() == 201
 
@@ -177,7 +163,7 @@ test "a long invoice doesn't pass off a return at the wrong rate as rounding" {
 }
 
 test "goods that come back just as the run is accepted are credited once" {
-  with_invoices(chief => {
+  with_invoices(three_sales, chief => {
     path = stage(chief, 7)
     (accepted, returned) = simulate(only: [], () => {
       tasks.all(
@@ -193,7 +179,7 @@ test "goods that come back just as the run is accepted are credited once" {
 }
 
 test "a return that states no rate as the run is accepted is at the invoice's, or is refused" {
-  with_invoices(chief => {
+  with_invoices(three_sales, chief => {
     path = stage(chief, 7)
     (accepted, returned) = simulate(only: [], () => {
       tasks.all(() => accept_run(chief, path), () => send_return(chief, "A", "R1", [goods(10)]))
@@ -208,7 +194,7 @@ test "a return that states no rate as the run is accepted is at the invoice's, o
 }
 
 test "when two people upload at once, only one run starts" {
-  with_invoices(chief => {
+  with_invoices(three_sales, chief => {
     statuses = simulate(
       only: [],
       () => tasks.map_index(2, i => send_tariff(chief, Hundredths(7 + i)).status()),
@@ -218,7 +204,7 @@ test "when two people upload at once, only one run starts" {
 }
 
 test "a run that's accepted and discarded at once ends in just one of those ways" {
-  with_invoices(chief => {
+  with_invoices(three_sales, chief => {
     path = stage(chief, 7)
     (accepted, discarded) = simulate(only: [], () => {
       tasks.all(
@@ -234,7 +220,7 @@ test "a run that's accepted and discarded at once ends in just one of those ways
 
 // `simulate` tries a crash, a power loss, a full disk and a failed sync at each write in turn.
 test "whatever fails while a run is calculated, each invoice gets one document" {
-  with_invoices(chief => {
+  with_invoices(three_sales, chief => {
     uploader = chief.with_header("idempotency-key", "upload")
     simulate(() => {
       _ = send_tariff(uploader, 7)
@@ -248,7 +234,7 @@ test "whatever fails while a run is calculated, each invoice gets one document" 
 }
 
 test "whatever fails while a run is accepted, all of it is issued or none, and only once" {
-  with_invoices(chief => {
+  with_invoices(three_sales, chief => {
     path = stage(chief, 7)
     replies = simulate(() => tasks.map_index(2, _ => accept_run(chief, path)))
 
@@ -261,7 +247,7 @@ test "whatever fails while a run is accepted, all of it is issued or none, and o
 }
 
 test "the latest correction still decides the rate after the clock is set back" {
-  with_invoices(chief => {
+  with_invoices(three_sales, chief => {
     _ = accept_run(chief, stage(chief, 7))
     kill()
     move_clock(-2h)

@@ -4,7 +4,8 @@ import json
 import server/scenarios { Reply, TestClient, anonymous, as_user, becomes_true }
 import ./main
 import ./requests {
-  Hundredths, SentTotal, at_rate, goods, sale, send_invoices, send_return, send_tariff, send_upload,
+  Hundredths, SentInvoice, SentTotal, at_rate, goods, sale, send_invoices, send_return, send_tariff,
+  send_upload,
 }
 
 pub fn with_server(scene: fn()) {
@@ -14,6 +15,16 @@ pub fn with_server(scene: fn()) {
 pub fn log_in(name: Str) -> TestClient {
   as_user(name)
     .with_login(anonymous().post("/login", "name={name}&password={name}+password", :form))
+}
+
+pub fn with_chief(scene: fn(TestClient)) { with_server(() => scene(log_in("chief"))) }
+
+// The scene gets the chief, who has imported these invoices.
+pub fn with_invoices(invoices: List<SentInvoice>, scene: fn(TestClient)) {
+  with_chief(chief => {
+    expect send_invoices(chief, invoices).status() == 200
+    scene(chief)
+  })
 }
 
 // Waits until the run that `started` tells of has been calculated, and returns its path.

@@ -1,13 +1,12 @@
 import tasks
 import server/scenarios { Reply, TestClient, anonymous, start }
 import ./requests { accept_run, sale, send_invoices }
-import ./scenes { hire, stage, with_server }
+import ./scenes { hire, stage, with_chief, with_invoices, with_server }
 
 with scenarios
 
 test "an accountant stages a run, and only the chief accepts it" {
-  with_server(() => {
-    chief = scenes.log_in("chief")
+  with_chief(chief => {
     ann_id = hire(chief, "ann")
     ann = scenes.log_in("ann")
     _ = send_invoices(ann, [sale("A")])
@@ -22,8 +21,7 @@ test "an accountant stages a run, and only the chief accepts it" {
 }
 
 test "only the chief adds and disables accountants" {
-  with_server(() => {
-    chief = scenes.log_in("chief")
+  with_chief(chief => {
     path = "/accountants/{hire(chief, "ann")}/disable"
     ann = scenes.log_in("ann")
     expect ann.post("/accountants", `{"name":"bo","password":"bo password"}`).status() == 403
@@ -44,9 +42,7 @@ fn disable_at(client: TestClient, at: Int) -> Reply {
 }
 
 test "a new chief shuts out the old one for good, and the old one's work stays" {
-  with_server(() => {
-    chief = scenes.log_in("chief")
-    _ = send_invoices(chief, [sale("A")])
+  with_invoices([sale("A")], chief => {
     paths: List<Text> = [stage(chief, 7), "/documents/CN-000001"]
     expect accept_run(chief, paths[0]).status() == 200
     work = paths.map(path => chief.get(path).body)
