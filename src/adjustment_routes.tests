@@ -1,8 +1,8 @@
 import server/scenarios { kill, start }
+import ./replies { months }
 import ./requests { accept_run, at_rate, goods, line_of, sale, send_return }
 import ./scenes {
-  apr, jan, jan_undone, months, nothing, sell_with_return, stage, standings, with_chief,
-  with_invoices,
+  apr, jan, jan_undone, nothing, sell_with_return, stage, standings, with_chief, with_invoices,
 }
 
 with scenarios

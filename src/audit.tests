@@ -1,6 +1,7 @@
 import server/scenarios { TestClient }
+import ./replies { months }
 import ./requests { accept_run, goods, sale, send_return }
-import ./scenes { apr, jan, jan_undone, months, sell_with_return, stage, with_chief, with_invoices }
+import ./scenes { apr, jan, jan_undone, sell_with_return, stage, with_chief, with_invoices }
 
 with scenarios
 

@@ -1,10 +1,10 @@
-import json
 import tasks
 import server/scenarios { TestClient, anonymous, kill, start, wait }
+import ./replies { documents_in, months }
 import ./requests {
   accept_run, goods, line_of, sale, send_invoices, send_name, send_return, send_tariff,
 }
-import ./scenes { apr, calculated, hire, jan, log_in, months, stage, stage_empty, with_invoices }
+import ./scenes { apr, calculated, hire, jan, log_in, stage, stage_empty, with_invoices }
 
 with scenarios
 
@@ -102,21 +102,16 @@ test "an invoice that's sent again may have its imported name or its current one
   })
 }
 
-// The kind, customer and total of each of the reply's `documents`.
-fn headings(reply: scenarios.Reply) -> List<Text> {
-  json.parse(reply.body).at("documents").items().map(document => {
-    "{document.at("kind").text()} {document.at("customer").text()} {document.at("total").json()}"
-  })
-}
+const heading = ["kind", "customer", "total"]
 
 test "a run's documents have their invoices' current names" {
   with_invoices([sale("A"), sale("B")], chief => {
     _ = send_name(chief, "A", "Rosa GmbH")
     path = stage(chief, 7)
-    staged = headings(chief.get("{path}/documents"))
+    staged = documents_in(chief.get("{path}/documents"), heading)
     expect staged == ["credit_note Rosa GmbH -12.00", "credit_note Café Rosa -12.00"]
 
-    expect headings(accept_run(chief, path)) == staged
+    expect documents_in(accept_run(chief, path), heading) == staged
     expect chief.get("/documents/CN-000001").text_at("customer") == "Rosa GmbH"
     expect chief.get("/documents/CN-000002").text_at("customer") == "Café Rosa"
     adjustments = chief.get("/adjustments")
@@ -138,7 +133,7 @@ test "a name may be changed again, and the invoice's return still counts" {
     expect chief.get("/invoices/A").json_at("returns") == returns
 
     staged = chief.get("{stage(chief, 7)}/documents")
-    expect headings(staged) == ["credit_note Café Rosa & Söhne -7.20"]
+    expect documents_in(staged, heading) == ["credit_note Café Rosa & Söhne -7.20"]
     expect months(staged, "documents.0.parts") == ["2026-01 {jan}", "2026-04 {apr}"]
   })
 }
@@ -151,9 +146,9 @@ test "an issued document keeps its name, and the next one has the new name" {
     _ = send_name(chief, "A", "Café Rosa")
     third = accept_run(chief, stage(chief, 5))
     _ = send_name(chief, "A", "Rosa AG")
-    expect headings(first) == ["credit_note Café Rosa -12.00"]
-    expect headings(second) == ["supplementary_invoice Rosa GmbH 3.00"]
-    expect headings(third) == ["credit_note Café Rosa -5.00"]
+    expect documents_in(first, heading) == ["credit_note Café Rosa -12.00"]
+    expect documents_in(second, heading) == ["supplementary_invoice Rosa GmbH 3.00"]
+    expect documents_in(third, heading) == ["credit_note Café Rosa -5.00"]
 
     kill()
     start([])
@@ -176,9 +171,10 @@ test "a staged run is accepted as it was staged, and has to be uploaded again to
     expect chief.get("{path}/documents").body == staged.body
     if is_uploaded_again {
       _ = chief.post("{path}/discard", "")
-      expect headings(accept_run(chief, stage(chief, 7))) == ["credit_note Rosa GmbH -12.00"]
+      expect documents_in(accept_run(chief, stage(chief, 7)), heading)
+        == ["credit_note Rosa GmbH -12.00"]
     } else {
-      expect headings(accept_run(chief, path)) == ["credit_note Café Rosa -12.00"]
+      expect documents_in(accept_run(chief, path), heading) == ["credit_note Café Rosa -12.00"]
     }
   })
 }
@@ -199,7 +195,7 @@ test "a run that's still calculating gets a new name, even if it has passed the 
     _ = send_name(chief, "A", "Rosa GmbH")
     _ = send_name(chief, "B", "Café Rosa")
     expect chief.get(path).text_at("status") == "calculating"
-    expect headings(accept_run(chief, calculated(chief, started)))
+    expect documents_in(accept_run(chief, calculated(chief, started)), heading)
       == ["credit_note Rosa GmbH -12.00", "credit_note Café Rosa -12.00"]
   })
 }
@@ -216,7 +212,7 @@ test "when two names, an import and an acceptance race, a name wins and the docu
 
     expect replies.all(reply => reply.status() == 200)
     expect names_on(chief, "A") is ("Rosa GmbH" | "Rosa AG", some("Café Rosa"))
-    expect headings(replies[0]) == ["credit_note Café Rosa -12.00"]
+    expect documents_in(replies[0], heading) == ["credit_note Café Rosa -12.00"]
     expect chief.get("/documents/CN-000001").body == replies[0].json_at("documents.0")
   })
 }

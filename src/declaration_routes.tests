@@ -1,11 +1,12 @@
 import tasks
 import server/scenarios { TestClient, kill, start }
+import ./replies { amounts }
 import ./requests {
   Hundredths, SentTotal, accept_run, at_rate, declare, goods, line_of, sale, send_invoices,
   send_return,
 }
 import ./scenes {
-  amounts, apr, first_open_totals, hire, jan, jan_totals, log_in, nothing, sell_with_return, stage,
+  apr, first_open_totals, hire, jan, jan_totals, log_in, nothing, sell_with_return, stage,
   standings, with_chief, with_invoices,
 }
 

@@ -1,7 +1,8 @@
 import server/scenarios
+import ./replies { months }
 import ./requests { SentInvoice, accept_run, at_rate, goods, line_of, sale, send_return, tea }
 import ./scenes {
-  apr, jan, jan_undone, months, sell_with_return, stage, stage_empty, with_chief, with_invoices,
+  apr, jan, jan_undone, sell_with_return, stage, stage_empty, with_chief, with_invoices,
 }
 
 with scenarios

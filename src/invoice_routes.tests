@@ -1,5 +1,6 @@
 import json
 import server/scenarios { TestClient, anonymous, kill, start }
+import ./replies { documents_in }
 import ./requests {
   SentInvoice, SentLine, SentTotal, at_rate, goods, line_of, sale, send_invoices, send_return,
   send_tariff, tea,
@@ -188,15 +189,6 @@ fn tea_less_ten(number: Str, second_line: SentLine) -> SentInvoice {
   sale(number, [tea, second_line], discount: 10)
 }
 
-// The invoice, the totals and the total of each document of a run that puts tea at 7%.
-fn staged_for_tea(client: TestClient) -> List<Text> {
-  page = client.get("{stage(client, 7)}/documents")
-  json.parse(page.body).at("documents").items().map(document => {
-    totals = inputs.totals_of(document.at("totals").decode<StatedTotals>())
-    "{document.at("invoice").text()} {shown(totals)} = {document.at("total").json()}"
-  })
-}
-
 test "a line with no_discount leaves the discount to the goods, in a return and in a correction" {
   with_chief(chief => {
     for (number, line) in [("A", exempt_delivery), ("B", delivery), ("C", exempt_delivery)] {
@@ -208,9 +200,10 @@ test "a line with no_discount leaves the discount to the goods, in a return and 
     printed = at_rate(19, -90, -17.10)
     credit = send_return(chief, "C", "R1", [goods(10)], "2026-02-01", totals: [printed])
     expect credit.status() == 201 and credit.json_at("to_correct") == "[]"
-    expect staged_for_tea(chief) == [
-      "A 7%: 90.00 6.30; 19%: -90.00 -17.10 = -10.80",
-      "B 7%: 91.67 6.42; 19%: -91.67 -17.42 = -11.00",
+    staged = chief.get("{stage(chief, 7)}/documents")
+    expect documents_in(staged, ["invoice", "total", "totals"]) == [
+      "A -10.80 7%: 90.00 6.30; 19%: -90.00 -17.10",
+      "B -11.00 7%: 91.67 6.42; 19%: -91.67 -17.42",
     ]
   })
 }
@@ -254,10 +247,11 @@ test "a line with no_discount shares the freight, and the discount has to fit in
       expect refused.status() == 400 and refused.text_at("field") == "invoices[0].discount"
     }
 
-    expect staged_for_tea(chief) == [
-      "A 7%: 98.67 6.91; 19%: -98.67 -18.75 = -11.84",
-      "B 7%: 2.00 0.14; 19%: -2.00 -0.38 = -0.24",
-      "C 7%: 100.00 7.00; 19%: -100.00 -19.00 = -12.00",
+    staged = chief.get("{stage(chief, 7)}/documents")
+    expect documents_in(staged, ["invoice", "total", "totals"]) == [
+      "A -11.84 7%: 98.67 6.91; 19%: -98.67 -18.75",
+      "B -0.24 7%: 2.00 0.14; 19%: -2.00 -0.38",
+      "C -12.00 7%: 100.00 7.00; 19%: -100.00 -19.00",
     ]
   })
 }

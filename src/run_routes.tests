@@ -1,5 +1,6 @@
 import json
 import server/scenarios { Reply, TestClient, becomes_true, kill, start, stored_rows }
+import ./replies { documents_in }
 import ./requests {
   SentInvoice, as_food, food_at, goods, line_of, sale, send_invoices, send_return, send_tariff,
   send_upload, tea,
@@ -95,10 +96,7 @@ test "an invisible character on a product doesn't hide it from a run, though its
 
     path = stage(chief, 7)
     expect unmatched(chief.get(path)) == "0 []"
-    staged = json.parse(chief.get("{path}/documents").body).at("documents").items().map(row => {
-      "{row.at("invoice").text()} {row.at("kind").text()} {row.at("total").json()}"
-    })
-
+    staged = documents_in(chief.get("{path}/documents"), ["invoice", "kind", "total"])
     expect staged == ["A credit_note -12.00", "B credit_note -12.00", "C credit_note -12.00"]
 
     refused = send_upload(chief, [as_food("\u{feff}tea")])

@@ -1,6 +1,7 @@
 import json
 import tasks
 import server/scenarios { TestClient, kill, move_clock, wait }
+import ./replies { documents_in }
 import ./requests {
   Hundredths, SentInvoice, accept_run, at_rate, goods, line_of, sale, send_return, send_tariff,
 }
@@ -14,10 +15,6 @@ const three_sales: List<SentInvoice> = [
   sale("C", date: "2026-02-16"),
 ]
 
-fn numbers(accepted: scenarios.Reply) -> List<Text> {
-  List.filled_by(accepted.int_at("documents.size"), i => accepted.text_at("documents.{i}.number"))
-}
-
 test "accepting a run numbers its documents, and running it again creates nothing" {
   with_invoices(three_sales, chief => {
     path = stage(chief, 7)
@@ -25,7 +22,7 @@ test "accepting a run numbers its documents, and running it again creates nothin
     expect chief.get("/invoices/A").json_at("balance.0.tax") == "19.00"
 
     accepted = accept_run(chief, path)
-    expect numbers(accepted) == ["CN-000001", "SI-000001", "CN-000002"]
+    expect documents_in(accepted, ["number"]) == ["CN-000001", "SI-000001", "CN-000002"]
     expect accepted.text_at("documents.0.issued_on") == "2027-03-01"
     expect accepted.json_at("run.periods.1.tax") == "-5.00"
     expect chief.get("/invoices/A").json_at("balance") == `[{"rate":7.00,"net":100.00,"tax":7.00}]`
@@ -49,7 +46,7 @@ test "a later run goes on from the last, and an abandoned one uses no numbers" {
     expect accept_run(chief, stale).text_at("error") == "run_stale"
 
     accepted = accept_run(chief, stage(chief, 5))
-    expect numbers(accepted) == ["CN-000003", "CN-000004"]
+    expect documents_in(accepted, ["number"]) == ["CN-000003", "CN-000004"]
     expect accepted.json_at("documents.0.total") == "-2.00"
   })
 }
@@ -79,7 +76,8 @@ test "a return printed at the wrong rate stays in the balance until the next run
     expect send_return(chief, "A", "R2", [goods(7)]).text_at("error") == "over_returned"
 
     accepted = accept_run(chief, stage(chief, 7))
-    expect numbers(accepted) == ["SI-000002"] and accepted.json_at("documents.0.total") == put_right
+    expect documents_in(accepted, ["number"]) == ["SI-000002"]
+      and accepted.json_at("documents.0.total") == put_right
     expect chief.get("/invoices/A").json_at("balance") == `[{"rate":7.00,"net":60.00,"tax":4.20}]`
   })
 }
@@ -119,7 +117,8 @@ test "an empty run takes back the tax that was credited twice, and then finds no
     expect send_tariff(chief, 7).text_at("error") == "run_open"
 
     accepted = accept_run(chief, path)
-    expect numbers(accepted) == ["SI-000001"] and accepted.json_at("run.periods.0.tax") == "4.80"
+    expect documents_in(accepted, ["number"]) == ["SI-000001"]
+      and accepted.json_at("run.periods.0.tax") == "4.80"
     expect accepted.text_at("run.periods.0.period") == "2027-03"
     invoice = chief.get("/invoices/A")
     expect invoice.json_at("balance") == `[{"rate":7.00,"net":60.00,"tax":4.20}]`
@@ -228,7 +227,7 @@ test "whatever fails while a run is calculated, each invoice gets one document" 
     })
 
     accepted = accept_run(chief, calculated(chief, send_tariff(uploader, 7)))
-    expect numbers(accepted) == ["CN-000001", "SI-000001", "CN-000002"]
+    expect documents_in(accepted, ["number"]) == ["CN-000001", "SI-000001", "CN-000002"]
     expect accepted.json_at("run.unmatched") == "[]"
   })
 }
@@ -241,7 +240,7 @@ test "whatever fails while a run is accepted, all of it is issued or none, and o
     expected: List<Text> = ["CN-000001", "SI-000001", "CN-000002"]
     issued = expected.count(number => chief.get("/documents/{number}").status() == 200)
     expect issued == 3 or (issued == 0 and not replies.any(reply => reply.end is :status(200)))
-    expect numbers(accept_run(chief, path)) == expected
+    expect documents_in(accept_run(chief, path), ["number"]) == expected
     expect chief.get(stage(chief, 7)).text_at("status") == "nothing_to_correct"
   })
 }

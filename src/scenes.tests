@@ -3,6 +3,7 @@
 import json
 import server/scenarios { Reply, TestClient, anonymous, as_user, becomes_true }
 import ./main
+import ./replies { amounts }
 import ./requests {
   Hundredths, SentInvoice, SentTotal, at_rate, goods, sale, send_invoices, send_return, send_tariff,
   send_upload,
@@ -58,25 +59,6 @@ pub const jan = "7%: 100.00 7.00; 19%: -100.00 -19.00 = -12.00"
 pub const apr = "7%: -40.00 -2.80; 19%: 40.00 7.60 = 4.80"
 pub const jan_undone = "7%: -100.00 -7.00; 19%: 100.00 19.00 = 12.00"
 pub const nothing = " = 0.00"
-
-// The `totals` and the `tax` that are under a prefix such as "periods.0.".
-pub fn amounts(reply: Reply, prefix: Str) -> Text {
-  rows = List.filled_by(reply.int_at("{prefix}totals.size"), at => {
-    [rate, net, tax] = ["rate", "net", "tax"].map(
-      name => reply.json_at("{prefix}totals.{at}.{name}")
-    ) else panic("there are three")
-    "{rate.trim_suffix(".00")}%: {net} {tax}"
-  })
-
-  "{rows.join("; ")} = {reply.json_at("{prefix}tax")}"
-}
-
-// The period and the amounts of each item in a list such as a run's `periods`.
-pub fn months(reply: Reply, list: Str) -> List<Text> {
-  List.filled_by(reply.int_at("{list}.size"), at => {
-    "{reply.text_at("{list}.{at}.period")} {amounts(reply, "{list}.{at}.")}"
-  })
-}
 
 // Each period of the adjustments, with the amounts that are declared and those that are open.
 pub fn standings(client: TestClient, query: Str = "") -> List<(Text, Text, Text)> {

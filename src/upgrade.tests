@@ -11,10 +11,11 @@
 // February, and C's name has been changed to a zero-width space.
 import server/scenarios { TestClient, kill, start }
 import ./main
+import ./replies { months }
 import ./requests {
   SentInvoice, accept_run, goods, line_of, sale, send_invoices, send_name, send_return, tea,
 }
-import ./scenes { log_in, months, nothing, stage, stage_empty, standings }
+import ./scenes { log_in, nothing, stage, stage_empty, standings }
 
 with scenarios
 
