@@ -1,13 +1,13 @@
 import tasks
 import server/scenarios { TestClient, kill, start }
-import ./replies { amounts }
+import ./replies { amounts, documents_in, months }
 import ./requests {
   Hundredths, SentTotal, accept_run, at_rate, declare, goods, line_of, sale, send_invoices,
   send_return,
 }
 import ./scenes {
-  apr, first_open_totals, hire, jan, jan_totals, log_in, nothing, sell_with_return, stage,
-  standings, with_chief, with_invoices,
+  apr, first_open_totals, hire, jan, jan_totals, jan_undone, log_in, nothing, sell_with_return,
+  stage, stage_tea_and_cups, standings, with_chief, with_invoices,
 }
 
 with scenarios
@@ -152,7 +152,41 @@ test "a quarter whose months cancel out has nothing open, though each month has"
     }
 
     expect declare(chief, "D1", "2026-01", jan_totals).status() == 201
-    expect standings(chief, "?by=quarter") == [("2026-Q1", jan, scenes.jan_undone)]
+    expect standings(chief, "?by=quarter") == [("2026-Q1", jan, jan_undone)]
+  })
+}
+
+test "a month's parts that cancel out stay open, and go into its next declaration" {
+  with_invoices([sale("A"), sale("B", [line_of("cups", rate: 7)])], chief => {
+    accepted = accept_run(chief, stage_tea_and_cups(chief, 7, 19))
+    expect documents_in(accepted, ["number", "total"]) == ["CN-000001 -12.00", "SI-000001 12.00"]
+    expect months(accepted, "run.periods") == ["2026-01 {nothing}"]
+    expect standings(chief).is_empty()
+    expect months(chief.get("/adjustments/2026-01"), "parts")
+      == ["2026-01 {jan}", "2026-01 {jan_undone}"]
+    expect refusal(declare(chief, "D1", "2026-01", [])) == "409 nothing_open"
+
+    _ = send_invoices(chief, [sale("C")])
+    _ = accept_run(chief, stage(chief, 7))
+    expect declare(chief, "D1", "2026-01", jan_totals).status() == 201
+    listed = chief.get("/adjustments/2026-01")
+    expect listed.int_at("parts.size") == 3
+    for at, number in ["A", "B", "C"] {
+      expect listed.text_at("parts.{at}.invoice") == number
+      expect listed.text_at("parts.{at}.declaration") == "D1"
+    }
+  })
+}
+
+test "a declaration's rows are added up by rate, and those that come to nothing are left out" {
+  with_invoices([sale("A")], chief => {
+    _ = accept_run(chief, stage(chief, 7))
+    rows = [at_rate(19, -100, -19), at_rate(7, 60, 4.20), at_rate(5, 0, 0), at_rate(7, 40, 2.80)]
+    first = declare(chief, "D1", "2026-01", rows)
+    expect first.status() == 201 and amounts(first, "") == jan
+
+    again = declare(chief, "D1", "2026-01", jan_totals)
+    expect again.status() == 200 and again.body == first.body
   })
 }
 

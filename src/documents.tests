@@ -1,8 +1,9 @@
 import server/scenarios
-import ./replies { months }
+import ./replies { documents_in, months, totals_at }
 import ./requests { SentInvoice, accept_run, at_rate, goods, line_of, sale, send_return, tea }
 import ./scenes {
-  apr, jan, jan_undone, sell_with_return, stage, stage_empty, with_chief, with_invoices,
+  apr, jan, jan_undone, sell_with_return, stage, stage_empty, stage_tea_and_cups, with_chief,
+  with_invoices,
 }
 
 with scenarios
@@ -107,5 +108,15 @@ test "a return that's recorded after a correction gets its part from the next on
     first = chief.get("/documents/CN-000001")
     expect first.body == issued.json_at("documents.0")
     expect months(first, "parts") == ["2026-01 {jan}"]
+  })
+}
+
+test "a correction that only moves amounts between rates is a supplementary invoice for nothing" {
+  with_invoices([sale("A", [tea, line_of("cups", rate: 0)])], chief => {
+    accepted = accept_run(chief, stage_tea_and_cups(chief, 7, 12))
+    expect documents_in(accepted, ["number", "kind", "total"])
+      == ["SI-000001 supplementary_invoice 0.00"]
+    expect totals_at(accepted, "documents.0.totals")
+      == "0%: -100.00 0.00; 7%: 100.00 7.00; 12%: 100.00 12.00; 19%: -100.00 -19.00"
   })
 }

@@ -31,6 +31,15 @@ test "a batch that would edit an invoice saves nothing" {
   })
 }
 
+test "a batch has at most 1,000 invoices" {
+  with_invoices([sale("A")], chief => {
+    batch = List.filled_by(1_001, at => sale("{at}"))
+    refused = send_invoices(chief, batch)
+    expect refused.status() == 400 and refused.text_at("field") == "invoices"
+    expect send_invoices(chief, batch[..1_000]).int_at("added") == 1_000
+  })
+}
+
 test "an impossible invoice is refused, and the reply names the field" {
   with_chief(chief => {
     dearest = line_of("tea", amount: 1_000_000_000)

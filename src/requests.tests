@@ -90,19 +90,16 @@ pub fn send_return(
   client.post("/invoices/{invoice}/returns", json.encode(sent))
 }
 
-// The tests' uploads have just one class.
-const class = "food"
-
 pub data SentClassification is Json { product: Text, class: Text, from: Text }
 
 pub fn as_food(product: Str, from: Str = "2026-01-01") -> SentClassification {
-  SentClassification { product, class, from }
+  SentClassification { product, class: "food", from }
 }
 
 pub data SentRate is Json { class: Text, rate: Hundredths, from: Text }
 
 pub fn food_at(rate: Hundredths, from: Str = "1970-01-01") -> SentRate {
-  SentRate { class, rate, from }
+  SentRate { class: "food", rate, from }
 }
 
 data SentUpload is Json {

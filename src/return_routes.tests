@@ -1,5 +1,6 @@
 import tasks
 import server/scenarios { TestClient }
+import ./replies { totals_at }
 import ./requests {
   Hundredths, SentGoods, SentTotal, accept_run, at_rate, goods, line_of, sale, send_return, tea,
 }
@@ -51,6 +52,8 @@ test "an impossible return is refused" {
     expect send_return(chief, "B", "R1", [goods(1)]).status() == 404
     expect send_return(chief, "A", "R1", [goods(11)]).text_at("error") == "over_returned"
     expect send_return(chief, "A", "R1", [goods(0)]).text_at("field") == "lines[0].quantity"
+    no_such_line = send_return(chief, "A", "R1", [goods(1, line: 2)], "2026-02-01")
+    expect no_such_line.status() == 400 and no_such_line.text_at("field") == "lines[0].line"
     for date in ["2026-01-14", "2027-03-02"] {
       expect send_return(chief, "A", "R1", [goods(1)], date).text_at("field") == "date"
     }
@@ -181,5 +184,22 @@ test "the longest return fits, with a printed total for each line" {
     totals = List.filled(1_000, at_rate(19, -100, -19))
     expect send_return(chief, "A", "R1", lines, "2026-02-01", totals).status() == 201
     expect chief.get("/invoices/A").json_at("balance") == "[]"
+  })
+}
+
+test "an invoice has at most 1,000 returns, and a repeat isn't one more" {
+  set_time_limit(2m)
+  with_invoices([sale("A"), sale("B", [line_of("tea", quantity: 2_000, amount: 2_000)])], chief => {
+    for serial in 1..=1_000 {
+      expect send_return(chief, "B", "R{serial}", [goods(1)], "2026-02-01").status() == 201
+    }
+
+    refused = send_return(chief, "B", "R1001", [goods(1)], "2026-02-01")
+    expect refused.status() == 409 and refused.text_at("error") == "too_many_returns"
+    expect send_return(chief, "B", "R1000", [goods(1)], "2026-02-01").status() == 200
+    expect totals_at(chief.get("/invoices/B"), "balance") == "19%: 1000.00 190.00"
+
+    // Another invoice has its own count, and its own numbers.
+    expect send_return(chief, "A", "R1", [goods(1)], "2026-02-01").status() == 201
   })
 }

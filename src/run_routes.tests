@@ -56,6 +56,20 @@ test "an upload with a class that has no rate starts no run" {
   })
 }
 
+test "an upload that has a rate or a classification twice starts no run" {
+  with_invoices([sale("A")], chief => {
+    (classification, rate) = (as_food("tea"), food_at(7, "2026-01-01"))
+    for (refused, field) in [
+      (send_upload(chief, [classification], [rate, rate]), "rates[1].from"),
+      (send_upload(chief, [classification, classification], [rate]), "classifications[1].from"),
+    ] {
+      expect refused.status() == 400 and refused.text_at("field") == field
+    }
+
+    expect chief.get("/runs").int_at("runs.size") == 0
+  })
+}
+
 test "an upload that has rates but no classifications, or leaves those out, starts no run" {
   with_chief(chief => {
     for refused in [

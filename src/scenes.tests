@@ -5,8 +5,8 @@ import server/scenarios { Reply, TestClient, anonymous, as_user, becomes_true }
 import ./main
 import ./replies { amounts }
 import ./requests {
-  Hundredths, SentInvoice, SentTotal, at_rate, goods, sale, send_invoices, send_return, send_tariff,
-  send_upload,
+  Hundredths, SentClassification, SentInvoice, SentRate, SentTotal, as_food, at_rate, food_at,
+  goods, sale, send_invoices, send_return, send_tariff, send_upload,
 }
 
 pub fn with_server(scene: fn()) {
@@ -35,8 +35,16 @@ pub fn calculated(client: TestClient, started: Reply) -> Text {
   path
 }
 
+// Stages a run that puts tea at this rate.
 pub fn stage(client: TestClient, rate: Hundredths) -> Text {
   calculated(client, send_tariff(client, rate))
+}
+
+// Stages a run that puts each of the two products in a class of its own.
+pub fn stage_tea_and_cups(client: TestClient, tea_rate: Hundredths, cups_rate: Hundredths) -> Text {
+  cups = SentClassification { product: "cups", class: "china", from: "2026-01-01" }
+  china = SentRate { class: "china", rate: cups_rate, from: "2026-01-01" }
+  calculated(client, send_upload(client, [as_food("tea"), cups], [food_at(tea_rate), china]))
 }
 
 // Stages a run with no classifications.

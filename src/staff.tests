@@ -111,3 +111,14 @@ test "a password can be changed" {
     expect anonymous().post("/login", "name=chief&password=a+longer+secret", :form).status() == 200
   })
 }
+
+test "logging out ends that session for good, and no other" {
+  with_server(() => {
+    (first, second) = (scenes.log_in("chief"), scenes.log_in("chief"))
+    expect second.post("/logout", "").status() == 204
+    for _ in 0..2 {
+      expect second.get("/runs").status() == 401 and first.get("/runs").status() == 200
+      restart_naming("chief")
+    }
+  })
+}
