@@ -99,7 +99,7 @@ fn document(state: State, key: (Text, Text), item: Item) -> Document? {
 }
 
 fn issued(state: State, key: (Text, Text), item: Item) -> Document? {
-  if state.run(key.0).status is :accepted(_) { document(state, key, item) } else { none }
+  if state.run(key.0).is_accepted() { document(state, key, item) } else { none }
 }
 
 pub fn issued_as(state: State, number: Str) -> Document? {

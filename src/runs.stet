@@ -62,7 +62,7 @@ pub fn accept(edit state: State, tx: Tx, id: Str, summary: Summary) {
   spec before = state
   run = error.found(state.runs.get(id))
   check_acceptable(run)
-  if run.status is :accepted(_) { return }
+  if run.is_accepted() { return }
   state.runs.put(id, Run { ..run, status: :accepted(Signature { by: tx.user_id, at: tx.now }) })
   adjustments.add_run(edit state.adjustments, id, summary)
   state.issued = run.last
