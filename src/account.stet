@@ -82,7 +82,7 @@ proof fn worth_is_what_is_no_longer_owed(before: [Position], goods: [Returned], 
 // What a return's sender says of its credit note.
 pub type Stated = printed(Totals) | at_current_rates | nothing
 
-pub type BadTotals = needed | rate_unknown | not_a_credit | not_the_worth | wrong_tax
+pub type BadReturnTotals = needed | rate_unknown | not_a_credit | not_the_worth | wrong_tax
 
 // What a return credits: the totals that are printed on its credit note, or else ours.
 pub fn Account.credit_note(self, date: Date, goods: ReturnedLines, stated: Stated) -> Return {
@@ -106,21 +106,21 @@ pub fn Account.credit_note(self, date: Date, goods: ReturnedLines, stated: State
   worth = @credit_for(goods)
   :printed(totals) = stated else {
     // Its credit note came before the correction, so it can't have been at the rates of today.
-    if @last_corrected is some(corrected) and date < corrected { fail BadTotals.needed }
+    if @last_corrected is some(corrected) and date < corrected { fail BadReturnTotals.needed }
 
     // The billing system may have copied the invoice's rate, or have used the corrected one.
     is_rerated = goods.any(item => @positions[item.line - 1].rate != @charged_rates[item.line - 1])
-    if is_rerated and stated is :nothing { fail BadTotals.rate_unknown }
+    if is_rerated and stated is :nothing { fail BadReturnTotals.rate_unknown }
     return Return { date, lines: goods, totals: worth }
   }
 
   // The rates aren't compared with the invoice's. A credit note at the wrong rate was still
   // issued, and a correction has to know what it really gave back.
   allowance = pricing.rounding_allowance(lines_named(goods, @positions.size))
-  if totals.rows().any(row => row.net > 0 or row.tax > 0) { fail BadTotals.not_a_credit }
-  if (totals.net() - worth.net()).abs() > allowance { fail BadTotals.not_the_worth }
+  if totals.rows().any(row => row.net > 0 or row.tax > 0) { fail BadReturnTotals.not_a_credit }
+  if (totals.net() - worth.net()).abs() > allowance { fail BadReturnTotals.not_the_worth }
   gap = totals.minus(totals.with_tax())
-  if gap.tax().abs() > allowance or not gap.is_within(allowance) { fail BadTotals.wrong_tax }
+  if gap.tax().abs() > allowance or not gap.is_within(allowance) { fail BadReturnTotals.wrong_tax }
   Return { date, lines: goods, totals }
 }
 

@@ -9,7 +9,7 @@ import ./documents { Document }
 import ./inputs { StatedTotals, hidden_character, invalid, is_future, number_taken }
 import ./invoice { Code, Invoice, Lines, Name, Units }
 import ./money { Price, Rate, RateTotal }
-import ./pricing { is_near_proper }
+import ./pricing { BadInvoiceTotals, is_near_proper }
 import ./return_routes { ReturnView, return_view }
 import ./state { State, database, is_sound_change }
 import ./visible
@@ -130,15 +130,10 @@ fn NewInvoice.checked(self, path: Str, now: Moment) -> Invoice {
     fail invalid("{path}.discount", "is more than the lines that share it are worth")
   }
 
-  proper = pricing.proper_totals(pricing.positions_of(@lines, @discount, @freight))
-  totals = @totals.map(rows => inputs.totals_of(rows)) else proper
-  if not totals.rows().all(row => @lines.any(line => line.rate == row.rate)) {
-    fail invalid("{path}.totals", "have a rate that no line has")
-  }
-
-  (gap, allowance) = (totals.minus(proper), pricing.rounding_allowance(@lines.size))
-  if gap.net() != 0 or gap.tax().abs() > allowance or not gap.is_within(allowance) {
-    fail invalid("{path}.totals", "differ from the lines by more than rounding")
+  positions = pricing.positions_of(@lines, @discount, @freight)
+  printed = @totals.map(rows => inputs.totals_of(rows))
+  totals = pricing.charged_totals(positions, printed) catch e {
+    fail totals_refusal("{path}.totals", e)
   }
 
   Invoice {
@@ -148,6 +143,13 @@ fn NewInvoice.checked(self, path: Str, now: Moment) -> Invoice {
     discount: @discount,
     freight: @freight,
     totals,
+  }
+}
+
+fn totals_refusal(field: Str, problem: BadInvoiceTotals) -> error.Error {
+  match problem {
+    :rate_of_no_line => invalid(field, "have a rate that no line has")
+    :more_than_rounding => invalid(field, "differ from the lines by more than rounding")
   }
 }
 

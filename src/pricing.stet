@@ -155,3 +155,29 @@ pub fn proper_totals(positions: [Position]) -> Totals {
 // How far another system's totals may be from ours through rounding alone. On each line it may
 // have rounded the discount, the freight and the tax the other way.
 pub fn rounding_allowance(line_count: Size) -> Euros { Euros.units(3 * line_count) }
+
+pub type BadInvoiceTotals = rate_of_no_line | more_than_rounding
+
+// What a new invoice charged: the totals that are printed on it, or else ours.
+pub fn charged_totals(positions: [Position], printed: Totals?) -> Totals {
+  claim if succeeds and printed is some(totals) { identical(result, totals) }
+
+  spec slack = if printed is none { 0 } else { 3 * positions.size }
+  claim if succeeds {
+    is_near_proper(result, positions, slack)
+      and -slack <= result.all_tax() - proper_totals(positions).all_tax() <= slack
+  }
+
+  proper = proper_totals(positions)
+  totals = printed else return proper
+  if not totals.rows().all(row => positions.any(line => line.rate == row.rate)) {
+    fail BadInvoiceTotals.rate_of_no_line
+  }
+
+  (gap, allowance) = (totals.minus(proper), rounding_allowance(positions.size))
+  if gap.net() != 0 or gap.tax().abs() > allowance or not gap.is_within(allowance) {
+    fail BadInvoiceTotals.more_than_rounding
+  }
+
+  totals
+}

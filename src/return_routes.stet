@@ -6,7 +6,7 @@ import time { Date }
 import server/http { Request, Response, SignedIn }
 import server/saved_state { Tx }
 import server/verbs { Verbs }
-import ./account { Account, BadReturn, BadTotals, Stated, can_come_back, could_be_printed }
+import ./account { Account, BadReturn, BadReturnTotals, Stated, can_come_back, could_be_printed }
 import ./inputs { StatedTotals, hidden_character, invalid, is_future, number_taken }
 import ./invoice { Code, Invoice, Return, Returned, ReturnedLines }
 import ./money { RateTotal }
@@ -157,12 +157,12 @@ fn NewReturn.checked(self, account: Account) -> Return {
   account.credit_note(@date, @lines, stated) catch e {
     fail match e {
       BadReturn(problem) => refusal(problem)
-      BadTotals(problem) => totals_refusal(problem)
+      BadReturnTotals(problem) => totals_refusal(problem)
     }
   }
 }
 
-fn totals_refusal(problem: BadTotals) -> error.Error {
+fn totals_refusal(problem: BadReturnTotals) -> error.Error {
   match problem {
     :needed => invalid("totals", "are needed, since the invoice was corrected after this date")
     :rate_unknown => invalid(
