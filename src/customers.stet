@@ -1,11 +1,23 @@
-// Putting a customer's name right. An invoice is never edited, so its new name is kept beside it.
+// The rules for a customer's name. An invoice is never edited, so a new name is kept beside it.
 import error
+import ./inputs { invalid }
 import ./invoice { Invoice, Name }
 import ./run { Item }
 import ./state { State, is_sound_change, issued_numbers_stay, papers_stay, runs_keep_numbers }
+import ./visible
+
+// Call this for a new invoice's name, and before any change of name.
+pub fn check_name(field: Str, name: Name) {
+  if not visible.shows_something(name) { fail invalid(field, "needs a visible character") }
+}
 
 pub fn current_name(state: State, number: Str, invoice: Invoice) -> Name {
   state.new_names.get(number) else invoice.customer
+}
+
+// An invoice that's sent again may have its imported name or its current one.
+pub fn is_known_as(state: State, number: Str, invoice: Invoice, name: Name) -> Bool {
+  name == invoice.customer or name == current_name(state, number, invoice)
 }
 
 pub fn rename(edit state: State, number: Str, name: Name) {

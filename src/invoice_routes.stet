@@ -63,8 +63,7 @@ fn add_invoices(edit state: State, invoices: [NewInvoice], now: Moment) -> Impor
     path = "invoices[{index}]"
     invoice = new.checked(path, now)
     if state.invoices.get(new.number) is some(known) {
-      current_name = customers.current_name(state, new.number, known)
-      if not repeats(invoice, known, current_name) { fail number_taken("{path}.number") }
+      if not repeats(state, new.number, invoice, known) { fail number_taken("{path}.number") }
       imported.already_known += 1
     } else {
       new.check_as_new(path)
@@ -76,8 +75,9 @@ fn add_invoices(edit state: State, invoices: [NewInvoice], now: Moment) -> Impor
   imported
 }
 
-fn repeats(sent: Invoice, known: Invoice, current_name: Name) -> Bool {
-  sent == known or sent == Invoice { ..known, customer: current_name }
+fn repeats(state: State, number: Str, sent: Invoice, known: Invoice) -> Bool {
+  customers.is_known_as(state, number, known, sent.customer)
+    and (sent == known or sent == Invoice { ..known, customer: sent.customer })
 }
 
 const first_day_of_euro = Date { year: 1999, month: 1, day: 1 }
@@ -92,14 +92,10 @@ fn NewInvoice.check_as_new(self, path: Str) {
     fail invalid("{path}.number", "can't have a part that's just . or ..")
   }
 
-  check_name("{path}.customer", @customer)
+  customers.check_name("{path}.customer", @customer)
   if @date < first_day_of_euro {
     fail invalid("{path}.date", "is before 1999-01-01, when the euro began")
   }
-}
-
-fn check_name(field: Str, name: Name) {
-  if not visible.shows_something(name) { fail invalid(field, "needs a visible character") }
 }
 
 // `path` is the invoice's place in the request, for an error to name.
@@ -163,7 +159,7 @@ fn rename_customer(
   new: NewName,
 ) -> Response {
   database.write(request, caller, (state, _) => {
-    check_name("customer", new.customer)
+    customers.check_name("customer", new.customer)
     customers.rename(edit state, number.text, new.customer)
     http.json_of(200, Renamed { number: number.text, customer: new.customer })
   })
