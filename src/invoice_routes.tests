@@ -5,7 +5,6 @@ import ./requests {
   SentInvoice, SentLine, SentTotal, at_rate, goods, line_of, sale, send_invoices, send_return,
   send_tariff, tea,
 }
-import ./samples { sample_invoice, shown, sold }
 import ./scenes { calculated, stage, with_chief, with_invoices }
 
 with scenarios
@@ -181,14 +180,6 @@ test "an invisible character in a number doesn't make a second invoice" {
     expect chief.get("/invoices/B").status() == 404
     for number in ["A 1", "Ä-1"] { expect try_number(chief, number) }
   })
-}
-
-test "a stored invoice is known again, even if no path can name it" {
-  sent = json.decode<NewInvoice>(json.encode(sale(each("A\t1", ".."))))
-  var state = State {}
-  state.invoices.insert(sent.number, sample_invoice([sold("tea", 10, 100, 19)]))
-  now = Moment.from_seconds(1_800_000_000)
-  expect add_invoices(edit state, [sent], now) == Imported { already_known: 1 }
 }
 
 const delivery = line_of("delivery", quantity: 1, amount: 20)

@@ -114,7 +114,7 @@ fn add_return(
   }
 
   account = state.account(key.0, invoice)
-  credit = new.checked(account)
+  credit = new.to_return(account)
   spec before = state
   state.returns.insert(key, credit)
   runs.notice_return(edit state, tx, key.0)
@@ -137,7 +137,7 @@ fn NewReturn.repeats(self, known: Return) -> Bool {
   known == Return { date: @date, lines: @lines, totals }
 }
 
-fn NewReturn.checked(self, account: Account) -> Return {
+fn NewReturn.to_return(self, account: Account) -> Return {
   claim if succeeds {
     result.lines == @lines and can_come_back(account.positions, result.lines)
   }
