@@ -3,7 +3,7 @@ import error
 import json { Json }
 import time { Date }
 import ./customers
-import ./inputs { StatedTotals, hidden_character, invalid, is_future, number_taken }
+import ./inputs { PrintedTotals, hidden_character, invalid, is_future, number_taken }
 import ./invoice { Code, Invoice, Lines, Name }
 import ./money { Price }
 import ./pricing { BadInvoiceTotals, is_near_proper }
@@ -17,7 +17,7 @@ pub data NewInvoice is Json {
   lines: Lines,
   discount: Price = 0,
   freight: Price = 0,
-  totals: StatedTotals?,
+  totals: PrintedTotals?,
 }
 
 pub data Imported is Json { added: Int = 0, already_known: Int = 0 }

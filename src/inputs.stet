@@ -7,15 +7,15 @@ import ./money { Euros, Rate, Totals }
 import ./period { Period }
 
 // The goods and the freight may each be a whole Price.
-type StatedAmount = Euros where -2_000_000_000 <= it <= 2_000_000_000
+type PrintedAmount = Euros where -2_000_000_000 <= it <= 2_000_000_000
 
-pub data StatedTotal { rate: Rate, net: StatedAmount, tax: StatedAmount }
-pub StatedTotal is Json
+pub data PrintedTotal { rate: Rate, net: PrintedAmount, tax: PrintedAmount }
+pub PrintedTotal is Json
 
 // The totals that are printed on one of the billing system's documents.
-pub type StatedTotals = List<StatedTotal> where it.size <= 1_000, "may have at most 1,000 rates"
+pub type PrintedTotals = List<PrintedTotal> where it.size <= 1_000, "may have at most 1,000 rates"
 
-pub fn totals_of(rows: StatedTotals) -> Totals {
+pub fn totals_of(rows: PrintedTotals) -> Totals {
   claim every rate: Rate {
     result.at(rate).net.units == rows.sum(row => if row.rate == rate { row.net.units } else { 0 })
       and result.at(rate).tax.units

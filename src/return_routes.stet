@@ -7,7 +7,7 @@ import server/http { Request, Response, SignedIn }
 import server/saved_state { Tx }
 import server/verbs { Verbs }
 import ./account { Account, BadReturn, BadReturnTotals, Stated, can_come_back, could_be_printed }
-import ./inputs { StatedTotals, hidden_character, invalid, is_future, number_taken }
+import ./inputs { PrintedTotals, hidden_character, invalid, is_future, number_taken }
 import ./invoice { Code, Invoice, Return, Returned, ReturnedLines }
 import ./money { RateTotal }
 import ./papers { calculated_return_settles, return_fits }
@@ -45,7 +45,7 @@ data NewReturn is Json {
   number: Code,
   date: Date,
   lines: ReturnedLines,
-  totals: StatedTotals?,
+  totals: PrintedTotals?,
   at_current_rates: Bool = false,
 }
 
