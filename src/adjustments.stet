@@ -1,8 +1,11 @@
 // What the accepted runs have changed in each tax period.
+part proofs/adjustments
+
 import time { YearMonth }
 import server/store
 import ./money { Rate, Totals }
 import ./period { Period, Span }
+import ./proofs/walks { are_in_order, same_rows }
 import ./summary { Summary }
 
 // The sum of one accepted run's parts for one month. They're always declared together, and
@@ -42,32 +45,6 @@ pub fn add_run(edit adjustments: Adjustments, id: Str, summary: Summary) {
   }
 }
 
-spec fn period_rows(adjustments: Adjustments, period: Period) -> [Row] {
-  opaque
-
-  claim lists_period(result, adjustments, period)
-
-  adjustments.entries().filter(row => period.has(row.0.0))
-}
-
-spec fn are_in_order(rows: [Row]) -> Bool {
-  every j in 0..rows.size {
-    every i in 0..j { rows[i].0 < rows[j].0 }
-  }
-}
-
-spec fn lists_period(rows: [Row], adjustments: Adjustments, period: Period) -> Bool {
-  are_in_order(rows)
-    and (every (key, row) in rows {
-      period.has(key.0) and identical(adjustments.row(key), some(row))
-    })
-    and every key: (YearMonth, Text) {
-      if period.has(key.0) and adjustments.row(key) is not none {
-        any row in rows { row.0 == key }
-      }
-    }
-}
-
 // By month, and then by run.
 pub fn rows_in(adjustments: Adjustments, period: Period) -> List<Row> {
   claim identical(result, period_rows(adjustments, period))
@@ -90,24 +67,8 @@ pub fn rows_in(adjustments: Adjustments, period: Period) -> List<Row> {
     rows.append(adjustments.all().under(month).to_list())
   }
 
-  proof same_period_rows(rows, period_rows(adjustments, period))
+  proof same_rows(rows, period_rows(adjustments, period))
   rows
-}
-
-proof fn same_period_rows(a: [Row], b: [Row]) {
-  require are_in_order(a), are_in_order(b)
-  require every row in a {
-    any other in b { identical(row, other) }
-  }
-
-  require every row in b {
-    any other in a { row.0 == other.0 }
-  }
-
-  claim identical(a, b)
-  decreases a.size
-
-  if a.size > 0 { same_period_rows(a[..a.size - 1], b[..b.size - 1]) }
 }
 
 // Whether `totals` is the sum of the rows that are open, or else of those that are declared.

@@ -5,8 +5,9 @@ import ./account { Correction }
 import ./invoice { Units }
 import ./money { Euros, Rate, RateTotal, lists_totals }
 import ./parts { Part, net_in, tax_in }
+import ./proofs/walks { same_rows }
 import ./run { Item, Kind, Run }
-import ./state { State, same_rows }
+import ./state { State }
 import ./summary { PeriodTotal, Summary, lists_summary }
 
 pub data DocumentLine {

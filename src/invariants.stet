@@ -195,9 +195,3 @@ pub spec fn State.papers(self, number: Str, invoice: Invoice) -> Papers {
     corrections: @issued_rows(number).map(row => row.1.correction),
   }
 }
-
-pub spec fn are_in_order<V: Exact>(rows: [((Text, Text), V)]) -> Bool {
-  every j in 0..rows.size {
-    every i in 0..j { rows[i].0 < rows[j].0 }
-  }
-}

@@ -1,4 +1,6 @@
 // Amounts of money, and the tax on them. A credit is negative.
+part proofs/money
+
 import json { Json }
 import server/store
 
@@ -119,10 +121,6 @@ pub fn Totals.is_zero(self) -> Bool {
   claim result == @is_nothing()
 
   @by_rate.is_empty()
-}
-
-pub proof fn equal_if_so_at_each_rate(a: Totals, b: Totals) {
-  claim (a == b) == every rate: Rate { a.at(rate) == b.at(rate) }
 }
 
 pub fn Totals.rate_count(self) -> Size { @by_rate.size }

@@ -11,6 +11,7 @@ import ./invoice { Invoice, Name, Return, Returned }
 import ./matching { Matches }
 import ./money { Totals }
 import ./papers { Papers }
+import ./proofs/walks { are_in_order, same_rows }
 import ./run { Item, Kind, Number, Run, Serials }
 import ./tariff { Tariff }
 import ./visible

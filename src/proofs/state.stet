@@ -1,23 +1,6 @@
 // Lemmas about the tables.
 part of state
 
-// Two walks in the order of their keys are the same if they have the same rows.
-pub proof fn same_rows<V: Exact>(a: [((Text, Text), V)], b: [((Text, Text), V)]) {
-  require are_in_order(a), are_in_order(b)
-  require every row in a {
-    any other in b { identical(row, other) }
-  }
-
-  require every row in b {
-    any other in a { row.0 == other.0 }
-  }
-
-  claim identical(a, b)
-  decreases a.size
-
-  if a.size > 0 { same_rows(a[..a.size - 1], b[..b.size - 1]) }
-}
-
 // A new return is added to its own invoice's papers, wherever its number sorts.
 pub proof fn return_is_added(
   before: State,
