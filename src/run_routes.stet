@@ -8,6 +8,7 @@ import ./documents { Document, DocumentPage }
 import ./inputs { Paging, invalid }
 import ./invoice { Name }
 import ./run { Run, Signature }
+import ./run_summary
 import ./runs
 import ./state { database }
 import ./summary { PeriodTotal }
@@ -100,7 +101,7 @@ fn accept_run(chief: Staff<Text>, request: Request, id: Str) -> Response {
   // can't change, unless it's abandoned, and then `accept` refuses it.
   summary = database.read(request, state => {
     runs.check_acceptable(error.found(state.runs.get(id)))
-    documents.summary_of(state, id)
+    run_summary.summary_of(state, id)
   })
 
   database.write(request, chief, (state, tx) => {
@@ -137,7 +138,7 @@ fn list_runs(_: SignedIn<Text>, request: Request, paging: Paging) -> RunPage {
 fn show_run(_: SignedIn<Text>, request: Request, id: Str) -> RunView {
   database.read(request, state => {
     run = error.found(state.runs.get(id))
-    run_view(id, run, documents.periods(state, id, run))
+    run_view(id, run, run_summary.periods(state, id, run))
   })
 }
 

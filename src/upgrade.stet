@@ -1,7 +1,7 @@
 // Bringing an older release's data up to date.
 import server/rules
 import ./adjustments
-import ./documents
+import ./run_summary
 import ./state { State, database }
 
 // A run that was accepted before adjustments were kept gets its own now. Each is saved by one
@@ -9,7 +9,7 @@ import ./state { State, database }
 pub fn add_missing_adjustments() {
   stored = database.state()
   for id in runs_without_adjustments(stored) {
-    summary = documents.summary_of(stored, id)
+    summary = run_summary.summary_of(stored, id)
     if summary.by_period.is_empty() { continue }
     database.change(rules.no_caller(), (state, _) => {
       if not state.run(id).is_accepted() { panic("an accepted run never changes") }
