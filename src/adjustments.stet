@@ -20,7 +20,7 @@ pub type Row = ((YearMonth, Text), Adjustment)
 // Whether `after` is `before` with an open adjustment of the run for each month of the summary.
 pub spec fn adds_run(before: Adjustments, id: Text, summary: Summary, after: Adjustments) -> Bool {
   every key: (YearMonth, Text) {
-    if key.1 == id and summary.by_period.get(key.0) is some(totals) {
+    if key.1 == id and summary.by_month.get(key.0) is some(totals) {
       before.row(key) is none and identical(after.row(key), some(Adjustment { totals }))
     } else {
       identical(after.row(key), before.row(key))
@@ -31,9 +31,9 @@ pub spec fn adds_run(before: Adjustments, id: Text, summary: Summary, after: Adj
 pub fn add_run(edit adjustments: Adjustments, id: Str, summary: Summary) {
   claim adds_run(old adjustments, id, summary, adjustments)
 
-  for month, totals in summary.by_period {
+  for month, totals in summary.by_month {
     invariant every key: (YearMonth, Text) {
-      if key.1 == id and not _rest.has(key.0) and summary.by_period.get(key.0) is some(added) {
+      if key.1 == id and not _rest.has(key.0) and summary.by_month.get(key.0) is some(added) {
         (old adjustments).row(key) is none
           and identical(adjustments.row(key), some(Adjustment { totals: added }))
       } else {

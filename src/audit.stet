@@ -7,10 +7,10 @@ import ./adjustments
 import ./period { Period }
 import ./run { Item }
 import ./state { State }
-import ./summary { PeriodTotal }
+import ./summary { MonthTotal }
 
 pub data PartView {
-  amounts: Flat<PeriodTotal>,
+  amounts: Flat<MonthTotal>,
   invoice: Text,
   run: Text,
   document: Text?,
@@ -56,7 +56,7 @@ fn view(month: YearMonth, key: (Text, Text), item: Item, declaration: Text?) -> 
   parts = item.parts()
   part = parts.first_where(each => each.month == month) else panic("it was found by that month")
   PartView {
-    amounts: Flat(PeriodTotal(month, part.totals)),
+    amounts: Flat(MonthTotal(month, part.totals)),
     invoice: key.1,
     run: key.0,
     document: item.number.map(number => number.text()),
@@ -67,7 +67,7 @@ fn view(month: YearMonth, key: (Text, Text), item: Item, declaration: Text?) -> 
 data Place { month: YearMonth, run: Text, invoice: Text }
 
 fn cursor_after(part: PartView) -> Text {
-  "{part.amounts.value.period}.{part.run}.{codec.hex(part.invoice)}"
+  "{part.amounts.value.month}.{part.run}.{codec.hex(part.invoice)}"
 }
 
 // As in the other lists, anything but one of this list's cursors gets its first page.

@@ -6,7 +6,7 @@ import ./invoice { Units }
 import ./money { Euros, Rate, RateTotal, lists_totals }
 import ./run { Item, Kind, Run }
 import ./state { State }
-import ./summary { PeriodTotal }
+import ./summary { MonthTotal }
 
 pub data DocumentLine {
   line: Int,
@@ -32,7 +32,7 @@ pub data Document {
   lines: List<DocumentLine>,
   totals: List<RateTotal>,
   total: Euros,
-  parts: List<PeriodTotal>?,
+  parts: List<MonthTotal>?,
 }
 
 pub Document is Json
@@ -92,7 +92,7 @@ fn document(state: State, key: (Text, Text), item: Item) -> Document? {
     totals: item.correction.difference.rows(),
     total: item.correction.difference.gross(),
     parts: item.correction.parts.map(
-      parts => parts.map(part => PeriodTotal(part.month, part.totals))
+      parts => parts.map(part => MonthTotal(part.month, part.totals))
     ),
   }
 }

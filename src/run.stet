@@ -62,6 +62,7 @@ pub fn Serials.next(edit self, kind: Kind) -> Number {
 
 // What a run does to one invoice. It has no number if there's nothing to issue. It has its own copy
 // of the customer's new name, if there was one, so that a later name doesn't change its document.
+// `period` is the invoice's month, and is stored under that name.
 pub data Item { correction: Correction, period: YearMonth, number: Number?, new_name: Name? = none }
 
 pub fn Item.parts(self) -> List<Part> { @correction.all_parts(@period) }

@@ -11,7 +11,7 @@ import ./run { Run, Signature }
 import ./run_summary
 import ./runs
 import ./state { database }
-import ./summary { PeriodTotal }
+import ./summary { MonthTotal }
 import ./tariff { BadTariff, Classification, DatedRate, Tariff, max_dates }
 
 pub fn add_routes(edit router: http.Router<Text>) {
@@ -36,13 +36,13 @@ data RunView is Json {
   accepted: Signature?,
   credit_notes: Int,
   supplementary_invoices: Int,
-  periods: List<PeriodTotal>?,
+  periods: List<MonthTotal>?,
   unmatched_count: Int?,
   unmatched: List<Text>?,
 }
 
 // A view without the run's summary leaves out its unmatched products too.
-fn run_view(id: Str, run: Run, take periods: List<PeriodTotal>? = none) -> RunView {
+fn run_view(id: Str, run: Run, take periods: List<MonthTotal>? = none) -> RunView {
   unmatched = if periods is none { none } else { run.unmatched() }
   RunView {
     id,
@@ -138,7 +138,7 @@ fn list_runs(_: SignedIn<Text>, request: Request, paging: Paging) -> RunPage {
 fn show_run(_: SignedIn<Text>, request: Request, id: Str) -> RunView {
   database.read(request, state => {
     run = error.found(state.runs.get(id))
-    run_view(id, run, run_summary.periods(state, id, run))
+    run_view(id, run, run_summary.months(state, id, run))
   })
 }
 

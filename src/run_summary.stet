@@ -5,25 +5,26 @@ import ./parts { Part, net_in, tax_in }
 import ./proofs/walks { same_rows }
 import ./run { Item, Run }
 import ./state { State }
-import ./summary { PeriodTotal, Summary, lists_summary }
+import ./summary { MonthTotal, Summary, lists_summary }
 
 // The sum of the items' parts for a month, at one rate.
-spec fn net_of(rows: [((Text, Text), Item)], period: YearMonth, rate: Rate) -> Int {
-  rows.sum(((_, item)) => net_in(item.correction.parts_from(item.period), period, rate))
+spec fn net_of(rows: [((Text, Text), Item)], month: YearMonth, rate: Rate) -> Int {
+  rows.sum(((_, item)) => net_in(item.correction.parts_from(item.period), month, rate))
 }
 
-spec fn tax_of(rows: [((Text, Text), Item)], period: YearMonth, rate: Rate) -> Int {
-  rows.sum(((_, item)) => tax_in(item.correction.parts_from(item.period), period, rate))
+spec fn tax_of(rows: [((Text, Text), Item)], month: YearMonth, rate: Rate) -> Int {
+  rows.sum(((_, item)) => tax_in(item.correction.parts_from(item.period), month, rate))
 }
 
 spec fn sums_up(summary: Summary, rows: [((Text, Text), Item)]) -> Bool {
-  every period: YearMonth, rate: Rate {
-    summary.at(period).at(rate).net.units == net_of(rows, period, rate)
-      and summary.at(period).at(rate).tax.units == tax_of(rows, period, rate)
+  every month: YearMonth, rate: Rate {
+    summary.at(month).at(rate).net.units == net_of(rows, month, rate)
+      and summary.at(month).at(rate).tax.units == tax_of(rows, month, rate)
   }
 }
 
-pub fn periods(state: State, run_id: Str, run: Run) -> List<PeriodTotal> {
+// What a reply shows as the run's `periods`.
+pub fn months(state: State, run_id: Str, run: Run) -> List<MonthTotal> {
   claim if run.has_result() {
     any summary: Summary {
       sums_up(summary, state.run_rows(run_id)) and lists_summary(result, summary)

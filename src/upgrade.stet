@@ -10,7 +10,7 @@ pub fn add_missing_adjustments() {
   stored = database.state()
   for id in runs_without_adjustments(stored) {
     summary = run_summary.summary_of(stored, id)
-    if summary.by_period.is_empty() { continue }
+    if summary.by_month.is_empty() { continue }
     database.change(rules.no_caller(), (state, _) => {
       if not state.run(id).is_accepted() { panic("an accepted run never changes") }
       adjustments.add_run(edit state.adjustments, id, summary)
