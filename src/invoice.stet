@@ -4,7 +4,8 @@ import time { Date }
 import ./money { Price, Rate, Totals }
 import ./visible
 
-// An invoice's number, or the name of a product or a tax class. This `trim` only knows ASCII.
+// An invoice's or a return's number, a declaration's reference, or the name of a product or a tax
+// class. This `trim` only knows ASCII.
 pub type Code = Text where 1 <= it.size <= 64 and it == it.trim()
 
 // A product in an upload. Anything invisible at either end would make it silently match no line.
@@ -14,6 +15,7 @@ pub type Product = Code
 // A product on an invoice, with whatever the billing system left around it.
 pub type BilledProduct = Text where 1 <= it.size <= 64
 
+// A customer's name. customers.stet has the other rules for one.
 pub type Name = Text where 1 <= it.size <= 400
 
 // A count of goods, or their weight or length.

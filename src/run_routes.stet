@@ -6,7 +6,6 @@ import server/jobs
 import server/verbs { Verbs }
 import ./documents { Document, DocumentPage }
 import ./inputs { Paging, invalid }
-import ./invoice { Name }
 import ./run { Run, Signature }
 import ./run_summary
 import ./runs
@@ -65,8 +64,15 @@ fn run_view(id: Str, run: Run, take periods: List<MonthTotal>? = none) -> RunVie
   }
 }
 
+// Why the run was started. Each of its documents shows it.
+type Reason = Text where 1 <= it.size <= 400
+
 // If both lists are empty, the run changes no rate, and puts right whatever is left to correct.
-data Upload is Json { reason: Name, classifications: List<Classification>, rates: List<DatedRate> }
+data Upload is Json {
+  reason: Reason,
+  classifications: List<Classification>,
+  rates: List<DatedRate>,
+}
 
 fn start_run(caller: SignedIn<Text>, request: Request, upload: Upload) -> Response {
   if upload.classifications.is_empty() and not upload.rates.is_empty() {

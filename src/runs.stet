@@ -138,6 +138,8 @@ pub fn work(edit state: State, edit tx: Tx, id: Str) {
     :staged | :accepted(_) | :nothing_to_correct => panic("a run that has its result has no work")
   }
 
+  // `jobs.when_due` saves nothing of a step that leaves its row's time as it was, and `tx.now` may
+  // still be that time. So the next batch is due just after it.
   run.work_due = if has_more { tx.now + 1ms } else { none }
   state.runs.put(id, run)
   proof papers_stay(before, state)
