@@ -41,7 +41,7 @@ pub fn summary_of(state: State, run_id: Str) -> Summary {
   spec var done: List<((Text, Text), Item)> = []
   for row in state.items.all().under(run_id) {
     invariant sums_up(summary, done)
-    invariant state.splits_run(run_id, done, _rest.rows_left())
+    invariant state.is_partway_through_run(run_id, done, _rest.rows_left())
 
     item = row.value()
     add_parts(edit summary, item.parts())

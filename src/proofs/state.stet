@@ -157,7 +157,7 @@ pub proof fn accepting_leaves_no_gap(before: State, after: State, id: Text) {
 }
 
 // Partway through a walk of a run's items, `done` has those that come before all that are `left`.
-pub spec fn State.splits_run(
+pub spec fn State.is_partway_through_run(
   self,
   id: Str,
   done: [((Text, Text), Item)],
